@@ -1,0 +1,62 @@
+# Notes
+
+## Open questions
+The brief is silent on these. Each says what the app does today.
+
+- **Does a right of reply outlive the answer?** Yes. Otherwise a candidate could attack, wait for
+  people to read it, and delete it to silence the reply.
+- **What is a skipped question?** Any that a candidate has no answer to on show, however new it is.
+  Deleting an answer makes its question skipped again.
+- **May the officer take down a candidate's words, or a candidate leave the ballot mid-campaign?**
+  No. The officer can only remove questions, and the ballot is fixed once the campaign opens.
+- **Who counts as a student?** Anyone who confirms an email address. To keep it to one union, set
+  `anyone_may_join` to false in share/joining.stet and invite people.
+
+## Rules that must always hold
+1. Every candidate in an election has the same allowance of words.
+2. No candidate spends more than the allowance, even by posting twice at once.
+3. An answer costs exactly the words in it, and deleting it refunds nothing.
+4. Only a candidate can post or delete their answers and replies, and nobody can edit one.
+5. An answer that names a rival gives that rival one free reply.
+6. The only other way to get a free reply is from an election officer, for an answer.
+7. Only the rival concerned can use a free reply. They can use it once, and nobody can take it away.
+8. A free reply is no longer than the answer, and costs nothing.
+9. A free reply never earns anyone another.
+10. The allowance and the ballot can't change once the campaign has opened.
+11. Nothing is answered before the campaign opens or after it closes.
+12. Nobody is the officer of an election that they stand in.
+13. A candidate can't get free words by asking a question in their own election.
+14. The officers' public record is only ever added to.
+
+## Who may see and do what
+- **A visitor** can only sign in or join.
+- **A student** reads every election, asks questions, backs the ones that they want answered, and
+  withdraws their own until someone answers. Nobody is shown who backed a question, or who asked
+  one that's unsigned.
+- **A candidate** is a student whom an officer has put on a ballot. In that election they answer,
+  reply, delete their own words and appeal for a reply, but don't ask or back questions.
+- **An election officer** sets up elections and their ballots, opens them, moves the closing time,
+  grants free replies, declines appeals and removes questions. They can invite and disable students.
+- **An admin** is an officer who can also give roles.
+- **A deleted answer's text** is shown only to its author, the officers, and the rivals who have a
+  right of reply to it.
+- **An appeal,** and the reason for declining one, is shown only to the officers and the candidate
+  who made it, so it can't be used as free words.
+
+## Other rules
+- A word is a run of letters or digits. Hyphens and other punctuation separate words, but "don't"
+  and "1,500" are one each. A run counts once for each 20 characters. An emoji or a Chinese or
+  Japanese character is a word by itself.
+- A rival is named by their name on the ballot, any part of it, or a nickname that the officer has
+  listed. Case and accents don't matter, but a name that's an everyday word, such as Will or Green,
+  needs its capital when it stands alone. A name that two rivals share names both.
+- A candidate has one answer to a question at a time. After deleting it they may pay for another.
+- Questions can be asked from when an election is set up until it closes. A student may ask ten in
+  each election, counting any that were removed.
+- Free replies, appeals and grants go on for 24 hours after answers close, so that a last-minute
+  attack can be answered.
+- The closing time can be moved to any time in the future, until it has passed.
+- A removed question's text is hidden and it takes no more answers. Its answers and their replies
+  stay, and it isn't counted as answered or skipped.
+- A rival may appeal once about each answer.
+- A candidate is emailed when they get a free reply.
