@@ -1,0 +1,67 @@
+// The first screen lists the elections, and lets an officer set up another.
+import icons { Icon }
+import locale
+import widgets/dialog
+import ../../src/account
+import ../../src/elections { Overview }
+import ./layout { Field, Shell }
+
+view ElectionsScreen() at "/" in Shell {
+  live all = await Server.elections.list()
+  live is_officer = await Server.account.is_officer()
+  var is_adding = false
+
+  <title>"Elections · Equal Words"</title>
+  <header>
+    <hgroup>
+      <h1>"Elections"</h1>
+      <p>"Ask the candidates, and see where they choose to spend their words."</p>
+    </hgroup>
+    if @is_officer {
+      <button class="primary" on.click={@is_adding = true}>
+        <Icon name={icons.plus}/>
+        "New election"
+      </button>
+    }
+  </header>
+  if @all.is_empty() {
+    <p class="empty">"There's no election yet. It will be here once an officer has set it up."</p>
+  }
+  <ul class="elections">
+    for election in @all { <ElectionCard election={election}/> }
+  </ul>
+  if @is_adding { <NewElectionDialog on.close={@is_adding = false}/> }
+}
+
+view ElectionCard(election: Overview) {
+  live settings = election.settings
+
+  <li class="card stack">
+    <h2>{@settings.title}</h2>
+    if not @settings.about.is_blank() { <p>{@settings.about}</p> }
+    <p class="muted">
+      "{@settings.allowance.with_commas()} words each, until {locale.date_time(@settings.closes_at)}"
+    </p>
+  </li>
+}
+
+view NewElectionDialog(on.close) {
+  <dialog.Dialog aria-label="New election" on.close={on.close()}>
+    <h2>"New election"</h2>
+    <form
+      on.submit={
+        _ = await Server.elections.create(form)
+        await on.close()
+      }
+    >
+      <Field label="Title" name="title" placeholder="Union President 2027" required autofocus/>
+      <Field label="Description (optional)" name="about"/>
+      <Field label="Words for each candidate" name="allowance" type="number" value="1000" required/>
+      <Field label="Answers close" name="closes_at" type="datetime-local" required/>
+      <footer>
+        <button type="button" on.click={on.close()}>"Cancel"</button>
+        <button class="primary">"Create"</button>
+      </footer>
+    </form>
+  </dialog.Dialog>
+}
