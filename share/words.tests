@@ -1,0 +1,45 @@
+test "ordinary writing is counted as a reader would count it" {
+  expect count("") == 0 and count("  \n ") == 0 and count("?!") == 0
+  expect count("Yes.") == 1 and count("Absolutely.") == 1
+  expect count("  I will cut\nthe  fees — all of them.\n") == 8
+  expect count("I don't and won’t pay £1,500.50 at 9:30") == 8
+  expect count("Zoë sagt: café") == 3 and count("cafe\u{301} cre\u{300}me") == 2
+  expect count("मैं फीस कम करूँगी") == 4
+}
+
+test "joining words with something other than a space saves nothing" {
+  glue = each("-", "_", ".", ",", "/", "·", "\u{a0}", "\u{200a}", "\u{3164}")
+  expect count(["cut", "the", "gym", "fees"].join(glue)) == 4
+}
+
+test "words that are run together, and padding, are charged by their length" {
+  expect count("CutTheGymFeesAndOpenTheLibraryAllNight") == 3
+  expect count("cut'the'gym'fees'and'open'the'library") == 3
+  expect count("Yes{"!".repeat(97)}") == 10
+  expect count("Yes{"\n".repeat(95)}no") == 10
+}
+
+test "an emoji, or a character of a script that has no spaces, is a word" {
+  expect count("Vote🎉🎉") == 3 and count("👩‍👩‍👧") == 1
+  expect count("降低学费") == 4 and count("ⓥⓞⓣⓔ") == 4
+}
+
+test "an invisible character doesn't split a word" {
+  expect count("li\u{ad}brary") == 1 and count("li\u{200b}b") == 1
+}
+
+type Word = a | the | fees | library
+
+test "plain words are counted one each" (chosen: List<Word>) {
+  expect count(chosen.map(word => Text(word.name)).join(" ")) == chosen.size
+}
+
+test "runs are in order, and inside the text" (text: Text) {
+  var last_end = 0
+  for run in runs(text) {
+    expect last_end <= run.start < run.end <= text.size
+    last_end = run.end
+  }
+
+  expect count(text) <= text.char_count()
+}
