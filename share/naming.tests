@@ -1,0 +1,63 @@
+const ballot: List<Nameable> = [
+  Nameable { id: "priya", name: "Priya Raman", nicknames: "Pri, the Treasurer" },
+  Nameable { id: "lee", name: "Sam Lee" },
+  Nameable { id: "okafor", name: "Sam Okafor" },
+  Nameable { id: "will", name: "Will J. Green" },
+  Nameable { id: "zoe", name: "Zoë O'Brien-Díaz" },
+  Nameable { id: "don", name: "Don 李明" },
+]
+
+fn named(text: Str, author_id: Str = "nobody") -> Text {
+  rivals_named(text, author_id, ballot).join(" ")
+}
+
+test "a rival is named by any part of their name, however it's written" {
+  expect named(each("Priya Raman", "ask priya", "RAMAN!", "Priya's plan", "@Priya", "anti-Raman"))
+    == "priya"
+  expect named(each("Pri\u{200b}ya", "Prïya", "Priya🙄")) == "priya"
+  expect named(each("Zoe", "O’Brien", "diaz", "Zoë O'Brien-Díaz's")) == "zoe"
+  expect named("我不同意李明的看法") == "don"
+}
+
+test "a nickname names a rival only as a whole" {
+  expect named(each("Pri is wrong", "Blame the treasurer")) == "priya"
+  expect named("The next treasurer will know") == ""
+}
+
+test "a word that only contains a name, or an initial, names nobody" {
+  expect named(each("", "The same price for leeks", "Plan J", "Brien")) == ""
+}
+
+test "a name that's an everyday word needs its capital, unless it's given in full" {
+  expect named("I will make the campus green") == ""
+  expect named(each("Will is wrong", "Unlike Green", "will j green", "will j. green")) == "will"
+  expect named("Don't wait") == "" and named("Don is late") == "don"
+}
+
+test "a shared name names both rivals, and a full name just one" {
+  expect named("Sam is wrong") == "lee okafor"
+  expect named("Sam Lee is wrong") == "lee"
+  expect named("I blame Sam. Okafor is better", author_id: "okafor") == "lee"
+}
+
+test "naming yourself gives nobody a reply" {
+  expect named("Vote Sam Okafor", author_id: "okafor") == ""
+  expect named("Vote Priya, not Lee", author_id: "priya") == "lee"
+}
+
+test "a rival who is named several times is listed once" {
+  expect named("Lee, Priya, Raman and Pri") == "priya lee"
+}
+
+test "a name with no letters in it names nobody" {
+  expect rivals_named("Well... no", "", [Nameable { id: "x", name: "...", nicknames: "!,," }]) == []
+}
+
+test "a name is found whatever is written around it" (before: Text, after: Text) {
+  expect rivals_named("{before} - Raman - {after}", "lee", ballot).has("priya")
+}
+
+test "a mention covers just the name" {
+  text = "Café? Ask Sam Lee's team."
+  expect mentions(text, ballot).map(it => Text(text[it.start..it.end])) == ["Sam Lee"]
+}
