@@ -13,6 +13,8 @@ test "each route keeps users apart" with scenarios {
     :shared("/_calls/account/join"),
     :shared("/_calls/reset/*"),
     :shared_reply("/_calls/elections/list"),
+    :shared("/_calls/elections/one"),
+    :shared("/_calls/elections/my_part"),
   ])
 }
 
@@ -47,7 +49,10 @@ fn set_up_users(name: Str) -> Customer {
   Customer {
     people: [user],
     staff: [copy admin, copy clerk],  // They may see every user's data.
-    staff_only: ["/_calls/people/*", "/_calls/elections/create"],
+    staff_only: [
+      "/_calls/people/*", "/_calls/ballot/*", "/_calls/elections/create",
+      "/_calls/elections/change",
+    ],
     refused: [(signed_out, "/_calls/account/my_name"), (clerk, only_for_admins)],
     leavers: [(leaver, admin.new_call(Server.people.set_disabled(leaver_id, true)))],
   }

@@ -1,25 +1,44 @@
 // Setting up an election, and listing those that there are.
-import calls
-import server/backend { Staff, Tx, User }
+import calls { Edit }
+import server/backend { Now, Staff, Tx, User }
+import ../share/naming { Nameable }
+import ./access
+import ./ballot
 import ./rows { About, Allowance, Election, Title }
 import ./state { State }
 
 // What an officer chooses about an election.
 pub data Settings { title: Title, about: About, allowance: Allowance, closes_at: Moment }
 
-pub data Overview { key id: Text, settings: Settings }
+pub type Phase = rows.Phase
+pub type Part = access.Part
+
+pub data Overview { key id: Text, settings: Settings, phase: Phase, ballot: List<Nameable> }
 
 fn Settings.new(election: Election) -> Settings {
   Election { title, about, allowance, closes_at, .. } = election
   Settings { title, about, allowance, closes_at }
 }
 
-// The newest is first.
-export query list(_: User, db: State) -> List<Overview> {
-  db.elections.all()
-    .reversed()
-    .map(row => Overview { id: row.key(), settings: Settings(row.value()) })
+fn overview(db: State, now: Moment, id: Str) -> Overview {
+  election = access.election(db, id)
+  Overview {
+    id,
+    settings: Settings(election),
+    phase: election.phase(now),
+    ballot: ballot.of(db, id),
+  }
 }
+
+// Those that have closed come last, and otherwise the newest is first.
+export query list(_: User, db: State, now: Now) -> List<Overview> {
+  newest_first = db.elections.all().reversed().keys().map(id => overview(db, now, id))
+  newest_first.sorted_by(it => it.phase is :closed)
+}
+
+export query one(_: User, db: State, now: Now, id: Text) -> Overview { overview(db, now, id) }
+
+export query my_part(user: User, db: State, id: Text) -> Part { access.part_of(db, user, id) }
 
 export mutation create(_: Staff, edit db: State, edit tx: Tx, settings: Settings) -> Text {
   Settings { title, about, allowance, closes_at } = settings
@@ -27,6 +46,32 @@ export mutation create(_: Staff, edit db: State, edit tx: Tx, settings: Settings
   id = tx.new_id()
   db.elections.insert(id, Election { title, about, allowance, closes_at })
   id
+}
+
+export mutation change(
+  officer: Staff,
+  edit db: State,
+  edit tx: Tx,
+  id: Text,
+  settings: Edit<Settings>,
+) -> Settings {
+  saved = access.election_to_run(db, officer, id)
+  Settings { title, about, allowance, closes_at } = settings.over(Settings(saved))
+  if saved.has_opened and allowance != saved.allowance {
+    fail calls.forbidden("The campaign has opened, so the allowance is fixed.")
+  }
+
+  if closes_at != saved.closes_at {
+    if saved.has_opened and saved.closes_at <= tx.now {
+      fail calls.forbidden("Answers have closed, and can't be reopened.")
+    }
+
+    check_closing_time(closes_at, tx.now)
+  }
+
+  changed = Election { title, about, allowance, closes_at, has_opened: saved.has_opened }
+  db.elections.put(id, changed)
+  Settings(changed)
 }
 
 // A time that's further off is almost surely a mistyped year.

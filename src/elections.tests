@@ -1,16 +1,10 @@
 import test_tabs { css, open_tab }
-import server/scenarios { anonymous }
+import server/scenarios { anonymous, wait }
 import ./account { join_by_form, joined, signed_in }
+import ./campaign { march, open, opened, prepared, president }
 import ./main { play }
 
 with scenarios
-
-// Scenes start on March 1, 2027, just after 09:00 UTC.
-pub fn march(day: Int) -> Moment { Moment.from_seconds(1_803_902_400) + 24h * (day - 1) }
-
-pub fn president(allowance: Allowance = 20, closes_at: Moment = march(8)) -> Settings {
-  Settings { title: "President", about: "", allowance, closes_at }
-}
 
 test "an officer sets up an election, and a student who joins sees it" with test_tabs {
   play(() => {
@@ -46,5 +40,29 @@ test "a closing time with a mistyped year is refused" {
   play(() => {
     creating = Server.elections.create(president(closes_at: march(3_000)))
     expect signed_in("admin").send(creating) fails e and e.message.contains("within the next year")
+  })
+}
+
+test "the allowance can be changed until the campaign opens" {
+  play(() => {
+    race = prepared()
+    race.change(president(allowance: 30))
+    open(race.officer, race.id)
+    expect race.change(president(allowance: 40)) fails e and e.message.contains("is fixed")
+  })
+}
+
+test "the closing time can be moved until it has passed, and replies go on for a day more" {
+  play(() => {
+    race = opened()
+    expect race.change(president(closes_at: march(0))) fails e and e.message.contains("passed")
+    race.change(president(closes_at: march(2)))
+    wait(26h)
+    expect race.officer.send(Server.elections.one(race.id)).phase is :campaigning
+    wait(1h)
+    expect race.officer.send(Server.elections.one(race.id)).phase is :last_replies
+    expect race.change(president()) fails e and e.message.contains("can't be reopened")
+    wait(24h)
+    expect race.officer.send(Server.elections.one(race.id)).phase is :closed
   })
 }

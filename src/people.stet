@@ -4,6 +4,7 @@
 //
 // Nothing here sets a password or an address, since whoever can do that can sign in as anyone, and
 // read what's private to them. People choose their own passwords, by a link that's mailed to them.
+import calls
 import server/backend { After, Staff, Tx }
 import server/members
 import server/password_reset
@@ -74,8 +75,14 @@ export mutation withdraw(staff: Staff, edit db: State, edit tx: Tx, id: Text) {
   db.names.remove(id)
 }
 
-export mutation set_role(staff: Staff, edit _db: State, edit tx: Tx, id: Text, role: Role) {
+export mutation set_role(staff: Staff, edit db: State, edit tx: Tx, id: Text, role: Role) {
   roles.check_at_least(staff.role, :admin)
+
+  // An officer could disable their rivals' accounts.
+  if role is not :student and is_standing(db, id, tx.now) {
+    fail calls.forbidden("They're a candidate, so they can't be an officer until that's over.")
+  }
+
   members.set_role(edit tx, id, role.rank(), members.as_staff(staff), database)
 }
 
@@ -92,4 +99,10 @@ export mutation set_disabled(
   } else {
     members.enable(edit tx, id, members.as_staff(staff), database)
   }
+}
+
+fn is_standing(db: State, user_id: Str, now: Moment) -> Bool {
+  db.elections.all().keys().any(id => {
+    db.candidates.has((id, user_id)) and db.elections.get(id)?.phase(now) != some(:closed)
+  })
 }

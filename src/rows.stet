@@ -19,3 +19,30 @@ pub data Election {
   closes_at: Moment,
   has_opened: Bool = false,
 }
+
+// In `last_replies`, answers have closed but free replies haven't, so that an attack in the last
+// minute can still be answered.
+pub type Phase = preparing | campaigning | last_replies | closed
+
+pub const time_to_reply = 24h
+
+pub fn Election.phase(self, now: Moment) -> Phase {
+  claim (result is :campaigning) == (@has_opened and now < @closes_at)
+
+  // Whoever is named in an answer has a whole day to reply, however late it was posted.
+  claim if @has_opened and now - 24h < @closes_at { result is :campaigning | :last_replies }
+
+  if not @has_opened {
+    :preparing
+  } else if now < @closes_at {
+    :campaigning
+  } else if now - time_to_reply < @closes_at {
+    :last_replies
+  } else {
+    :closed
+  }
+}
+
+pub type Nicknames = Text where it.char_count() <= 200, "Keep the nicknames to 200 characters."
+
+pub data Candidate { name: UserName, nicknames: Nicknames }

@@ -9,6 +9,10 @@ pub data Change { before: read State, after: read State, user_id: Text, role: In
 
 fn Change.is_by_officer(self) -> Bool { @role >= Role.officer.rank() }
 
+fn Change.is_by_officer_of(self, election_id: Str) -> Bool {
+  @is_by_officer() and not @before.candidates.has((election_id, @user_id))
+}
+
 pub fn Change.keeps_names(self) -> Bool {
   @is_by_officer() or @after.names.all_changes(@before.names, (id, _, _) => id == @user_id)
 }
@@ -16,5 +20,24 @@ pub fn Change.keeps_names(self) -> Bool {
 // ## Elections
 
 pub fn Change.leaves_elections_to_officers(self) -> Bool {
-  @after.elections.all_changes(@before.elections, (_, _, _) => @is_by_officer())
+  @after.elections.all_changes(@before.elections, (id, _, _) => @is_by_officer_of(id))
+    and @after.candidates.all_changes(@before.candidates, (key, _, _) => @is_by_officer_of(key.0))
+}
+
+// The allowance and the ballot stay as they were, and an election that has closed isn't reopened.
+pub fn Change.keeps_terms(self) -> Bool {
+  keeps_settings = @after.elections.all_changes(@before.elections, (_, old_row, new_row) => {
+    was = old_row else return true
+    if not was.has_opened { return true }
+    new_row is some(election)
+      and election.has_opened
+      and election.allowance == was.allowance
+      and (election.closes_at == was.closes_at or @now < was.closes_at)
+  })
+
+  keeps_settings
+    and @after.candidates.all_changes(
+      @before.candidates,
+      (key, _, _) => @before.elections.get(key.0)?.has_opened == false,
+    )
 }

@@ -4,13 +4,16 @@ import server/members
 import server/saved_state
 import server/store
 import ./roles { Role }
-import ./rows { Election, UserName }
+import ./rows { Candidate, Election, UserName }
 import ./rules { Change }
 
 pub type State {
   // By account id. These are shown to others, and email addresses aren't.
   pub names: store.Table<Text, UserName> = store.Table(),
   pub elections: store.Table<Text, Election> = store.Table(),
+
+  // By election and account.
+  pub candidates: store.Table<(Text, Text), Candidate> = store.Table(),
 }
 
 pub State is store.Tables
@@ -35,10 +38,11 @@ pub State is saved_state.Stored {
   // nothing is saved. rules.stet spells each one out.
   fn rules(before: State, after: State, edit tx: saved_state.Tx) {
     // A new table won't compile until it's listed here, as a reminder to give it a rule.
-    State { names: _, elections: _ } = after
+    State { names: _, elections: _, candidates: _ } = after
     change = Change { before, after, user_id: tx.user_id, role: tx.role, now: tx.now }
 
     tx.guard_rule("only an officer can set someone else's name", change.keeps_names())
     tx.guard_rule("only an officer runs an election", change.leaves_elections_to_officers())
+    tx.guard_rule("the terms are fixed once the campaign opens", change.keeps_terms())
   }
 }

@@ -3,10 +3,17 @@
 
 const noon = Moment.from_seconds(1_800_000_000)
 
+// Ann, Bo and Cy are campaigning for president, and the next election is being prepared.
 fn sample_state() -> State {
   var sample = State {}
-  sample.elections.insert("president", new_election())
+  sample.elections.insert("president", Election { ..new_election(), has_opened: true })
+  sample.elections.insert("next", new_election())
+  for id in ["ann", "bo", "cy"] { nominate(edit sample, "president", id) }
   sample
+}
+
+fn nominate(edit db: State, election_id: Str, id: Str) {
+  db.candidates.put((election_id, id), Candidate { name: id, nicknames: "" })
 }
 
 fn new_election() -> Election {
@@ -14,23 +21,51 @@ fn new_election() -> Election {
 }
 
 // Returns the name of the first rule that this edit of the sample breaks, or "" if it breaks none.
-// Olive is the only officer.
-fn broken_by(user_id: Str, make_edit: fn(edit State)) -> Text {
-  role: Role = if user_id == "olive" { :officer } else { :student }
+fn broken_by(
+  user_id: Str,
+  role: Role = :student,
+  at: Moment = noon,
+  make_edit: fn(edit State),
+) -> Text {
   before = sample_state()
-  var after = copy before, tx = saved_state.fake_tx(user_id, noon, role.rank())
+  var after = copy before, tx = saved_state.fake_tx(user_id, at, role.rank())
   make_edit(edit after)
   saved_state.run_rules(before, after, edit tx)
   if tx.broken_rule is some(rule) { "{rule.text()}" } else { "" }
 }
 
+fn broken_by_officer(at: Moment = noon, make_edit: fn(edit State)) -> Text {
+  broken_by("olive", :officer, at, make_edit)
+}
+
+fn edit_election(edit db: State, make_edit: fn(edit Election)) {
+  _ = db.elections.update("president", make_edit)
+}
+
 test "only an officer can set someone else's name" {
-  expect broken_by(each("ann", "olive"), db => db.names.put("ann", "Ann")) == ""
+  expect broken_by("ann", db => db.names.put("ann", "Ann")) == ""
+  expect broken_by_officer(db => db.names.put("ann", "Ann")) == ""
   expect broken_by("bo", db => db.names.put("ann", "Ann")).contains("someone else's name")
 }
 
-test "only an officer runs an election" {
-  expect broken_by("olive", db => db.elections.put("next", new_election())) == ""
-  expect broken_by("sue", db => db.elections.put("next", new_election()))
-    .contains("only an officer")
+test "only an officer runs an election, and not one that they stand in" {
+  rule = "only an officer runs"
+  expect broken_by_officer(db => db.elections.put("new", new_election())) == ""
+  expect broken_by("sue", db => db.elections.put("new", new_election())).contains(rule)
+  expect broken_by("sue", db => nominate(edit db, "next", "sue")).contains(rule)
+  expect broken_by("ann", :officer, db => edit_election(edit db, it => it.title = "Mine"))
+    .contains(rule)
+}
+
+test "the terms are fixed once the campaign opens" {
+  rule = "the terms are fixed"
+  expect broken_by_officer(db => nominate(edit db, "next", "sue")) == ""
+  expect broken_by_officer(db => nominate(edit db, "president", "sue")).contains(rule)
+  expect broken_by_officer(db => db.candidates.remove(("president", "cy"))).contains(rule)
+  expect broken_by_officer(db => db.elections.remove("president")).contains(rule)
+  expect broken_by_officer(db => edit_election(edit db, it => it.allowance = 11)).contains(rule)
+  expect broken_by_officer(db => edit_election(edit db, it => it.has_opened = false)).contains(rule)
+  expect broken_by_officer(db => edit_election(edit db, it => it.closes_at += 5h)) == ""
+  expect broken_by_officer(noon + 1h, db => edit_election(edit db, it => it.closes_at += 5h))
+    .contains(rule)
 }

@@ -1,0 +1,71 @@
+import server/scenarios { wait }
+import ./account { joined }
+import ./campaign { opened, prepared, president, terms }
+import ./main { play }
+import ./people { id_of, invited }
+
+with scenarios
+
+test "the ballot is in alphabetical order, and is fixed once the campaign opens" {
+  play(() => {
+    (race, _) = (prepared(), joined("di"))
+    race.officer.send(Server.ballot.remove(race.id, race.bo.id))
+    race.officer.send(Server.ballot.add(race.id, id_of(race.officer, "di"), none, "Dizzy"))
+    campaign.open(race.officer, race.id)
+    ballot = race.bo.client.send(Server.elections.one(race.id)).ballot
+    expect ballot.map(it => it.name) == ["Ann Abara", "Cy Cole", "di"]
+
+    expect race.officer.send(Server.ballot.add(race.id, race.bo.id, none, "")) fails e
+      and e.message.contains("now fixed")
+    expect race.officer.send(Server.ballot.remove(race.id, race.ann.id)) fails e
+      and e.message.contains("now fixed")
+  })
+}
+
+test "nobody is on the ballot twice, and no two have the same name" {
+  play(() => {
+    (race, _) = (prepared(), joined("di"))
+    expect race.officer.send(Server.ballot.suggest(race.id, "")).map(it => it.name) == ["di"]
+    expect race.officer.send(Server.ballot.add(race.id, race.bo.id, none, "")) fails e
+      and e.message.contains("already on the ballot")
+    adding = Server.ballot.add(race.id, id_of(race.officer, "di"), "bo berg", "")
+    expect race.officer.send(adding) fails e and e.message.contains("has that name")
+  })
+}
+
+test "an officer can't stand, and a candidate is never their election's officer" {
+  play(() => {
+    (race, (_, olive_id)) = (prepared(), invited("olive", :officer))
+    expect race.officer.send(Server.ballot.add(race.id, olive_id, none, "")) fails e
+      and e.message.contains("not an officer")
+
+    campaign.open(race.officer, race.id)
+    promoting = Server.people.set_role(race.ann.id, :officer)
+    expect race.officer.send(promoting) fails e and e.message.contains("They're a candidate")
+    wait(24h * 9)
+    race.officer.send(promoting)
+    expect race.ann.client.send(Server.elections.my_part(race.id)) is :candidate
+    expect race.ann.client.send(Server.ballot.suggest(race.id, "")) fails e
+      and e.message.contains("can't be its officer")
+  })
+}
+
+test "a campaign isn't opened on terms that the officer hasn't seen" {
+  play(() => {
+    race = prepared()
+    seen = terms(race.officer, race.id)
+    race.officer.send(Server.ballot.remove(race.id, race.bo.id))
+    expect race.officer.send(Server.ballot.open(race.id, seen)) fails e
+      and e.code == "changed_elsewhere"
+  })
+}
+
+test "a campaign isn't opened with no candidates, or after its closing time" {
+  play(() => {
+    race = prepared()
+    empty = race.officer.send(Server.elections.create(president()))
+    expect campaign.open(race.officer, empty) fails e and e.message.contains("on the ballot first")
+    wait(24h * 8)
+    expect campaign.open(race.officer, race.id) fails e and e.message.contains("already passed")
+  })
+}

@@ -1,0 +1,54 @@
+// What the scenes share: an election with an officer and three candidates.
+import calls { Edit, Seen }
+import server/scenarios { TestClient }
+import ./account { joined, signed_in }
+import ./ballot { Terms }
+import ./elections { Settings }
+import ./people { id_of }
+import ./rows { Allowance }
+
+// Noon on a day of March 2027. Scenes start on the 1st, just after 09:00 UTC.
+pub fn march(day: Int) -> Moment { Moment.from_seconds(1_803_902_400) + 24h * (day - 1) }
+
+pub fn president(allowance: Allowance = 20, closes_at: Moment = march(8)) -> Settings {
+  Settings { title: "President", about: "", allowance, closes_at }
+}
+
+pub data Runner { client: TestClient, id: Text }
+pub data Campaign { id: Text, officer: TestClient, ann: Runner, bo: Runner, cy: Runner }
+
+pub fn prepared(allowance: Allowance = 20) -> Campaign {
+  officer = signed_in("admin")
+  id = officer.send(Server.elections.create(president(allowance)))
+  cy = nominate(officer, id, "cy", "Cy Cole")
+  ann = nominate(officer, id, "ann", "Ann Abara")
+  bo = nominate(officer, id, "bo", "Bo Berg")
+  Campaign { id, officer, ann, bo, cy }
+}
+
+pub fn opened(allowance: Allowance = 20) -> Campaign {
+  campaign = prepared(allowance)
+  open(campaign.officer, campaign.id)
+  campaign
+}
+
+pub fn nominate(officer: TestClient, election_id: Str, login: Str, name: Str) -> Runner {
+  client = joined(login)
+  id = id_of(officer, login)
+  officer.send(Server.ballot.add(election_id, id, name, ""))
+  Runner { client, id }
+}
+
+pub fn terms(officer: TestClient, election_id: Str) -> Seen<Terms> {
+  election = officer.send(Server.elections.one(election_id))
+  Seen.of(Terms { allowance: election.settings.allowance, ballot: election.ballot })
+}
+
+pub fn open(officer: TestClient, election_id: Str) {
+  officer.send(Server.ballot.open(election_id, terms(officer, election_id)))
+}
+
+pub fn Campaign.change(self, settings: Settings) {
+  was = @officer.send(Server.elections.one(@id)).settings
+  _ = @officer.send(Server.elections.change(@id, Edit.of(was, settings)))
+}
