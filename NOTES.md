@@ -51,7 +51,7 @@ The brief is silent on these. Each says what the app does today.
   listed. Case and accents don't matter, but a name that's an everyday word, such as Will or Green,
   needs its capital when it stands alone. A name that two rivals share names both.
 - A candidate has one answer to a question at a time. After deleting it they may pay for another.
-- Questions can be asked from when an election is set up until it closes. A student may ask ten in
+- Questions can be asked only while the campaign is open. A student may ask ten in
   each election, counting any that were removed.
 - Free replies, appeals and grants go on for 24 hours after answers close, so that a last-minute
   attack can be answered.

@@ -29,3 +29,13 @@ main { overflow-wrap: anywhere }
 .sign-in-again > .row { order: -1 }
 .sign-in-again::backdrop { background: var(--background) }
 fieldset[name=code] { display: contents }
+
+/* A sentence with a button beside it */
+.callout { display: flex; flex-wrap: wrap; align-items: center; gap: 0.75rem 1.25rem; background: var(--selected) }
+.callout > :first-child { flex: 1 1 16rem }
+
+/* A link that makes all of its card clickable */
+:has(> * > a.covers) { position: relative }
+:has(> * > a.covers):hover { border-color: var(--ring) }
+a.covers { color: inherit; text-decoration: none }
+a.covers::after { content: ""; position: absolute; inset: 0 }

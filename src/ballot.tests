@@ -1,3 +1,4 @@
+import test_tabs { css }
 import server/scenarios { wait }
 import ./account { joined }
 import ./campaign { opened, prepared, president, terms }
@@ -67,5 +68,31 @@ test "a campaign isn't opened with no candidates, or after its closing time" {
     expect campaign.open(race.officer, empty) fails e and e.message.contains("on the ballot first")
     wait(24h * 8)
     expect campaign.open(race.officer, race.id) fails e and e.message.contains("already passed")
+  })
+}
+
+test "an officer draws up the ballot and opens the campaign" with test_tabs {
+  play(() => {
+    (race, _) = (prepared(), joined("di"))
+    tab = race.officer.open_tab("/elections/{race.id}/office")
+    tab.click("Remove Bo Berg")
+    tab.type("Student", "di@")
+    tab.click("di (di@example.com)")
+    tab.type("Name on the ballot", "Di Dunn")
+    tab.type("Nicknames", "Dizzy")
+    tab.click("Add to the ballot")
+    expect tab.texts(css(".ballot strong")) == ["Ann Abara", "Cy Cole", "Di Dunn"]
+    expect tab.is_visible("Named by: Di Dunn, Di, Dunn, Dizzy")
+
+    tab.type("Words for each candidate", "50")
+    tab.click("Save settings")
+    tab.click("Open the campaign")
+    expect tab.has_text(css("dialog"), "3 candidates will have 50 words each.")
+    tab.click("Open it")
+    expect tab.is_disabled("Words for each candidate") and not tab.is_visible("Add to the ballot")
+    expect tab.has_text(css(".phase"), "Answers close Mar 8, 2027")
+
+    candidate = race.ann.client.open_tab("/elections/{race.id}/office", browser: "phone")
+    expect candidate.is_visible("This desk is for the election's officers.")
   })
 }

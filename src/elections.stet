@@ -13,7 +13,13 @@ pub data Settings { title: Title, about: About, allowance: Allowance, closes_at:
 pub type Phase = rows.Phase
 pub type Part = access.Part
 
-pub data Overview { key id: Text, settings: Settings, phase: Phase, ballot: List<Nameable> }
+pub data Overview {
+  key id: Text,
+  settings: Settings,
+  phase: Phase,
+  replies_close_at: Moment,
+  ballot: List<Nameable>,
+}
 
 fn Settings.new(election: Election) -> Settings {
   Election { title, about, allowance, closes_at, .. } = election
@@ -26,6 +32,7 @@ fn overview(db: State, now: Moment, id: Str) -> Overview {
     id,
     settings: Settings(election),
     phase: election.phase(now),
+    replies_close_at: election.closes_at + rows.time_to_reply,
     ballot: ballot.of(db, id),
   }
 }

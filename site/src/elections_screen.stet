@@ -1,9 +1,10 @@
 // The first screen lists the elections, and lets an officer set up another.
 import icons { Icon }
-import locale
+import router
 import widgets/dialog
 import ../../src/account
 import ../../src/elections { Overview }
+import ./election_layout { Status }
 import ./layout { Field, Shell }
 
 view ElectionsScreen() at "/" in Shell {
@@ -37,10 +38,11 @@ view ElectionCard(election: Overview) {
   live settings = election.settings
 
   <li class="card stack">
-    <h2>{@settings.title}</h2>
+    <Status election={election}/>
+    <h2><a class="covers" href="/elections/{election.id}/office">{@settings.title}</a></h2>
     if not @settings.about.is_blank() { <p>{@settings.about}</p> }
     <p class="muted">
-      "{@settings.allowance.with_commas()} words each, until {locale.date_time(@settings.closes_at)}"
+      "{@settings.allowance.with_commas()} words each"
     </p>
   </li>
 }
@@ -50,8 +52,8 @@ view NewElectionDialog(on.close) {
     <h2>"New election"</h2>
     <form
       on.submit={
-        _ = await Server.elections.create(form)
-        await on.close()
+        id = await Server.elections.create(form)
+        router.push("/elections/{id}/office")
       }
     >
       <Field label="Title" name="title" placeholder="Union President 2027" required autofocus/>

@@ -1,0 +1,54 @@
+// Where an officer runs one election.
+import editing { Draft }
+import widgets/toasts
+import ../../src/elections { Overview }
+import ./ballot_editor { BallotEditor }
+import ./election_layout { ElectionLayout }
+import ./layout { Field }
+
+view OfficeScreen(election_id: Text) at "/elections/{election_id}/office" in ElectionLayout {
+  live election = await Server.elections.one(election_id)
+  live part = await Server.elections.my_part(election_id)
+
+  if @part is :officer {
+    <BallotEditor election={@election}/>
+    <SettingsForm election={@election}/>
+  } else {
+    <p class="empty">"This desk is for the election's officers."</p>
+  }
+}
+
+view SettingsForm(election: Overview) {
+  var draft = Draft.of(election.settings)
+
+  <form
+    class="card"
+    edits={edit @draft}
+    key={election.id}
+    on.submit={
+      await Server.elections.change(election.id, form)
+      toasts.show("The settings are saved.", kind: :success)
+    }
+  >
+    <h2>"Settings"</h2>
+    <Field label="Title" value={edit @draft.title} required/>
+    <Field label="Description (optional)" value={edit @draft.about}/>
+    <div class="columns">
+      <Field
+        label="Words for each candidate"
+        type="number"
+        value={edit @draft.allowance}
+        disabled={election.phase is not :preparing}
+        required
+      />
+      <Field
+        label="Answers close"
+        type="datetime-local"
+        value={edit @draft.closes_at}
+        disabled={election.phase is :last_replies | :closed}
+        required
+      />
+    </div>
+    <footer><button>"Save settings"</button></footer>
+  </form>
+}
