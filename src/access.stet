@@ -3,8 +3,9 @@
 import calls
 import server/backend { Staff, User }
 import server/members { Member }
+import ./account
 import ./roles { Role }
-import ./rows { Election }
+import ./rows { Election, Phase, Question }
 import ./state { State }
 
 pub fn is_officer(user: User) -> Bool { user.role >= Role.officer.rank() }
@@ -49,4 +50,45 @@ pub fn election_to_prepare(db: State, officer: Staff, id: Str) -> Election {
 
 pub fn may_stand(member: Member) -> Bool {
   member.role < Role.officer.rank() and not member.invited and not member.disabled
+}
+
+// Refuses anything that can only be done while the campaign is open.
+pub fn check_campaigning(db: State, election_id: Str, now: Moment) {
+  match election(db, election_id).phase(now) {
+    :campaigning => {}
+    :preparing => fail calls.forbidden("The campaign hasn't opened yet.")
+    :last_replies | :closed => fail calls.forbidden("Questions and answers have closed.")
+  }
+}
+
+// ## Questions
+
+pub fn question(db: State, id: Str) -> Question {
+  db.questions.get(id) else fail calls.not_found("That question has been withdrawn.")
+}
+
+// Nobody is shown who asked an unsigned question, not even an officer.
+pub fn asker_name(db: State, asked: Question) -> Text? {
+  if asked.is_signed { account.name_of(db, asked.asker_id) } else { none }
+}
+
+// A candidate's question would be free words, and their backing would steer the agenda.
+pub fn check_may_ask(db: State, user: User, election_id: Str, now: Moment) {
+  if part_of(db, user, election_id) is :candidate {
+    fail calls.forbidden("Candidates answer the questions, and can't ask or back them.")
+  }
+
+  check_campaigning(db, election_id, now)
+}
+
+// Returns why `user` can't withdraw this question, or none if they can.
+pub fn withdrawal_refusal(db: State, user: User, id: Str, now: Moment) -> Str? {
+  asked = question(db, id)
+  if asked.asker_id != user.id {
+    "That isn't your question."
+  } else if election(db, asked.election_id).phase(now) is not :campaigning {
+    "Questions and answers have closed."
+  } else {
+    none
+  }
 }

@@ -1,9 +1,12 @@
 import server/access_test { Customer }
-import server/scenarios { anonymous }
+import server/scenarios { Reply, TestClient, anonymous }
 import server/two_worlds
 import ./account { joined, signed_in }
+import ./campaign { nominate, opened, president }
 import ./main { play }
 import ./people { invited }
+import ./questions
+import ./elections
 
 // This fails if a user can see or change what's another's, or use what's only for staff. It finds
 // each export by itself. Whatever the forum is meant to share is listed here.
@@ -15,6 +18,9 @@ test "each route keeps users apart" with scenarios {
     :shared_reply("/_calls/elections/list"),
     :shared("/_calls/elections/one"),
     :shared("/_calls/elections/my_part"),
+    :shared("/_calls/questions/list"),
+    :shared("/_calls/questions/ask"),
+    :shared("/_calls/questions/set_backed"),
   ])
 }
 
@@ -33,6 +39,24 @@ test "only staff can tell what a member's email address is" with scenarios {
   })
 }
 
+test "nobody can tell who asked an unsigned question, or who backed it" with scenarios {
+  set_time_limit(5m)
+  two_worlds.run(play, worlds => {
+    (race, sue, tom) = (opened(), joined("sue"), joined("tom"))
+    _ = worlds.secretly_either(
+      owner: sue,
+      outsiders: [copy race.officer, copy race.ann.client],
+      () => ask_and_back(sue, race.id),
+      () => ask_and_back(tom, race.id),
+    )
+  })
+}
+
+fn ask_and_back(student: TestClient, election_id: Str) -> Reply {
+  id = student.send(Server.questions.ask(election_id, "Rent?", false))
+  student.post_call(Server.questions.set_backed(id, true))
+}
+
 // List what a lower role may use after `except`, so that a route that's added later is refused too.
 const only_for_admins = """
   /_calls/people/* except /_calls/people/list /_calls/people/invite /_calls/people/withdraw
@@ -46,6 +70,10 @@ fn set_up_users(name: Str) -> Customer {
   expect signed_out.post("/_calls/sign_out", "").status() == 204
   ((clerk, _), (leaver, leaver_id)) =
     (invited("clerk-{name}", :officer), invited("left-{name}", :officer))
+  election_id = admin.send(Server.elections.create(president()))
+  _ = nominate(admin, election_id, "runner-{name}", "Runner")
+  campaign.open(admin, election_id)
+  _ = user.send(Server.questions.ask(election_id, "Why?", true))
   Customer {
     people: [user],
     staff: [copy admin, copy clerk],  // They may see every user's data.

@@ -5,6 +5,7 @@ import ./account { joined, signed_in }
 import ./ballot { Terms }
 import ./elections { Settings }
 import ./people { id_of }
+import ./questions { Filter, ShownQuestion }
 import ./rows { Allowance }
 
 // Noon on a day of March 2027. Scenes start on the 1st, just after 09:00 UTC.
@@ -51,4 +52,13 @@ pub fn open(officer: TestClient, election_id: Str) {
 pub fn Campaign.change(self, settings: Settings) {
   was = @officer.send(Server.elections.one(@id)).settings
   _ = @officer.send(Server.elections.change(@id, Edit.of(was, settings)))
+}
+
+// Asks a question, and returns its id. An officer may ask as any student may.
+pub fn Campaign.ask(self, text: Str = "Why you?") -> Text {
+  @officer.send(Server.questions.ask(@id, text, true))
+}
+
+pub fn Campaign.questions(self, filter: Filter = Filter {}) -> List<ShownQuestion> {
+  @officer.send(Server.questions.list(@id, filter)).questions
 }

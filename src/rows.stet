@@ -1,4 +1,5 @@
 // The rows that the server saves. A form shows the message that follows each `where`.
+import server/store
 
 pub type UserName = Text
   where not it.is_blank() and it.char_count() <= 100, "Enter a name of up to 100 characters."
@@ -46,3 +47,25 @@ pub fn Election.phase(self, now: Moment) -> Phase {
 pub type Nicknames = Text where it.char_count() <= 200, "Keep the nicknames to 200 characters."
 
 pub data Candidate { name: UserName, nicknames: Nicknames }
+
+// ## Questions
+
+pub type QuestionText = Text
+  where not it.is_blank() and it.char_count() <= 280, "Ask a question of up to 280 characters."
+
+pub data Question {
+  election_id: Text,
+  text: QuestionText,
+  asker_id: Text,
+  is_signed: Bool,
+  asked_at: Moment,
+}
+
+pub data QuestionIndexes { election: store.Index<Text>, asker: store.Index<(Text, Text)> }
+
+pub QuestionIndexes is store.Indexes<Text, Question> {
+  fn add_keys(edit self, _id: Text, question: Question) {
+    @election.add(question.election_id)
+    @asker.add((question.election_id, question.asker_id))
+  }
+}

@@ -41,3 +41,32 @@ pub fn Change.keeps_terms(self) -> Bool {
       (key, _, _) => @before.elections.get(key.0)?.has_opened == false,
     )
 }
+
+fn Change.is_campaigning(self, election_id: Str) -> Bool {
+  @before.elections.get(election_id)?.phase(@now) == some(:campaigning)
+}
+
+// ## Questions
+
+pub fn Change.leaves_asking_to_students(self) -> Bool {
+  @after.questions.all_new_values(
+    @before.questions,
+    question => (question.election_id, question.asker_id),
+    key => key.1 == @user_id and not @before.candidates.has(key) and @is_campaigning(key.0),
+  )
+}
+
+// Rewording a question would change what its answers seem to say. Its asker may withdraw it.
+pub fn Change.keeps_questions(self) -> Bool {
+  @after.questions.all_changes(@before.questions, (_, old_row, new_row) => {
+    was = old_row else return true
+    new_row is none and was.asker_id == @user_id
+  })
+}
+
+// A question's backers go with it when it's withdrawn.
+pub fn Change.keeps_backers(self) -> Bool {
+  @after.backers.all_changes(@before.backers, (key, _, new_row) => {
+    key.1 == @user_id or (new_row is none and not @after.questions.has(key.0))
+  })
+}

@@ -4,7 +4,7 @@ import server/members
 import server/saved_state
 import server/store
 import ./roles { Role }
-import ./rows { Candidate, Election, UserName }
+import ./rows { Candidate, Election, Question, QuestionIndexes, UserName }
 import ./rules { Change }
 
 pub type State {
@@ -14,6 +14,10 @@ pub type State {
 
   // By election and account.
   pub candidates: store.Table<(Text, Text), Candidate> = store.Table(),
+  pub questions: store.Table<Text, Question, store.InMemory, QuestionIndexes> = store.Table(),
+
+  // When each student backed a question, by question and account.
+  pub backers: store.Table<(Text, Text), Moment> = store.Table(),
 }
 
 pub State is store.Tables
@@ -38,11 +42,17 @@ pub State is saved_state.Stored {
   // nothing is saved. rules.stet spells each one out.
   fn rules(before: State, after: State, edit tx: saved_state.Tx) {
     // A new table won't compile until it's listed here, as a reminder to give it a rule.
-    State { names: _, elections: _, candidates: _ } = after
+    State { names: _, elections: _, candidates: _, questions: _, backers: _ } = after
     change = Change { before, after, user_id: tx.user_id, role: tx.role, now: tx.now }
 
     tx.guard_rule("only an officer can set someone else's name", change.keeps_names())
     tx.guard_rule("only an officer runs an election", change.leaves_elections_to_officers())
     tx.guard_rule("the terms are fixed once the campaign opens", change.keeps_terms())
+    tx.guard_rule(
+      "students ask questions, and candidates don't",
+      change.leaves_asking_to_students(),
+    )
+    tx.guard_rule("a question stays as it was asked", change.keeps_questions())
+    tx.guard_rule("nobody backs a question for someone else", change.keeps_backers())
   }
 }

@@ -9,11 +9,16 @@ fn sample_state() -> State {
   sample.elections.insert("president", Election { ..new_election(), has_opened: true })
   sample.elections.insert("next", new_election())
   for id in ["ann", "bo", "cy"] { nominate(edit sample, "president", id) }
+  sample.questions.insert("rent", question_by("sue"))
   sample
 }
 
 fn nominate(edit db: State, election_id: Str, id: Str) {
   db.candidates.put((election_id, id), Candidate { name: id, nicknames: "" })
+}
+
+fn question_by(asker_id: Str) -> Question {
+  Question { election_id: "president", text: "Rent?", asker_id, is_signed: true, asked_at: noon }
 }
 
 fn new_election() -> Election {
@@ -68,4 +73,26 @@ test "the terms are fixed once the campaign opens" {
   expect broken_by_officer(db => edit_election(edit db, it => it.closes_at += 5h)) == ""
   expect broken_by_officer(noon + 1h, db => edit_election(edit db, it => it.closes_at += 5h))
     .contains(rule)
+}
+
+test "students ask questions, and candidates don't" {
+  rule = "students ask questions"
+  expect broken_by("tom", db => db.questions.put("new", question_by("tom"))) == ""
+  expect broken_by("ann", db => db.questions.put("new", question_by(each("ann", "tom"))))
+    .contains(rule)
+  expect broken_by("tom", at: noon + 1h, db => db.questions.put("new", question_by("tom")))
+    .contains(rule)
+}
+
+test "a question stays as it was asked" {
+  rule = "a question stays"
+  expect broken_by("sue", db => db.questions.remove("rent")) == ""
+  expect broken_by("tom", db => db.questions.remove("rent")).contains(rule)
+  expect broken_by("sue", db => _ = db.questions.update("rent", it => it.text = "Gym?"))
+    .contains(rule)
+}
+
+test "nobody backs a question for someone else" {
+  expect broken_by("tom", db => db.backers.put(("rent", "tom"), noon)) == ""
+  expect broken_by("sue", db => db.backers.put(("rent", "tom"), noon)).contains("nobody backs")
 }

@@ -13,7 +13,9 @@ pub view BallotEditor(election: Overview) {
   <section class="card stack" aria-label="The ballot">
     <h2>"The ballot"</h2>
     if election.ballot.is_empty() {
-      <p class="muted">"Nobody is standing yet. Candidates join as students, and you add them here."</p>
+      <p class="muted">
+        "Nobody is standing yet. Candidates join as students, and you add them here."
+      </p>
     }
     <ul class="list ballot">
       for candidate in election.ballot key candidate.id {
@@ -75,11 +77,12 @@ view NominationForm(election_id: Text) {
 view OpeningCard(election: Overview) {
   live allowance = election.settings.allowance
   live decision = calls.deciding_on(Terms { allowance: @allowance, ballot: election.ballot })
-  live terms =
-    "{election.ballot.size.with_noun("candidate", "candidates")} will have {@allowance.with_noun("word", "words")} each."
+  live terms = "{election.ballot.size.with_noun("candidate", "candidates")} will have {@allowance.with_noun("word", "words")} each."
 
   <section class="card callout" aria-label="Opening">
-    <p>"{@terms} Opening the campaign lets students ask, and fixes the ballot and the allowance."</p>
+    <p>
+      "{@terms} Opening the campaign lets students ask, and fixes the ballot and the allowance."
+    </p>
     <button
       class="primary"
       on.click={

@@ -4,7 +4,10 @@ import router
 import ../../src/elections { Overview, Phase }
 import ./layout { Shell }
 
-pub view ElectionLayout(election_id: Text, children: view()) at "/elections/{election_id}" in Shell {
+pub view ElectionLayout(
+  election_id: Text,
+  children: view(),
+) at "/elections/{election_id}" in Shell {
   live election = await Server.elections.one(election_id)
   live part = await Server.elections.my_part(election_id)
   live section = router.segments().get(2) else "questions"
@@ -39,7 +42,11 @@ pub view Status(election: Overview) {
   live closing = locale.date_time(election.settings.closes_at)
 
   <p class="phase">
-    <span class="badge" class.success={@phase is :campaigning} class.warning={@phase is :last_replies}>
+    <span
+      class="badge"
+      class.success={@phase is :campaigning}
+      class.warning={@phase is :last_replies}
+    >
       {label(@phase)}
     </span>
     <span>

@@ -41,9 +41,7 @@ view ElectionCard(election: Overview) {
     <Status election={election}/>
     <h2><a class="covers" href="/elections/{election.id}/office">{@settings.title}</a></h2>
     if not @settings.about.is_blank() { <p>{@settings.about}</p> }
-    <p class="muted">
-      "{@settings.allowance.with_commas()} words each"
-    </p>
+    <p class="muted">"{@settings.allowance.with_commas()} words each"</p>
   </li>
 }
 

@@ -1,0 +1,124 @@
+// The questions that students ask and back.
+import calls
+import text_search
+import server/backend { Now, Tx, User }
+import ./access
+import ./rows { Question, QuestionText }
+import ./state { State }
+
+// A question as one user sees it. `asker` is none if it's unsigned.
+pub data ShownQuestion {
+  key id: Text,
+  text: Text,
+  asker: Text?,
+  asked_at: Moment,
+  backers: Int,
+  is_backed_by_me: Bool,
+  may_withdraw: Bool,
+}
+
+pub fn shown(db: State, user: User, now: Moment, id: Str) -> ShownQuestion {
+  question = access.question(db, id)
+  ShownQuestion {
+    id,
+    text: question.text,
+    asker: access.asker_name(db, question),
+    asked_at: question.asked_at,
+    backers: db.backers.count_under(id),
+    is_backed_by_me: db.backers.has((id, user.id)),
+    may_withdraw: access.withdrawal_refusal(db, user, id, now) is none,
+  }
+}
+
+pub type Order = most_wanted | newest
+pub type PageNumber = Int where 1 <= it <= 1_000_000
+
+pub data Filter { order: Order = :most_wanted, search: Text = "", page: PageNumber = 1 }
+
+// `total` counts the questions on all of the pages.
+pub data QuestionPage { questions: List<ShownQuestion>, total: Int, page: Int, page_count: Int }
+
+const page_size = 20
+
+// A page that's past the end gives the last one.
+export query list(
+  user: User,
+  db: State,
+  now: Now,
+  election_id: Text,
+  filter: Filter,
+) -> QuestionPage {
+  ids = matching(db, election_id, filter)
+  page_count = max(1, ids.size.ceil_div(page_size))
+  page = min(filter.page, page_count)
+  on_page = ids[(page - 1) * page_size..min(page * page_size, ids.size)]
+  QuestionPage {
+    questions: on_page.map(id => shown(db, user, now, id)),
+    total: ids.size,
+    page,
+    page_count,
+  }
+}
+
+// Of two questions with as many backers, the one that has waited longer comes first.
+fn matching(db: State, election_id: Str, filter: Filter) -> List<Text> {
+  var ids = List<Text>()
+  for row in db.questions.all_with_key(it => it.election, election_id) {
+    if has_words(row.value().text, filter.search) { ids.push(row.key()) }
+  }
+
+  match filter.order {
+    :newest => ids.reverse()
+    :most_wanted => ids.sort_by(id => -db.backers.count_under(id))
+  }
+
+  ids
+}
+
+fn has_words(text: Str, search: Str) -> Bool {
+  search.first_bytes(200).words().list().all(word => text_search.contains(text, word))
+}
+
+// Without a limit, one student could bury the others' questions, and run up everyone's skips.
+const most_questions_each = 10
+
+export mutation ask(
+  user: User,
+  edit db: State,
+  edit tx: Tx,
+  election_id: Text,
+  text: QuestionText,
+  is_signed: Bool,
+) -> Text {
+  access.check_may_ask(db, user, election_id, tx.now)
+  if db.questions.count_by(it => it.asker, (election_id, user.id)) >= most_questions_each {
+    fail calls.forbidden(
+      "You've asked {most_questions_each} questions, which is the most for one election."
+    )
+  }
+
+  id = tx.new_id()
+  db.questions.insert(id, Question {
+    election_id,
+    text,
+    asker_id: user.id,
+    is_signed,
+    asked_at: tx.now,
+  })
+
+  id
+}
+
+export mutation set_backed(user: User, edit db: State, edit tx: Tx, id: Text, is_backed: Bool) {
+  access.check_may_ask(db, user, access.question(db, id).election_id, tx.now)
+  if is_backed { db.backers.put((id, user.id), tx.now) } else { db.backers.remove((id, user.id)) }
+}
+
+export mutation withdraw(user: User, edit db: State, edit tx: Tx, id: Text) {
+  if access.withdrawal_refusal(db, user, id, tx.now) is some(reason) {
+    fail calls.forbidden(reason)
+  }
+
+  db.questions.remove(id)
+  for key in db.backers.all().under(id).keys() { db.backers.remove(key) }
+}
