@@ -39,3 +39,7 @@ fieldset[name=code] { display: contents }
 :has(> * > a.covers):hover { border-color: var(--ring) }
 a.covers { color: inherit; text-decoration: none }
 a.covers::after { content: ""; position: absolute; inset: 0 }
+
+/* Who wrote something and when, in small type */
+.byline { display: flex; flex-wrap: wrap; align-items: baseline; gap: 0.1rem 0.75rem; color: var(--muted-foreground); font-size: 0.8125rem }
+.byline .link { font-size: inherit }

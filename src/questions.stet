@@ -36,7 +36,7 @@ pub type PageNumber = Int where 1 <= it <= 1_000_000
 pub data Filter { order: Order = :most_wanted, search: Text = "", page: PageNumber = 1 }
 
 // `total` counts the questions on all of the pages.
-pub data QuestionPage { questions: List<ShownQuestion>, total: Int, page: Int, page_count: Int }
+pub data QuestionPage { questions: List<ShownQuestion>, total: Int, page: Size, page_count: Size }
 
 const page_size = 20
 

@@ -1,3 +1,4 @@
+import test_tabs { css }
 import server/scenarios { wait }
 import ./account { joined }
 import ./campaign { opened, prepared }
@@ -81,5 +82,45 @@ test "only its asker can withdraw a question" {
     expect race.questions().is_empty()
     expect sue.send(Server.questions.set_backed(id, true)) fails e
       and e.message.contains("withdrawn")
+  })
+}
+
+// ## Through the page
+
+test "a student asks with and without their name, backs a question and withdraws one"
+    with test_tabs {
+  play(() => {
+    race = opened()
+    tab = joined("sue").open_tab("/")
+    tab.click("President")
+    expect tab.is_visible("Nobody has asked a question yet.")
+    tab.type("Your question", "Rent?")
+    tab.click("Ask")
+    tab.type("Your question", "Gym?")
+    tab.click("Show my name")
+    tab.click("Ask")
+    expect tab.texts(css(".question h3")) == ["Gym?", "Rent?"]
+    expect tab.texts(css(".question .byline > span")) == ["Asked by a student", "Asked by sue"]
+
+    race.officer.send(Server.questions.set_backed(race.questions()[0].id, true))
+    tab.click("Back “Rent?”")
+    tab.click("Most wanted")
+    expect tab.texts(css(".question h3")) == ["Rent?", "Gym?"]
+    expect tab.texts(css(".back")) == ["2", "0"]
+
+    tab.click("Withdraw “Rent?”")
+    tab.click("Withdraw")
+    expect tab.texts(css(".question h3")) == ["Gym?"]
+    tab.type("Search the questions", "rent")
+    expect tab.is_visible("No question has those words.")
+  })
+}
+
+test "a candidate's page offers no way to ask or back" with test_tabs {
+  play(() => {
+    race = opened()
+    _ = race.ask("Rent?")
+    tab = race.ann.client.open_tab("/elections/{race.id}")
+    expect tab.is_disabled("Back “Rent?”") and not tab.is_visible("Ask")
   })
 }

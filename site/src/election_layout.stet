@@ -19,6 +19,9 @@ pub view ElectionLayout(
     if not @election.settings.about.is_blank() { <p>{@election.settings.about}</p> }
   </hgroup>
   <nav class="sections" aria-label="This election">
+    <a href="/elections/{election_id}" aria-current={if @section == "questions" { "page" }}>
+      "Questions"
+    </a>
     if @part is :officer {
       <a href="/elections/{election_id}/office" aria-current={if @section == "office" { "page" }}>
         "Officer's desk"

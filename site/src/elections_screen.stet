@@ -39,7 +39,7 @@ view ElectionCard(election: Overview) {
 
   <li class="card stack">
     <Status election={election}/>
-    <h2><a class="covers" href="/elections/{election.id}/office">{@settings.title}</a></h2>
+    <h2><a class="covers" href="/elections/{election.id}">{@settings.title}</a></h2>
     if not @settings.about.is_blank() { <p>{@settings.about}</p> }
     <p class="muted">"{@settings.allowance.with_commas()} words each"</p>
   </li>

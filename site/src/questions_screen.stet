@@ -1,0 +1,76 @@
+// An election's first screen: the questions, and the form for asking one.
+import icons { Icon }
+import widgets/toasts
+import ../../src/elections
+import ../../src/questions { Filter, Order, PageNumber }
+import ./election_layout { ElectionLayout }
+import ./question_list { QuestionList }
+
+view QuestionsScreen(
+  election_id: Text,
+  edit order: Order = :most_wanted,
+  edit search: Text = "",
+  edit page: PageNumber = 1,
+) at "/elections/{election_id}" in ElectionLayout {
+  live election = await Server.elections.one(election_id)
+  live part = await Server.elections.my_part(election_id)
+  live found = await Server.questions.list(election_id, Filter { order: @order, search: @search, page: @page })
+  live may_ask = @election.phase is :campaigning and @part is not :candidate
+
+  if @may_ask {
+    <AskForm election_id={election_id} on.ask={(@order, @search, @page) = (:newest, "", 1)}/>
+  }
+  <div class="toolbar">
+    <div class="segmented" role="group" aria-label="Order">
+      for choice in Order.all {
+        <button aria-pressed={@order == choice} on.click={(@order, @page) = (choice, 1)}>
+          if choice is :newest { "Newest" } else { "Most wanted" }
+        </button>
+      }
+    </div>
+    <div class="input">
+      <Icon name={icons.search}/>
+      <input
+        type="search"
+        aria-label="Search the questions"
+        placeholder="Search"
+        value={edit @search}
+        on.input={@page = 1}
+      />
+    </div>
+  </div>
+  <QuestionList found={@found} election={@election} may_back={@may_ask} on.turn={@page = value}>
+    if @election.phase is :preparing {
+      "Questions can be asked once the campaign opens."
+    } else if @search.is_blank() {
+      "Nobody has asked a question yet."
+    } else {
+      "No question has those words."
+    }
+  </QuestionList>
+}
+
+view AskForm(election_id: Text, on.ask) {
+  <form
+    class="card ask"
+    on.submit={
+      _ = await Server.questions.ask(election_id, form)
+      form.reset()
+      toasts.show("Your question is up.", kind: :success)
+      await on.ask()
+    }
+  >
+    <div>
+      <textarea
+        name="text"
+        aria-label="Your question"
+        placeholder="What do you want every candidate to answer?"
+        required
+      ></textarea>
+    </div>
+    <div class="row">
+      <label><input type="checkbox" name="is_signed" checked/> "Show my name"</label>
+      <button class="primary end">"Ask"</button>
+    </div>
+  </form>
+}
