@@ -5,7 +5,7 @@ import server/backend { Staff, User }
 import server/members { Member }
 import ./account
 import ./roles { Role }
-import ./rows { Election, Phase, Question }
+import ./rows { Answer, Election, Phase, Question }
 import ./state { State }
 
 pub fn is_officer(user: User) -> Bool { user.role >= Role.officer.rank() }
@@ -88,7 +88,31 @@ pub fn withdrawal_refusal(db: State, user: User, id: Str, now: Moment) -> Str? {
     "That isn't your question."
   } else if election(db, asked.election_id).phase(now) is not :campaigning {
     "Questions and answers have closed."
+  } else if db.answers.count_by(it => it.question, id) > 0 {
+    "A candidate has spent words on that question, so it stays."
   } else {
     none
   }
+}
+
+// ## Answers
+
+pub fn answer(db: State, id: Str) -> Answer {
+  db.answers.get(id) else fail calls.not_found("There's no such answer.")
+}
+
+pub fn question_to_answer(db: State, user: User, id: Str, now: Moment) -> Question {
+  asked = question(db, id)
+  if part_of(db, user, asked.election_id) is not :candidate {
+    fail calls.forbidden("Only this election's candidates can answer.")
+  }
+
+  check_campaigning(db, asked.election_id, now)
+  asked
+}
+
+pub fn own_answer(db: State, user: User, id: Str) -> Answer {
+  found = answer(db, id)
+  if found.author_id != user.id { fail calls.forbidden("That isn't your answer.") }
+  found
 }

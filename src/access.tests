@@ -71,11 +71,12 @@ fn set_up_users(name: Str) -> Customer {
   ((clerk, _), (leaver, leaver_id)) =
     (invited("clerk-{name}", :officer), invited("left-{name}", :officer))
   election_id = admin.send(Server.elections.create(president()))
-  _ = nominate(admin, election_id, "runner-{name}", "Runner")
+  runner = nominate(admin, election_id, "runner-{name}", "Runner")
   campaign.open(admin, election_id)
-  _ = user.send(Server.questions.ask(election_id, "Why?", true))
+  asked = List.filled_by(3, _ => user.send(Server.questions.ask(election_id, "Why?", true)))
+  _ = runner.answer(asked[0], "Because")
   Customer {
-    people: [user],
+    people: [user, runner.client],
     staff: [copy admin, copy clerk],  // They may see every user's data.
     staff_only: [
       "/_calls/people/*", "/_calls/ballot/*", "/_calls/elections/create",

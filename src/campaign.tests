@@ -7,6 +7,7 @@ import ./elections { Settings }
 import ./people { id_of }
 import ./questions { Filter, ShownQuestion }
 import ./rows { Allowance }
+import ./answers
 
 // Noon on a day of March 2027. Scenes start on the 1st, just after 09:00 UTC.
 pub fn march(day: Int) -> Moment { Moment.from_seconds(1_803_902_400) + 24h * (day - 1) }
@@ -62,3 +63,16 @@ pub fn Campaign.ask(self, text: Str = "Why you?") -> Text {
 pub fn Campaign.questions(self, filter: Filter = Filter {}) -> List<ShownQuestion> {
   @officer.send(Server.questions.list(@id, filter)).questions
 }
+
+// Each candidate's words left, questions answered and questions skipped, as in "Ann 17 1 2".
+pub fn Campaign.standings(self) -> List<Text> {
+  @officer.send(Server.elections.one(@id)).standings.map(it => {
+    "{it.name.cut(' ').0} {it.words_left} {it.answered} {it.skipped}"
+  })
+}
+
+pub fn Runner.answer(self, question_id: Str, text: Str) -> Text {
+  @client.send(Server.answers.post(question_id, text))
+}
+
+pub fn filler(word_count: Int) -> Text { "word ".repeat(word_count) }

@@ -5,6 +5,7 @@ import ../share/naming { Nameable }
 import ./access
 import ./ballot
 import ./rows { About, Allowance, Election, Title }
+import ./standings { Standing }
 import ./state { State }
 
 // What an officer chooses about an election.
@@ -19,6 +20,7 @@ pub data Overview {
   phase: Phase,
   replies_close_at: Moment,
   ballot: List<Nameable>,
+  standings: List<Standing>,
 }
 
 fn Settings.new(election: Election) -> Settings {
@@ -34,6 +36,7 @@ fn overview(db: State, now: Moment, id: Str) -> Overview {
     phase: election.phase(now),
     replies_close_at: election.closes_at + rows.time_to_reply,
     ballot: ballot.of(db, id),
+    standings: standings.of(db, id, election),
   }
 }
 

@@ -69,3 +69,33 @@ pub QuestionIndexes is store.Indexes<Text, Question> {
     @asker.add((question.election_id, question.asker_id))
   }
 }
+
+// ## Answers
+
+pub type PostText = Text where it.char_count() <= 6_000, "Keep it to 6,000 characters."
+pub type WordCount = Size where it >= 1
+
+// What a candidate wrote. Deleting it takes away only the text, so its length stays on record.
+pub data Post { text: PostText?, words: WordCount, posted_at: Moment }
+
+pub fn Post.deleted(self) -> Post {
+  claim result.text is none and result.words == @words and result.posted_at == @posted_at
+
+  Post { ..self, text: none }
+}
+
+pub data Answer { election_id: Text, question_id: Text, author_id: Text, post: Post }
+
+pub data AnswerIndexes {
+  question: store.Index<Text>,
+  author: store.Index<(Text, Text)>,   // with the election first
+  on_show: store.Index<(Text, Text)>,  // by question and author, unless it's deleted
+}
+
+pub AnswerIndexes is store.Indexes<Text, Answer> {
+  fn add_keys(edit self, _id: Text, answer: Answer) {
+    @question.add(answer.question_id)
+    @author.add((answer.election_id, answer.author_id))
+    if answer.post.text is not none { @on_show.add_unique((answer.question_id, answer.author_id)) }
+  }
+}

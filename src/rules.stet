@@ -1,7 +1,9 @@
 // What each of the rules in state.stet means. They look only at the rows that a change has touched,
 // so they stay cheap as the tables grow. In `all_changes`, a row is none before it's added and
 // after it's removed.
+import ../share/words
 import ./roles { Role }
+import ./rows { Answer, Post }
 import ./state { State }
 
 // One transaction: the data before and after it, and who made it when.
@@ -56,11 +58,14 @@ pub fn Change.leaves_asking_to_students(self) -> Bool {
   )
 }
 
-// Rewording a question would change what its answers seem to say. Its asker may withdraw it.
+// Rewording a question would change what its answers seem to say. Its asker may withdraw it, but
+// not once someone has paid to answer it.
 pub fn Change.keeps_questions(self) -> Bool {
-  @after.questions.all_changes(@before.questions, (_, old_row, new_row) => {
+  @after.questions.all_changes(@before.questions, (id, old_row, new_row) => {
     was = old_row else return true
-    new_row is none and was.asker_id == @user_id
+    new_row is none
+      and was.asker_id == @user_id
+      and @before.answers.count_by(it => it.question, id) == 0
   })
 }
 
@@ -68,5 +73,40 @@ pub fn Change.keeps_questions(self) -> Bool {
 pub fn Change.keeps_backers(self) -> Bool {
   @after.backers.all_changes(@before.backers, (key, _, new_row) => {
     key.1 == @user_id or (new_row is none and not @after.questions.has(key.0))
+  })
+}
+
+// ## Answers
+
+pub fn Change.stays_within_allowance(self) -> Bool {
+  @after.spent.all_changes(@before.spent, (key, _, total) => {
+    @after.elections.get(key.0) is some(election) and (total else 0) <= election.allowance
+  })
+}
+
+pub fn Change.refunds_nothing(self) -> Bool {
+  @after.spent.all_changes(@before.spent, (_, was, total) => (total else 0) >= (was else 0))
+}
+
+pub fn Change.adds_answers_fairly(self) -> Bool {
+  @after.answers.all_changes(@before.answers, (_, old_row, new_row) => {
+    if old_row is not none { return true }
+    answer = new_row else return true
+    answer.author_id == @user_id
+      and @before.candidates.has((answer.election_id, @user_id))
+      and @before.questions.get(answer.question_id)?.election_id == answer.election_id
+      and @is_campaigning(answer.election_id)
+      and @is_fresh_and_counted(answer.post)
+  })
+}
+
+fn Change.is_fresh_and_counted(self, post: Post) -> Bool {
+  post.posted_at == @now and post.text is some(text) and post.words == words.count(text)
+}
+
+pub fn Change.keeps_answers(self) -> Bool {
+  @after.answers.all_changes(@before.answers, (_, old_row, new_row) => {
+    was = old_row else return true
+    was.author_id == @user_id and new_row == Answer { ..was, post: was.post.deleted() }
   })
 }

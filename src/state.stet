@@ -4,7 +4,7 @@ import server/members
 import server/saved_state
 import server/store
 import ./roles { Role }
-import ./rows { Candidate, Election, Question, QuestionIndexes, UserName }
+import ./rows { Answer, AnswerIndexes, Candidate, Election, Question, QuestionIndexes, UserName }
 import ./rules { Change }
 
 pub type State {
@@ -18,6 +18,10 @@ pub type State {
 
   // When each student backed a question, by question and account.
   pub backers: store.Table<(Text, Text), Moment> = store.Table(),
+  pub answers: store.Table<Text, Answer, store.InMemory, AnswerIndexes> = store.Table(),
+
+  // The words that each candidate has spent, by election and account.
+  pub spent: store.Table<(Text, Text), Size> = store.Table(),
 }
 
 pub State is store.Tables
@@ -42,7 +46,16 @@ pub State is saved_state.Stored {
   // nothing is saved. rules.stet spells each one out.
   fn rules(before: State, after: State, edit tx: saved_state.Tx) {
     // A new table won't compile until it's listed here, as a reminder to give it a rule.
-    State { names: _, elections: _, candidates: _, questions: _, backers: _ } = after
+    State {
+      names: _,
+      elections: _,
+      candidates: _,
+      questions: _,
+      backers: _,
+      answers: _,
+      spent: _,
+    } = after
+
     change = Change { before, after, user_id: tx.user_id, role: tx.role, now: tx.now }
 
     tx.guard_rule("only an officer can set someone else's name", change.keeps_names())
@@ -54,5 +67,22 @@ pub State is saved_state.Stored {
     )
     tx.guard_rule("a question stays as it was asked", change.keeps_questions())
     tx.guard_rule("nobody backs a question for someone else", change.keeps_backers())
+    tx.guard_rule("no candidate overspends", change.stays_within_allowance())
+    tx.guard_rule("nothing is refunded", change.refunds_nothing())
+    tx.guard_rule("a candidate answers for themselves, in time", change.adds_answers_fairly())
+    tx.guard_rule("an answer can only be deleted, by its author", change.keeps_answers())
+  }
+
+  // These are true of all the rows, and a new release tests them before it starts.
+  fn invariants(before: State, after: State, edit checks: saved_state.Checks) {
+    adds_up = after.answers.totals_match(
+      before.answers,
+      key: answer => (answer.election_id, answer.author_id),
+      amount: answer => answer.post.words,
+      totals: after.spent,
+      totals_before: before.spent,
+      total: total => total,
+    )
+    checks.guard_rule("a candidate has spent the words in their answers", adds_up)
   }
 }

@@ -1,15 +1,20 @@
 // These tests break each rule in `State.rules` on purpose. The mutations never do, so nothing else
 // would notice if a rule were weakened or removed.
+import ../share/words
+import ./rows { Post }
 
 const noon = Moment.from_seconds(1_800_000_000)
 
-// Ann, Bo and Cy are campaigning for president, and the next election is being prepared.
+// Ann, Bo and Cy are campaigning for president, and the next election is being prepared. Ann has
+// spent four of her ten words.
 fn sample_state() -> State {
   var sample = State {}
   sample.elections.insert("president", Election { ..new_election(), has_opened: true })
   sample.elections.insert("next", new_election())
   for id in ["ann", "bo", "cy"] { nominate(edit sample, "president", id) }
   sample.questions.insert("rent", question_by("sue"))
+  sample.questions.insert("gym", question_by("sue"))
+  force_answer(edit sample, "first", "ann", "rent", "It is too high")
   sample
 }
 
@@ -19,6 +24,20 @@ fn nominate(edit db: State, election_id: Str, id: Str) {
 
 fn question_by(asker_id: Str) -> Question {
   Question { election_id: "president", text: "Rent?", asker_id, is_signed: true, asked_at: noon }
+}
+
+fn post_of(text: Str) -> Post {
+  Post { text: Text(text), words: words.count(text), posted_at: noon }
+}
+
+// Saves an answer and charges for it, without any of the mutation's checks.
+fn force_answer(edit db: State, id: Str, author_id: Str, question_id: Str, text: Str) {
+  post = post_of(text)
+  db.answers.insert(id, Answer { election_id: "president", question_id, author_id, post })
+  db.spent.put(
+    ("president", author_id),
+    (db.spent.get(("president", author_id)) else 0) + post.words,
+  )
 }
 
 fn new_election() -> Election {
@@ -86,8 +105,9 @@ test "students ask questions, and candidates don't" {
 
 test "a question stays as it was asked" {
   rule = "a question stays"
-  expect broken_by("sue", db => db.questions.remove("rent")) == ""
-  expect broken_by("tom", db => db.questions.remove("rent")).contains(rule)
+  expect broken_by("sue", db => db.questions.remove("gym")) == ""
+  expect broken_by("sue", db => db.questions.remove("rent")).contains(rule)
+  expect broken_by("tom", db => db.questions.remove("gym")).contains(rule)
   expect broken_by("sue", db => _ = db.questions.update("rent", it => it.text = "Gym?"))
     .contains(rule)
 }
@@ -95,4 +115,56 @@ test "a question stays as it was asked" {
 test "nobody backs a question for someone else" {
   expect broken_by("tom", db => db.backers.put(("rent", "tom"), noon)) == ""
   expect broken_by("sue", db => db.backers.put(("rent", "tom"), noon)).contains("nobody backs")
+}
+
+// Returns the rule that's broken if `user_id` answers the question about the gym for `author_id`.
+fn broken_by_answer(user_id: Str, author_id: Str, text: Str, at: Moment = noon) -> Text {
+  broken_by(user_id, at: at, db => {
+    force_answer(edit db, "new", author_id, "gym", text)
+    _ = db.answers.update("new", it => it.post.posted_at = at)
+  })
+}
+
+test "no candidate overspends" {
+  expect broken_by_answer("ann", "ann", "1 2 3 4 5 6") == ""
+  expect broken_by_answer("ann", "ann", "1 2 3 4 5 6 7").contains("no candidate overspends")
+}
+
+test "nothing is refunded" {
+  refunding = broken_by("ann", db => {
+    db.answers.remove("first")
+    db.spent.remove(("president", "ann"))
+  })
+
+  expect refunding.contains("nothing is refunded")
+}
+
+test "a candidate answers for themselves, in time, and pays for every word" {
+  rule = "answers for themselves"
+  expect broken_by_answer("bo", "ann", "No").contains(rule)
+  expect broken_by_answer("sue", "sue", "No").contains(rule)
+  expect broken_by_answer("ann", "ann", "No", at: noon + 1h).contains(rule)
+
+  undercharging = broken_by("bo", db => {
+    force_answer(edit db, "new", "bo", "gym", "No")
+    _ = db.answers.update("new", it => it.post.text = "No, not ever")
+  })
+
+  expect undercharging.contains(rule)
+}
+
+test "an answer can only be deleted, by its author" {
+  rule = "an answer can only be deleted"
+  expect broken_by("ann", db => _ = db.answers.update("first", it => it.post.text = none)) == ""
+  expect broken_by_officer(db => _ = db.answers.update("first", it => it.post.text = none))
+    .contains(rule)
+  expect broken_by(
+    "ann",
+    db => _ = db.answers.update("first", it => it.post.text = "It is too low"),
+  ).contains(rule)
+}
+
+test "a candidate has spent the words in their answers" {
+  expect broken_by("ann", db => db.spent.put(("president", "ann"), 5))
+    .contains("has spent the words")
 }

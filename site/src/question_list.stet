@@ -1,6 +1,6 @@
 // A page of questions, and the parts of one that other screens show too.
-import extra/data_table/pagination { Pagination }
 import icons { Icon }
+import extra/data_table/pagination { Pagination }
 import widgets/dialog
 import widgets/relative_time { RelativeTime }
 import ../../src/elections { Overview }
@@ -30,7 +30,11 @@ pub view QuestionList(
     </ul>
   }
   if found.page_count > 1 {
-    <Pagination page={found.page} page_count={found.page_count} on.change={on.turn(PageNumber.of(value) else 1)}/>
+    <Pagination
+      page={found.page}
+      page_count={found.page_count}
+      on.change={on.turn(PageNumber.of(value) else 1)}
+    />
   }
 }
 
@@ -63,7 +67,12 @@ pub view Byline(question: ShownQuestion) {
         class="link"
         aria-label="Withdraw “{question.text}”"
         on.click={
-          if await dialog.confirm("Withdraw your question?", question.text, accept: "Withdraw", is_destructive: true) {
+          if await dialog.confirm(
+            "Withdraw your question?",
+            question.text,
+            accept: "Withdraw",
+            is_destructive: true,
+          ) {
             await Server.questions.withdraw(question.id)
           }
         }

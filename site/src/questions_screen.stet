@@ -14,7 +14,8 @@ view QuestionsScreen(
 ) at "/elections/{election_id}" in ElectionLayout {
   live election = await Server.elections.one(election_id)
   live part = await Server.elections.my_part(election_id)
-  live found = await Server.questions.list(election_id, Filter { order: @order, search: @search, page: @page })
+  live found =
+    await Server.questions.list(election_id, Filter { order: @order, search: @search, page: @page })
   live may_ask = @election.phase is :campaigning and @part is not :candidate
 
   if @may_ask {

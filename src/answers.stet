@@ -1,0 +1,44 @@
+// Candidates spend their words on answers.
+import calls
+import server/backend { Tx, User }
+import ./access
+import ./posts
+import ./rows { Answer, PostText }
+import ./state { State }
+
+pub fn words_spent(db: State, election_id: Str, candidate_id: Str) -> Size {
+  db.spent.get((election_id, candidate_id)) else 0
+}
+
+pub fn has_answered(db: State, question_id: Str, candidate_id: Str) -> Bool {
+  db.answers.count_by(it => it.on_show, (question_id, candidate_id)) > 0
+}
+
+// Mutations take effect one at a time, so of two answers that are posted at once, the second finds
+// that the first has been paid for.
+export mutation post(
+  user: User,
+  edit db: State,
+  edit tx: Tx,
+  question_id: Text,
+  text: PostText,
+) -> Text {
+  election_id = access.question_to_answer(db, user, question_id, tx.now).election_id
+  if has_answered(db, question_id, user.id) {
+    fail calls.forbidden("You've already answered this question.")
+  }
+
+  spent = words_spent(db, election_id, user.id)
+  left = access.election(db, election_id).allowance - spent
+  written = posts.within(left, text, tx.now, "you have {left.with_commas()} left")
+  id = tx.new_id()
+  db.spent.put((election_id, user.id), spent + written.words)
+  db.answers.insert(id, Answer { election_id, question_id, author_id: user.id, post: written })
+  id
+}
+
+// An answer can't be edited, so its id says exactly what the candidate saw.
+export mutation delete(user: User, edit db: State, id: Text) {
+  answer = access.own_answer(db, user, id)
+  db.answers.put(id, Answer { ..answer, post: answer.post.deleted() })
+}

@@ -1,0 +1,27 @@
+// How each candidate has used their words, and how many questions they've skipped.
+import ./answers
+import ./ballot
+import ./rows { Election }
+import ./state { State }
+
+pub data Standing { key id: Text, name: Text, words_left: Int, answered: Int, skipped: Int }
+
+// They're in the ballot's order.
+pub fn of(db: State, election_id: Str, election: Election) -> List<Standing> {
+  asked = db.questions.count_by(it => it.election, election_id)
+  ballot.of(db, election_id).map(candidate => {
+    answered = count_answered(db, election_id, candidate.id)
+    Standing {
+      id: candidate.id,
+      name: candidate.name,
+      words_left: election.allowance - answers.words_spent(db, election_id, candidate.id),
+      answered,
+      skipped: asked - answered,
+    }
+  })
+}
+
+fn count_answered(db: State, election_id: Str, candidate_id: Str) -> Int {
+  theirs = db.answers.all_with_key(it => it.author, (election_id, candidate_id)).values()
+  theirs.count(answer => answer.post.text is not none)
+}
