@@ -31,16 +31,17 @@ pub fn election(db: State, id: Str) -> Election {
   db.elections.get(id) else fail calls.not_found("There's no such election.")
 }
 
-pub fn election_to_run(db: State, officer: Staff, id: Str) -> Election {
-  if db.candidates.has((id, officer.id)) {
+// For an export that takes `Staff`, which has already refused anyone who isn't an officer.
+pub fn election_to_run(db: State, officer_id: Str, id: Str) -> Election {
+  if db.candidates.has((id, officer_id)) {
     fail calls.forbidden("You're a candidate in this election, so you can't be its officer.")
   }
 
   election(db, id)
 }
 
-pub fn election_to_prepare(db: State, officer: Staff, id: Str) -> Election {
-  found = election_to_run(db, officer, id)
+pub fn election_to_prepare(db: State, officer_id: Str, id: Str) -> Election {
+  found = election_to_run(db, officer_id, id)
   if found.has_opened {
     fail calls.forbidden("The campaign has opened, so that's now fixed.")
   }

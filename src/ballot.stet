@@ -27,7 +27,7 @@ const most_suggestions = 8
 // Finds students who could be added to the ballot, by their name or address.
 export query suggest(officer: Staff, election_id: Text, search: Text) -> List<Student> {
   db = database.state()
-  _ = access.election_to_run(db, officer, election_id)
+  _ = access.election_to_run(db, officer.id, election_id)
   var found = List<Student>()
   for member in database.members().list().items {
     if not access.may_stand(member) or db.candidates.has((election_id, member.id)) { continue }
@@ -41,7 +41,7 @@ export query suggest(officer: Staff, election_id: Text, search: Text) -> List<St
 
 // Without a `name`, the ballot has the one on their account.
 export mutation add(
-  officer: Staff,
+  _: Staff,
   edit db: State,
   edit tx: Tx,
   election_id: Text,
@@ -49,7 +49,7 @@ export mutation add(
   name: UserName?,
   nicknames: Nicknames,
 ) {
-  _ = access.election_to_prepare(db, officer, election_id)
+  _ = access.election_to_prepare(db, tx.user_id, election_id)
   member = tx.members.get(student_id) else fail calls.invalid("Choose a student.")
   if not access.may_stand(member) {
     fail calls.invalid("Only a student with an active account can stand, and not an officer.")
@@ -68,22 +68,22 @@ export mutation add(
   db.candidates.insert((election_id, student_id), Candidate { name: ballot_name, nicknames })
 }
 
-export mutation remove(officer: Staff, edit db: State, election_id: Text, candidate_id: Text) {
-  _ = access.election_to_prepare(db, officer, election_id)
+export mutation remove(
+  _: Staff,
+  edit db: State,
+  edit tx: Tx,
+  election_id: Text,
+  candidate_id: Text,
+) {
+  _ = access.election_to_prepare(db, tx.user_id, election_id)
   db.candidates.remove((election_id, candidate_id))
 }
 
 // All that opening the campaign makes final.
 pub data Terms { allowance: Int, ballot: List<Nameable> }
 
-export mutation open(
-  officer: Staff,
-  edit db: State,
-  edit tx: Tx,
-  election_id: Text,
-  seen: Seen<Terms>,
-) {
-  var election = access.election_to_prepare(db, officer, election_id)
+export mutation open(_: Staff, edit db: State, edit tx: Tx, election_id: Text, seen: Seen<Terms>) {
+  var election = access.election_to_prepare(db, tx.user_id, election_id)
   ballot = of(db, election_id)
   seen.check_unchanged(Terms { allowance: election.allowance, ballot })
   if ballot.is_empty() {

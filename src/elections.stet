@@ -59,13 +59,13 @@ export mutation create(_: Staff, edit db: State, edit tx: Tx, settings: Settings
 }
 
 export mutation change(
-  officer: Staff,
+  _: Staff,
   edit db: State,
   edit tx: Tx,
   id: Text,
   settings: Edit<Settings>,
 ) -> Settings {
-  saved = access.election_to_run(db, officer, id)
+  saved = access.election_to_run(db, tx.user_id, id)
   Settings { title, about, allowance, closes_at } = settings.over(Settings(saved))
   if saved.has_opened and allowance != saved.allowance {
     fail calls.forbidden("The campaign has opened, so the allowance is fixed.")

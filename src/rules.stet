@@ -22,8 +22,9 @@ pub fn Change.keeps_names(self) -> Bool {
 // ## Elections
 
 pub fn Change.leaves_elections_to_officers(self) -> Bool {
-  @after.elections.all_changes(@before.elections, (id, _, _) => @is_by_officer_of(id))
-    and @after.candidates.all_changes(@before.candidates, (key, _, _) => @is_by_officer_of(key.0))
+  @after.elections.all_changes(@before.elections, (id, old_row, _) => {
+    if old_row is none { @is_by_officer() } else { @is_by_officer_of(id) }
+  }) and @after.candidates.all_changes(@before.candidates, (key, _, _) => @is_by_officer_of(key.0))
 }
 
 // The allowance and the ballot stay as they were, and an election that has closed isn't reopened.

@@ -45,32 +45,43 @@ pub State is saved_state.Stored {
   // This runs after every change, whichever mutation, job or sign-up made it. If a rule is broken,
   // nothing is saved. rules.stet spells each one out.
   fn rules(before: State, after: State, edit tx: saved_state.Tx) {
-    // A new table won't compile until it's listed here, as a reminder to give it a rule.
-    State {
-      names: _,
-      elections: _,
-      candidates: _,
-      questions: _,
-      backers: _,
-      answers: _,
-      spent: _,
-    } = after
-
     change = Change { before, after, user_id: tx.user_id, role: tx.role, now: tx.now }
 
-    tx.guard_rule("only an officer can set someone else's name", change.keeps_names())
-    tx.guard_rule("only an officer runs an election", change.leaves_elections_to_officers())
-    tx.guard_rule("the terms are fixed once the campaign opens", change.keeps_terms())
-    tx.guard_rule(
+    kept_names = tx.keeps_rule("only an officer can set someone else's name", change.keeps_names())
+    proved require kept_names
+
+    kept_officers =
+      tx.keeps_rule("only an officer runs an election", change.leaves_elections_to_officers())
+    proved require kept_officers
+
+    kept_terms = tx.keeps_rule("the terms are fixed once the campaign opens", change.keeps_terms())
+    proved require kept_terms
+
+    kept_asking = tx.keeps_rule(
       "students ask questions, and candidates don't",
       change.leaves_asking_to_students(),
     )
-    tx.guard_rule("a question stays as it was asked", change.keeps_questions())
-    tx.guard_rule("nobody backs a question for someone else", change.keeps_backers())
-    tx.guard_rule("no candidate overspends", change.stays_within_allowance())
-    tx.guard_rule("nothing is refunded", change.refunds_nothing())
-    tx.guard_rule("a candidate answers for themselves, in time", change.adds_answers_fairly())
-    tx.guard_rule("an answer can only be deleted, by its author", change.keeps_answers())
+    proved require kept_asking
+
+    kept_questions = tx.keeps_rule("a question stays as it was asked", change.keeps_questions())
+    proved require kept_questions
+
+    kept_backers = tx.keeps_rule("nobody backs a question for someone else", change.keeps_backers())
+    proved require kept_backers
+
+    kept_allowance = tx.keeps_rule("no candidate overspends", change.stays_within_allowance())
+    proved require kept_allowance
+
+    kept_no_refunds = tx.keeps_rule("nothing is refunded", change.refunds_nothing())
+    proved require kept_no_refunds
+
+    kept_answering =
+      tx.keeps_rule("a candidate answers for themselves, in time", change.adds_answers_fairly())
+    proved require kept_answering
+
+    kept_answers =
+      tx.keeps_rule("an answer can only be deleted, by its author", change.keeps_answers())
+    proved require kept_answers
   }
 
   // These are true of all the rows, and a new release tests them before it starts.
@@ -83,6 +94,7 @@ pub State is saved_state.Stored {
       totals_before: before.spent,
       total: total => total,
     )
-    checks.guard_rule("a candidate has spent the words in their answers", adds_up)
+    kept_adds_up = checks.keeps_rule("a candidate has spent the words in their answers", adds_up)
+    proved require kept_adds_up
   }
 }

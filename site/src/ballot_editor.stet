@@ -48,6 +48,7 @@ view NominationForm(election_id: Text) {
     combobox.Option { value: it.id, label: "{it.name} ({it.email})" }
   }))
 
+  // allow(unchecked-edit): This only adds a candidate. The query supplies the choices.
   <form
     on.submit={
       await Server.ballot.add(election_id, form)
