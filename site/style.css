@@ -1,6 +1,6 @@
 @import "stet/look";
 
-/* The color belongs to no party, and the candidates get theirs from the palette's charts. */
+/* The color belongs to no party, and the candidates get theirs further down. */
 @palette { color: #5b3cc4; gray: warm }
 
 :root {
@@ -43,3 +43,14 @@ a.covers::after { content: ""; position: absolute; inset: 0 }
 /* Who wrote something and when, in small type */
 .byline { display: flex; flex-wrap: wrap; align-items: baseline; gap: 0.1rem 0.75rem; color: var(--muted-foreground); font-size: 0.8125rem }
 .byline .link { font-size: inherit }
+
+/* Each candidate has a color */
+.color-1 { --ink: var(--ink-1); --tint: var(--tint-1) }
+.color-2 { --ink: var(--ink-2); --tint: var(--tint-2) }
+.color-3 { --ink: var(--ink-3); --tint: var(--tint-3) }
+.color-4 { --ink: var(--ink-4); --tint: var(--tint-4) }
+.color-5 { --ink: var(--ink-5); --tint: var(--tint-5) }
+.color-6 { --ink: var(--ink-6); --tint: var(--tint-6) }
+.face { background: var(--tint); color: var(--ink) }
+
+.deleted { color: var(--muted-foreground); font-style: italic }

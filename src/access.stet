@@ -10,6 +10,12 @@ import ./state { State }
 
 pub fn is_officer(user: User) -> Bool { user.role >= Role.officer.rank() }
 
+// Tries one of the tests below, so that the page offers only what the server would allow.
+pub fn is_allowed(attempt: fn() fails calls.CallError) -> Bool {
+  attempt() catch _ { return false }
+  true
+}
+
 // ## Elections
 
 // The part that someone plays in one election.
@@ -82,17 +88,12 @@ pub fn check_may_ask(db: State, user: User, election_id: Str, now: Moment) {
   check_campaigning(db, election_id, now)
 }
 
-// Returns why `user` can't withdraw this question, or none if they can.
-pub fn withdrawal_refusal(db: State, user: User, id: Str, now: Moment) -> Str? {
+pub fn check_may_withdraw(db: State, user: User, id: Str, now: Moment) {
   asked = question(db, id)
-  if asked.asker_id != user.id {
-    "That isn't your question."
-  } else if election(db, asked.election_id).phase(now) is not :campaigning {
-    "Questions and answers have closed."
-  } else if db.answers.count_by(it => it.question, id) > 0 {
-    "A candidate has spent words on that question, so it stays."
-  } else {
-    none
+  if asked.asker_id != user.id { fail calls.forbidden("That isn't your question.") }
+  check_campaigning(db, asked.election_id, now)
+  if db.answers.count_by(it => it.question, id) > 0 {
+    fail calls.forbidden("A candidate has spent words on that question, so it stays.")
   }
 }
 

@@ -17,7 +17,8 @@ test "each route keeps users apart" with scenarios {
     :shared("/_calls/reset/*"),
     :shared_reply("/_calls/elections/list"),
     :shared("/_calls/elections/one"),
-    :shared("/_calls/elections/my_part"),
+    :shared("/_calls/elections/me"),
+    :shared("/_calls/threads/one"),
     :shared("/_calls/questions/list"),
     :shared("/_calls/questions/ask"),
     :shared("/_calls/questions/set_backed"),

@@ -45,7 +45,7 @@ test "an officer can't stand, and a candidate is never their election's officer"
     expect race.officer.send(promoting) fails e and e.message.contains("They're a candidate")
     wait(24h * 9)
     race.officer.send(promoting)
-    expect race.ann.client.send(Server.elections.my_part(race.id)) is :candidate
+    expect race.ann.client.send(Server.elections.me(race.id)).part is :candidate
     expect race.ann.client.send(Server.ballot.suggest(race.id, "")) fails e
       and e.message.contains("can't be its officer")
   })

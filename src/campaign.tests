@@ -76,3 +76,7 @@ pub fn Runner.answer(self, question_id: Str, text: Str) -> Text {
 }
 
 pub fn filler(word_count: Int) -> Text { "word ".repeat(word_count) }
+
+pub fn Campaign.thread_path(self, question_id: Str) -> Text {
+  "/elections/{@id}/questions/{question_id}"
+}

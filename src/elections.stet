@@ -48,7 +48,11 @@ export query list(_: User, db: State, now: Now) -> List<Overview> {
 
 export query one(_: User, db: State, now: Now, id: Text) -> Overview { overview(db, now, id) }
 
-export query my_part(user: User, db: State, id: Text) -> Part { access.part_of(db, user, id) }
+pub data Me { id: Text, part: Part }
+
+export query me(user: User, db: State, election_id: Text) -> Me {
+  Me { id: user.id, part: access.part_of(db, user, election_id) }
+}
 
 export mutation create(_: Staff, edit db: State, edit tx: Tx, settings: Settings) -> Text {
   Settings { title, about, allowance, closes_at } = settings

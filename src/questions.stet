@@ -3,6 +3,8 @@ import calls
 import text_search
 import server/backend { Now, Tx, User }
 import ./access
+import ./answers
+import ./ballot
 import ./rows { Question, QuestionText }
 import ./state { State }
 
@@ -15,10 +17,13 @@ pub data ShownQuestion {
   backers: Int,
   is_backed_by_me: Bool,
   may_withdraw: Bool,
+  answered_by: List<Text>,
+  skipped_by: List<Text>,
 }
 
 pub fn shown(db: State, user: User, now: Moment, id: Str) -> ShownQuestion {
   question = access.question(db, id)
+  candidate_ids = ballot.of(db, question.election_id).map(candidate => candidate.id)
   ShownQuestion {
     id,
     text: question.text,
@@ -26,7 +31,9 @@ pub fn shown(db: State, user: User, now: Moment, id: Str) -> ShownQuestion {
     asked_at: question.asked_at,
     backers: db.backers.count_under(id),
     is_backed_by_me: db.backers.has((id, user.id)),
-    may_withdraw: access.withdrawal_refusal(db, user, id, now) is none,
+    may_withdraw: access.is_allowed(() => access.check_may_withdraw(db, user, id, now)),
+    answered_by: candidate_ids.filter(it => answers.has_answered(db, id, it)),
+    skipped_by: candidate_ids.filter(it => not answers.has_answered(db, id, it)),
   }
 }
 
@@ -115,10 +122,7 @@ export mutation set_backed(user: User, edit db: State, edit tx: Tx, id: Text, is
 }
 
 export mutation withdraw(user: User, edit db: State, edit tx: Tx, id: Text) {
-  if access.withdrawal_refusal(db, user, id, tx.now) is some(reason) {
-    fail calls.forbidden(reason)
-  }
-
+  access.check_may_withdraw(db, user, id, tx.now)
   db.questions.remove(id)
   for key in db.backers.all().under(id).keys() { db.backers.remove(key) }
 }

@@ -11,8 +11,10 @@
 
 .forum { display: grid; grid-template-columns: minmax(0, 1fr) 19rem; align-items: start; gap: 1.25rem 2.5rem }
 .forum > .stack { --gap: 1.25rem }
+aside { position: sticky; top: 5rem }
 
 @media (max-width: 56rem) {
   .forum { grid-template-columns: minmax(0, 1fr) }
   .sections { gap: 1rem }
+  aside { position: static }
 }

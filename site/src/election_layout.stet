@@ -2,6 +2,7 @@
 import locale
 import router
 import ../../src/elections { Overview, Phase }
+import ./candidate { Standings }
 import ./layout { Shell }
 
 pub view ElectionLayout(
@@ -9,7 +10,7 @@ pub view ElectionLayout(
   children: view(),
 ) at "/elections/{election_id}" in Shell {
   live election = await Server.elections.one(election_id)
-  live part = await Server.elections.my_part(election_id)
+  live me = await Server.elections.me(election_id)
   live section = router.segments().get(2) else "questions"
 
   <title>"{@election.settings.title} · Equal Words"</title>
@@ -22,7 +23,7 @@ pub view ElectionLayout(
     <a href="/elections/{election_id}" aria-current={if @section == "questions" { "page" }}>
       "Questions"
     </a>
-    if @part is :officer {
+    if @me.part is :officer {
       <a href="/elections/{election_id}/office" aria-current={if @section == "office" { "page" }}>
         "Officer's desk"
       </a>
@@ -30,6 +31,13 @@ pub view ElectionLayout(
   </nav>
   <div class="forum">
     <div class="stack">children()</div>
+    <aside class="card stack" aria-label="Words left">
+      <hgroup>
+        <h2>"Words left"</h2>
+        <p>"Everyone starts with {@election.settings.allowance.with_commas()}."</p>
+      </hgroup>
+      <Standings election={@election}/>
+    </aside>
   </div>
 }
 

@@ -4,6 +4,7 @@ import router
 import widgets/dialog
 import ../../src/account
 import ../../src/elections { Overview }
+import ./candidate { Standings }
 import ./election_layout { Status }
 import ./layout { Field, Shell }
 
@@ -42,6 +43,7 @@ view ElectionCard(election: Overview) {
     <h2><a class="covers" href="/elections/{election.id}">{@settings.title}</a></h2>
     if not @settings.about.is_blank() { <p>{@settings.about}</p> }
     <p class="muted">"{@settings.allowance.with_commas()} words each"</p>
+    <Standings election={election}/>
   </li>
 }
 

@@ -8,9 +8,9 @@ import ./layout { Field }
 
 view OfficeScreen(election_id: Text) at "/elections/{election_id}/office" in ElectionLayout {
   live election = await Server.elections.one(election_id)
-  live part = await Server.elections.my_part(election_id)
+  live me = await Server.elections.me(election_id)
 
-  if @part is :officer {
+  if @me.part is :officer {
     <BallotEditor election={@election}/>
     <SettingsForm election={@election}/>
   } else {

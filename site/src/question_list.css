@@ -10,3 +10,9 @@ h3 { font: 600 1.2rem/1.3 var(--font-heading) }
 .back:hover:enabled { border-color: var(--ring) }
 .back[aria-pressed=true] { border-color: var(--ring); background: var(--selected); color: var(--primary-text) }
 .back:disabled { opacity: 1; border-color: transparent; background: var(--secondary); color: var(--muted-foreground) }
+
+h3 a { color: inherit; text-decoration: none }
+h3 a:hover { color: var(--primary-text); text-decoration: underline }
+.responses { display: flex; flex-wrap: wrap; align-items: center; gap: 0.35rem 0.5rem }
+.answered { background: var(--tint); color: var(--ink) }
+.skippers { color: var(--muted-foreground); font-size: 0.8125rem }

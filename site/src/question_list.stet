@@ -1,10 +1,12 @@
 // A page of questions, and the parts of one that other screens show too.
 import icons { Icon }
+import locale
 import extra/data_table/pagination { Pagination }
 import widgets/dialog
 import widgets/relative_time { RelativeTime }
 import ../../src/elections { Overview }
 import ../../src/questions { PageNumber, QuestionPage, ShownQuestion }
+import ./candidate { color_of, name_of }
 
 // `children` is what to say if there are no questions.
 pub view QuestionList(
@@ -22,8 +24,9 @@ pub view QuestionList(
         <li class="question">
           <BackButton question={question} may_back={may_back}/>
           <div>
-            <h3>{question.text}</h3>
+            <h3><a href="/elections/{election.id}/questions/{question.id}">{question.text}</a></h3>
             <Byline question={question}/>
+            <Responses election={election} question={question}/>
           </div>
         </li>
       }
@@ -36,6 +39,28 @@ pub view QuestionList(
       on.change={on.turn(PageNumber.of(value) else 1)}
     />
   }
+}
+
+view Responses(election: Overview, question: ShownQuestion) {
+  live skippers = question.skipped_by.map(id => name_of(election, id))
+
+  <p class="responses">
+    for id in question.answered_by {
+      <span class="badge answered color-{color_of(election, id)}">
+        <Icon name={icons.check} aria-label="Answered by"/>
+        {name_of(election, id)}
+      </span>
+    }
+    if not @skippers.is_empty() {
+      <span class="skippers">
+        if question.answered_by.is_empty() {
+          "No answers"
+        } else {
+          "Skipped by {locale.list(@skippers)}"
+        }
+      </span>
+    }
+  </p>
 }
 
 // The button shows a press at once, and goes back if the server refuses it.

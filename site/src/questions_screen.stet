@@ -13,10 +13,10 @@ view QuestionsScreen(
   edit page: PageNumber = 1,
 ) at "/elections/{election_id}" in ElectionLayout {
   live election = await Server.elections.one(election_id)
-  live part = await Server.elections.my_part(election_id)
+  live me = await Server.elections.me(election_id)
   live found =
     await Server.questions.list(election_id, Filter { order: @order, search: @search, page: @page })
-  live may_ask = @election.phase is :campaigning and @part is not :candidate
+  live may_ask = @election.phase is :campaigning and @me.part is not :candidate
 
   if @may_ask {
     <AskForm election_id={election_id} on.ask={(@order, @search, @page) = (:newest, "", 1)}/>

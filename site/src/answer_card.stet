@@ -1,0 +1,46 @@
+// An answer, as everyone sees it.
+import widgets/dialog
+import ../../src/elections { Overview }
+import ../../src/threads { ShownAnswer }
+import ./candidate { color_of }
+import ./post { PostHeader, PostText }
+import ../../src/answers
+
+pub view AnswerCard(election: Overview, answer: ShownAnswer) {
+  live cost = answer.post.words.with_noun("word", "words")
+
+  <article class="answer color-{color_of(election, answer.author_id)}">
+    <div class="body">
+      <PostHeader election={election} author_id={answer.author_id} post={answer.post}>
+        <span class="badge cost">{@cost}</span>
+      </PostHeader>
+      if answer.post.text is some(text) {
+        <PostText text={text}/>
+      } else {
+        <p class="deleted">"This answer was deleted by its author. It still cost {@cost}."</p>
+      }
+      if answer.is_mine and answer.post.text is not none {
+        <p class="byline"><DeleteButton answer={answer}/></p>
+      }
+    </div>
+  </article>
+}
+
+view DeleteButton(answer: ShownAnswer) {
+  <button
+    class="link"
+    on.click={
+      detail = "You won't get any words back, and the question will count as skipped."
+      if await dialog.confirm(
+        "Delete your answer?",
+        detail,
+        accept: "Delete",
+        is_destructive: true,
+      ) {
+        await Server.answers.delete(answer.id)
+      }
+    }
+  >
+    "Delete answer"
+  </button>
+}

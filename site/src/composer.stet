@@ -1,0 +1,21 @@
+// The form in which a candidate writes, which counts their words as they type.
+import ../../share/words
+
+// `limit` is the most words that they may use. `children` goes under the field.
+pub view Composer(edit text: Text, label: Str, limit: Int, button: Str, on.post, children: view()) {
+  live length = words.count(@text)
+  live is_over = @length > limit
+
+  <form class="composer" on.submit={await on.post()}>
+    <label>{label} <textarea value={edit @text} required></textarea></label>
+    children()
+    <div class="row">
+      <output class.danger={@is_over}>
+        <b>{@length.with_commas()}</b>
+        " of {limit.with_noun("word", "words")}"
+        if @is_over { ", which is {@length - limit} too many" }
+      </output>
+      <button class="primary end" disabled={@is_over or @length == 0}>{button}</button>
+    </div>
+  </form>
+}

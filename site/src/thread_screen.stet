@@ -1,0 +1,75 @@
+// One question, with each candidate's answer.
+import icons { Icon }
+import locale
+import widgets/dialog
+import ../../share/words
+import ../../src/elections { Overview }
+import ../../src/standings { Standing }
+import ../../src/threads
+import ./answer_card { AnswerCard }
+import ./candidate { name_of, standing_of }
+import ./composer { Composer }
+import ./election_layout { ElectionLayout }
+import ./question_list { BackButton, Byline }
+import ../../src/answers
+
+view ThreadScreen(
+  election_id: Text,
+  question_id: Text,
+) at "/elections/{election_id}/questions/{question_id}" in ElectionLayout {
+  live election = await Server.elections.one(election_id)
+  live me = await Server.elections.me(election_id)
+  live thread = await Server.threads.one(election_id, question_id)
+  live question = @thread.question
+  live is_open = @election.phase is :campaigning
+
+  <header class="asked">
+    <BackButton question={@question} may_back={@is_open and @me.part is not :candidate}/>
+    <div>
+      <h2>{@question.text}</h2>
+      <Byline question={@question}/>
+    </div>
+  </header>
+  for answer in @thread.answers { <AnswerCard election={@election} answer={answer}/> }
+  if @thread.may_answer and standing_of(@election, @me.id) is some(mine) {
+    <AnswerForm election={@election} question_id={question_id} me={mine}/>
+  }
+  if not @question.skipped_by.is_empty() {
+    names = locale.list(@question.skipped_by.map(id => name_of(@election, id)))
+    <p class="skipped">
+      <Icon name={icons.message_circle_off}/>
+      if @is_open { "Skipped so far by {names}" } else { "Skipped by {names}" }
+    </p>
+  }
+}
+
+view AnswerForm(election: Overview, question_id: Text, me: Standing) {
+  var text = ""
+  live cost = words.count(@text)
+
+  fn post() {
+    title = "Spend {@cost.with_noun("word", "words")}?"
+    detail = "You'll have {(me.words_left - @cost).with_commas()} left. An answer can't be edited, and deleting it refunds nothing."
+    if await dialog.confirm(title, detail, accept: "Spend them") {
+      _ = await Server.answers.post(question_id, @text)
+      @text = ""
+    }
+  }
+
+  // The form stays if another tab spends the last word, so that what's typed here isn't lost.
+  if me.words_left == 0 and @text.is_empty() {
+    <p class="alert">"You've spent all of your words. You can still use any free replies."</p>
+  } else {
+    <div class="card">
+      <Composer
+        text={edit @text}
+        label="Your answer"
+        limit={me.words_left}
+        button="Post answer"
+        on.post={await post()}
+      >
+        <small>"Each word comes out of your allowance for the whole campaign."</small>
+      </Composer>
+    </div>
+  }
+}

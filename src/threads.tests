@@ -1,0 +1,103 @@
+// Reading and answering a question, through the page.
+import test_tabs { BrowserTab, css }
+import server/scenarios { becomes_true, wait }
+import ./account { joined }
+import ./campaign { filler, opened }
+import ./main { play }
+
+with scenarios, test_tabs
+
+pub fn answer_by_form(tab: BrowserTab, text: Str) {
+  tab.type("Your answer", text)
+  tab.click("Post answer")
+  tab.click("Spend them")
+}
+
+test "a voter sees the answers, who skipped, and everyone's words left" {
+  play(() => {
+    race = opened(allowance: 20)
+    (rent, gym, _) = (race.ask("Rent?"), race.ask("Gym?"), race.ask("Buses?"))
+    _ = race.bo.answer(rent, "Freeze it.\n\n\nThen cut it.")
+    _ = race.ann.answer(rent, "Build more halls.")
+    _ = race.bo.answer(gym, filler(10))
+
+    tab = joined("sue").open_tab("/")
+    expect tab.texts(css(".standings .left")) == ["17 left", "5 left", "20 left"]
+    tab.click("President")
+    expect tab.texts(css("aside strong")) == ["Ann Abara", "Bo Berg", "Cy Cole"]
+    expect tab.texts(css("aside small"))
+      == ["1 answered · 2 skipped", "2 answered · 1 skipped", "0 answered · 3 skipped"]
+    expect tab.attribute(css("aside .color-2.meter > div"), "style") is some(style)
+      and style.contains("25")
+    expect tab.texts(css(".answered")) == ["Ann Abara", "Bo Berg", "Bo Berg"]
+    expect tab.texts(css(".skippers"))
+      == ["Skipped by Cy Cole", "Skipped by Ann Abara and Cy Cole", "No answers"]
+
+    tab.click("Rent?")
+    expect tab.texts(css(".answer strong")) == ["Bo Berg", "Ann Abara"]
+    expect tab.texts(css(".words p")) == ["Freeze it.", "Then cut it.", "Build more halls."]
+    expect tab.texts(css(".cost")) == ["5 words", "3 words"]
+    expect tab.is_visible("Skipped so far by Cy Cole")
+    expect not tab.is_visible("Your answer") and not tab.is_visible("Delete answer")
+  })
+}
+
+test "a candidate sees the cost as they type, posts, and deletes with no refund" {
+  play(() => {
+    race = opened(allowance: 20)
+    tab = race.ann.client.open_tab(race.thread_path(race.ask()))
+    tab.type("Your answer", filler(22))
+    expect tab.texts(css("output")) == ["22 of 20 words, which is 2 too many"]
+    expect tab.is_disabled("Post answer")
+
+    tab.type("Your answer", "I'll cut the fees.")
+    tab.click("Post answer")
+    expect tab.is_visible("Spend 4 words?") and tab.has_text(css("dialog"), "You'll have 16 left.")
+    tab.click("Spend them")
+    expect tab.is_visible("I'll cut the fees.") and not tab.is_visible("Your answer")
+
+    tab.click("Delete answer")
+    tab.click("Delete")
+    expect tab.is_visible("This answer was deleted by its author. It still cost 4 words.")
+    expect tab.value("Your answer") == "" and tab.texts(css("output")) == ["0 of 16 words"]
+  })
+}
+
+test "of two tabs that each have room for an answer, the slower is refused and keeps its text" {
+  play(() => {
+    race = opened(allowance: 20)
+    laptop = race.ann.client.open_tab(race.thread_path(race.ask()))
+    phone = race.ann.client.open_tab(race.thread_path(race.ask()), browser: "phone")
+    phone.set_network(:late_request(2s))
+    answer_by_form(phone, filler(12))
+    answer_by_form(laptop, filler(15))
+    expect becomes_true(5s, () => phone.is_visible("That's 12 words, and you have 5 left."))
+    expect phone.value("Your answer") == filler(12)
+    expect race.standings()[0] == "Ann 5 1 1"
+  })
+}
+
+test "an answer is posted and paid for once, whatever the network does" {
+  play(() => {
+    race = opened(allowance: 20)
+    tab = race.ann.client.open_tab(race.thread_path(race.ask()))
+    tab.set_network(each(:lost_request(1), :lost_reply(1), :repeat(5s)), only: "answers")
+    answer_by_form(tab, "Cut the fees")
+    wait(45s)
+    expect tab.texts(css(".words")) == ["Cut the fees"] and tab.count(css(".form-error")) == 0
+    expect race.standings()[0] == "Ann 17 1 0"
+  })
+}
+
+test "a page that's open as answers close stops offering the form" {
+  play(() => {
+    race = opened()
+    path = race.thread_path(race.ask())
+    wait(24h * 7 + 2h + 58m)
+    tab = race.ann.client.open_tab(path)
+    expect tab.is_visible("Your answer")
+    wait(3m)
+    expect not tab.is_visible("Your answer") and tab.is_visible("Last replies")
+    expect tab.is_visible("Skipped by Ann Abara, Bo Berg, and Cy Cole")
+  })
+}
