@@ -5,7 +5,7 @@ import server/backend { Staff, User }
 import server/members { Member }
 import ./account
 import ./roles { Role }
-import ./rows { Answer, Election, Phase, Question }
+import ./rows { Answer, Election, Phase, Question, Right }
 import ./state { State }
 
 pub fn is_officer(user: User) -> Bool { user.role >= Role.officer.rank() }
@@ -117,4 +117,25 @@ pub fn own_answer(db: State, user: User, id: Str) -> Answer {
   found = answer(db, id)
   if found.author_id != user.id { fail calls.forbidden("That isn't your answer.") }
   found
+}
+
+// ## Free replies
+
+pub fn check_takes_replies(db: State, election_id: Str, now: Moment) {
+  if not election(db, election_id).takes_replies(now) {
+    fail calls.forbidden("Free replies have closed.")
+  }
+}
+
+// A right is found by who is asking, so there's no way to ask for someone else's.
+pub fn own_right(db: State, user: User, answer_id: Str) -> Right {
+  db.rights.get((answer_id, user.id))
+    else fail calls.forbidden("You don't have a right of reply to that answer.")
+}
+
+pub fn right_to_use(db: State, user: User, answer_id: Str, now: Moment) -> Right {
+  right = own_right(db, user, answer_id)
+  if right.reply is not none { fail calls.forbidden("You've already used this free reply.") }
+  check_takes_replies(db, right.election_id, now)
+  right
 }

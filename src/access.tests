@@ -73,11 +73,14 @@ fn set_up_users(name: Str) -> Customer {
     (invited("clerk-{name}", :officer), invited("left-{name}", :officer))
   election_id = admin.send(Server.elections.create(president()))
   runner = nominate(admin, election_id, "runner-{name}", "Runner")
+  rival = nominate(admin, election_id, "rival-{name}", "Rival")
   campaign.open(admin, election_id)
   asked = List.filled_by(3, _ => user.send(Server.questions.ask(election_id, "Why?", true)))
   _ = runner.answer(asked[0], "Because")
+  attacks = asked[..2].map(id => rival.answer(id, "Runner is wrong"))
+  runner.reply(attacks[0], "No")
   Customer {
-    people: [user, runner.client],
+    people: [user, runner.client, rival.client],
     staff: [copy admin, copy clerk],  // They may see every user's data.
     staff_only: [
       "/_calls/people/*", "/_calls/ballot/*", "/_calls/elections/create",

@@ -3,7 +3,8 @@ import calls
 import server/backend { Tx, User }
 import ./access
 import ./posts
-import ./rows { Answer, PostText }
+import ./replies
+import ./rows { Answer, PostText, Right }
 import ./state { State }
 
 pub fn words_spent(db: State, election_id: Str, candidate_id: Str) -> Size {
@@ -31,9 +32,13 @@ export mutation post(
   spent = words_spent(db, election_id, user.id)
   left = access.election(db, election_id).allowance - spent
   written = posts.within(left, text, tx.now, "you have {left.with_commas()} left")
+  answer = Answer { election_id, question_id, author_id: user.id, post: written }
+  rival_ids = replies.rivals_named_in(db, answer)
+
   id = tx.new_id()
   db.spent.put((election_id, user.id), spent + written.words)
-  db.answers.insert(id, Answer { election_id, question_id, author_id: user.id, post: written })
+  db.answers.insert(id, answer)
+  for rival_id in rival_ids { db.rights.insert((id, rival_id), Right { election_id }) }
   id
 }
 

@@ -8,6 +8,8 @@ import ./people { id_of }
 import ./questions { Filter, ShownQuestion }
 import ./rows { Allowance }
 import ./answers
+import ./replies
+import ./threads
 
 // Noon on a day of March 2027. Scenes start on the 1st, just after 09:00 UTC.
 pub fn march(day: Int) -> Moment { Moment.from_seconds(1_803_902_400) + 24h * (day - 1) }
@@ -79,4 +81,30 @@ pub fn filler(word_count: Int) -> Text { "word ".repeat(word_count) }
 
 pub fn Campaign.thread_path(self, question_id: Str) -> Text {
   "/elections/{@id}/questions/{question_id}"
+}
+
+pub fn Runner.reply(self, answer_id: Str, text: Str) {
+  @client.send(Server.replies.post(answer_id, text))
+}
+
+// Each right of reply under a question, as in "Bo: Not so" or "Cy: unused", in alphabetical order.
+pub fn Campaign.rights(self, question_id: Str) -> List<Text> {
+  answers = @officer.send(Server.threads.one(@id, question_id)).answers
+  described: List<Text> = answers.flat_map(it => it.rights).map(right => {
+    name = if right.rival_id == @ann.id {
+      "Ann"
+    } else if right.rival_id == @bo.id {
+      "Bo"
+    } else {
+      "Cy"
+    }
+
+    if right.reply is some(reply) {
+      "{name}: {reply.text else "deleted"}"
+    } else {
+      "{name}: unused"
+    }
+  })
+
+  described.sorted()
 }

@@ -8,6 +8,7 @@ import ./ballot
 import ./elections
 import ./people
 import ./questions
+import ./replies
 import ./reset
 import ./state { database }
 import ./threads
@@ -27,6 +28,7 @@ pub fn add(edit router: backend.Router) {
   elections.add_routes(edit router)
   people.add_routes(edit router)
   questions.add_routes(edit router)
+  replies.add_routes(edit router)
   reset.add_routes(edit router)
   threads.add_routes(edit router)
   backend.add_sign_out(edit router, database)

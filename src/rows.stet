@@ -44,6 +44,10 @@ pub fn Election.phase(self, now: Moment) -> Phase {
   }
 }
 
+pub fn Election.takes_replies(self, now: Moment) -> Bool {
+  @phase(now) is :campaigning | :last_replies
+}
+
 pub type Nicknames = Text where it.char_count() <= 200, "Keep the nicknames to 200 characters."
 
 pub data Candidate { name: UserName, nicknames: Nicknames }
@@ -98,4 +102,16 @@ pub AnswerIndexes is store.Indexes<Text, Answer> {
     @author.add((answer.election_id, answer.author_id))
     if answer.post.text is not none { @on_show.add_unique((answer.question_id, answer.author_id)) }
   }
+}
+
+// ## Free replies
+
+// One rival's right of reply to one answer. Replies are saved here and not among the answers, and a
+// right is only ever to an answer, so there's no way to hold a right of reply to a reply.
+pub data Right { election_id: Text, reply: Post? = none }
+
+pub data RightIndexes { rival: store.Index<(Text, Text)> }  // with the election first
+
+pub RightIndexes is store.Indexes<(Text, Text), Right> {
+  fn add_keys(edit self, key: (Text, Text), right: Right) { @rival.add((right.election_id, key.1)) }
 }

@@ -2,8 +2,9 @@
 // so they stay cheap as the tables grow. In `all_changes`, a row is none before it's added and
 // after it's removed.
 import ../share/words
+import ./replies
 import ./roles { Role }
-import ./rows { Answer, Post }
+import ./rows { Answer, Post, Right }
 import ./state { State }
 
 // One transaction: the data before and after it, and who made it when.
@@ -110,4 +111,65 @@ pub fn Change.keeps_answers(self) -> Bool {
     was = old_row else return true
     was.author_id == @user_id and new_row == Answer { ..was, post: was.post.deleted() }
   })
+}
+
+// ## Free replies
+
+fn Change.takes_replies(self, election_id: Str) -> Bool {
+  @before.elections.get(election_id) is some(election) and election.takes_replies(@now)
+}
+
+pub fn Change.gives_named_rivals_a_reply(self) -> Bool {
+  @after.answers.all_changes(@before.answers, (id, old_row, new_row) => {
+    if old_row is not none { return true }
+    answer = new_row else return true
+    replies.rivals_named_in(@before, answer).all(rival_id => @after.rights.has((id, rival_id)))
+  })
+}
+
+pub fn Change.adds_rights_fairly(self) -> Bool {
+  @after.rights.all_changes(@before.rights, (key, old_row, new_row) => {
+    if old_row is not none { return true }
+    right = new_row else return true
+    (answer_id, rival_id) = key
+    answer = @after.answers.get(answer_id) else return false
+    right.reply is none
+      and right.election_id == answer.election_id
+      and rival_id != answer.author_id
+      and not @before.answers.has(answer_id)
+      and replies.rivals_named_in(@before, answer).has(rival_id)
+  })
+}
+
+// All that can happen to a right is that its rival replies, and perhaps deletes the reply.
+pub fn Change.keeps_rights(self) -> Bool {
+  @after.rights.all_changes(@before.rights, (key, old_row, new_row) => {
+    was = old_row else return true
+    reply = new_row?.reply else return false
+    is_next_step = match was.reply {
+      none => @is_fresh_and_counted(reply) and @takes_replies(was.election_id)
+      some(earlier) => reply == earlier.deleted()
+    }
+
+    key.1 == @user_id and is_next_step and new_row == Right { ..was, reply }
+  })
+}
+
+pub fn Change.keeps_replies_short(self) -> Bool {
+  @after.rights.all_changes(@before.rights, (key, old_row, new_row) => {
+    reply = new_row?.reply else return true
+    old_row?.reply?.words == reply.words
+      or (@after.answers.get(key.0) is some(answer) and reply.words <= answer.post.words)
+  })
+}
+
+// A change that writes a reply gives nobody a right, and charges nobody.
+pub fn Change.keeps_replies_free(self) -> Bool {
+  writes_no_reply = @after.rights.all_changes(@before.rights, (_, old_row, new_row) => {
+    old_row?.reply == new_row?.reply
+  })
+
+  adds_no_right = @after.rights.all_changes(@before.rights, (_, old_row, _) => old_row is not none)
+  charges_nobody = @after.spent.all_changes(@before.spent, (_, _, _) => false)
+  writes_no_reply or (adds_no_right and charges_nobody)
 }

@@ -4,7 +4,10 @@ import server/members
 import server/saved_state
 import server/store
 import ./roles { Role }
-import ./rows { Answer, AnswerIndexes, Candidate, Election, Question, QuestionIndexes, UserName }
+import ./rows {
+  Answer, AnswerIndexes, Candidate, Election, Question, QuestionIndexes, Right, RightIndexes,
+  UserName,
+}
 import ./rules { Change }
 
 pub type State {
@@ -22,6 +25,9 @@ pub type State {
 
   // The words that each candidate has spent, by election and account.
   pub spent: store.Table<(Text, Text), Size> = store.Table(),
+
+  // By answer and rival.
+  pub rights: store.Table<(Text, Text), Right, store.InMemory, RightIndexes> = store.Table(),
 }
 
 pub State is store.Tables
@@ -82,6 +88,24 @@ pub State is saved_state.Stored {
     kept_answers =
       tx.keeps_rule("an answer can only be deleted, by its author", change.keeps_answers())
     proved require kept_answers
+
+    kept_naming =
+      tx.keeps_rule("naming a rival gives them a reply", change.gives_named_rivals_a_reply())
+    proved require kept_naming
+
+    kept_earning = tx.keeps_rule("a right of reply has to be earned", change.adds_rights_fairly())
+    proved require kept_earning
+
+    kept_rights = tx.keeps_rule("only its rival uses a right, and only once", change.keeps_rights())
+    proved require kept_rights
+
+    kept_length =
+      tx.keeps_rule("a reply is no longer than the answer", change.keeps_replies_short())
+    proved require kept_length
+
+    kept_free =
+      tx.keeps_rule("a reply costs nothing and earns nothing", change.keeps_replies_free())
+    proved require kept_free
   }
 
   // These are true of all the rows, and a new release tests them before it starts.

@@ -6,7 +6,7 @@ import ./rows { Post }
 const noon = Moment.from_seconds(1_800_000_000)
 
 // Ann, Bo and Cy are campaigning for president, and the next election is being prepared. Ann has
-// spent four of her ten words.
+// spent four of her ten words, on an answer that names Bo.
 fn sample_state() -> State {
   var sample = State {}
   sample.elections.insert("president", Election { ..new_election(), has_opened: true })
@@ -14,7 +14,8 @@ fn sample_state() -> State {
   for id in ["ann", "bo", "cy"] { nominate(edit sample, "president", id) }
   sample.questions.insert("rent", question_by("sue"))
   sample.questions.insert("gym", question_by("sue"))
-  force_answer(edit sample, "first", "ann", "rent", "It is too high")
+  force_answer(edit sample, "first", "ann", "rent", "Bo is too dear")
+  give_right(edit sample, "first", "bo")
   sample
 }
 
@@ -40,6 +41,14 @@ fn force_answer(edit db: State, id: Str, author_id: Str, question_id: Str, text:
   )
 }
 
+fn give_right(edit db: State, answer_id: Str, rival_id: Str) {
+  db.rights.put((answer_id, rival_id), Right { election_id: "president" })
+}
+
+fn force_reply(edit db: State, text: Str) {
+  _ = db.rights.update(("first", "bo"), it => it.reply = post_of(text))
+}
+
 fn new_election() -> Election {
   Election { title: "President", about: "", allowance: 10, closes_at: noon + 1h }
 }
@@ -51,7 +60,16 @@ fn broken_by(
   at: Moment = noon,
   make_edit: fn(edit State),
 ) -> Text {
-  before = sample_state()
+  broken_from(sample_state(), user_id, role, at, make_edit)
+}
+
+fn broken_from(
+  before: State,
+  user_id: Str,
+  role: Role,
+  at: Moment,
+  make_edit: fn(edit State),
+) -> Text {
   var after = copy before, tx = saved_state.fake_tx(user_id, at, role.rank())
   make_edit(edit after)
   saved_state.run_rules(before, after, edit tx)
@@ -167,4 +185,51 @@ test "an answer can only be deleted, by its author" {
 test "a candidate has spent the words in their answers" {
   expect broken_by("ann", db => db.spent.put(("president", "ann"), 5))
     .contains("has spent the words")
+}
+
+test "naming a rival gives them a reply, and nothing else does" {
+  expect broken_by_answer("ann", "ann", "Not Cy").contains("naming a rival gives them a reply")
+  for (text, rival_id, is_fair) in [
+    ("Not Cy", "cy", true), ("Not him", "cy", false), ("Ann", "ann", false),
+  ] {
+    broken = broken_by("ann", db => {
+      force_answer(edit db, "new", "ann", "gym", text)
+      give_right(edit db, "new", rival_id)
+    })
+
+    expect broken.contains("has to be earned") != is_fair and (broken == "") == is_fair
+  }
+
+  expect broken_by("cy", db => give_right(edit db, each("first", "a reply"), "cy"))
+    .contains("has to be earned")
+}
+
+test "only its rival uses a right, and only once" {
+  rule = "only its rival"
+  expect broken_by("bo", db => force_reply(edit db, "No")) == ""
+  expect broken_by(each("ann", "cy"), db => force_reply(edit db, "No")).contains(rule)
+  expect broken_by("bo", at: noon + 25h, db => force_reply(edit db, "No")).contains(rule)
+  expect broken_by_officer(db => db.rights.remove(("first", "bo"))).contains(rule)
+
+  var used = sample_state()
+  force_reply(edit used, "No")
+  expect broken_from(used, "bo", :student, noon, db => force_reply(edit db, "Yes")).contains(rule)
+  expect broken_from(used, "bo", :student, noon, db => give_right(edit db, "first", "bo"))
+    .contains(rule)
+}
+
+test "a reply is no longer than the answer" {
+  expect broken_by("bo", db => force_reply(edit db, "1 2 3 4")) == ""
+  expect broken_by("bo", db => force_reply(edit db, "1 2 3 4 5"))
+    .contains("no longer than the answer")
+}
+
+test "a reply costs nothing and earns nothing" {
+  broken = broken_by("bo", db => {
+    force_reply(edit db, "Not Cy")
+    force_answer(edit db, "copy", "bo", "rent", "Not Cy")
+    give_right(edit db, "copy", "cy")
+  })
+
+  expect broken.contains("costs nothing and earns nothing")
 }

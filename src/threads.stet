@@ -14,15 +14,40 @@ fn ShownPost.new(post: Post) -> ShownPost {
   ShownPost { text: post.text, words: post.words, posted_at: post.posted_at }
 }
 
-pub data ShownAnswer { key id: Text, author_id: Text, post: ShownPost, is_mine: Bool }
+pub data ShownRight { key rival_id: Text, reply: ShownPost?, is_mine: Bool, may_use: Bool }
 
-pub fn shown_answer(db: State, user: User, id: Str) -> ShownAnswer {
+// Those who have replied come first, in the order that they did.
+fn shown_rights(db: State, user: User, now: Moment, answer_id: Str) -> List<ShownRight> {
+  may_reply = access.is_allowed(() => _ = access.right_to_use(db, user, answer_id, now))
+  rights = db.rights.all().under(answer_id).map(row => {
+    is_mine = row.key().1 == user.id
+    ShownRight {
+      rival_id: row.key().1,
+      reply: row.value().reply.map(post => ShownPost(post)),
+      is_mine,
+      may_use: is_mine and may_reply,
+    }
+  })
+
+  rights.sorted_by(right => (right.reply is none, right.reply?.posted_at else Moment.epoch()))
+}
+
+pub data ShownAnswer {
+  key id: Text,
+  author_id: Text,
+  post: ShownPost,
+  is_mine: Bool,
+  rights: List<ShownRight>,
+}
+
+pub fn shown_answer(db: State, user: User, now: Moment, id: Str) -> ShownAnswer {
   answer = access.answer(db, id)
   ShownAnswer {
     id,
     author_id: answer.author_id,
     post: ShownPost(answer.post),
     is_mine: answer.author_id == user.id,
+    rights: shown_rights(db, user, now, id),
   }
 }
 
@@ -34,7 +59,7 @@ export query one(user: User, db: State, now: Now, election_id: Text, question_id
   answer_ids = db.answers.all_with_key(it => it.question, question_id).keys()
   Thread {
     question: questions.shown(db, user, now, question_id),
-    answers: answer_ids.map(id => shown_answer(db, user, id)),
+    answers: answer_ids.map(id => shown_answer(db, user, now, id)),
     may_answer: access.is_allowed(() => _ = access.question_to_answer(db, user, question_id, now))
       and not answers.has_answered(db, question_id, user.id),
   }

@@ -1,0 +1,103 @@
+import tasks
+import server/scenarios { kill, start, wait }
+import ./account { joined }
+import ./campaign { filler, opened }
+import ./main { play }
+import ./answers
+
+with scenarios
+
+test "each rival who is named gets one reply, and the author gets none" {
+  play(() => {
+    race = opened()
+    (rent, gym, bus) = (race.ask(), race.ask(), race.ask())
+    _ = race.ann.answer(rent, "Bo Berg, yes Bo, and Cole.")
+    _ = race.ann.answer(gym, "Vote Ann, not berg")
+    _ = race.ann.answer(bus, "Both of them are wrong")
+    expect race.rights(rent) == ["Bo: unused", "Cy: unused"]
+    expect race.rights(gym) == ["Bo: unused"] and race.rights(bus) == []
+  })
+}
+
+test "a reply can be as long as the answer, and is free even with no words left" {
+  play(() => {
+    race = opened(allowance: 20)
+    (rent, gym) = (race.ask(), race.ask())
+    _ = race.bo.answer(gym, filler(20))
+    attack = race.ann.answer(rent, "Bo is wrong")
+    expect race.bo.reply(attack, "No I am not") fails e
+      and e.message == "That's 4 words, and the answer had only 3."
+    race.bo.reply(attack, "I am not")
+    expect race.rights(rent) == ["Bo: I am not"]
+    expect race.standings() == ["Ann 17 1 1", "Bo 0 1 1", "Cy 20 0 2"]
+  })
+}
+
+test "only the rival concerned can use a reply, or delete it" {
+  play(() => {
+    race = opened()
+    attack = race.ann.answer(race.ask(), "Bo is wrong")
+    for client in [copy race.ann.client, copy race.cy.client, copy race.officer, joined("sue")] {
+      expect client.send(Server.replies.post(attack, "No")) fails e
+        and e.message == "You don't have a right of reply to that answer."
+    }
+
+    race.bo.reply(attack, "No")
+    expect race.ann.client.send(Server.replies.delete(attack)) fails e and e.kind is :forbidden
+  })
+}
+
+test "a reply that names rivals earns them nothing" {
+  play(() => {
+    race = opened()
+    rent = race.ask()
+    attack = race.ann.answer(rent, "Bo is wrong")
+    race.bo.reply(attack, "Ann and Cy")
+    expect race.rights(rent) == ["Bo: Ann and Cy"]
+    expect race.ann.reply(attack, "No") fails e and e.kind is :forbidden
+    expect race.cy.reply(attack, "No") fails e and e.kind is :forbidden
+  })
+}
+
+test "a reply is used once, even if it's sent several times at once, or deleted" {
+  play(() => {
+    race = opened()
+    rent = race.ask()
+    attack = race.ann.answer(rent, "Bo is wrong")
+    replies =
+      tasks.map_index(4, i => race.bo.client.post_call(Server.replies.post(attack, "No {i}")))
+    expect replies.count(it => it.status() == 200) == 1
+    expect replies.count(it => it.contains("already used")) == 3
+
+    race.bo.client.send(Server.replies.delete(attack))
+    expect race.bo.reply(attack, "No") fails e and e.message.contains("already used")
+    expect race.rights(rent) == ["Bo: deleted"]
+  })
+}
+
+test "deleting an answer doesn't take away the reply to it, and nor does a restart" {
+  play(() => {
+    race = opened()
+    rent = race.ask()
+    attack = race.ann.answer(rent, "Bo and Cy lie")
+    race.bo.reply(attack, "I do not")
+    race.ann.client.send(Server.answers.delete(attack))
+    kill()
+    start([])
+    race.cy.reply(attack, "And nor do I")
+    expect race.rights(rent) == ["Bo: I do not", "Cy: And nor do I"]
+  })
+}
+
+test "an attack in the last minute can be answered for a day, and no longer" {
+  play(() => {
+    race = opened()
+    rent = race.ask()
+    wait(24h * 7 + 2h + 58m)
+    attack = race.ann.answer(rent, "Bo and Cy lie")
+    wait(24h)
+    race.bo.reply(attack, "I do not")
+    wait(3m)
+    expect race.cy.reply(attack, "Nor I") fails e and e.message == "Free replies have closed."
+  })
+}
