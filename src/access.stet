@@ -23,7 +23,7 @@ pub type Part = voter | candidate | officer
 
 // A candidate is never their own election's officer, whatever their role.
 pub fn part_of(db: State, user: User, election_id: Str) -> Part {
-  if db.candidates.has((election_id, user.id)) {
+  if election(db, election_id).has_candidate(user.id) {
     :candidate
   } else if is_officer(user) {
     :officer
@@ -39,11 +39,12 @@ pub fn election(db: State, id: Str) -> Election {
 
 // For an export that takes `Staff`, which has already refused anyone who isn't an officer.
 pub fn election_to_run(db: State, officer_id: Str, id: Str) -> Election {
-  if db.candidates.has((id, officer_id)) {
+  found = election(db, id)
+  if found.has_candidate(officer_id) {
     fail calls.forbidden("You're a candidate in this election, so you can't be its officer.")
   }
 
-  election(db, id)
+  found
 }
 
 pub fn election_to_prepare(db: State, officer_id: Str, id: Str) -> Election {

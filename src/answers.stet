@@ -38,7 +38,12 @@ export mutation post(
   id = tx.new_id()
   db.spent.put((election_id, user.id), spent + written.words)
   db.answers.insert(id, answer)
-  for rival_id in rival_ids { db.rights.insert((id, rival_id), Right { election_id }) }
+  for done, rival_id in rival_ids {
+    invariant every i in 0..done { db.rights.row((id, rival_ids[i])) is not none }
+
+    db.rights.insert((id, rival_id), Right { election_id })
+  }
+
   id
 }
 

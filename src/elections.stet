@@ -35,7 +35,7 @@ fn overview(db: State, now: Moment, id: Str) -> Overview {
     settings: Settings(election),
     phase: election.phase(now),
     replies_close_at: election.closes_at + rows.time_to_reply,
-    ballot: ballot.of(db, id),
+    ballot: election.nameables(),
     standings: standings.of(db, id, election),
   }
 }
@@ -83,7 +83,7 @@ export mutation change(
     check_closing_time(closes_at, tx.now)
   }
 
-  changed = Election { title, about, allowance, closes_at, has_opened: saved.has_opened }
+  changed = Election { ..saved, title, about, allowance, closes_at }
   db.elections.put(id, changed)
   Settings(changed)
 }

@@ -102,7 +102,5 @@ export mutation set_disabled(
 }
 
 fn is_standing(db: State, user_id: Str, now: Moment) -> Bool {
-  db.elections.all().keys().any(id => {
-    db.candidates.has((id, user_id)) and db.elections.get(id)?.phase(now) != some(:closed)
-  })
+  db.elections.all().values().any(it => it.has_candidate(user_id) and it.phase(now) is not :closed)
 }

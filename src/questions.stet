@@ -23,7 +23,7 @@ pub data ShownQuestion {
 
 pub fn shown(db: State, user: User, now: Moment, id: Str) -> ShownQuestion {
   question = access.question(db, id)
-  candidate_ids = ballot.of(db, question.election_id).map(candidate => candidate.id)
+  candidate_ids = access.election(db, question.election_id).ballot.map(candidate => candidate.id)
   ShownQuestion {
     id,
     text: question.text,

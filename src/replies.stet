@@ -9,7 +9,8 @@ import ./rows { Answer, PostText, Right }
 import ./state { State }
 
 pub fn rivals_named_in(db: State, answer: Answer) -> List<Text> {
-  naming.rivals_named(answer.post.text else "", answer.author_id, ballot.of(db, answer.election_id))
+  election = db.elections.get(answer.election_id) else return []
+  naming.rivals_named(answer.post.text else "", answer.author_id, election.nameables())
 }
 
 // Nothing here looks for names, so a reply earns nobody another.

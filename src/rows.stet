@@ -1,5 +1,6 @@
 // The rows that the server saves. A form shows the message that follows each `where`.
 import server/store
+import ../share/naming { Nameable }
 
 pub type UserName = Text
   where not it.is_blank() and it.char_count() <= 100, "Enter a name of up to 100 characters."
@@ -11,6 +12,10 @@ pub type Title = Text
 
 pub type About = Text where it.char_count() <= 300, "Keep the description to 300 characters."
 pub type Allowance = Int where 1 <= it <= 100_000, "Choose from 1 to 100,000 words."
+pub type Nicknames = Text where it.char_count() <= 200, "Keep the nicknames to 200 characters."
+
+// `id` is their account's.
+pub data Candidate { id: Text, name: UserName, nicknames: Nicknames }
 
 // The allowance is saved here and not for each candidate, so it can't differ between them.
 pub data Election {
@@ -18,7 +23,14 @@ pub data Election {
   about: About,
   allowance: Allowance,
   closes_at: Moment,
+  ballot: List<Candidate> = [],  // in alphabetical order, so that nobody is favored
   has_opened: Bool = false,
+}
+
+pub fn Election.has_candidate(self, user_id: Str) -> Bool { @ballot.any(it => it.id == user_id) }
+
+pub fn Election.nameables(self) -> List<Nameable> {
+  @ballot.map(it => Nameable { id: it.id, name: it.name, nicknames: it.nicknames })
 }
 
 // In `last_replies`, answers have closed but free replies haven't, so that an attack in the last
@@ -47,10 +59,6 @@ pub fn Election.phase(self, now: Moment) -> Phase {
 pub fn Election.takes_replies(self, now: Moment) -> Bool {
   @phase(now) is :campaigning | :last_replies
 }
-
-pub type Nicknames = Text where it.char_count() <= 200, "Keep the nicknames to 200 characters."
-
-pub data Candidate { name: UserName, nicknames: Nicknames }
 
 // ## Questions
 

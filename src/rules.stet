@@ -13,7 +13,11 @@ pub data Change { before: read State, after: read State, user_id: Text, role: In
 fn Change.is_by_officer(self) -> Bool { @role >= Role.officer.rank() }
 
 fn Change.is_by_officer_of(self, election_id: Str) -> Bool {
-  @is_by_officer() and not @before.candidates.has((election_id, @user_id))
+  @is_by_officer() and not @is_by_candidate_in(election_id)
+}
+
+fn Change.is_by_candidate_in(self, election_id: Str) -> Bool {
+  @before.elections.get(election_id) is some(election) and election.has_candidate(@user_id)
 }
 
 pub fn Change.keeps_names(self) -> Bool {
@@ -23,27 +27,20 @@ pub fn Change.keeps_names(self) -> Bool {
 // ## Elections
 
 pub fn Change.leaves_elections_to_officers(self) -> Bool {
-  @after.elections.all_changes(@before.elections, (id, old_row, _) => {
-    if old_row is none { @is_by_officer() } else { @is_by_officer_of(id) }
-  }) and @after.candidates.all_changes(@before.candidates, (key, _, _) => @is_by_officer_of(key.0))
+  @after.elections.all_changes(@before.elections, (id, _, _) => @is_by_officer_of(id))
 }
 
 // The allowance and the ballot stay as they were, and an election that has closed isn't reopened.
 pub fn Change.keeps_terms(self) -> Bool {
-  keeps_settings = @after.elections.all_changes(@before.elections, (_, old_row, new_row) => {
+  @after.elections.all_changes(@before.elections, (_, old_row, new_row) => {
     was = old_row else return true
     if not was.has_opened { return true }
     new_row is some(election)
       and election.has_opened
       and election.allowance == was.allowance
+      and election.ballot == was.ballot
       and (election.closes_at == was.closes_at or @now < was.closes_at)
   })
-
-  keeps_settings
-    and @after.candidates.all_changes(
-      @before.candidates,
-      (key, _, _) => @before.elections.get(key.0)?.has_opened == false,
-    )
 }
 
 fn Change.is_campaigning(self, election_id: Str) -> Bool {
@@ -56,7 +53,7 @@ pub fn Change.leaves_asking_to_students(self) -> Bool {
   @after.questions.all_new_values(
     @before.questions,
     question => (question.election_id, question.asker_id),
-    key => key.1 == @user_id and not @before.candidates.has(key) and @is_campaigning(key.0),
+    key => key.1 == @user_id and not @is_by_candidate_in(key.0) and @is_campaigning(key.0),
   )
 }
 
@@ -95,7 +92,7 @@ pub fn Change.adds_answers_fairly(self) -> Bool {
     if old_row is not none { return true }
     answer = new_row else return true
     answer.author_id == @user_id
-      and @before.candidates.has((answer.election_id, @user_id))
+      and @is_by_candidate_in(answer.election_id)
       and @before.questions.get(answer.question_id)?.election_id == answer.election_id
       and @is_campaigning(answer.election_id)
       and @is_fresh_and_counted(answer.post)

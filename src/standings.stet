@@ -9,7 +9,7 @@ pub data Standing { key id: Text, name: Text, words_left: Int, answered: Int, sk
 // They're in the ballot's order.
 pub fn of(db: State, election_id: Str, election: Election) -> List<Standing> {
   asked = db.questions.count_by(it => it.election, election_id)
-  ballot.of(db, election_id).map(candidate => {
+  election.ballot.map(candidate => {
     answered = count_answered(db, election_id, candidate.id)
     Standing {
       id: candidate.id,

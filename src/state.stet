@@ -5,8 +5,7 @@ import server/saved_state
 import server/store
 import ./roles { Role }
 import ./rows {
-  Answer, AnswerIndexes, Candidate, Election, Question, QuestionIndexes, Right, RightIndexes,
-  UserName,
+  Answer, AnswerIndexes, Election, Question, QuestionIndexes, Right, RightIndexes, UserName,
 }
 import ./rules { Change }
 
@@ -14,9 +13,6 @@ pub type State {
   // By account id. These are shown to others, and email addresses aren't.
   pub names: store.Table<Text, UserName> = store.Table(),
   pub elections: store.Table<Text, Election> = store.Table(),
-
-  // By election and account.
-  pub candidates: store.Table<(Text, Text), Candidate> = store.Table(),
   pub questions: store.Table<Text, Question, store.InMemory, QuestionIndexes> = store.Table(),
 
   // When each student backed a question, by question and account.

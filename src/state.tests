@@ -1,7 +1,7 @@
 // These tests break each rule in `State.rules` on purpose. The mutations never do, so nothing else
 // would notice if a rule were weakened or removed.
 import ../share/words
-import ./rows { Post }
+import ./rows { Candidate, Post }
 
 const noon = Moment.from_seconds(1_800_000_000)
 
@@ -20,7 +20,11 @@ fn sample_state() -> State {
 }
 
 fn nominate(edit db: State, election_id: Str, id: Str) {
-  db.candidates.put((election_id, id), Candidate { name: id, nicknames: "" })
+  _ = db.elections.update(election_id, it => it.ballot.push(Candidate {
+    id,
+    name: id,
+    nicknames: "",
+  }))
 }
 
 fn question_by(asker_id: Str) -> Question {
@@ -103,7 +107,7 @@ test "the terms are fixed once the campaign opens" {
   rule = "the terms are fixed"
   expect broken_by_officer(db => nominate(edit db, "next", "sue")) == ""
   expect broken_by_officer(db => nominate(edit db, "president", "sue")).contains(rule)
-  expect broken_by_officer(db => db.candidates.remove(("president", "cy"))).contains(rule)
+  expect broken_by_officer(db => edit_election(edit db, it => it.ballot.truncate(2))).contains(rule)
   expect broken_by_officer(db => db.elections.remove("president")).contains(rule)
   expect broken_by_officer(db => edit_election(edit db, it => it.allowance = 11)).contains(rule)
   expect broken_by_officer(db => edit_election(edit db, it => it.has_opened = false)).contains(rule)
