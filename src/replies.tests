@@ -1,5 +1,6 @@
 import tasks
-import server/scenarios { kill, start, wait }
+import test_tabs { css }
+import server/scenarios { becomes_true, kill, start, wait }
 import ./account { joined }
 import ./campaign { filler, opened }
 import ./main { play }
@@ -99,5 +100,57 @@ test "an attack in the last minute can be answered for a day, and no longer" {
     race.bo.reply(attack, "I do not")
     wait(3m)
     expect race.cy.reply(attack, "Nor I") fails e and e.message == "Free replies have closed."
+  })
+}
+
+// ## Through the page
+
+test "an author is warned about naming, and the rival replies beneath the answer" with test_tabs {
+  play(() => {
+    race = opened()
+    rent = race.ask()
+    ann = race.ann.client.open_tab(race.thread_path(rent))
+    bo = race.bo.client.open_tab(race.thread_path(rent), browser: "phone")
+    ann.type("Your answer", "Vote Ann, not Bo or Cy.")
+    expect ann.is_visible(
+      "This names Bo Berg and Cy Cole, who each get a free reply of up to 6 words."
+    )
+    ann.type("Your answer", "Vote Ann, not Bo Berg.")
+    ann.click("Post answer")
+    expect ann.has_text(
+      css("dialog"),
+      "This names Bo Berg, who gets a free reply of up to 5 words.",
+    )
+    ann.click("Spend them")
+    expect ann.texts(css("mark")) == ["Bo Berg"] and not ann.is_visible("Your free reply")
+    expect ann.is_visible("Bo Berg has a free reply of up to 5 words, and hasn't used it yet.")
+
+    _ = race.cy.answer(rent, "Cut it")
+    expect becomes_true(5s, () => bo.is_visible("Your free reply"))
+    bo.type("Your free reply", filler(6))
+    expect bo.is_disabled("Post reply")
+    bo.type("Your free reply", "Ann is wrong.")
+    bo.click("Post reply")
+    bo.click("Use it")
+    expect becomes_true(5s, () => ann.is_visible("Free reply · 3 of 5"))
+    expect ann.texts(css(".words")) == ["Vote Ann, not Bo Berg.", "Ann is wrong.", "Cut it"]
+    expect ann.texts(css("aside .left")) == ["15 left", "20 left", "18 left"]
+    expect not ann.is_visible("Delete reply")
+
+    bo.click("Delete reply")
+    bo.click("Delete")
+    expect bo.is_visible("This reply was deleted by its author.")
+      and not bo.is_visible("Your free reply")
+  })
+}
+
+test "a reply that wasn't used in time is shown as that" with test_tabs {
+  play(() => {
+    race = opened()
+    rent = race.ask()
+    _ = race.ann.answer(rent, "Bo is wrong")
+    wait(24h * 9)
+    expect race.bo.client.open_tab(race.thread_path(rent))
+      .is_visible("Bo Berg didn't use their free reply.")
   })
 }

@@ -1,9 +1,10 @@
-// An answer, as everyone sees it.
+// An answer, with the free replies to it.
 import widgets/dialog
 import ../../src/elections { Overview }
 import ../../src/threads { ShownAnswer }
 import ./candidate { color_of }
 import ./post { PostHeader, PostText }
+import ./reply_card { ReplyCard }
 import ../../src/answers
 
 pub view AnswerCard(election: Overview, answer: ShownAnswer) {
@@ -15,7 +16,7 @@ pub view AnswerCard(election: Overview, answer: ShownAnswer) {
         <span class="badge cost">{@cost}</span>
       </PostHeader>
       if answer.post.text is some(text) {
-        <PostText text={text}/>
+        <PostText text={text} ballot={election.ballot} author_id={answer.author_id}/>
       } else {
         <p class="deleted">"This answer was deleted by its author. It still cost {@cost}."</p>
       }
@@ -23,6 +24,7 @@ pub view AnswerCard(election: Overview, answer: ShownAnswer) {
         <p class="byline"><DeleteButton answer={answer}/></p>
       }
     </div>
+    for right in answer.rights { <ReplyCard election={election} answer={answer} right={right}/> }
   </article>
 }
 
@@ -30,7 +32,7 @@ view DeleteButton(answer: ShownAnswer) {
   <button
     class="link"
     on.click={
-      detail = "You won't get any words back, and the question will count as skipped."
+      detail = "You won't get any words back, and the question will count as skipped. Anyone who has a free reply to it keeps that."
       if await dialog.confirm(
         "Delete your answer?",
         detail,

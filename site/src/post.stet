@@ -1,5 +1,6 @@
 // The parts that an answer and a free reply share.
 import widgets/relative_time { RelativeTime }
+import ../../share/naming { Nameable }
 import ../../src/elections { Overview }
 import ../../src/threads { ShownPost }
 import ./candidate { Face, name_of }
@@ -16,11 +17,32 @@ pub view PostHeader(election: Overview, author_id: Str, post: ShownPost, childre
   </header>
 }
 
-// Blank lines are left out, so that they can't be used to take up more of the screen.
-pub view PostText(text: Str) {
+// Marks where the author names a rival on `ballot`. Blank lines are left out, so that they can't be
+// used to take up more of the screen.
+pub view PostText(text: Str, ballot: [Nameable] = [], author_id: Str = "") {
   <div class="words">
     for i, line in text.lines() key i {
-      if not line.is_blank() { <p dir="auto">{line}</p> }
+      if line.is_blank() { continue }
+      <p dir="auto">
+        for j, piece in pieces(line, ballot, author_id) key j {
+          if piece.is_name { <mark>{piece.text}</mark> } else { {piece.text} }
+        }
+      </p>
     }
   </div>
+}
+
+data Piece { text: Text, is_name: Bool = false }
+
+fn pieces(line: Str, ballot: [Nameable], author_id: Str) -> List<Piece> {
+  var found = List<Piece>(), at = 0
+  for mention in naming.mentions(line, ballot) {
+    if mention.candidate_ids.all(id => id == author_id) { continue }
+    found.push(Piece { text: line[at..mention.start] })
+    found.push(Piece { text: line[mention.start..mention.end], is_name: true })
+    at = mention.end
+  }
+
+  found.push(Piece { text: line[at..] })
+  found
 }

@@ -2,6 +2,7 @@
 import icons { Icon }
 import locale
 import widgets/dialog
+import ../../share/naming
 import ../../share/words
 import ../../src/elections { Overview }
 import ../../src/standings { Standing }
@@ -46,11 +47,16 @@ view ThreadScreen(
 view AnswerForm(election: Overview, question_id: Text, me: Standing) {
   var text = ""
   live cost = words.count(@text)
+  live rivals = naming.rivals_named(@text, me.id, election.ballot).map(id => name_of(election, id))
+  live warning = if @rivals.is_empty() { "" } else {
+    who = if @rivals.size == 1 { "who gets" } else { "who each get" }
+    "This names {locale.list(@rivals)}, {who} a free reply of up to {@cost.with_noun("word", "words")}."
+  }
 
   fn post() {
     title = "Spend {@cost.with_noun("word", "words")}?"
     detail = "You'll have {(me.words_left - @cost).with_commas()} left. An answer can't be edited, and deleting it refunds nothing."
-    if await dialog.confirm(title, detail, accept: "Spend them") {
+    if await dialog.confirm(title, "{detail} {@warning}", accept: "Spend them") {
       _ = await Server.answers.post(question_id, @text)
       @text = ""
     }
@@ -68,7 +74,11 @@ view AnswerForm(election: Overview, question_id: Text, me: Standing) {
         button="Post answer"
         on.post={await post()}
       >
-        <small>"Each word comes out of your allowance for the whole campaign."</small>
+        if @rivals.is_empty() {
+          <small>"Each word comes out of your allowance for the whole campaign."</small>
+        } else {
+          <p class="alert warning" role="status"><Icon name={icons.reply}/>{@warning}</p>
+        }
       </Composer>
     </div>
   }

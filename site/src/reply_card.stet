@@ -1,0 +1,70 @@
+// A right of reply, which is drawn directly beneath its answer.
+import icons { Icon }
+import widgets/dialog
+import ../../src/elections { Overview }
+import ../../src/replies
+import ../../src/threads { ShownAnswer, ShownPost, ShownRight }
+import ./candidate { color_of, name_of }
+import ./composer { Composer }
+import ./post { PostHeader, PostText }
+
+pub view ReplyCard(election: Overview, answer: ShownAnswer, right: ShownRight) {
+  live rival = name_of(election, right.rival_id)
+  live limit = answer.post.words.with_noun("word", "words")
+
+  <div class="right color-{color_of(election, right.rival_id)}">
+    <Icon name={icons.corner_down_right}/>
+    <div class="reply" class.unused={right.reply is none and not right.may_use}>
+      if right.reply is some(reply) {
+        <Reply election={election} answer={answer} right={right} reply={reply}/>
+      } else if right.may_use {
+        <ReplyForm answer={answer}/>
+      } else if election.phase is :closed {
+        <p>"{@rival} didn't use their free reply."</p>
+      } else {
+        <p>"{@rival} has a free reply of up to {@limit}, and hasn't used it yet."</p>
+      }
+    </div>
+  </div>
+}
+
+view Reply(election: Overview, answer: ShownAnswer, right: ShownRight, reply: ShownPost) {
+  <PostHeader election={election} author_id={right.rival_id} post={reply}>
+    <span class="badge free">"Free reply · {reply.words} of {answer.post.words}"</span>
+  </PostHeader>
+  if reply.text is some(text) {
+    <PostText text={text}/>
+  } else {
+    <p class="deleted">"This reply was deleted by its author."</p>
+  }
+  if right.is_mine and reply.text is not none {
+    <p class="byline">
+      <button
+        class="link"
+        on.click={
+          detail = "You won't be able to reply to this answer again."
+          if await dialog.confirm("Delete your reply?", detail, accept: "Delete", is_destructive: true) {
+            await Server.replies.delete(answer.id)
+          }
+        }
+      >
+        "Delete reply"
+      </button>
+    </p>
+  }
+}
+
+view ReplyForm(answer: ShownAnswer) {
+  var text = ""
+
+  fn post() {
+    detail = "You have just one for this answer, and it can't be edited."
+    if await dialog.confirm("Use your free reply?", detail, accept: "Use it") {
+      await Server.replies.post(answer.id, @text)
+    }
+  }
+
+  <Composer text={edit @text} label="Your free reply" limit={answer.post.words} button="Post reply" on.post={await post()}>
+    <small>"It costs you nothing, and naming someone in it earns them nothing."</small>
+  </Composer>
+}
