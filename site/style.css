@@ -9,8 +9,14 @@
 }
 
 h1 { font-size: 2.1rem; letter-spacing: -0.01em }
-h2 { font-size: 1.3rem }
+h2 { font: 700 1.35rem/1.25 var(--font-heading) }
 main { overflow-wrap: anywhere }
+small { color: var(--muted-foreground) }
+
+/* These space their contents with gaps, and fill their column. */
+:where(.forum, .pitch, .elections) :where(h1, h2, h3, p, ul, ol, div, form, small, article, section, footer) {
+  max-width: none; margin-block: 0;
+}
 
 .brand { font: 700 1.2rem var(--font-heading); white-space: nowrap }
 .logo {

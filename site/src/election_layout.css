@@ -9,7 +9,7 @@
 .sections a:hover { color: var(--foreground) }
 .sections a[aria-current] { border-color: var(--primary); color: var(--foreground) }
 
-.forum { display: grid; grid-template-columns: minmax(0, 1fr) 19rem; align-items: start; gap: 1.25rem 2.5rem }
+.forum { display: grid; grid-template-columns: minmax(0, 1fr) 19rem; align-items: start; gap: 1.5rem 2.5rem; margin-top: 1.5rem }
 .forum > .stack { --gap: 1.25rem }
 aside { position: sticky; top: 5rem }
 

@@ -1,5 +1,4 @@
 // An election's first screen: the questions, and the form for asking one.
-import icons { Icon }
 import widgets/toasts
 import ../../src/elections
 import ../../src/questions { Filter, Order, PageNumber }
@@ -29,8 +28,7 @@ view QuestionsScreen(
         </button>
       }
     </div>
-    <div class="input">
-      <Icon name={icons.search}/>
+    <div class="search">
       <input
         type="search"
         aria-label="Search the questions"
