@@ -19,6 +19,7 @@ test "each route keeps users apart" with scenarios {
     :shared("/_calls/elections/one"),
     :shared("/_calls/elections/me"),
     :shared("/_calls/threads/one"),
+    :shared("/_calls/record/list"),
     :shared("/_calls/questions/list"),
     :shared("/_calls/questions/ask"),
     :shared("/_calls/questions/set_backed"),
@@ -84,7 +85,7 @@ fn set_up_users(name: Str) -> Customer {
     staff: [copy admin, copy clerk],  // They may see every user's data.
     staff_only: [
       "/_calls/people/*", "/_calls/ballot/*", "/_calls/elections/create",
-      "/_calls/elections/change",
+      "/_calls/elections/change", "/_calls/replies/grant",
     ],
     refused: [(signed_out, "/_calls/account/my_name"), (clerk, only_for_admins)],
     leavers: [(leaver, admin.new_call(Server.people.set_disabled(leaver_id, true)))],

@@ -7,6 +7,7 @@ import ../share/naming { Nameable }
 import ./access
 import ./account
 import ./elections
+import ./record
 import ./rows { Candidate, Nicknames, UserName }
 import ./state { database, State }
 
@@ -84,5 +85,6 @@ export mutation open(_: Staff, edit db: State, edit tx: Tx, election_id: Text, s
   }
 
   election.has_opened = true
+  record.add(edit db, edit tx, election_id, :opened(election.closes_at))
   db.elections.put(election_id, election)
 }

@@ -108,3 +108,7 @@ pub fn Campaign.rights(self, question_id: Str) -> List<Text> {
 
   described.sorted()
 }
+
+pub fn Campaign.grant(self, answer_id: Str, rival_id: Str) {
+  @officer.send(Server.replies.grant(answer_id, rival_id, "It's clear who is meant."))
+}

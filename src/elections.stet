@@ -4,6 +4,7 @@ import server/backend { Now, Staff, Tx, User }
 import ../share/naming { Nameable }
 import ./access
 import ./ballot
+import ./record
 import ./rows { About, Allowance, Election, Title }
 import ./standings { Standing }
 import ./state { State }
@@ -81,6 +82,7 @@ export mutation change(
     }
 
     check_closing_time(closes_at, tx.now)
+    if saved.has_opened { record.add(edit db, edit tx, id, :moved_closing(closes_at)) }
   }
 
   changed = Election { ..saved, title, about, allowance, closes_at }

@@ -1,16 +1,53 @@
-// Free replies. A rival gets one by being named in an answer.
+// Free replies. A rival gets one by being named in an answer, or from an officer.
 import calls
-import server/backend { Tx, User }
+import server/backend { Staff, Tx, User }
 import ../share/naming
 import ./access
 import ./ballot
 import ./posts
-import ./rows { Answer, PostText, Right }
+import ./record
+import ./rows { Answer, Grant, PostText, Reason, Right }
 import ./state { State }
 
 pub fn rivals_named_in(db: State, answer: Answer) -> List<Text> {
   election = db.elections.get(answer.election_id) else return []
   naming.rivals_named(answer.post.text else "", answer.author_id, election.nameables())
+}
+
+// The rivals whom an officer could still give a reply to this answer.
+pub fn rivals_without_a_right(db: State, answer_id: Str) -> List<Text> {
+  answer = access.answer(db, answer_id)
+  candidate_ids = access.election(db, answer.election_id).ballot.map(candidate => candidate.id)
+  candidate_ids.filter(id => id != answer.author_id and not db.rights.has((answer_id, id)))
+}
+
+// For an attack that names nobody. The reason is public.
+export mutation grant(
+  _: Staff,
+  edit db: State,
+  edit tx: Tx,
+  answer_id: Text,
+  rival_id: Text,
+  reason: Reason,
+) {
+  Answer { election_id, question_id, author_id, .. } = access.answer(db, answer_id)
+  election = access.election_to_run(db, tx.user_id, election_id)
+  access.check_takes_replies(db, election_id, tx.now)
+  if rival_id == author_id or not election.has_candidate(rival_id) {
+    fail calls.invalid("Choose one of the author's rivals.")
+  }
+
+  if db.rights.has((answer_id, rival_id)) {
+    fail calls.invalid("They already have a free reply to this answer.")
+  }
+
+  db.rights.insert((answer_id, rival_id), Right { election_id, grounds: :granted(reason) })
+  record.add(edit db, edit tx, election_id, :granted(Grant {
+    question_id,
+    author_id,
+    rival_id,
+    reason,
+  }))
 }
 
 // Nothing here looks for names, so a reply earns nobody another.

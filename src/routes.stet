@@ -8,6 +8,7 @@ import ./ballot
 import ./elections
 import ./people
 import ./questions
+import ./record
 import ./replies
 import ./reset
 import ./state { database }
@@ -28,6 +29,7 @@ pub fn add(edit router: backend.Router) {
   elections.add_routes(edit router)
   people.add_routes(edit router)
   questions.add_routes(edit router)
+  record.add_routes(edit router)
   replies.add_routes(edit router)
   reset.add_routes(edit router)
   threads.add_routes(edit router)

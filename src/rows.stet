@@ -116,10 +116,24 @@ pub AnswerIndexes is store.Indexes<Text, Answer> {
 
 // One rival's right of reply to one answer. Replies are saved here and not among the answers, and a
 // right is only ever to an answer, so there's no way to hold a right of reply to a reply.
-pub data Right { election_id: Text, reply: Post? = none }
+pub data Right { election_id: Text, grounds: Grounds = :named, reply: Post? = none }
+
+pub type Grounds = named | granted(reason: Reason)
 
 pub data RightIndexes { rival: store.Index<(Text, Text)> }  // with the election first
 
 pub RightIndexes is store.Indexes<(Text, Text), Right> {
   fn add_keys(edit self, key: (Text, Text), right: Right) { @rival.add((right.election_id, key.1)) }
 }
+
+// ## The officers' record
+
+pub type Reason = Text
+  where not it.is_blank() and it.char_count() <= 300, "Give a reason of up to 300 characters."
+
+// Something that an officer did to an election, which everyone may read.
+pub data Ruling { officer_id: Text, made_at: Moment, decision: Decision }
+
+pub type Decision = opened(closes_at: Moment) | moved_closing(to: Moment) | granted(Grant)
+
+pub data Grant { question_id: Text, author_id: Text, rival_id: Text, reason: Reason }

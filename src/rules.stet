@@ -130,12 +130,23 @@ pub fn Change.adds_rights_fairly(self) -> Bool {
     right = new_row else return true
     (answer_id, rival_id) = key
     answer = @after.answers.get(answer_id) else return false
-    right.reply is none
+    is_earned = match right.grounds {
+      :named => not @before.answers.has(answer_id)
+        and replies.rivals_named_in(@before, answer).has(rival_id)
+      :granted(_) => @may_grant(answer.election_id, rival_id)
+    }
+
+    is_earned
+      and right.reply is none
       and right.election_id == answer.election_id
       and rival_id != answer.author_id
-      and not @before.answers.has(answer_id)
-      and replies.rivals_named_in(@before, answer).has(rival_id)
   })
+}
+
+fn Change.may_grant(self, election_id: Str, rival_id: Str) -> Bool {
+  @is_by_officer_of(election_id)
+    and @takes_replies(election_id)
+    and @before.elections.get(election_id)?.has_candidate(rival_id) == true
 }
 
 // All that can happen to a right is that its rival replies, and perhaps deletes the reply.
@@ -169,4 +180,12 @@ pub fn Change.keeps_replies_free(self) -> Bool {
   adds_no_right = @after.rights.all_changes(@before.rights, (_, old_row, _) => old_row is not none)
   charges_nobody = @after.spent.all_changes(@before.spent, (_, _, _) => false)
   writes_no_reply or (adds_no_right and charges_nobody)
+}
+
+// ## The officers' record
+
+pub fn Change.keeps_record(self) -> Bool {
+  @after.rulings.all_changes(@before.rulings, (key, old_row, new_row) => {
+    old_row is none and new_row?.officer_id == @user_id and @is_by_officer_of(key.0)
+  })
 }

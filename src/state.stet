@@ -5,7 +5,7 @@ import server/saved_state
 import server/store
 import ./roles { Role }
 import ./rows {
-  Answer, AnswerIndexes, Election, Question, QuestionIndexes, Right, RightIndexes, UserName,
+  Answer, AnswerIndexes, Election, Question, QuestionIndexes, Right, RightIndexes, Ruling, UserName,
 }
 import ./rules { Change }
 
@@ -24,6 +24,9 @@ pub type State {
 
   // By answer and rival.
   pub rights: store.Table<(Text, Text), Right, store.InMemory, RightIndexes> = store.Table(),
+
+  // By election, and then in the order that they were made.
+  pub rulings: store.Table<(Text, Text), Ruling> = store.Table(),
 }
 
 pub State is store.Tables
@@ -102,6 +105,10 @@ pub State is saved_state.Stored {
     kept_free =
       tx.keeps_rule("a reply costs nothing and earns nothing", change.keeps_replies_free())
     proved require kept_free
+
+    kept_record =
+      tx.keeps_rule("officers add to the record, and nobody changes it", change.keeps_record())
+    proved require kept_record
   }
 
   // These are true of all the rows, and a new release tests them before it starts.

@@ -237,3 +237,32 @@ test "a reply costs nothing and earns nothing" {
 
   expect broken.contains("costs nothing and earns nothing")
 }
+
+fn force_grant(edit db: State, rival_id: Str) {
+  db.rights.put(("first", rival_id), Right {
+    election_id: "president",
+    grounds: :granted("Implied"),
+  })
+}
+
+test "only an officer grants a right, to a rival, while replies are open" {
+  rule = "has to be earned"
+  expect broken_by_officer(db => force_grant(edit db, "cy")) == ""
+  expect broken_by("sue", db => force_grant(edit db, "cy")).contains(rule)
+  expect broken_by("cy", :officer, db => force_grant(edit db, "cy")).contains(rule)
+  expect broken_by_officer(db => force_grant(edit db, each("ann", "sue"))).contains(rule)
+  expect broken_by_officer(noon + 25h, db => force_grant(edit db, "cy")).contains(rule)
+}
+
+test "officers add to the record, and nobody changes it" {
+  key: (Text, Text) = ("president", "1")
+  rule = "add to the record"
+  ruling = Ruling { officer_id: "olive", made_at: noon, decision: :opened(noon) }
+  expect broken_by_officer(db => db.rulings.put(key, ruling)) == ""
+  expect broken_by("olive", db => db.rulings.put(key, ruling)).contains(rule)
+  expect broken_by("otto", :officer, db => db.rulings.put(key, ruling)).contains(rule)
+
+  var recorded = sample_state()
+  recorded.rulings.put(key, ruling)
+  expect broken_from(recorded, "olive", :admin, noon, db => db.rulings.remove(key)).contains(rule)
+}

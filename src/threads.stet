@@ -4,6 +4,7 @@ import server/backend { Now, User }
 import ./access
 import ./answers
 import ./questions { ShownQuestion }
+import ./replies
 import ./rows { Post }
 import ./state { State }
 
@@ -14,7 +15,14 @@ fn ShownPost.new(post: Post) -> ShownPost {
   ShownPost { text: post.text, words: post.words, posted_at: post.posted_at }
 }
 
-pub data ShownRight { key rival_id: Text, reply: ShownPost?, is_mine: Bool, may_use: Bool }
+// `granted_because` is the officer's reason, or none if the answer named them.
+pub data ShownRight {
+  key rival_id: Text,
+  granted_because: Text?,
+  reply: ShownPost?,
+  is_mine: Bool,
+  may_use: Bool,
+}
 
 // Those who have replied come first, in the order that they did.
 fn shown_rights(db: State, user: User, now: Moment, answer_id: Str) -> List<ShownRight> {
@@ -23,6 +31,7 @@ fn shown_rights(db: State, user: User, now: Moment, answer_id: Str) -> List<Show
     is_mine = row.key().1 == user.id
     ShownRight {
       rival_id: row.key().1,
+      granted_because: if row.value().grounds is :granted(reason) { Text(reason) } else { none },
       reply: row.value().reply.map(post => ShownPost(post)),
       is_mine,
       may_use: is_mine and may_reply,
@@ -38,16 +47,20 @@ pub data ShownAnswer {
   post: ShownPost,
   is_mine: Bool,
   rights: List<ShownRight>,
+  may_grant_to: List<Text>,
 }
 
 pub fn shown_answer(db: State, user: User, now: Moment, id: Str) -> ShownAnswer {
   answer = access.answer(db, id)
+  may_grant = access.part_of(db, user, answer.election_id) is :officer
+    and access.election(db, answer.election_id).takes_replies(now)
   ShownAnswer {
     id,
     author_id: answer.author_id,
     post: ShownPost(answer.post),
     is_mine: answer.author_id == user.id,
     rights: shown_rights(db, user, now, id),
+    may_grant_to: if may_grant { replies.rivals_without_a_right(db, id) } else { [] },
   }
 }
 

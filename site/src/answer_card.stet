@@ -3,12 +3,14 @@ import widgets/dialog
 import ../../src/elections { Overview }
 import ../../src/threads { ShownAnswer }
 import ./candidate { color_of }
+import ./grant_dialog { GrantDialog }
 import ./post { PostHeader, PostText }
 import ./reply_card { ReplyCard }
 import ../../src/answers
 
 pub view AnswerCard(election: Overview, answer: ShownAnswer) {
   live cost = answer.post.words.with_noun("word", "words")
+  var is_granting = false
 
   <article class="answer color-{color_of(election, answer.author_id)}">
     <div class="body">
@@ -23,9 +25,24 @@ pub view AnswerCard(election: Overview, answer: ShownAnswer) {
       if answer.is_mine and answer.post.text is not none {
         <p class="byline"><DeleteButton answer={answer}/></p>
       }
+      if not answer.may_grant_to.is_empty() {
+        <p class="byline">
+          <button class="link" on.click={@is_granting = true}>"Grant a free reply"</button>
+        </p>
+      }
     </div>
-    for right in answer.rights { <ReplyCard election={election} answer={answer} right={right}/> }
+    for right in answer.rights {
+      <ReplyCard election={election} answer={answer} right={right}/>
+    }
   </article>
+  if @is_granting {
+    <GrantDialog
+      election={election}
+      answer={answer}
+      rival_ids={answer.may_grant_to}
+      on.close={@is_granting = false}
+    />
+  }
 }
 
 view DeleteButton(answer: ShownAnswer) {

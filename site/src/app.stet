@@ -9,6 +9,7 @@ import ./office_screen
 import ./people_screen
 import ./questions_screen
 import ./reset_screens
+import ./rulings_screen
 import ./thread_screen
 import ./welcome { Welcome }
 

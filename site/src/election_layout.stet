@@ -23,6 +23,9 @@ pub view ElectionLayout(
     <a href="/elections/{election_id}" aria-current={if @section == "questions" { "page" }}>
       "Questions"
     </a>
+    <a href="/elections/{election_id}/rulings" aria-current={if @section == "rulings" { "page" }}>
+      "Rulings"
+    </a>
     if @me.part is :officer {
       <a href="/elections/{election_id}/office" aria-current={if @section == "office" { "page" }}>
         "Officer's desk"

@@ -6,3 +6,5 @@
 }
 .reply.unused { padding-block: 0.65rem; border: 1px dashed var(--input); background: none; color: var(--muted-foreground) }
 .free { background: var(--card); color: var(--ink) }
+.grounds { display: flex; gap: 0.45rem; color: var(--muted-foreground); font-size: 0.8125rem }
+.grounds :global(svg) { flex: none; margin-top: 0.15em }

@@ -24,6 +24,9 @@ pub view ReplyCard(election: Overview, answer: ShownAnswer, right: ShownRight) {
       } else {
         <p>"{@rival} has a free reply of up to {@limit}, and hasn't used it yet."</p>
       }
+      if right.granted_because is some(reason) {
+        <p class="grounds"><Icon name={icons.gavel}/>"Granted by the election officer: {reason}"</p>
+      }
     </div>
   </div>
 }
@@ -43,7 +46,12 @@ view Reply(election: Overview, answer: ShownAnswer, right: ShownRight, reply: Sh
         class="link"
         on.click={
           detail = "You won't be able to reply to this answer again."
-          if await dialog.confirm("Delete your reply?", detail, accept: "Delete", is_destructive: true) {
+          if await dialog.confirm(
+            "Delete your reply?",
+            detail,
+            accept: "Delete",
+            is_destructive: true,
+          ) {
             await Server.replies.delete(answer.id)
           }
         }
@@ -64,7 +72,13 @@ view ReplyForm(answer: ShownAnswer) {
     }
   }
 
-  <Composer text={edit @text} label="Your free reply" limit={answer.post.words} button="Post reply" on.post={await post()}>
+  <Composer
+    text={edit @text}
+    label="Your free reply"
+    limit={answer.post.words}
+    button="Post reply"
+    on.post={await post()}
+  >
     <small>"It costs you nothing, and naming someone in it earns them nothing."</small>
   </Composer>
 }

@@ -48,7 +48,9 @@ view AnswerForm(election: Overview, question_id: Text, me: Standing) {
   var text = ""
   live cost = words.count(@text)
   live rivals = naming.rivals_named(@text, me.id, election.ballot).map(id => name_of(election, id))
-  live warning = if @rivals.is_empty() { "" } else {
+  live warning = if @rivals.is_empty() {
+    ""
+  } else {
     who = if @rivals.size == 1 { "who gets" } else { "who each get" }
     "This names {locale.list(@rivals)}, {who} a free reply of up to {@cost.with_noun("word", "words")}."
   }
