@@ -3,6 +3,7 @@
 import calls
 import server/backend { Staff, User }
 import server/members { Member }
+import server/private_rows
 import ./account
 import ./roles { Role }
 import ./rows { Answer, Election, Phase, Question, Right }
@@ -118,6 +119,21 @@ pub fn own_answer(db: State, user: User, id: Str) -> Answer {
   found = answer(db, id)
   if found.author_id != user.id { fail calls.forbidden("That isn't your answer.") }
   found
+}
+
+// Returns none unless the user wrote the answer, may reply to it, or may have to rule on it.
+pub fn deleted_text(db: State, user: User, answer_id: Str) -> Text? {
+  claim if succeeds and result is not none {
+    db.deleted_texts.row(answer_id)?.owner == user.id
+      or db.rights.row((answer_id, user.id)) is not none
+      or user.role >= Role.officer.rank()
+  }
+
+  stored = try db.deleted_texts.get(answer_id)
+  may_read = stored.owner == user.id
+    or db.rights.has((answer_id, user.id))
+    or part_of(db, user, answer(db, answer_id).election_id) is :officer
+  if may_read { stored.read(private_rows.read_as(stored.owner))?.text } else { none }
 }
 
 // ## Free replies

@@ -2,11 +2,12 @@ import server/access_test { Customer }
 import server/scenarios { Reply, TestClient, anonymous }
 import server/two_worlds
 import ./account { joined, signed_in }
+import ./answers
 import ./campaign { nominate, opened, president }
+import ./elections
 import ./main { play }
 import ./people { invited }
 import ./questions
-import ./elections
 
 // This fails if a user can see or change what's another's, or use what's only for staff. It finds
 // each export by itself. Whatever the forum is meant to share is listed here.
@@ -57,6 +58,20 @@ test "nobody can tell who asked an unsigned question, or who backed it" with sce
 fn ask_and_back(student: TestClient, election_id: Str) -> Reply {
   id = student.send(Server.questions.ask(election_id, "Rent?", false))
   student.post_call(Server.questions.set_backed(id, true))
+}
+
+test "a voter or an unnamed rival can't tell what a deleted answer said" with scenarios {
+  set_time_limit(5m)
+  two_worlds.run(play, worlds => {
+    (race, sue) = (opened(), joined("sue"))
+    (ann, rent) = (race.ann, race.ask())
+    _ = worlds.secretly_either(
+      owner: ann.client,
+      outsiders: [sue, copy race.cy.client],
+      () => ann.client.post_call(Server.answers.delete(ann.answer(rent, "Bo stole the mugs"))),
+      () => ann.client.post_call(Server.answers.delete(ann.answer(rent, "Bo broke the urn"))),
+    )
+  })
 }
 
 // List what a lower role may use after `except`, so that a route that's added later is refused too.

@@ -1,10 +1,11 @@
 // Candidates spend their words on answers.
 import calls
 import server/backend { Tx, User }
+import server/private_rows { Private }
 import ./access
 import ./posts
 import ./replies
-import ./rows { Answer, PostText, Right }
+import ./rows { Answer, DeletedText, PostText, Right }
 import ./state { State }
 
 pub fn words_spent(db: State, election_id: Str, candidate_id: Str) -> Size {
@@ -50,5 +51,7 @@ export mutation post(
 // An answer can't be edited, so its id says exactly what the candidate saw.
 export mutation delete(user: User, edit db: State, id: Text) {
   answer = access.own_answer(db, user, id)
+  text = answer.post.text else return
+  db.deleted_texts.put(id, Private(user.id, DeletedText { text }))
   db.answers.put(id, Answer { ..answer, post: answer.post.deleted() })
 }

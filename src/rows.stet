@@ -96,6 +96,9 @@ pub fn Post.deleted(self) -> Post {
   Post { ..self, text: none }
 }
 
+// A rival still needs to read what they're replying to, so a deleted answer's text is kept apart.
+pub data DeletedText { text: Text }
+
 pub data Answer { election_id: Text, question_id: Text, author_id: Text, post: Post }
 
 pub data AnswerIndexes {

@@ -104,9 +104,13 @@ fn Change.is_fresh_and_counted(self, post: Post) -> Bool {
 }
 
 pub fn Change.keeps_answers(self) -> Bool {
-  @after.answers.all_changes(@before.answers, (_, old_row, new_row) => {
+  only_deletes = @after.answers.all_changes(@before.answers, (_, old_row, new_row) => {
     was = old_row else return true
     was.author_id == @user_id and new_row == Answer { ..was, post: was.post.deleted() }
+  })
+
+  only_deletes and @after.deleted_texts.all_changes(@before.deleted_texts, (id, _, _) => {
+    @before.answers.get(id) is some(was) and was.author_id == @user_id and was.post.text is not none
   })
 }
 

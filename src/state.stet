@@ -1,11 +1,13 @@
 // What the server saves, and the rules that every change has to follow. Rows are held in memory,
 // and each change is synced to a log on disk before the reply is sent.
 import server/members
+import server/private_rows { Private }
 import server/saved_state
 import server/store
 import ./roles { Role }
 import ./rows {
-  Answer, AnswerIndexes, Election, Question, QuestionIndexes, Right, RightIndexes, Ruling, UserName,
+  Answer, AnswerIndexes, DeletedText, Election, Question, QuestionIndexes, Right, RightIndexes,
+  Ruling, UserName,
 }
 import ./rules { Change }
 
@@ -18,6 +20,7 @@ pub type State {
   // When each student backed a question, by question and account.
   pub backers: store.Table<(Text, Text), Moment> = store.Table(),
   pub answers: store.Table<Text, Answer, store.InMemory, AnswerIndexes> = store.Table(),
+  pub deleted_texts: store.Table<Text, Private<DeletedText>> = store.Table(),  // by answer
 
   // The words that each candidate has spent, by election and account.
   pub spent: store.Table<(Text, Text), Size> = store.Table(),

@@ -45,6 +45,7 @@ pub data ShownAnswer {
   key id: Text,
   author_id: Text,
   post: ShownPost,
+  deleted_text: Text?,  // for the few who may still read it
   is_mine: Bool,
   rights: List<ShownRight>,
   may_grant_to: List<Text>,
@@ -58,6 +59,7 @@ pub fn shown_answer(db: State, user: User, now: Moment, id: Str) -> ShownAnswer 
     id,
     author_id: answer.author_id,
     post: ShownPost(answer.post),
+    deleted_text: access.deleted_text(db, user, id),
     is_mine: answer.author_id == user.id,
     rights: shown_rights(db, user, now, id),
     may_grant_to: if may_grant { replies.rivals_without_a_right(db, id) } else { [] },

@@ -101,3 +101,25 @@ test "a page that's open as answers close stops offering the form" {
     expect tab.is_visible("Skipped by Ann Abara, Bo Berg, and Cy Cole")
   })
 }
+
+test "a deleted answer can be read by its author, the officer and the rival it named, and no others" {
+  play(() => {
+    race = opened()
+    rent = race.ask()
+    attack = race.ann.answer(rent, "Bo stole the mugs")
+    for _ in 0..2 { race.ann.client.send(Server.answers.delete(attack)) }
+    readers = [
+      copy race.ann.client,
+      copy race.officer,
+      copy race.bo.client,
+      copy race.cy.client,
+      joined("sue"),
+    ]
+    for i, reader in readers {
+      tab = reader.open_tab(race.thread_path(rent), browser: "browser-{i}")
+      expect tab.is_visible("This answer was deleted by its author. It still cost 4 words.")
+      expect tab.is_visible("Bo stole the mugs") == (i < 3)
+      expect tab.received_text().contains("mugs") == (i < 3)
+    }
+  })
+}

@@ -22,6 +22,12 @@ pub view AnswerCard(election: Overview, answer: ShownAnswer) {
       } else {
         <p class="deleted">"This answer was deleted by its author. It still cost {@cost}."</p>
       }
+      if answer.deleted_text is some(text) {
+        <div class="kept">
+          <small>"Only its author, the officers and anyone who may reply can still read it."</small>
+          <PostText text={text} ballot={election.ballot} author_id={answer.author_id}/>
+        </div>
+      }
       if answer.is_mine and answer.post.text is not none {
         <p class="byline"><DeleteButton answer={answer}/></p>
       }
