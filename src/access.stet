@@ -6,7 +6,7 @@ import server/members { Member }
 import server/private_rows
 import ./account
 import ./roles { Role }
-import ./rows { Answer, Election, Phase, Question, Right }
+import ./rows { Answer, Appeal, Election, Phase, Question, Right }
 import ./state { State }
 
 pub fn is_officer(user: User) -> Bool { user.role >= Role.officer.rank() }
@@ -155,4 +155,35 @@ pub fn right_to_use(db: State, user: User, answer_id: Str, now: Moment) -> Right
   if right.reply is not none { fail calls.forbidden("You've already used this free reply.") }
   check_takes_replies(db, right.election_id, now)
   right
+}
+
+// ## Appeals
+
+// Returns none unless the user made the appeal or is one of the election's officers.
+pub fn appeal(db: State, user: User, key: (Text, Text, Text)) -> Appeal? {
+  claim if succeeds and result is not none {
+    db.appeals.row(key)?.owner == user.id or user.role >= Role.officer.rank()
+  }
+
+  stored = try db.appeals.get(key)
+  if stored.owner != user.id and part_of(db, user, key.0) is not :officer { return none }
+  stored.read(private_rows.read_as(stored.owner))
+}
+
+pub fn answer_to_appeal(db: State, user: User, id: Str, now: Moment) -> Answer {
+  found = answer(db, id)
+  if part_of(db, user, found.election_id) is not :candidate or found.author_id == user.id {
+    fail calls.forbidden("Only one of the author's rivals can ask for a reply.")
+  }
+
+  check_takes_replies(db, found.election_id, now)
+  if db.rights.has((id, user.id)) {
+    fail calls.forbidden("You already have a free reply to this answer.")
+  }
+
+  if db.appeals.has((found.election_id, id, user.id)) {
+    fail calls.forbidden("You've already asked about this answer.")
+  }
+
+  found
 }

@@ -3,6 +3,7 @@ import server/scenarios { Reply, TestClient, anonymous }
 import server/two_worlds
 import ./account { joined, signed_in }
 import ./answers
+import ./appeals
 import ./campaign { nominate, opened, president }
 import ./elections
 import ./main { play }
@@ -21,6 +22,7 @@ test "each route keeps users apart" with scenarios {
     :shared("/_calls/elections/me"),
     :shared("/_calls/threads/one"),
     :shared("/_calls/record/list"),
+    :shared_input("/_calls/appeals/waiting", "election_id"),  // Every election is public.
     :shared("/_calls/questions/list"),
     :shared("/_calls/questions/ask"),
     :shared("/_calls/questions/set_backed"),
@@ -74,6 +76,19 @@ test "a voter or an unnamed rival can't tell what a deleted answer said" with sc
   })
 }
 
+test "only the officers can tell that a rival has appealed" with scenarios {
+  set_time_limit(5m)
+  two_worlds.run(play, worlds => {
+    (race, sue) = (opened(), joined("sue"))
+    attack = race.ann.answer(race.ask(), "Some people lie")
+    _ = worlds.secretly(
+      owner: race.bo.client,
+      outsiders: [sue, copy race.ann.client, copy race.cy.client],
+      () => race.bo.client.post_call(Server.appeals.make(attack, "She means me")),
+    )
+  })
+}
+
 // List what a lower role may use after `except`, so that a route that's added later is refused too.
 const only_for_admins = """
   /_calls/people/* except /_calls/people/list /_calls/people/invite /_calls/people/withdraw
@@ -92,7 +107,8 @@ fn set_up_users(name: Str) -> Customer {
   rival = nominate(admin, election_id, "rival-{name}", "Rival")
   campaign.open(admin, election_id)
   asked = List.filled_by(3, _ => user.send(Server.questions.ask(election_id, "Why?", true)))
-  _ = runner.answer(asked[0], "Because")
+  hints = asked.map(id => runner.answer(id, "Because"))
+  rival.client.send(Server.appeals.make(hints[0], "That's me, says {name}"))
   attacks = asked[..2].map(id => rival.answer(id, "Runner is wrong"))
   runner.reply(attacks[0], "No")
   Customer {
@@ -100,7 +116,7 @@ fn set_up_users(name: Str) -> Customer {
     staff: [copy admin, copy clerk],  // They may see every user's data.
     staff_only: [
       "/_calls/people/*", "/_calls/ballot/*", "/_calls/elections/create",
-      "/_calls/elections/change", "/_calls/replies/grant",
+      "/_calls/elections/change", "/_calls/replies/grant", "/_calls/appeals/decline",
     ],
     refused: [(signed_out, "/_calls/account/my_name"), (clerk, only_for_admins)],
     leavers: [(leaver, admin.new_call(Server.people.set_disabled(leaver_id, true)))],

@@ -18,7 +18,7 @@ import ./routes
 import ./state { database }
 
 // Only these functions can look inside a private row, and each has a claim about whom it reads for.
-claim never uses private_rows.read_as except [access.deleted_text]
+claim never uses private_rows.read_as except [access.appeal, access.deleted_text]
 
 fn main() {
   system.private_file_modes()  // so that this machine's other users can't read what it saves

@@ -4,6 +4,7 @@ import server/http
 import ./account
 import ./account_mail
 import ./answers
+import ./appeals
 import ./ballot
 import ./elections
 import ./people
@@ -25,6 +26,7 @@ pub fn config() -> http.Config {
 pub fn add(edit router: backend.Router) {
   account.add_routes(edit router)
   answers.add_routes(edit router)
+  appeals.add_routes(edit router)
   ballot.add_routes(edit router)
   elections.add_routes(edit router)
   people.add_routes(edit router)

@@ -129,6 +129,9 @@ pub RightIndexes is store.Indexes<(Text, Text), Right> {
   fn add_keys(edit self, key: (Text, Text), right: Right) { @rival.add((right.election_id, key.1)) }
 }
 
+// A rival asks the officers for a right of reply. It's upheld once they have the right.
+pub data Appeal { note: Reason, made_at: Moment, declined_because: Reason? = none }
+
 // ## The officers' record
 
 pub type Reason = Text

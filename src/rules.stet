@@ -186,6 +186,14 @@ pub fn Change.keeps_replies_free(self) -> Bool {
   writes_no_reply or (adds_no_right and charges_nobody)
 }
 
+pub fn Change.keeps_appeals(self) -> Bool {
+  @after.appeals.all_changes(@before.appeals, (key, old_row, new_row) => {
+    (election_id, _, rival_id) = key
+    new_row?.owner == rival_id
+      and if old_row is none { rival_id == @user_id } else { @is_by_officer_of(election_id) }
+  })
+}
+
 // ## The officers' record
 
 pub fn Change.keeps_record(self) -> Bool {

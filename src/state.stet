@@ -6,8 +6,8 @@ import server/saved_state
 import server/store
 import ./roles { Role }
 import ./rows {
-  Answer, AnswerIndexes, DeletedText, Election, Question, QuestionIndexes, Right, RightIndexes,
-  Ruling, UserName,
+  Answer, AnswerIndexes, Appeal, DeletedText, Election, Question, QuestionIndexes, Right,
+  RightIndexes, Ruling, UserName,
 }
 import ./rules { Change }
 
@@ -27,6 +27,9 @@ pub type State {
 
   // By answer and rival.
   pub rights: store.Table<(Text, Text), Right, store.InMemory, RightIndexes> = store.Table(),
+
+  // By election, answer and rival.
+  pub appeals: store.Table<(Text, Text, Text), Private<Appeal>> = store.Table(),
 
   // By election, and then in the order that they were made.
   pub rulings: store.Table<(Text, Text), Ruling> = store.Table(),
@@ -108,6 +111,9 @@ pub State is saved_state.Stored {
     kept_free =
       tx.keeps_rule("a reply costs nothing and earns nothing", change.keeps_replies_free())
     proved require kept_free
+
+    kept_appeals = tx.keeps_rule("a rival appeals, and an officer decides", change.keeps_appeals())
+    proved require kept_appeals
 
     kept_record =
       tx.keeps_rule("officers add to the record, and nobody changes it", change.keeps_record())

@@ -266,3 +266,17 @@ test "officers add to the record, and nobody changes it" {
   recorded.rulings.put(key, ruling)
   expect broken_from(recorded, "olive", :admin, noon, db => db.rulings.remove(key)).contains(rule)
 }
+
+test "a rival appeals, and an officer decides" {
+  key: (Text, Text, Text) = ("president", "first", "cy")
+  appeal = Private("cy", Appeal { note: "Me", made_at: noon })
+  declined = Private("cy", Appeal { note: "Me", made_at: noon, declined_because: "No" })
+  expect broken_by("cy", db => db.appeals.put(key, appeal)) == ""
+  expect broken_by("bo", db => db.appeals.put(key, appeal)).contains("a rival appeals")
+
+  var appealed = sample_state()
+  appealed.appeals.put(key, appeal)
+  expect broken_from(appealed, "olive", :officer, noon, db => db.appeals.put(key, declined)) == ""
+  expect broken_from(appealed, "ann", :student, noon, db => db.appeals.put(key, declined)) != ""
+  expect broken_from(appealed, "olive", :officer, noon, db => db.appeals.remove(key)) != ""
+}

@@ -41,14 +41,29 @@ fn shown_rights(db: State, user: User, now: Moment, answer_id: Str) -> List<Show
   rights.sorted_by(right => (right.reply is none, right.reply?.posted_at else Moment.epoch()))
 }
 
+// Where the user stands with an appeal about one answer.
+pub type MyAppeal = unavailable | available | waiting | declined(reason: Text)
+
+fn my_appeal(db: State, user: User, now: Moment, election_id: Str, answer_id: Str) -> MyAppeal {
+  if db.rights.has((answer_id, user.id)) { return :unavailable }
+  if access.appeal(db, user, (election_id, answer_id, user.id)) is some(appeal) {
+    return if appeal.declined_because is some(reason) { :declined(reason) } else { :waiting }
+  }
+
+  may_appeal = access.is_allowed(() => _ = access.answer_to_appeal(db, user, answer_id, now))
+  if may_appeal { :available } else { :unavailable }
+}
+
 pub data ShownAnswer {
   key id: Text,
+  question_id: Text,
   author_id: Text,
   post: ShownPost,
   deleted_text: Text?,  // for the few who may still read it
   is_mine: Bool,
   rights: List<ShownRight>,
   may_grant_to: List<Text>,
+  my_appeal: MyAppeal,
 }
 
 pub fn shown_answer(db: State, user: User, now: Moment, id: Str) -> ShownAnswer {
@@ -57,12 +72,14 @@ pub fn shown_answer(db: State, user: User, now: Moment, id: Str) -> ShownAnswer 
     and access.election(db, answer.election_id).takes_replies(now)
   ShownAnswer {
     id,
+    question_id: answer.question_id,
     author_id: answer.author_id,
     post: ShownPost(answer.post),
     deleted_text: access.deleted_text(db, user, id),
     is_mine: answer.author_id == user.id,
     rights: shown_rights(db, user, now, id),
     may_grant_to: if may_grant { replies.rivals_without_a_right(db, id) } else { [] },
+    my_appeal: my_appeal(db, user, now, answer.election_id, id),
   }
 }
 

@@ -2,6 +2,7 @@
 import widgets/dialog
 import ../../src/elections { Overview }
 import ../../src/threads { ShownAnswer }
+import ./appeal_views { MyAppeal }
 import ./candidate { color_of }
 import ./grant_dialog { GrantDialog }
 import ./post { PostHeader, PostText }
@@ -31,6 +32,7 @@ pub view AnswerCard(election: Overview, answer: ShownAnswer) {
       if answer.is_mine and answer.post.text is not none {
         <p class="byline"><DeleteButton answer={answer}/></p>
       }
+      <MyAppeal election={election} answer={answer}/>
       if not answer.may_grant_to.is_empty() {
         <p class="byline">
           <button class="link" on.click={@is_granting = true}>"Grant a free reply"</button>

@@ -1,6 +1,7 @@
 // Goes around an election's screens, with its title and its sections.
 import locale
 import router
+import ../../src/appeals
 import ../../src/elections { Overview, Phase }
 import ./candidate { Standings }
 import ./layout { Shell }
@@ -11,6 +12,7 @@ pub view ElectionLayout(
 ) at "/elections/{election_id}" in Shell {
   live election = await Server.elections.one(election_id)
   live me = await Server.elections.me(election_id)
+  live appeals = await Server.appeals.waiting(election_id)
   live section = router.segments().get(2) else "questions"
 
   <title>"{@election.settings.title} · Equal Words"</title>
@@ -29,6 +31,7 @@ pub view ElectionLayout(
     if @me.part is :officer {
       <a href="/elections/{election_id}/office" aria-current={if @section == "office" { "page" }}>
         "Officer's desk"
+        if not @appeals.is_empty() { <span class="badge warning">{@appeals.size}</span> }
       </a>
     }
   </nav>

@@ -1,7 +1,9 @@
 // Where an officer runs one election.
 import editing { Draft }
 import widgets/toasts
+import ../../src/appeals
 import ../../src/elections { Overview }
+import ./appeal_views { AppealQueue }
 import ./ballot_editor { BallotEditor }
 import ./election_layout { ElectionLayout }
 import ./layout { Field }
@@ -9,8 +11,12 @@ import ./layout { Field }
 view OfficeScreen(election_id: Text) at "/elections/{election_id}/office" in ElectionLayout {
   live election = await Server.elections.one(election_id)
   live me = await Server.elections.me(election_id)
+  live appeals = await Server.appeals.waiting(election_id)
 
   if @me.part is :officer {
+    if @election.phase is :campaigning | :last_replies {
+      <AppealQueue election={@election} appeals={@appeals}/>
+    }
     <BallotEditor election={@election}/>
     <SettingsForm election={@election}/>
   } else {

@@ -1,0 +1,58 @@
+// A rival who feels attacked without being named asks the officers for a free reply. An officer
+// upholds that with `replies.grant`.
+import calls
+import server/backend { Now, Staff, Tx, User }
+import server/private_rows { Private }
+import ./access
+import ./rows { Appeal, Reason }
+import ./state { State }
+import ./threads { ShownAnswer }
+
+export mutation make(user: User, edit db: State, edit tx: Tx, answer_id: Text, note: Reason) {
+  election_id = access.answer_to_appeal(db, user, answer_id, tx.now).election_id
+  appeal = Appeal { note, made_at: tx.now }
+  db.appeals.insert((election_id, answer_id, user.id), Private(user.id, appeal))
+}
+
+export mutation decline(
+  officer: Staff,
+  edit db: State,
+  edit tx: Tx,
+  answer_id: Text,
+  rival_id: Text,
+  reason: Reason,
+) {
+  election_id = access.answer(db, answer_id).election_id
+  _ = access.election_to_run(db, tx.user_id, election_id)
+  key = (election_id, answer_id, rival_id)
+  appeal = access.appeal(db, User.of_staff(officer), key)
+    else fail calls.not_found("There's no such appeal.")
+  if not is_waiting(db, key, appeal) { fail calls.invalid("That appeal has already been decided.") }
+  db.appeals.put(key, Private(rival_id, Appeal { ..appeal, declined_because: reason }))
+}
+
+fn is_waiting(db: State, key: (Text, Text, Text), appeal: Appeal) -> Bool {
+  appeal.declined_because is none and not db.rights.has((key.1, key.2))
+}
+
+pub data WaitingAppeal { rival_id: Text, note: Text, made_at: Moment, answer: ShownAnswer }
+
+// An officer gets all of those that wait for a decision, and a candidate their own. The oldest is
+// first.
+export query waiting(user: User, db: State, now: Now, election_id: Text) -> List<WaitingAppeal> {
+  var found = List<WaitingAppeal>()
+  if not access.election(db, election_id).takes_replies(now) { return found }
+  for key in db.appeals.all().under(election_id).keys() {
+    appeal = access.appeal(db, user, key) else continue
+    if not is_waiting(db, key, appeal) { continue }
+    answer = threads.shown_answer(db, user, now, key.1)
+    found.push(WaitingAppeal {
+      rival_id: key.2,
+      note: appeal.note,
+      made_at: appeal.made_at,
+      answer,
+    })
+  }
+
+  found.sorted_by(appeal => appeal.made_at)
+}
