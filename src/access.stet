@@ -76,9 +76,27 @@ pub fn question(db: State, id: Str) -> Question {
   db.questions.get(id) else fail calls.not_found("That question has been withdrawn.")
 }
 
+// For anything that would change or add to a question.
+pub fn standing_question(db: State, id: Str) -> Question {
+  asked = question(db, id)
+  if asked.removed_because is not none {
+    fail calls.forbidden("An officer has removed that question.")
+  }
+
+  asked
+}
+
+pub fn question_text(asked: Question) -> Text? {
+  if asked.removed_because is none { Text(asked.text) } else { none }
+}
+
 // Nobody is shown who asked an unsigned question, not even an officer.
 pub fn asker_name(db: State, asked: Question) -> Text? {
-  if asked.is_signed { account.name_of(db, asked.asker_id) } else { none }
+  if asked.is_signed and asked.removed_because is none {
+    account.name_of(db, asked.asker_id)
+  } else {
+    none
+  }
 }
 
 // A candidate's question would be free words, and their backing would steer the agenda.
@@ -91,7 +109,7 @@ pub fn check_may_ask(db: State, user: User, election_id: Str, now: Moment) {
 }
 
 pub fn check_may_withdraw(db: State, user: User, id: Str, now: Moment) {
-  asked = question(db, id)
+  asked = standing_question(db, id)
   if asked.asker_id != user.id { fail calls.forbidden("That isn't your question.") }
   check_campaigning(db, asked.election_id, now)
   if db.answers.count_by(it => it.question, id) > 0 {
@@ -106,7 +124,7 @@ pub fn answer(db: State, id: Str) -> Answer {
 }
 
 pub fn question_to_answer(db: State, user: User, id: Str, now: Moment) -> Question {
-  asked = question(db, id)
+  asked = standing_question(db, id)
   if part_of(db, user, asked.election_id) is not :candidate {
     fail calls.forbidden("Only this election's candidates can answer.")
   }

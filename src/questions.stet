@@ -1,17 +1,19 @@
 // The questions that students ask and back.
 import calls
 import text_search
-import server/backend { Now, Tx, User }
+import server/backend { Now, Staff, Tx, User }
 import ./access
 import ./answers
 import ./ballot
-import ./rows { Question, QuestionText }
+import ./record
+import ./rows { Question, QuestionText, Reason }
 import ./state { State }
 
 // A question as one user sees it. `asker` is none if it's unsigned.
 pub data ShownQuestion {
   key id: Text,
-  text: Text,
+  text: Text,  // empty if it has been removed
+  removed_because: Text?,
   asker: Text?,
   asked_at: Moment,
   backers: Int,
@@ -26,14 +28,17 @@ pub fn shown(db: State, user: User, now: Moment, id: Str) -> ShownQuestion {
   candidate_ids = access.election(db, question.election_id).ballot.map(candidate => candidate.id)
   ShownQuestion {
     id,
-    text: question.text,
+    text: access.question_text(question) else "",
+    removed_because: question.removed_because,
     asker: access.asker_name(db, question),
     asked_at: question.asked_at,
     backers: db.backers.count_under(id),
     is_backed_by_me: db.backers.has((id, user.id)),
     may_withdraw: access.is_allowed(() => access.check_may_withdraw(db, user, id, now)),
     answered_by: candidate_ids.filter(it => answers.has_answered(db, id, it)),
-    skipped_by: candidate_ids.filter(it => not answers.has_answered(db, id, it)),
+    skipped_by: candidate_ids.filter(
+      it => question.removed_because is none and not answers.has_answered(db, id, it)
+    ),
   }
 }
 
@@ -67,11 +72,14 @@ export query list(
   }
 }
 
-// Of two questions with as many backers, the one that has waited longer comes first.
+// Of two questions with as many backers, the one that has waited longer comes first. A removed
+// question is listed only if it has answers, since candidates paid for those.
 fn matching(db: State, election_id: Str, filter: Filter) -> List<Text> {
   var ids = List<Text>()
   for row in db.questions.all_with_key(it => it.election, election_id) {
-    if has_words(row.value().text, filter.search) { ids.push(row.key()) }
+    text = access.question_text(row.value())
+    is_listed = text is not none or db.answers.count_by(it => it.question, row.key()) > 0
+    if is_listed and has_words(text else "", filter.search) { ids.push(row.key()) }
   }
 
   match filter.order {
@@ -117,7 +125,7 @@ export mutation ask(
 }
 
 export mutation set_backed(user: User, edit db: State, edit tx: Tx, id: Text, is_backed: Bool) {
-  access.check_may_ask(db, user, access.question(db, id).election_id, tx.now)
+  access.check_may_ask(db, user, access.standing_question(db, id).election_id, tx.now)
   if is_backed { db.backers.put((id, user.id), tx.now) } else { db.backers.remove((id, user.id)) }
 }
 
@@ -125,4 +133,12 @@ export mutation withdraw(user: User, edit db: State, edit tx: Tx, id: Text) {
   access.check_may_withdraw(db, user, id, tx.now)
   db.questions.remove(id)
   for key in db.backers.all().under(id).keys() { db.backers.remove(key) }
+}
+
+// For abuse, spam or a repeat. The reason is public.
+export mutation remove(_: Staff, edit db: State, edit tx: Tx, id: Text, reason: Reason) {
+  question = access.standing_question(db, id)
+  _ = access.election_to_run(db, tx.user_id, question.election_id)
+  db.questions.put(id, Question { ..question, removed_because: reason })
+  record.add(edit db, edit tx, question.election_id, :removed_question(reason))
 }

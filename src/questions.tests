@@ -124,3 +124,33 @@ test "a candidate's page offers no way to ask or back" with test_tabs {
     expect tab.is_disabled("Back “Rent?”") and not tab.is_visible("Ask")
   })
 }
+
+test "an officer removes a question, which hides its text but not its answers" with test_tabs {
+  play(() => {
+    race = opened()
+    (rude, spam, _) = (race.ask("Why is Bo a fool?"), race.ask("Buy socks"), race.ask("Rent?"))
+    attack = race.ann.answer(rude, "Ask Bo")
+    expect race.bo.client.send(Server.questions.remove(rude, "Rude")) fails e
+      and e.kind is :forbidden
+    race.officer.send(Server.questions.remove(spam, "Spam"))
+    office = race.officer.open_tab(race.thread_path(rude))
+    office.click("Remove question")
+    office.type("Your reason, which everyone will see", "Abusive")
+    office.click("Remove")
+
+    expect race.standings() == ["Ann 18 0 1", "Bo 20 0 1", "Cy 20 0 1"]
+    expect race.cy.answer(rude, "He isn't") fails e and e.message.contains("has removed that")
+    expect race.officer.send(Server.questions.withdraw(spam)) fails e
+      and e.message.contains("has removed that")
+    expect race.questions(Filter { search: "fool" }).is_empty()
+    race.bo.reply(attack, "I'm not")
+
+    voter = joined("sue").open_tab("/elections/{race.id}", browser: "phone")
+    expect voter.texts(css(".question h3")) == ["A question that was removed", "Rent?"]
+    voter.click("A question that was removed")
+    expect voter.texts(css(".words")) == ["Ask Bo", "I'm not"] and voter.count(css(".skipped")) == 0
+    voter.click("Rulings")
+    expect voter.texts(css("blockquote")) == ["Abusive", "Spam"]
+    expect not voter.received_text().contains("fool")
+  })
+}

@@ -71,13 +71,19 @@ pub data Question {
   asker_id: Text,
   is_signed: Bool,
   asked_at: Moment,
+  removed_because: Reason? = none,
 }
 
-pub data QuestionIndexes { election: store.Index<Text>, asker: store.Index<(Text, Text)> }
+pub data QuestionIndexes {
+  election: store.Index<Text>,
+  standing: store.Index<Text>,       // by election, unless it's removed
+  asker: store.Index<(Text, Text)>,  // with the election first
+}
 
 pub QuestionIndexes is store.Indexes<Text, Question> {
   fn add_keys(edit self, _id: Text, question: Question) {
     @election.add(question.election_id)
+    if question.removed_because is none { @standing.add(question.election_id) }
     @asker.add((question.election_id, question.asker_id))
   }
 }
@@ -140,6 +146,10 @@ pub type Reason = Text
 // Something that an officer did to an election, which everyone may read.
 pub data Ruling { officer_id: Text, made_at: Moment, decision: Decision }
 
-pub type Decision = opened(closes_at: Moment) | moved_closing(to: Moment) | granted(Grant)
+pub type Decision =
+  | opened(closes_at: Moment)
+  | moved_closing(to: Moment)
+  | granted(Grant)
+  | removed_question(reason: Reason)
 
 pub data Grant { question_id: Text, author_id: Text, rival_id: Text, reason: Reason }

@@ -4,7 +4,7 @@
 import ../share/words
 import ./replies
 import ./roles { Role }
-import ./rows { Answer, Post, Right }
+import ./rows { Answer, Post, Question, Right }
 import ./state { State }
 
 // One transaction: the data before and after it, and who made it when.
@@ -58,13 +58,16 @@ pub fn Change.leaves_asking_to_students(self) -> Bool {
 }
 
 // Rewording a question would change what its answers seem to say. Its asker may withdraw it, but
-// not once someone has paid to answer it.
+// not once someone has paid to answer it, and an officer may mark it as removed.
 pub fn Change.keeps_questions(self) -> Bool {
   @after.questions.all_changes(@before.questions, (id, old_row, new_row) => {
     was = old_row else return true
-    new_row is none
-      and was.asker_id == @user_id
-      and @before.answers.count_by(it => it.question, id) == 0
+    if was.removed_because is not none { return false }
+    match new_row {
+      none => was.asker_id == @user_id and @before.answers.count_by(it => it.question, id) == 0
+      some(question) => @is_by_officer_of(was.election_id)
+        and was == Question { ..question, removed_because: none }
+    }
   })
 }
 

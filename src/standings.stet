@@ -8,7 +8,7 @@ pub data Standing { key id: Text, name: Text, words_left: Int, answered: Int, sk
 
 // They're in the ballot's order.
 pub fn of(db: State, election_id: Str, election: Election) -> List<Standing> {
-  asked = db.questions.count_by(it => it.election, election_id)
+  asked = db.questions.count_by(it => it.standing, election_id)
   election.ballot.map(candidate => {
     answered = count_answered(db, election_id, candidate.id)
     Standing {
@@ -23,5 +23,7 @@ pub fn of(db: State, election_id: Str, election: Election) -> List<Standing> {
 
 fn count_answered(db: State, election_id: Str, candidate_id: Str) -> Int {
   theirs = db.answers.all_with_key(it => it.author, (election_id, candidate_id)).values()
-  theirs.count(answer => answer.post.text is not none)
+  theirs.count(answer => {
+    answer.post.text is not none and db.questions.get(answer.question_id)?.removed_because is none
+  })
 }

@@ -132,6 +132,12 @@ test "a question stays as it was asked" {
   expect broken_by("tom", db => db.questions.remove("gym")).contains(rule)
   expect broken_by("sue", db => _ = db.questions.update("rent", it => it.text = "Gym?"))
     .contains(rule)
+  expect broken_by_officer(db => _ = db.questions.update("rent", it => it.text = "Gym?"))
+    .contains(rule)
+  expect broken_by_officer(db => _ = db.questions.update("rent", it => it.removed_because = "Spam"))
+    == ""
+  expect broken_by("ann", db => _ = db.questions.update("rent", it => it.removed_because = "Hard"))
+    .contains(rule)
 }
 
 test "nobody backs a question for someone else" {

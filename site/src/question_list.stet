@@ -24,7 +24,9 @@ pub view QuestionList(
         <li class="question">
           <BackButton question={question} may_back={may_back}/>
           <div>
-            <h3><a href="/elections/{election.id}/questions/{question.id}">{question.text}</a></h3>
+            <h3>
+              <a href="/elections/{election.id}/questions/{question.id}">{heading_of(question)}</a>
+            </h3>
             <Byline question={question}/>
             <Responses election={election} question={question}/>
           </div>
@@ -39,6 +41,10 @@ pub view QuestionList(
       on.change={on.turn(PageNumber.of(value) else 1)}
     />
   }
+}
+
+pub fn heading_of(question: ShownQuestion) -> Text {
+  if question.removed_because is none { question.text } else { "A question that was removed" }
 }
 
 view Responses(election: Overview, question: ShownQuestion) {
@@ -71,11 +77,11 @@ pub view BackButton(question: ShownQuestion, may_back: Bool) {
 
   <button
     class="plain back"
-    aria-label="Back “{question.text}”"
+    aria-label="Back “{heading_of(question)}”"
     aria-pressed={@is_backed}
     aria-description="{question.backers.with_noun("student wants", "students want")} this answered"
     title="Students who want this answered"
-    disabled={not may_back}
+    disabled={not may_back or question.removed_because is not none}
     on.click={Server.questions.set_backed(question.id, not @is_backed)}
   >
     <Icon name={icons.chevron_up}/>
@@ -83,9 +89,14 @@ pub view BackButton(question: ShownQuestion, may_back: Bool) {
   </button>
 }
 
-pub view Byline(question: ShownQuestion) {
+// `children` goes at the end of the line.
+pub view Byline(question: ShownQuestion, children: view()) {
   <p class="byline">
-    <span>"Asked by {question.asker else "a student"}"</span>
+    if question.removed_because is some(reason) {
+      <span>"Removed by the election officer: {reason}"</span>
+    } else {
+      <span>"Asked by {question.asker else "a student"}"</span>
+    }
     <RelativeTime at={question.asked_at} is_past={true}/>
     if question.may_withdraw {
       <button
@@ -105,5 +116,6 @@ pub view Byline(question: ShownQuestion) {
         "Withdraw"
       </button>
     }
+    children()
   </p>
 }

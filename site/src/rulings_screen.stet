@@ -36,6 +36,10 @@ view Description(election: Overview, decision: Decision) {
       "The campaign was opened, to run until {locale.date_time(closes_at)}."
     </p>
     :moved_closing(to) => <p>"The closing time was moved to {locale.date_time(to)}."</p>
+    :removed_question(reason) => {
+      <p>"A question was removed."</p>
+      <blockquote>{reason}</blockquote>
+    }
     :granted(grant) => {
       <p>
         "{name_of(election, grant.rival_id)} was granted a free reply to "

@@ -11,8 +11,10 @@ import ./answer_card { AnswerCard }
 import ./candidate { name_of, standing_of }
 import ./composer { Composer }
 import ./election_layout { ElectionLayout }
-import ./question_list { BackButton, Byline }
+import ./question_list { BackButton, Byline, heading_of }
+import ./reason_dialog { ReasonDialog }
 import ../../src/answers
+import ../../src/questions
 
 view ThreadScreen(
   election_id: Text,
@@ -23,14 +25,22 @@ view ThreadScreen(
   live thread = await Server.threads.one(election_id, question_id)
   live question = @thread.question
   live is_open = @election.phase is :campaigning
+  var is_removing = false
 
   <header class="asked">
     <BackButton question={@question} may_back={@is_open and @me.part is not :candidate}/>
     <div>
-      <h2>{@question.text}</h2>
-      <Byline question={@question}/>
+      <h2>{heading_of(@question)}</h2>
+      <Byline question={@question}>
+        if @me.part is :officer and @question.removed_because is none {
+          <button class="link" on.click={@is_removing = true}>"Remove question"</button>
+        }
+      </Byline>
     </div>
   </header>
+  if @is_removing {
+    <RemovalDialog question_id={question_id} on.close={@is_removing = false}/>
+  }
   for answer in @thread.answers { <AnswerCard election={@election} answer={answer}/> }
   if @thread.may_answer and standing_of(@election, @me.id) is some(mine) {
     <AnswerForm election={@election} question_id={question_id} me={mine}/>
@@ -42,6 +52,20 @@ view ThreadScreen(
       if @is_open { "Skipped so far by {names}" } else { "Skipped by {names}" }
     </p>
   }
+}
+
+view RemovalDialog(question_id: Text, on.close) {
+  <ReasonDialog
+    title="Remove this question"
+    label="Your reason, which everyone will see"
+    accept="Remove"
+    on.accept={await Server.questions.remove(question_id, value)}
+    on.close={on.close()}
+  >
+    <p>
+      "Its text is hidden for good, and nobody has skipped it. Any answers stay, and aren't refunded."
+    </p>
+  </ReasonDialog>
 }
 
 view AnswerForm(election: Overview, question_id: Text, me: Standing) {
