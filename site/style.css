@@ -10,6 +10,9 @@
 
 h1 { font-size: 2.1rem; letter-spacing: -0.01em }
 h2 { font: 700 1.35rem/1.25 var(--font-heading) }
+h3 { font: 600 1.2rem/1.3 var(--font-heading) }
+h3 a, a.quiet { color: inherit; text-decoration: none }
+h3 a:hover, a.quiet:hover { color: var(--primary-text); text-decoration: underline }
 main { overflow-wrap: anywhere }
 small { color: var(--muted-foreground) }
 

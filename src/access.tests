@@ -21,6 +21,7 @@ test "each route keeps users apart" with scenarios {
     :shared("/_calls/elections/one"),
     :shared("/_calls/elections/me"),
     :shared("/_calls/threads/one"),
+    :shared("/_calls/profiles/one"),
     :shared("/_calls/record/list"),
     :shared_input("/_calls/appeals/waiting", "election_id"),  // Every election is public.
     :shared("/_calls/questions/list"),

@@ -36,16 +36,19 @@ pub fn shown(db: State, user: User, now: Moment, id: Str) -> ShownQuestion {
     is_backed_by_me: db.backers.has((id, user.id)),
     may_withdraw: access.is_allowed(() => access.check_may_withdraw(db, user, id, now)),
     answered_by: candidate_ids.filter(it => answers.has_answered(db, id, it)),
-    skipped_by: candidate_ids.filter(
-      it => question.removed_because is none and not answers.has_answered(db, id, it)
-    ),
+    skipped_by: candidate_ids.filter(it => has_skipped(db, id, it)),
   }
 }
 
 pub type Order = most_wanted | newest
 pub type PageNumber = Int where 1 <= it <= 1_000_000
 
-pub data Filter { order: Order = :most_wanted, search: Text = "", page: PageNumber = 1 }
+pub data Filter {
+  order: Order = :most_wanted,
+  search: Text = "",
+  skipped_by: Text? = none,
+  page: PageNumber = 1,
+}
 
 // `total` counts the questions on all of the pages.
 pub data QuestionPage { questions: List<ShownQuestion>, total: Int, page: Size, page_count: Size }
@@ -82,12 +85,17 @@ fn matching(db: State, election_id: Str, filter: Filter) -> List<Text> {
     if is_listed and has_words(text else "", filter.search) { ids.push(row.key()) }
   }
 
+  if filter.skipped_by is some(candidate_id) { ids.retain(id => has_skipped(db, id, candidate_id)) }
   match filter.order {
     :newest => ids.reverse()
     :most_wanted => ids.sort_by(id => -db.backers.count_under(id))
   }
 
   ids
+}
+
+fn has_skipped(db: State, id: Str, candidate_id: Str) -> Bool {
+  db.questions.get(id)?.removed_because is none and not answers.has_answered(db, id, candidate_id)
 }
 
 fn has_words(text: Str, search: Str) -> Bool {

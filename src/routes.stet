@@ -8,6 +8,7 @@ import ./appeals
 import ./ballot
 import ./elections
 import ./people
+import ./profiles
 import ./questions
 import ./record
 import ./replies
@@ -30,6 +31,7 @@ pub fn add(edit router: backend.Router) {
   ballot.add_routes(edit router)
   elections.add_routes(edit router)
   people.add_routes(edit router)
+  profiles.add_routes(edit router)
   questions.add_routes(edit router)
   record.add_routes(edit router)
   replies.add_routes(edit router)

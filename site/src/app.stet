@@ -7,6 +7,7 @@ import ./account_screen
 import ./elections_screen
 import ./office_screen
 import ./people_screen
+import ./profile_screen
 import ./questions_screen
 import ./reset_screens
 import ./rulings_screen

@@ -24,6 +24,10 @@ pub view Face(election: Overview, id: Str) {
   />
 }
 
+pub view NameLink(election: Overview, id: Str) {
+  <strong><a class="quiet" href="/elections/{election.id}/candidates/{id}">{name_of(election, id)}</a></strong>
+}
+
 // A bar of the words that they have left.
 pub view Meter(election: Overview, standing: Standing) {
   live allowance = election.settings.allowance
@@ -43,7 +47,7 @@ pub view Standings(election: Overview) {
     for standing in election.standings {
       <li>
         <Face election={election} id={standing.id}/>
-        <strong>{standing.name}</strong>
+        <NameLink election={election} id={standing.id}/>
         <span class="left"><b>{standing.words_left.with_commas()}</b> " left"</span>
         <Meter election={election} standing={standing}/>
         <small>"{standing.answered} answered · {standing.skipped} skipped"</small>

@@ -3,14 +3,14 @@ import widgets/relative_time { RelativeTime }
 import ../../share/naming { Nameable }
 import ../../src/elections { Overview }
 import ../../src/threads { ShownPost }
-import ./candidate { Face, name_of }
+import ./candidate { Face, NameLink }
 
 // `children` goes at the end of the row.
 pub view PostHeader(election: Overview, author_id: Str, post: ShownPost, children: view()) {
   <header>
     <Face election={election} id={author_id}/>
     <div>
-      <strong>{name_of(election, author_id)}</strong>
+      <NameLink election={election} id={author_id}/>
       <small><RelativeTime at={post.posted_at} is_past={true}/></small>
     </div>
     children()

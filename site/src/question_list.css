@@ -1,7 +1,6 @@
 .questions { display: grid; padding: 0; list-style: none }
 .question { display: grid; grid-template-columns: auto minmax(0, 1fr); gap: 1rem; padding: 1.1rem 0; border-top: 1px solid var(--border) }
 .question > div { display: grid; gap: 0.45rem }
-h3 { font: 600 1.2rem/1.3 var(--font-heading) }
 
 .back {
   display: grid; justify-items: center; align-self: start; gap: 0; min-width: 3rem; padding: 0.35rem 0.25rem 0.45rem;
@@ -11,8 +10,6 @@ h3 { font: 600 1.2rem/1.3 var(--font-heading) }
 .back[aria-pressed=true] { border-color: var(--ring); background: var(--selected); color: var(--primary-text) }
 .back:disabled { opacity: 1; border-color: transparent; background: var(--secondary); color: var(--muted-foreground) }
 
-h3 a { color: inherit; text-decoration: none }
-h3 a:hover { color: var(--primary-text); text-decoration: underline }
 .responses { display: flex; flex-wrap: wrap; align-items: center; gap: 0.35rem 0.5rem }
 .answered { background: var(--tint); color: var(--ink) }
 .skippers { color: var(--muted-foreground); font-size: 0.8125rem }

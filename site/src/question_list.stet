@@ -80,7 +80,7 @@ pub view BackButton(question: ShownQuestion, may_back: Bool) {
     aria-label="Back “{heading_of(question)}”"
     aria-pressed={@is_backed}
     aria-description="{question.backers.with_noun("student wants", "students want")} this answered"
-    title="Students who want this answered"
+    data-tip="Students who want this answered"
     disabled={not may_back or question.removed_because is not none}
     on.click={Server.questions.set_backed(question.id, not @is_backed)}
   >

@@ -1,0 +1,94 @@
+// One candidate: where their words went, what they skipped, and their free replies.
+import widgets/tabs
+import ../../src/elections { Overview }
+import ../../src/profiles { Exchange }
+import ../../src/questions { Filter, PageNumber }
+import ../../src/standings { Standing }
+import ./answer_card { AnswerCard }
+import ./candidate { Face, color_of, standing_of }
+import ./election_layout { ElectionLayout }
+import ./question_list { QuestionList, heading_of }
+
+type Section = answers | skipped | replies
+
+view ProfileScreen(
+  election_id: Text,
+  candidate_id: Text,
+  edit show: Section = :answers,
+  edit page: PageNumber = 1,
+) at "/elections/{election_id}/candidates/{candidate_id}" in ElectionLayout {
+  live election = await Server.elections.one(election_id)
+  live me = await Server.elections.me(election_id)
+  live profile = await Server.profiles.one(election_id, candidate_id)
+  live skipped = await Server.questions.list(election_id, Filter { skipped_by: candidate_id, page: @page })
+  live may_back = @election.phase is :campaigning and @me.part is not :candidate
+
+  standing = standing_of(@election, candidate_id) else return
+  <Spending election={@election} standing={standing} answers={@profile.answers}/>
+  <tabs.Tabs id="profile" aria-label="Their campaign" items={Section.all} selected={@show} on.select={@show = value}>
+    view label(section) {
+      match section {
+        :answers => "Answers ({standing.answered})"
+        :skipped => "Skipped ({standing.skipped})"
+        :replies => "Free replies ({@profile.attacks.size})"
+      }
+    }
+  </tabs.Tabs>
+  <tabs.Panel id="profile" class="exchanges">
+    match @show {
+      :answers => <Exchanges election={@election} exchanges={@profile.answers}>
+        "{standing.name} hasn't answered a question."
+      </Exchanges>
+      :skipped => <QuestionList found={@skipped} election={@election} may_back={@may_back} on.turn={@page = value}>
+        "{standing.name} hasn't skipped a question."
+      </QuestionList>
+      :replies => <Exchanges election={@election} exchanges={@profile.attacks.reversed()}>
+        "No answer has given {standing.name} a free reply."
+      </Exchanges>
+    }
+  </tabs.Panel>
+}
+
+// The bar is the whole allowance, and has a block for each answer.
+view Spending(election: Overview, standing: Standing, answers: List<Exchange>) {
+  live allowance = election.settings.allowance
+
+  <section class="spending color-{color_of(election, standing.id)}" aria-label="Where their words went">
+    <header>
+      <Face election={election} id={standing.id}/>
+      <hgroup>
+        <h2>{standing.name}</h2>
+        <p>
+          "Spent {(@allowance - standing.words_left).with_commas()} of {@allowance.with_noun("word", "words")}, with {standing.words_left.with_commas()} left"
+        </p>
+      </hgroup>
+    </header>
+    <div class="blocks">
+      for exchange in answers key exchange.answer.id {
+        post = exchange.answer.post
+        label = "{post.words.with_noun("word", "words")}{if post.text is none { ", deleted" } else { "" }}: {heading_of(exchange.question)}"
+        <a
+          href="/elections/{election.id}/questions/{exchange.question.id}"
+          class.wasted={post.text is none}
+          style.width="{(100.0 * F64(post.words) / F64(@allowance)).round_to(2)}%"
+          aria-label={label}
+          data-tip={label}
+        ></a>
+      }
+    </div>
+    <small>"Each block is an answer. A striped one was deleted, and wasn't refunded."</small>
+  </section>
+}
+
+// `children` is what to say if there are none.
+view Exchanges(election: Overview, exchanges: List<Exchange>, children: view()) {
+  if exchanges.is_empty() { <p class="empty">children()</p> }
+  for exchange in exchanges key exchange.answer.id {
+    <div class="exchange">
+      <h3>
+        <a href="/elections/{election.id}/questions/{exchange.question.id}">{heading_of(exchange.question)}</a>
+      </h3>
+      <AnswerCard election={election} answer={exchange.answer}/>
+    </div>
+  }
+}
