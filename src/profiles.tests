@@ -9,7 +9,7 @@ with scenarios, test_tabs
 
 // Ann has spent 5 words on a deleted answer and 10 on another. Bo has named her twice, and she has
 // replied once.
-pub fn busy_campaign() -> Campaign {
+fn busy_campaign() -> Campaign {
   race = opened(allowance: 20)
   (rent, gym, bus) = (race.ask("Rent?"), race.ask("Gym?"), race.ask("Buses?"))
   race.ann.client.send(Server.answers.delete(race.ann.answer(rent, filler(5))))
@@ -40,5 +40,33 @@ test "a voter sees where a candidate's words went, and just what they skipped" {
     expect tab.is_visible("Cy Cole hasn't answered a question.")
     tab.visit("/elections/{race.id}/candidates/nobody")
     expect tab.is_visible("There's no such candidate.")
+  })
+}
+
+test "a voter compares the candidates, and sorts them by what they skipped" {
+  play(() => {
+    race = busy_campaign()
+    tab = joined("sue").open_tab("/elections/{race.id}/candidates")
+    expect tab.texts(css("td strong")) == ["Ann Abara", "Bo Berg", "Cy Cole"]
+    expect tab.texts(css(".gauge")) == ["5", "13", "20"]
+    expect tab.texts(css("td:nth-child(3)")) == ["1", "2", "0"]
+    expect tab.texts(css("td:nth-child(4)")) == ["2", "1", "3"]
+    expect tab.texts(css("td:nth-child(5)")) == ["1 of 2", "0 of 0", "0 of 0"]
+    tab.click(css("th button", text: "Skipped"))
+    expect tab.texts(css("td strong")) == ["Bo Berg", "Ann Abara", "Cy Cole"]
+  })
+}
+
+test "a candidate is reminded of a free reply until they use it" {
+  play(() => {
+    race = busy_campaign()
+    expect race.bo.client.open_tab("/elections/{race.id}", browser: "bo").count(css(".reminder"))
+      == 0
+    tab = race.ann.client.open_tab("/elections/{race.id}")
+    tab.click("You have 1 free reply to use")
+    tab.type("Your free reply", "I was on time")
+    tab.click("Post reply")
+    tab.click("Use it")
+    expect tab.is_visible("Free reply · 4 of 4") and tab.count(css(".reminder")) == 0
   })
 }

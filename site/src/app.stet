@@ -4,6 +4,7 @@ import calls { CallError }
 import site
 import ./layout { Layout }
 import ./account_screen
+import ./candidates_screen
 import ./elections_screen
 import ./office_screen
 import ./people_screen

@@ -10,8 +10,10 @@
 .sections a[aria-current] { border-color: var(--primary); color: var(--foreground) }
 
 .forum { display: grid; grid-template-columns: minmax(0, 1fr) 19rem; align-items: start; gap: 1.5rem 2.5rem; margin-top: 1.5rem }
+.forum.whole-width { grid-template-columns: minmax(0, 1fr) }
 .forum > .stack { --gap: 1.25rem }
 aside { position: sticky; top: 5rem }
+.reminder a { color: inherit; font-weight: 600 }
 
 @media (max-width: 56rem) {
   .forum { grid-template-columns: minmax(0, 1fr) }

@@ -1,9 +1,10 @@
 // Goes around an election's screens, with its title and its sections.
+import icons { Icon }
 import locale
 import router
 import ../../src/appeals
 import ../../src/elections { Overview, Phase }
-import ./candidate { Standings }
+import ./candidate { Standings, standing_of }
 import ./layout { Shell }
 
 pub view ElectionLayout(
@@ -14,6 +15,8 @@ pub view ElectionLayout(
   live me = await Server.elections.me(election_id)
   live appeals = await Server.appeals.waiting(election_id)
   live section = router.segments().get(2) else "questions"
+  live is_on_own_page = router.segments().get(3) == @me.id
+  live is_comparing = @section == "candidates" and router.segments().size == 3
 
   <title>"{@election.settings.title} · Equal Words"</title>
   <hgroup class="masthead">
@@ -22,29 +25,57 @@ pub view ElectionLayout(
     if not @election.settings.about.is_blank() { <p>{@election.settings.about}</p> }
   </hgroup>
   <nav class="sections" aria-label="This election">
-    <a href="/elections/{election_id}" aria-current={if @section == "questions" { "page" }}>
-      "Questions"
-    </a>
-    <a href="/elections/{election_id}/rulings" aria-current={if @section == "rulings" { "page" }}>
-      "Rulings"
-    </a>
-    if @me.part is :officer {
-      <a href="/elections/{election_id}/office" aria-current={if @section == "office" { "page" }}>
+    <SectionLink href="/elections/{election_id}" is_current={@section == "questions"}>"Questions"</SectionLink>
+    <SectionLink href="/elections/{election_id}/candidates" is_current={@section == "candidates" and not @is_on_own_page}>
+      "Candidates"
+    </SectionLink>
+    <SectionLink href="/elections/{election_id}/rulings" is_current={@section == "rulings"}>"Rulings"</SectionLink>
+    match @me.part {
+      :voter => {}
+      :candidate => <SectionLink href="/elections/{election_id}/candidates/{@me.id}" is_current={@is_on_own_page}>
+        "Your campaign"
+      </SectionLink>
+      :officer => <SectionLink href="/elections/{election_id}/office" is_current={@section == "office"}>
         "Officer's desk"
         if not @appeals.is_empty() { <span class="badge warning">{@appeals.size}</span> }
-      </a>
+      </SectionLink>
     }
   </nav>
-  <div class="forum">
-    <div class="stack">children()</div>
-    <aside class="card stack" aria-label="Words left">
-      <hgroup>
-        <h2>"Words left"</h2>
-        <p>"Everyone starts with {@election.settings.allowance.with_commas()}."</p>
-      </hgroup>
-      <Standings election={@election}/>
-    </aside>
+  <div class="forum" class.whole-width={@is_comparing}>
+    <div class="stack">
+      <ReplyReminder election={@election} user_id={@me.id}/>
+      children()
+    </div>
+    if not @is_comparing { <WordsLeft election={@election}/> }
   </div>
+}
+
+view SectionLink(href: Href, is_current: Bool, children: view()) {
+  <a href={href} aria-current={if is_current { "page" }}>children()</a>
+}
+
+view WordsLeft(election: Overview) {
+  <aside class="card stack" aria-label="Words left">
+    <hgroup>
+      <h2>"Words left"</h2>
+      <p>"Everyone starts with {election.settings.allowance.with_commas()}."</p>
+    </hgroup>
+    <Standings election={election}/>
+  </aside>
+}
+
+// Draws nothing unless the user is a candidate with a free reply that they can still use.
+view ReplyReminder(election: Overview, user_id: Str) {
+  live unused = standing_of(election, user_id)?.replies_unused else 0
+
+  if @unused > 0 and election.phase is not :closed {
+    <p class="alert warning reminder">
+      <Icon name={icons.reply}/>
+      <a href="/elections/{election.id}/candidates/{user_id}?show=replies">
+        "You have {@unused.with_noun("free reply", "free replies")} to use"
+      </a>
+    </p>
+  }
 }
 
 table label(phase: Phase) -> Str {
