@@ -5,6 +5,7 @@ import server/private_rows { Private }
 import ./access
 import ./posts
 import ./replies
+import ./reply_mail
 import ./rows { Answer, DeletedText, PostText, Right }
 import ./state { State }
 
@@ -45,6 +46,7 @@ export mutation post(
     db.rights.insert((id, rival_id), Right { election_id })
   }
 
+  for rival_id in rival_ids { reply_mail.queue(edit tx, rival_id, answer) }
   id
 }
 

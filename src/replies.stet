@@ -6,6 +6,7 @@ import ./access
 import ./ballot
 import ./posts
 import ./record
+import ./reply_mail
 import ./rows { Answer, Grant, PostText, Reason, Right }
 import ./state { State }
 
@@ -30,7 +31,8 @@ export mutation grant(
   rival_id: Text,
   reason: Reason,
 ) {
-  Answer { election_id, question_id, author_id, .. } = access.answer(db, answer_id)
+  answer = access.answer(db, answer_id)
+  Answer { election_id, question_id, author_id, .. } = answer
   election = access.election_to_run(db, tx.user_id, election_id)
   access.check_takes_replies(db, election_id, tx.now)
   if rival_id == author_id or not election.has_candidate(rival_id) {
@@ -42,12 +44,9 @@ export mutation grant(
   }
 
   db.rights.insert((answer_id, rival_id), Right { election_id, grounds: :granted(reason) })
-  record.add(edit db, edit tx, election_id, :granted(Grant {
-    question_id,
-    author_id,
-    rival_id,
-    reason,
-  }))
+  granted = Grant { question_id, author_id, rival_id, reason }
+  record.add(edit db, edit tx, election_id, :granted(granted))
+  reply_mail.queue(edit tx, rival_id, answer)
 }
 
 // Nothing here looks for names, so a reply earns nobody another.

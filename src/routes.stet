@@ -12,6 +12,7 @@ import ./profiles
 import ./questions
 import ./record
 import ./replies
+import ./reply_mail
 import ./reset
 import ./state { database }
 import ./threads
@@ -40,6 +41,7 @@ pub fn add(edit router: backend.Router) {
   backend.add_sign_out(edit router, database)
   router.background(() => account_mail.send_codes(database))
   router.background(() => account_mail.send_links(database))
+  router.background(() => reply_mail.send_queued())
 }
 
 // Says who sent each request.

@@ -4,7 +4,15 @@ import ./ballot
 import ./rows { Election }
 import ./state { State }
 
-pub data Standing { key id: Text, name: Text, words_left: Int, answered: Int, skipped: Int, replies_used: Int, replies_unused: Int }
+pub data Standing {
+  key id: Text,
+  name: Text,
+  words_left: Int,
+  answered: Int,
+  skipped: Int,
+  replies_used: Int,
+  replies_unused: Int,
+}
 
 // They're in the ballot's order.
 pub fn of(db: State, election_id: Str, election: Election) -> List<Standing> {

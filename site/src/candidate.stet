@@ -25,7 +25,9 @@ pub view Face(election: Overview, id: Str) {
 }
 
 pub view NameLink(election: Overview, id: Str) {
-  <strong><a class="quiet" href="/elections/{election.id}/candidates/{id}">{name_of(election, id)}</a></strong>
+  <strong>
+    <a class="quiet" href="/elections/{election.id}/candidates/{id}">{name_of(election, id)}</a>
+  </strong>
 }
 
 // A bar of the words that they have left.

@@ -1,6 +1,6 @@
 // The candidates side by side.
-import extra/data_table
 import fields
+import extra/data_table
 import ../../src/elections { Overview }
 import ./candidate { Face, Meter, NameLink, standing_of }
 import ./election_layout { ElectionLayout }
@@ -20,7 +20,9 @@ fn rows_of(election: Overview) -> List<Row> {
   })
 }
 
-view CandidatesScreen(election_id: Text) at "/elections/{election_id}/candidates" in ElectionLayout {
+view CandidatesScreen(
+  election_id: Text,
+) at "/elections/{election_id}/candidates" in ElectionLayout {
   live election = await Server.elections.one(election_id)
   live columns = [
     data_table.column("name", "Candidate"),
@@ -41,8 +43,12 @@ view CandidatesScreen(election_id: Text) at "/elections/{election_id}/candidates
     view cell(row, field) {
       standing = standing_of(@election, row.id) else return
       match field {
-        "name" => <span class="pair"><Face election={@election} id={row.id}/><NameLink election={@election} id={row.id}/></span>
-        "words_left" => <span class="gauge"><Meter election={@election} standing={standing}/>{row.words_left.with_commas()}</span>
+        "name" => <span class="pair">
+          <Face election={@election} id={row.id}/><NameLink election={@election} id={row.id}/>
+        </span>
+        "words_left" => <span class="gauge">
+          <Meter election={@election} standing={standing}/>{row.words_left.with_commas()}
+        </span>
         "replies" => "{row.replies} of {row.replies + standing.replies_unused}"
         else => "{@table.cell_text(row, field)}"
       }

@@ -25,17 +25,30 @@ pub view ElectionLayout(
     if not @election.settings.about.is_blank() { <p>{@election.settings.about}</p> }
   </hgroup>
   <nav class="sections" aria-label="This election">
-    <SectionLink href="/elections/{election_id}" is_current={@section == "questions"}>"Questions"</SectionLink>
-    <SectionLink href="/elections/{election_id}/candidates" is_current={@section == "candidates" and not @is_on_own_page}>
+    <SectionLink href="/elections/{election_id}" is_current={@section == "questions"}>
+      "Questions"
+    </SectionLink>
+    <SectionLink
+      href="/elections/{election_id}/candidates"
+      is_current={@section == "candidates" and not @is_on_own_page}
+    >
       "Candidates"
     </SectionLink>
-    <SectionLink href="/elections/{election_id}/rulings" is_current={@section == "rulings"}>"Rulings"</SectionLink>
+    <SectionLink href="/elections/{election_id}/rulings" is_current={@section == "rulings"}>
+      "Rulings"
+    </SectionLink>
     match @me.part {
       :voter => {}
-      :candidate => <SectionLink href="/elections/{election_id}/candidates/{@me.id}" is_current={@is_on_own_page}>
+      :candidate => <SectionLink
+        href="/elections/{election_id}/candidates/{@me.id}"
+        is_current={@is_on_own_page}
+      >
         "Your campaign"
       </SectionLink>
-      :officer => <SectionLink href="/elections/{election_id}/office" is_current={@section == "office"}>
+      :officer => <SectionLink
+        href="/elections/{election_id}/office"
+        is_current={@section == "office"}
+      >
         "Officer's desk"
         if not @appeals.is_empty() { <span class="badge warning">{@appeals.size}</span> }
       </SectionLink>
@@ -51,7 +64,9 @@ pub view ElectionLayout(
 }
 
 view SectionLink(href: Href, is_current: Bool, children: view()) {
-  <a href={href} aria-current={if is_current { "page" }}>children()</a>
+  <a href={href} aria-current={if is_current { "page" }}>
+    children()
+  </a>
 }
 
 view WordsLeft(election: Overview) {

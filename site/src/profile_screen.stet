@@ -20,12 +20,20 @@ view ProfileScreen(
   live election = await Server.elections.one(election_id)
   live me = await Server.elections.me(election_id)
   live profile = await Server.profiles.one(election_id, candidate_id)
-  live skipped = await Server.questions.list(election_id, Filter { skipped_by: candidate_id, page: @page })
+  live skipped =
+    await Server.questions.list(election_id, Filter { skipped_by: candidate_id, page: @page })
   live may_back = @election.phase is :campaigning and @me.part is not :candidate
 
   standing = standing_of(@election, candidate_id) else return
+
   <Spending election={@election} standing={standing} answers={@profile.answers}/>
-  <tabs.Tabs id="profile" aria-label="Their campaign" items={Section.all} selected={@show} on.select={@show = value}>
+  <tabs.Tabs
+    id="profile"
+    aria-label="Their campaign"
+    items={Section.all}
+    selected={@show}
+    on.select={@show = value}
+  >
     view label(section) {
       match section {
         :answers => "Answers ({standing.answered})"
@@ -39,7 +47,12 @@ view ProfileScreen(
       :answers => <Exchanges election={@election} exchanges={@profile.answers}>
         "{standing.name} hasn't answered a question."
       </Exchanges>
-      :skipped => <QuestionList found={@skipped} election={@election} may_back={@may_back} on.turn={@page = value}>
+      :skipped => <QuestionList
+        found={@skipped}
+        election={@election}
+        may_back={@may_back}
+        on.turn={@page = value}
+      >
         "{standing.name} hasn't skipped a question."
       </QuestionList>
       :replies => <Exchanges election={@election} exchanges={@profile.attacks.reversed()}>
@@ -53,7 +66,10 @@ view ProfileScreen(
 view Spending(election: Overview, standing: Standing, answers: List<Exchange>) {
   live allowance = election.settings.allowance
 
-  <section class="spending color-{color_of(election, standing.id)}" aria-label="Where their words went">
+  <section
+    class="spending color-{color_of(election, standing.id)}"
+    aria-label="Where their words went"
+  >
     <header>
       <Face election={election} id={standing.id}/>
       <hgroup>
@@ -86,7 +102,9 @@ view Exchanges(election: Overview, exchanges: List<Exchange>, children: view()) 
   for exchange in exchanges key exchange.answer.id {
     <div class="exchange">
       <h3>
-        <a href="/elections/{election.id}/questions/{exchange.question.id}">{heading_of(exchange.question)}</a>
+        <a href="/elections/{election.id}/questions/{exchange.question.id}">
+          {heading_of(exchange.question)}
+        </a>
       </h3>
       <AnswerCard election={election} answer={exchange.answer}/>
     </div>

@@ -1,0 +1,59 @@
+// Tells a rival that they have a free reply, since one that they don't know of is no use to them.
+import error
+import json { Json }
+import smtp
+import server/backend { Tx }
+import server/jobs
+import server/mail
+import ./mail_settings { Mailer }
+import ./rows { Answer }
+import ./state { database }
+
+// The mail leaves out the answer's text, which may be deleted later.
+data Notice { rival_id: Text, election_id: Text, question_id: Text, words: Int }
+
+Notice is Json { is_saved = true }
+
+data Notices {}
+
+Notices is jobs.Queue {
+  name = "reply_notices"
+  Value = Notice
+}
+
+// The job is saved along with the right, so a crash can't lose it.
+pub fn queue(edit tx: Tx, rival_id: Str, answer: Answer) {
+  notice = Notice {
+    rival_id,
+    election_id: answer.election_id,
+    question_id: answer.question_id,
+    words: answer.post.words,
+  }
+
+  Notices {}.add(edit tx, rival_id, notice)
+}
+
+// Runs until the server stops. account_mail logs what's wrong with the settings.
+pub fn send_queued() {
+  mailer = mail_settings.mailer() catch _ { return }
+  site_url = mail_settings.site_url() catch _ { return }
+  Notices {}.run_calls(database, :one_peer, job => send(mailer, site_url, job))
+}
+
+fn send(mailer: Mailer, site_url: Href, job: jobs.Job<Notice>) {
+  notice = job.value
+  rival = database.members().get(notice.rival_id) else return
+  if rival.disabled { return }
+  address =
+    smtp.Address.parse_international(rival.name) else fail jobs.give_up(error.other("bad address"))
+
+  link: Href = "{site_url}/elections/{notice.election_id}/questions/{notice.question_id}"
+  message = smtp.Mail {
+    sender: smtp.Mailbox { name: "Equal Words", address: mailer.sender },
+    to: [smtp.Mailbox { name: "", address }],
+    subject: "You have a free reply",
+    text: "A rival's answer has given you a free reply of up to {notice.words.with_noun("word", "words")}.\n\n{link}\n",
+  }
+
+  jobs.require_sent(mail.try_send_smtp(mailer.relay, job.idempotency_key, message))
+}
