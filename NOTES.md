@@ -58,5 +58,6 @@ The brief is silent on these. Each says what the app does today.
 - The closing time can be moved to any time in the future, until it has passed.
 - A removed question's text is hidden and it takes no more answers. Its answers and their replies
   stay, and it isn't counted as answered or skipped.
+- An election can be discarded until it opens, and not after.
 - A rival may appeal once about each answer.
 - A candidate is emailed when they get a free reply.

@@ -117,8 +117,8 @@ fn set_up_users(name: Str) -> Customer {
     staff: [copy admin, copy clerk],  // They may see every user's data.
     staff_only: [
       "/_calls/people/*", "/_calls/ballot/*", "/_calls/elections/create",
-      "/_calls/elections/change", "/_calls/questions/remove", "/_calls/replies/grant",
-      "/_calls/appeals/decline",
+      "/_calls/elections/change", "/_calls/elections/discard", "/_calls/questions/remove",
+      "/_calls/replies/grant", "/_calls/appeals/decline",
     ],
     refused: [(signed_out, "/_calls/account/my_name"), (clerk, only_for_admins)],
     leavers: [(leaver, admin.new_call(Server.people.set_disabled(leaver_id, true)))],

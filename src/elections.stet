@@ -90,6 +90,12 @@ export mutation change(
   Settings(changed)
 }
 
+// For one that was set up by mistake. Nothing else refers to an election until it opens.
+export mutation discard(_: Staff, edit db: State, edit tx: Tx, id: Text) {
+  _ = access.election_to_prepare(db, tx.user_id, id)
+  db.elections.remove(id)
+}
+
 // A time that's further off is almost surely a mistyped year.
 const longest_campaign = 24h * 366
 

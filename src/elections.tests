@@ -66,3 +66,16 @@ test "the closing time can be moved until it has passed, and replies go on for a
     expect race.officer.send(Server.elections.one(race.id)).phase is :closed
   })
 }
+
+test "an election can be discarded until it opens" with test_tabs {
+  play(() => {
+    race = opened()
+    expect race.officer.send(Server.elections.discard(race.id)) fails e and e.kind is :forbidden
+
+    mistake = race.officer.send(Server.elections.create(Settings { ..president(), title: "Oops" }))
+    tab = race.officer.open_tab("/elections/{mistake}/office")
+    tab.click("Discard this election")
+    tab.click("Discard")
+    expect tab.address() == "/" and tab.texts(css(".elections h2")) == ["President"]
+  })
+}

@@ -1,5 +1,7 @@
 // Where an officer runs one election.
 import editing { Draft }
+import router
+import widgets/dialog
 import widgets/toasts
 import ../../src/appeals
 import ../../src/elections { Overview }
@@ -55,6 +57,30 @@ view SettingsForm(election: Overview) {
         required
       />
     </div>
-    <footer><button>"Save settings"</button></footer>
+    <footer>
+      if election.phase is :preparing { <DiscardButton election={election}/> }
+      <button>"Save settings"</button>
+    </footer>
   </form>
+}
+
+view DiscardButton(election: Overview) {
+  <button
+    type="button"
+    class="ghost"
+    on.click={
+      title = "Discard {election.settings.title}?"
+      if await dialog.confirm(
+        title,
+        "Its ballot goes too.",
+        accept: "Discard",
+        is_destructive: true,
+      ) {
+        await Server.elections.discard(election.id)
+        router.replace("/")
+      }
+    }
+  >
+    "Discard this election"
+  </button>
 }
