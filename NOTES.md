@@ -45,8 +45,8 @@ The brief is silent on these. Each says what the app does today.
 
 ## Other rules
 - A word is a run of letters or digits. Hyphens and other punctuation separate words, but "don't"
-  and "1,500" are one each. A run counts once for each 20 characters. An emoji or a Chinese or
-  Japanese character is a word by itself.
+  and "1,500" are one each. An emoji or a Chinese or Japanese character is a word by itself. A
+  text costs at least one word for each ten characters, and can't be over 6,000 characters.
 - A rival is named by their name on the ballot, any part of it, or a nickname that the officer has
   listed. Case and accents don't matter, but a name that's an everyday word, such as Will or Green,
   needs its capital when it stands alone. A name that two rivals share names both.

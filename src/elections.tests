@@ -79,3 +79,13 @@ test "an election can be discarded until it opens" with test_tabs {
     expect tab.address() == "/" and tab.texts(css(".elections h2")) == ["President"]
   })
 }
+
+test "anyone can try how words and names are counted" with test_tabs {
+  play(() => {
+    tab = joined("sue").open_tab("/")
+    tab.click("How it works")
+    expect tab.texts(css("output .badge")) == ["8 words", "Free reply for Maya Chen"]
+    tab.type(css("textarea"), "Well-meaning Will")
+    expect tab.texts(css("output .badge")) == ["3 words", "Free reply for Will Okoro"]
+  })
+}

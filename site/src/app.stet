@@ -11,6 +11,7 @@ import ./people_screen
 import ./profile_screen
 import ./questions_screen
 import ./reset_screens
+import ./rules_screen
 import ./rulings_screen
 import ./thread_screen
 import ./welcome { Welcome }

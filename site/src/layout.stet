@@ -42,6 +42,10 @@ pub view Shell(children: view()) in Layout {
           <Icon name={icons.vote}/>
           "Elections"
         </a>
+        <a href="/rules" aria-current={if @section == "rules" { "page" }}>
+          <Icon name={icons.scale}/>
+          "How it works"
+        </a>
         if @is_officer {
           <a href="/people" aria-current={if @section == "people" { "page" }}>
             <Icon name={icons.users}/>

@@ -1,0 +1,59 @@
+// The forum's rules in plain words, with a place to try the counting.
+import icons { Icon }
+import ../../share/naming { Nameable }
+import ../../share/words
+import ./layout { Shell }
+
+view RulesScreen() at "/rules" in Shell {
+  <title>"How it works · Equal Words"</title>
+  <hgroup>
+    <h1>"How it works"</h1>
+    <p>"The same rules hold for every candidate, and the forum enforces them."</p>
+  </hgroup>
+  <div class="rules">
+    <article class="card">
+      <Icon name={icons.scale}/>
+      <h2>"Equal words"</h2>
+      <p>"Each candidate has the same allowance for the whole campaign, and chooses which questions to spend it on. An answer can't be edited, and deleting it refunds nothing."</p>
+    </article>
+    <article class="card">
+      <Icon name={icons.reply}/>
+      <h2>"Free replies"</h2>
+      <p>"Naming a rival gives them one free reply, no longer than the answer and shown directly beneath it. They keep it if the answer is deleted, and have until a day after answers close. A reply never earns another."</p>
+    </article>
+    <article class="card">
+      <Icon name={icons.gavel}/>
+      <h2>"Indirect attacks"</h2>
+      <p>"A rival who is attacked without being named can appeal. The election officer can grant them the same free reply, and has to say why in public."</p>
+    </article>
+    <article class="card">
+      <Icon name={icons.message_circle_question}/>
+      <h2>"Your questions"</h2>
+      <p>"Ask up to ten in each election, with or without your name, and back the ones that you most want answered. Everyone sees which ones each candidate has skipped."</p>
+    </article>
+  </div>
+  <Trial/>
+}
+
+const sample_ballot: List<Nameable> = [
+  Nameable { id: "Maya Chen", name: "Maya Chen" },
+  Nameable { id: "Will Okoro", name: "Will Okoro" },
+]
+
+view Trial() {
+  var text = "I will cut gym fees, which Maya didn't."
+  live named = naming.rivals_named(@text, "", sample_ballot)
+
+  <div class="card trial">
+    <h2>"What counts as a word, or a name?"</h2>
+    <p>"Hyphens and other punctuation separate words, an emoji is one, and a text costs at least a word for every {words.characters_per_word} characters. Any part of a rival's name counts, and so does a nickname that the officer has listed. A name that's also an everyday word counts only with its capital."</p>
+    <label>
+      "Try it, against Maya Chen and Will Okoro"
+      <textarea value={edit @text} data-never-store=""></textarea>
+    </label>
+    <output class="row">
+      <span class="badge primary">{words.count(@text).with_noun("word", "words")}</span>
+      for name in @named { <span class="badge warning">"Free reply for {name}"</span> }
+    </output>
+  </div>
+}
