@@ -14,6 +14,8 @@ h3 { font: 600 1.2rem/1.3 var(--font-heading) }
 h3 a, a.quiet { color: inherit; text-decoration: none }
 h3 a:hover, a.quiet:hover { color: var(--primary-text); text-decoration: underline }
 main { overflow-wrap: anywhere }
+blockquote { margin: 0; padding-inline: 0.8rem 0; border-inline-start: 3px solid var(--border) }
+dialog > h2 { margin-bottom: 0.6rem }
 small { color: var(--muted-foreground) }
 
 /* These space their contents with gaps, and fill their column. */
@@ -28,7 +30,9 @@ small { color: var(--muted-foreground) }
 }
 .logo svg { color: inherit; stroke-width: 3 }
 .me { display: flex; align-items: center; gap: 0.5rem; color: inherit; text-decoration: none }
-.narrow-form { max-width: 30rem }
+.narrow-form { max-width: 30rem; margin-top: 2rem }
+.problem { display: grid; justify-items: center; gap: 1rem; padding: 4rem 1rem; text-align: center }
+.problem > * { margin: 0 }
 
 /* Signing in */
 .sign-in { width: 100%; max-width: 24rem; margin-inline: auto }
@@ -42,12 +46,6 @@ fieldset[name=code] { display: contents }
 /* A sentence with a button beside it */
 .callout { display: flex; flex-wrap: wrap; align-items: center; gap: 0.75rem 1.25rem; background: var(--selected) }
 .callout > :first-child { flex: 1 1 16rem }
-
-/* A link that makes all of its card clickable */
-:has(> * > a.covers) { position: relative }
-:has(> * > a.covers):hover { border-color: var(--ring) }
-a.covers { color: inherit; text-decoration: none }
-a.covers::after { content: ""; position: absolute; inset: 0 }
 
 /* Who wrote something and when, in small type */
 .byline { display: flex; flex-wrap: wrap; align-items: baseline; gap: 0.1rem 0.75rem; color: var(--muted-foreground); font-size: 0.8125rem }

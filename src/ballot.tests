@@ -82,7 +82,7 @@ test "an officer draws up the ballot and opens the campaign" with test_tabs {
     tab.type("Nicknames", "Dizzy")
     tab.click("Add to the ballot")
     expect tab.texts(css(".ballot strong")) == ["Ann Abara", "Cy Cole", "Di Dunn"]
-    expect tab.is_visible("Named by: Di Dunn, Di, Dunn, Dizzy")
+    expect tab.is_visible("Counts as naming them: Di Dunn, Di, Dunn, Dizzy")
 
     tab.type("Words for each candidate", "50")
     tab.click("Save settings")

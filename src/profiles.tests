@@ -28,6 +28,7 @@ test "a voter sees where a candidate's words went, and just what they skipped" {
     expect tab.attribute("5 words, deleted: Rent?", "style") is some(first)
       and first.contains("25%")
     expect tab.attribute("10 words: Gym?", "style") is some(second) and second.contains("50%")
+    expect tab.attribute(css(".unspent"), "style") is some(rest) and rest.contains("25%")
     expect tab.texts(css("[role=tab]")) == ["Answers (1)", "Skipped (2)", "Free replies (2)"]
     expect tab.texts(css("h3")) == ["Rent?", "Gym?"]
 

@@ -72,7 +72,7 @@ view AppealCard(election: Overview, appeal: WaitingAppeal) {
       </a>
     </p>
     <blockquote><PostText text={@answer.post.text else @answer.deleted_text else ""}/></blockquote>
-    <p class="note">"“{appeal.note}”"</p>
+    <p><span class="muted">"{@rival} says: "</span><span class="note">"“{appeal.note}”"</span></p>
     <div class="row">
       <small><RelativeTime at={appeal.made_at} is_past={true}/></small>
       <button class="end" aria-label="Decline {@rival}'s appeal" on.click={@choice = :declining}>

@@ -22,7 +22,7 @@ pub view BallotEditor(election: Overview) {
         <li>
           <div>
             <strong>{candidate.name}</strong>
-            <small>"Named by: {naming.names_of(candidate).join(", ")}"</small>
+            <small>"Counts as naming them: {naming.names_of(candidate).join(", ")}"</small>
           </div>
           if @is_preparing {
             <button

@@ -30,6 +30,10 @@ pub view NameLink(election: Overview, id: Str) {
   </strong>
 }
 
+pub fn percent(words: Int, allowance: Int) -> F64 {
+  (100.0 * F64(words) / F64(allowance)).round_to(2)
+}
+
 // A bar of the words that they have left.
 pub view Meter(election: Overview, standing: Standing) {
   live allowance = election.settings.allowance
@@ -39,7 +43,7 @@ pub view Meter(election: Overview, standing: Standing) {
     role="img"
     aria-label="{standing.words_left} of {@allowance} words left"
   >
-    <div style.width="{(100.0 * F64(standing.words_left) / F64(@allowance)).round_to(1)}%"></div>
+    <div style.width="{percent(standing.words_left, @allowance)}%"></div>
   </div>
 }
 

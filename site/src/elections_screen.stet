@@ -40,10 +40,17 @@ view ElectionCard(election: Overview) {
 
   <li class="card stack">
     <Status election={election}/>
-    <h2><a class="covers" href="/elections/{election.id}">{@settings.title}</a></h2>
-    if not @settings.about.is_blank() { <p>{@settings.about}</p> }
-    <p class="muted">"{@settings.allowance.with_commas()} words each"</p>
+    <hgroup>
+      <h2><a class="covers" href="/elections/{election.id}">{@settings.title}</a></h2>
+      if not @settings.about.is_blank() { <p>{@settings.about}</p> }
+    </hgroup>
     <Standings election={election}/>
+    <p class="foot">
+      <span class="muted">"{@settings.allowance.with_noun("word", "words")} each"</span>
+      <span class="onward" aria-hidden="true">
+        "Go to the questions"<Icon name={icons.arrow_right}/>
+      </span>
+    </p>
   </li>
 }
 

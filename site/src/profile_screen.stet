@@ -5,7 +5,7 @@ import ../../src/profiles { Exchange }
 import ../../src/questions { Filter, PageNumber }
 import ../../src/standings { Standing }
 import ./answer_card { AnswerCard }
-import ./candidate { Face, color_of, standing_of }
+import ./candidate { Face, color_of, percent, standing_of }
 import ./election_layout { ElectionLayout }
 import ./question_list { QuestionList, heading_of }
 
@@ -62,7 +62,7 @@ view ProfileScreen(
   </tabs.Panel>
 }
 
-// The bar is the whole allowance, and has a block for each answer.
+// The bar is the whole allowance: what's left, and then a block for each answer.
 view Spending(election: Overview, standing: Standing, answers: List<Exchange>) {
   live allowance = election.settings.allowance
 
@@ -80,19 +80,22 @@ view Spending(election: Overview, standing: Standing, answers: List<Exchange>) {
       </hgroup>
     </header>
     <div class="blocks">
-      for exchange in answers key exchange.answer.id {
+      <div class="unspent" style.width="{percent(standing.words_left, @allowance)}%"></div>
+      for exchange in answers.reversed() key exchange.answer.id {
         post = exchange.answer.post
         label = "{post.words.with_noun("word", "words")}{if post.text is none { ", deleted" } else { "" }}: {heading_of(exchange.question)}"
         <a
           href="/elections/{election.id}/questions/{exchange.question.id}"
           class.wasted={post.text is none}
-          style.width="{(100.0 * F64(post.words) / F64(@allowance)).round_to(2)}%"
+          style.width="{percent(post.words, @allowance)}%"
           aria-label={label}
           data-tip={label}
         ></a>
       }
     </div>
-    <small>"Each block is an answer. A striped one was deleted, and wasn't refunded."</small>
+    <small>
+      "The solid part is left. Each pale block is an answer, and a striped one was deleted."
+    </small>
   </section>
 }
 

@@ -2,5 +2,6 @@
 .card { display: grid; align-content: start; gap: 0.7rem }
 .card > * { margin-block: 0 }
 .card > :global(svg) { width: 1.75rem; height: 1.75rem; color: var(--primary-text) }
-p, textarea { font-size: 1rem }
+.badge.primary { background: var(--card) }
+.card p, textarea { font-size: 1rem }
 .trial { margin-top: 1.25rem; background: var(--selected) }

@@ -14,22 +14,30 @@ view RulesScreen() at "/rules" in Shell {
     <article class="card">
       <Icon name={icons.scale}/>
       <h2>"Equal words"</h2>
-      <p>"Each candidate has the same allowance for the whole campaign, and chooses which questions to spend it on. An answer can't be edited, and deleting it refunds nothing."</p>
+      <p>
+        "Each candidate has the same allowance for the whole campaign, and chooses which questions to spend it on. An answer can't be edited, and deleting it refunds nothing."
+      </p>
     </article>
     <article class="card">
       <Icon name={icons.reply}/>
       <h2>"Free replies"</h2>
-      <p>"Naming a rival gives them one free reply, no longer than the answer and shown directly beneath it. They keep it if the answer is deleted, and have until a day after answers close. A reply never earns another."</p>
+      <p>
+        "Naming a rival gives them one free reply, no longer than the answer and shown directly beneath it. They keep it if the answer is deleted, and have until a day after answers close. A reply never earns another."
+      </p>
     </article>
     <article class="card">
       <Icon name={icons.gavel}/>
       <h2>"Indirect attacks"</h2>
-      <p>"A rival who is attacked without being named can appeal. The election officer can grant them the same free reply, and has to say why in public."</p>
+      <p>
+        "A rival who is attacked without being named can appeal. The election officer can grant them the same free reply, and has to say why in public."
+      </p>
     </article>
     <article class="card">
       <Icon name={icons.message_circle_question}/>
       <h2>"Your questions"</h2>
-      <p>"Ask up to ten in each election, with or without your name, and back the ones that you most want answered. Everyone sees which ones each candidate has skipped."</p>
+      <p>
+        "Ask up to ten in each election, with or without your name, and back the ones that you most want answered. Everyone sees which ones each candidate has skipped."
+      </p>
     </article>
   </div>
   <Trial/>
@@ -46,7 +54,9 @@ view Trial() {
 
   <div class="card trial">
     <h2>"What counts as a word, or a name?"</h2>
-    <p>"Hyphens and other punctuation separate words, an emoji is one, and a text costs at least a word for every {words.characters_per_word} characters. Any part of a rival's name counts, and so does a nickname that the officer has listed. A name that's also an everyday word counts only with its capital."</p>
+    <p>
+      "Hyphens and other punctuation separate words, an emoji is one, and a text costs at least a word for every {words.characters_per_word} characters. Any part of a rival's name counts, and so does a nickname that the officer has listed. A name that's also an everyday word counts only with its capital."
+    </p>
     <label>
       "Try it, against Maya Chen and Will Okoro"
       <textarea value={edit @text} data-never-store=""></textarea>
