@@ -118,6 +118,11 @@ pub State is saved_state.Stored {
     kept_record =
       tx.keeps_rule("officers add to the record, and nobody changes it", change.keeps_record())
     proved require kept_record
+
+    // The rules above are about the rows that change. This is about all of them, all the time.
+    if not tx.skips_proof {
+      proved require if before.is_fair() { after.is_fair() }
+    }
   }
 
   // These are true of all the rows, and a new release tests them before it starts.
@@ -134,3 +139,27 @@ pub State is saved_state.Stored {
     proved require kept_adds_up
   }
 }
+
+// The harm that must never happen, whatever the rules say: a candidate who is over the allowance,
+// or a reply that's longer than the answer above it or is by that answer's own author.
+spec fn State.is_fair(self) -> Bool {
+  nobody_is_over = every key: (Text, Text) {
+    if @spent.row(key) is some(total) {
+      @elections.row(key.0) is some(election)
+        and election.has_opened
+        and total <= election.allowance
+    }
+  }
+
+  no_reply_is_unfair = every key: (Text, Text) {
+    if @rights.row(key) is some(right) {
+      @answers.row(key.0) is some(answer)
+        and answer.author_id != key.1
+        and (right.reply?.words else 0) <= answer.post.words
+    }
+  }
+
+  nobody_is_over and no_reply_is_unfair
+}
+
+pub proof fn a_new_server_is_fair() { claim State {}.is_fair() }
