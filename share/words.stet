@@ -6,6 +6,9 @@ import unicode
 // this only affects someone who runs words together, or pads an answer to fill the screen.
 pub const characters_per_word = 10
 
+// The longest that one answer or reply can be, whatever the allowance.
+pub const most_characters = 6_000
+
 pub fn count(text: Str) -> Size {
   // No way of spelling or spacing makes a long text cheap.
   claim unicode.trim(text).char_count() < (result + 1) * characters_per_word

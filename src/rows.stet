@@ -1,6 +1,7 @@
 // The rows that the server saves. A form shows the message that follows each `where`.
 import server/store
 import ../share/naming { Nameable }
+import ../share/words { most_characters }
 
 pub type UserName = Text
   where not it.is_blank() and it.char_count() <= 100, "Enter a name of up to 100 characters."
@@ -90,7 +91,7 @@ pub QuestionIndexes is store.Indexes<Text, Question> {
 
 // ## Answers
 
-pub type PostText = Text where it.char_count() <= 6_000, "Keep it to 6,000 characters."
+pub type PostText = Text where it.char_count() <= most_characters, "Keep it to 6,000 characters."
 pub type WordCount = Size where it >= 1
 
 // What a candidate wrote. Deleting it takes away only the text, so its length stays on record.

@@ -7,7 +7,7 @@ import ./main { play }
 
 with scenarios, test_tabs
 
-pub fn answer_by_form(tab: BrowserTab, text: Str) {
+fn answer_by_form(tab: BrowserTab, text: Str) {
   tab.type("Your answer", text)
   tab.click("Post answer")
   tab.click("Spend them")
@@ -121,5 +121,19 @@ test "a deleted answer can be read by its author, the officer and the rival it n
       expect tab.is_visible("Bo stole the mugs") == (i < 3)
       expect tab.received_text().contains("mugs") == (i < 3)
     }
+  })
+}
+
+test "an answer that's over 6,000 characters is explained, and its text stays" {
+  play(() => {
+    race = opened(allowance: 2_000)
+    tab = race.ann.client.open_tab(race.thread_path(race.ask()))
+    tab.paste("Your answer", filler(1_201))
+    expect tab.is_disabled("Post answer") and tab.has_text(css("output"), "6,000 characters")
+    tab.type("Your answer", "")
+    tab.paste("Your answer", filler(1_200))
+    tab.click("Post answer")
+    tab.click("Spend them")
+    expect race.standings()[0] == "Ann 800 1 0"
   })
 }
