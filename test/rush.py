@@ -1,0 +1,113 @@
+#!/usr/bin/env python3
+"""Runs a busy election on the built server, whose cores really do race each other.
+
+Eight candidates each post sixteen of the longest possible answers at once, with room for five.
+"""
+import json
+import os
+import re
+import subprocess
+import time
+import urllib.error
+import urllib.request
+import uuid
+from concurrent.futures import ThreadPoolExecutor
+from datetime import datetime, timedelta, timezone
+from pathlib import Path
+
+PASSWORD = "a-password"
+NAMES = ["Ann", "Ben", "Cat", "Dev", "Eve", "Fay", "Gus", "Hal"]
+LONGEST = " ".join(NAMES).ljust(32) + "a " * 2984  # 6,000 characters, which name everyone
+LENGTH = 2992
+LOG = Path("server.log")
+
+
+class Client:
+    cookie = ""
+    id = ""
+
+    def attempt(self, export, **arguments):
+        headers = {
+            "content-type": "application/json",
+            "cookie": self.cookie,
+            "idempotency-key": str(uuid.uuid4()),
+        }
+        url = f"{os.environ['URL']}/_calls/{export}"
+        request = urllib.request.Request(url, json.dumps(arguments).encode(), headers)
+        try:
+            reply = urllib.request.urlopen(request, timeout=60)
+        except urllib.error.HTTPError as refusal:
+            return refusal.code, json.load(refusal)
+        if cookies := reply.headers.get_all("set-cookie"):
+            self.cookie = "; ".join(cookie.split(";")[0] for cookie in cookies)
+            self.id = reply.headers["stet-signed-in"]
+        return reply.status, json.load(reply)
+
+    def call(self, export, **arguments):
+        status, result = self.attempt(export, **arguments)
+        assert status == 200, (export, status, result)
+        return result
+
+
+def wait_for_log(pattern):
+    for _ in range(600):
+        if found := re.search(pattern, LOG.read_text(), re.S | re.I):
+            return found
+        time.sleep(0.05)
+    raise TimeoutError(f"the log never had {pattern}")
+
+
+def joined(name):
+    client, details = Client(), {"name": name, "email": f"{name}@example.com", "password": PASSWORD}
+    client.call("account/join", code=None, **details)
+    code = wait_for_log(rf'to "{name}@example.com"[^\n]*\n\S+ mail: +(\S+)').group(1)
+    client.call("account/join", code=code, **details)
+    return client
+
+
+def open_election(officer, candidates):
+    allowance = 5 * LENGTH + 10
+    closes_at = (datetime.now(timezone.utc) + timedelta(days=1)).isoformat()
+    settings = {"title": "President", "about": "", "allowance": allowance, "closes_at": closes_at}
+    election = officer.call("elections/create", settings=settings)
+    for candidate in candidates:
+        officer.call("ballot/add", election_id=election, student_id=candidate.id, name=None, nicknames="")
+    ballot = officer.call("elections/one", id=election)["ballot"]
+    officer.call("ballot/open", election_id=election, seen={"allowance": allowance, "ballot": ballot})
+    return election
+
+
+def run_election():
+    officer = Client()
+    officer.call("account/sign_in", email="admin@example.com", password=PASSWORD)
+    candidates = [joined(name) for name in NAMES]
+    election = open_election(officer, candidates)
+    questions = [
+        student.call("questions/ask", election_id=election, text="?" * 280, is_signed=True)
+        for student in [joined(f"student{number}") for number in range(10)]
+        for _ in range(10)
+    ]
+
+    def answer(attempt):
+        candidate, question = attempt
+        return candidate.attempt("answers/post", question_id=question, text=LONGEST)[0]
+
+    attempts = [(candidate, question) for candidate in candidates for question in questions[:16]]
+    with ThreadPoolExecutor(32) as pool:
+        statuses = list(pool.map(answer, attempts))
+    assert sorted(statuses) == [200] * 40 + [400] * 88, statuses
+
+    for standing in officer.call("elections/one", id=election)["standings"]:
+        figures = [standing[name] for name in ["words_left", "answered", "skipped", "replies_unused"]]
+        assert figures == [10, 5, 95, 35], standing
+
+
+settings = {"ADMIN_EMAIL": "admin@example.com", "ADMIN_PASSWORD": PASSWORD, "SMTP": "log"}
+with LOG.open("w") as log:
+    server = subprocess.Popen([os.environ["PROGRAM"]], env=os.environ | settings, stdout=log, stderr=log)
+try:
+    wait_for_log(r"ready \d+")
+    run_election()
+finally:
+    server.terminate()
+    server.wait()
