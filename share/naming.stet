@@ -101,9 +101,14 @@ fn tokenize(text: Str) -> List<Token> {
       key: text_search.fold(unicode.split_where(run, unicode.is_default_ignorable).join("")),
       has_capital: run.chars.any(unicode.is_upper),
       follows_pause: gap.bytes.any(byte => byte is '.' | ',' | ';' | ':' | '!' | '?' | '\n'),
-      is_negated: rest.starts_with("'t") or rest.starts_with("’t"),
+      is_negated: is_negation(rest),
     })
   }
 
   tokens
+}
+
+fn is_negation(rest: Str) -> Bool {
+  after = rest.strip_prefix("'t") else rest.strip_prefix("’t") else return false
+  not (after.chars.next() is some(next) and unicode.is_letter(next))
 }

@@ -32,6 +32,7 @@ test "a name that's an everyday word needs its capital, unless it's given in ful
   expect named("I will make the campus green") == ""
   expect named(each("Will is wrong", "Unlike Green", "will j green", "will j. green")) == "will"
   expect named("Don't wait") == "" and named("Don is late") == "don"
+  expect named("Priya'took'it") == "priya"
 }
 
 test "a shared name names both rivals, and a full name just one" {
