@@ -113,7 +113,7 @@ fn set_up_users(name: Str) -> Customer {
   attacks = asked[..2].map(id => rival.answer(id, "Runner is wrong"))
   runner.reply(attacks[0], "No")
   Customer {
-    people: [user, runner.client, rival.client],
+    people: [rival.client, runner.client, user],
     staff: [copy admin, copy clerk],  // They may see every user's data.
     staff_only: [
       "/_calls/people/*", "/_calls/ballot/*", "/_calls/elections/create",

@@ -89,3 +89,24 @@ test "anyone can try how words and names are counted" with test_tabs {
     expect tab.texts(css("output .badge")) == ["3 words", "Free reply for Will Okoro"]
   })
 }
+
+test "the newest election is listed first, unless it has closed" {
+  play(() => {
+    race = prepared()
+    titles: List<Title> = ["Welfare", "Sports"]
+    for title in titles {
+      _ = race.officer.send(Server.elections.create(Settings { ..president(), title }))
+    }
+
+    last = race.officer.send(Server.elections.create(Settings {
+      ..president(closes_at: march(2)),
+      title: "Brief",
+    }))
+
+    race.officer.send(Server.ballot.add(last, race.ann.id, none, ""))
+    open(race.officer, last)
+    wait(24h * 3)
+    expect race.officer.send(Server.elections.list()).map(it => Text(it.settings.title))
+      == ["Sports", "Welfare", "President", "Brief"]
+  })
+}

@@ -154,3 +154,23 @@ test "an officer removes a question, which hides its text but not its answers" w
     expect not voter.received_text().contains("fool")
   })
 }
+
+test "a student turns to the second page, and a search starts again from the first" with test_tabs {
+  play(() => {
+    race = opened()
+    for name in ["sue", "tom"] {
+      student = joined(name)
+      for number in 1..=10 {
+        _ = student.send(Server.questions.ask(race.id, "{name} {number}", true))
+      }
+    }
+
+    _ = race.ask("Last?")
+    tab = race.officer.open_tab("/elections/{race.id}")
+    expect tab.count(css(".question")) == 20
+    tab.click(css("button", text: "2"))
+    expect tab.texts(css(".question h3")) == ["Last?"]
+    tab.type("Search the questions", "10")
+    expect tab.texts(css(".question h3")) == ["sue 10", "tom 10"]
+  })
+}

@@ -150,7 +150,23 @@ test "a reply that wasn't used in time is shown as that" with test_tabs {
     rent = race.ask()
     _ = race.ann.answer(rent, "Bo is wrong")
     wait(24h * 9)
-    expect race.bo.client.open_tab(race.thread_path(rent))
-      .is_visible("Bo Berg didn't use their free reply.")
+    tab = race.bo.client.open_tab(race.thread_path(rent))
+    expect tab.is_visible("Bo Berg didn't use their free reply.")
+      and tab.count(css(".reminder")) == 0
+  })
+}
+
+test "replies come straight after the answer, in the order that they were made" with test_tabs {
+  play(() => {
+    race = opened()
+    rent = race.ask()
+    attack = race.cy.answer(rent, "Ann and Bo lie")
+    race.bo.reply(attack, "First")
+    tab = race.officer.open_tab(race.thread_path(rent))
+    expect tab.texts(css(".reply p"))
+      == ["First", "Ann Abara has a free reply of up to 4 words, and hasn't used it yet."]
+    wait(1s)
+    race.ann.reply(attack, "Second")
+    expect becomes_true(5s, () => tab.texts(css(".reply p")) == ["First", "Second"])
   })
 }

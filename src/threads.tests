@@ -98,6 +98,7 @@ test "a page that's open as answers close stops offering the form" {
     expect tab.is_visible("Your answer")
     wait(3m)
     expect not tab.is_visible("Your answer") and tab.is_visible("Last replies")
+    expect tab.is_visible("Free replies close Mar 9, 2027, 12:00 PM")
     expect tab.is_visible("Skipped by Ann Abara, Bo Berg, and Cy Cole")
   })
 }
