@@ -28,7 +28,12 @@ pub data Election {
   has_opened: Bool = false,
 }
 
-pub fn Election.has_candidate(self, user_id: Str) -> Bool { @ballot.any(it => it.id == user_id) }
+pub fn Election.has_candidate(self, user_id: Str) -> Bool {
+  // The rules and the mutations both call this, so only this claim would notice a mistake in it.
+  claim result == any candidate in @ballot { candidate.id == user_id }
+
+  @ballot.any(it => it.id == user_id)
+}
 
 pub fn Election.nameables(self) -> List<Nameable> {
   @ballot.map(it => Nameable { id: it.id, name: it.name, nicknames: it.nicknames })
@@ -58,6 +63,8 @@ pub fn Election.phase(self, now: Moment) -> Phase {
 }
 
 pub fn Election.takes_replies(self, now: Moment) -> Bool {
+  claim result == (@has_opened and now - 24h < @closes_at)
+
   @phase(now) is :campaigning | :last_replies
 }
 
