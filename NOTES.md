@@ -8,8 +8,10 @@ The brief is silent on these. Each says what the app does today.
 - **What is a skipped question?** Any that a candidate has no answer to on show, however new it is.
   Deleting an answer makes its question skipped again.
 - **May the officer take down a candidate's words, or a candidate leave the ballot mid-campaign?**
-  No. The officer can only remove questions, and the ballot is fixed once the campaign opens.
-- **Who counts as a student?** Anyone who confirms an email address. To keep it to one union, set
+  No. The officer can only remove questions, and the ballot is fixed once the campaign opens. An
+  officer can still disable any student's account, even a candidate's, and that isn't on the record.
+- **Who counts as a student?** Anyone who confirms an email address, so nothing stops a candidate
+  from asking questions under a second one. To keep it to one union and one account each, set
   `anyone_may_join` to false in share/joining.stet and invite people.
 
 ## Rules that must always hold
@@ -55,9 +57,13 @@ The brief is silent on these. Each says what the app does today.
   each election, counting any that were removed.
 - Free replies, appeals and grants go on for 24 hours after answers close, so that a last-minute
   attack can be answered.
-- The closing time can be moved to any time in the future, until it has passed.
+- The closing time can be moved to any time in the next year, until it has passed.
 - A removed question's text is hidden and it takes no more answers. Its answers and their replies
   stay, and it isn't counted as answered or skipped.
 - An election can be discarded until it opens, and not after.
-- A rival may appeal once about each answer.
+- An officer can't be put on a ballot, and a candidate can't be made an officer until their
+  election is over. No two candidates on a ballot have the same name.
+- Answers are shown in the order that they were posted, and candidates in alphabetical order.
+- A candidate can delete their words even after the election has closed.
+- A rival may appeal once about each answer. An officer can still grant a reply after declining.
 - A candidate is emailed when they get a free reply.
