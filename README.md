@@ -32,7 +32,7 @@ change before it's saved.
   gives nobody another, and it's never taken away.
 - The allowance and the ballot don't change once the campaign opens.
 - An entry in the officers' record is never changed or removed.
-- However a text is spelled or spaced, it costs at least a word for each ten characters, apart from
+- However a text is spelled or spaced, it costs at least a word for each full ten characters, apart from
   blanks at its ends.
 - The saved text of a deleted answer can be read only for its author, an officer or a rival with a
   right of reply to it. An appeal can be read only for its maker or an officer.
@@ -47,7 +47,7 @@ version has saved.
   "#StopPriya", isn't found, and is for the officer to rule on.
 - That whatever is fair is accepted, by generated campaigns against a plain model.
 - Posting twice at once, lost replies, crashes and deadlines. test/rush.py races the built server.
-- That no reply gives away an email address, an appeal, a deleted answer, or who asked an unsigned
+- That no query gives away an email address, an appeal, a deleted answer, or who asked an unsigned
   question or backed one. Whoever runs the server can still find those in its data.
 - That each ruling goes on the record, and each rival is emailed.
 - Everything on the page, including the counts of skipped questions.
