@@ -47,8 +47,10 @@ The brief is silent on these. Each says what the app does today.
 
 ## Other rules
 - A word is a run of letters or digits. Hyphens and other punctuation separate words, but "don't"
-  and "1,500" are one each. An emoji or a Chinese or Japanese character is a word by itself. A
-  text costs at least one word for each ten characters, and can't be over 6,000 characters.
+  and "1,500" are one each. An apostrophe joins only the endings 'd, 'll, 'm, 're, 's, 't and 've,
+  and the beginnings c', d', j', l', m', n', o' and y', so "ma'am" is two. An emoji or a Chinese or
+  Japanese character is a word by itself. A text costs at least one word for each ten characters,
+  and can't be over 6,000 characters.
 - A rival is named by their name on the ballot, any part of it, or a nickname that the officer has
   listed. Case and accents don't matter, but a name that's an everyday word, such as Will or Green,
   needs its capital when it stands alone. A name that two rivals share names both.

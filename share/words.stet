@@ -19,24 +19,51 @@ pub fn count(text: Str) -> Size {
 fn count_as_written(text: Str) -> Size {
   found = runs(text)
   var total: Size = 0
-  for i, run in found {
-    if i == 0 or not are_one_word(text, found[i - 1], run) { total += 1 }
+  for at in 0..found.size {
+    if not is_part_of_a_neighbor(text, found, at) { total += 1 }
   }
 
   total
 }
 
-// "don't", "1,500" and "9:30" each have two runs, but are one word.
-fn are_one_word(text: Str, first: Span, second: Span) -> Bool {
-  match text[first.end..second.start] {
-    "'" | "’" => true
-    "," | "." | ":" => text[first.end - 1].is_digit() and text[second.start].is_digit()
-    else => false
-  }
+// An apostrophe joins only these to a word, or it would do as a space that costs nothing.
+const endings: List<Text> = ["d", "ll", "m", "re", "s", "t", "ve"]
+const beginnings: List<Text> = ["c", "d", "j", "l", "m", "n", "o", "y"]
+
+// "don't", "o'clock", "1,500" and "9:30" each have two runs, but are one word.
+fn is_part_of_a_neighbor(text: Str, found: [Span], at: Int) -> Bool {
+  is_ending(text, found, at) or is_beginning(text, found, at) or continues_number(text, found, at)
+}
+
+fn is_ending(text: Str, found: [Span], at: Int) -> Bool {
+  follows_apostrophe(text, found, at) and endings.has(found[at].of(text).lower_ascii())
+}
+
+// One half of "o's" has to be paid for.
+fn is_beginning(text: Str, found: [Span], at: Int) -> Bool {
+  follows_apostrophe(text, found, at + 1)
+    and beginnings.has(found[at].of(text).lower_ascii())
+    and not is_ending(text, found, at + 1)
+}
+
+fn follows_apostrophe(text: Str, found: [Span], at: Int) -> Bool {
+  0 < at < found.size and text[found[at - 1].end..found[at].start] is "'" | "’" | "ʼ"
+}
+
+fn continues_number(text: Str, found: [Span], at: Int) -> Bool {
+  if at == 0 { return false }
+  (end, start) = (found[at - 1].end, found[at].start)
+  text[end..start] is "," | "." | ":" and text[end - 1].is_digit() and text[start].is_digit()
 }
 
 // A part of a text, in bytes.
 pub data Span { start: Size, end: Size }
+
+pub fn Span.of(self, text: Str) -> Str {
+  from text
+
+  text[@start..@end]
+}
 
 // Finds each unbroken run of letters and digits, and each character that's a word by itself.
 pub fn runs(text: Str) -> List<Span> {
@@ -65,13 +92,19 @@ fn kind_of(character: Str) -> Kind {
   if unicode.is_default_ignorable(first) {
     // Hangul's fillers are letters to Unicode, but are drawn as spaces.
     if unicode.is_letter(first) { :gap } else { :invisible }
-  } else if unicode.category(first) is :other_symbol or is_written_without_spaces(first) {
+  } else if is_emoji(first, character) or is_written_without_spaces(first) {
     :whole_word
-  } else if unicode.is_word_char(first) {
+  } else if unicode.is_word_char(first) and first != 'ʼ' {  // To Unicode, that's a letter too.
     :letter
   } else {
     :gap
   }
+}
+
+// A digit or a punctuation mark becomes an emoji when U+FE0F follows it, as in 1️⃣ and ‼️.
+fn is_emoji(first: Char, character: Str) -> Bool {
+  unicode.category(first) is :other_symbol
+    or (character.contains("\u{fe0f}") and not unicode.is_letter(first))
 }
 
 fn is_written_without_spaces(character: Char) -> Bool {

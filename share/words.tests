@@ -8,19 +8,27 @@ test "ordinary writing is counted as a reader would count it" {
 }
 
 test "joining words with something other than a space saves nothing" {
-  glue = each("-", "_", ".", ",", "/", "·", "\u{a0}", "\u{200a}", "\u{3164}")
+  glue = each("-", "_", ".", ",", "/", "·", "\u{a0}", "\u{200a}", "\u{3164}", "'", "’", "ʼ")
   expect count(["cut", "the", "gym", "fees"].join(glue)) == 4
+}
+
+test "an apostrophe joins a contraction, and nothing else" {
+  expect count(each("don't", "DON’T", "donʼt", "I'd've", "o'clock", "D'Souza's", "'y'all'")) == 1
+  expect count(each("o's", "d'd", "students'", "1990's", "s", "o")) == 1
+  expect count(each("we'd'cut", "I'agree", "a'plan", "is'a", "don 't", "o' clock", "don''t")) == 2
+  expect count("we'll'cut'the'rent'and'fix'the'gym") == 8
+  expect count("cut'the'gym'fees'and'open'the'library") == 8
 }
 
 test "words that are run together, and padding, are charged by their length" {
   expect count("CutTheGymFeesAndOpenTheLibraryAllNight") == 3
-  expect count("cut'the'gym'fees'and'open'the'library") == 3
   expect count("Yes{"!".repeat(97)}") == 10
   expect count("Yes{"\n".repeat(95)}no") == 10
 }
 
 test "an emoji, or a character of a script that has no spaces, is a word" {
   expect count("Vote🎉🎉") == 3 and count("👩‍👩‍👧") == 1
+  expect count("1️⃣2️⃣‼️") == 3 and count("y\u{fe0f}es") == 1
   expect count("降低学费") == 4 and count("ⓥⓞⓣⓔ") == 4
 }
 
@@ -32,6 +40,27 @@ type Word = a | the | fees | library
 
 test "plain words are counted one each" (chosen: List<Word>) {
   expect count(chosen.map(word => Text(word.name)).join(" ")) == chosen.size
+}
+
+// Each is one word to a reader, and short enough that its length doesn't come into it.
+const short_words: List<Text> = [
+  "I", "a", "cut", "Rent", "we'd", "I’ll", "can't", "O'Neil", "Zoë", "£1,500", "9:30", "🎉", "费",
+]
+
+type ShortWord = Int where 0 <= it < 13
+
+test "whatever punctuation is put between words, each costs one" (chosen: List<(ShortWord, u8)>) {
+  // Between two digits, a comma, a period or a colon makes one number, so those get a space.
+  glues: List<Text> = [" ", "\n", "'", "’", "ʼ", "-", "—", "_", "/", "*", "\"", ", ", ". ", ": "]
+  text = chosen.map(((word, glue)) => short_words[word] + glues[glue % glues.size]).join("")
+  expect count(text) == chosen.size
+}
+
+test "in ASCII, only a letter or a digit can be in the middle of a word" {
+  for code in u8(0)..128 {
+    is_in_word = code is 'a'..='z' | 'A'..='Z' | '0'..='9'
+    expect count("cut{Char(code)}fee") == if is_in_word { 1 } else { 2 }
+  }
 }
 
 test "runs are in order, and inside the text" (text: Text) {
