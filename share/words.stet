@@ -10,16 +10,33 @@ pub const characters_per_word = 10
 pub const most_characters = 6_000
 
 pub fn count(text: Str) -> Size {
+  spec found = runs(text)
+  spec length = unicode.trim(text).char_count()
+
+  // A text costs its words or its length, whichever is more, and nothing else.
+  claim result == max(range_list(0, found.size).count(at => is_word(text, found, at)), length / 10)
+
   // No way of spelling or spacing makes a long text cheap.
   claim unicode.trim(text).char_count() < (result + 1) * characters_per_word
 
-  max(count_as_written(text), unicode.trim(text).char_count() / characters_per_word)
+  // Whatever is put between them, each run of three letters or more is paid for.
+  claim result >= found.count(run => is_long_and_not_a_number(text, run))
+
+  // Nobody pays for more words than they wrote, unless it's by length.
+  claim result <= found.size or result * 10 <= length
+
+  max(count_as_written(text, runs(text)), unicode.trim(text).char_count() / characters_per_word)
 }
 
-fn count_as_written(text: Str) -> Size {
-  found = runs(text)
+fn count_as_written(text: Str, found: [Span]) -> Size {
+  claim result == range_list(0, found.size).count(at => is_word(text, found, at))
+  claim found.count(run => is_long_and_not_a_number(text, run)) <= result <= found.size
+
   var total: Size = 0
   for at in 0..found.size {
+    invariant total == range_list(0, at).count(i => is_word(text, found, i))
+    invariant found[..at].count(run => is_long_and_not_a_number(text, run)) <= total <= at
+
     if not is_part_of_a_neighbor(text, found, at) { total += 1 }
   }
 
@@ -32,6 +49,10 @@ const beginnings: List<Text> = ["c", "d", "j", "l", "m", "n", "o", "y"]
 
 // "don't", "o'clock", "1,500" and "9:30" each have two runs, but are one word.
 fn is_part_of_a_neighbor(text: Str, found: [Span], at: Int) -> Bool {
+  require 0 <= at < found.size
+  claim result == not is_word(text, found, at)
+  claim if result { not is_long_and_not_a_number(text, found[at]) }
+
   is_ending(text, found, at) or is_beginning(text, found, at) or continues_number(text, found, at)
 }
 
@@ -67,21 +88,70 @@ pub fn Span.of(self, text: Str) -> Str {
 
 // Finds each unbroken run of letters and digits, and each character that's a word by itself.
 pub fn runs(text: Str) -> List<Span> {
+  spec characters = characters_of(text)
+
+  // A run starts at just the characters that start one.
+  claim result.map(run => Int(run.start)) == starts_in(characters, characters.size)
+
+  // No letter is left out of the runs, and no space or punctuation is inside one.
+  claim every at in 0..characters.size { is_placed_right(result, characters, at) }
+
   var found = List<Span>(), start: Size = 0, is_in_run = false
-  for character in unicode.graphemes(text) {
+  for at, character in characters_of(text) {
+    invariant start == offset(characters, at) and is_in_run == follows_a_letter(characters, at)
+    invariant found.map(run => Int(run.start)) == starts_in(characters, at)
+    invariant every run in found { run.start <= run.end <= start }
+    invariant every i in 0..at { offset(characters, i + 1) <= start }
+    invariant if is_in_run {
+      found.size > 0 and every i in 0..at {
+        if kind_at(characters, i) is :gap {
+          offset(characters, i + 1) <= found[found.size - 1].start
+        }
+      }
+    }
+
+    invariant every i in 0..at {
+      if kind_at(characters, i) is :gap {
+        is_outside(found, offset(characters, i), offset(characters, i + 1))
+      }
+    }
+
+    invariant every i in 0..at {
+      if kind_at(characters, i) is :letter | :whole_word {
+        is_inside(found, offset(characters, i), offset(characters, i + 1))
+      }
+    }
+
     end = start + character.size
     kind = kind_of(character)
+    prove kind == kind_at(characters, at)
+    spec earlier = found
     if kind is :letter and is_in_run {
       found[found.size - 1].end = end
     } else if kind is :letter | :whole_word {
       found.push(Span { start, end })
     }
 
+    prove every i in 0..earlier.size {
+      found[i].start == earlier[i].start and earlier[i].end <= found[i].end
+    }
+
+    prove if kind is :letter | :whole_word {
+      found[found.size - 1].start <= start and end <= found[found.size - 1].end
+    }
+
+    prove end == offset(characters, at + 1)
     if kind is not :invisible { is_in_run = kind is :letter }
     start = end
   }
 
   found
+}
+
+fn characters_of(text: Str) -> List<Str> {
+  from text
+
+  unicode.graphemes(text).list()
 }
 
 type Kind = letter | whole_word | gap | invisible
@@ -109,4 +179,96 @@ fn is_emoji(first: Char, character: Str) -> Bool {
 
 fn is_written_without_spaces(character: Char) -> Bool {
   unicode.script(character) is :han | :hiragana | :katakana
+}
+
+// ## What the claims mean
+// These say again what NOTES.md does, apart from the code, so that one slip can't change both.
+
+spec fn is_word(text: Str, found: [Span], at: Int) -> Bool {
+  is_elided = has_apostrophe_before(text, found, at + 1)
+    and spelling(text, found, at) is "c" | "d" | "j" | "l" | "m" | "n" | "o" | "y"
+    and not is_contracted(text, found, at + 1)
+  is_more_digits = gap_before(text, found, at) is "," | "." | ":"
+    and has_digit_at(text, found[at - 1].end - 1)
+    and has_digit_at(text, found[at].start)
+  not (is_contracted(text, found, at) or is_elided or is_more_digits)
+}
+
+spec fn is_contracted(text: Str, found: [Span], at: Int) -> Bool {
+  has_apostrophe_before(text, found, at)
+    and spelling(text, found, at) is "d" | "ll" | "m" | "re" | "s" | "t" | "ve"
+}
+
+spec fn has_apostrophe_before(text: Str, found: [Span], at: Int) -> Bool {
+  gap_before(text, found, at) is "'" | "’" | "ʼ"
+}
+
+spec fn gap_before(text: Str, found: [Span], at: Int) -> Str {
+  if 0 < at < found.size { text.slice(found[at - 1].end, found[at].start) else "" } else { "" }
+}
+
+spec fn spelling(text: Str, found: [Span], at: Int) -> Text {
+  run = found.get(at) else return ""
+  (text.slice(run.start, run.end) else "").lower_ascii()
+}
+
+spec fn has_digit_at(text: Str, at: Int) -> Bool { 0 <= at < text.size and text[at].is_digit() }
+
+spec fn is_long_and_not_a_number(text: Str, run: Span) -> Bool {
+  run.end - run.start > 2 and not has_digit_at(text, run.start)
+}
+
+// Where a character starts, in bytes.
+spec fn offset(characters: [Str], at: Int) -> Int {
+  require 0 <= at <= characters.size
+
+  characters[..at].sum(character => character.size)
+}
+
+spec fn kind_at(characters: [Str], at: Int) -> Kind {
+  opaque
+
+  require 0 <= at < characters.size
+
+  kind_of(characters[at])
+}
+
+spec fn starts_in(characters: [Str], end: Int) -> List<Int> {
+  require 0 <= end <= characters.size
+
+  range_list(0, end).filter(at => starts_a_run(characters, at)).map(at => offset(characters, at))
+}
+
+spec fn starts_a_run(characters: [Str], at: Int) -> Bool {
+  require 0 <= at < characters.size
+
+  kind = kind_at(characters, at)
+  kind is :whole_word or (kind is :letter and not follows_a_letter(characters, at))
+}
+
+spec fn follows_a_letter(characters: [Str], at: Int) -> Bool {
+  require 0 <= at <= characters.size
+
+  if at == 0 { return false }
+  kind = kind_at(characters, at - 1)
+  if kind is :invisible { follows_a_letter(characters, at - 1) } else { kind is :letter }
+}
+
+spec fn is_placed_right(found: [Span], characters: [Str], at: Int) -> Bool {
+  require 0 <= at < characters.size
+
+  (start, end) = (offset(characters, at), offset(characters, at + 1))
+  match kind_at(characters, at) {
+    :letter | :whole_word => is_inside(found, start, end)
+    :gap => is_outside(found, start, end)
+    :invisible => true
+  }
+}
+
+spec fn is_inside(found: [Span], start: Int, end: Int) -> Bool {
+  any run in found { run.start <= start and end <= run.end }
+}
+
+spec fn is_outside(found: [Span], start: Int, end: Int) -> Bool {
+  every run in found { run.end <= start or end <= run.start }
 }
