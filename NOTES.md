@@ -53,7 +53,8 @@ The brief is silent on these. Each says what the app does today.
   and can't be over 6,000 characters.
 - A rival is named by their name on the ballot, any part of it, or a nickname that the officer has
   listed. Case and accents don't matter, but a name that's an everyday word, such as Will or Green,
-  needs its capital when it stands alone. A name that two rivals share names both.
+  needs its capital when it stands alone. A name that two rivals share names both. A name doesn't
+  count inside a longer one, so "Sam Lee" doesn't also name Sam Okafor, but two that overlap both do.
 - A candidate has one answer to a question at a time. After deleting it they may pay for another.
 - Questions can be asked only while the campaign is open. A student may ask ten in
   each election, counting any that were removed.

@@ -22,24 +22,25 @@ pub fn rivals_named(text: Str, author_id: Str, ballot: [Nameable]) -> List<Text>
     .filter(id => id != author_id and found.any(mention => mention.candidate_ids.has(id)))
 }
 
-// The longest name wins at each place, so "Sam Lee" doesn't also name Sam Okafor.
+// A name doesn't count inside a longer one, so "Sam Lee" doesn't also name Sam Okafor. Of two that
+// only overlap, both count, and the second mention starts after the first.
 pub fn mentions(text: Str, ballot: [Nameable]) -> List<Mention> {
   aliases = ballot.flat_map(aliases_of)
   tokens = tokenize(text)
-  var found = List<Mention>(), at = 0
-  while at < tokens.size {
+  var found = List<Mention>(), covered = 0
+  for at in 0..tokens.size {
     matching = aliases.filter(alias => alias.begins(tokens[at..]))
     longest = matching.map(alias => alias.tokens.size).max() else 0
-    if longest > 0 {
+    if longest > 0 and at + longest > covered {
       best = matching.filter(alias => alias.tokens.size == longest)
       found.push(Mention {
-        start: tokens[at].span.start,
+        start: tokens[max(at, covered)].span.start,
         end: tokens[at + longest - 1].span.end,
         candidate_ids: best.map(alias => alias.candidate_id),
       })
-    }
 
-    at += max(longest, 1)
+      covered = at + longest
+    }
   }
 
   found
@@ -94,21 +95,27 @@ fn Token.could_be_name(self) -> Bool {
 fn tokenize(text: Str) -> List<Token> {
   var tokens = List<Token>()
   for span in words.runs(text) {
-    (run, rest) = (text[span.start..span.end], text[span.end..])
+    (run, rest) = (span.of(text), text[span.end..])
     gap = text[(tokens.last()?.span.end else 0)..span.start]
     tokens.push(Token {
       span,
       key: text_search.fold(unicode.split_where(run, unicode.is_default_ignorable).join("")),
       has_capital: run.chars.any(unicode.is_upper),
       follows_pause: gap.bytes.any(byte => byte is '.' | ',' | ';' | ':' | '!' | '?' | '\n'),
-      is_negated: is_negation(rest),
+      is_negated: is_negation(run, rest),
     })
   }
 
   tokens
 }
 
-fn is_negation(rest: Str) -> Bool {
-  after = rest.strip_prefix("'t") else rest.strip_prefix("’t") else return false
-  not (after.chars.next() is some(next) and unicode.is_letter(next))
+// The names that are also the start of a word such as "don't". After any other, 't hides nothing.
+const negated_names: List<Text> = ["ain", "aren", "can", "don", "haven", "shan", "won"]
+
+fn is_negation(run: Str, rest: Str) -> Bool {
+  if not negated_names.has(run.lower_ascii()) { return false }
+  var after = rest.chars
+  after.next() is some('\'' | '’' | 'ʼ')
+    and after.next() is some('t' | 'T')
+    and not (after.next() is some(next) and unicode.is_letter(next))
 }

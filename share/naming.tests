@@ -35,6 +35,21 @@ test "a name that's an everyday word needs its capital, unless it's given in ful
   expect named("Priya'took'it") == "priya"
 }
 
+test "an apostrophe after a name doesn't hide it" {
+  expect named(each("Priya't", "Raman’t pay", "Priyaʼs plan")) == "priya"
+  expect named(each("Don’t wait", "DON'T", "Donʼt")) == "" and named("Don'took'it") == "don"
+}
+
+test "a rival's whole name counts even where it overlaps another" {
+  pair = [Nameable { id: "wang", name: "王李" }, Nameable { id: "li", name: "李明" }]
+  expect rivals_named("王李明", "wang", pair) == ["li"]
+  expect mentions("王李明", pair).map(it => (it.start, it.end)) == [(0, 6), (6, 9)]
+
+  lees = [Nameable { id: "sam", name: "Sam Lee" }, Nameable { id: "lee", name: "Lee J" }]
+  expect rivals_named("Vote Sam Lee J is wrong", "sam", lees) == ["lee"]
+  expect rivals_named("Vote Sam Lee", "sam", lees) == []
+}
+
 test "a shared name names both rivals, and a full name just one" {
   expect named("Sam is wrong") == "lee okafor"
   expect named("Sam Lee is wrong") == "lee"
@@ -61,4 +76,16 @@ test "a name is found whatever is written around it" (before: Text, after: Text)
 test "a mention covers just the name" {
   text = "Café? Ask Sam Lee's team."
   expect mentions(text, ballot).map(it => Text(text[it.start..it.end])) == ["Sam Lee"]
+}
+
+type Piece = sam | lee | okafor | park | and_so
+
+// The page cuts a text at these places, and would panic if they were out of order.
+test "mentions never overlap" (pieces: List<Piece>) {
+  text = pieces.map(piece => Text(piece.name)).join(" ")
+  var last_end = 0
+  for mention in mentions(text, ballot + [Nameable { id: "park", name: "Lee Park Sam" }]) {
+    expect last_end <= mention.start < mention.end <= text.size
+    last_end = mention.end
+  }
 }
