@@ -16,6 +16,15 @@ pub fn rivals_named(text: Str, author_id: Str, ballot: [Nameable]) -> List<Text>
   // Nobody gets free words by naming themselves.
   claim not result.has(author_id)
 
+  // Nobody who isn't on the ballot gets any, and no rival who is named goes without.
+  claim every id in result {
+    any candidate in ballot { candidate.id == id }
+  }
+
+  claim every candidate in ballot {
+    candidate.id == author_id or result.has(candidate.id) == names(text, ballot, candidate.id)
+  }
+
   found = mentions(text, ballot)
   ballot
     .map(candidate => candidate.id)
@@ -25,12 +34,52 @@ pub fn rivals_named(text: Str, author_id: Str, ballot: [Nameable]) -> List<Text>
 // A name doesn't count inside a longer one, so "Sam Lee" doesn't also name Sam Okafor. Of two that
 // only overlap, both count, and the second mention starts after the first.
 pub fn mentions(text: Str, ballot: [Nameable]) -> List<Mention> {
-  aliases = ballot.flat_map(aliases_of)
-  tokens = tokenize(text)
+  claim every id: Text { is_mentioned(result, id) == names(text, ballot, id) }
+
+  find(aliases_on(ballot), tokenize(text))
+}
+
+fn find(aliases: [Alias], tokens: [Token]) -> List<Mention> {
+  claim every id: Text {
+    is_mentioned(result, id) == is_named_before(aliases, tokens, tokens.size, id)
+  }
+
   var found = List<Mention>(), covered = 0
   for at in 0..tokens.size {
-    matching = aliases.filter(alias => alias.begins(tokens[at..]))
+    invariant 0 <= covered <= tokens.size
+    invariant every from in 0..at {
+      every alias in aliases {
+        if stands_at(alias, tokens, from) { from + alias.tokens.size <= covered }
+      }
+    }
+
+    invariant covered == 0 or any from in 0..at {
+      any alias in aliases {
+        stands_at(alias, tokens, from) and from + alias.tokens.size == covered
+      }
+    }
+
+    invariant every id: Text {
+      is_mentioned(found, id) == is_named_before(aliases, tokens, at, id)
+    }
+
+    matching = aliases.filter(alias => alias.is_at(tokens, at))
     longest = matching.map(alias => alias.tokens.size).max() else 0
+    prove every alias in aliases {
+      if stands_at(alias, tokens, at) { alias.tokens.size <= longest }
+    }
+
+    prove longest == 0 or any alias in aliases {
+      stands_at(alias, tokens, at) and alias.tokens.size == longest
+    }
+
+    prove every alias in aliases {
+      counts_at(aliases, alias, tokens, at)
+        == (stands_at(alias, tokens, at)
+          and alias.tokens.size == longest
+          and at + longest > covered)
+    }
+
     if longest > 0 and at + longest > covered {
       best = matching.filter(alias => alias.tokens.size == longest)
       found.push(Mention {
@@ -49,34 +98,67 @@ pub fn mentions(text: Str, ballot: [Nameable]) -> List<Mention> {
 // Every way of naming a candidate: their whole name, each part that isn't an initial, and their
 // nicknames.
 pub fn names_of(candidate: Nameable) -> List<Text> {
-  parts = unicode.split_where(candidate.name, c => c.is_space() or c == '-')
-  var names: List<Text> = [candidate.name]
-  for part in parts {
-    is_initial = unicode.trim_where(part, c => not unicode.is_letter(c)).char_count() <= 1
-    if not is_initial and not names.has(part) { names.push(part) }
+  claim result.has(candidate.name)
+  claim every part in parts_of(candidate.name) { is_initial(part) or result.has(part) }
+  claim every nickname in candidate.nicknames.split(',').list() {
+    nickname.is_blank() or result.has(nickname.trim())
+  }
+
+  var found: List<Text> = [candidate.name]
+  for part in parts_of(candidate.name) {
+    if not is_initial(part) and not found.has(part) { found.push(part) }
   }
 
   for nickname in candidate.nicknames.split(',') {
-    if not nickname.is_blank() { names.push(nickname.trim()) }
+    if not nickname.is_blank() { found.push(nickname.trim()) }
   }
 
-  names
+  found
+}
+
+fn parts_of(name: Str) -> List<Str> {
+  from name
+
+  unicode.split_where(name, c => c.is_space() or c == '-')
+}
+
+fn is_initial(part: Str) -> Bool {
+  unicode.trim_where(part, c => not unicode.is_letter(c)).char_count() <= 1
 }
 
 data Alias { candidate_id: Text, tokens: List<Token> }
+
+fn aliases_on(ballot: [Nameable]) -> List<Alias> {
+  claim every candidate in ballot {
+    every name in names_of(candidate) {
+      result.has(Alias { candidate_id: candidate.id, tokens: tokenize(name) })
+    }
+  }
+
+  claim every alias in result {
+    any candidate in ballot {
+      alias.candidate_id == candidate.id
+        and any name in names_of(candidate) { alias.tokens == tokenize(name) }
+    }
+  }
+
+  ballot.flat_map(aliases_of)
+}
 
 fn aliases_of(candidate: Nameable) -> List<Alias> {
   names_of(candidate).map(name => Alias { candidate_id: candidate.id, tokens: tokenize(name) })
 }
 
-fn Alias.begins(self, text: [Token]) -> Bool {
-  if @tokens.size > text.size { return false }
+fn Alias.is_at(self, text: [Token], at: Size) -> Bool {
+  claim result == stands_at(self, text, at)
+
+  if @tokens.is_empty() or at + @tokens.size > text.size { return false }
   for i, token in @tokens {
-    if token.key != text[i].key { return false }
-    if i > 0 and text[i].follows_pause and not token.follows_pause { return false }
+    if token.key != text[at + i].key { return false }
+    if i > 0 and text[at + i].follows_pause and not token.follows_pause { return false }
   }
 
-  @tokens.size != 1 or text[0].could_be_name()
+  @tokens.size != 1 or text[at].could_be_name()
 }
 
 // One run of letters. `key` has no case, accents or invisible characters.
@@ -93,6 +175,9 @@ fn Token.could_be_name(self) -> Bool {
 }
 
 fn tokenize(text: Str) -> List<Token> {
+  // No word of the text is passed over.
+  claim result.map(token => token.span) == words.runs(text)
+
   var tokens = List<Token>()
   for span in words.runs(text) {
     (run, rest) = (span.of(text), text[span.end..])
@@ -118,4 +203,51 @@ fn is_negation(run: Str, rest: Str) -> Bool {
   after.next() is some('\'' | '’' | 'ʼ')
     and after.next() is some('t' | 'T')
     and not (after.next() is some(next) and unicode.is_letter(next))
+}
+
+// ## What the claims mean
+// These say again what NOTES.md does, apart from the code, so that one slip can't change both.
+
+// Whether one of this candidate's names is somewhere in the text, and not inside a longer name.
+pub spec fn names(text: Str, ballot: [Nameable], id: Str) -> Bool {
+  tokens = tokenize(text)
+  is_named_before(aliases_on(ballot), tokens, tokens.size, id)
+}
+
+spec fn is_named_before(aliases: [Alias], text: [Token], end: Int, id: Str) -> Bool {
+  any at in 0..end {
+    any alias in aliases {
+      alias.candidate_id == id and counts_at(aliases, alias, text, at)
+    }
+  }
+}
+
+spec fn counts_at(aliases: [Alias], alias: Alias, text: [Token], at: Int) -> Bool {
+  stands_at(alias, text, at) and every from in 0..=at {
+    every other in aliases {
+      not (stands_at(other, text, from)
+        and other.tokens.size > alias.tokens.size
+        and from + other.tokens.size >= at + alias.tokens.size)
+    }
+  }
+}
+
+spec fn stands_at(alias: Alias, text: [Token], at: Int) -> Bool {
+  opaque
+
+  claim if result { 0 <= at < at + alias.tokens.size <= text.size }
+
+  size = alias.tokens.size
+  0 <= at < at + size <= text.size
+    and (every i in 0..size { alias.tokens[i].key == text[at + i].key })
+    and (every i in 1..size {
+      alias.tokens[i].follows_pause or not text[at + i].follows_pause
+    })
+    and (size > 1
+      or not (text[at].is_negated
+        or (everyday_names.all.has(text[at].key) and not text[at].has_capital)))
+}
+
+spec fn is_mentioned(found: [Mention], id: Str) -> Bool {
+  any mention in found { mention.candidate_ids.has(id) }
 }

@@ -11,6 +11,19 @@ import ./rows { Answer, Grant, PostText, Reason, Right }
 import ./state { State }
 
 pub fn rivals_named_in(db: State, answer: Answer) -> List<Text> {
+  // The rules and the mutation both call this, so only these claims would notice a mistake in it.
+  claim every id in result {
+    id != answer.author_id and db.elections.row(answer.election_id)?.has_candidate(id) == true
+  }
+
+  claim if db.elections.row(answer.election_id) is some(election)
+      and answer.post.text is some(text) {
+    every rival in election.ballot {
+      rival.id == answer.author_id
+        or result.has(rival.id) == naming.names(text, election.nameables(), rival.id)
+    }
+  }
+
   election = db.elections.get(answer.election_id) else return []
   naming.rivals_named(answer.post.text else "", answer.author_id, election.nameables())
 }

@@ -36,6 +36,14 @@ pub fn Election.has_candidate(self, user_id: Str) -> Bool {
 }
 
 pub fn Election.nameables(self) -> List<Nameable> {
+  // Nobody is left out or added, and nobody goes by another's name.
+  claim result.size == @ballot.size
+  claim every at, candidate in @ballot {
+    result[at].id == candidate.id
+      and result[at].name == candidate.name
+      and result[at].nicknames == candidate.nicknames
+  }
+
   @ballot.map(it => Nameable { id: it.id, name: it.name, nicknames: it.nicknames })
 }
 
