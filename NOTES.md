@@ -28,7 +28,8 @@ The brief is silent on these. Each says what the app does today.
 11. Nothing is answered before the campaign opens or after it closes.
 12. Nobody is the officer of an election that they stand in.
 13. A candidate can't get free words by asking a question in their own election.
-14. The officers' public record is only ever added to.
+14. Each opening, moved closing time, removed question and grant goes on the officers' public
+    record, and nothing else does. The record is only ever added to.
 
 ## Who may see and do what
 - **A visitor** can only sign in or join.

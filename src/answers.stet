@@ -42,6 +42,11 @@ export mutation post(
   db.answers.insert(id, answer)
   for done, rival_id in rival_ids {
     invariant every i in 0..done { db.rights.row((id, rival_ids[i])) is not none }
+    invariant every key: (Text, Text) {
+      if db.rights.row(key) is some(right) {
+        right.grounds is :named or (old db).rights.row(key) is not none
+      }
+    }
 
     db.rights.insert((id, rival_id), Right { election_id })
   }

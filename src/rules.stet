@@ -4,7 +4,7 @@
 import ../share/words
 import ./replies
 import ./roles { Role }
-import ./rows { Answer, Post, Question, Right }
+import ./rows { Answer, Decision, Grant, Post, Question, Right }
 import ./state { State }
 
 // One transaction: the data before and after it, and who made it when.
@@ -201,6 +201,65 @@ pub fn Change.keeps_appeals(self) -> Bool {
 
 pub fn Change.keeps_record(self) -> Bool {
   @after.rulings.all_changes(@before.rulings, (key, old_row, new_row) => {
-    old_row is none and new_row?.officer_id == @user_id and @is_by_officer_of(key.0)
+    old_row is none
+      and new_row?.officer_id == @user_id
+      and new_row?.made_at == @now
+      and @is_by_officer_of(key.0)
   })
+}
+
+// Each opening, moved closing time, removal and grant has an entry that's saved along with it.
+pub fn Change.records_each_ruling(self) -> Bool {
+  has_dates = @after.elections.all_changes(@before.elections, (id, old_row, new_row) => {
+    election = new_row else return true
+    if not election.has_opened { return true }
+    if old_row?.has_opened != true { return @records(id, :opened(election.closes_at)) }
+    old_row?.closes_at == election.closes_at or @records(id, :moved_closing(election.closes_at))
+  })
+
+  has_removals = @after.questions.all_changes(@before.questions, (_, _, new_row) => {
+    question = new_row else return true
+    reason = question.removed_because else return true
+    @records(question.election_id, :removed_question(reason))
+  })
+
+  has_grants = @after.rights.all_changes(@before.rights, (key, old_row, new_row) => {
+    if old_row is not none { return true }
+    right = new_row else return true
+    :granted(reason) = right.grounds else return true
+    Answer { question_id, author_id, .. } = @after.answers.get(key.0) else return false
+    @records(right.election_id, :granted(Grant { question_id, author_id, rival_id: key.1, reason }))
+  })
+
+  has_dates and has_removals and has_grants
+}
+
+// Whether this change adds such an entry, which is so unless every changed row is something else.
+fn Change.records(self, election_id: Str, decision: Decision) -> Bool {
+  not @after.rulings.all_changes(@before.rulings, (key, _, new_row) => {
+    key.0 != election_id or new_row?.decision != decision
+  })
+}
+
+// So one entry can't stand for two removals, and nothing is recorded that didn't happen.
+pub fn Change.records_nothing_else(self) -> Bool {
+  entries = @after.rulings.total_change(
+    @before.rulings,
+    ruling => Int(ruling.decision is :removed_question(_) | :granted(_)),
+  )
+  removals =
+    @after.questions.total_change(@before.questions, it => Int(it.removed_because is not none))
+  grants = @after.rights.total_change(@before.rights, it => Int(it.grounds is :granted(_)))
+  has_true_dates = @after.rulings.all_changes(@before.rulings, (key, _, new_row) => {
+    (was, election) = (@before.elections.get(key.0), @after.elections.get(key.0))
+    match new_row?.decision {
+      some(:opened(at)) =>
+        was?.has_opened != true and election?.has_opened == true and election?.closes_at == at
+      some(:moved_closing(to)) =>
+        was?.has_opened == true and was?.closes_at != to and election?.closes_at == to
+      else => true
+    }
+  })
+
+  entries == removals + grants and has_true_dates
 }

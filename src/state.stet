@@ -119,6 +119,12 @@ pub State is saved_state.Stored {
       tx.keeps_rule("officers add to the record, and nobody changes it", change.keeps_record())
     proved require kept_record
 
+    kept_recording = tx.keeps_rule("each ruling goes on the record", change.records_each_ruling())
+    proved require kept_recording
+
+    kept_truth = tx.keeps_rule("the record has only what happened", change.records_nothing_else())
+    proved require kept_truth
+
     // The rules above are about the rows that change. This is about all of them, all the time.
     if not tx.skips_proof {
       proved require if before.is_fair() { after.is_fair() }

@@ -1,7 +1,7 @@
 // These tests break each rule in `State.rules` on purpose. The mutations never do, so nothing else
 // would notice if a rule were weakened or removed.
 import ../share/words
-import ./rows { Candidate, Post }
+import ./rows { Candidate, Decision, Grant, Post }
 
 const noon = Moment.from_seconds(1_800_000_000)
 
@@ -88,6 +88,25 @@ fn edit_election(edit db: State, make_edit: fn(edit Election)) {
   _ = db.elections.update("president", make_edit)
 }
 
+fn note(edit db: State, decision: Decision, election_id: Str = "president") {
+  ruling = Ruling { officer_id: "olive", made_at: noon, decision }
+  db.rulings.insert((election_id, "{db.rulings.size()}"), ruling)
+}
+
+fn move_closing(edit db: State, to: Moment) {
+  edit_election(edit db, it => it.closes_at = to)
+  note(edit db, :moved_closing(to))
+}
+
+fn mark_removed(edit db: State, question_id: Str) {
+  _ = db.questions.update(question_id, it => it.removed_because = "Spam")
+}
+
+fn remove_question(edit db: State, question_id: Str) {
+  mark_removed(edit db, question_id)
+  note(edit db, :removed_question("Spam"))
+}
+
 test "only an officer can set someone else's name" {
   expect broken_by("ann", db => db.names.put("ann", "Ann")) == ""
   expect broken_by_officer(db => db.names.put("ann", "Ann")) == ""
@@ -111,7 +130,7 @@ test "the terms are fixed once the campaign opens" {
   expect broken_by_officer(db => db.elections.remove("president")).contains(rule)
   expect broken_by_officer(db => edit_election(edit db, it => it.allowance = 11)).contains(rule)
   expect broken_by_officer(db => edit_election(edit db, it => it.has_opened = false)).contains(rule)
-  expect broken_by_officer(db => edit_election(edit db, it => it.closes_at += 5h)) == ""
+  expect broken_by_officer(db => move_closing(edit db, noon + 6h)) == ""
   expect broken_by_officer(noon + 1h, db => edit_election(edit db, it => it.closes_at += 5h))
     .contains(rule)
 }
@@ -134,8 +153,7 @@ test "a question stays as it was asked" {
     .contains(rule)
   expect broken_by_officer(db => _ = db.questions.update("rent", it => it.text = "Gym?"))
     .contains(rule)
-  expect broken_by_officer(db => _ = db.questions.update("rent", it => it.removed_because = "Spam"))
-    == ""
+  expect broken_by_officer(db => remove_question(edit db, "rent")) == ""
   expect broken_by("ann", db => _ = db.questions.update("rent", it => it.removed_because = "Hard"))
     .contains(rule)
 }
@@ -244,7 +262,16 @@ test "a reply costs nothing and earns nothing" {
   expect broken.contains("costs nothing and earns nothing")
 }
 
+fn grant_to(rival_id: Str) -> Grant {
+  Grant { question_id: "rent", author_id: "ann", rival_id, reason: "Implied" }
+}
+
 fn force_grant(edit db: State, rival_id: Str) {
+  grant_in_secret(edit db, rival_id)
+  note(edit db, :granted(grant_to(rival_id)))
+}
+
+fn grant_in_secret(edit db: State, rival_id: Str) {
   db.rights.put(("first", rival_id), Right {
     election_id: "president",
     grounds: :granted("Implied"),
@@ -260,17 +287,82 @@ test "only an officer grants a right, to a rival, while replies are open" {
   expect broken_by_officer(noon + 25h, db => force_grant(edit db, "cy")).contains(rule)
 }
 
+fn open_next(edit db: State) { _ = db.elections.update("next", it => it.has_opened = true) }
+
 test "officers add to the record, and nobody changes it" {
-  key: (Text, Text) = ("president", "1")
   rule = "add to the record"
-  ruling = Ruling { officer_id: "olive", made_at: noon, decision: :opened(noon) }
-  expect broken_by_officer(db => db.rulings.put(key, ruling)) == ""
-  expect broken_by("olive", db => db.rulings.put(key, ruling)).contains(rule)
-  expect broken_by("otto", :officer, db => db.rulings.put(key, ruling)).contains(rule)
+  expect broken_by_officer(db => move_closing(edit db, noon + 6h)) == ""
+  expect broken_by("olive", db => note(edit db, :opened(noon))).contains(rule)
+  expect broken_by("otto", :officer, db => move_closing(edit db, noon + 6h)).contains(rule)
+  expect broken_by_officer(noon + 1m, db => move_closing(edit db, noon + 6h)).contains(rule)
 
   var recorded = sample_state()
-  recorded.rulings.put(key, ruling)
-  expect broken_from(recorded, "olive", :admin, noon, db => db.rulings.remove(key)).contains(rule)
+  note(edit recorded, :opened(noon))
+  expect broken_from(recorded, "olive", :admin, noon, db => db.rulings.remove(("president", "0")))
+    .contains(rule)
+}
+
+test "each ruling goes on the record" {
+  rule = "goes on the record"
+  expect broken_by_officer(db => {
+    open_next(edit db)
+    note(edit db, :opened(noon + 1h), "next")
+  }) == ""
+
+  expect broken_by_officer(db => open_next(edit db)).contains(rule)
+  expect broken_by_officer(db => db.elections.put("new", Election {
+    ..new_election(),
+    has_opened: true,
+  })).contains(rule)
+
+  expect broken_by_officer(db => edit_election(edit db, it => it.closes_at += 5h)).contains(rule)
+  expect broken_by_officer(db => mark_removed(edit db, "rent")).contains(rule)
+  expect broken_by_officer(db => grant_in_secret(edit db, "cy")).contains(rule)
+}
+
+test "an entry has to be in the right election, and say what was done" {
+  rule = "goes on the record"
+  expect broken_by_officer(db => {
+    edit_election(edit db, it => it.closes_at = noon + 6h)
+    note(edit db, :moved_closing(noon + 7h))
+  }).contains(rule)
+
+  (reason, election_id) = each(("Rude", "president"), ("Spam", "next"))
+  expect broken_by_officer(db => {
+    mark_removed(edit db, "rent")
+    note(edit db, :removed_question(Text(reason)), election_id)
+  }).contains(rule)
+
+  fair = grant_to("cy")
+  for entry in [
+    grant_to("bo"),
+    Grant { ..fair, author_id: "bo" },
+    Grant { ..fair, question_id: "gym" },
+    Grant { ..fair, reason: "Other" },
+  ] {
+    expect broken_by_officer(db => {
+      grant_in_secret(edit db, "cy")
+      note(edit db, :granted(entry))
+    }).contains(rule)
+  }
+}
+
+test "the record has only what happened" {
+  rule = "only what happened"
+  for decision in [
+    Decision.opened(noon + 1h),
+    :moved_closing(noon + 1h),
+    :moved_closing(noon + 6h),
+    :removed_question("Spam"),
+    :granted(grant_to("cy")),
+  ] {
+    expect broken_by_officer(db => note(edit db, decision)).contains(rule)
+  }
+
+  expect broken_by_officer(db => {
+    remove_question(edit db, "rent")
+    mark_removed(edit db, "gym")
+  }).contains(rule)
 }
 
 test "a rival appeals, and an officer decides" {
