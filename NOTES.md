@@ -25,11 +25,13 @@ The brief is silent on these. Each says what the app does today.
 8. A free reply is no longer than the answer, and costs nothing.
 9. A free reply never earns anyone another.
 10. The allowance and the ballot can't change once the campaign has opened.
-11. Nothing is answered before the campaign opens or after it closes.
+11. Nothing is answered before the campaign opens or after it closes, and a removed question isn't
+    answered at all.
 12. Nobody is the officer of an election that they stand in.
-13. A candidate can't get free words by asking a question in their own election.
+13. A candidate can't get free words by asking a question in their own election, and can't back one.
 14. Each opening, moved closing time, removed question and grant goes on the officers' public
     record, and nothing else does. The record is only ever added to.
+15. The copy that's kept of a deleted answer is just what its author posted.
 
 ## Who may see and do what
 - **A visitor** can only sign in or join.

@@ -1,10 +1,11 @@
 // What each of the rules in state.stet means. They look only at the rows that a change has touched,
 // so they stay cheap as the tables grow. In `all_changes`, a row is none before it's added and
 // after it's removed.
+import server/private_rows { Private }
 import ../share/words
 import ./replies
 import ./roles { Role }
-import ./rows { Answer, Decision, Grant, Post, Question, Right }
+import ./rows { Answer, Decision, DeletedText, Grant, Post, Question, Right }
 import ./state { State }
 
 // One transaction: the data before and after it, and who made it when.
@@ -31,6 +32,7 @@ pub fn Change.leaves_elections_to_officers(self) -> Bool {
 }
 
 // The allowance and the ballot stay as they were, and an election that has closed isn't reopened.
+// Nor is its closing time moved into the past, which would cut short the time for free replies.
 pub fn Change.keeps_terms(self) -> Bool {
   @after.elections.all_changes(@before.elections, (_, old_row, new_row) => {
     was = old_row else return true
@@ -39,7 +41,7 @@ pub fn Change.keeps_terms(self) -> Bool {
       and election.has_opened
       and election.allowance == was.allowance
       and election.ballot == was.ballot
-      and (election.closes_at == was.closes_at or @now < was.closes_at)
+      and (election.closes_at == was.closes_at or (@now < was.closes_at and @now < election.closes_at))
   })
 }
 
@@ -61,7 +63,7 @@ pub fn Change.leaves_asking_to_students(self) -> Bool {
 // not once someone has paid to answer it, and an officer may mark it as removed.
 pub fn Change.keeps_questions(self) -> Bool {
   @after.questions.all_changes(@before.questions, (id, old_row, new_row) => {
-    was = old_row else return true
+    was = old_row else return new_row?.removed_because is none
     if was.removed_because is not none { return false }
     match new_row {
       none => was.asker_id == @user_id and @before.answers.count_by(it => it.question, id) == 0
@@ -71,10 +73,11 @@ pub fn Change.keeps_questions(self) -> Bool {
   })
 }
 
-// A question's backers go with it when it's withdrawn.
+// A question's backers go with it when it's withdrawn. A candidate's backing would steer the agenda.
 pub fn Change.keeps_backers(self) -> Bool {
   @after.backers.all_changes(@before.backers, (key, _, new_row) => {
-    key.1 == @user_id or (new_row is none and not @after.questions.has(key.0))
+    question = @after.questions.get(key.0) else return new_row is none
+    key.1 == @user_id and not @is_by_candidate_in(question.election_id)
   })
 }
 
@@ -96,10 +99,16 @@ pub fn Change.adds_answers_fairly(self) -> Bool {
     answer = new_row else return true
     answer.author_id == @user_id
       and @is_by_candidate_in(answer.election_id)
-      and @before.questions.get(answer.question_id)?.election_id == answer.election_id
+      and @is_standing_question(answer.question_id, answer.election_id)
       and @is_campaigning(answer.election_id)
       and @is_fresh_and_counted(answer.post)
   })
+}
+
+fn Change.is_standing_question(self, id: Str, election_id: Str) -> Bool {
+  @after.questions.get(id) is some(question)
+    and question.election_id == election_id
+    and question.removed_because is none
 }
 
 fn Change.is_fresh_and_counted(self, post: Post) -> Bool {
@@ -107,14 +116,27 @@ fn Change.is_fresh_and_counted(self, post: Post) -> Bool {
 }
 
 pub fn Change.keeps_answers(self) -> Bool {
-  only_deletes = @after.answers.all_changes(@before.answers, (_, old_row, new_row) => {
+  @after.answers.all_changes(@before.answers, (_, old_row, new_row) => {
     was = old_row else return true
     was.author_id == @user_id and new_row == Answer { ..was, post: was.post.deleted() }
   })
+}
 
-  only_deletes and @after.deleted_texts.all_changes(@before.deleted_texts, (id, _, _) => {
-    @before.answers.get(id) is some(was) and was.author_id == @user_id and was.post.text is not none
+// Deleting an answer saves a copy of just what it said, for its author, and nothing else writes one.
+pub fn Change.keeps_true_copies(self) -> Bool {
+  copies_each = @after.answers.all_changes(@before.answers, (id, old_row, _) => {
+    old_row?.post.text is none or @deletes_and_copies(id)
   })
+
+  copies_each
+    and @after.deleted_texts.all_changes(@before.deleted_texts, (id, _, _) => @deletes_and_copies(id))
+}
+
+fn Change.deletes_and_copies(self, answer_id: Str) -> Bool {
+  was = @before.answers.get(answer_id) else return false
+  text = was.post.text else return false
+  @after.answers.get(answer_id)?.post.text is none
+    and @after.deleted_texts.get(answer_id) == Private(was.author_id, DeletedText { text })
 }
 
 // ## Free replies

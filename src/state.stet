@@ -77,7 +77,10 @@ pub State is saved_state.Stored {
     kept_questions = tx.keeps_rule("a question stays as it was asked", change.keeps_questions())
     proved require kept_questions
 
-    kept_backers = tx.keeps_rule("nobody backs a question for someone else", change.keeps_backers())
+    kept_backers = tx.keeps_rule(
+      "nobody backs a question for someone else, or as a candidate",
+      change.keeps_backers(),
+    )
     proved require kept_backers
 
     kept_allowance = tx.keeps_rule("no candidate overspends", change.stays_within_allowance())
@@ -93,6 +96,10 @@ pub State is saved_state.Stored {
     kept_answers =
       tx.keeps_rule("an answer can only be deleted, by its author", change.keeps_answers())
     proved require kept_answers
+
+    kept_copies =
+      tx.keeps_rule("a deleted answer's copy is what it said", change.keeps_true_copies())
+    proved require kept_copies
 
     kept_naming =
       tx.keeps_rule("naming a rival gives them a reply", change.gives_named_rivals_a_reply())

@@ -131,6 +131,7 @@ test "the terms are fixed once the campaign opens" {
   expect broken_by_officer(db => edit_election(edit db, it => it.allowance = 11)).contains(rule)
   expect broken_by_officer(db => edit_election(edit db, it => it.has_opened = false)).contains(rule)
   expect broken_by_officer(db => move_closing(edit db, noon + 6h)) == ""
+  expect broken_by_officer(db => move_closing(edit db, each(noon, noon - 24h))).contains(rule)
   expect broken_by_officer(noon + 1h, db => edit_election(edit db, it => it.closes_at += 5h))
     .contains(rule)
 }
@@ -146,6 +147,8 @@ test "students ask questions, and candidates don't" {
 
 test "a question stays as it was asked" {
   rule = "a question stays"
+  born_removed = Question { ..question_by("sue"), removed_because: "Spam" }
+  expect broken_by("sue", db => db.questions.put("new", born_removed)).contains(rule)
   expect broken_by("sue", db => db.questions.remove("gym")) == ""
   expect broken_by("sue", db => db.questions.remove("rent")).contains(rule)
   expect broken_by("tom", db => db.questions.remove("gym")).contains(rule)
@@ -158,9 +161,10 @@ test "a question stays as it was asked" {
     .contains(rule)
 }
 
-test "nobody backs a question for someone else" {
+test "nobody backs a question for someone else, or in their own election" {
   expect broken_by("tom", db => db.backers.put(("rent", "tom"), noon)) == ""
   expect broken_by("sue", db => db.backers.put(("rent", "tom"), noon)).contains("nobody backs")
+  expect broken_by("ann", db => db.backers.put(("rent", "ann"), noon)).contains("nobody backs")
 }
 
 // Returns the rule that's broken if `user_id` answers the question about the gym for `author_id`.
@@ -199,9 +203,62 @@ test "a candidate answers for themselves, in time, and pays for every word" {
   expect undercharging.contains(rule)
 }
 
+fn keep_copy(edit db: State, owner: Str = "ann", text: Str = "Bo is too dear") {
+  db.deleted_texts.put("first", Private(owner, DeletedText { text }))
+}
+
+fn blank_answer(edit db: State) { _ = db.answers.update("first", it => it.post.text = none) }
+
+test "a deleted answer's copy is what it said, and belongs to its author" {
+  rule = "copy is what it said"
+  expect broken_by("ann", db => blank_answer(edit db)).contains(rule)
+  expect broken_by("ann", db => keep_copy(edit db)).contains(rule)
+  for (owner, text) in [("ann", "Bo is a dear"), ("sue", "Bo is too dear")] {
+    expect broken_by("ann", db => {
+      blank_answer(edit db)
+      keep_copy(edit db, owner, text)
+    }).contains(rule)
+  }
+
+  var deleted = sample_state()
+  blank_answer(edit deleted)
+  keep_copy(edit deleted)
+  expect broken_from(deleted, "ann", :student, noon, db => keep_copy(edit db, text: "Hi"))
+    .contains(rule)
+  expect broken_from(deleted, "ann", :student, noon, db => db.deleted_texts.remove("first"))
+    .contains(rule)
+}
+
+test "an answer is to a question in its own election, which hasn't been removed" {
+  rule = "answers for themselves"
+  var before = sample_state()
+  mark_removed(edit before, "gym")
+  before.questions.insert("other", Question { ..question_by("sue"), election_id: "next" })
+  expect broken_from(
+    before,
+    "bo",
+    :student,
+    noon,
+    db => force_answer(edit db, "new", "bo", "rent", "No"),
+  ) == ""
+  for id in ["gym", "other", "missing"] {
+    expect broken_from(
+      before,
+      "bo",
+      :student,
+      noon,
+      db => force_answer(edit db, "new", "bo", id, "No"),
+    ).contains(rule)
+  }
+}
+
 test "an answer can only be deleted, by its author" {
   rule = "an answer can only be deleted"
-  expect broken_by("ann", db => _ = db.answers.update("first", it => it.post.text = none)) == ""
+  expect broken_by("ann", db => {
+    blank_answer(edit db)
+    keep_copy(edit db)
+  }) == ""
+
   expect broken_by_officer(db => _ = db.answers.update("first", it => it.post.text = none))
     .contains(rule)
   expect broken_by(
