@@ -27,7 +27,8 @@ The brief is silent on these. Each says what the app does today.
 10. The allowance and the ballot can't change once the campaign has opened.
 11. Nothing is answered before the campaign opens or after it closes, and a removed question isn't
     answered at all.
-12. Nobody is the officer of an election that they stand in.
+12. Nobody is the officer of an election that they stand in. An officer can't be put on a ballot,
+    and a candidate can't be made an officer until their election is over.
 13. A candidate can't get free words by asking a question in their own election, and can't back one.
 14. Each opening, moved closing time, removed question and grant goes on the officers' public
     record, and nothing else does. The record is only ever added to.
@@ -67,8 +68,7 @@ The brief is silent on these. Each says what the app does today.
 - A removed question's text is hidden and it takes no more answers. Its answers and their replies
   stay, and it isn't counted as answered or skipped.
 - An election can be discarded until it opens, and not after.
-- An officer can't be put on a ballot, and a candidate can't be made an officer until their
-  election is over. No two candidates on a ballot have the same name.
+- No two candidates on a ballot have the same name.
 - Answers are shown in the order that they were posted, and candidates in alphabetical order.
 - A candidate can delete their words even after the election has closed.
 - A rival may appeal once about each answer. An officer can still grant a reply after declining.

@@ -1,3 +1,4 @@
+import tasks
 import test_tabs { css }
 import server/scenarios { wait }
 import ./account { joined }
@@ -48,6 +49,33 @@ test "an officer can't stand, and a candidate is never their election's officer"
     expect race.ann.client.send(Server.elections.me(race.id)).part is :candidate
     expect race.ann.client.send(Server.ballot.suggest(race.id, "")) fails e
       and e.message.contains("can't be its officer")
+  })
+}
+
+test "a candidate isn't made an officer by an invitation, or before the campaign opens" {
+  play(() => {
+    race = prepared()
+    expect race.officer.send(Server.people.set_role(race.ann.id, each(:officer, :admin))) fails e
+      and e.message.contains("They're a candidate")
+    expect race.officer.post_call(Server.people.invite("Ann", "ann@example.com", :officer)).status()
+      == 409
+    expect not race.ann.client.send(Server.account.is_officer())
+  })
+}
+
+test "of putting someone on the ballot and making them an officer at once, only one happens" {
+  play(() => {
+    (race, _) = (prepared(), joined("di"))
+    id = id_of(race.officer, "di")
+    statuses = simulate(only: [], () => tasks.map_index(2, i => {
+      if i == 0 {
+        race.officer.post_call(Server.ballot.add(race.id, id, none, "")).status()
+      } else {
+        race.officer.post_call(Server.people.set_role(id, :officer)).status()
+      }
+    }))
+
+    expect statuses == [200, 403] or statuses == [400, 200]
   })
 }
 

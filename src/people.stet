@@ -76,6 +76,15 @@ export mutation withdraw(staff: Staff, edit db: State, edit tx: Tx, id: Text) {
 }
 
 export mutation set_role(staff: Staff, edit db: State, edit tx: Tx, id: Text, role: Role) {
+  // A candidate isn't made an officer until the last free reply in their election is due.
+  claim if succeeds and role is not :student {
+    every election_id: Text {
+      if db.elections.row(election_id) is some(election) and election.has_candidate(id) {
+        election.has_opened and election.closes_at <= (old tx).now - 24h
+      }
+    }
+  }
+
   roles.check_at_least(staff.role, :admin)
 
   // An officer could disable their rivals' accounts.

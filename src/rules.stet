@@ -1,6 +1,7 @@
 // What each of the rules in state.stet means. They look only at the rows that a change has touched,
 // so they stay cheap as the tables grow. In `all_changes`, a row is none before it's added and
 // after it's removed.
+import server/members { Members }
 import server/private_rows { Private }
 import ../share/words
 import ./replies
@@ -41,7 +42,30 @@ pub fn Change.keeps_terms(self) -> Bool {
       and election.has_opened
       and election.allowance == was.allowance
       and election.ballot == was.ballot
-      and (election.closes_at == was.closes_at or (@now < was.closes_at and @now < election.closes_at))
+      and (election.closes_at == was.closes_at
+        or (@now < was.closes_at and @now < election.closes_at))
+  })
+}
+
+// An officer could disable their rivals' accounts, so one is never added to a ballot.
+pub fn Change.keeps_officers_off_ballots(self, accounts: Members) -> Bool {
+  @after.elections.all_changes(@before.elections, (_, old_row, new_row) => {
+    election = new_row else return true
+    election.ballot.all(candidate => {
+      old_row?.has_candidate(candidate.id) == true
+        or (accounts.get(candidate.id)?.role else 0) < Role.officer.rank()
+    })
+  })
+}
+
+// Nor is a candidate made one, until the last free reply is due. A role is seldom given, so this
+// can afford to read every election.
+pub fn Change.keeps_candidates_out_of_office(self, accounts: Members) -> Bool {
+  accounts.new_roles().all(given => {
+    given.role < Role.officer.rank() or @after.elections.all().values().all(election => {
+      not election.has_candidate(given.id)
+        or (election.has_opened and not election.takes_replies(@now))
+    })
   })
 }
 
@@ -73,7 +97,8 @@ pub fn Change.keeps_questions(self) -> Bool {
   })
 }
 
-// A question's backers go with it when it's withdrawn. A candidate's backing would steer the agenda.
+// A question's backers go with it when it's withdrawn. A candidate's backing would steer the
+// agenda.
 pub fn Change.keeps_backers(self) -> Bool {
   @after.backers.all_changes(@before.backers, (key, _, new_row) => {
     question = @after.questions.get(key.0) else return new_row is none
@@ -122,14 +147,18 @@ pub fn Change.keeps_answers(self) -> Bool {
   })
 }
 
-// Deleting an answer saves a copy of just what it said, for its author, and nothing else writes one.
+// Deleting an answer saves a copy of just what it said, for its author, and nothing else writes
+// one.
 pub fn Change.keeps_true_copies(self) -> Bool {
   copies_each = @after.answers.all_changes(@before.answers, (id, old_row, _) => {
     old_row?.post.text is none or @deletes_and_copies(id)
   })
 
   copies_each
-    and @after.deleted_texts.all_changes(@before.deleted_texts, (id, _, _) => @deletes_and_copies(id))
+    and @after.deleted_texts.all_changes(
+      @before.deleted_texts,
+      (id, _, _) => @deletes_and_copies(id),
+    )
 }
 
 fn Change.deletes_and_copies(self, answer_id: Str) -> Bool {

@@ -68,6 +68,14 @@ pub State is saved_state.Stored {
     kept_terms = tx.keeps_rule("the terms are fixed once the campaign opens", change.keeps_terms())
     proved require kept_terms
 
+    has_no_officer = change.keeps_officers_off_ballots(tx.members)
+    kept_ballots = tx.keeps_rule("no officer is put on a ballot", has_no_officer)
+    proved require kept_ballots
+
+    // This is only guarded, since a proof doesn't know that a change starts with no new roles.
+    promotes_no_candidate = change.keeps_candidates_out_of_office(tx.members)
+    tx.guard_rule("no candidate is made an officer", promotes_no_candidate)
+
     kept_asking = tx.keeps_rule(
       "students ask questions, and candidates don't",
       change.leaves_asking_to_students(),

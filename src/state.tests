@@ -74,7 +74,12 @@ fn broken_from(
   at: Moment,
   make_edit: fn(edit State),
 ) -> Text {
-  var after = copy before, tx = saved_state.fake_tx(user_id, at, role.rank())
+  var tx = saved_state.fake_tx(user_id, at, role.rank())
+  broken_in(edit tx, before, make_edit)
+}
+
+fn broken_in(edit tx: saved_state.Tx, before: State, make_edit: fn(edit State)) -> Text {
+  var after = copy before
   make_edit(edit after)
   saved_state.run_rules(before, after, edit tx)
   if tx.broken_rule is some(rule) { "{rule.text()}" } else { "" }
@@ -134,6 +139,39 @@ test "the terms are fixed once the campaign opens" {
   expect broken_by_officer(db => move_closing(edit db, each(noon, noon - 24h))).contains(rule)
   expect broken_by_officer(noon + 1h, db => edit_election(edit db, it => it.closes_at += 5h))
     .contains(rule)
+}
+
+// Returns a change by an officer, and the id of an account that it has added.
+fn with_new_account(at: Moment = noon) -> (saved_state.Tx, Text) {
+  var tx = saved_state.fake_tx("olive", at, Role.admin.rank())
+  id = members.add_account(edit tx, "dee@example.com", members.no_password(), database).id
+  (tx, id)
+}
+
+fn give_role(edit tx: saved_state.Tx, id: Str, role: Role) {
+  members.set_role(edit tx, id, role.rank(), members.allowed_by_app(), database)
+}
+
+test "no officer is put on a ballot" {
+  role = each(Role.student, :officer, :admin)
+  var (tx, id) = with_new_account()
+  give_role(edit tx, id, role)
+  expect broken_in(edit tx, sample_state(), db => nominate(edit db, "next", id))
+    == if role is :student { "" } else { "no officer is put on a ballot" }
+}
+
+test "no candidate is made an officer until their election is over" {
+  (election_id, at, is_fair) = each(
+    ("next", noon + 99h, false),
+    ("president", noon + 24h, false),
+    ("president", noon + 25h, true),
+  )
+  var (tx, id) = with_new_account(at)
+  var before = sample_state()
+  nominate(edit before, election_id, id)
+  give_role(edit tx, id, :officer)
+  expect broken_in(edit tx, before, _ => {})
+    == if is_fair { "" } else { "no candidate is made an officer" }
 }
 
 test "students ask questions, and candidates don't" {
