@@ -33,6 +33,14 @@ pub fn part_of(db: State, user: User, election_id: Str) -> Part {
   }
 }
 
+// For claims. Someone who has become an officer since they stood in an election isn't one of its
+// own.
+pub spec fn is_officer_of(db: State, user: User, election_id: Str) -> Bool {
+  user.role >= Role.officer.rank()
+    and db.elections.row(election_id) is some(found)
+    and every candidate in found.ballot { candidate.id != user.id }
+}
+
 // Everyone who is signed in may read every election.
 pub fn election(db: State, id: Str) -> Election {
   db.elections.get(id) else fail calls.not_found("There's no such election.")
@@ -92,6 +100,8 @@ pub fn question_text(asked: Question) -> Text? {
 
 // Nobody is shown who asked an unsigned question, not even an officer.
 pub fn asker_name(db: State, asked: Question) -> Text? {
+  claim (result is not none) == (asked.is_signed and asked.removed_because is none)
+
   if asked.is_signed and asked.removed_because is none {
     account.name_of(db, asked.asker_id)
   } else {
@@ -141,16 +151,20 @@ pub fn own_answer(db: State, user: User, id: Str) -> Answer {
 
 // Returns none unless the user wrote the answer, may reply to it, or may have to rule on it.
 pub fn deleted_text(db: State, user: User, answer_id: Str) -> Text? {
-  claim if succeeds and result is not none {
-    db.deleted_texts.row(answer_id)?.owner == user.id
-      or db.rights.row((answer_id, user.id)) is not none
-      or user.role >= Role.officer.rank()
-  }
+  claim if succeeds { result == deleted_text_for(db, user, answer_id) }
 
   stored = try db.deleted_texts.get(answer_id)
   may_read = stored.owner == user.id
     or db.rights.has((answer_id, user.id))
     or part_of(db, user, answer(db, answer_id).election_id) is :officer
+  if may_read { stored.read(private_rows.read_as(stored.owner))?.text } else { none }
+}
+
+pub spec fn deleted_text_for(db: State, user: User, answer_id: Str) -> Text? {
+  stored = try db.deleted_texts.row(answer_id)
+  may_read = stored.owner == user.id
+    or db.rights.row((answer_id, user.id)) is not none
+    or (db.answers.row(answer_id) is some(deleted) and is_officer_of(db, user, deleted.election_id))
   if may_read { stored.read(private_rows.read_as(stored.owner))?.text } else { none }
 }
 
@@ -179,8 +193,10 @@ pub fn right_to_use(db: State, user: User, answer_id: Str, now: Moment) -> Right
 
 // Returns none unless the user made the appeal or is one of the election's officers.
 pub fn appeal(db: State, user: User, key: (Text, Text, Text)) -> Appeal? {
-  claim if succeeds and result is not none {
-    db.appeals.row(key)?.owner == user.id or user.role >= Role.officer.rank()
+  claim if succeeds {
+    (result is not none)
+      == (db.appeals.row(key) is some(stored)
+        and (stored.owner == user.id or is_officer_of(db, user, key.0)))
   }
 
   stored = try db.appeals.get(key)

@@ -3,6 +3,8 @@ import server/scenarios { becomes_true, wait }
 import ./account { joined }
 import ./campaign { opened }
 import ./main { play }
+import ./answers
+import ./people
 
 with scenarios
 
@@ -43,6 +45,23 @@ test "an appeal is declined only by an officer, and only while it's undecided" {
       expect race.officer.send(Server.appeals.decline(attack, id, "No")) fails e
         and e.message.contains("already been decided")
     }
+  })
+}
+
+test "a candidate who later becomes an officer can't read their election's secrets" {
+  play(() => {
+    race = opened()
+    rent = race.ask()
+    attack = race.ann.answer(rent, "Some people lie")
+    race.bo.client.send(Server.appeals.make(attack, "Me"))
+    race.ann.client.send(Server.answers.delete(attack))
+    wait(24h * 9)
+    race.officer.send(Server.people.set_role(race.cy.id, each(:officer, :admin)))
+    reading = Server.threads.one(race.id, rent)
+    expect race.officer.send(reading).answers[0].deleted_text == "Some people lie"
+    expect race.cy.client.send(reading).answers[0].deleted_text is none
+    expect race.cy.client.send(Server.appeals.decline(attack, race.bo.id, "No")) fails e
+      and e.message.contains("can't be its officer")
   })
 }
 

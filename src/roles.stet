@@ -12,6 +12,9 @@ pub table Role.rank(self) -> Int {
   :admin   => 5
 }
 
+// Every test of who is an officer compares ranks, and a new account's is 0.
+claim Role.student.rank() == 0 and 0 < Role.officer.rank() < Role.admin.rank()
+
 pub fn with_rank(rank: Int) -> Role {
   Role.all.filter(role => role.rank() <= rank).max_by(role => role.rank()) else :student
 }
