@@ -14,7 +14,19 @@ pub fn words_spent(db: State, election_id: Str, candidate_id: Str) -> Size {
 }
 
 pub fn has_answered(db: State, question_id: Str, candidate_id: Str) -> Bool {
+  claim result == is_answered(db, question_id, candidate_id)
+
   db.answers.count_by(it => it.on_show, (question_id, candidate_id)) > 0
+}
+
+// For claims, which look at the answers themselves and not at an index.
+pub spec fn is_answered(db: State, question_id: Str, candidate_id: Str) -> Bool {
+  any id: Text {
+    db.answers.row(id) is some(answer)
+      and answer.question_id == question_id
+      and answer.author_id == candidate_id
+      and answer.post.text is not none
+  }
 }
 
 // Mutations take effect one at a time, so of two answers that are posted at once, the second finds

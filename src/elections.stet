@@ -30,6 +30,9 @@ fn Settings.new(election: Election) -> Settings {
 }
 
 fn overview(db: State, now: Moment, id: Str) -> Overview {
+  claim succeeds == (db.elections.row(id) is not none)
+  claim if succeeds { result.id == id and is_true(result, db) }
+
   election = access.election(db, id)
   Overview {
     id,
@@ -41,13 +44,28 @@ fn overview(db: State, now: Moment, id: Str) -> Overview {
   }
 }
 
+// Whether the figures that a voter sees are those that are saved.
+spec fn is_true(shown: Overview, db: State) -> Bool {
+  db.elections.row(shown.id) is some(election)
+    and shown.settings.allowance == election.allowance
+    and shown.ballot == election.nameables()
+    and standings.are_true(shown.standings, db, shown.id, election)
+}
+
 // Those that have closed come last, and otherwise the newest is first.
 export query list(_: User, db: State, now: Now) -> List<Overview> {
+  claim succeeds and every shown in result { is_true(shown, db) }
+
   newest_first = db.elections.all().reversed().keys().map(id => overview(db, now, id))
   newest_first.sorted_by(it => it.phase is :closed)
 }
 
-export query one(_: User, db: State, now: Now, id: Text) -> Overview { overview(db, now, id) }
+export query one(_: User, db: State, now: Now, id: Text) -> Overview {
+  claim succeeds == (db.elections.row(id) is not none)
+  claim if succeeds { result.id == id and is_true(result, db) }
+
+  overview(db, now, id)
+}
 
 pub data Me { id: Text, part: Part }
 

@@ -140,9 +140,10 @@ pub State is saved_state.Stored {
     kept_truth = tx.keeps_rule("the record has only what happened", change.records_nothing_else())
     proved require kept_truth
 
-    // The rules above are about the rows that change. This is about all of them, all the time.
+    // The rules above are about the rows that change. These are about all of them, all the time.
     if not tx.skips_proof {
       proved require if before.is_fair() { after.is_fair() }
+      proved require if before.has_answers_in_place() { after.has_answers_in_place() }
     }
   }
 
@@ -158,7 +159,19 @@ pub State is saved_state.Stored {
     )
     kept_adds_up = checks.keeps_rule("a candidate has spent the words in their answers", adds_up)
     proved require kept_adds_up
+
+    has_questions = answers_have_questions(before, after)
+    kept_has_questions = checks.keeps_rule("an answer's question is in its election", has_questions)
+    proved require kept_has_questions
   }
+}
+
+fn answers_have_questions(before: State, after: State) -> Bool {
+  after.answers.all_new_values(
+    before.answers,
+    answer => (answer.question_id, answer.election_id),
+    key => after.questions.get(key.0)?.election_id == key.1,
+  )
 }
 
 // The harm that must never happen, whatever the rules say: a candidate who is over the allowance,
@@ -183,4 +196,30 @@ spec fn State.is_fair(self) -> Bool {
   nobody_is_over and no_reply_is_unfair
 }
 
-pub proof fn a_new_server_is_fair() { claim State {}.is_fair() }
+// Each answer is to a question in its own election, and a candidate has only one on show for each.
+// The counts of answered and skipped questions rest on this. For older rows, `invariants` tests the
+// first half, and the unique index `on_show` keeps the second.
+pub spec fn State.has_answers_in_place(self) -> Bool {
+  have_questions = every id: Text {
+    if @answers.row(id) is some(answer) {
+      @questions.row(answer.question_id)?.election_id == answer.election_id
+    }
+  }
+
+  are_alone = every id: Text {
+    every other_id: Text {
+      if id != other_id
+          and @answers.row(id) is some(answer)
+          and @answers.row(other_id) is some(other) {
+        answer.question_id != other.question_id
+          or answer.author_id != other.author_id
+          or answer.post.text is none
+          or other.post.text is none
+      }
+    }
+  }
+
+  have_questions and are_alone
+}
+
+pub proof fn a_new_server_is_fair() { claim State {}.is_fair() and State {}.has_answers_in_place() }

@@ -310,6 +310,16 @@ test "a candidate has spent the words in their answers" {
     .contains("has spent the words")
 }
 
+// This invariant is for older rows. In a change, a rule would be broken first.
+test "an answer's question is in its election" {
+  var before = sample_state()
+  before.questions.insert("other", Question { ..question_by("sue"), election_id: "next" })
+  var after = copy before
+  question_id = each("gym", "other", "missing")
+  force_answer(edit after, "new", "bo", question_id, "No")
+  expect answers_have_questions(before, after) == (question_id == "gym")
+}
+
 test "naming a rival gives them a reply, and nothing else does" {
   expect broken_by_answer("ann", "ann", "Not Cy").contains("naming a rival gives them a reply")
   for (text, rival_id, is_fair) in [
