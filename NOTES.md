@@ -34,6 +34,7 @@ The brief is silent on these. Each says what the app does today.
     record, and nothing else does. The record is only ever added to.
 15. The copy that's kept of a deleted answer is just what its author posted.
 16. Voters are shown every candidate's remaining words and skipped questions, as they're saved.
+17. A free reply is shown to everyone, directly beneath its own answer.
 
 ## Who may see and do what
 - **A visitor** can only sign in or join.

@@ -19,6 +19,18 @@ export query one(
   election_id: Text,
   candidate_id: Text,
 ) -> Profile {
+  claim if succeeds {
+    every shown in result.answers {
+      is_true(shown, db, user) and shown.answer.author_id == candidate_id
+    }
+  }
+
+  claim if succeeds {
+    every shown in result.attacks {
+      is_true(shown, db, user) and db.rights.row((shown.answer.id, candidate_id)) is not none
+    }
+  }
+
   if not access.election(db, election_id).has_candidate(candidate_id) {
     fail calls.not_found("There's no such candidate.")
   }
@@ -32,6 +44,14 @@ export query one(
 }
 
 fn exchange(db: State, user: User, now: Moment, answer_id: Str) -> Exchange {
+  claim if succeeds { result.answer.id == answer_id and is_true(result, db, user) }
+
   answer = threads.shown_answer(db, user, now, answer_id)
   Exchange { question: questions.shown(db, user, now, answer.question_id), answer }
+}
+
+spec fn is_true(shown: Exchange, db: State, user: User) -> Bool {
+  shown.question.id == shown.answer.question_id
+    and questions.is_true(shown.question, db)
+    and threads.is_true(shown.answer, db, user)
 }

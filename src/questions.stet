@@ -24,6 +24,8 @@ pub data ShownQuestion {
 }
 
 pub fn shown(db: State, user: User, now: Moment, id: Str) -> ShownQuestion {
+  claim if succeeds { result.id == id and is_true(result, db) }
+
   question = access.question(db, id)
   candidate_ids = access.election(db, question.election_id).ballot.map(candidate => candidate.id)
   ShownQuestion {
@@ -38,6 +40,22 @@ pub fn shown(db: State, user: User, now: Moment, id: Str) -> ShownQuestion {
     answered_by: candidate_ids.filter(it => answers.has_answered(db, id, it)),
     skipped_by: candidate_ids.filter(it => has_skipped(db, id, it)),
   }
+}
+
+// Whether a voter is shown the question as it's saved, and just who has answered or skipped it.
+pub spec fn is_true(sent: ShownQuestion, db: State) -> Bool {
+  asked = db.questions.row(sent.id) else return false
+  election = db.elections.row(asked.election_id) else return false
+  is_removed = asked.removed_because is not none
+  has_true_lists = every id: Text {
+    (is_standing, is_answered) = (election.has_candidate(id), answers.is_answered(db, sent.id, id))
+    sent.answered_by.has(id) == (is_standing and is_answered)
+      and sent.skipped_by.has(id) == (is_standing and not is_answered and not is_removed)
+  }
+
+  has_true_lists
+    and sent.text == (if is_removed { "" } else { Text(asked.text) })
+    and (asked.is_signed or sent.asker is none)
 }
 
 pub type Order = most_wanted | newest
@@ -63,6 +81,10 @@ export query list(
   election_id: Text,
   filter: Filter,
 ) -> QuestionPage {
+  claim if succeeds {
+    every sent in result.questions { is_true(sent, db) }
+  }
+
   ids = matching(db, election_id, filter)
   page_count = max(1, ids.size.ceil_div(page_size))
   page = min(filter.page, page_count)
@@ -78,8 +100,24 @@ export query list(
 // Of two questions with as many backers, the one that has waited longer comes first. A removed
 // question is listed only if it has answers, since candidates paid for those.
 fn matching(db: State, election_id: Str, filter: Filter) -> List<Text> {
+  // A candidate's page lists just the questions that they've skipped.
+  claim if filter.skipped_by is some(candidate_id) {
+    every id: Text {
+      result.has(id)
+        == (is_match(db, election_id, filter, id) and not answers.is_answered(db, id, candidate_id))
+    }
+  }
+
   var ids = List<Text>()
   for row in db.questions.all_with_key(it => it.election, election_id) {
+    invariant every id: Text {
+      if is_match(db, election_id, filter, id) { ids.has(id) or _rest.rows_left().has(id) }
+    }
+
+    invariant every id in ids {
+      is_match(db, election_id, filter, id) or db.questions.row(id)?.removed_because is not none
+    }
+
     text = access.question_text(row.value())
     is_listed = text is not none or db.answers.count_by(it => it.question, row.key()) > 0
     if is_listed and has_words(text else "", filter.search) { ids.push(row.key()) }
@@ -92,6 +130,13 @@ fn matching(db: State, election_id: Str, filter: Filter) -> List<Text> {
   }
 
   ids
+}
+
+spec fn is_match(db: State, election_id: Str, filter: Filter, id: Str) -> Bool {
+  db.questions.row(id) is some(asked)
+    and asked.election_id == election_id
+    and asked.removed_because is none
+    and has_words(asked.text, filter.search)
 }
 
 fn has_skipped(db: State, id: Str, candidate_id: Str) -> Bool {

@@ -170,3 +170,18 @@ test "replies come straight after the answer, in the order that they were made" 
     expect becomes_true(5s, () => tab.texts(css(".reply p")) == ["First", "Second"])
   })
 }
+
+test "each reply is drawn under its own answer, whenever it was made" with test_tabs {
+  play(() => {
+    race = opened()
+    rent = race.ask()
+    (first, second) = (race.ann.answer(rent, "Cy is late"), race.bo.answer(rent, "Cy is loud"))
+    _ = race.cy.answer(rent, "Cut it")
+    race.cy.reply(second, "Not loud")
+    race.cy.reply(first, "Not late")
+    tab = joined("sue").open_tab(race.thread_path(rent))
+    expect tab.texts(css(".words"))
+      == ["Cy is late", "Not late", "Cy is loud", "Not loud", "Cut it"]
+    expect tab.texts(css(".answer > .body + .right .words")) == ["Not late", "Not loud"]
+  })
+}

@@ -26,18 +26,21 @@ pub data ShownRight {
 
 // Those who have replied come first, in the order that they did.
 fn shown_rights(db: State, user: User, now: Moment, answer_id: Str) -> List<ShownRight> {
+  claim are_beneath(result, db, answer_id)
+
   may_reply = access.is_allowed(() => _ = access.right_to_use(db, user, answer_id, now))
-  rights = db.rights.all().under(answer_id).map(row => {
-    is_mine = row.key().1 == user.id
+  rights = db.rights.all().under(answer_id).to_list().map(((key, right)) => {
+    is_mine = key.1 == user.id
     ShownRight {
-      rival_id: row.key().1,
-      granted_because: if row.value().grounds is :granted(reason) { Text(reason) } else { none },
-      reply: row.value().reply.map(post => ShownPost(post)),
+      rival_id: key.1,
+      granted_because: if right.grounds is :granted(reason) { Text(reason) } else { none },
+      reply: right.reply.map(post => ShownPost(post)),
       is_mine,
       may_use: is_mine and may_reply,
     }
   })
 
+  prove are_beneath(rights, db, answer_id)
   rights.sorted_by(right => (right.reply is none, right.reply?.posted_at else Moment.epoch()))
 }
 
@@ -67,6 +70,10 @@ pub data ShownAnswer {
 }
 
 pub fn shown_answer(db: State, user: User, now: Moment, id: Str) -> ShownAnswer {
+  claim succeeds
+    == (db.answers.row(id) is some(saved) and db.elections.row(saved.election_id) is not none)
+  claim if succeeds { result.id == id and is_true(result, db, user) }
+
   answer = access.answer(db, id)
   may_grant = access.part_of(db, user, answer.election_id) is :officer
     and access.election(db, answer.election_id).takes_replies(now)
@@ -87,12 +94,70 @@ pub fn shown_answer(db: State, user: User, now: Moment, id: Str) -> ShownAnswer 
 pub data Thread { question: ShownQuestion, answers: List<ShownAnswer>, may_answer: Bool }
 
 export query one(user: User, db: State, now: Now, election_id: Text, question_id: Text) -> Thread {
+  // Nobody who is signed in is refused a question that exists.
+  claim if db.has_answers_in_place() and db.elections.row(election_id) is not none {
+    succeeds == (db.questions.row(question_id)?.election_id == election_id)
+  }
+
+  claim if succeeds {
+    result.question.id == question_id and questions.is_true(result.question, db)
+  }
+
+  claim if succeeds {
+    every shown in result.answers {
+      shown.question_id == question_id and is_true(shown, db, user)
+    }
+  }
+
+  // No answer is left out, and so nor is any reply.
+  claim if succeeds {
+    every id: Text {
+      if db.answers.row(id)?.question_id == question_id {
+        any shown in result.answers { shown.id == id }
+      }
+    }
+  }
+
   if access.question(db, question_id).election_id != election_id { fail calls.not_found() }
   answer_ids = db.answers.all_with_key(it => it.question, question_id).keys()
+  prove if db.has_answers_in_place() {
+    every id in answer_ids { db.answers.row(id)?.election_id == election_id }
+  }
+
   Thread {
     question: questions.shown(db, user, now, question_id),
     answers: answer_ids.map(id => shown_answer(db, user, now, id)),
     may_answer: access.is_allowed(() => _ = access.question_to_answer(db, user, question_id, now))
       and not answers.has_answered(db, question_id, user.id),
   }
+}
+
+// ## What the claims mean
+
+// Whether the answer is shown as it's saved, under its author's name and with its replies.
+pub spec fn is_true(shown: ShownAnswer, db: State, user: User) -> Bool {
+  db.answers.row(shown.id) is some(answer)
+    and shown.question_id == answer.question_id
+    and shown.author_id == answer.author_id
+    and is_same(shown.post, answer.post)
+    and shown.deleted_text == access.deleted_text_for(db, user, shown.id)
+    and are_beneath(shown.rights, db, shown.id)
+}
+
+// Whether these are all of the rights of reply to this answer, and none to any other.
+spec fn are_beneath(shown: [ShownRight], db: State, answer_id: Str) -> Bool {
+  are_saved = every right in shown {
+    db.rights.row((answer_id, right.rival_id)) is some(saved) and is_same(right.reply, saved.reply)
+  }
+
+  are_saved and every rival_id: Text {
+    db.rights.row((answer_id, rival_id)) is none
+      or any right in shown { right.rival_id == rival_id }
+  }
+}
+
+spec fn is_same(shown: ShownPost?, saved: Post?) -> Bool {
+  shown?.text == saved?.text
+    and shown?.words == saved?.words
+    and shown?.posted_at == saved?.posted_at
 }
