@@ -1,14 +1,17 @@
 import server/access_test { Customer }
-import server/scenarios { Reply, TestClient, anonymous }
+import server/scenarios { Reply, TestClient, anonymous, checkpoint }
 import server/two_worlds
-import ./account { joined, signed_in }
+import ./account { joined, mailed_code, signed_in }
 import ./answers
 import ./appeals
-import ./campaign { nominate, opened, president }
+import ./ballot
+import ./campaign { nominate, opened, president, terms }
 import ./elections
 import ./main { play }
-import ./people { invited }
+import ./people { id_of, invited }
 import ./questions
+import ./reset
+import ./roles { Role }
 
 // This fails if a user can see or change what's another's, or use what's only for staff. It finds
 // each export by itself. Whatever the forum is meant to share is listed here.
@@ -35,13 +38,17 @@ test "each route keeps users apart" with scenarios {
 test "only staff can tell what a member's email address is" with scenarios {
   set_time_limit(5m)
   two_worlds.run(play, worlds => {
-    (admin, (bo, _)) = (signed_in("admin"), invited("bo"))
+    (admin, (bo, bo_id)) = (signed_in("admin"), invited("bo"))
+    election_id = admin.send(Server.elections.create(president()))
+    admin.send(Server.ballot.add(election_id, bo_id, none, ""))
     _ = worlds.secretly_either(
       owner: admin,
-      outsiders: [bo, anonymous()],
+      outsiders: [copy bo, anonymous()],
       () => admin.post_call(Server.people.invite("Ann", "ann@example.com", :student)),
       () => admin.post_call(Server.people.invite("Ann", "amy@example.com", :student)),
     )
+    opening = Server.ballot.open(election_id, terms(admin, election_id))
+    for outsider in [bo, anonymous()] { _ = outsider.post_call(opening) }
   })
 }
 
@@ -55,7 +62,22 @@ test "nobody can tell who asked an unsigned question, or who backed it" with sce
       () => ask_and_back(sue, race.id),
       () => ask_and_back(tom, race.id),
     )
+    race.officer.send(Server.people.invite("sue", "gone@example.com", :student))
+    withdrawing = Server.people.withdraw(id_of(race.officer, "gone"))
+    expect race.ann.client.post_call(withdrawing).status() == 403
+    race.officer.send(withdrawing)
+    use_a_link(race.officer, [copy race.officer, copy race.ann.client])
   })
+}
+
+// two_worlds can't make up a mailed code, so the outsiders try a real one. It works for the first.
+fn use_a_link(officer: TestClient, outsiders: [TestClient]) {
+  since = checkpoint()
+  officer.send(Server.people.invite("sue", "new@example.com", :student))
+  setting = Server.reset.set_password(mailed_code("new", since), "a-password")
+  for i, outsider in outsiders {
+    expect (outsider.post_call(setting).status() == 200) == (i == 0)
+  }
 }
 
 fn ask_and_back(student: TestClient, election_id: Str) -> Reply {
@@ -70,10 +92,11 @@ test "a voter or an unnamed rival can't tell what a deleted answer said" with sc
     (ann, rent) = (race.ann, race.ask())
     _ = worlds.secretly_either(
       owner: ann.client,
-      outsiders: [sue, copy race.cy.client],
+      outsiders: [copy sue, copy race.cy.client],
       () => ann.client.post_call(Server.answers.delete(ann.answer(rent, "Bo stole the mugs"))),
       () => ann.client.post_call(Server.answers.delete(ann.answer(rent, "Bo broke the urn"))),
     )
+    use_a_link(race.officer, [sue, copy race.cy.client])
   })
 }
 
@@ -84,9 +107,10 @@ test "only the officers can tell that a rival has appealed" with scenarios {
     attack = race.ann.answer(race.ask(), "Some people lie")
     _ = worlds.secretly(
       owner: race.bo.client,
-      outsiders: [sue, copy race.ann.client, copy race.cy.client],
+      outsiders: [copy sue, copy race.ann.client, copy race.cy.client],
       () => race.bo.client.post_call(Server.appeals.make(attack, "She means me")),
     )
+    use_a_link(race.officer, [sue, copy race.ann.client, copy race.cy.client])
   })
 }
 
@@ -103,6 +127,11 @@ fn set_up_users(name: Str) -> Customer {
   expect signed_out.post("/_calls/sign_out", "").status() == 204
   ((clerk, _), (leaver, leaver_id)) =
     (invited("clerk-{name}", :officer), invited("left-{name}", :officer))
+  (_, riser_id) = invited("riser-{name}")
+  for role in [Role.officer, :admin, :student] {
+    admin.send(Server.people.set_role(riser_id, role))
+  }
+
   election_id = admin.send(Server.elections.create(president()))
   runner = nominate(admin, election_id, "runner-{name}", "Runner")
   rival = nominate(admin, election_id, "rival-{name}", "Rival")
