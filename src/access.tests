@@ -1,4 +1,5 @@
 import server/access_test { Customer }
+import server/request_search
 import server/scenarios { Reply, TestClient, anonymous, checkpoint }
 import server/two_worlds
 import ./account { joined, mailed_code, signed_in }
@@ -152,4 +153,13 @@ fn set_up_users(name: Str) -> Customer {
     refused: [(signed_out, "/_calls/account/my_name"), (clerk, only_for_admins)],
     leavers: [(leaver, admin.new_call(Server.people.set_disabled(leaver_id, true)))],
   }
+}
+
+// The rules are proved, so this is for the one that's only guarded, and for panics.
+test "no request breaks a rule or gets a 500" (seed: request_search.Seed) with scenarios {
+  set_time_limit(5m)
+
+  // These are sent too, but are always refused, since the search has no open invitation or link.
+  never_saved: [Str] = ["POST /_calls/people/withdraw", "POST /_calls/reset/set_password"]
+  request_search.run(play, seed, set_up_users, except: never_saved)
 }
