@@ -46,7 +46,6 @@ fn find(aliases: [Alias], tokens: [Token]) -> List<Mention> {
 
   var found = List<Mention>(), covered = 0
   for at in 0..tokens.size {
-    invariant 0 <= covered <= tokens.size
     invariant every from in 0..at {
       every alias in aliases {
         if stands_at(alias, tokens, from) { from + alias.tokens.size <= covered }
@@ -65,9 +64,6 @@ fn find(aliases: [Alias], tokens: [Token]) -> List<Mention> {
 
     matching = aliases.filter(alias => alias.is_at(tokens, at))
     longest = matching.map(alias => alias.tokens.size).max() else 0
-    prove every alias in aliases {
-      if stands_at(alias, tokens, at) { alias.tokens.size <= longest }
-    }
 
     prove longest == 0 or any alias in aliases {
       stands_at(alias, tokens, at) and alias.tokens.size == longest

@@ -35,7 +35,6 @@ fn count_as_written(text: Str, found: [Span]) -> Size {
   var total: Size = 0
   for at in 0..found.size {
     invariant total == range_list(0, at).count(i => is_word(text, found, i))
-    invariant found[..at].count(run => is_long_and_not_a_number(text, run)) <= total <= at
 
     if not is_part_of_a_neighbor(text, found, at) { total += 1 }
   }

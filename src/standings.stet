@@ -27,7 +27,6 @@ fn standing(db: State, election_id: Str, election: Election, candidate: Candidat
   claim is_true_of(result, db, election_id, election, candidate)
 
   answered = count_answered(db, election_id, candidate.id)
-  proof counts_split(db, asked_in(db, election_id), candidate.id)
   rights = db.rights.all_with_key(it => it.rival, (election_id, candidate.id)).values()
   Standing {
     id: candidate.id,
@@ -45,12 +44,8 @@ fn count_asked(db: State, election_id: Str) -> Int {
 
   total = db.questions.count_by(it => it.standing, election_id)
   spec indexed = db.questions.rows_with(it => it.standing, election_id).keys()
-  prove total == min(indexed.size, 1 << 50)
-  prove indexed.all_distinct(id => id)
-  prove every id in indexed { asked_in(db, election_id).has(id) }
   prove every id in asked_in(db, election_id) { indexed.has(id) }
   proof pigeonhole(indexed, id => id, asked_in(db, election_id))
-  proof pigeonhole(asked_in(db, election_id), id => id, indexed)
   total
 }
 

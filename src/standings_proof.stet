@@ -28,7 +28,6 @@ proof fn counts_agree(db: State, election_id: Str, candidate_id: Str, theirs: [T
   prove counted.all_distinct(id => question_of(db, id))
   prove every id in counted { answered.has(question_of(db, id)) } by {
     prove asked_in(db, election_id).has(question_of(db, id))
-    prove answers.is_answered(db, question_of(db, id), candidate_id)
   }
 
   // And each of those questions has such an answer.
@@ -61,9 +60,4 @@ proof fn pairs_off(db: State, answer_ids: [Text], question_ids: [Text]) {
 
   pigeonhole(answer_ids, id => question_of(db, id), question_ids)
   pigeonhole(question_ids, id => id, answer_ids.map(id => question_of(db, id)))
-}
-
-proof fn counts_split(db: State, asked: [Text], candidate_id: Str) {
-  claim asked.count(id => not answers.is_answered(db, id, candidate_id))
-    == asked.size - asked.count(id => answers.is_answered(db, id, candidate_id))
 }
