@@ -10,6 +10,9 @@ The brief is silent on these. Each says what the app does today.
 - **May the officer take down a candidate's words, or a candidate leave the ballot mid-campaign?**
   No. The officer can only remove questions, and the ballot is fixed once the campaign opens. An
   officer can still disable any student's account, even a candidate's, and that isn't on the record.
+  While it's disabled they can't use their words or their free replies, which gets around rule 7.
+- **Which apostrophes are part of a word?** Only those of the contractions under Other rules, since
+  any other would do as a free space. So "ma'am" and "Qur'an" cost two words each.
 - **Who counts as a student?** Anyone who confirms an email address, so nothing stops a candidate
   from asking questions under a second one. To keep it to one union and one account each, set
   `anyone_may_join` to false in share/joining.stet and invite people.
@@ -50,17 +53,19 @@ The brief is silent on these. Each says what the app does today.
   right of reply to it.
 - **An appeal,** and the reason for declining one, is shown only to the officers and the candidate
   who made it, so it can't be used as free words.
+- **Someone who stood in an election** is never one of its officers, even once they have that role.
 
 ## Other rules
 - A word is a run of letters or digits. Hyphens and other punctuation separate words, but "don't"
   and "1,500" are one each. An apostrophe joins only the endings 'd, 'll, 'm, 're, 's, 't and 've,
-  and the beginnings c', d', j', l', m', n', o' and y', so "ma'am" is two. An emoji or a Chinese or
-  Japanese character is a word by itself. A text costs at least one word for each ten characters,
-  and can't be over 6,000 characters.
+  and the beginnings c', d', j', l', m', n', o' and y'. An emoji or a Chinese or Japanese character
+  is a word by itself. A text costs at least one word for each ten characters, and can't be over
+  6,000 characters.
 - A rival is named by their name on the ballot, any part of it, or a nickname that the officer has
   listed. Case and accents don't matter, but a name that's an everyday word, such as Will or Green,
   needs its capital when it stands alone. A name that two rivals share names both. A name doesn't
-  count inside a longer one, so "Sam Lee" doesn't also name Sam Okafor, but two that overlap both do.
+  count inside a longer one, so "Sam Lee" doesn't also name Sam Okafor. Of two names that only
+  overlap, both count.
 - A candidate has one answer to a question at a time. After deleting it they may pay for another.
 - Questions can be asked only while the campaign is open. A student may ask ten in
   each election, counting any that were removed.

@@ -19,45 +19,73 @@ it. It starts with no settings too, but then nobody can set up an election.
 Admins appoint more officers under **People**, and can demote or disable each other.
 
 ## What's proved
-`stet prove` shows that no mutation can break these. The server also tests the first six on every
-change before it's saved.
+`stet prove` shows all of these.
 
+**No mutation can break these,** and the server also tests them on every change before it's saved.
 - No candidate spends more than their election's one allowance. What they've spent is the words in
   all of their answers, including the deleted ones, and never goes down.
 - Only a candidate can post or delete their own words, and nobody can edit them. They answer only
-  while the campaign is open, and can't ask questions in it.
-- Each rival who is found to be named in an answer gets a free reply. The only other way to get one
-  is from an officer who isn't standing in that election.
+  while the campaign is open, and never a removed question. They can't ask or back questions in it.
+- Each rival who is named in an answer gets a free reply. The only other way to get one is from an
+  officer who isn't standing in that election. Nobody gets one who isn't on the ballot.
 - Only that rival can use it, and only once. It isn't longer than the answer, it costs nothing, it
-  gives nobody another, and it's never taken away.
-- The allowance and the ballot don't change once the campaign opens.
-- An entry in the officers' record is never changed or removed.
-- However a text is spelled or spaced, it costs at least a word for each full ten characters, apart from
-  blanks at its ends.
-- The saved text of a deleted answer can be read only for its author, an officer or a rival with a
-  right of reply to it. An appeal can be read only for its maker or an officer.
+  gives nobody another, and it's never removed. An officer can still disable their account.
+- The allowance and the ballot don't change once the campaign opens, and the closing time isn't
+  moved into the past. No officer is put on a ballot.
+- Each opening, moved closing time, removed question and grant is saved with an entry on the
+  officers' record that says so. There are only as many entries for removals and grants as there
+  were of those, an entry's opening or closing time is true, and no entry is changed or removed.
+- Deleting an answer keeps a copy of exactly its text, which belongs to its author and never changes.
 
-The proofs trust Stet's store to make one change at a time, and cover only the data that this
-version has saved.
+**Words and names.**
+- A text costs its words as NOTES.md defines them, or a word for each full ten characters if that's
+  more. So no punctuation between words makes them cheaper, apart from the listed contractions and
+  the marks inside a number. Which characters are letters, emoji or punctuation is only tested.
+- A rival is named just when one of their names is in the text, and isn't inside a longer one. Their
+  names include their whole name, its parts and their nicknames. Splitting a name into parts, leaving
+  out initials, and reading case, accents, pauses and "don't" are only tested.
+
+**What the queries send.** These stop at the server's reply, so drawing it is only tested.
+- An election has every candidate on its ballot, with the words that they have left and the number
+  of questions that they've answered and skipped. A question lists just those who did each.
+- A question's page has every answer to it. Wherever that page or a candidate's has an answer, it
+  has its saved text and author, all of its own free replies, and no others.
+- The kept text of a deleted answer can be read for its author, a rival with a right of reply to it,
+  or an officer who didn't stand in that election, and for nobody else. An appeal can be read for
+  just its maker and such an officer.
+
+The proofs trust Stet's store to make one change at a time, and to find the rows that it holds. They
+cover the calls that return, and the changes that this version makes. Of older data, a start tests
+only that the words spent add up, and that each answer's question is in its election.
+
+## What's checked as it runs
+That no candidate is made an officer before their election is over is tested on every change. It's
+proved only for `people.set_role`.
 
 ## What's only tested
 `stet test --scripts` runs these.
 
-- Counting the words in ordinary writing, and finding the names in an answer. A disguised name, as in
-  "#StopPriya", isn't found, and is for the officer to rule on.
-- That whatever is fair is accepted, by generated campaigns against a plain model.
+- That ordinary writing costs what a reader would expect, and names whom a reader would expect.
+  WordsThatAreRunTogether are charged only by their length. A disguised name, as in "#StopPriya",
+  isn't found, and is for the officer to rule on.
+- That whatever is fair is accepted, by generated campaigns against a plain model. That also checks
+  the order of answers, the counts of free replies, and that a candidate's page leaves nothing out.
+- That no request gets a 500, by a search of generated requests.
 - Posting twice at once, lost replies, crashes and deadlines. test/rush.py races the built server.
-- That no query gives away an email address, an appeal, a deleted answer, or who asked an unsigned
-  question or backed one. Whoever runs the server can still find those in its data.
-- That each ruling goes on the record, and each rival is emailed.
-- Everything on the page, including the counts of skipped questions.
+- That no query or mutation gives away an email address, an appeal, a deleted answer, or who asked
+  an unsigned question or backed one, even by a count or a refusal. Whoever runs the server can
+  still find those in its data.
+- That each rival is emailed, and the limits on questions and appeals.
+- Everything on the page, including that a reply is drawn directly beneath its answer.
 
 ## Finding your way
 - src/rows.stet and src/state.stet have the data, src/rules.stet the rules for changing it, and
   src/access.stet who may see and do what. The other files in src/ export what the page calls.
 - share/ counts words and finds names, for the server and the page alike.
+- A `spec fn` says what a claim means, apart from the code that it checks, so don't merge the two.
 - site/src/ is the page, which starts in app.stet.
-- After changing a saved type, run `stet accept` and commit saved/.
+- After changing a saved type, run `stet accept` and commit saved/. Commit proofs/ too when
+  `stet prove` adds to it.
 
 The page uses Stet's look, data table, pagination, dialogs, toasts, tabs, menus, tooltips and
 combobox. An election's sections are links and not the tabs widget, since each has its own address.
