@@ -5,6 +5,7 @@ import ./account { joined }
 import ./campaign { filler, opened }
 import ./main { play }
 import ./answers
+import ./people
 
 with scenarios
 
@@ -100,6 +101,16 @@ test "an attack in the last minute can be answered for a day, and no longer" {
     race.bo.reply(attack, "I do not")
     wait(3m)
     expect race.cy.reply(attack, "Nor I") fails e and e.message == "Free replies have closed."
+  })
+}
+
+test "an officer can't take away a free reply by disabling the rival's account" {
+  play(() => {
+    race = opened()
+    attack = race.ann.answer(race.ask(), "Bo is wrong")
+    expect race.officer.send(Server.people.set_disabled(race.bo.id, true)) fails e
+      and e.message.contains("They're a candidate")
+    race.bo.reply(attack, "I am not")
   })
 }
 
