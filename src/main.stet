@@ -10,6 +10,7 @@ import server/compression
 import server/config
 import server/earlier_pages
 import server/http
+import server/members
 import server/private_rows
 import server/saved_state
 import ./access
@@ -19,6 +20,11 @@ import ./state { database }
 
 // Only these functions can look inside a private row, and each has a claim about whom it reads for.
 claim never uses private_rows.read_as except [access.appeal, access.deleted_text]
+
+// No candidate loses their account. `set_disabled` claims to spare them, and someone who has only
+// been invited can't be on a ballot.
+claim never uses members.disable except [people.set_disabled]
+claim never uses members.remove_account except [members.withdraw_invitation]
 
 fn main() {
   system.private_file_modes()  // so that this machine's other users can't read what it saves

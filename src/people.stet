@@ -77,13 +77,7 @@ export mutation withdraw(staff: Staff, edit db: State, edit tx: Tx, id: Text) {
 
 export mutation set_role(staff: Staff, edit db: State, edit tx: Tx, id: Text, role: Role) {
   // A candidate isn't made an officer until the last free reply in their election is due.
-  claim if succeeds and role is not :student {
-    every election_id: Text {
-      if db.elections.row(election_id) is some(election) and election.has_candidate(id) {
-        election.has_opened and election.closes_at <= (old tx).now - 24h
-      }
-    }
-  }
+  claim if succeeds and role is not :student { has_no_campaign(db, id, (old tx).now) }
 
   roles.check_at_least(staff.role, :admin)
 
@@ -98,11 +92,15 @@ export mutation set_role(staff: Staff, edit db: State, edit tx: Tx, id: Text, ro
 // For someone who has left. They're signed out and can't sign in, and their rows stay.
 export mutation set_disabled(
   staff: Staff,
-  edit _db: State,
+  edit db: State,
   edit tx: Tx,
   id: Text,
   is_disabled: Bool,
 ) {
+  // Nobody is shut out while they may still have words or a free reply to use.
+  claim if succeeds and is_disabled { has_no_campaign(db, id, (old tx).now) }
+  claim before members.disable(_, disabled_id, _, _) { is_disabled and disabled_id == id }
+
   if is_disabled {
     members.disable(edit tx, id, members.as_staff(staff), database)
   } else {
@@ -112,4 +110,13 @@ export mutation set_disabled(
 
 fn is_standing(db: State, user_id: Str, now: Moment) -> Bool {
   db.elections.all().values().any(it => it.has_candidate(user_id) and it.phase(now) is not :closed)
+}
+
+// Whether the last free reply is past due in every election whose ballot they're on.
+spec fn has_no_campaign(db: State, user_id: Str, now: Moment) -> Bool {
+  every election_id: Text {
+    if db.elections.row(election_id) is some(election) and election.has_candidate(user_id) {
+      election.has_opened and election.closes_at <= now - 24h
+    }
+  }
 }
