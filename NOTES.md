@@ -8,9 +8,9 @@ The brief is silent on these. Each says what the app does today.
 - **What is a skipped question?** Any that a candidate has no answer to on show, however new it is.
   Deleting an answer makes its question skipped again.
 - **May the officer take down a candidate's words, or a candidate leave the ballot mid-campaign?**
-  No. The officer can only remove questions, and the ballot is fixed once the campaign opens. An
-  officer can still disable any student's account, even a candidate's, and that isn't on the record.
-  While it's disabled they can't use their words or their free replies, which gets around rule 7.
+  No. The officer can only remove questions, and the ballot is fixed once the campaign opens. Nor
+  can anyone disable a candidate's account, even if it's abusive or stolen. The alternative is a
+  suspension that goes on the record, as an exception to rules 1 and 7.
 - **Which apostrophes are part of a word?** Only those of the contractions under Other rules, since
   any other would do as a free space. So "ma'am" and "Qur'an" cost two words each.
 - **Who counts as a student?** Anyone who confirms an email address, so nothing stops a candidate
@@ -38,6 +38,7 @@ The brief is silent on these. Each says what the app does today.
 15. The copy that's kept of a deleted answer is just what its author posted.
 16. Voters are shown every candidate's remaining words and skipped questions, as they're saved.
 17. A free reply is shown to everyone, directly beneath its own answer.
+18. Nobody's account is disabled while they're on a ballot, until that election is over.
 
 ## Who may see and do what
 - **A visitor** can only sign in or join.
@@ -47,7 +48,8 @@ The brief is silent on these. Each says what the app does today.
 - **A candidate** is a student whom an officer has put on a ballot. In that election they answer,
   reply, delete their own words and appeal for a reply, but don't ask or back questions.
 - **An election officer** sets up elections and their ballots, opens them, moves the closing time,
-  grants free replies, declines appeals and removes questions. They can invite and disable students.
+  grants free replies, declines appeals and removes questions. They can invite students, and
+  disable those who aren't standing.
 - **An admin** is an officer who can also give roles.
 - **A deleted answer's text** is shown only to its author, the officers, and the rivals who have a
   right of reply to it.

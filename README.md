@@ -29,13 +29,16 @@ Admins appoint more officers under **People**, and can demote or disable each ot
 - Each rival who is named in an answer gets a free reply. The only other way to get one is from an
   officer who isn't standing in that election. Nobody gets one who isn't on the ballot.
 - Only that rival can use it, and only once. It isn't longer than the answer, it costs nothing, it
-  gives nobody another, and it's never removed. An officer can still disable their account.
+  gives nobody another, and it's never removed.
 - The allowance and the ballot don't change once the campaign opens, and the closing time isn't
   moved into the past. No officer is put on a ballot.
 - Each opening, moved closing time, removed question and grant is saved with an entry on the
   officers' record that says so. There are only as many entries for removals and grants as there
   were of those, an entry's opening or closing time is true, and no entry is changed or removed.
 - Deleting an answer keeps a copy of exactly its text, which belongs to its author and never changes.
+
+**Accounts.** Nobody can disable a candidate's account until the last free reply in their election
+is due.
 
 **Words and names.**
 - A text costs its words as NOTES.md defines them, or a word for each full ten characters if that's

@@ -79,6 +79,41 @@ test "of putting someone on the ballot and making them an officer at once, only 
   })
 }
 
+test "a candidate can be disabled only once they're off the ballot, or the last reply is due" {
+  play(() => {
+    race = prepared()
+    disabling = Server.people.set_disabled(race.ann.id, true)
+    expect race.officer.send(disabling) fails e and e.message.contains("They're a candidate")
+    expect race.officer.post_call(Server.people.withdraw(race.ann.id)).status() == 409
+    race.officer.send(Server.ballot.remove(race.id, race.bo.id))
+    race.officer.send(Server.people.set_disabled(race.bo.id, true))
+
+    campaign.open(race.officer, race.id)
+    wait(24h * 8 + 2h + 58m)
+    expect race.officer.send(disabling) fails e and e.message.contains("They're a candidate")
+    race.officer.send(Server.people.set_disabled(race.ann.id, false))
+    wait(3m)
+    race.officer.send(disabling)
+    expect race.ann.client.send(Server.elections.list()) fails e and e.kind is :signed_out
+  })
+}
+
+test "of putting someone on the ballot and disabling them at once, only one happens" {
+  play(() => {
+    (race, _) = (prepared(), joined("di"))
+    id = id_of(race.officer, "di")
+    statuses = simulate(only: [], () => tasks.map_index(2, i => {
+      if i == 0 {
+        race.officer.post_call(Server.ballot.add(race.id, id, none, "")).status()
+      } else {
+        race.officer.post_call(Server.people.set_disabled(id, true)).status()
+      }
+    }))
+
+    expect statuses == [200, 403] or statuses == [400, 200]
+  })
+}
+
 test "a campaign isn't opened on terms that the officer hasn't seen" {
   play(() => {
     race = prepared()

@@ -81,7 +81,6 @@ export mutation set_role(staff: Staff, edit db: State, edit tx: Tx, id: Text, ro
 
   roles.check_at_least(staff.role, :admin)
 
-  // An officer could disable their rivals' accounts.
   if role is not :student and is_standing(db, id, tx.now) {
     fail calls.forbidden("They're a candidate, so they can't be an officer until that's over.")
   }
@@ -102,6 +101,10 @@ export mutation set_disabled(
   claim before members.disable(_, disabled_id, _, _) { is_disabled and disabled_id == id }
 
   if is_disabled {
+    if is_standing(db, id, tx.now) {
+      fail calls.forbidden("They're a candidate, so they can't be disabled until that's over.")
+    }
+
     members.disable(edit tx, id, members.as_staff(staff), database)
   } else {
     members.enable(edit tx, id, members.as_staff(staff), database)

@@ -47,7 +47,7 @@ pub fn Change.keeps_terms(self) -> Bool {
   })
 }
 
-// An officer could disable their rivals' accounts, so one is never added to a ballot.
+// An officer could disable the students who question them, so one is never added to a ballot.
 pub fn Change.keeps_officers_off_ballots(self, accounts: Members) -> Bool {
   @after.elections.all_changes(@before.elections, (_, old_row, new_row) => {
     election = new_row else return true
