@@ -6,6 +6,7 @@ import ./campaign { filler, opened }
 import ./main { play }
 import ./answers
 import ./people
+import ./threads
 
 with scenarios
 
@@ -194,5 +195,23 @@ test "each reply is drawn under its own answer, whenever it was made" with test_
     expect tab.texts(css(".words"))
       == ["Cy is late", "Not late", "Cy is loud", "Not loud", "Cut it"]
     expect tab.texts(css(".answer > .body + .right .words")) == ["Not late", "Not loud"]
+  })
+}
+
+test "spaces after an answer, which cost nothing, don't push the reply down the page" {
+  play(() => {
+    race = opened()
+    rent = race.ask()
+    _ = race.ann.answer(rent, "Bo lies" + "\u{a0}".repeat(5_990))
+    expect race.officer.send(Server.threads.one(race.id, rent)).answers[0].post.text == "Bo lies"
+  })
+}
+
+test "lines that only look blank don't push the reply down the page" with test_tabs {
+  play(() => {
+    race = opened()
+    rent = race.ask()
+    race.bo.reply(race.ann.answer(rent, "Bo lies" + "\n\u{3164}".repeat(20)), "Not so")
+    expect joined("sue").open_tab(race.thread_path(rent)).count(css(".words p")) == 2
   })
 }
