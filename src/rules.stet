@@ -136,8 +136,12 @@ fn Change.is_standing_question(self, id: Str, election_id: Str) -> Bool {
     and question.removed_because is none
 }
 
+// Every character that's saved is paid for, or padding could push a free reply off the screen.
 fn Change.is_fresh_and_counted(self, post: Post) -> Bool {
-  post.posted_at == @now and post.text is some(text) and post.words == words.count(text)
+  post.posted_at == @now
+    and post.text is some(text)
+    and post.words == words.count(text)
+    and text.char_count() / 10 <= post.words
 }
 
 pub fn Change.keeps_answers(self) -> Bool {

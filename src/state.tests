@@ -232,6 +232,8 @@ test "a candidate answers for themselves, in time, and pays for every word" {
   expect broken_by_answer("bo", "ann", "No").contains(rule)
   expect broken_by_answer("sue", "sue", "No").contains(rule)
   expect broken_by_answer("ann", "ann", "No", at: noon + 1h).contains(rule)
+  expect broken_by_answer("ann", "ann", "No".pad_end(19)) == ""
+  expect broken_by_answer("ann", "ann", "No".pad_end(20)).contains(rule)
 
   undercharging = broken_by("bo", db => {
     force_answer(edit db, "new", "bo", "gym", "No")
@@ -341,6 +343,7 @@ test "only its rival uses a right, and only once" {
   rule = "only its rival"
   expect broken_by("bo", db => force_reply(edit db, "No")) == ""
   expect broken_by(each("ann", "cy"), db => force_reply(edit db, "No")).contains(rule)
+  expect broken_by("bo", db => force_reply(edit db, "No".pad_end(20))).contains(rule)
   expect broken_by("bo", at: noon + 25h, db => force_reply(edit db, "No")).contains(rule)
   expect broken_by_officer(db => db.rights.remove(("first", "bo"))).contains(rule)
 

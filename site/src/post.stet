@@ -17,12 +17,10 @@ pub view PostHeader(election: Overview, author_id: Str, post: ShownPost, childre
   </header>
 }
 
-// Marks where the author names a rival on `ballot`. Blank lines are left out, so that they can't be
-// used to take up more of the screen.
+// Marks where the author names a rival on `ballot`.
 pub view PostText(text: Str, ballot: [Nameable] = [], author_id: Str = "") {
   <div class="words">
-    for i, line in text.lines() key i {
-      if line.is_blank() { continue }
+    for i, line in paragraphs(text) key i {
       <p dir="auto">
         for j, piece in pieces(line, ballot, author_id) key j {
           if piece.is_name { <mark>{piece.text}</mark> } else { {piece.text} }
@@ -30,6 +28,11 @@ pub view PostText(text: Str, ballot: [Nameable] = [], author_id: Str = "") {
       </p>
     }
   </div>
+}
+
+// Blank lines are left out, so that they can't be used to take up more of the screen.
+fn paragraphs(text: Str) -> List<Text> {
+  text.lines().filter(line => not line.is_blank()).map(line => Text(line))
 }
 
 data Piece { text: Text, is_name: Bool = false }
