@@ -68,7 +68,7 @@ fn Model.answer(edit self, by: Seat, question: Seat, draft: Draft) {
     and not @said.any(it => it.by == by and it.question == question and not it.is_deleted)
   reply = @client(by).post_call(Server.answers.post(@questions[question], draft.text()))
   if not accepted(reply.status(), is_fair) { return }
-  var answer = Said { id: reply.text_at(""), by, question, text: draft.text(), length }
+  var answer = Said { id: reply.text_at(""), by, question, text: draft.text().trim(), length }
   if draft.name != by { answer.rights[draft.name] = :unused }
   @said.push(answer)
 }
@@ -89,7 +89,7 @@ fn Model.reply(edit self, by: Seat, at: Int, draft: Draft) {
     and @said[at].rights[by] is :unused
     and draft.padding + 1 <= @said[at].length
   reply = @client(by).post_call(Server.replies.post(@said[at].id, draft.text()))
-  if accepted(reply.status(), is_fair) { @said[at].rights[by] = :used(draft.text()) }
+  if accepted(reply.status(), is_fair) { @said[at].rights[by] = :used(draft.text().trim()) }
 }
 
 // What's unfair has to get a refusal, and not the 500 of a broken rule.

@@ -1,6 +1,8 @@
 // The parts that an answer and a free reply share.
+import unicode
 import widgets/relative_time { RelativeTime }
 import ../../share/naming { Nameable }
+import ../../share/words
 import ../../src/elections { Overview }
 import ../../src/threads { ShownPost }
 import ./candidate { Face, NameLink }
@@ -30,9 +32,22 @@ pub view PostText(text: Str, ballot: [Nameable] = [], author_id: Str = "") {
   </div>
 }
 
-// Blank lines are left out, so that they can't be used to take up more of the screen.
+// A line with no word in it stays with its neighbor, so that it can't be used to push a free reply
+// down the screen.
 fn paragraphs(text: Str) -> List<Text> {
-  text.lines().filter(line => not line.is_blank()).map(line => Text(line))
+  var found = List<Text>(), follows_a_word = false
+  for line in unicode.trim(text).lines() {
+    has_a_word = not words.runs(line).is_empty()
+    if found.is_empty() or (has_a_word and follows_a_word) {
+      found.push(line)
+    } else if not line.is_blank() {
+      found[found.size - 1].add(" {line}")
+    }
+
+    if has_a_word { follows_a_word = true }
+  }
+
+  found
 }
 
 data Piece { text: Text, is_name: Bool = false }
