@@ -215,3 +215,13 @@ test "lines that only look blank don't push the reply down the page" with test_t
     expect joined("sue").open_tab(race.thread_path(rent)).count(css(".words p")) == 2
   })
 }
+
+test "a name that's typed backward isn't turned around on the screen" with test_tabs {
+  play(() => {
+    race = opened()
+    rent = race.ask()
+    _ = race.ann.answer(rent, "\u{202e}greB oB\u{202c} lies")
+    expect race.rights(rent) == []
+    expect joined("sue").open_tab(race.thread_path(rent)).texts(css(".words")) == ["greB oB lies"]
+  })
+}
