@@ -25,3 +25,17 @@ test "a post gets only the room that it paid for, and loses only spaces" (chosen
   expect drawn.sum(it => it.char_count()) / 10 <= cost
   expect ink(drawn.join("")) == ink(text)
 }
+
+test "nothing that's drawn can change the order of a post's letters" {
+  controls = unicode.property_ranges("Bidi_Control") else panic("Unicode has that property")
+  for range in controls.chunks(2) {
+    for code in range[0]..=range[1] {
+      control = Char(u32(code))
+      expect paragraphs("{control}o{control}B\n{control}lies{control}") == ["oB", "lies"]
+    }
+  }
+
+  // These need their invisible characters.
+  text = each("👩\u{200d}👧", "می\u{200c}خواهم")
+  expect paragraphs(text) == [text]
+}
