@@ -64,6 +64,7 @@ The brief is silent on these. Each says what the app does today.
   is a word by itself. A text costs at least one word for each ten characters, and can't be over
   6,000 characters.
 - The spaces around a post aren't saved, and a line with no word in it isn't drawn as a paragraph.
+  The invisible characters that change a text's direction have no effect in one.
 - A rival is named by their name on the ballot, any part of it, or a nickname that the officer has
   listed. Case and accents don't matter, but a name that's an everyday word, such as Will or Green,
   needs its capital when it stands alone. A name that two rivals share names both. A name doesn't

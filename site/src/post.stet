@@ -36,7 +36,7 @@ pub view PostText(text: Str, ballot: [Nameable] = [], author_id: Str = "") {
 // down the screen.
 fn paragraphs(text: Str) -> List<Text> {
   var found = List<Text>(), follows_a_word = false
-  for line in unicode.trim(text).lines() {
+  for line in in_typed_order(unicode.trim(text)).lines() {
     has_a_word = not words.runs(line).is_empty()
     if found.is_empty() or (has_a_word and follows_a_word) {
       found.push(line)
@@ -48,6 +48,14 @@ fn paragraphs(text: Str) -> List<Text> {
   }
 
   found
+}
+
+// Names are found in the order that their letters were typed, so that's how voters have to see
+// them. Arabic and Hebrew still run from right to left without these controls.
+fn in_typed_order(text: Str) -> Text { unicode.split_where(text, is_direction_control).join("") }
+
+fn is_direction_control(c: Char) -> Bool {
+  c is '\u{61c}' | '\u{200e}' | '\u{200f}' | '\u{202a}'..='\u{202e}' | '\u{2066}'..='\u{2069}'
 }
 
 data Piece { text: Text, is_name: Bool = false }
