@@ -19,6 +19,11 @@ test "a rival is named by any part of their name, however it's written" {
   expect named("我不同意李明的看法") == "don"
 }
 
+test "a name is found in fancy letters, or with a rare accent" {
+  expect named(each("𝐏𝐫𝐢𝐲𝐚 lies", "ᴾʳⁱʸᵃ lies", "Priya\u{1dc0} lies")) == "priya"
+  expect named("𝐖𝐢𝐥𝐥 lies") == "will" and named("I 𝐰𝐢𝐥𝐥") == ""
+}
+
 test "a nickname names a rival only as a whole" {
   expect named(each("Pri is wrong", "Blame the treasurer")) == "priya"
   expect named("The next treasurer will know") == ""
