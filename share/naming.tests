@@ -24,6 +24,38 @@ test "a name is found in fancy letters, or with a rare accent" {
   expect named("𝐖𝐢𝐥𝐥 lies") == "will" and named("I 𝐰𝐢𝐥𝐥") == ""
 }
 
+// Every character in one of Unicode's classes.
+fn all_of(property: Str) -> List<Char> {
+  ranges = unicode.property_ranges(property) else panic("Unicode has that property")
+  var found = List<Char>()
+  for range in ranges.chunks(2) {
+    for code in range[0]..=range[1] { found.push(Char(u32(code))) }
+  }
+
+  found
+}
+
+fn is_named_by(text: Str, name: Str) -> Bool {
+  rivals_named(text, "author", [Nameable { id: "rival", name }]) == ["rival"]
+}
+
+test "no style of letter hides a name" {
+  for styled in all_of("Cased_Letter") {
+    plain = unicode.nfkc("{styled}")
+    if plain.chars.all(c => unicode.is_lower(c) or unicode.is_upper(c)) {
+      expect is_named_by("Not Ra{styled}an", "Ra{plain}an")
+    }
+  }
+}
+
+test "no mark on a letter hides a name" {
+  for mark in all_of("Mark") { expect is_named_by("Not Ra{mark}man{mark}", "Raman") }
+}
+
+test "a vowel that's written as a mark still tells two names apart" {
+  expect is_named_by("राम नहीं", "राम") and not is_named_by("रोमा नहीं", "राम")
+}
+
 test "a nickname names a rival only as a whole" {
   expect named(each("Pri is wrong", "Blame the treasurer")) == "priya"
   expect named("The next treasurer will know") == ""
