@@ -66,7 +66,7 @@ The brief is silent on these. Each says what the app does today.
 - The spaces around a post aren't saved, and a line with no word in it isn't drawn as a paragraph.
   The invisible characters that change a text's direction have no effect in one.
 - A rival is named by their name on the ballot, any part of it, or a nickname that the officer has
-  listed. Case and accents don't matter, but a name that's an everyday word, such as Will or Green,
+  listed. Case, accents and fancy letters don't matter, but an everyday word, such as Will or Green,
   needs its capital when it stands alone. A name that two rivals share names both. A name doesn't
   count inside a longer one, so "Sam Lee" doesn't also name Sam Okafor. Of two names that only
   overlap, both count.

@@ -157,7 +157,7 @@ fn Alias.is_at(self, text: [Token], at: Size) -> Bool {
   @tokens.size != 1 or text[at].could_be_name()
 }
 
-// One run of letters. `key` has no case, accents or invisible characters.
+// One run of letters. `key` has no case, style, accents or invisible characters.
 data Token {
   span: words.Span,
   key: Text,
@@ -176,18 +176,30 @@ fn tokenize(text: Str) -> List<Token> {
 
   var tokens = List<Token>()
   for span in words.runs(text) {
-    (run, rest) = (span.of(text), text[span.end..])
+    (letters, rest) = (plain_letters(span.of(text)), text[span.end..])
     gap = text[(tokens.last()?.span.end else 0)..span.start]
     tokens.push(Token {
       span,
-      key: text_search.fold(unicode.split_where(run, unicode.is_default_ignorable).join("")),
-      has_capital: run.chars.any(unicode.is_upper),
+      key: text_search.fold(letters),
+      has_capital: letters.chars.any(unicode.is_upper),
       follows_pause: gap.bytes.any(byte => byte is '.' | ',' | ';' | ':' | '!' | '?' | '\n'),
-      is_negated: is_negation(run, rest),
+      is_negated: is_negation(letters, rest),
     })
   }
 
   tokens
+}
+
+// Reads 𝐏𝐫𝐢𝐲𝐚 as Priya. A mark stays only if it's of the word's own script, as Hindi's vowels are.
+fn plain_letters(run: Str) -> Text {
+  unstyled = unicode.nfkc(run)
+  script = unstyled.chars.next().map(unicode.script)
+  kept = unicode.split_where(unstyled, c => {
+    unicode.is_default_ignorable(c)
+      or (unicode.mark_category(c) is not none and unicode.script(c) != script)
+  })
+
+  kept.join("")
 }
 
 // The names that are also the start of a word such as "don't". After any other, 't hides nothing.
