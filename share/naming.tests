@@ -56,6 +56,12 @@ test "a vowel that's written as a mark still tells two names apart" {
   expect is_named_by("राम नहीं", "राम") and not is_named_by("रोमा नहीं", "राम")
 }
 
+test "a name is found in a hashtag or a handle" {
+  expect named(each("#StopPriya", "@PriyaRaman", "Priya2027", "NotPriya", "Priyaʻs plan"))
+    == "priya"
+  expect named("#StopSamLee") == "lee" and named("#VoteSamOkafor", author_id: "okafor") == ""
+}
+
 test "a nickname names a rival only as a whole" {
   expect named(each("Pri is wrong", "Blame the treasurer")) == "priya"
   expect named("The next treasurer will know") == ""
