@@ -62,6 +62,24 @@ test "a name is found in a hashtag or a handle" {
   expect named("#StopSamLee") == "lee" and named("#VoteSamOkafor", author_id: "okafor") == ""
 }
 
+const slogan_words: List<Text> = [
+  "Stop", "The", "Treasurer", "Priya", "Sam", "Lee", "Okafor", "Will", "Díaz", "Zoe\u{308}",
+  "𝐑𝐚𝐦𝐚𝐧", "Leeds", "Price", "McDon", "MacLee", "2027",
+]
+
+test "words with capitals name the same rivals when they're run together" (chosen: List<u8>) {
+  slogan = chosen.map(it => slogan_words[it % slogan_words.size])
+  expect named("#" + slogan.join(each("", "\u{200b}"))) == named(slogan.join(" "))
+}
+
+test "a name isn't split at its own capitals" {
+  pair = [
+    Nameable { id: "joann", name: "JoAnn McDonald" },
+    Nameable { id: "ann", name: "Ann Donald" },
+  ]
+  expect rivals_named(each("JoAnn", "joann", "jOaNn", "#StopMcDonald"), "", pair) == ["joann"]
+}
+
 test "a nickname names a rival only as a whole" {
   expect named(each("Pri is wrong", "Blame the treasurer")) == "priya"
   expect named("The next treasurer will know") == ""
