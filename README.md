@@ -69,7 +69,7 @@ proved only for `people.set_role`.
 `stet test --scripts` runs these.
 
 - That ordinary writing costs what a reader would expect, and names whom a reader would expect.
-  WordsThatAreRunTogether are charged only by their length. A disguised name, as in "#StopPriya",
+  WordsThatAreRunTogether are charged only by their length. A disguised name, as in "#stoppriya",
   isn't found, and is for the officer to rule on.
 - That whatever is fair is accepted, by generated campaigns against a plain model. That also checks
   the order of answers, the counts of free replies, and that a candidate's page leaves nothing out.

@@ -36,7 +36,8 @@ pub fn rivals_named(text: Str, author_id: Str, ballot: [Nameable]) -> List<Text>
 pub fn mentions(text: Str, ballot: [Nameable]) -> List<Mention> {
   claim every id: Text { is_mentioned(result, id) == names(text, ballot, id) }
 
-  find(aliases_on(ballot), tokenize(text))
+  aliases = aliases_on(ballot)
+  find(aliases, read_for(aliases, text))
 }
 
 fn find(aliases: [Alias], tokens: [Token]) -> List<Mention> {
@@ -157,7 +158,7 @@ fn Alias.is_at(self, text: [Token], at: Size) -> Bool {
   @tokens.size != 1 or text[at].could_be_name()
 }
 
-// One run of letters. `key` has no case, style, accents or invisible characters.
+// One word. `key` has no case, style, accents or invisible characters.
 data Token {
   span: words.Span,
   key: Text,
@@ -174,8 +175,55 @@ fn tokenize(text: Str) -> List<Token> {
   // No word of the text is passed over.
   claim result.map(token => token.span) == words.runs(text)
 
+  tokens_at(words.runs(text), text)
+}
+
+// Takes apart a run such as "StopPriya", unless it's in somebody's name, as "JoAnn" may be.
+fn read_for(aliases: [Alias], text: Str) -> List<Token> {
+  // A word that could be part of a name is never lost by this.
+  claim every word in tokenize(text) {
+    if is_in_a_name(aliases, word) { result.map(token => token.span).has(word.span) }
+  }
+
+  spans = tokenize(text).flat_map(word => {
+    if is_in_a_name(aliases, word) { [word.span] } else { split_at_seams(word.span, text) }
+  })
+
+  tokens_at(spans, text)
+}
+
+fn is_in_a_name(aliases: [Alias], word: Token) -> Bool {
+  aliases.any(alias => alias.tokens.any(token => token.key == word.key))
+}
+
+// A reader sees a new word where a capital follows a small letter, or where letters meet digits or
+// another script.
+fn split_at_seams(run: words.Span, text: Str) -> List<words.Span> {
+  var found = List<words.Span>(), start = run.start, previous: Char? = none
+  for (offset, c) in unicode.char_indices(run.of(text)) {
+    if unicode.is_default_ignorable(c) or unicode.mark_category(c) is not none { continue }
+    word = words.Span { start, end: run.start + offset }
+    if previous is some(last)
+        and ((unicode.is_lower(last) and unicode.is_upper(c))
+          or unicode.is_digit(last) != unicode.is_digit(c)
+          or unicode.script(last) != unicode.script(c))
+        and word.of(text) is not "Mc" | "Mac" {
+      found.push(word)
+      start = word.end
+    }
+
+    previous = c
+  }
+
+  found.push(words.Span { start, end: run.end })
+  found
+}
+
+fn tokens_at(spans: [words.Span], text: Str) -> List<Token> {
+  claim result.map(token => token.span) == spans
+
   var tokens = List<Token>()
-  for span in words.runs(text) {
+  for span in spans {
     (letters, rest) = (plain_letters(span.of(text)), text[span.end..])
     gap = text[(tokens.last()?.span.end else 0)..span.start]
     tokens.push(Token {
@@ -218,7 +266,7 @@ fn is_negation(run: Str, rest: Str) -> Bool {
 
 // Whether one of this candidate's names is somewhere in the text, and not inside a longer name.
 pub spec fn names(text: Str, ballot: [Nameable], id: Str) -> Bool {
-  tokens = tokenize(text)
+  tokens = read_for(aliases_on(ballot), text)
   is_named_before(aliases_on(ballot), tokens, tokens.size, id)
 }
 
