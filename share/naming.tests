@@ -117,6 +117,11 @@ test "a shared name names both rivals, and a full name just one" {
   expect named("I blame Sam. Okafor is better", author_id: "okafor") == "lee"
 }
 
+test "an author can't hide a shared name by going on with their own surname" {
+  attack = each("I blame Sam… Okafor is better", "Not Sam — Okafor!", "Not Sam (Okafor is better)")
+  expect named(attack, author_id: "okafor") == "lee"
+}
+
 test "naming yourself gives nobody a reply" {
   expect named("Vote Sam Okafor", author_id: "okafor") == ""
   expect named("Vote Priya, not Lee", author_id: "priya") == "lee"
