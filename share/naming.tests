@@ -122,6 +122,22 @@ test "an author can't hide a shared name by going on with their own surname" {
   expect named(attack, author_id: "okafor") == "lee"
 }
 
+test "nothing that ends a sentence, a line or an aside can be inside a full name" {
+  class = each("Terminal_Punctuation", "Ps", "Pe", "Dash", "Math_Symbol", "Zl", "Zp")
+  for stop in all_of(class) + "…/&\r\n".chars.list() {
+    expect named("Not Sam {stop} Okafor is better", author_id: "okafor") == "lee"
+  }
+}
+
+test "spaces, quotes and stress can be inside a name" {
+  for mark in all_of("Zs") + "'\"‘’“”«»´`ʼ*_-‑#@·・".chars.list() {
+    expect named("Vote Sam{mark}Okafor", author_id: "okafor") == ""
+    expect named("O{mark}Brien") == "zoe"
+  }
+
+  expect named(each("the *Treasurer*", "the “Treasurer”", "the \u{200b} Treasurer")) == "priya"
+}
+
 test "naming yourself gives nobody a reply" {
   expect named("Vote Sam Okafor", author_id: "okafor") == ""
   expect named("Vote Priya, not Lee", author_id: "priya") == "lee"
