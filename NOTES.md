@@ -69,7 +69,7 @@ The brief is silent on these. Each says what the app does today.
   listed. Case, accents and fancy letters don't matter, but an everyday word, such as Will or Green,
   needs its capital when it stands alone. A name that two rivals share names both. A name doesn't
   count inside a longer one, so "Sam Lee" doesn't also name Sam Okafor. Of two names that only
-  overlap, both count.
+  overlap, both count. A stop, a dash, a bracket or a new line ends a name.
 - A name also counts where it's run into other words, if a capital, a digit or a change of script
   sets it off, as in "#StopPriya". "McDonald" doesn't name Donald.
 - A candidate has one answer to a question at a time. After deleting it they may pay for another.

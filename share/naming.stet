@@ -230,12 +230,25 @@ fn tokens_at(spans: [words.Span], text: Str) -> List<Token> {
       span,
       key: text_search.fold(letters),
       has_capital: letters.chars.any(unicode.is_upper),
-      follows_pause: gap.bytes.any(byte => byte is '.' | ',' | ';' | ':' | '!' | '?' | '\n'),
+      follows_pause: is_pause(gap),
       is_negated: is_negation(letters, rest),
     })
   }
 
   tokens
+}
+
+// Whatever isn't known to belong inside a name ends it. A hyphen with a space beside it is a dash.
+fn is_pause(gap: Str) -> Bool {
+  gap is not "-" | "‐" | "‑" and not gap.chars.all(can_be_inside_a_name)
+}
+
+fn can_be_inside_a_name(c: Char) -> Bool {
+  match unicode.category(c) {
+    :space_separator | :initial_punctuation | :final_punctuation => true
+    :modifier_letter | :modifier_symbol => true  // These are typed for an apostrophe.
+    else => unicode.is_default_ignorable(c) or "\t'\"*_#@·・".contains("{c}")
+  }
 }
 
 // Reads 𝐏𝐫𝐢𝐲𝐚 as Priya. A mark stays only if it's of the word's own script, as Hindi's vowels are.
