@@ -80,6 +80,11 @@ test "a name isn't split at its own capitals" {
   expect rivals_named(each("JoAnn", "joann", "jOaNn", "#StopMcDonald"), "", pair) == ["joann"]
 }
 
+test "an emoji or a period in a name on the ballot doesn't hide its parts" {
+  expect is_named_by("Priya lies", "Priya🌟 Raman")
+  expect is_named_by("Smith lies", "J.Smith")
+}
+
 test "a nickname names a rival only as a whole" {
   expect named(each("Pri is wrong", "Blame the treasurer")) == "priya"
   expect named("The next treasurer will know") == ""
