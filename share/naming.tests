@@ -85,6 +85,16 @@ test "an emoji or a period in a name on the ballot doesn't hide its parts" {
   expect is_named_by("Smith lies", "J.Smith")
 }
 
+test "any punctuation or symbol divides a name into parts, except an apostrophe or a slash" {
+  for mark in all_of(each("Punctuation", "Symbol")) {
+    found = names_of(Nameable { id: "rival", name: "Anne{mark}Marie" })
+    expect (found.has("Anne") and found.has("Marie")) != "'‘’`´/".contains("{mark}")
+  }
+
+  expect is_named_by("A.J. lies", "A.J. Smith")
+  expect not is_named_by("Ask her", "Priya Raman (she/her)")
+}
+
 test "a nickname names a rival only as a whole" {
   expect named(each("Pri is wrong", "Blame the treasurer")) == "priya"
   expect named("The next treasurer will know") == ""
