@@ -113,10 +113,18 @@ pub fn names_of(candidate: Nameable) -> List<Text> {
   found
 }
 
+// A period may be inside a part or between two, so this has both "A.J." and the Smith of "J.Smith".
 fn parts_of(name: Str) -> List<Str> {
   from name
 
-  unicode.split_where(name, c => c.is_space() or c == '-')
+  unicode.split_where(name, c => c != '.' and divides_a_name(c))
+    + unicode.split_where(name, divides_a_name)
+}
+
+// "O'Brien" is one part. So is "she/her", or every "her" would name someone.
+fn divides_a_name(c: Char) -> Bool {
+  c.is_space()
+    or (unicode.is_punctuation_or_symbol(c) and c is not '\'' | '‘' | '’' | '`' | '´' | '/')
 }
 
 fn is_initial(part: Str) -> Bool {
