@@ -35,6 +35,15 @@ test "nobody is on the ballot twice, and no two have the same name" {
   })
 }
 
+test "a name isn't accepted if writing another candidate's could mean it" {
+  play(() => {
+    (race, _) = (prepared(), joined("di"))
+    name = each("Bo Berg (Law)", "Bo J. Berg", "Bo  Berg", "Bo\u{200b} Berg", "Berg Bo", "Bo")
+    adding = Server.ballot.add(race.id, id_of(race.officer, "di"), name, "")
+    expect race.officer.send(adding) fails e and e.message.contains("told apart from Bo Berg")
+  })
+}
+
 test "an officer can't stand, and a candidate is never their election's officer" {
   play(() => {
     (race, (_, olive_id)) = (prepared(), invited("olive", :officer))
