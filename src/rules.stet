@@ -3,6 +3,7 @@
 // after it's removed.
 import server/members { Members }
 import server/private_rows { Private }
+import ../share/naming
 import ../share/words
 import ./replies
 import ./roles { Role }
@@ -44,6 +45,18 @@ pub fn Change.keeps_terms(self) -> Bool {
       and election.ballot == was.ballot
       and (election.closes_at == was.closes_at
         or (@now < was.closes_at and @now < election.closes_at))
+  })
+}
+
+// Otherwise writing one candidate's name could mean another, who wouldn't get their reply.
+pub fn Change.keeps_namesakes_apart(self) -> Bool {
+  @after.elections.all_changes(@before.elections, (_, old_row, new_row) => {
+    election = new_row else return true
+    election.ballot.all(candidate => {
+      old_row?.ballot.has(candidate) == true or election.ballot.all(other => {
+        other.id == candidate.id or naming.can_tell_apart(candidate.name, other.name)
+      })
+    })
   })
 }
 

@@ -68,6 +68,10 @@ pub State is saved_state.Stored {
     kept_terms = tx.keeps_rule("the terms are fixed once the campaign opens", change.keeps_terms())
     proved require kept_terms
 
+    kept_apart =
+      tx.keeps_rule("the names on a ballot can be told apart", change.keeps_namesakes_apart())
+    proved require kept_apart
+
     has_no_officer = change.keeps_officers_off_ballots(tx.members)
     kept_ballots = tx.keeps_rule("no officer is put on a ballot", has_no_officer)
     proved require kept_ballots

@@ -141,6 +141,20 @@ test "the terms are fixed once the campaign opens" {
     .contains(rule)
 }
 
+test "the names on a ballot can be told apart" {
+  rule = "the names on a ballot can be told apart"
+  var before = sample_state()
+  nominate(edit before, "next", "Sam Lee")
+  expect broken_from(before, "olive", :officer, noon, db => nominate(edit db, "next", "Sam Day"))
+    == ""
+  expect broken_from(before, "olive", :officer, noon, db => nominate(edit db, "next", "Sam"))
+    == rule
+
+  // An older ballot with such names doesn't stop its election.
+  nominate(edit before, "president", "Ann Lee")
+  expect broken_from(before, "olive", :officer, noon, db => move_closing(edit db, noon + 6h)) == ""
+}
+
 // Returns a change by an officer, and the id of an account that it has added.
 fn with_new_account(at: Moment = noon) -> (saved_state.Tx, Text) {
   var tx = saved_state.fake_tx("olive", at, Role.admin.rank())
