@@ -39,6 +39,8 @@ The brief is silent on these. Each says what the app does today.
 16. Voters are shown every candidate's remaining words and skipped questions, as they're saved.
 17. A free reply is shown to everyone, directly beneath its own answer.
 18. Nobody's account is disabled while they're on a ballot, until that election is over.
+19. Of any two names that are put on a ballot, each has a part that the other lacks. So two Sam Lees
+    both need an initial, or the like.
 
 ## Who may see and do what
 - **A visitor** can only sign in or join.
@@ -81,7 +83,6 @@ The brief is silent on these. Each says what the app does today.
 - A removed question's text is hidden and it takes no more answers. Its answers and their replies
   stay, and it isn't counted as answered or skipped.
 - An election can be discarded until it opens, and not after.
-- No two candidates on a ballot have the same name.
 - Answers are shown in the order that they were posted, and candidates in alphabetical order.
 - A candidate can delete their words even after the election has closed.
 - A rival may appeal once about each answer. An officer can still grant a reply after declining.

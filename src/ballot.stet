@@ -1,7 +1,6 @@
 // Who stands in an election. An officer draws up the ballot, and then opens the campaign.
 import calls { Seen }
 import text_search
-import unicode
 import server/backend { Staff, Tx }
 import ../share/naming { Nameable }
 import ./access
@@ -49,8 +48,11 @@ export mutation add(
   if election.has_candidate(student_id) { fail calls.invalid("They're already on the ballot.") }
 
   ballot_name = name else db.names.get(student_id) else fail calls.invalid("Enter their name.")
-  if election.ballot.any(other => unicode.name_key(other.name) == unicode.name_key(ballot_name)) {
-    fail calls.invalid("Another candidate has that name. Add something to tell them apart.")
+  namesake = election.ballot.first_where(it => not naming.can_tell_apart(ballot_name, it.name))
+  if namesake is some(other) {
+    fail calls.invalid(
+      "That name can't be told apart from {other.name}. Each needs a part that the other lacks, such as an initial."
+    )
   }
 
   election.ballot.push(Candidate { id: student_id, name: ballot_name, nicknames })

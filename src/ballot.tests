@@ -31,7 +31,7 @@ test "nobody is on the ballot twice, and no two have the same name" {
     expect race.officer.send(Server.ballot.add(race.id, race.bo.id, none, "")) fails e
       and e.message.contains("already on the ballot")
     adding = Server.ballot.add(race.id, id_of(race.officer, "di"), "bo berg", "")
-    expect race.officer.send(adding) fails e and e.message.contains("has that name")
+    expect race.officer.send(adding) fails e and e.message.contains("told apart from Bo Berg")
   })
 }
 
