@@ -20,6 +20,11 @@ test "an apostrophe joins a contraction, and nothing else" {
   expect count("cut'the'gym'fees'and'open'the'library") == 8
 }
 
+test "a lookalike apostrophe isn't a free space, and nothing makes a real space free" {
+  expect count("weʻwillʻcutʻtheʻrentʻandʻfixʻtheʻgym") == 9
+  expect count("cut\u{d4e} the\u{d4e} rent") == 3
+}
+
 test "words that are run together, and padding, are charged by their length" {
   expect count("CutTheGymFeesAndOpenTheLibraryAllNight") == 3
   expect count("Yes{"!".repeat(97)}") == 10
