@@ -1,3 +1,5 @@
+import ./characters { all_of }
+
 const ballot: List<Nameable> = [
   Nameable { id: "priya", name: "Priya Raman", nicknames: "Pri, the Treasurer" },
   Nameable { id: "lee", name: "Sam Lee" },
@@ -22,17 +24,6 @@ test "a rival is named by any part of their name, however it's written" {
 test "a name is found in fancy letters, or with a rare accent" {
   expect named(each("𝐏𝐫𝐢𝐲𝐚 lies", "ᴾʳⁱʸᵃ lies", "Priya\u{1dc0} lies")) == "priya"
   expect named("𝐖𝐢𝐥𝐥 lies") == "will" and named("I 𝐰𝐢𝐥𝐥") == ""
-}
-
-// Every character in one of Unicode's classes.
-fn all_of(property: Str) -> List<Char> {
-  ranges = unicode.property_ranges(property) else panic("Unicode has that property")
-  var found = List<Char>()
-  for range in ranges.chunks(2) {
-    for code in range[0]..=range[1] { found.push(Char(u32(code))) }
-  }
-
-  found
 }
 
 fn is_named_by(text: Str, name: Str) -> Bool {

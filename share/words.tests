@@ -1,3 +1,5 @@
+import ./characters { all_of }
+
 test "ordinary writing is counted as a reader would count it" {
   expect count("") == 0 and count("  \n ") == 0 and count("?!") == 0
   expect count("Yes.") == 1 and count("Absolutely.") == 1
@@ -66,6 +68,20 @@ test "in ASCII, only a letter or a digit can be in the middle of a word" {
     is_in_word = code is 'a'..='z' | 'A'..='Z' | '0'..='9'
     expect count("cut{Char(code)}fee") == if is_in_word { 1 } else { 2 }
   }
+}
+
+test "no character takes away the space or the punctuation that follows it" {
+  set_time_limit(2m)
+  for c in all_of("Assigned") { expect count("cut{c} a{c}-fee") >= 3 }
+}
+
+test "a sign that Unicode calls a letter, but that's in no alphabet, doesn't join words" {
+  for c in all_of("Modifier_Letter").filter(c => unicode.script(c) is :common) {
+    // Arabic stretches a word with the tatweel.
+    expect (count("cut{c}fee") == 1) == (c == '\u{640}')
+  }
+
+  expect count("コーヒー") == 4
 }
 
 test "runs are in order, and inside the text" (text: Text) {
