@@ -12,7 +12,7 @@ The brief is silent on these. Each says what the app does today.
   can anyone disable a candidate's account, even if it's abusive or stolen. The alternative is a
   suspension that goes on the record, as an exception to rules 1 and 7.
 - **Which apostrophes are part of a word?** Only those of the contractions under Other rules, since
-  any other would do as a free space. So "ma'am" and "Qur'an" cost two words each.
+  any other would do as a free space. So "ma'am", "Qur'an" and "Hawaiʻi" cost two words each.
 - **Who counts as a student?** Anyone who confirms an email address, so nothing stops a candidate
   from asking questions under a second one. To keep it to one union and one account each, set
   `anyone_may_join` to false in share/joining.stet and invite people.

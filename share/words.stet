@@ -157,17 +157,31 @@ type Kind = letter | whole_word | gap | invisible
 
 // A character as a reader sees it may be several Chars, and the first says what it is.
 fn kind_of(character: Str) -> Kind {
-  first = character.chars.next() else return :invisible
+  first = without_prefix(character).chars.next() else panic("a character isn't empty")
   if unicode.is_default_ignorable(first) {
     // Hangul's fillers are letters to Unicode, but are drawn as spaces.
     if unicode.is_letter(first) { :gap } else { :invisible }
   } else if is_emoji(first, character) or is_written_without_spaces(first) {
     :whole_word
-  } else if unicode.is_word_char(first) and first != 'ʼ' {  // To Unicode, that's a letter too.
+  } else if unicode.is_word_char(first) and not is_drawn_as_punctuation(first) {
     :letter
   } else {
     :gap
   }
+}
+
+// A few signs make one character with whatever follows them, even a space.
+fn without_prefix(character: Str) -> Str {
+  from character
+
+  if character.char_count() == 1 { return character }
+  (_, rest) = unicode.split_prefix_where(character, c => unicode.grapheme_count("{c} ") == 1)
+  if rest.is_empty() { character } else { rest }
+}
+
+// To Unicode, ʼ, ʻ and ˍ are letters. So is the tatweel, but Arabic does put that inside a word.
+fn is_drawn_as_punctuation(c: Char) -> Bool {
+  unicode.category(c) is :modifier_letter and unicode.script(c) is :common and c != '\u{640}'
 }
 
 // A digit or a punctuation mark becomes an emoji when U+FE0F follows it, as in 1️⃣ and ‼️.
@@ -178,6 +192,7 @@ fn is_emoji(first: Char, character: Str) -> Bool {
 
 fn is_written_without_spaces(character: Char) -> Bool {
   unicode.script(character) is :han | :hiragana | :katakana
+    or character is 'ー' | 'ｰ' | '〱'..='〵'  // The two kana share these.
 }
 
 // ## What the claims mean

@@ -77,8 +77,8 @@ test "no character takes away the space or the punctuation that follows it" {
 
 test "a sign that Unicode calls a letter, but that's in no alphabet, doesn't join words" {
   for c in all_of("Modifier_Letter").filter(c => unicode.script(c) is :common) {
-    // Arabic stretches a word with the tatweel.
-    expect (count("cut{c}fee") == 1) == (c == '\u{640}')
+    // Arabic stretches a word with the first. The others are accents, and part of the t.
+    expect (count("cut{c}fee") == 1) == (c is '\u{640}' | '\u{ff9e}' | '\u{ff9f}')
   }
 
   expect count("コーヒー") == 4
