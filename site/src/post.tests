@@ -1,4 +1,4 @@
-import ../../share/words
+import ../../share/characters { all_of }
 
 const scraps: List<Text> = [
   "Bo",
@@ -27,12 +27,8 @@ test "a post gets only the room that it paid for, and loses only spaces" (chosen
 }
 
 test "nothing that's drawn can change the order of a post's letters" {
-  controls = unicode.property_ranges("Bidi_Control") else panic("Unicode has that property")
-  for range in controls.chunks(2) {
-    for code in range[0]..=range[1] {
-      control = Char(u32(code))
-      expect paragraphs("{control}o{control}B\n{control}lies{control}") == ["oB", "lies"]
-    }
+  for control in all_of("Bidi_Control") {
+    expect paragraphs("{control}o{control}B\n{control}lies{control}") == ["oB", "lies"]
   }
 
   // These need their invisible characters.
