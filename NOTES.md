@@ -3,6 +3,25 @@
 ## Open questions
 The brief is silent on these. Each says what the app does today.
 
+- **Should words that are run together cost more?** They're charged only by their length, so
+  "WeWillCutTheRentAndFixTheGym" costs 2 and not 9, and a candidate who writes that way can say well
+  over twice as much. A digit or a foreign letter between the words does nearly as well. The
+  alternatives are to start a word at each inner capital, which makes "TikTok" two, or to charge for
+  every six characters and not ten, which makes long words dearer.
+- **Who finds a disguised name?** The officer, on appeal. "#stoppriya", "P r i y a", a Cyrillic
+  lookalike letter, and a name with an ending on it, as in Korean, give no reply by themselves. Nor
+  does "Priya", if the ballot has "PriyaRaman". A looser match would give replies for innocent words.
+- **May an officer end the campaign with no notice?** Yes, by moving the closing time to a moment
+  from now. That's on the record, but whoever was saving their words loses them. The alternative is
+  a day's notice. An officer can also reword an election's title and description, off the record.
+- **Does a granted reply get its own day to be used?** No. One that's granted in the last minute has
+  a minute, and voters are then told that it wasn't used. The alternative is a day from each grant.
+- **May a candidate campaign in another election's forum?** Nothing stops them. Their questions there
+  cost nothing, and give their own rivals no reply. The alternative is to bar a candidate from asking
+  in any election while they stand.
+- **May a candidate post and delete without end?** While their words last. A thousand one-word
+  answers that name a rival send them a thousand emails, and leave a thousand deleted cards above
+  any later answer. The alternative is a few tries at each question.
 - **Does a right of reply outlive the answer?** Yes. Otherwise a candidate could attack, wait for
   people to read it, and delete it to silence the reply.
 - **What is a skipped question?** Any that a candidate has no answer to on show, however new it is.
@@ -14,8 +33,8 @@ The brief is silent on these. Each says what the app does today.
 - **Which apostrophes are part of a word?** Only those of the contractions under Other rules, since
   any other would do as a free space. So "ma'am", "Qur'an" and "Hawaiʻi" cost two words each.
 - **Who counts as a student?** Anyone who confirms an email address, so nothing stops a candidate
-  from asking questions under a second one. To keep it to one union and one account each, set
-  `anyone_may_join` to false in share/joining.stet and invite people.
+  from asking questions under a second one, or signing them with a rival's name. To keep it to one
+  union and one account each, set `anyone_may_join` to false in share/joining.stet and invite people.
 
 ## Rules that must always hold
 1. Every candidate in an election has the same allowance of words.

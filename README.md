@@ -24,6 +24,7 @@ Admins appoint more officers under **People**, and can demote or disable each ot
 **No mutation can break these,** and the server also tests them on every change before it's saved.
 - No candidate spends more than their election's one allowance. What they've spent is the words in
   all of their answers, including the deleted ones, and never goes down.
+- An answer or a reply counts as at least a word for each full ten characters that are saved of it.
 - Only a candidate can post or delete their own words, and nobody can edit them. They answer only
   while the campaign is open, and never a removed question. They can't ask or back questions in it.
 - Each rival who is named in an answer gets a free reply. The only other way to get one is from an
@@ -32,6 +33,8 @@ Admins appoint more officers under **People**, and can demote or disable each ot
   gives nobody another, and it's never removed.
 - The allowance and the ballot don't change once the campaign opens, and the closing time isn't
   moved into the past. No officer is put on a ballot.
+- Nobody is added to a ballot without their name being compared with each of the others. That the
+  comparison stops one name from hiding another is only tested.
 - Each opening, moved closing time, removed question and grant is saved with an entry on the
   officers' record that says so. There are only as many entries for removals and grants as there
   were of those, an entry's opening or closing time is true, and no entry is changed or removed.
@@ -45,8 +48,8 @@ is due.
   more. So no punctuation between words makes them cheaper, apart from the listed contractions and
   the marks inside a number. Which characters are letters, emoji or punctuation is only tested.
 - A rival is named just when one of their names is in the text, and isn't inside a longer one. Their
-  names include their whole name, its parts and their nicknames. Splitting a name into parts, leaving
-  out initials, and reading case, accents, pauses and "don't" are only tested.
+  names include their whole name, its parts and their nicknames. Splitting a name or a hashtag into
+  parts, leaving out initials, and reading case, styles, accents, pauses and "don't" are only tested.
 
 **What the queries send.** These stop at the server's reply, so drawing it is only tested.
 - An election has every candidate on its ballot, with the words that they have left and the number
@@ -79,7 +82,9 @@ proved only for `people.set_role`.
   an unsigned question or backed one, even by a count or a refusal. Whoever runs the server can
   still find those in its data.
 - That each rival is emailed, and the limits on questions and appeals.
-- Everything on the page, including that a reply is drawn directly beneath its answer.
+- That a disabled account isn't put on a ballot.
+- Everything on the page, including that a reply is drawn directly beneath its answer, and that a
+  post's letters are drawn in order, in no more paragraphs than it has words.
 
 ## Finding your way
 - src/rows.stet and src/state.stet have the data, src/rules.stet the rules for changing it, and
