@@ -10,7 +10,9 @@ pub fn within(limit: Int, typed: PostText, now: Moment, why_limited: Str) -> Pos
 
   // Whatever fits is accepted, down to the last word, and is saved as it was written.
   claim succeeds == (1 <= words.count(written) <= limit)
-  claim if succeeds { result.words == words.count(written) and result.text == written }
+  claim if succeeds {
+    result.words == words.count(written) and result.text == written
+  }
 
   text = unicode.trim(typed)  // The spaces around it cost nothing, so they aren't kept.
   length = WordCount.of(words.count(text)) else fail calls.invalid("Write at least one word.")
