@@ -27,6 +27,13 @@ test "a lookalike apostrophe isn't a free space, and nothing makes a real space 
   expect count("cut\u{d4e} the\u{d4e} rent") == 3
 }
 
+test "a capital that follows a small letter starts a new word" {
+  expect count("WeWillCutTheRentAndFixTheGym") == 9 and count("We'llCutRent") == 3
+  expect count(each("TikTok", "CaféÉlan", "Cafe\u{301}E\u{301}lan", "МыЗа", "ΝαιΌχι")) == 2
+  expect count(each("NUS", "MPs", "O'Brien")) == 1
+  expect count("wewillcuttherentandfixthegym") == 2
+}
+
 test "words that are run together, and padding, are charged by their length" {
   expect count("CutTheGymFeesAndOpenTheLibraryAllNight") == 3
   expect count("Yes{"!".repeat(97)}") == 10

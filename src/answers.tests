@@ -23,6 +23,20 @@ test "a candidate can spend their last word, and not one more" {
   })
 }
 
+test "words that are run together cost what a rival pays, in an answer or a reply" {
+  play(() => {
+    race = opened(allowance: 20)
+    (rent, gym, slogan) = (race.ask(), race.ask(), "WeWillCutTheRentAndFixTheGym")
+    _ = race.ann.answer(rent, filler(12))
+    expect race.ann.answer(gym, slogan) fails e
+      and e.message == "That's 9 words, and you have 8 left."
+    expect race.ann.reply(race.bo.answer(rent, "Ann {filler(7)}"), slogan) fails e
+      and e.message == "That's 9 words, and the answer had only 8."
+    _ = race.cy.answer(rent, slogan)
+    expect race.standings() == ["Ann 8 1 1", "Bo 12 1 1", "Cy 11 1 1"]
+  })
+}
+
 test "an answer with no words in it is refused" {
   play(() => {
     race = opened()

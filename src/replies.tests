@@ -2,9 +2,10 @@ import tasks
 import test_tabs { css }
 import server/scenarios { becomes_true, kill, start, wait }
 import ./account { joined }
-import ./campaign { filler, opened }
+import ./campaign { filler, opened, prepared }
 import ./main { play }
 import ./answers
+import ./ballot
 import ./people
 import ./threads
 
@@ -19,6 +20,22 @@ test "each rival who is named gets one reply, and the author gets none" {
     _ = race.ann.answer(bus, "Both of them are wrong")
     expect race.rights(rent) == ["Bo: unused", "Cy: unused"]
     expect race.rights(gym) == ["Bo: unused"] and race.rights(bus) == []
+  })
+}
+
+test "a capital inside a word changes what it costs, and not whom it names" {
+  play(() => {
+    race = prepared()
+    race.officer.send(Server.ballot.remove(race.id, race.cy.id))
+    race.officer.send(Server.ballot.add(race.id, race.cy.id, "Cy Cole", "Donald"))
+    campaign.open(race.officer, race.id)
+    (rent, gym) = (race.ask(), race.ask())
+    attack = race.ann.answer(rent, "#StopBo")
+    _ = race.ann.answer(gym, "McDonald")
+    expect race.rights(rent) == ["Bo: unused"] and race.rights(gym) == []
+    expect race.standings()[0] == "Ann 16 2 0"
+    expect race.bo.reply(attack, filler(3)) fails e and e.message.contains("had only 2")
+    race.bo.reply(attack, filler(2))
   })
 }
 

@@ -49,6 +49,8 @@ test "a candidate sees the cost as they type, posts, and deletes with no refund"
     tab.type("Your answer", filler(22))
     expect tab.texts(css("output")) == ["22 of 20 words, which is 2 too many"]
     expect tab.is_disabled("Post answer")
+    tab.type("Your answer", "WeWillCutTheRentAndFixTheGym")
+    expect tab.texts(css("output")) == ["9 of 20 words"]
 
     tab.type("Your answer", "I'll cut the fees.")
     tab.click("Post answer")
