@@ -70,6 +70,39 @@ test "whatever punctuation is put between words, each costs one" (chosen: List<(
   expect count(text) == chosen.size
 }
 
+// Each is one word, which starts with a capital and ends with a small letter.
+const capitalized_words: List<Text> = [
+  "We", "We'll", "I’d", "It's", "O's", "O'Neil", "Y'all", "MPs", "Café", "E\u{301}te\u{301}", "Мы",
+  "Όχι", "Այո", "ǅep", "𝐆𝐲𝐦",
+]
+
+const unseen_glues: List<Text> = ["", "\u{ad}", "\u{200b}", "\u{200d}", "\u{2060}", "\u{fe0f}"]
+
+test "swapping the spaces between words for their capitals saves nothing" (chosen: List<(u8, u8)>) {
+  text = chosen.map(((word, glue)) => {
+    capitalized_words[word % capitalized_words.size] + unseen_glues[glue % unseen_glues.size]
+  })
+
+  expect count(text.join("")) == chosen.size
+}
+
+test "in every alphabet, a word starts at a capital after a small letter, and at no other letter" {
+  for small in all_of("Lowercase_Letter") {
+    expect count("{small}A") == 2 and count("A{small}{small}") == 1
+  }
+
+  for capital in all_of("Uppercase_Letter") + all_of("Titlecase_Letter") {
+    expect count("a{capital}") == 2 and count("{capital}{capital}a") == 1
+  }
+}
+
+test "no accent or invisible character hides a capital from the small letter before it" {
+  for c in all_of(each("Mark", "Default_Ignorable_Code_Point")) {
+    expect count("cut{c}Fee") == 2 and count("cut\u{200b}{c}Fee") == 2
+    expect count("CUT{c}FEE") == count("cut{c}fee")
+  }
+}
+
 test "in ASCII, only a letter or a digit can be in the middle of a word" {
   for code in u8(0)..128 {
     is_in_word = code is 'a'..='z' | 'A'..='Z' | '0'..='9'
