@@ -3,11 +3,6 @@
 ## Open questions
 The brief is silent on these. Each says what the app does today.
 
-- **Should words that are run together cost more?** They're charged only by their length, so
-  "WeWillCutTheRentAndFixTheGym" costs 2 and not 9, and a candidate who writes that way can say well
-  over twice as much. A digit or a foreign letter between the words does nearly as well. The
-  alternatives are to start a word at each inner capital, which makes "TikTok" two, or to charge for
-  every six characters and not ten, which makes long words dearer.
 - **Who finds a disguised name?** The officer, on appeal. "#stoppriya", "P r i y a", a Cyrillic
   lookalike letter, and a name with an ending on it, as in Korean, give no reply by themselves. Nor
   does "Priya", if the ballot has "PriyaRaman". A looser match would give replies for innocent words.
@@ -60,6 +55,8 @@ The brief is silent on these. Each says what the app does today.
 18. Nobody's account is disabled while they're on a ballot, until that election is over.
 19. Of any two names that are put on a ballot, each has a part that the other lacks. So two Sam Lees
     both need an initial, or the like.
+20. Swapping the space between two words for a capital after a small letter never makes them count
+    as one.
 
 ## Who may see and do what
 - **A visitor** can only sign in or join.
@@ -84,6 +81,9 @@ The brief is silent on these. Each says what the app does today.
   and the beginnings c', d', j', l', m', n', o' and y'. An emoji or a Chinese or Japanese character
   is a word by itself. A text costs at least one word for each ten characters, and can't be over
   6,000 characters.
+- A capital that follows a small letter starts a new word, in any alphabet, and whatever accents or
+  invisible characters are between them. So "TikTok" and "McDonald" cost two, and "MPs" one. A post
+  keeps the price that it was saved with, and that's also the length of any reply to it.
 - The spaces around a post aren't saved, and a line with no word in it isn't drawn as a paragraph.
   The invisible characters that change a text's direction have no effect in one.
 - A rival is named by their name on the ballot, any part of it, or a nickname that the officer has

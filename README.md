@@ -18,6 +18,12 @@ it. It starts with no settings too, but then nobody can set up an election.
 
 Admins appoint more officers under **People**, and can demote or disable each other.
 
+## What it doesn't prevent
+- **Words that are run together with no capital after a small letter** are charged only by their
+  length, at a word for each full ten characters. So "wewillcuttherentandfixthegym" costs 2 and not
+  9, and the same goes for all capitals, or a digit between the words.
+- **A disguised name,** as in "#stoppriya", isn't found, and is for the officer to rule on.
+
 ## What's proved
 `stet prove` shows all of these.
 
@@ -46,7 +52,8 @@ is due.
 **Words and names.**
 - A text costs its words as NOTES.md defines them, or a word for each full ten characters if that's
   more. So no punctuation between words makes them cheaper, apart from the listed contractions and
-  the marks inside a number. Which characters are letters, emoji or punctuation is only tested.
+  the marks inside a number, and a capital after a small letter always starts another word. Which
+  characters are letters, capitals, accents, invisible, emoji or punctuation is only tested.
 - A rival is named just when one of their names is in the text, and isn't inside a longer one. Their
   names include their whole name, its parts and their nicknames. Splitting a name or a hashtag into
   parts, leaving out initials, and reading case, styles, accents, pauses and "don't" are only tested.
@@ -72,8 +79,6 @@ proved only for `people.set_role`.
 `stet test --scripts` runs these.
 
 - That ordinary writing costs what a reader would expect, and names whom a reader would expect.
-  WordsThatAreRunTogether are charged only by their length. A disguised name, as in "#stoppriya",
-  isn't found, and is for the officer to rule on.
 - That whatever is fair is accepted, by generated campaigns against a plain model. That also checks
   the order of answers, the counts of free replies, and that a candidate's page leaves nothing out.
 - That no request gets a 500, by a search of generated requests.

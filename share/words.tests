@@ -34,8 +34,9 @@ test "a capital that follows a small letter starts a new word" {
   expect count("wewillcuttherentandfixthegym") == 2
 }
 
-test "words that are run together, and padding, are charged by their length" {
-  expect count("CutTheGymFeesAndOpenTheLibraryAllNight") == 3
+test "words that are run together in other ways, and padding, are charged by their length" {
+  slogan = "CutTheGymFeesAndOpenTheLibraryAllNight"
+  expect count(slogan) == 10 and count(each(slogan.lower_ascii(), slogan.upper_ascii())) == 3
   expect count("Yes{"!".repeat(97)}") == 10
   expect count("Yes{"\n".repeat(95)}no") == 10
 }
@@ -98,14 +99,16 @@ test "in every alphabet, a word starts at a capital after a small letter, and at
 
 test "no accent or invisible character hides a capital from the small letter before it" {
   for c in all_of(each("Mark", "Default_Ignorable_Code_Point")) {
-    expect count("cut{c}Fee") == 2 and count("cut\u{200b}{c}Fee") == 2
-    expect count("CUT{c}FEE") == count("cut{c}fee")
+    expect count("cut{c}Fee") == 2 and count("CUT{c}FEE") == count("cut{c}fee")
+
+    // Here a mark stands alone, and the two that are Chinese are then words by themselves.
+    expect count("cut\u{200b}{c}Fee") == if c is '\u{16ff0}' | '\u{16ff1}' { 3 } else { 2 }
   }
 }
 
-test "in ASCII, only a letter or a digit can be in the middle of a word" {
+test "in ASCII, only a small letter or a digit can be in the middle of a small word" {
   for code in u8(0)..128 {
-    is_in_word = code is 'a'..='z' | 'A'..='Z' | '0'..='9'
+    is_in_word = code is 'a'..='z' | '0'..='9'
     expect count("cut{Char(code)}fee") == if is_in_word { 1 } else { 2 }
   }
 }
@@ -126,7 +129,7 @@ test "a sign that Unicode calls a letter, but that's in no alphabet, doesn't joi
 
 test "runs are in order, and inside the text" (text: Text) {
   var last_end = 0
-  for run in runs(text) {
+  for run in runs(text, splits_at_capitals: each(false, true)) {
     expect last_end <= run.start < run.end <= text.size
     last_end = run.end
   }
