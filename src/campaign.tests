@@ -1,6 +1,6 @@
 // What the scenes share: an election with an officer and three candidates.
 import calls { Edit, Seen }
-import server/scenarios { TestClient }
+import server/scenarios { Checkpoint, TestClient, wait }
 import ./account { joined, signed_in }
 import ./ballot { Terms }
 import ./elections { Settings }
@@ -111,4 +111,10 @@ pub fn Campaign.rights(self, question_id: Str) -> List<Text> {
 
 pub fn Campaign.grant(self, answer_id: Str, rival_id: Str) {
   @officer.send(Server.replies.grant(answer_id, rival_id, "It's clear who is meant."))
+}
+
+// How many mails Ann, Bo and Cy have each had, once the queues have had a minute to send them.
+pub fn mail_counts(since: Checkpoint) -> List<Int> {
+  wait(1m)
+  ["ann", "bo", "cy"].map(name => since.outgoing_calls("MAIL {name}@example.com").size)
 }

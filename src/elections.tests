@@ -1,7 +1,7 @@
 import test_tabs { css, open_tab }
-import server/scenarios { anonymous, wait }
+import server/scenarios { anonymous, checkpoint, wait }
 import ./account { join_by_form, joined, signed_in }
-import ./campaign { march, open, opened, prepared, president }
+import ./campaign { mail_counts, march, open, opened, prepared, president }
 import ./main { play }
 
 with scenarios
@@ -64,6 +64,35 @@ test "the closing time can be moved until it has passed, and replies go on for a
     expect race.change(president()) fails e and e.message.contains("can't be reopened")
     wait(24h)
     expect race.officer.send(Server.elections.one(race.id)).phase is :closed
+  })
+}
+
+test "the closing time is brought forward only with a day's notice, which each candidate gets" {
+  play(() => {
+    (race, since, now) = (opened(), checkpoint(), march(1) - 3h)
+    expect race.change(Settings { ..president(closes_at: now + 23h), title: "Rushed" }) fails e
+      and e.message == "The closing time can be brought forward only to at least 24 hours from now."
+    expect race.officer.send(Server.elections.one(race.id)).settings == president()
+    expect race.officer.send(Server.record.list(race.id)).size == 1
+    expect mail_counts(since) == [0, 0, 0]
+
+    race.change(president(closes_at: now + 25h))
+    expect race.officer.send(Server.record.list(race.id)).map(it => it.decision)
+      == [:moved_closing(now + 25h), :opened(march(8))]
+    expect mail_counts(since) == [1, 1, 1]
+  })
+}
+
+test "in the last day, the closing time can only be put later, and a new title sends no mail" {
+  play(() => {
+    race = opened()
+    wait(24h * 7 + 1h)
+    (since, now) = (checkpoint(), march(8) - 2h)
+    expect race.change(president(closes_at: now + 1h)) fails e and e.message.contains("24 hours")
+    race.change(president(closes_at: now + 3h))
+    expect mail_counts(since) == [1, 1, 1]
+    race.change(Settings { ..president(closes_at: now + 3h), title: "Chair" })
+    expect mail_counts(since) == [1, 1, 1]
   })
 }
 
