@@ -48,6 +48,15 @@ pub fn Change.keeps_terms(self) -> Bool {
   })
 }
 
+// Whatever time the candidates had left to answer in, they still have all of it, or at least a day.
+pub fn Change.gives_notice_of_closing(self) -> Bool {
+  @after.elections.all_changes(@before.elections, (_, old_row, new_row) => {
+    was = old_row else return true
+    not was.has_opened
+      or (new_row is some(election) and election.closes_at >= min(was.closes_at, @now + 24h))
+  })
+}
+
 // Otherwise writing one candidate's name could mean another, who wouldn't get their reply.
 pub fn Change.keeps_namesakes_apart(self) -> Bool {
   @after.elections.all_changes(@before.elections, (_, old_row, new_row) => {

@@ -68,6 +68,10 @@ pub State is saved_state.Stored {
     kept_terms = tx.keeps_rule("the terms are fixed once the campaign opens", change.keeps_terms())
     proved require kept_terms
 
+    kept_notice =
+      tx.keeps_rule("a campaign is cut short only with notice", change.gives_notice_of_closing())
+    proved require kept_notice
+
     kept_apart =
       tx.keeps_rule("the names on a ballot can be told apart", change.keeps_namesakes_apart())
     proved require kept_apart

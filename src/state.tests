@@ -141,6 +141,16 @@ test "the terms are fixed once the campaign opens" {
     .contains(rule)
 }
 
+test "a campaign is cut short only with a day's notice" {
+  (was, to, is_fair) =
+    each((99h, 24h, true), (99h, 24h - 1ms, false), (2h, 1h, false), (2h, 3h, true))
+  var before = sample_state()
+  edit_election(edit before, it => it.closes_at = noon + was)
+  expect broken_from(before, "olive", :officer, noon, db => move_closing(edit db, noon + to))
+    == if is_fair { "" } else { "a campaign is cut short only with notice" }
+  expect broken_by_officer(db => _ = db.elections.update("next", it => it.closes_at -= 1m)) == ""
+}
+
 test "the names on a ballot can be told apart" {
   rule = "the names on a ballot can be told apart"
   var before = sample_state()
