@@ -6,9 +6,6 @@ The brief is silent on these. Each says what the app does today.
 - **Who finds a disguised name?** The officer, on appeal. "#stoppriya", "P r i y a", a Cyrillic
   lookalike letter, and a name with an ending on it, as in Korean, give no reply by themselves. Nor
   does "Priya", if the ballot has "PriyaRaman". A looser match would give replies for innocent words.
-- **May an officer end the campaign with no notice?** Yes, by moving the closing time to a moment
-  from now. That's on the record, but whoever was saving their words loses them. The alternative is
-  a day's notice. An officer can also reword an election's title and description, off the record.
 - **Does a granted reply get its own day to be used?** No. One that's granted in the last minute has
   a minute, and voters are then told that it wasn't used. The alternative is a day from each grant.
 - **May a candidate campaign in another election's forum?** Nothing stops them. Their questions there
@@ -57,6 +54,7 @@ The brief is silent on these. Each says what the app does today.
     both need an initial, or the like.
 20. Swapping the space between two words for a capital after a small letter never makes them count
     as one.
+21. Nobody's time to answer is cut short with less than a day's notice.
 
 ## Who may see and do what
 - **A visitor** can only sign in or join.
@@ -98,11 +96,15 @@ The brief is silent on these. Each says what the app does today.
   each election, counting any that were removed.
 - Free replies, appeals and grants go on for 24 hours after answers close, so that a last-minute
   attack can be answered.
-- The closing time can be moved to any time in the next year, until it has passed.
+- The closing time can be moved to any time in the next year, until it has passed. Once the campaign
+  is open, it can be brought forward only to a time that's at least 24 hours away. It can be put
+  later by any amount.
+- An officer may reword an election's title and description at any time, off the record.
 - A removed question's text is hidden and it takes no more answers. Its answers and their replies
   stay, and it isn't counted as answered or skipped.
 - An election can be discarded until it opens, and not after.
 - Answers are shown in the order that they were posted, and candidates in alphabetical order.
 - A candidate can delete their words even after the election has closed.
 - A rival may appeal once about each answer. An officer can still grant a reply after declining.
-- A candidate is emailed when they get a free reply.
+- A candidate is emailed when they get a free reply, and whenever their open campaign's closing time
+  moves. That mail gives the new time in UTC.

@@ -38,7 +38,7 @@ Admins appoint more officers under **People**, and can demote or disable each ot
 - Only that rival can use it, and only once. It isn't longer than the answer, it costs nothing, it
   gives nobody another, and it's never removed.
 - The allowance and the ballot don't change once the campaign opens, and the closing time isn't
-  moved into the past. No officer is put on a ballot.
+  moved into the past, or brought forward to less than a day away. No officer is put on a ballot.
 - Nobody is added to a ballot without their name being compared with each of the others. That the
   comparison stops one name from hiding another is only tested.
 - Each opening, moved closing time, removed question and grant is saved with an entry on the
@@ -86,7 +86,7 @@ proved only for `people.set_role`.
 - That no query or mutation gives away an email address, an appeal, a deleted answer, or who asked
   an unsigned question or backed one, even by a count or a refusal. Whoever runs the server can
   still find those in its data.
-- That each rival is emailed, and the limits on questions and appeals.
+- That candidates are emailed about a free reply or a moved closing time, and the limits on questions and appeals.
 - That a disabled account isn't put on a ballot.
 - Everything on the page, including that a reply is drawn directly beneath its answer, and that a
   post's letters are drawn in order, in no more paragraphs than it has words.

@@ -4,6 +4,7 @@ import server/backend { Now, Staff, Tx, User }
 import ../share/naming { Nameable }
 import ./access
 import ./ballot
+import ./closing_mail
 import ./record
 import ./rows { About, Allowance, Election, Title }
 import ./standings { Standing }
@@ -94,16 +95,20 @@ export mutation change(
     fail calls.forbidden("The campaign has opened, so the allowance is fixed.")
   }
 
+  changed = Election { ..saved, title, about, allowance, closes_at }
   if closes_at != saved.closes_at {
     if saved.has_opened and saved.closes_at <= tx.now {
       fail calls.forbidden("Answers have closed, and can't be reopened.")
     }
 
     check_closing_time(closes_at, tx.now)
-    if saved.has_opened { record.add(edit db, edit tx, id, :moved_closing(closes_at)) }
+    if saved.has_opened {
+      check_notice(saved.closes_at, closes_at, tx.now)
+      record.add(edit db, edit tx, id, :moved_closing(closes_at))
+      closing_mail.queue(edit tx, id, changed)
+    }
   }
 
-  changed = Election { ..saved, title, about, allowance, closes_at }
   db.elections.put(id, changed)
   Settings(changed)
 }
@@ -124,5 +129,17 @@ fn check_closing_time(closes_at: Moment, now: Moment) {
 
   if closes_at > now + longest_campaign {
     fail calls.invalid("Choose a closing time within the next year.", field: "closes_at")
+  }
+}
+
+// A candidate who is saving their words needs time to spend them.
+const least_notice = 24h
+
+fn check_notice(was: Moment, closes_at: Moment, now: Moment) {
+  if closes_at < was and closes_at < now + least_notice {
+    fail calls.invalid(
+      "The closing time can be brought forward only to at least 24 hours from now.",
+      field: "closes_at",
+    )
   }
 }

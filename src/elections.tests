@@ -96,6 +96,23 @@ test "in the last day, the closing time can only be put later, and a new title s
   })
 }
 
+test "the officer's desk says why a closing time is too soon, and still saves a title"
+    with test_tabs {
+  play(() => {
+    race = opened()
+    race.change(president(closes_at: march(8) + 30s))  // The field doesn't show seconds.
+    wait(24h * 7 + 1h)
+    (since, tab) = (checkpoint(), race.officer.open_tab("/elections/{race.id}/office"))
+    tab.type("Title", "Chair")
+    tab.click("Save settings")
+    expect tab.texts(css("h1")) == ["Chair"]
+    tab.type("Answers close", "2027-03-08T11:00")
+    tab.click("Save settings")
+    expect tab.has_text(css("main"), "only to at least 24 hours from now.")
+    expect tab.has_text(css(".phase"), "12:00 PM") and mail_counts(since) == [0, 0, 0]
+  })
+}
+
 test "an election can be discarded until it opens" with test_tabs {
   play(() => {
     race = opened()

@@ -1,10 +1,8 @@
 // Tells a rival that they have a free reply, since one that they don't know of is no use to them.
-import error
 import json { Json }
-import smtp
 import server/backend { Tx }
 import server/jobs
-import server/mail
+import ./candidate_mail
 import ./mail_settings { Mailer }
 import ./rows { Answer }
 import ./state { database }
@@ -42,18 +40,7 @@ pub fn send_queued() {
 
 fn send(mailer: Mailer, site_url: Href, job: jobs.Job<Notice>) {
   notice = job.value
-  rival = database.members().get(notice.rival_id) else return
-  if rival.disabled { return }
-  address =
-    smtp.Address.parse_international(rival.name) else fail jobs.give_up(error.other("bad address"))
-
   link: Href = "{site_url}/elections/{notice.election_id}/questions/{notice.question_id}"
-  message = smtp.Mail {
-    sender: smtp.Mailbox { name: "Equal Words", address: mailer.sender },
-    to: [smtp.Mailbox { name: "", address }],
-    subject: "You have a free reply",
-    text: "A rival's answer has given you a free reply of up to {notice.words.with_noun("word", "words")}.\n\n{link}\n",
-  }
-
-  jobs.require_sent(mail.try_send_smtp(mailer.relay, job.idempotency_key, message))
+  text = "A rival's answer has given you a free reply of up to {notice.words.with_noun("word", "words")}.\n\n{link}\n"
+  candidate_mail.send(mailer, job.idempotency_key, notice.rival_id, "You have a free reply", text)
 }

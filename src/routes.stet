@@ -6,6 +6,7 @@ import ./account_mail
 import ./answers
 import ./appeals
 import ./ballot
+import ./closing_mail
 import ./elections
 import ./people
 import ./profiles
@@ -40,6 +41,7 @@ pub fn add(edit router: backend.Router) {
   backend.add_sign_out(edit router, database)
   router.background(() => account_mail.send_codes(database))
   router.background(() => account_mail.send_links(database))
+  router.background(() => closing_mail.send_queued())
   router.background(() => reply_mail.send_queued())
 }
 

@@ -1,0 +1,24 @@
+// Sends one mail to a candidate, for the queues in reply_mail.stet and closing_mail.stet.
+import error
+import smtp
+import server/jobs
+import server/mail
+import ./mail_settings { Mailer }
+import ./state { database }
+
+// `key` is the job's, so every try has to send the same mail.
+pub fn send(mailer: Mailer, key: Str, candidate_id: Str, subject: Str, text: Str) {
+  candidate = database.members().get(candidate_id) else return
+  if candidate.disabled { return }
+  address = smtp.Address.parse_international(candidate.name)
+    else fail jobs.give_up(error.other("bad address"))
+
+  message = smtp.Mail {
+    sender: smtp.Mailbox { name: "Equal Words", address: mailer.sender },
+    to: [smtp.Mailbox { name: "", address }],
+    subject,
+    text,
+  }
+
+  jobs.require_sent(mail.try_send_smtp(mailer.relay, key, message))
+}

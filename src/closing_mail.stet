@@ -1,0 +1,63 @@
+// Tells the candidates that the closing time has moved, so that nobody is left with unspent words.
+import json { Json }
+import time
+import server/backend { Tx }
+import server/jobs
+import ./candidate_mail
+import ./mail_settings { Mailer }
+import ./rows { Election }
+import ./state { database }
+
+// Mails may arrive late or out of order, so each says when its move was made.
+data Notice { candidate_id: Text, election_id: Text, title: Text, moved_at: Moment, to: Moment }
+
+Notice is Json { is_saved = true }
+
+data Notices {}
+
+Notices is jobs.Queue {
+  name = "closing_notices"
+  Value = Notice
+}
+
+// The jobs are saved along with the new time, so a crash can't lose them.
+pub fn queue(edit tx: Tx, election_id: Str, election: Election) {
+  for candidate in election.ballot {
+    notice = Notice {
+      candidate_id: candidate.id,
+      election_id,
+      title: election.title,
+      moved_at: tx.now,
+      to: election.closes_at,
+    }
+
+    Notices {}.add(edit tx, candidate.id, notice)
+  }
+}
+
+// Runs until the server stops. account_mail logs what's wrong with the settings.
+pub fn send_queued() {
+  mailer = mail_settings.mailer() catch _ { return }
+  site_url = mail_settings.site_url() catch _ { return }
+  Notices {}.run_calls(database, :one_peer, job => send(mailer, site_url, job))
+}
+
+fn send(mailer: Mailer, site_url: Href, job: jobs.Job<Notice>) {
+  Notice { candidate_id, election_id, title, moved_at, to } = job.value
+  link: Href = "{site_url}/elections/{election_id}"
+  text = """
+    Answers in {title} now close on {in_utc(to)}.
+
+    An officer moved that on {in_utc(moved_at)}. The election's page has the latest time, in your own time zone.
+
+    {link}
+
+    """
+  candidate_mail.send(mailer, job.idempotency_key, candidate_id, "The closing time has moved", text)
+}
+
+// The server doesn't know where its readers are.
+fn in_utc(at: Moment) -> Text {
+  clock = time.time_of_day(at)
+  "{time.date(at)} at {clock.hour.zero_pad(2)}:{clock.minute.zero_pad(2)} UTC"
+}
