@@ -14,6 +14,8 @@ import ./threads
 // Noon on a day of March 2027. Scenes start on the 1st, just after 09:00 UTC.
 pub fn march(day: Int) -> Moment { Moment.from_seconds(1_803_902_400) + 24h * (day - 1) }
 
+pub fn wait_until(at: Moment) { wait(at - Clock.now()) }
+
 pub fn president(allowance: Allowance = 20, closes_at: Moment = march(8)) -> Settings {
   Settings { title: "President", about: "", allowance, closes_at }
 }
