@@ -183,9 +183,20 @@ pub fn own_right(db: State, user: User, answer_id: Str) -> Right {
 }
 
 pub fn right_to_use(db: State, user: User, answer_id: Str, now: Moment) -> Right {
+  // Nothing but its deadline stands between a rival and their unused reply.
+  claim succeeds
+    == (db.rights.row((answer_id, user.id)) is some(saved)
+      and saved.reply is none
+      and db.elections.row(saved.election_id) is some(held)
+      and held.has_opened
+      and now < saved.due_at(held))
+
   right = own_right(db, user, answer_id)
   if right.reply is not none { fail calls.forbidden("You've already used this free reply.") }
-  check_takes_replies(db, right.election_id, now)
+  if not right.is_outstanding(election(db, right.election_id), now) {
+    fail calls.forbidden("Free replies have closed.")
+  }
+
   right
 }
 

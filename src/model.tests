@@ -3,7 +3,7 @@
 import server/scenarios { TestClient, wait }
 import ./account { joined }
 import ./answers
-import ./campaign { Campaign, filler, opened }
+import ./campaign { Campaign, filler, march, opened, wait_until }
 import ./elections
 import ./main { play }
 import ./profiles
@@ -30,7 +30,9 @@ const first_names: List<Text> = ["Ann", "Bo", "Cy"]
 fn Draft.text(self) -> Text { "{first_names[@name]} {filler(@padding)}" }
 
 type RightState = absent | unused | used(text: Text)
-type Stage = answering | replying | over
+
+// In `overtime`, only a reply that was granted after answers closed can still be used.
+type Stage = answering | replying | overtime | over
 
 data Said {
   id: Text,
@@ -40,6 +42,7 @@ data Said {
   length: Int,
   is_deleted: Bool = false,
   rights: List<RightState> = [:absent, :absent, :absent],
+  granted_late: List<Seat> = [],
 }
 
 data Model {
@@ -79,15 +82,23 @@ fn Model.delete(edit self, by: Seat, at: Int) {
 }
 
 fn Model.grant(edit self, to: Seat, at: Int) {
-  is_fair = @stage is not :over and @said[at].by != to and @said[at].rights[to] is :absent
+  if @stage is :replying { wait(1m) }  // so that its day ends after the usual deadline
+  is_fair = @stage is :answering | :replying
+    and @said[at].by != to
+    and @said[at].rights[to] is :absent
   reply = @race.officer.post_call(Server.replies.grant(@said[at].id, @id(to), "Implied"))
-  if accepted(reply.status(), is_fair) { @said[at].rights[to] = :unused }
+  if not accepted(reply.status(), is_fair) { return }
+  @said[at].rights[to] = :unused
+  if @stage is :replying { @said[at].granted_late.push(to) }
+}
+
+fn Model.may_reply(self, by: Seat, said: Said) -> Bool {
+  said.rights[by] is :unused
+    and (@stage is :answering | :replying or (@stage is :overtime and said.granted_late.has(by)))
 }
 
 fn Model.reply(edit self, by: Seat, at: Int, draft: Draft) {
-  is_fair = @stage is not :over
-    and @said[at].rights[by] is :unused
-    and draft.padding + 1 <= @said[at].length
+  is_fair = @may_reply(by, @said[at]) and draft.padding + 1 <= @said[at].length
   reply = @client(by).post_call(Server.replies.post(@said[at].id, draft.text()))
   if accepted(reply.status(), is_fair) { @said[at].rights[by] = :used(draft.text().trim()) }
 }
@@ -151,10 +162,10 @@ fn Model.check_answers(self, shown: [ShownAnswer], said: [Said]) {
   }
 }
 
-// How many of the steps come after a question is removed, after answers close, and after replies
-// do.
+// How many of the steps come after a question is removed, after answers close, after replies do,
+// and after the last grant has run out.
 type Late = Int where 0 <= it <= 20
-data Timetable { removal: Late, closing: Late, end: Late }
+data Timetable { removal: Late, closing: Late, end: Late, last: Late }
 
 fn Model.keep_to(edit self, timetable: Timetable, steps_left: Int) {
   if steps_left == timetable.removal {
@@ -163,12 +174,17 @@ fn Model.keep_to(edit self, timetable: Timetable, steps_left: Int) {
   }
 
   if steps_left == timetable.closing {
-    wait(24h * 7 + 3h)
+    wait_until(march(8))
     @stage = :replying
   }
 
   if steps_left == timetable.end and @stage is :replying {
-    wait(24h)
+    wait_until(march(9))
+    @stage = :overtime
+  }
+
+  if steps_left == timetable.last and @stage is :overtime {
+    wait(1h)
     @stage = :over
   }
 }

@@ -145,6 +145,13 @@ pub data Right { election_id: Text, grounds: Grounds = :named, reply: Post? = no
 
 pub type Grounds = named | granted(reason: Reason)
 
+pub fn Right.due_at(self, election: Election) -> Moment { election.closes_at + time_to_reply }
+
+// Whether the reply may still come.
+pub fn Right.is_outstanding(self, election: Election, now: Moment) -> Bool {
+  @reply is none and election.has_opened and now < @due_at(election)
+}
+
 pub data RightIndexes { rival: store.Index<(Text, Text)> }  // with the election first
 
 pub RightIndexes is store.Indexes<(Text, Text), Right> {

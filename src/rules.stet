@@ -233,13 +233,25 @@ fn Change.may_grant(self, election_id: Str, rival_id: Str) -> Bool {
     and @before.elections.get(election_id)?.has_candidate(rival_id) == true
 }
 
+pub fn Change.gives_a_day_to_reply(self) -> Bool {
+  @after.rights.all_changes(@before.rights, (_, old_row, new_row) => {
+    if old_row is not none { return true }
+    right = new_row else return true
+    @after.elections.get(right.election_id) is some(election)
+      and election.has_opened
+      and right.due_at(election) >= @now + 24h
+  })
+}
+
 // All that can happen to a right is that its rival replies, and perhaps deletes the reply.
 pub fn Change.keeps_rights(self) -> Bool {
   @after.rights.all_changes(@before.rights, (key, old_row, new_row) => {
     was = old_row else return true
     reply = new_row?.reply else return false
     is_next_step = match was.reply {
-      none => @is_fresh_and_counted(reply) and @takes_replies(was.election_id)
+      none => @is_fresh_and_counted(reply)
+        and @before.elections.get(was.election_id) is some(election)
+        and was.is_outstanding(election, @now)
       some(earlier) => reply == earlier.deleted()
     }
 

@@ -124,6 +124,9 @@ pub State is saved_state.Stored {
     kept_earning = tx.keeps_rule("a right of reply has to be earned", change.adds_rights_fairly())
     proved require kept_earning
 
+    kept_day = tx.keeps_rule("a new free reply lasts for a day", change.gives_a_day_to_reply())
+    proved require kept_day
+
     kept_rights = tx.keeps_rule("only its rival uses a right, and only once", change.keeps_rights())
     proved require kept_rights
 
