@@ -6,8 +6,6 @@ The brief is silent on these. Each says what the app does today.
 - **Who finds a disguised name?** The officer, on appeal. "#stoppriya", "P r i y a", a Cyrillic
   lookalike letter, and a name with an ending on it, as in Korean, give no reply by themselves. Nor
   does "Priya", if the ballot has "PriyaRaman". A looser match would give replies for innocent words.
-- **Does a granted reply get its own day to be used?** No. One that's granted in the last minute has
-  a minute, and voters are then told that it wasn't used. The alternative is a day from each grant.
 - **May a candidate campaign in another election's forum?** Nothing stops them. Their questions there
   cost nothing, and give their own rivals no reply. The alternative is to bar a candidate from asking
   in any election while they stand.
@@ -42,19 +40,20 @@ The brief is silent on these. Each says what the app does today.
 11. Nothing is answered before the campaign opens or after it closes, and a removed question isn't
     answered at all.
 12. Nobody is the officer of an election that they stand in. An officer can't be put on a ballot,
-    and a candidate can't be made an officer until their election is over.
+    and a candidate can't be made an officer until their election is over for them.
 13. A candidate can't get free words by asking a question in their own election, and can't back one.
 14. Each opening, moved closing time, removed question and grant goes on the officers' public
     record, and nothing else does. The record is only ever added to.
 15. The copy that's kept of a deleted answer is just what its author posted.
 16. Voters are shown every candidate's remaining words and skipped questions, as they're saved.
 17. A free reply is shown to everyone, directly beneath its own answer.
-18. Nobody's account is disabled while they're on a ballot, until that election is over.
+18. Nobody's account is disabled while they're on a ballot, until that election is over for them.
 19. Of any two names that are put on a ballot, each has a part that the other lacks. So two Sam Lees
     both need an initial, or the like.
 20. Swapping the space between two words for a capital after a small letter never makes them count
     as one.
 21. Nobody's time to answer is cut short with less than a day's notice.
+22. Every new free reply, whether named or granted, can be used for at least a day.
 
 ## Who may see and do what
 - **A visitor** can only sign in or join.
@@ -95,7 +94,11 @@ The brief is silent on these. Each says what the app does today.
 - Questions can be asked only while the campaign is open. A student may ask ten in
   each election, counting any that were removed.
 - Free replies, appeals and grants go on for 24 hours after answers close, so that a last-minute
-  attack can be answered.
+  attack can be answered. A granted reply can be used until then, or for 24 hours from its grant if
+  that's later. The rival is shown that deadline, and voters are told that the reply may still come.
+  It extends nothing else. One that an older version granted has only the usual deadline.
+- An election is over for a candidate 24 hours after its answers close, unless they have a granted
+  reply that they can still use. Then it's over when they use that, or its time runs out.
 - The closing time can be moved to any time in the next year, until it has passed. Once the campaign
   is open, it can be brought forward only to a time that's at least 24 hours away. It can be put
   later by any amount.

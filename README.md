@@ -37,6 +37,8 @@ Admins appoint more officers under **People**, and can demote or disable each ot
   officer who isn't standing in that election. Nobody gets one who isn't on the ballot.
 - Only that rival can use it, and only once. It isn't longer than the answer, it costs nothing, it
   gives nobody another, and it's never removed.
+- A new free reply isn't due for at least a day, whether it's named or granted, and moving the
+  closing time doesn't take that day away. None is used after it's due.
 - The allowance and the ballot don't change once the campaign opens, and the closing time isn't
   moved into the past, or brought forward to less than a day away. No officer is put on a ballot.
 - Nobody is added to a ballot without their name being compared with each of the others. That the
@@ -46,8 +48,8 @@ Admins appoint more officers under **People**, and can demote or disable each ot
   were of those, an entry's opening or closing time is true, and no entry is changed or removed.
 - Deleting an answer keeps a copy of exactly its text, which belongs to its author and never changes.
 
-**Accounts.** Nobody can disable a candidate's account until the last free reply in their election
-is due.
+**Accounts.** Nobody can disable a candidate's account until a day after answers close, or while
+they have a free reply that they can still use.
 
 **Words and names.**
 - A text costs its words as NOTES.md defines them, or a word for each full ten characters if that's
@@ -72,7 +74,7 @@ cover the calls that return, and the changes that this version makes. Of older d
 only that the words spent add up, and that each answer's question is in its election.
 
 ## What's checked as it runs
-That no candidate is made an officer before their election is over is tested on every change. It's
+That no candidate is made an officer before their election is over for them is tested on every change. It's
 proved only for `people.set_role`.
 
 ## What's only tested

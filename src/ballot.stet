@@ -7,7 +7,8 @@ import ./access
 import ./account
 import ./elections
 import ./record
-import ./rows { Candidate, Nicknames, UserName }
+import ./replies
+import ./rows { Candidate, Election, Nicknames, UserName }
 import ./state { database, State }
 
 pub data Student { id: Text, name: Text, email: Text }
@@ -89,4 +90,47 @@ export mutation open(_: Staff, edit db: State, edit tx: Tx, election_id: Text, s
   election.has_opened = true
   record.add(edit db, edit tx, election_id, :opened(election.closes_at))
   db.elections.put(election_id, election)
+}
+
+// ## When a candidate stops being one
+
+// Whether they're on the ballot of an election that isn't over for them, even if it hasn't opened.
+pub fn is_standing(db: State, user_id: Str, now: Moment) -> Bool {
+  claim result == not has_no_campaign(db, user_id, now)
+
+  db.elections.all().to_list().any(((id, election)) => stands_in(db, id, election, user_id, now))
+}
+
+fn stands_in(db: State, election_id: Str, election: Election, user_id: Str, now: Moment) -> Bool {
+  claim result
+    == (election.has_candidate(user_id)
+      and not is_over_for(db, election_id, election, user_id, now))
+
+  election.has_candidate(user_id)
+    and (election.phase(now) is not :closed
+      or not replies.outstanding(db, election_id, election, user_id, now).is_empty())
+}
+
+// Whether every election whose ballot they're on is over for them.
+pub spec fn has_no_campaign(db: State, user_id: Str, now: Moment) -> Bool {
+  every election_id: Text {
+    if db.elections.row(election_id) is some(election) and election.has_candidate(user_id) {
+      is_over_for(db, election_id, election, user_id, now)
+    }
+  }
+}
+
+// Answers closed a day ago, and each of their free replies has been used or is past due.
+spec fn is_over_for(
+  db: State,
+  election_id: Str,
+  election: Election,
+  user_id: Str,
+  now: Moment,
+) -> Bool {
+  election.has_opened and election.closes_at <= now - 24h and every answer_id: Text {
+    if db.rights.row((answer_id, user_id)) is some(right) and right.election_id == election_id {
+      right.reply is not none or right.due_at(election) <= now
+    }
+  }
 }

@@ -6,6 +6,7 @@ import ./access
 import ./ballot
 import ./closing_mail
 import ./record
+import ./replies
 import ./rows { About, Allowance, Election, Title }
 import ./standings { Standing }
 import ./state { State }
@@ -68,10 +69,17 @@ export query one(_: User, db: State, now: Now, id: Text) -> Overview {
   overview(db, now, id)
 }
 
-pub data Me { id: Text, part: Part }
+// `replies_due` has the deadline of each free reply that they can still use, soonest first.
+pub data Me { id: Text, part: Part, replies_due: List<Moment> }
 
-export query me(user: User, db: State, election_id: Text) -> Me {
-  Me { id: user.id, part: access.part_of(db, user, election_id) }
+export query me(user: User, db: State, now: Now, election_id: Text) -> Me {
+  election = access.election(db, election_id)
+  rights = replies.outstanding(db, election_id, election, user.id, now)
+  Me {
+    id: user.id,
+    part: access.part_of(db, user, election_id),
+    replies_due: rights.map(right => right.due_at(election)).sorted(),
+  }
 }
 
 export mutation create(_: Staff, edit db: State, edit tx: Tx, settings: Settings) -> Text {

@@ -83,9 +83,8 @@ fn Model.delete(edit self, by: Seat, at: Int) {
 
 fn Model.grant(edit self, to: Seat, at: Int) {
   if @stage is :replying { wait(1m) }  // so that its day ends after the usual deadline
-  is_fair = @stage is :answering | :replying
-    and @said[at].by != to
-    and @said[at].rights[to] is :absent
+  is_fair =
+    @stage is :answering | :replying and @said[at].by != to and @said[at].rights[to] is :absent
   reply = @race.officer.post_call(Server.replies.grant(@said[at].id, @id(to), "Implied"))
   if not accepted(reply.status(), is_fair) { return }
   @said[at].rights[to] = :unused

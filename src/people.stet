@@ -11,6 +11,7 @@ import server/password_reset
 import ./account
 import ./account { UserName }
 import ./account_mail
+import ./ballot
 import ./roles
 import ./roles { Role }
 import ./state { database, State }
@@ -76,12 +77,12 @@ export mutation withdraw(staff: Staff, edit db: State, edit tx: Tx, id: Text) {
 }
 
 export mutation set_role(staff: Staff, edit db: State, edit tx: Tx, id: Text, role: Role) {
-  // A candidate isn't made an officer until the last free reply in their election is due.
-  claim if succeeds and role is not :student { has_no_campaign(db, id, (old tx).now) }
+  // A candidate isn't made an officer until their election is over for them.
+  claim if succeeds and role is not :student { ballot.has_no_campaign(db, id, (old tx).now) }
 
   roles.check_at_least(staff.role, :admin)
 
-  if role is not :student and is_standing(db, id, tx.now) {
+  if role is not :student and ballot.is_standing(db, id, tx.now) {
     fail calls.forbidden("They're a candidate, so they can't be an officer until that's over.")
   }
 
@@ -97,29 +98,16 @@ export mutation set_disabled(
   is_disabled: Bool,
 ) {
   // Nobody is shut out while they may still have words or a free reply to use.
-  claim if succeeds and is_disabled { has_no_campaign(db, id, (old tx).now) }
+  claim if succeeds and is_disabled { ballot.has_no_campaign(db, id, (old tx).now) }
   claim before members.disable(_, disabled_id, _, _) { is_disabled and disabled_id == id }
 
   if is_disabled {
-    if is_standing(db, id, tx.now) {
+    if ballot.is_standing(db, id, tx.now) {
       fail calls.forbidden("They're a candidate, so they can't be disabled until that's over.")
     }
 
     members.disable(edit tx, id, members.as_staff(staff), database)
   } else {
     members.enable(edit tx, id, members.as_staff(staff), database)
-  }
-}
-
-fn is_standing(db: State, user_id: Str, now: Moment) -> Bool {
-  db.elections.all().values().any(it => it.has_candidate(user_id) and it.phase(now) is not :closed)
-}
-
-// Whether the last free reply is past due in every election whose ballot they're on.
-spec fn has_no_campaign(db: State, user_id: Str, now: Moment) -> Bool {
-  every election_id: Text {
-    if db.elections.row(election_id) is some(election) and election.has_candidate(user_id) {
-      election.has_opened and election.closes_at <= now - 24h
-    }
   }
 }

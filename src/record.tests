@@ -132,6 +132,20 @@ test "a late grant keeps the election going for its rival, and for nobody else" 
   })
 }
 
+test "a reply that's granted early lasts until the usual deadline, even if that moves" {
+  play(() => {
+    race = opened()
+    attack = race.ann.answer(race.ask(), "Some people lie")
+    for id in [race.bo.id, race.cy.id] { race.grant(attack, id) }
+    day = each(4, 10)
+    race.change(president(closes_at: march(day)))
+    wait_until(march(day + 1) - 1m)
+    race.bo.reply(attack, "Not I")
+    wait(2m)
+    expect race.cy.reply(attack, "Nor I") fails e and e.message == "Free replies have closed."
+  })
+}
+
 test "voters are told that a late grant's reply may still come" with test_tabs {
   play(() => {
     race = opened()
@@ -165,5 +179,16 @@ test "a rival is reminded of just the replies that they can still use, and shown
     tab.click("Post reply")
     tab.click("Use it")
     expect tab.is_visible("Free reply · 3 of 4") and tab.count(css(".reminder")) == 0
+  })
+}
+
+test "a rival with two deadlines is reminded of the sooner" with test_tabs {
+  play(() => {
+    race = opened()
+    (_, hint) = (race.cy.answer(race.ask(), "Bo is wrong"), race.ann.answer(race.ask(), "Hm"))
+    wait_until(march(8) + 6h)
+    race.grant(hint, race.bo.id)
+    expect race.bo.client.open_tab("/elections/{race.id}").texts(css(".reminder"))
+      == ["You have 2 free replies to use, the first by Mar 9, 2027, 12:00 PM."]
   })
 }

@@ -7,7 +7,7 @@ import ./ballot
 import ./posts
 import ./record
 import ./reply_mail
-import ./rows { Answer, Grant, PostText, Reason, Right }
+import ./rows { Answer, Election, Grant, PostText, Reason, Right }
 import ./state { State }
 
 pub fn rivals_named_in(db: State, answer: Answer) -> List<Text> {
@@ -35,6 +35,18 @@ pub fn rivals_without_a_right(db: State, answer_id: Str) -> List<Text> {
   candidate_ids.filter(id => id != answer.author_id and not db.rights.has((answer_id, id)))
 }
 
+// The rights that one rival can still use in an election.
+pub fn outstanding(
+  db: State,
+  election_id: Str,
+  election: Election,
+  rival_id: Str,
+  now: Moment,
+) -> List<Right> {
+  theirs = db.rights.all_with_key(it => it.rival, (election_id, rival_id)).values()
+  theirs.filter(right => right.is_outstanding(election, now))
+}
+
 // For an attack that names nobody. The reason is public.
 export mutation grant(
   _: Staff,
@@ -56,7 +68,8 @@ export mutation grant(
     fail calls.invalid("They already have a free reply to this answer.")
   }
 
-  db.rights.insert((answer_id, rival_id), Right { election_id, grounds: :granted(reason) })
+  right = Right { election_id, grounds: :granted(reason), granted_at: tx.now }
+  db.rights.insert((answer_id, rival_id), right)
   granted = Grant { question_id, author_id, rival_id, reason }
   record.add(edit db, edit tx, election_id, :granted(granted))
   reply_mail.queue(edit tx, rival_id, answer)

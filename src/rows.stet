@@ -141,11 +141,29 @@ pub AnswerIndexes is store.Indexes<Text, Answer> {
 
 // One rival's right of reply to one answer. Replies are saved here and not among the answers, and a
 // right is only ever to an answer, so there's no way to hold a right of reply to a reply.
-pub data Right { election_id: Text, grounds: Grounds = :named, reply: Post? = none }
+pub data Right {
+  election_id: Text,
+  grounds: Grounds = :named,
+  reply: Post? = none,
+  // Older versions didn't save this, so theirs have the usual deadline.
+  granted_at: Moment? = none,
+}
 
 pub type Grounds = named | granted(reason: Reason)
 
-pub fn Right.due_at(self, election: Election) -> Moment { election.closes_at + time_to_reply }
+// This isn't saved, since the closing time can move.
+pub fn Right.due_at(self, election: Election) -> Moment {
+  spec usual = election.closes_at + 24h
+  claim result == if @granted_at is some(at) and at + 24h > usual { at + 24h } else { usual }
+
+  max(election.closes_at, @granted_at else election.closes_at) + time_to_reply
+}
+
+// So a closing time that moves with the notice that the rules ask for leaves every reply its day.
+pub proof fn moving_leaves_a_day(right: Right, was: Election, moved: Election, now: Moment) {
+  require moved.closes_at >= min(was.closes_at, now + 24h)
+  claim right.due_at(moved) >= min(right.due_at(was), now + 24h)
+}
 
 // Whether the reply may still come.
 pub fn Right.is_outstanding(self, election: Election, now: Moment) -> Bool {

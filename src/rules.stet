@@ -5,6 +5,7 @@ import server/members { Members }
 import server/private_rows { Private }
 import ../share/naming
 import ../share/words
+import ./ballot
 import ./replies
 import ./roles { Role }
 import ./rows { Answer, Decision, DeletedText, Grant, Post, Question, Right }
@@ -80,14 +81,11 @@ pub fn Change.keeps_officers_off_ballots(self, accounts: Members) -> Bool {
   })
 }
 
-// Nor is a candidate made one, until the last free reply is due. A role is seldom given, so this
+// Nor is a candidate made one, until their last free reply is due. A role is seldom given, so this
 // can afford to read every election.
 pub fn Change.keeps_candidates_out_of_office(self, accounts: Members) -> Bool {
   accounts.new_roles().all(given => {
-    given.role < Role.officer.rank() or @after.elections.all().values().all(election => {
-      not election.has_candidate(given.id)
-        or (election.has_opened and not election.takes_replies(@now))
-    })
+    given.role < Role.officer.rank() or not ballot.is_standing(@after, given.id, @now)
   })
 }
 
@@ -215,9 +213,10 @@ pub fn Change.adds_rights_fairly(self) -> Bool {
     (answer_id, rival_id) = key
     answer = @after.answers.get(answer_id) else return false
     is_earned = match right.grounds {
-      :named => not @before.answers.has(answer_id)
+      :named => right.granted_at is none
+        and not @before.answers.has(answer_id)
         and replies.rivals_named_in(@before, answer).has(rival_id)
-      :granted(_) => @may_grant(answer.election_id, rival_id)
+      :granted(_) => right.granted_at == @now and @may_grant(answer.election_id, rival_id)
     }
 
     is_earned

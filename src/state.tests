@@ -198,6 +198,17 @@ test "no candidate is made an officer until their election is over" {
     == if is_fair { "" } else { "no candidate is made an officer" }
 }
 
+test "nor is a candidate made an officer while a granted reply may still come" {
+  (at, is_fair) = each((noon + 23h, false), (noon + 24h, true))
+  var (tx, id) = with_new_account(at)
+  var before = on_the_last_day()
+  nominate(edit before, "president", id)
+  grant_in_secret(edit before, id)
+  give_role(edit tx, id, :officer)
+  expect broken_in(edit tx, before, _ => {})
+    == if is_fair { "" } else { "no candidate is made an officer" }
+}
+
 test "students ask questions, and candidates don't" {
   rule = "students ask questions"
   expect broken_by("tom", db => db.questions.put("new", question_by("tom"))) == ""
@@ -407,6 +418,7 @@ fn grant_in_secret(edit db: State, rival_id: Str) {
   db.rights.put(("first", rival_id), Right {
     election_id: "president",
     grounds: :granted("Implied"),
+    granted_at: noon,
   })
 }
 
@@ -417,6 +429,51 @@ test "only an officer grants a right, to a rival, while replies are open" {
   expect broken_by("cy", :officer, db => force_grant(edit db, "cy")).contains(rule)
   expect broken_by_officer(db => force_grant(edit db, each("ann", "sue"))).contains(rule)
   expect broken_by_officer(noon + 25h, db => force_grant(edit db, "cy")).contains(rule)
+}
+
+// Answers closed at 1 o'clock yesterday, so there's an hour left for grants.
+fn on_the_last_day() -> State {
+  var sample = sample_state()
+  edit_election(edit sample, it => it.closes_at -= 24h)
+  sample
+}
+
+test "a grant's day starts when it's made, and a rival who is named gets no extra time" {
+  before = on_the_last_day()
+  expect broken_from(before, "olive", :officer, noon, db => force_grant(edit db, "cy")) == ""
+  for at in [none, some(noon - 1ms), some(noon + 1ms)] {
+    expect broken_from(before, "olive", :officer, noon, db => {
+      force_grant(edit db, "cy")
+      _ = db.rights.update(("first", "cy"), it => it.granted_at = at)
+    }).contains("has to be earned")
+  }
+
+  expect broken_by("ann", db => {
+    force_answer(edit db, "new", "ann", "gym", "Not Cy")
+    db.rights.put(("new", "cy"), Right { election_id: "president", granted_at: noon + 9h })
+  }).contains("has to be earned")
+}
+
+// In a change, the rule that a right has to be earned would be broken first.
+test "a new free reply lasts for a day" {
+  before = on_the_last_day()
+  var after = copy before
+  (granted_at, is_fair) = each<(Moment?, Bool)>((noon, true), (noon - 1ms, false), (none, false))
+  force_grant(edit after, "cy")
+  _ = after.rights.update(("first", "cy"), it => it.granted_at = granted_at)
+  expect Change { before, after, user_id: "olive", role: 0, now: noon }.gives_a_day_to_reply()
+    == is_fair
+}
+
+test "a granted reply is used by its own deadline, which an older version's doesn't have" {
+  (granted_at, is_fair) =
+    each<(Moment?, Bool)>((noon - 23h, true), (noon - 24h, false), (none, false))
+  var before = sample_state()
+  edit_election(edit before, it => it.closes_at -= 48h)
+  grant_in_secret(edit before, "bo")
+  _ = before.rights.update(("first", "bo"), it => it.granted_at = granted_at)
+  expect broken_from(before, "bo", :student, noon, db => force_reply(edit db, "No"))
+    == if is_fair { "" } else { "only its rival uses a right, and only once" }
 }
 
 fn open_next(edit db: State) { _ = db.elections.update("next", it => it.has_opened = true) }

@@ -5,7 +5,7 @@ import ./access
 import ./answers
 import ./questions { ShownQuestion }
 import ./replies
-import ./rows { Post }
+import ./rows { Election, Post }
 import ./state { State }
 
 // `text` is none if it has been deleted.
@@ -20,12 +20,20 @@ pub data ShownRight {
   key rival_id: Text,
   granted_because: Text?,
   reply: ShownPost?,
+  due_at: Moment,
+  may_still_come: Bool,
   is_mine: Bool,
   may_use: Bool,
 }
 
 // Those who have replied come first, in the order that they did.
-fn shown_rights(db: State, user: User, now: Moment, answer_id: Str) -> List<ShownRight> {
+fn shown_rights(
+  db: State,
+  user: User,
+  now: Moment,
+  election: Election,
+  answer_id: Str,
+) -> List<ShownRight> {
   claim are_beneath(result, db, answer_id)
 
   may_reply = access.is_allowed(() => _ = access.right_to_use(db, user, answer_id, now))
@@ -35,6 +43,8 @@ fn shown_rights(db: State, user: User, now: Moment, answer_id: Str) -> List<Show
       rival_id: key.1,
       granted_because: if right.grounds is :granted(reason) { Text(reason) } else { none },
       reply: right.reply.map(post => ShownPost(post)),
+      due_at: right.due_at(election),
+      may_still_come: right.is_outstanding(election, now),
       is_mine,
       may_use: is_mine and may_reply,
     }
@@ -75,8 +85,9 @@ pub fn shown_answer(db: State, user: User, now: Moment, id: Str) -> ShownAnswer 
   claim if succeeds { result.id == id and is_true(result, db, user) }
 
   answer = access.answer(db, id)
-  may_grant = access.part_of(db, user, answer.election_id) is :officer
-    and access.election(db, answer.election_id).takes_replies(now)
+  election = access.election(db, answer.election_id)
+  may_grant =
+    access.part_of(db, user, answer.election_id) is :officer and election.takes_replies(now)
   ShownAnswer {
     id,
     question_id: answer.question_id,
@@ -84,7 +95,7 @@ pub fn shown_answer(db: State, user: User, now: Moment, id: Str) -> ShownAnswer 
     post: ShownPost(answer.post),
     deleted_text: access.deleted_text(db, user, id),
     is_mine: answer.author_id == user.id,
-    rights: shown_rights(db, user, now, id),
+    rights: shown_rights(db, user, now, election, id),
     may_grant_to: if may_grant { replies.rivals_without_a_right(db, id) } else { [] },
     my_appeal: my_appeal(db, user, now, answer.election_id, id),
   }

@@ -3,8 +3,8 @@ import icons { Icon }
 import locale
 import router
 import ../../src/appeals
-import ../../src/elections { Overview, Phase }
-import ./candidate { Standings, standing_of }
+import ../../src/elections { Me, Overview, Phase }
+import ./candidate { Standings }
 import ./layout { Shell }
 
 pub view ElectionLayout(
@@ -56,7 +56,7 @@ pub view ElectionLayout(
   </nav>
   <div class="forum" class.whole-width={@is_comparing}>
     <div class="stack">
-      <ReplyReminder election={@election} user_id={@me.id}/>
+      <ReplyReminder election_id={election_id} me={@me}/>
       children()
     </div>
     if not @is_comparing { <WordsLeft election={@election}/> }
@@ -80,15 +80,17 @@ view WordsLeft(election: Overview) {
 }
 
 // Draws nothing unless the user is a candidate with a free reply that they can still use.
-view ReplyReminder(election: Overview, user_id: Str) {
-  live unused = standing_of(election, user_id)?.replies_unused else 0
-
-  if @unused > 0 and election.phase is not :closed {
+view ReplyReminder(election_id: Str, me: Me) {
+  if me.replies_due.first() is some(soonest) {
+    which = if me.replies_due.last() == soonest { "by" } else { "the first by" }
     <p class="alert warning reminder">
       <Icon name={icons.reply}/>
-      <a href="/elections/{election.id}/candidates/{user_id}?show=replies">
-        "You have {@unused.with_noun("free reply", "free replies")} to use"
-      </a>
+      <span>
+        <a href="/elections/{election_id}/candidates/{me.id}?show=replies">
+          "You have {me.replies_due.size.with_noun("free reply", "free replies")} to use"
+        </a>
+        ", {which} {locale.date_time(soonest)}."
+      </span>
     </p>
   }
 }

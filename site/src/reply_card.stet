@@ -1,5 +1,6 @@
 // A right of reply, which is drawn directly beneath its answer.
 import icons { Icon }
+import locale
 import widgets/dialog
 import ../../src/elections { Overview }
 import ../../src/replies
@@ -11,6 +12,7 @@ import ./post { PostHeader, PostText }
 pub view ReplyCard(election: Overview, answer: ShownAnswer, right: ShownRight) {
   live rival = name_of(election, right.rival_id)
   live limit = answer.post.words.with_noun("word", "words")
+  live deadline = locale.date_time(right.due_at)
 
   <div class="right color-{color_of(election, right.rival_id)}">
     <Icon name={icons.corner_down_right}/>
@@ -19,10 +21,14 @@ pub view ReplyCard(election: Overview, answer: ShownAnswer, right: ShownRight) {
         <Reply election={election} answer={answer} right={right} reply={reply}/>
       } else if right.may_use {
         <ReplyForm answer={answer}/>
-      } else if election.phase is :closed {
-        <p>"{@rival} didn't use their free reply."</p>
-      } else {
+        <small class="due">"You can use it until {@deadline}."</small>
+      } else if right.may_still_come {
         <p>"{@rival} has a free reply of up to {@limit}, and hasn't used it yet."</p>
+        if right.due_at > election.replies_close_at {
+          <small class="due">"It may still come, until {@deadline}."</small>
+        }
+      } else {
+        <p>"{@rival} didn't use their free reply."</p>
       }
       if right.granted_because is some(reason) {
         <p class="grounds"><Icon name={icons.gavel}/>"Granted by the election officer: {reason}"</p>
