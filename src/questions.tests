@@ -1,7 +1,8 @@
 import test_tabs { css }
 import server/scenarios { wait }
 import ./account { joined }
-import ./campaign { opened, prepared }
+import ./campaign { Campaign, march, nominate, opened, prepared, president, wait_until }
+import ./elections
 import ./main { play }
 
 with scenarios
@@ -53,6 +54,55 @@ test "a candidate can't ask or back a question" {
       and e.message.contains("Candidates answer the questions")
     expect race.ann.client.send(Server.questions.set_backed(race.ask(), true)) fails e
       and e.message.contains("Candidates answer the questions")
+  })
+}
+
+// Opens a second election, in which only Di stands, and which outlasts the first.
+fn open_another(race: Campaign) -> Text {
+  id = race.officer.send(Server.elections.create(president(closes_at: march(20))))
+  _ = nominate(race.officer, id, "di", "Di Dunn")
+  campaign.open(race.officer, id)
+  id
+}
+
+test "a candidate can't ask in another election, from when theirs opens until it's over" {
+  play(() => {
+    race = prepared()
+    (ann, other) = (race.ann.client, open_another(race))
+    (first, spare) = (
+      ann.send(Server.questions.ask(other, "Rent?", true)),
+      ann.send(Server.questions.ask(other, "Gym?", true)),
+    )
+    campaign.open(race.officer, race.id)
+    attacking = Server.questions.ask(other, "Why does Bo Berg lie about rent?", each(true, false))
+    expect ann.send(attacking) fails e
+      and e.message.contains("can't ask a question in any election")
+
+    theirs = joined("sue").send(Server.questions.ask(other, "Buses?", true))
+    ann.send(Server.questions.set_backed(theirs, true))
+    ann.send(Server.questions.withdraw(spare))
+    listed = race.officer.send(Server.questions.list(other, Filter {})).questions
+    expect listed.map(it => (it.id, it.backers)) == [(theirs, 1), (first, 0)]
+
+    wait_until(march(9) - 1m)
+    expect ann.send(attacking) fails e and e.kind is :forbidden
+    wait(1m)
+    _ = ann.send(attacking)
+  })
+}
+
+test "a candidate with a granted reply outstanding can ask once it's used or past due" {
+  play(() => {
+    race = opened()
+    (other, attack) = (open_another(race), race.ann.answer(race.ask(), "Some people lie"))
+    asking = Server.questions.ask(other, "Why?", true)
+    wait_until(march(9) - 2m)
+    race.grant(attack, race.bo.id)
+    wait_until(march(10) - 3m)
+    _ = race.ann.client.send(asking)
+    expect race.bo.client.send(asking) fails e and e.kind is :forbidden
+    if each(true, false) { race.bo.reply(attack, "Not I") } else { wait(2m) }
+    _ = race.bo.client.send(asking)
   })
 }
 
@@ -122,6 +172,23 @@ test "a candidate's page offers no way to ask or back" with test_tabs {
     _ = race.ask("Rent?")
     tab = race.ann.client.open_tab("/elections/{race.id}")
     expect tab.is_disabled("Back “Rent?”") and not tab.is_visible("Ask")
+  })
+}
+
+test "another election's page tells a candidate why they can't ask, and lets them back"
+    with test_tabs {
+  play(() => {
+    race = opened()
+    other = open_another(race)
+    _ = race.officer.send(Server.questions.ask(other, "Rent?", true))
+    tab = race.ann.client.open_tab("/elections/{other}")
+    expect not tab.is_visible("Ask")
+      and tab.is_visible(
+        "You're a candidate, so you can't ask a question in any election until yours is over. You can still back questions here."
+      )
+    tab.click("Back “Rent?”")
+    tab.reload()
+    expect tab.texts(css(".back")) == ["1"]
   })
 }
 
