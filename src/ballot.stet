@@ -101,6 +101,20 @@ pub fn is_standing(db: State, user_id: Str, now: Moment) -> Bool {
   db.elections.all().to_list().any(((id, election)) => stands_in(db, id, election, user_id, now))
 }
 
+// Whether they stand in an election that has opened, and isn't over for them.
+pub fn is_running(db: State, user_id: Str, now: Moment) -> Bool {
+  claim result == any election_id: Text {
+    db.elections.row(election_id) is some(election)
+      and election.has_opened
+      and election.has_candidate(user_id)
+      and not is_over_for(db, election_id, election, user_id, now)
+  }
+
+  db.elections.all().to_list().any(((id, election)) => {
+    election.has_opened and stands_in(db, id, election, user_id, now)
+  })
+}
+
 fn stands_in(db: State, election_id: Str, election: Election, user_id: Str, now: Moment) -> Bool {
   claim result
     == (election.has_candidate(user_id)

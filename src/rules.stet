@@ -103,6 +103,15 @@ pub fn Change.leaves_asking_to_students(self) -> Bool {
   )
 }
 
+// A question costs nothing and earns no reply, so wherever it's asked, it would be free words.
+pub fn Change.gives_candidates_no_questions(self) -> Bool {
+  @after.questions.all_changes(@before.questions, (_, old_row, new_row) => {
+    if old_row is not none { return true }
+    question = new_row else return true
+    not ballot.is_running(@before, question.asker_id, @now)
+  })
+}
+
 // Rewording a question would change what its answers seem to say. Its asker may withdraw it, but
 // not once someone has paid to answer it, and an officer may mark it as removed.
 pub fn Change.keeps_questions(self) -> Bool {

@@ -90,6 +90,12 @@ pub State is saved_state.Stored {
     )
     proved require kept_asking
 
+    kept_forums = tx.keeps_rule(
+      "a candidate asks in no election while theirs is running",
+      change.gives_candidates_no_questions(),
+    )
+    proved require kept_forums
+
     kept_questions = tx.keeps_rule("a question stays as it was asked", change.keeps_questions())
     proved require kept_questions
 

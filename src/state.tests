@@ -218,6 +218,25 @@ test "students ask questions, and candidates don't" {
     .contains(rule)
 }
 
+test "a candidate asks in no election while theirs is running" {
+  (has_opened, closes_at, is_fair) = each(
+    (false, noon + 1h, true),
+    (true, noon + 1h, false),
+    (true, noon - 23h, false),
+    (true, noon - 24h, true),
+  )
+  var before = sample_state()
+  before.elections.put("next", Election { ..new_election(), has_opened, closes_at })
+  nominate(edit before, "next", "sue")
+  asking = broken_from(before, "sue", :student, noon, db => {
+    db.questions.put("new", question_by("sue"))
+  })
+
+  expect asking
+    == if is_fair { "" } else { "a candidate asks in no election while theirs is running" }
+  expect broken_from(before, "sue", :student, noon, db => db.questions.remove("gym")) == ""
+}
+
 test "a question stays as it was asked" {
   rule = "a question stays"
   born_removed = Question { ..question_by("sue"), removed_because: "Spam" }
