@@ -6,9 +6,6 @@ The brief is silent on these. Each says what the app does today.
 - **Who finds a disguised name?** The officer, on appeal. "#stoppriya", "P r i y a", a Cyrillic
   lookalike letter, and a name with an ending on it, as in Korean, give no reply by themselves. Nor
   does "Priya", if the ballot has "PriyaRaman". A looser match would give replies for innocent words.
-- **May a candidate campaign in another election's forum?** Nothing stops them. Their questions there
-  cost nothing, and give their own rivals no reply. The alternative is to bar a candidate from asking
-  in any election while they stand.
 - **May a candidate post and delete without end?** While their words last. A thousand one-word
   answers that name a rival send them a thousand emails, and leave a thousand deleted cards above
   any later answer. The alternative is a few tries at each question.
@@ -41,7 +38,8 @@ The brief is silent on these. Each says what the app does today.
     answered at all.
 12. Nobody is the officer of an election that they stand in. An officer can't be put on a ballot,
     and a candidate can't be made an officer until their election is over for them.
-13. A candidate can't get free words by asking a question in their own election, and can't back one.
+13. A candidate can't get free words by asking a question in any election, from when their own
+    campaign opens until it's over for them. Nor can they back one in their own.
 14. Each opening, moved closing time, removed question and grant goes on the officers' public
     record, and nothing else does. The record is only ever added to.
 15. The copy that's kept of a deleted answer is just what its author posted.
@@ -61,7 +59,8 @@ The brief is silent on these. Each says what the app does today.
   withdraws their own until someone answers. Nobody is shown who backed a question, or who asked
   one that's unsigned.
 - **A candidate** is a student whom an officer has put on a ballot. In that election they answer,
-  reply, delete their own words and appeal for a reply, but don't ask or back questions.
+  reply, delete their own words and appeal for a reply, but don't ask or back questions. In the
+  others they can still back questions, and withdraw one that they asked earlier.
 - **An election officer** sets up elections and their ballots, opens them, moves the closing time,
   grants free replies, declines appeals and removes questions. They can invite students, and
   disable those who aren't standing.

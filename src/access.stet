@@ -5,6 +5,7 @@ import server/backend { Staff, User }
 import server/members { Member }
 import server/private_rows
 import ./account
+import ./ballot
 import ./roles { Role }
 import ./rows { Answer, Appeal, Election, Phase, Question, Right }
 import ./state { State }
@@ -109,13 +110,27 @@ pub fn asker_name(db: State, asked: Question) -> Text? {
   }
 }
 
-// A candidate's question would be free words, and their backing would steer the agenda.
-pub fn check_may_ask(db: State, user: User, election_id: Str, now: Moment) {
+// A candidate's backing would steer their own election's agenda.
+pub fn check_may_back(db: State, user: User, election_id: Str, now: Moment) {
   if part_of(db, user, election_id) is :candidate {
     fail calls.forbidden("Candidates answer the questions, and can't ask or back them.")
   }
 
   check_campaigning(db, election_id, now)
+}
+
+// A candidate's question would be free words, whichever election it was in.
+pub fn is_barred_from_asking(db: State, user: User, now: Moment) -> Bool {
+  ballot.is_running(db, user.id, now)
+}
+
+pub fn check_may_ask(db: State, user: User, election_id: Str, now: Moment) {
+  check_may_back(db, user, election_id, now)
+  if is_barred_from_asking(db, user, now) {
+    fail calls.forbidden(
+      "You're a candidate, so you can't ask a question in any election until yours is over."
+    )
+  }
 }
 
 pub fn check_may_withdraw(db: State, user: User, id: Str, now: Moment) {

@@ -70,7 +70,7 @@ export query one(_: User, db: State, now: Now, id: Text) -> Overview {
 }
 
 // `replies_due` has the deadline of each free reply that they can still use, soonest first.
-pub data Me { id: Text, part: Part, replies_due: List<Moment> }
+pub data Me { id: Text, part: Part, is_barred_from_asking: Bool, replies_due: List<Moment> }
 
 export query me(user: User, db: State, now: Now, election_id: Text) -> Me {
   election = access.election(db, election_id)
@@ -78,6 +78,7 @@ export query me(user: User, db: State, now: Now, election_id: Text) -> Me {
   Me {
     id: user.id,
     part: access.part_of(db, user, election_id),
+    is_barred_from_asking: access.is_barred_from_asking(db, user, now),
     replies_due: rights.map(right => right.due_at(election)).sorted(),
   }
 }

@@ -178,7 +178,7 @@ export mutation ask(
 }
 
 export mutation set_backed(user: User, edit db: State, edit tx: Tx, id: Text, is_backed: Bool) {
-  access.check_may_ask(db, user, access.standing_question(db, id).election_id, tx.now)
+  access.check_may_back(db, user, access.standing_question(db, id).election_id, tx.now)
   if is_backed { db.backers.put((id, user.id), tx.now) } else { db.backers.remove((id, user.id)) }
 }
 

@@ -172,6 +172,8 @@ test "a candidate's page offers no way to ask or back" with test_tabs {
     _ = race.ask("Rent?")
     tab = race.ann.client.open_tab("/elections/{race.id}")
     expect tab.is_disabled("Back “Rent?”") and not tab.is_visible("Ask")
+    expect tab.texts(css("main .alert"))
+      == ["You're a candidate, so you can't ask a question in any election until yours is over."]
   })
 }
 

@@ -15,9 +15,15 @@ view QuestionsScreen(
   live me = await Server.elections.me(election_id)
   live found =
     await Server.questions.list(election_id, Filter { order: @order, search: @search, page: @page })
-  live may_ask = @election.phase is :campaigning and @me.part is not :candidate
+  live is_open = @election.phase is :campaigning
+  live may_back = @is_open and @me.part is not :candidate
 
-  if @may_ask {
+  if @is_open and @me.is_barred_from_asking {
+    <p class="alert">
+      "You're a candidate, so you can't ask a question in any election until yours is over."
+      if @may_back { " You can still back questions here." }
+    </p>
+  } else if @is_open {
     <AskForm election_id={election_id} on.ask={(@order, @search, @page) = (:newest, "", 1)}/>
   }
   <div class="toolbar">
@@ -38,7 +44,7 @@ view QuestionsScreen(
       />
     </div>
   </div>
-  <QuestionList found={@found} election={@election} may_back={@may_ask} on.turn={@page = value}>
+  <QuestionList found={@found} election={@election} may_back={@may_back} on.turn={@page = value}>
     if @election.phase is :preparing {
       "Questions can be asked once the campaign opens."
     } else if @search.is_blank() {

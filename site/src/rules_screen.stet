@@ -36,7 +36,7 @@ view RulesScreen() at "/rules" in Shell {
       <Icon name={icons.message_circle_question}/>
       <h2>"Your questions"</h2>
       <p>
-        "Ask up to ten in each election, with or without your name, and back the ones that you most want answered. Everyone sees which ones each candidate has skipped."
+        "Ask up to ten in each election, with or without your name, and back the ones that you most want answered. Everyone sees which ones each candidate has skipped. While a candidate's own campaign is on, they can't ask in any election."
       </p>
     </article>
   </div>
