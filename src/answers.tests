@@ -1,7 +1,7 @@
 import tasks
-import server/scenarios { anonymous, kill, start, wait }
+import server/scenarios { anonymous, checkpoint, kill, start, wait }
 import ./account { joined }
-import ./campaign { filler, nominate, opened, president }
+import ./campaign { filler, mail_counts, nominate, opened, president }
 import ./main { play }
 import ./questions
 import ./elections
@@ -79,6 +79,40 @@ test "deleting refunds nothing, even after a restart, and answering again costs 
     expect race.standings()[0] == "Ann 8 0 1"
     _ = race.ann.answer(rent, filler(5))
     expect race.standings()[0] == "Ann 3 1 0"
+  })
+}
+
+test "a fourth answer to one question is refused, costs nothing and sends nothing" {
+  play(() => {
+    race = opened(allowance: 100)
+    (rent, gym, since) = (race.ask(), race.ask(), checkpoint())
+    for _ in 0..3 {
+      race.ann.client.send(Server.answers.delete(race.ann.answer(rent, "Bo")))
+    }
+
+    expect race.ann.answer(rent, "Bo") fails e
+      and e.message == "You've posted 3 answers to this question, which is the most."
+    expect race.standings()[0] == "Ann 97 0 2"
+    expect race.questions()[0].skipped_by.has(race.ann.id)
+    expect race.rights(rent) == ["Bo: unused", "Bo: unused", "Bo: unused"]
+    expect mail_counts(since) == [0, 3, 0]
+    _ = race.ann.answer(gym, "Yes")
+    _ = race.bo.answer(rent, "Yes")
+  })
+}
+
+test "several tabs that post and delete at once get three answers between them" {
+  play(() => {
+    race = opened(allowance: 100)
+    (ann, rent) = (race.ann.client, race.ask())
+    statuses = tasks.map_index(4, _ => List.filled_by(4, _ => {
+      reply = ann.post_call(Server.answers.post(rent, "Bo"))
+      if reply.status() == 200 { ann.send(Server.answers.delete(reply.text_at(""))) }
+      reply.status()
+    }))
+
+    expect statuses.flat_map(it => it).sorted() == List.filled(3, 200) + List.filled(13, 403)
+    expect race.standings()[0] == "Ann 97 0 1"
   })
 }
 

@@ -65,6 +65,25 @@ test "a candidate sees the cost as they type, posts, and deletes with no refund"
   })
 }
 
+test "a candidate is warned before deleting their third answer, and then gets no form" {
+  play(() => {
+    race = opened()
+    path = race.thread_path(race.ask())
+    tab = race.ann.client.open_tab(path)
+    for number in 1..=3 {
+      answer_by_form(tab, "Try {number}")
+      tab.click("Delete answer")
+      expect tab.has_text(css("dialog"), "You won't be able to answer it again") == (number == 3)
+      tab.click("Delete")
+    }
+
+    notice = "You've used all of your answers to this question, so you can't answer it again."
+    expect tab.is_visible(notice) and not tab.is_visible("Your answer")
+    rival = race.bo.client.open_tab(path, browser: "phone")
+    expect rival.is_visible("Your answer") and not rival.is_visible(notice)
+  })
+}
+
 test "of two tabs that each have room for an answer, the slower is refused and keeps its text" {
   play(() => {
     race = opened(allowance: 20)
