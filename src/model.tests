@@ -69,6 +69,7 @@ fn Model.answer(edit self, by: Seat, question: Seat, draft: Draft) {
     and @removed != question
     and length <= @words_left(by)
     and not @said.any(it => it.by == by and it.question == question and not it.is_deleted)
+    and @said.count(it => it.by == by and it.question == question) < 3
   reply = @client(by).post_call(Server.answers.post(@questions[question], draft.text()))
   if not accepted(reply.status(), is_fair) { return }
   var answer = Said { id: reply.text_at(""), by, question, text: draft.text().trim(), length }

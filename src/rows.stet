@@ -126,6 +126,7 @@ pub data Answer { election_id: Text, question_id: Text, author_id: Text, post: P
 pub data AnswerIndexes {
   question: store.Index<Text>,
   author: store.Index<(Text, Text)>,   // with the election first
+  tries: store.Index<(Text, Text)>,  // by question and author
   on_show: store.Index<(Text, Text)>,  // by question and author, unless it's deleted
 }
 
@@ -133,6 +134,7 @@ pub AnswerIndexes is store.Indexes<Text, Answer> {
   fn add_keys(edit self, _id: Text, answer: Answer) {
     @question.add(answer.question_id)
     @author.add((answer.election_id, answer.author_id))
+    @tries.add((answer.question_id, answer.author_id))
     if answer.post.text is not none { @on_show.add_unique((answer.question_id, answer.author_id)) }
   }
 }

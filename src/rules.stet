@@ -159,6 +159,16 @@ pub fn Change.adds_answers_fairly(self) -> Bool {
   })
 }
 
+// Deleted answers count, or posting and deleting could flood a rival with replies and mail. An
+// older version may have saved more than three, and those stay.
+pub fn Change.limits_tries(self) -> Bool {
+  @after.answers.all_new_values(
+    @before.answers,
+    answer => (answer.question_id, answer.author_id),
+    key => @after.answers.count_by(it => it.tries, key) <= 3,
+  )
+}
+
 fn Change.is_standing_question(self, id: Str, election_id: Str) -> Bool {
   @after.questions.get(id) is some(question)
     and question.election_id == election_id

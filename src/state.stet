@@ -115,6 +115,9 @@ pub State is saved_state.Stored {
       tx.keeps_rule("a candidate answers for themselves, in time", change.adds_answers_fairly())
     proved require kept_answering
 
+    kept_tries = tx.keeps_rule("a candidate has three tries at a question", change.limits_tries())
+    proved require kept_tries
+
     kept_answers =
       tx.keeps_rule("an answer can only be deleted, by its author", change.keeps_answers())
     proved require kept_answers

@@ -297,6 +297,23 @@ test "a candidate answers for themselves, in time, and pays for every word" {
   expect undercharging.contains(rule)
 }
 
+test "a candidate has three tries at a question" {
+  earlier = each(2, 3, 5)
+  var before = sample_state()
+  for number in 0..earlier {
+    force_answer(edit before, "try {number}", "bo", "gym", "No")
+    _ = before.answers.update("try {number}", it => it.post.text = none)
+  }
+
+  (author_id, question_id) = each(("bo", "gym"), ("bo", "rent"), ("cy", "gym"))
+  broken = broken_from(before, author_id, :student, noon, db => {
+    force_answer(edit db, "new", author_id, question_id, "No")
+  })
+
+  is_fair = earlier < 3 or author_id != "bo" or question_id != "gym"
+  expect broken == if is_fair { "" } else { "a candidate has three tries at a question" }
+}
+
 fn keep_copy(edit db: State, owner: Str = "ann", text: Str = "Bo is too dear") {
   db.deleted_texts.put("first", Private(owner, DeletedText { text }))
 }
