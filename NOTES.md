@@ -6,9 +6,6 @@ The brief is silent on these. Each says what the app does today.
 - **Who finds a disguised name?** The officer, on appeal. "#stoppriya", "P r i y a", a Cyrillic
   lookalike letter, and a name with an ending on it, as in Korean, give no reply by themselves. Nor
   does "Priya", if the ballot has "PriyaRaman". A looser match would give replies for innocent words.
-- **May a candidate post and delete without end?** While their words last. A thousand one-word
-  answers that name a rival send them a thousand emails, and leave a thousand deleted cards above
-  any later answer. The alternative is a few tries at each question.
 - **Does a right of reply outlive the answer?** Yes. Otherwise a candidate could attack, wait for
   people to read it, and delete it to silence the reply.
 - **What is a skipped question?** Any that a candidate has no answer to on show, however new it is.
@@ -52,6 +49,7 @@ The brief is silent on these. Each says what the app does today.
     as one.
 21. Nobody's time to answer is cut short with less than a day's notice.
 22. Every new free reply, whether named or granted, can be used for at least a day.
+23. A candidate posts three answers at most to one question, counting deleted ones.
 
 ## Who may see and do what
 - **A visitor** can only sign in or join.
@@ -89,7 +87,9 @@ The brief is silent on these. Each says what the app does today.
   overlap, both count. A stop, a dash, a bracket or a new line ends a name.
 - A name also counts where it's run into other words, if a capital, a digit or a change of script
   sets it off, as in "#StopPriya". "McDonald" doesn't name Donald.
-- A candidate has one answer to a question at a time. After deleting it they may pay for another.
+- A candidate has one answer to a question at a time. After deleting it they may pay for another,
+  until they've posted three. They're warned before they delete the last. Any more that an older
+  version saved all stay.
 - Questions can be asked only while the campaign is open. A student may ask ten in
   each election, counting any that were removed.
 - Free replies, appeals and grants go on for 24 hours after answers close, so that a last-minute

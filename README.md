@@ -33,6 +33,7 @@ Admins appoint more officers under **People**, and can demote or disable each ot
 - An answer or a reply counts as at least a word for each full ten characters that are saved of it.
 - Only a candidate can post or delete their own words, and nobody can edit them. They answer only
   while the campaign is open, and never a removed question. They can't ask or back questions in it.
+- No answer is added to a question that its author has answered three times, counting deleted ones.
 - A candidate asks no question in any election, from when their own opens until it's over for them.
 - Each rival who is named in an answer gets a free reply. The only other way to get one is from an
   officer who isn't standing in that election. Nobody gets one who isn't on the ballot.

@@ -29,6 +29,13 @@ pub spec fn is_answered(db: State, question_id: Str, candidate_id: Str) -> Bool 
   }
 }
 
+// Each answer that names a rival mails them, and a deleted one still takes up room on the page.
+const most_tries = 3
+
+pub fn has_no_tries_left(db: State, question_id: Str, candidate_id: Str) -> Bool {
+  db.answers.count_by(it => it.tries, (question_id, candidate_id)) >= most_tries
+}
+
 // Mutations take effect one at a time, so of two answers that are posted at once, the second finds
 // that the first has been paid for.
 export mutation post(
@@ -41,6 +48,10 @@ export mutation post(
   election_id = access.question_to_answer(db, user, question_id, tx.now).election_id
   if has_answered(db, question_id, user.id) {
     fail calls.forbidden("You've already answered this question.")
+  }
+
+  if has_no_tries_left(db, question_id, user.id) {
+    fail calls.forbidden("You've posted {most_tries} answers to this question, which is the most.")
   }
 
   spent = words_spent(db, election_id, user.id)

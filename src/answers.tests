@@ -105,13 +105,19 @@ test "several tabs that post and delete at once get three answers between them" 
   play(() => {
     race = opened(allowance: 100)
     (ann, rent) = (race.ann.client, race.ask())
-    statuses = tasks.map_index(4, _ => List.filled_by(4, _ => {
-      reply = ann.post_call(Server.answers.post(rent, "Bo"))
-      if reply.status() == 200 { ann.send(Server.answers.delete(reply.text_at(""))) }
-      reply.status()
-    }))
+    accepted = tasks.map_index(4, _ => {
+      var posted = 0
+      loop {
+        reply = ann.post_call(Server.answers.post(rent, "Bo"))
+        if reply.contains("which is the most") { return posted }
+        if reply.contains("already answered") { continue }
+        expect reply.status() == 200
+        ann.send(Server.answers.delete(reply.text_at("")))
+        posted += 1
+      }
+    })
 
-    expect statuses.flat_map(it => it).sorted() == List.filled(3, 200) + List.filled(13, 403)
+    expect accepted.sum() == 3
     expect race.standings()[0] == "Ann 97 0 1"
   })
 }

@@ -126,7 +126,7 @@ pub data Answer { election_id: Text, question_id: Text, author_id: Text, post: P
 pub data AnswerIndexes {
   question: store.Index<Text>,
   author: store.Index<(Text, Text)>,   // with the election first
-  tries: store.Index<(Text, Text)>,  // by question and author
+  tries: store.Index<(Text, Text)>,    // by question and author
   on_show: store.Index<(Text, Text)>,  // by question and author, unless it's deleted
 }
 

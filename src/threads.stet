@@ -74,6 +74,7 @@ pub data ShownAnswer {
   post: ShownPost,
   deleted_text: Text?,  // for the few who may still read it
   is_mine: Bool,
+  is_last_try: Bool,  // If it's deleted, its author can't post another.
   rights: List<ShownRight>,
   may_grant_to: List<Text>,
   my_appeal: MyAppeal,
@@ -95,14 +96,24 @@ pub fn shown_answer(db: State, user: User, now: Moment, id: Str) -> ShownAnswer 
     post: ShownPost(answer.post),
     deleted_text: access.deleted_text(db, user, id),
     is_mine: answer.author_id == user.id,
+    is_last_try: answers.has_no_tries_left(db, answer.question_id, answer.author_id),
     rights: shown_rights(db, user, now, election, id),
     may_grant_to: if may_grant { replies.rivals_without_a_right(db, id) } else { [] },
     my_appeal: my_appeal(db, user, now, answer.election_id, id),
   }
 }
 
+// Whether the user can answer a question now.
+pub type MyTurn = unavailable | available | out_of_tries
+
+fn my_turn(db: State, user: User, now: Moment, question_id: Str) -> MyTurn {
+  may_answer = access.is_allowed(() => _ = access.question_to_answer(db, user, question_id, now))
+  if not may_answer or answers.has_answered(db, question_id, user.id) { return :unavailable }
+  if answers.has_no_tries_left(db, question_id, user.id) { :out_of_tries } else { :available }
+}
+
 // The answers are in the order that they were posted.
-pub data Thread { question: ShownQuestion, answers: List<ShownAnswer>, may_answer: Bool }
+pub data Thread { question: ShownQuestion, answers: List<ShownAnswer>, my_turn: MyTurn }
 
 export query one(user: User, db: State, now: Now, election_id: Text, question_id: Text) -> Thread {
   // Nobody who is signed in is refused a question that exists.
@@ -138,8 +149,7 @@ export query one(user: User, db: State, now: Now, election_id: Text, question_id
   Thread {
     question: questions.shown(db, user, now, question_id),
     answers: answer_ids.map(id => shown_answer(db, user, now, id)),
-    may_answer: access.is_allowed(() => _ = access.question_to_answer(db, user, question_id, now))
-      and not answers.has_answered(db, question_id, user.id),
+    my_turn: my_turn(db, user, now, question_id),
   }
 }
 

@@ -57,7 +57,13 @@ view DeleteButton(answer: ShownAnswer) {
   <button
     class="link"
     on.click={
-      detail = "You won't get any words back, and the question will count as skipped. Anyone who has a free reply to it keeps that."
+      warning = if answer.is_last_try {
+        "This is your last try at this question. You won't be able to answer it again. "
+      } else {
+        ""
+      }
+
+      detail = "{warning}You won't get any words back, and the question will count as skipped. Anyone who has a free reply to it keeps that."
       if await dialog.confirm(
         "Delete your answer?",
         detail,

@@ -15,7 +15,7 @@ view RulesScreen() at "/rules" in Shell {
       <Icon name={icons.scale}/>
       <h2>"Equal words"</h2>
       <p>
-        "Each candidate has the same allowance for the whole campaign, and chooses which questions to spend it on. An answer can't be edited, and deleting it refunds nothing. The campaign can't be cut short with less than a day's notice."
+        "Each candidate has the same allowance for the whole campaign, and chooses which questions to spend it on. An answer can't be edited, and deleting it refunds nothing. They can post three at most to one question, counting deleted ones. The campaign can't be cut short with less than a day's notice."
       </p>
     </article>
     <article class="card">
