@@ -1,24 +1,9 @@
 # Notes
 
 ## Open questions
-The brief is silent on these. Each says what the app does today.
-
-- **Who finds a disguised name?** The officer, on appeal. "#stoppriya", "P r i y a", a Cyrillic
-  lookalike letter, and a name with an ending on it, as in Korean, give no reply by themselves. Nor
-  does "Priya", if the ballot has "PriyaRaman". A looser match would give replies for innocent words.
-- **Does a right of reply outlive the answer?** Yes. Otherwise a candidate could attack, wait for
-  people to read it, and delete it to silence the reply.
-- **What is a skipped question?** Any that a candidate has no answer to on show, however new it is.
-  Deleting an answer makes its question skipped again.
-- **May the officer take down a candidate's words, or a candidate leave the ballot mid-campaign?**
-  No. The officer can only remove questions, and the ballot is fixed once the campaign opens. Nor
-  can anyone disable a candidate's account, even if it's abusive or stolen. The alternative is a
-  suspension that goes on the record, as an exception to rules 1 and 7.
-- **Which apostrophes are part of a word?** Only those of the contractions under Other rules, since
-  any other would do as a free space. So "ma'am", "Qur'an" and "Hawaiʻi" cost two words each.
-- **Who counts as a student?** Anyone who confirms an email address, so nothing stops a candidate
-  from asking questions under a second one, or signing them with a rival's name. To keep it to one
-  union and one account each, set `anyone_may_join` to false in share/joining.stet and invite people.
+- **Is an election over for a rival as soon as they've used a late grant?** Today it is, since no
+  reply is then outstanding. So they can ask questions, be made an officer or be disabled before
+  that grant's 24 hours are up. The alternative is to wait out the 24 hours in any case.
 
 ## Rules that must always hold
 1. Every candidate in an election has the same allowance of words.
@@ -52,7 +37,7 @@ The brief is silent on these. Each says what the app does today.
 23. A candidate posts three answers at most to one question, counting deleted ones.
 
 ## Who may see and do what
-- **A visitor** can only sign in or join.
+- **A visitor** can only sign in or join. Anyone who confirms an email address may join.
 - **A student** reads every election, asks questions, backs the ones that they want answered, and
   withdraws their own until someone answers. Nobody is shown who backed a question, or who asked
   one that's unsigned.
@@ -72,9 +57,9 @@ The brief is silent on these. Each says what the app does today.
 ## Other rules
 - A word is a run of letters or digits. Hyphens and other punctuation separate words, but "don't"
   and "1,500" are one each. An apostrophe joins only the endings 'd, 'll, 'm, 're, 's, 't and 've,
-  and the beginnings c', d', j', l', m', n', o' and y'. An emoji or a Chinese or Japanese character
-  is a word by itself. A text costs at least one word for each ten characters, and can't be over
-  6,000 characters.
+  and the beginnings c', d', j', l', m', n', o' and y', so "ma'am" and "Hawaiʻi" are two each. An
+  emoji or a Chinese or Japanese character is a word by itself. A text costs at least one word for
+  each ten characters, and can't be over 6,000 characters.
 - A capital that follows a small letter starts a new word, in any alphabet, and whatever accents or
   invisible characters are between them. So "TikTok" and "McDonald" cost two, and "MPs" one. A post
   keeps the price that it was saved with, and that's also the length of any reply to it.
@@ -87,6 +72,14 @@ The brief is silent on these. Each says what the app does today.
   overlap, both count. A stop, a dash, a bracket or a new line ends a name.
 - A name also counts where it's run into other words, if a capital, a digit or a change of script
   sets it off, as in "#StopPriya". "McDonald" doesn't name Donald.
+- A disguised name gives no reply by itself, and is for the officer, on appeal. That goes for
+  "#stoppriya", "P r i y a", a lookalike letter, a name with an ending on it, as in Korean, and
+  "Priya" if the ballot has "PriyaRaman".
+- A right of reply outlives its answer, so deleting an attack doesn't silence the reply.
+- A skipped question is any that a candidate has no answer to on show, however new it is. Deleting
+  an answer makes its question skipped again.
+- Nobody takes down a candidate's words or disables a standing candidate, even if their account is
+  abusive or stolen. Nobody leaves an open ballot.
 - A candidate has one answer to a question at a time. After deleting it they may pay for another,
   until they've posted three. They're warned before they delete the last. Any more that an older
   version saved all stay.

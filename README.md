@@ -23,6 +23,10 @@ Admins appoint more officers under **People**, and can demote or disable each ot
   length, at a word for each full ten characters. So "wewillcuttherentandfixthegym" costs 2 and not
   9, and the same goes for all capitals, or a digit between the words.
 - **A disguised name,** as in "#stoppriya", isn't found, and is for the officer to rule on.
+- **A candidate could use a second account** to ask questions for free, even under a rival's name,
+  since anyone who confirms an email address may join. To prevent that, a union sets
+  `anyone_may_join` to false in share/joining.stet, and invites each of its students once, under
+  **People**.
 
 ## What's proved
 `stet prove` shows all of these.
@@ -92,8 +96,10 @@ proved only for `people.set_role`.
   still find those in its data.
 - That candidates are emailed about a free reply or a moved closing time, and the limits on questions and appeals.
 - That a disabled account isn't put on a ballot.
-- Everything on the page, including that a reply is drawn directly beneath its answer, and that a
-  post's letters are drawn in order, in no more paragraphs than it has words.
+- That older data opens with its prices and deadlines, on a sample in src/old_data/.
+- Everything on the page, including that a reply is drawn directly beneath its answer, the deadlines
+  and warnings that it shows, and that a post's letters are drawn in order, in no more paragraphs
+  than it has words.
 
 ## Finding your way
 - src/rows.stet and src/state.stet have the data, src/rules.stet the rules for changing it, and
