@@ -33,6 +33,14 @@ pub spec fn is_answered(db: State, question_id: Str, candidate_id: Str) -> Bool 
 const most_tries = 3
 
 pub fn has_no_tries_left(db: State, question_id: Str, candidate_id: Str) -> Bool {
+  // The rule reads this index too, so only this claim would notice if it left an answer out.
+  claim every id: Text {
+    db.answers.rows_with(it => it.tries, (question_id, candidate_id)).has(id)
+      == (db.answers.row(id) is some(answer)
+        and answer.question_id == question_id
+        and answer.author_id == candidate_id)
+  }
+
   db.answers.count_by(it => it.tries, (question_id, candidate_id)) >= most_tries
 }
 
