@@ -1,5 +1,6 @@
 import server/scenarios { checkpoint, kill, last_as_reply, start }
 import ./campaign { mail_counts, march, opened, prepared, president }
+import ./elections { Settings }
 import ./main { play }
 
 with scenarios
@@ -19,6 +20,15 @@ test "each candidate is mailed the new closing time, even if the server stops fi
         and text.contains("An officer moved that on 2027-03-01 at 09:00 UTC.")
         and text.contains("https://app.example/elections/{race.id}")
     }
+  })
+}
+
+test "no title keeps the mail from being sent" {
+  play(() => {
+    (race, since) = (opened(), checkpoint())
+    title: Text = each("A\r\n.\r\nBcc: x@example.com", "A\u{0}\r\u{1b}", "会長🎉".repeat(26))
+    race.change(Settings { ..president(closes_at: march(5)), title })
+    expect mail_counts(since) == [1, 1, 1]
   })
 }
 
