@@ -29,7 +29,7 @@ view RulesScreen() at "/rules" in Shell {
       <Icon name={icons.gavel}/>
       <h2>"Indirect attacks"</h2>
       <p>
-        "A rival who is attacked without being named can appeal. The election officer can grant them the same free reply, and has to say why in public. However late it's granted, they have a day to use it."
+        "A rival who is attacked without being named can appeal. The election officer can grant them the same free reply, and has to say why in public. However late it's granted, they have at least a day to use it."
       </p>
     </article>
     <article class="card">
