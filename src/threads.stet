@@ -103,17 +103,13 @@ pub fn shown_answer(db: State, user: User, now: Moment, id: Str) -> ShownAnswer 
   }
 }
 
-// Whether the user can answer a question now.
-pub type MyTurn = unavailable | available | out_of_tries
-
-fn my_turn(db: State, user: User, now: Moment, question_id: Str) -> MyTurn {
-  may_answer = access.is_allowed(() => _ = access.question_to_answer(db, user, question_id, now))
-  if not may_answer or answers.has_answered(db, question_id, user.id) { return :unavailable }
-  if answers.has_no_tries_left(db, question_id, user.id) { :out_of_tries } else { :available }
-}
-
 // The answers are in the order that they were posted.
-pub data Thread { question: ShownQuestion, answers: List<ShownAnswer>, my_turn: MyTurn }
+pub data Thread {
+  question: ShownQuestion,
+  answers: List<ShownAnswer>,
+  may_answer: Bool,
+  is_out_of_tries: Bool,
+}
 
 export query one(user: User, db: State, now: Now, election_id: Text, question_id: Text) -> Thread {
   // Nobody who is signed in is refused a question that exists.
@@ -146,10 +142,14 @@ export query one(user: User, db: State, now: Now, election_id: Text, question_id
     every id in answer_ids { db.answers.row(id)?.election_id == election_id }
   }
 
+  is_my_turn = access.is_allowed(() => _ = access.question_to_answer(db, user, question_id, now))
+    and not answers.has_answered(db, question_id, user.id)
+  has_no_tries = answers.has_no_tries_left(db, question_id, user.id)
   Thread {
     question: questions.shown(db, user, now, question_id),
     answers: answer_ids.map(id => shown_answer(db, user, now, id)),
-    my_turn: my_turn(db, user, now, question_id),
+    may_answer: is_my_turn and not has_no_tries,
+    is_out_of_tries: is_my_turn and has_no_tries,
   }
 }
 

@@ -42,9 +42,9 @@ view ThreadScreen(
     <RemovalDialog question_id={question_id} on.close={@is_removing = false}/>
   }
   for answer in @thread.answers { <AnswerCard election={@election} answer={answer}/> }
-  if @thread.my_turn is :available and standing_of(@election, @me.id) is some(mine) {
+  if @thread.may_answer and standing_of(@election, @me.id) is some(mine) {
     <AnswerForm election={@election} question_id={question_id} me={mine}/>
-  } else if @thread.my_turn is :out_of_tries {
+  } else if @thread.is_out_of_tries {
     <p class="alert">
       "You've used all of your answers to this question, so you can't answer it again."
     </p>
