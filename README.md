@@ -80,8 +80,8 @@ cover the calls that return, and the changes that this version makes. Of older d
 only that the words spent add up, and that each answer's question is in its election.
 
 ## What's checked as it runs
-That no candidate is made an officer before their election is over for them is tested on every change. It's
-proved only for `people.set_role`.
+That no candidate is made an officer before their election is over for them is tested on every
+change. It's proved only for `people.set_role`.
 
 ## What's only tested
 `stet test --scripts` runs these.
@@ -94,7 +94,8 @@ proved only for `people.set_role`.
 - That no query or mutation gives away an email address, an appeal, a deleted answer, or who asked
   an unsigned question or backed one, even by a count or a refusal. Whoever runs the server can
   still find those in its data.
-- That candidates are emailed about a free reply or a moved closing time, and the limits on questions and appeals.
+- That candidates are emailed about a free reply or a moved closing time, and the limits on
+  questions and appeals.
 - That a disabled account isn't put on a ballot.
 - That older data opens with its prices and deadlines, on a sample in src/old_data/.
 - Everything on the page, including that a reply is drawn directly beneath its answer, the deadlines
