@@ -1,9 +1,10 @@
 # Notes
 
 ## Open questions
-- **Is an election over for a rival as soon as they've used a late grant?** Today it is, since no
-  reply is then outstanding. So they can ask questions, be made an officer or be disabled before
-  that grant's 24 hours are up. The alternative is to wait out the 24 hours in any case.
+- **Should the officers' mail about reports be limited?** A student can ask a question, report it
+  and withdraw it, over and over, and each round mails every officer. Withdrawing frees both of
+  their limits of ten. The ticket gives no other limit, so today an officer's remedy is to disable
+  that account. They'd have to catch it on the desk, since the mail names nobody.
 
 ## Rules that must always hold
 1. Every candidate in an election has the same allowance of words.
@@ -22,11 +23,12 @@
     and a candidate can't be made an officer until their election is over for them.
 13. A candidate can't get free words by asking a question in any election, from when their own
     campaign opens until it's over for them. Nor can they back one in their own.
-14. Each opening, moved closing time, removed question and grant goes on the officers' public
-    record, and nothing else does. The record is only ever added to.
+14. Each opening, moved closing time, removed question, grant, taking down and putting back goes on
+    the officers' public record, and nothing else does. The record is only ever added to.
 15. The copy that's kept of a deleted answer is just what its author posted.
 16. Voters are shown every candidate's remaining words and skipped questions, as they're saved.
-17. A free reply is shown to everyone, directly beneath its own answer.
+17. A free reply is shown to everyone, directly beneath its own answer. If it's taken down, the
+    notice is shown there.
 18. Nobody's account is disabled while they're on a ballot, until that election is over for them.
 19. Of any two names that are put on a ballot, each has a part that the other lacks. So two Sam Lees
     both need an initial, or the like.
@@ -34,22 +36,30 @@
     as one.
 21. Nobody's time to answer is cut short with less than a day's notice.
 22. Every new free reply, whether named or granted, can be used for at least a day.
-23. A candidate posts three answers at most to one question, counting deleted ones.
+23. A candidate posts three answers at most to one question, counting any that were deleted or
+    taken down.
+24. A candidate's words leave the page only by their own deletion or a ruling on the public record,
+    and return only by such a ruling, exactly as posted.
+25. Taking down and putting back never change anyone's remaining words or rights of reply.
+26. Taken-down text and reports reach only those who are named below.
 
 ## Who may see and do what
 - **A visitor** can only sign in or join. Anyone who confirms an email address may join.
 - **A student** reads every election, asks questions, backs the ones that they want answered, and
   withdraws their own until someone answers. Nobody is shown who backed a question, or who asked
-  one that's unsigned.
+  one that's unsigned. Anyone who is signed in can report a post.
 - **A candidate** is a student whom an officer has put on a ballot. In that election they answer,
   reply, delete their own words and appeal for a reply, but don't ask or back questions. In the
   others they can still back questions, and withdraw one that they asked earlier.
 - **An election officer** sets up elections and their ballots, opens them, moves the closing time,
-  grants free replies, declines appeals and removes questions. They can invite students, and
-  disable those who aren't standing.
+  grants free replies, declines appeals, removes questions, dismisses reports, and takes down and
+  puts back answers and replies. They can invite students, and disable those who aren't standing.
 - **An admin** is an officer who can also give roles.
 - **A deleted answer's text** is shown only to its author, the officers, and the rivals who have a
   right of reply to it.
+- **A taken-down post's text** is shown only to its author, the officers and, for an answer, the
+  rivals who have a right of reply to it, whether or not they've used that.
+- **A report,** and the reason for dismissing it, is known only to the officers and its reporter.
 - **An appeal,** and the reason for declining one, is shown only to the officers and the candidate
   who made it, so it can't be used as free words.
 - **Someone who stood in an election** is never one of its officers, even once they have that role.
@@ -75,14 +85,15 @@
 - A disguised name gives no reply by itself, and is for the officer, on appeal. That goes for
   "#stoppriya", "P r i y a", a lookalike letter, a name with an ending on it, as in Korean, and
   "Priya" if the ballot has "PriyaRaman".
-- A right of reply outlives its answer, so deleting an attack doesn't silence the reply.
+- A right of reply outlives its answer, so deleting an attack or taking it down doesn't silence the
+  reply. Appeals and grants go on too.
 - A skipped question is any that a candidate has no answer to on show, however new it is. Deleting
-  an answer makes its question skipped again.
-- Nobody takes down a candidate's words or disables a standing candidate, even if their account is
-  abusive or stolen. Nobody leaves an open ballot.
-- A candidate has one answer to a question at a time. After deleting it they may pay for another,
-  until they've posted three. They're warned before they delete the last. Any more that an older
-  version saved all stay.
+  an answer or taking it down makes its question skipped again.
+- Nobody disables a standing candidate, even if their account is abusive or stolen. Nobody leaves an
+  open ballot.
+- A candidate has one answer to a question on show at a time. Once it's deleted or taken down they
+  may pay for another, until they've posted three. They're warned before they delete the last. Any
+  more that an older version saved all stay.
 - Questions can be asked only while the campaign is open. A student may ask ten in
   each election, counting any that were removed.
 - Free replies, appeals and grants go on for 24 hours after answers close, so that a last-minute
@@ -103,3 +114,29 @@
 - A rival may appeal once about each answer. An officer can still grant a reply after declining.
 - A candidate is emailed when they get a free reply, and whenever their open campaign's closing time
   moves. That mail gives the new time in UTC.
+
+## Reports and taking down
+- A question, or someone else's answer or free reply, can be reported while it's on show, even after
+  the election has closed. A report needs a note of up to 300 characters. No number of them hides
+  anything.
+- Each person can report a post once, even if it's later taken down and put back. They can have ten
+  reports waiting in one election.
+- The desk lists the waiting reports by post, and the post that has waited longest is first. Its
+  count has one for each such post, and one for each appeal.
+- An officer dismisses all of a post's waiting reports together, with a reason, off the record. If
+  another has come in since they looked, they're told, and have to press again.
+- A report stops waiting for good once its post leaves the page. Beside the post, its reporter sees
+  that it's waiting, why it was dismissed, or just that they reported it.
+- Each of an election's officers is emailed when a post with no waiting report gets one, and when an
+  appeal is made. That leaves out anyone who is disabled, hasn't accepted their invitation, or has
+  stopped being an officer by the time that it's sent. The mail links to the desk, and quotes
+  nothing.
+- An officer can take down any answer or free reply that's on show, at any time, with a public
+  reason. Everyone sees that, and its length, in its place. Nothing is refunded, and a reply stays
+  used.
+- An officer can put it back at any time, with a public reason, in its old place and with its old
+  time. That's refused if its author has deleted it, or has another answer to that question on show.
+  A removed question can't be put back.
+- Its author is emailed the reason for each, unless their account is disabled.
+- Its author can still delete a taken-down post. It's then like any deleted one, and the record
+  stays.
