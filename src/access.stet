@@ -6,8 +6,9 @@ import server/members { Member }
 import server/private_rows
 import ./account
 import ./ballot
+import ./posts { Posted }
 import ./roles { Role }
-import ./rows { Answer, Appeal, Election, Phase, Question, Right }
+import ./rows { Answer, Appeal, Election, Phase, Post, PostId, Question, Right }
 import ./state { State }
 
 pub fn is_officer(user: User) -> Bool { user.role >= Role.officer.rank() }
@@ -213,6 +214,51 @@ pub fn right_to_use(db: State, user: User, answer_id: Str, now: Moment) -> Right
   }
 
   right
+}
+
+// ## Taking down
+
+pub fn post(db: State, id: PostId) -> Posted {
+  posts.find(db, id) else fail calls.not_found("There's no such post.")
+}
+
+// For an export that takes `Staff`. An officer can rule on a post at any time.
+pub fn post_to_rule_on(db: State, officer_id: Str, id: PostId) -> Posted {
+  found = post(db, id)
+  _ = election_to_run(db, officer_id, found.election_id)
+  found
+}
+
+// Returns none unless the user wrote the post, may reply to it, or is one of its officers.
+pub fn taken_down_text(db: State, user: User, id: PostId) -> Text? {
+  claim result == taken_down_text_for(db, user, id)
+
+  found = try posts.find(db, id)
+  kept = try found.post.takedown?.kept
+  may_read = found.author_id == user.id
+    or (id is :answer(answer_id) and db.rights.has((answer_id, user.id)))
+    or (is_officer(user) and db.elections.get(found.election_id)?.has_candidate(user.id) == false)
+  if may_read { kept.read(private_rows.read_as(found.author_id))?.text } else { none }
+}
+
+pub spec fn taken_down_text_for(db: State, user: User, id: PostId) -> Text? {
+  match id {
+    :answer(answer_id) => {
+      saved = try db.answers.row(answer_id)
+      may_read = saved.author_id == user.id
+        or db.rights.row((answer_id, user.id)) is not none
+        or is_officer_of(db, user, saved.election_id)
+      kept = try saved.post.takedown?.kept
+      if may_read { kept.read(private_rows.read_as(saved.author_id))?.text } else { none }
+    }
+    :reply(answer_id, rival_id) => {
+      saved = try db.rights.row((answer_id, rival_id))
+      may_read = db.answers.row(answer_id) is not none
+        and (rival_id == user.id or is_officer_of(db, user, saved.election_id))
+      kept = try saved.reply?.takedown?.kept
+      if may_read { kept.read(private_rows.read_as(rival_id))?.text } else { none }
+    }
+  }
 }
 
 // ## Appeals

@@ -13,6 +13,7 @@ import ./people { id_of, invited }
 import ./questions
 import ./reset
 import ./roles { Role }
+import ./takedowns
 
 // This fails if a user can see or change what's another's, or use what's only for staff. It finds
 // each export by itself. Whatever the forum is meant to share is listed here.
@@ -142,13 +143,14 @@ fn set_up_users(name: Str) -> Customer {
   rival.client.send(Server.appeals.make(hints[0], "That's me, says {name}"))
   attacks = asked[..2].map(id => rival.answer(id, "Runner is wrong"))
   runner.reply(attacks[0], "No")
+  admin.send(Server.takedowns.take_down(:reply(attacks[0], runner.id), "Rude"))
   Customer {
     people: [rival.client, runner.client, user],
     staff: [copy admin, copy clerk],  // They may see every user's data.
     staff_only: [
       "/_calls/people/*", "/_calls/ballot/*", "/_calls/elections/create",
       "/_calls/elections/change", "/_calls/elections/discard", "/_calls/questions/remove",
-      "/_calls/replies/grant", "/_calls/appeals/decline",
+      "/_calls/replies/grant", "/_calls/appeals/decline", "/_calls/takedowns/*",
     ],
     refused: [(signed_out, "/_calls/account/my_name"), (clerk, only_for_admins)],
     leavers: [(leaver, admin.new_call(Server.people.set_disabled(leaver_id, true)))],

@@ -1,12 +1,11 @@
 // Candidates spend their words on answers.
 import calls
 import server/backend { Tx, User }
-import server/private_rows { Private }
 import ./access
 import ./posts
 import ./replies
 import ./reply_mail
-import ./rows { Answer, DeletedText, PostText, Right }
+import ./rows { Answer, PostText, Right }
 import ./state { State }
 
 pub fn words_spent(db: State, election_id: Str, candidate_id: Str) -> Size {
@@ -89,7 +88,7 @@ export mutation post(
 // An answer can't be edited, so its id says exactly what the candidate saw.
 export mutation delete(user: User, edit db: State, id: Text) {
   answer = access.own_answer(db, user, id)
-  text = answer.post.text else return
-  db.deleted_texts.put(id, Private(user.id, DeletedText { text }))
+  kept = answer.post.kept(user.id) else return
+  db.deleted_texts.put(id, kept)
   db.answers.put(id, Answer { ..answer, post: answer.post.deleted() })
 }

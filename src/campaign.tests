@@ -4,12 +4,16 @@ import server/scenarios { Checkpoint, TestClient, wait }
 import ./account { joined, signed_in }
 import ./ballot { Terms }
 import ./elections { Settings }
-import ./people { id_of }
+import ./people { id_of, invited }
 import ./questions { Filter, ShownQuestion }
-import ./rows { Allowance }
+import ./rows { Allowance, PostId }
 import ./answers
 import ./replies
-import ./threads
+import ./takedowns
+import ./threads { ShownAnswer }
+import ./profiles
+import ./appeals
+import ./record
 
 // Noon on a day of March 2027. Scenes start on the 1st, just after 09:00 UTC.
 pub fn march(day: Int) -> Moment { Moment.from_seconds(1_803_902_400) + 24h * (day - 1) }
@@ -119,4 +123,61 @@ pub fn Campaign.grant(self, answer_id: Str, rival_id: Str) {
 pub fn mail_counts(since: Checkpoint) -> List<Int> {
   wait(1m)
   ["ann", "bo", "cy"].map(name => since.outgoing_calls("MAIL {name}@example.com").size)
+}
+
+// ## An abusive answer
+
+pub const slur = "Bo is a thief and lives in Elm House"
+
+// Everyone has 100 words, and Olive is a second officer. Sue has asked the only question, `rent`,
+// and Ann has answered it with the slur, which leaves her 91 words and gives Bo a reply of up to 9.
+pub data Abuse {
+  race: Campaign,
+  olive: TestClient,
+  sue: TestClient,
+  tom: TestClient,
+  rent: Text,
+  attack: Text,
+}
+
+pub fn abused() -> Abuse {
+  race = opened(allowance: 100)
+  (olive, sue, tom) = (invited("olive", :officer).0, joined("sue"), joined("tom"))
+  rent = sue.send(Server.questions.ask(race.id, "Rent?", true))
+  attack = race.ann.answer(rent, slur)
+  wait(1m)  // for Bo's mail
+  Abuse { race, olive, sue, tom, rent, attack }
+}
+
+pub fn Abuse.answers_for(self, reader: TestClient) -> List<ShownAnswer> {
+  reader.send(Server.threads.one(@race.id, @rent)).answers
+}
+
+// All that someone is sent for the question's page, the candidates' pages and the ones around them.
+pub fn Abuse.sent_to(self, reader: TestClient) -> Text {
+  id = @race.id
+  [
+    reader.post_call(Server.threads.one(id, @rent)),
+    reader.post_call(Server.profiles.one(id, @race.ann.id)),
+    reader.post_call(Server.profiles.one(id, @race.bo.id)),
+    reader.post_call(Server.questions.list(id, Filter {})),
+    reader.post_call(Server.elections.one(id)),
+    reader.post_call(Server.elections.me(id)),
+    reader.post_call(Server.appeals.waiting(id)),
+    reader.post_call(Server.record.list(id)),
+  ]
+    .map(reply => reply.body)
+    .join("\n")
+}
+
+pub fn Campaign.take_down(self, id: PostId) {
+  @officer.send(Server.takedowns.take_down(id, "Gives a home address"))
+}
+
+// The takedowns on the record, oldest first, as in "down: Gives a home address".
+pub fn Campaign.takedowns(self) -> List<Text> {
+  @officer.send(Server.record.list(@id)).reversed().filter_map(ruling => match ruling.decision {
+    :took_down(it) => some("down: {it.reason}")
+    else => none
+  })
 }

@@ -19,7 +19,11 @@ import ./routes
 import ./state { database }
 
 // Only these functions can look inside a private row, and each has a claim about whom it reads for.
-claim never uses private_rows.read_as except [access.appeal, access.deleted_text]
+claim never uses private_rows.read_as except [
+  access.appeal,
+  access.deleted_text,
+  access.taken_down_text,
+]
 
 // No candidate loses their account. `set_disabled` claims to spare them, and someone who has only
 // been invited can't be on a ballot.

@@ -1,8 +1,10 @@
-// What answers and free replies have in common: each has to fit in a number of words.
+// What answers and free replies have in common. Each has to fit in a number of words, and an
+// officer can take either down.
 import calls
 import unicode
 import ../share/words
-import ./rows { Post, PostText, WordCount }
+import ./rows { Answer, Post, PostId, PostRuling, PostText, Reason, Right, WordCount }
+import ./state { State }
 
 // `why_limited` finishes the sentence that refuses a text which is too long.
 pub fn within(limit: Int, typed: PostText, now: Moment, why_limited: Str) -> Post {
@@ -21,4 +23,32 @@ pub fn within(limit: Int, typed: PostText, now: Moment, why_limited: Str) -> Pos
   }
 
   Post { text, words: length, posted_at: now }
+}
+
+// An answer or a free reply, with where it is and who wrote it.
+pub data Posted { id: PostId, election_id: Text, question_id: Text, author_id: Text, post: Post }
+
+pub fn find(db: State, id: PostId) -> Posted? {
+  match id {
+    :answer(answer_id) => {
+      Answer { election_id, question_id, author_id, post } = try db.answers.get(answer_id)
+      Posted { id, election_id, question_id, author_id, post }
+    }
+    :reply(answer_id, rival_id) => {
+      Right { election_id, reply, .. } = try db.rights.get((answer_id, rival_id))
+      question_id = try db.answers.get(answer_id)?.question_id
+      Posted { id, election_id, question_id, author_id: rival_id, post: try reply }
+    }
+  }
+}
+
+pub fn replace(edit db: State, id: PostId, post: Post) {
+  _ = match id {
+    :answer(answer_id) => db.answers.update(answer_id, it => it.post = post)
+    :reply(answer_id, rival_id) => db.rights.update((answer_id, rival_id), it => it.reply = post)
+  }
+}
+
+pub fn Posted.ruling(self, reason: Reason) -> PostRuling {
+  PostRuling { post_id: @id, question_id: @question_id, author_id: @author_id, reason }
 }

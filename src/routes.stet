@@ -16,6 +16,7 @@ import ./replies
 import ./reply_mail
 import ./reset
 import ./state { database }
+import ./takedowns
 import ./threads
 
 pub fn config() -> http.Config {
@@ -37,6 +38,7 @@ pub fn add(edit router: backend.Router) {
   record.add_routes(edit router)
   replies.add_routes(edit router)
   reset.add_routes(edit router)
+  takedowns.add_routes(edit router)
   threads.add_routes(edit router)
   backend.add_sign_out(edit router, database)
   router.background(() => account_mail.send_codes(database))

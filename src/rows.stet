@@ -1,4 +1,5 @@
 // The rows that the server saves. A form shows the message that follows each `where`.
+import server/private_rows { Private }
 import server/store
 import ../share/naming { Nameable }
 import ../share/words { most_characters }
@@ -109,17 +110,33 @@ pub QuestionIndexes is store.Indexes<Text, Question> {
 pub type PostText = Text where it.char_count() <= most_characters, "Keep it to 6,000 characters."
 pub type WordCount = Size where it >= 1
 
-// What a candidate wrote. Deleting it takes away only the text, so its length stays on record.
-pub data Post { text: PostText?, words: WordCount, posted_at: Moment }
+// What a candidate wrote. It has a `text` only while it's on show, but its length stays on record.
+pub data Post { text: PostText?, words: WordCount, posted_at: Moment, takedown: Takedown? = none }
+  where text is none or takedown is none
+
+// Text that has left the page is kept where only a few can read it. A rival still needs to see what
+// they're replying to, and an officer may put it back.
+pub data KeptText { text: Text }
+
+pub data Takedown { reason: Reason, kept: Private<KeptText> }
 
 pub fn Post.deleted(self) -> Post {
-  claim result.text is none and result.words == @words and result.posted_at == @posted_at
+  claim result.text is none and result.takedown is none
+  claim result.words == @words and result.posted_at == @posted_at
 
-  Post { ..self, text: none }
+  Post { ..self, text: none, takedown: none }
 }
 
-// A rival still needs to read what they're replying to, so a deleted answer's text is kept apart.
-pub data DeletedText { text: Text }
+// Its text, whether that's on show or taken down, or none if it has been deleted.
+pub fn Post.kept(self, author_id: Str) -> Private<KeptText>? {
+  claim if @text is some(text) { result == Private(author_id, KeptText { text }) }
+  claim if @text is none { result == @takedown?.kept }
+
+  if @text is some(text) { Private(author_id, KeptText { text }) } else { @takedown?.kept }
+}
+
+// Which answer or free reply is meant.
+pub type PostId = answer(id: Text) | reply(answer_id: Text, rival_id: Text)
 
 pub data Answer { election_id: Text, question_id: Text, author_id: Text, post: Post }
 
@@ -127,7 +144,7 @@ pub data AnswerIndexes {
   question: store.Index<Text>,
   author: store.Index<(Text, Text)>,   // with the election first
   tries: store.Index<(Text, Text)>,    // by question and author
-  on_show: store.Index<(Text, Text)>,  // by question and author, unless it's deleted
+  on_show: store.Index<(Text, Text)>,  // by question and author
 }
 
 pub AnswerIndexes is store.Indexes<Text, Answer> {
@@ -194,5 +211,7 @@ pub type Decision =
   | moved_closing(to: Moment)
   | granted(Grant)
   | removed_question(reason: Reason)
+  | took_down(PostRuling)
 
 pub data Grant { question_id: Text, author_id: Text, rival_id: Text, reason: Reason }
+pub data PostRuling { post_id: PostId, question_id: Text, author_id: Text, reason: Reason }

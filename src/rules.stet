@@ -6,9 +6,10 @@ import server/private_rows { Private }
 import ../share/naming
 import ../share/words
 import ./ballot
+import ./posts
 import ./replies
 import ./roles { Role }
-import ./rows { Answer, Decision, DeletedText, Grant, Post, Question, Right }
+import ./rows { Answer, Decision, KeptText, Grant, Post, PostId, PostRuling, Question, Right }
 import ./state { State }
 
 // One transaction: the data before and after it, and who made it when.
@@ -186,15 +187,32 @@ fn Change.is_fresh_and_counted(self, post: Post) -> Bool {
 pub fn Change.keeps_answers(self) -> Bool {
   @after.answers.all_changes(@before.answers, (_, old_row, new_row) => {
     was = old_row else return true
-    was.author_id == @user_id and new_row == Answer { ..was, post: was.post.deleted() }
+    post = new_row?.post else return false
+    new_row == Answer { ..was, post }
+      and @may_change(was.post, post, was.author_id, was.election_id)
   })
+}
+
+// All that can happen to a post is that its author deletes it, or an officer takes it down.
+fn Change.may_change(self, was: Post, post: Post, author_id: Str, election_id: Str) -> Bool {
+  if post == was.deleted() { return author_id == @user_id }
+  @is_by_officer_of(election_id) and hides(post, was, author_id)
+}
+
+// Whether `hidden` is `shown` as it is once it's taken down, with exactly its text kept.
+fn hides(hidden: Post, shown: Post, author_id: Str) -> Bool {
+  shown.text is some(text)
+    and hidden.takedown?.kept == Private(author_id, KeptText { text })
+    and hidden.words == shown.words
+    and hidden.posted_at == shown.posted_at
 }
 
 // Deleting an answer saves a copy of just what it said, for its author, and nothing else writes
 // one.
 pub fn Change.keeps_true_copies(self) -> Bool {
-  copies_each = @after.answers.all_changes(@before.answers, (id, old_row, _) => {
-    old_row?.post.text is none or @deletes_and_copies(id)
+  copies_each = @after.answers.all_changes(@before.answers, (id, old_row, new_row) => {
+    was = old_row else return true
+    new_row?.post != was.post.deleted() or @deletes_and_copies(id)
   })
 
   copies_each
@@ -206,9 +224,9 @@ pub fn Change.keeps_true_copies(self) -> Bool {
 
 fn Change.deletes_and_copies(self, answer_id: Str) -> Bool {
   was = @before.answers.get(answer_id) else return false
-  text = was.post.text else return false
-  @after.answers.get(answer_id)?.post.text is none
-    and @after.deleted_texts.get(answer_id) == Private(was.author_id, DeletedText { text })
+  kept = was.post.kept(was.author_id) else return false
+  @after.answers.get(answer_id)?.post == was.post.deleted()
+    and @after.deleted_texts.get(answer_id) == kept
 }
 
 // ## Free replies
@@ -261,19 +279,20 @@ pub fn Change.gives_a_day_to_reply(self) -> Bool {
   })
 }
 
-// All that can happen to a right is that its rival replies, and perhaps deletes the reply.
+// All that can happen to a right is that its rival replies. The reply is then like any post.
 pub fn Change.keeps_rights(self) -> Bool {
   @after.rights.all_changes(@before.rights, (key, old_row, new_row) => {
     was = old_row else return true
     reply = new_row?.reply else return false
     is_next_step = match was.reply {
-      none => @is_fresh_and_counted(reply)
+      none => key.1 == @user_id
+        and @is_fresh_and_counted(reply)
         and @before.elections.get(was.election_id) is some(election)
         and was.is_outstanding(election, @now)
-      some(earlier) => reply == earlier.deleted()
+      some(earlier) => @may_change(earlier, reply, key.1, was.election_id)
     }
 
-    key.1 == @user_id and is_next_step and new_row == Right { ..was, reply }
+    is_next_step and new_row == Right { ..was, reply }
   })
 }
 
@@ -292,8 +311,35 @@ pub fn Change.keeps_replies_free(self) -> Bool {
   })
 
   adds_no_right = @after.rights.all_changes(@before.rights, (_, old_row, _) => old_row is not none)
-  charges_nobody = @after.spent.all_changes(@before.spent, (_, _, _) => false)
-  writes_no_reply or (adds_no_right and charges_nobody)
+  writes_no_reply or (adds_no_right and @charges_nobody())
+}
+
+fn Change.charges_nobody(self) -> Bool {
+  @after.spent.all_changes(@before.spent, (_, _, _) => false)
+}
+
+// A change that takes a post down charges nobody, and neither gives a right nor uses one.
+pub fn Change.keeps_takedowns_free(self) -> Bool {
+  has_no_takedown =
+    @all_changed_posts((_, was, post) => was.takedown is none and post.takedown is none)
+  leaves_rights = @after.rights.all_changes(@before.rights, (_, old_row, new_row) => {
+    old_row is not none and new_row is not none and old_row?.reply?.words == new_row?.reply?.words
+  })
+
+  has_no_takedown or (leaves_rights and @charges_nobody())
+}
+
+// Tests each answer and free reply that was there before and has changed, as it was and as it is.
+fn Change.all_changed_posts(self, rule: fn(PostId, Post, Post) -> Bool) -> Bool {
+  in_answers = @after.answers.all_changes(@before.answers, (id, old_row, new_row) => {
+    (some(was), some(post)) = (old_row?.post, new_row?.post) else return true
+    rule(:answer(id), was, post)
+  })
+
+  in_answers and @after.rights.all_changes(@before.rights, (key, old_row, new_row) => {
+    (some(was), some(post)) = (old_row?.reply, new_row?.reply) else return true
+    rule(:reply(key.0, key.1), was, post)
+  })
 }
 
 pub fn Change.keeps_appeals(self) -> Bool {
@@ -315,7 +361,7 @@ pub fn Change.keeps_record(self) -> Bool {
   })
 }
 
-// Each opening, moved closing time, removal and grant has an entry that's saved along with it.
+// Each opening, moved closing time, removal, grant and takedown has an entry that's saved with it.
 pub fn Change.records_each_ruling(self) -> Bool {
   has_dates = @after.elections.all_changes(@before.elections, (id, old_row, new_row) => {
     election = new_row else return true
@@ -338,7 +384,13 @@ pub fn Change.records_each_ruling(self) -> Bool {
     @records(right.election_id, :granted(Grant { question_id, author_id, rival_id: key.1, reason }))
   })
 
-  has_dates and has_removals and has_grants
+  has_takedowns = @all_changed_posts((id, _, post) => {
+    takedown = post.takedown else return true
+    posts.find(@after, id) is some(posted)
+      and @records(posted.election_id, :took_down(posted.ruling(takedown.reason)))
+  })
+
+  has_dates and has_removals and has_grants and has_takedowns
 }
 
 // Whether this change adds such an entry, which is so unless every changed row is something else.
@@ -357,16 +409,27 @@ pub fn Change.records_nothing_else(self) -> Bool {
   removals =
     @after.questions.total_change(@before.questions, it => Int(it.removed_because is not none))
   grants = @after.rights.total_change(@before.rights, it => Int(it.grounds is :granted(_)))
-  has_true_dates = @after.rulings.all_changes(@before.rulings, (key, _, new_row) => {
+  are_true = @after.rulings.all_changes(@before.rulings, (key, _, new_row) => {
     (was, election) = (@before.elections.get(key.0), @after.elections.get(key.0))
     match new_row?.decision {
       some(:opened(at)) =>
         was?.has_opened != true and election?.has_opened == true and election?.closes_at == at
       some(:moved_closing(to)) =>
         was?.has_opened == true and was?.closes_at != to and election?.closes_at == to
+      some(:took_down(ruling)) => is_about(@before, key.0, ruling)
+        and posts.find(@before, ruling.post_id)?.post.text is not none
+        and posts.find(@after, ruling.post_id)?.post.takedown?.reason == ruling.reason
       else => true
     }
   })
 
-  entries == removals + grants and has_true_dates
+  entries == removals + grants and are_true
+}
+
+// Whether an entry is in its post's election, and names that post's question and author.
+fn is_about(db: State, election_id: Str, ruling: PostRuling) -> Bool {
+  posts.find(db, ruling.post_id) is some(posted)
+    and posted.election_id == election_id
+    and posted.question_id == ruling.question_id
+    and posted.author_id == ruling.author_id
 }

@@ -6,8 +6,8 @@ import server/saved_state
 import server/store
 import ./roles { Role }
 import ./rows {
-  Answer, AnswerIndexes, Appeal, DeletedText, Election, Question, QuestionIndexes, Right,
-  RightIndexes, Ruling, UserName,
+  Answer, AnswerIndexes, Appeal, KeptText, Election, Question, QuestionIndexes, Right, RightIndexes,
+  Ruling, UserName,
 }
 import ./rules { Change }
 
@@ -20,7 +20,7 @@ pub type State {
   // When each student backed a question, by question and account.
   pub backers: store.Table<(Text, Text), Moment> = store.Table(),
   pub answers: store.Table<Text, Answer, store.InMemory, AnswerIndexes> = store.Table(),
-  pub deleted_texts: store.Table<Text, Private<DeletedText>> = store.Table(),  // by answer
+  pub deleted_texts: store.Table<Text, Private<KeptText>> = store.Table(),  // by answer
 
   // The words that each candidate has spent, by election and account.
   pub spent: store.Table<(Text, Text), Size> = store.Table(),
@@ -118,8 +118,10 @@ pub State is saved_state.Stored {
     kept_tries = tx.keeps_rule("a candidate has three tries at a question", change.limits_tries())
     proved require kept_tries
 
-    kept_answers =
-      tx.keeps_rule("an answer can only be deleted, by its author", change.keeps_answers())
+    kept_answers = tx.keeps_rule(
+      "an answer can only be deleted by its author, or ruled on",
+      change.keeps_answers(),
+    )
     proved require kept_answers
 
     kept_copies =
@@ -146,6 +148,10 @@ pub State is saved_state.Stored {
     kept_free =
       tx.keeps_rule("a reply costs nothing and earns nothing", change.keeps_replies_free())
     proved require kept_free
+
+    kept_takedowns =
+      tx.keeps_rule("a takedown changes nobody's words or rights", change.keeps_takedowns_free())
+    proved require kept_takedowns
 
     kept_appeals = tx.keeps_rule("a rival appeals, and an officer decides", change.keeps_appeals())
     proved require kept_appeals

@@ -1,7 +1,8 @@
 // These tests break each rule in `State.rules` on purpose. The mutations never do, so nothing else
 // would notice if a rule were weakened or removed.
 import ../share/words
-import ./rows { Candidate, Decision, Grant, Post }
+import ./rows { Candidate, Decision, Grant, KeptText, Post, PostId, PostRuling, Takedown }
+import ./posts
 
 const noon = Moment.from_seconds(1_800_000_000)
 
@@ -315,7 +316,7 @@ test "a candidate has three tries at a question" {
 }
 
 fn keep_copy(edit db: State, owner: Str = "ann", text: Str = "Bo is too dear") {
-  db.deleted_texts.put("first", Private(owner, DeletedText { text }))
+  db.deleted_texts.put("first", Private(owner, KeptText { text }))
 }
 
 fn blank_answer(edit db: State) { _ = db.answers.update("first", it => it.post.text = none) }
@@ -363,7 +364,7 @@ test "an answer is to a question in its own election, which hasn't been removed"
   }
 }
 
-test "an answer can only be deleted, by its author" {
+test "only its author deletes an answer, and nobody edits it" {
   rule = "an answer can only be deleted"
   expect broken_by("ann", db => {
     blank_answer(edit db)
@@ -602,4 +603,119 @@ test "a rival appeals, and an officer decides" {
   expect broken_from(appealed, "olive", :officer, noon, db => db.appeals.put(key, declined)) == ""
   expect broken_from(appealed, "ann", :student, noon, db => db.appeals.put(key, declined)) != ""
   expect broken_from(appealed, "olive", :officer, noon, db => db.appeals.remove(key)) != ""
+}
+
+// ## Taking down
+
+// Bo has replied "No".
+fn with_reply() -> State {
+  var sample = sample_state()
+  force_reply(edit sample, "No")
+  sample
+}
+
+fn either_post() -> PostId { each(PostId.answer("first"), :reply("first", "bo")) }
+
+fn ruling_on(id: PostId) -> PostRuling {
+  author_id = if id is :answer(_) { "ann" } else { "bo" }
+  PostRuling { post_id: id, question_id: "rent", author_id, reason: "Rude" }
+}
+
+fn edit_post(edit db: State, id: PostId, make_edit: fn(edit Post)) {
+  var post = posts.find(db, id)?.post else panic("there's no such post")
+  make_edit(edit post)
+  posts.replace(edit db, id, post)
+}
+
+fn hide(edit db: State, id: PostId) {
+  edit_post(edit db, id, post => {
+    kept = Private(ruling_on(id).author_id, KeptText { text: post.text else "" })
+    post = Post { ..post, text: none, takedown: Takedown { reason: "Rude", kept } }
+  })
+}
+
+fn take_down(edit db: State, id: PostId) {
+  hide(edit db, id)
+  note(edit db, :took_down(ruling_on(id)))
+}
+
+fn broken_by_ruling(before: State, make_edit: fn(edit State)) -> Text {
+  broken_from(before, "olive", :officer, noon, make_edit)
+}
+
+fn rule_for(id: PostId) -> Text {
+  if id is :answer(_) { "an answer can only be deleted" } else { "only its rival uses a right" }
+}
+
+test "only one of its election's officers takes a post down, and keeps just what was posted" {
+  id = either_post()
+  expect broken_by_ruling(with_reply(), db => take_down(edit db, id)) == ""
+  for (user_id, role) in [("sue", Role.student), ("ann", :student), ("cy", :officer)] {
+    expect broken_from(with_reply(), user_id, role, noon, db => take_down(edit db, id))
+      .contains(rule_for(id))
+  }
+
+  expect broken_by_ruling(with_reply(), db => {
+    edit_post(edit db, id, post => post.text = "I resign")
+    take_down(edit db, id)
+  }).contains(rule_for(id))
+
+  expect broken_by_ruling(with_reply(), db => {
+    take_down(edit db, id)
+    edit_post(edit db, id, post => post.posted_at -= 1h)
+  }).contains(rule_for(id))
+}
+
+test "a takedown goes on the record, with its own post and reason" {
+  id = either_post()
+  fair = ruling_on(id)
+  expect broken_by_ruling(with_reply(), db => hide(edit db, id)).contains("goes on the record")
+  for entry in [
+    PostRuling { ..fair, reason: "Other" },
+    PostRuling { ..fair, author_id: "cy" },
+    PostRuling { ..fair, question_id: "gym" },
+    PostRuling { ..fair, post_id: :reply("first", "cy") },
+  ] {
+    expect broken_by_ruling(with_reply(), db => {
+      hide(edit db, id)
+      note(edit db, :took_down(entry))
+    }).contains("goes on the record")
+
+    expect broken_by_ruling(with_reply(), db => {
+      take_down(edit db, id)
+      note(edit db, :took_down(entry))
+    }).contains("only what happened")
+  }
+
+  expect broken_by_ruling(with_reply(), db => note(edit db, :took_down(fair)))
+    .contains("only what happened")
+}
+
+test "a takedown changes nobody's words or rights" {
+  expect broken_by_officer(db => {
+    take_down(edit db, :answer("first"))
+    force_grant(edit db, "cy")
+  }) == "a takedown changes nobody's words or rights"
+
+  // In a change, another rule would be broken first.
+  before = sample_state()
+  var after = copy before
+  take_down(edit after, :answer("first"))
+  match each("charge", "use", "remove") {
+    "charge" => after.spent.put(("president", "ann"), 5)
+    "use" => force_reply(edit after, "No")
+    else => after.rights.remove(("first", "bo"))
+  }
+
+  expect not Change { before, after, user_id: "olive", role: 1, now: noon }.keeps_takedowns_free()
+}
+
+test "deleting a taken-down answer keeps its copy too" {
+  var before = sample_state()
+  hide(edit before, :answer("first"))
+  has_copy = each(true, false)
+  expect broken_from(before, "ann", :student, noon, db => {
+    edit_post(edit db, :answer("first"), post => post = post.deleted())
+    if has_copy { keep_copy(edit db) }
+  }) == if has_copy { "" } else { "a deleted answer's copy is what it said" }
 }

@@ -5,14 +5,33 @@ import ./access
 import ./answers
 import ./questions { ShownQuestion }
 import ./replies
-import ./rows { Election, Post }
+import ./rows { Election, Post, PostId }
 import ./state { State }
 
-// `text` is none if it has been deleted.
-pub data ShownPost { text: Text?, words: Int, posted_at: Moment }
+pub data ShownPost {
+  id: PostId,
+  text: Text?,  // none if it has been deleted or taken down
+  words: Int,
+  posted_at: Moment,
+  taken_down_because: Text?,
+  taken_down_text: Text?,  // for the few who may still read it
+}
 
-fn ShownPost.new(post: Post) -> ShownPost {
-  ShownPost { text: post.text, words: post.words, posted_at: post.posted_at }
+fn shown_post(db: State, user: User, id: PostId, post: Post) -> ShownPost {
+  claim is_same(result, post, db, user, id)
+
+  ShownPost {
+    id,
+    text: post.text,
+    words: post.words,
+    posted_at: post.posted_at,
+    taken_down_because: post.takedown?.reason,
+    taken_down_text: if post.takedown is none {
+      none
+    } else {
+      access.taken_down_text(db, user, id)
+    },
+  }
 }
 
 // `granted_because` is the officer's reason, or none if the answer named them.
@@ -34,7 +53,7 @@ fn shown_rights(
   election: Election,
   answer_id: Str,
 ) -> List<ShownRight> {
-  claim are_beneath(result, db, answer_id)
+  claim are_beneath(result, db, user, answer_id)
 
   may_reply = access.is_allowed(() => _ = access.right_to_use(db, user, answer_id, now))
   rights = db.rights.all().under(answer_id).to_list().map(((key, right)) => {
@@ -42,7 +61,7 @@ fn shown_rights(
     ShownRight {
       rival_id: key.1,
       granted_because: if right.grounds is :granted(reason) { Text(reason) } else { none },
-      reply: right.reply.map(post => ShownPost(post)),
+      reply: right.reply.map(post => shown_post(db, user, :reply(answer_id, key.1), post)),
       due_at: right.due_at(election),
       may_still_come: right.is_outstanding(election, now),
       is_mine,
@@ -50,7 +69,7 @@ fn shown_rights(
     }
   })
 
-  prove are_beneath(rights, db, answer_id)
+  prove are_beneath(rights, db, user, answer_id)
   rights.sorted_by(right => (right.reply is none, right.reply?.posted_at else Moment.epoch()))
 }
 
@@ -93,7 +112,7 @@ pub fn shown_answer(db: State, user: User, now: Moment, id: Str) -> ShownAnswer 
     id,
     question_id: answer.question_id,
     author_id: answer.author_id,
-    post: ShownPost(answer.post),
+    post: shown_post(db, user, :answer(id), answer.post),
     deleted_text: access.deleted_text(db, user, id),
     is_mine: answer.author_id == user.id,
     is_last_try: answers.has_no_tries_left(db, answer.question_id, answer.author_id),
@@ -160,15 +179,16 @@ pub spec fn is_true(shown: ShownAnswer, db: State, user: User) -> Bool {
   db.answers.row(shown.id) is some(answer)
     and shown.question_id == answer.question_id
     and shown.author_id == answer.author_id
-    and is_same(shown.post, answer.post)
+    and is_same(shown.post, answer.post, db, user, :answer(shown.id))
     and shown.deleted_text == access.deleted_text_for(db, user, shown.id)
-    and are_beneath(shown.rights, db, shown.id)
+    and are_beneath(shown.rights, db, user, shown.id)
 }
 
 // Whether these are all of the rights of reply to this answer, and none to any other.
-spec fn are_beneath(shown: [ShownRight], db: State, answer_id: Str) -> Bool {
+spec fn are_beneath(shown: [ShownRight], db: State, user: User, answer_id: Str) -> Bool {
   are_saved = every right in shown {
-    db.rights.row((answer_id, right.rival_id)) is some(saved) and is_same(right.reply, saved.reply)
+    db.rights.row((answer_id, right.rival_id)) is some(saved)
+      and is_same(right.reply, saved.reply, db, user, :reply(answer_id, right.rival_id))
   }
 
   are_saved and every rival_id: Text {
@@ -177,8 +197,11 @@ spec fn are_beneath(shown: [ShownRight], db: State, answer_id: Str) -> Bool {
   }
 }
 
-spec fn is_same(shown: ShownPost?, saved: Post?) -> Bool {
+spec fn is_same(shown: ShownPost?, saved: Post?, db: State, user: User, id: PostId) -> Bool {
+  readable = if saved?.takedown is none { none } else { access.taken_down_text_for(db, user, id) }
   shown?.text == saved?.text
     and shown?.words == saved?.words
     and shown?.posted_at == saved?.posted_at
+    and shown?.taken_down_because == saved?.takedown?.reason
+    and shown?.taken_down_text == readable
 }

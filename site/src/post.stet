@@ -4,8 +4,13 @@ import widgets/relative_time { RelativeTime }
 import ../../share/naming { Nameable }
 import ../../share/words
 import ../../src/elections { Overview }
+import ../../src/rows { PostId }
 import ../../src/threads { ShownPost }
 import ./candidate { Face, NameLink }
+
+pub fn noun_for(id: PostId) -> Text {
+  if id is :answer(_) { "answer" } else { "free reply" }
+}
 
 // `children` goes at the end of the row.
 pub view PostHeader(election: Overview, author_id: Str, post: ShownPost, children: view()) {

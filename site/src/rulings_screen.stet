@@ -3,8 +3,10 @@ import icons { Icon }
 import locale
 import ../../src/elections { Overview }
 import ../../src/record { Decision }
+import ../../src/rows { PostRuling }
 import ./candidate { name_of }
 import ./election_layout { ElectionLayout }
+import ./post { noun_for }
 
 view RulingsScreen(election_id: Text) at "/elections/{election_id}/rulings" in ElectionLayout {
   live election = await Server.elections.one(election_id)
@@ -50,5 +52,16 @@ view Description(election: Overview, decision: Decision) {
       </p>
       <blockquote>{grant.reason}</blockquote>
     }
+    :took_down(ruling) => <AboutPost election={election} ruling={ruling} verb="taken down"/>
   }
+}
+
+view AboutPost(election: Overview, ruling: PostRuling, verb: Str) {
+  <p>
+    <a href="/elections/{election.id}/questions/{ruling.question_id}">
+      "{name_of(election, ruling.author_id)}'s {noun_for(ruling.post_id)}"
+    </a>
+    " was {verb}."
+  </p>
+  <blockquote>{ruling.reason}</blockquote>
 }
