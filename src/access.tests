@@ -144,6 +144,8 @@ fn set_up_users(name: Str) -> Customer {
   attacks = asked[..2].map(id => rival.answer(id, "Runner is wrong"))
   runner.reply(attacks[0], "No")
   admin.send(Server.takedowns.take_down(:reply(attacks[0], runner.id), "Rude"))
+  admin.send(Server.takedowns.put_back(:reply(attacks[0], runner.id), "Fair"))
+  admin.send(Server.takedowns.take_down(:answer(hints[1]), "Rude"))
   Customer {
     people: [rival.client, runner.client, user],
     staff: [copy admin, copy clerk],  // They may see every user's data.

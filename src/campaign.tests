@@ -174,10 +174,16 @@ pub fn Campaign.take_down(self, id: PostId) {
   @officer.send(Server.takedowns.take_down(id, "Gives a home address"))
 }
 
-// The takedowns on the record, oldest first, as in "down: Gives a home address".
+pub fn Campaign.put_back(self, id: PostId) {
+  @officer.send(Server.takedowns.put_back(id, "It was a mistake"))
+}
+
+// Each taking down and putting back on the record, oldest first, as in "down: Gives a home
+// address".
 pub fn Campaign.takedowns(self) -> List<Text> {
   @officer.send(Server.record.list(@id)).reversed().filter_map(ruling => match ruling.decision {
     :took_down(it) => some("down: {it.reason}")
+    :put_back(it) => some("back: {it.reason}")
     else => none
   })
 }

@@ -212,6 +212,7 @@ pub type Decision =
   | granted(Grant)
   | removed_question(reason: Reason)
   | took_down(PostRuling)
+  | put_back(PostRuling)
 
 pub data Grant { question_id: Text, author_id: Text, rival_id: Text, reason: Reason }
 pub data PostRuling { post_id: PostId, question_id: Text, author_id: Text, reason: Reason }

@@ -193,10 +193,11 @@ pub fn Change.keeps_answers(self) -> Bool {
   })
 }
 
-// All that can happen to a post is that its author deletes it, or an officer takes it down.
+// All that can happen to a post is that its author deletes it, or an officer takes it down or puts
+// it back.
 fn Change.may_change(self, was: Post, post: Post, author_id: Str, election_id: Str) -> Bool {
   if post == was.deleted() { return author_id == @user_id }
-  @is_by_officer_of(election_id) and hides(post, was, author_id)
+  @is_by_officer_of(election_id) and (hides(post, was, author_id) or hides(was, post, author_id))
 }
 
 // Whether `hidden` is `shown` as it is once it's taken down, with exactly its text kept.
@@ -318,15 +319,15 @@ fn Change.charges_nobody(self) -> Bool {
   @after.spent.all_changes(@before.spent, (_, _, _) => false)
 }
 
-// A change that takes a post down charges nobody, and neither gives a right nor uses one.
+// A change that takes a post down or puts one back charges nobody, and neither gives a right nor
+// uses one.
 pub fn Change.keeps_takedowns_free(self) -> Bool {
-  has_no_takedown =
-    @all_changed_posts((_, was, post) => was.takedown is none and post.takedown is none)
+  only_deletes = @all_changed_posts((_, was, post) => post == was.deleted())
   leaves_rights = @after.rights.all_changes(@before.rights, (_, old_row, new_row) => {
     old_row is not none and new_row is not none and old_row?.reply?.words == new_row?.reply?.words
   })
 
-  has_no_takedown or (leaves_rights and @charges_nobody())
+  only_deletes or (leaves_rights and @charges_nobody())
 }
 
 // Tests each answer and free reply that was there before and has changed, as it was and as it is.
@@ -361,7 +362,8 @@ pub fn Change.keeps_record(self) -> Bool {
   })
 }
 
-// Each opening, moved closing time, removal, grant and takedown has an entry that's saved with it.
+// Each opening, moved closing time, removal, grant, taking down and putting back has an entry
+// that's saved along with it.
 pub fn Change.records_each_ruling(self) -> Bool {
   has_dates = @after.elections.all_changes(@before.elections, (id, old_row, new_row) => {
     election = new_row else return true
@@ -390,7 +392,13 @@ pub fn Change.records_each_ruling(self) -> Bool {
       and @records(posted.election_id, :took_down(posted.ruling(takedown.reason)))
   })
 
-  has_dates and has_removals and has_grants and has_takedowns
+  has_returns = @all_changed_posts((id, _, post) => {
+    post.text is none or not @after.rulings.all_changes(@before.rulings, (_, _, new_row) => {
+      not (new_row?.decision is some(:put_back(ruling)) and ruling.post_id == id)
+    })
+  })
+
+  has_dates and has_removals and has_grants and has_takedowns and has_returns
 }
 
 // Whether this change adds such an entry, which is so unless every changed row is something else.
@@ -419,6 +427,9 @@ pub fn Change.records_nothing_else(self) -> Bool {
       some(:took_down(ruling)) => is_about(@before, key.0, ruling)
         and posts.find(@before, ruling.post_id)?.post.text is not none
         and posts.find(@after, ruling.post_id)?.post.takedown?.reason == ruling.reason
+      some(:put_back(ruling)) => is_about(@before, key.0, ruling)
+        and posts.find(@before, ruling.post_id)?.post.takedown is not none
+        and posts.find(@after, ruling.post_id)?.post.text is not none
       else => true
     }
   })

@@ -719,3 +719,52 @@ test "deleting a taken-down answer keeps its copy too" {
     if has_copy { keep_copy(edit db) }
   }) == if has_copy { "" } else { "a deleted answer's copy is what it said" }
 }
+
+// ## Putting back
+
+fn with_taken_down(id: PostId) -> State {
+  var sample = with_reply()
+  hide(edit sample, id)
+  sample
+}
+
+fn show(edit db: State, id: PostId, text: Str? = none) {
+  posted = if id is :answer(_) { "Bo is too dear" } else { "No" }
+  edit_post(edit db, id, post => post = Post { ..post, text: text else posted, takedown: none })
+}
+
+fn put_back(edit db: State, id: PostId, text: Str? = none) {
+  show(edit db, id, text)
+  note(edit db, :put_back(ruling_on(id)))
+}
+
+test "only one of its election's officers puts a post back, as it was, and not if it's deleted" {
+  id = either_post()
+  var before = with_taken_down(id)
+  expect broken_by_ruling(before, db => put_back(edit db, id)) == ""
+  expect broken_by_ruling(before, db => put_back(edit db, id, "I resign")).contains(rule_for(id))
+  for (user_id, role) in [("ann", Role.student), ("bo", :student), ("cy", :officer)] {
+    expect broken_from(before, user_id, role, noon, db => put_back(edit db, id))
+      .contains(rule_for(id))
+  }
+
+  edit_post(edit before, id, post => post = post.deleted())
+  expect broken_by_ruling(before, db => put_back(edit db, id)).contains(rule_for(id))
+}
+
+test "putting back goes on the record, and gives nobody a right" {
+  id = either_post()
+  before = with_taken_down(id)
+  expect broken_by_ruling(before, db => show(edit db, id)).contains("goes on the record")
+  expect broken_by_ruling(before, db => note(edit db, :put_back(ruling_on(id))))
+    .contains("only what happened")
+  expect broken_by_ruling(before, db => {
+    show(edit db, id)
+    note(edit db, :put_back(ruling_on(id)), "next")
+  }).contains("only what happened")
+
+  expect broken_by_ruling(with_taken_down(:answer("first")), db => {
+    put_back(edit db, :answer("first"))
+    force_grant(edit db, "cy")
+  }) == "a takedown changes nobody's words or rights"
+}

@@ -1,8 +1,8 @@
 import tasks
-import server/scenarios { TestClient, wait }
+import server/scenarios { TestClient, checkpoint, kill, start, wait }
 import ./answers
 import ./appeals
-import ./campaign { Abuse, abused, filler, slur }
+import ./campaign { Abuse, abused, filler, mail_counts, slur }
 import ./main { play }
 import ./people
 import ./questions
@@ -121,5 +121,105 @@ test "only an officer who didn't stand takes a post down or reads it, however la
 
     race.officer.send(taking)
     expect readers_of(abuse, slur) == ["Ann", "Bo", "admin", "Olive"]
+  })
+}
+
+// ## Putting back
+
+test "a post that's put back is just as it was, in its old place, and can be taken down again" {
+  play(() => {
+    abuse = abused()
+    Abuse { race, sue, rent, attack, .. } = abuse
+    race.bo.reply(attack, "Ann is a liar")
+    wait(1h)
+    race.grant(attack, race.cy.id)
+    race.cy.reply(attack, "Both are")
+    _ = race.cy.answer(rent, "Build")
+    (id, was) = (each(PostId.answer(attack), :reply(attack, race.bo.id)), abuse.answers_for(sue))
+    for _ in 0..2 {
+      race.take_down(id)
+      expect abuse.answers_for(sue) != was
+      wait(1h)
+      race.put_back(id)
+      expect abuse.answers_for(sue) == was
+      expect race.put_back(id) fails e and e.message == "That post is already on show."
+    }
+
+    expect race.rights(rent) == ["Bo: Ann is a liar", "Cy: Both are"]
+    expect race.standings() == ["Ann 91 1 0", "Bo 100 0 1", "Cy 99 1 0"]
+    round: List<Text> = ["down: Gives a home address", "back: It was a mistake"]
+    expect race.takedowns() == round + round
+  })
+}
+
+test "an answer isn't put back while its author has another on show" {
+  play(() => {
+    Abuse { race, rent, attack, .. } = abused()
+    race.take_down(:answer(attack))
+    second = race.ann.answer(rent, "I will freeze rent")
+    wait(1m)
+    since = checkpoint()
+    expect race.put_back(:answer(attack)) fails e and e.message.contains("has another answer")
+    expect race.takedowns().size == 1 and mail_counts(since) == [0, 0, 0]
+
+    race.ann.client.send(Server.answers.delete(second))
+    race.put_back(:answer(attack))
+    expect race.standings()[0] == "Ann 87 1 0" and race.rights(rent) == ["Bo: unused"]
+    expect mail_counts(since)[1] == 0
+  })
+}
+
+test "of a new answer and a putting back that are sent at once, just one succeeds" {
+  play(() => {
+    abuse = abused()
+    Abuse { race, sue, rent, attack, .. } = abuse
+    race.take_down(:answer(attack))
+    calls = [
+      race.ann.client.new_call(Server.answers.post(rent, "I will freeze rent")),
+      race.officer.new_call(Server.takedowns.put_back(:answer(attack), "Fair")),
+    ]
+    first = each(0, 1)
+    statuses = tasks.map_index(2, at => calls[(first + at) % 2].send().status()).sorted()
+    expect statuses[0] == 200 and statuses[1] is 400 | 403
+    expect abuse.answers_for(sue).count(it => it.post.text is not none) == 1
+  })
+}
+
+test "a post that its author has deleted isn't put back, whether or not it was taken down" {
+  play(() => {
+    Abuse { race, attack, .. } = abused()
+    race.bo.reply(attack, "Ann is a liar")
+    ids = [PostId.answer(attack), :reply(attack, race.bo.id)]
+    if each(true, false) {
+      for id in ids { race.take_down(id) }
+    }
+
+    race.ann.client.send(Server.answers.delete(attack))
+    race.bo.client.send(Server.replies.delete(attack))
+    for id in ids {
+      expect race.put_back(id) fails e and e.message.contains("has deleted it")
+    }
+  })
+}
+
+test "long after the election, and after a restart, only one of its officers puts a post back" {
+  play(() => {
+    abuse = abused()
+    Abuse { race, olive, sue, rent, attack, .. } = abuse
+    was = abuse.answers_for(sue)[0].post
+    wait(24h * 15)
+    race.officer.send(Server.people.set_role(race.bo.id, :officer))
+    race.take_down(:answer(attack))
+    if each(true, false) { race.officer.send(Server.questions.remove(rent, "Spam")) }
+    putting = Server.takedowns.put_back(:answer(attack), "Fair")
+    for client in [race.ann.client, race.bo.client] {
+      expect client.send(putting) fails e and e.kind is :forbidden
+    }
+
+    kill()
+    start([])
+    expect abuse.answers_for(sue)[0].post.text is none
+    olive.send(putting)
+    expect abuse.answers_for(sue)[0].post == was
   })
 }

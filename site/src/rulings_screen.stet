@@ -53,6 +53,7 @@ view Description(election: Overview, decision: Decision) {
       <blockquote>{grant.reason}</blockquote>
     }
     :took_down(ruling) => <AboutPost election={election} ruling={ruling} verb="taken down"/>
+    :put_back(ruling) => <AboutPost election={election} ruling={ruling} verb="put back"/>
   }
 }
 
