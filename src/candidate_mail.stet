@@ -1,4 +1,4 @@
-// Sends one mail to a candidate, for the queues in reply_mail.stet and closing_mail.stet.
+// Sends one mail to a candidate, for the queues in the other files whose names end in _mail.
 import error
 import smtp
 import server/jobs

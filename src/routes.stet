@@ -16,6 +16,7 @@ import ./replies
 import ./reply_mail
 import ./reset
 import ./state { database }
+import ./takedown_mail
 import ./takedowns
 import ./threads
 
@@ -45,6 +46,7 @@ pub fn add(edit router: backend.Router) {
   router.background(() => account_mail.send_links(database))
   router.background(() => closing_mail.send_queued())
   router.background(() => reply_mail.send_queued())
+  router.background(() => takedown_mail.send_queued())
 }
 
 // Says who sent each request.

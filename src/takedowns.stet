@@ -9,6 +9,7 @@ import ./posts
 import ./record
 import ./rows { KeptText, Post, PostId, Reason, Takedown }
 import ./state { State }
+import ./takedown_mail
 
 // A post can't be edited, so its id says exactly what the officer saw.
 export mutation take_down(_: Staff, edit db: State, edit tx: Tx, id: PostId, reason: Reason) {
@@ -17,6 +18,7 @@ export mutation take_down(_: Staff, edit db: State, edit tx: Tx, id: PostId, rea
   takedown = Takedown { reason, kept: Private(posted.author_id, KeptText { text }) }
   posts.replace(edit db, id, Post { ..posted.post, text: none, takedown })
   record.add(edit db, edit tx, posted.election_id, :took_down(posted.ruling(reason)))
+  takedown_mail.queue(edit tx, posted, :taken_down, reason)
 }
 
 // It keeps its id and its time, and so its place. It was paid for and its rivals were given their
@@ -32,4 +34,5 @@ export mutation put_back(officer: Staff, edit db: State, edit tx: Tx, id: PostId
 
   posts.replace(edit db, id, Post { ..posted.post, text, takedown: none })
   record.add(edit db, edit tx, posted.election_id, :put_back(posted.ruling(reason)))
+  takedown_mail.queue(edit tx, posted, :put_back, reason)
 }

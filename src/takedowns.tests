@@ -25,9 +25,9 @@ test "two officers take an answer down at once, and only a few can still read it
     abuse = abused()
     Abuse { race, olive, sue, attack, .. } = abuse
     taking = Server.takedowns.take_down(:answer(attack), "Gives a home address")
-    officers = [copy race.officer, copy olive]
+    (officers, since) = ([copy race.officer, copy olive], checkpoint())
     expect tasks.map_index(2, at => officers[at].post_call(taking).status()).sorted() == [200, 400]
-    expect race.takedowns() == ["down: Gives a home address"]
+    expect race.takedowns() == ["down: Gives a home address"] and mail_counts(since) == [1, 0, 0]
 
     post = abuse.answers_for(each(sue, race.cy.client))[0].post
     expect post.text is none
@@ -165,7 +165,7 @@ test "an answer isn't put back while its author has another on show" {
     race.ann.client.send(Server.answers.delete(second))
     race.put_back(:answer(attack))
     expect race.standings()[0] == "Ann 87 1 0" and race.rights(rent) == ["Bo: unused"]
-    expect mail_counts(since)[1] == 0
+    expect mail_counts(since) == [1, 0, 0]
   })
 }
 
