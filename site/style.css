@@ -50,6 +50,7 @@ fieldset[name=code] { display: contents }
 /* Who wrote something and when, in small type */
 .byline { display: flex; flex-wrap: wrap; align-items: baseline; gap: 0.1rem 0.75rem; color: var(--muted-foreground); font-size: 0.8125rem }
 .byline .link { font-size: inherit }
+.byline:empty { display: none }
 
 /* Each candidate has a color */
 .color-1 { --ink: var(--ink-1); --tint: var(--tint-1) }
@@ -61,3 +62,6 @@ fieldset[name=code] { display: contents }
 .face { background: var(--tint); color: var(--ink) }
 
 .deleted { color: var(--muted-foreground); font-style: italic }
+
+/* Text that has left the page, for the few who may still read it */
+.kept { display: grid; gap: 0.4rem; padding: 0.75rem 1rem; border-radius: var(--radius); background: var(--secondary) }

@@ -1,4 +1,5 @@
 import tasks
+import test_tabs { css }
 import server/scenarios { TestClient, checkpoint, kill, start, wait }
 import ./answers
 import ./appeals
@@ -221,5 +222,88 @@ test "long after the election, and after a restart, only one of its officers put
     expect abuse.answers_for(sue)[0].post.text is none
     olive.send(putting)
     expect abuse.answers_for(sue)[0].post == was
+  })
+}
+
+// ## On the page
+
+const public_reason = "Your reason, which everyone will see"
+
+test "an officer takes an answer down and puts it back, and a voter sees why" with test_tabs {
+  play(() => {
+    Abuse { race, sue, rent, attack, .. } = abused()
+    race.bo.reply(attack, "I am not")
+    office = race.officer.open_tab(race.thread_path(rent))
+    office.click("Take down this answer")
+    office.type(public_reason, "Gives a home address")
+    office.click("Take down")
+    expect office.texts(css(".kept .words")) == [slur]
+
+    voter = sue.open_tab(race.thread_path(rent), browser: "sue")
+    expect voter.texts(css(".taken-down"))
+      == ["An officer took down this answer of 9 words: Gives a home address"]
+    expect voter.texts(css(".answer .words")) == ["I am not"] and voter.count(css(".deleted")) == 0
+    expect not voter.is_visible("Put back this answer")
+      and not voter.is_visible("Take down this free reply")
+    voter.visit("/elections/{race.id}/candidates/{race.ann.id}")
+    expect voter.attribute(css(".wasted"), "aria-label") == "9 words, taken down: Rent?"
+    expect not voter.received_text().contains("Elm House")
+
+    office.click("Put back this answer")
+    office.type(public_reason, "It's a hall")
+    office.click("Put back")
+    expect office.texts(css(".answer .words")) == [slur, "I am not"]
+      and office.count(css(".kept")) == 0
+    voter.click("Rulings")
+    expect voter.texts(css(".rulings p"))[..2]
+      == ["Ann Abara's answer was put back.", "Ann Abara's answer was taken down."]
+    expect voter.texts(css(".rulings blockquote")) == ["It's a hall", "Gives a home address"]
+  })
+}
+
+test "a taken-down reply is drawn beneath its answer, and its author reads and deletes it"
+    with test_tabs {
+  play(() => {
+    Abuse { race, rent, attack, .. } = abused()
+    race.bo.reply(attack, "Ann is a liar")
+    office = race.officer.open_tab(race.thread_path(rent))
+    office.click("Take down this free reply")
+    office.type(public_reason, "Abuse")
+    office.click("Take down")
+
+    ann = race.ann.client.open_tab(race.thread_path(rent), browser: "ann")
+    expect ann.texts(css(".answer .reply .taken-down"))
+      == ["An officer took down this free reply of 4 words: Abuse"]
+    expect not ann.received_text().contains("liar")
+    bo = race.bo.client.open_tab(race.thread_path(rent), browser: "bo")
+    expect bo.texts(css(".kept .words")) == ["Ann is a liar"]
+    bo.click("Delete reply")
+    bo.click("Delete")
+    expect bo.is_visible("This reply was deleted by its author.") and bo.count(css(".kept")) == 0
+    bo.click("Rulings")
+    expect bo.texts(css(".rulings p"))[0] == "Bo Berg's free reply was taken down."
+  })
+}
+
+test "an author deletes a taken-down answer, and an officer is told why it stays down"
+    with test_tabs {
+  play(() => {
+    Abuse { race, rent, attack, .. } = abused()
+    race.take_down(:answer(attack))
+    race.cy.client.send(Server.appeals.make(attack, "Me too"))
+    office = race.officer.open_tab("/elections/{race.id}/office")
+    expect office.texts(css(".appeal .words")) == [slur]
+
+    ann = race.ann.client.open_tab(race.thread_path(rent), browser: "ann")
+    expect ann.is_visible("Your answer")
+    office.visit(race.thread_path(rent))
+    office.click("Put back this answer")
+    office.type(public_reason, "Fair")
+    ann.click("Delete answer")
+    expect ann.has_text(css("dialog"), "no officer will be able to put it back")
+    ann.click("Delete")
+    expect ann.is_visible("This answer was deleted by its author. It still cost 9 words.")
+    office.click("Put back")
+    expect office.is_visible("Its author has deleted it, so it can't be put back.")
   })
 }

@@ -93,6 +93,7 @@ pub data ShownAnswer {
   post: ShownPost,
   deleted_text: Text?,  // for the few who may still read it
   is_mine: Bool,
+  may_rule: Bool,     // by taking down or putting back this or its replies
   is_last_try: Bool,  // If it's deleted, its author can't post another.
   rights: List<ShownRight>,
   may_grant_to: List<Text>,
@@ -106,8 +107,8 @@ pub fn shown_answer(db: State, user: User, now: Moment, id: Str) -> ShownAnswer 
 
   answer = access.answer(db, id)
   election = access.election(db, answer.election_id)
-  may_grant =
-    access.part_of(db, user, answer.election_id) is :officer and election.takes_replies(now)
+  may_rule = access.part_of(db, user, answer.election_id) is :officer
+  may_grant = may_rule and election.takes_replies(now)
   ShownAnswer {
     id,
     question_id: answer.question_id,
@@ -115,6 +116,7 @@ pub fn shown_answer(db: State, user: User, now: Moment, id: Str) -> ShownAnswer 
     post: shown_post(db, user, :answer(id), answer.post),
     deleted_text: access.deleted_text(db, user, id),
     is_mine: answer.author_id == user.id,
+    may_rule,
     is_last_try: answers.has_no_tries_left(db, answer.question_id, answer.author_id),
     rights: shown_rights(db, user, now, election, id),
     may_grant_to: if may_grant { replies.rivals_without_a_right(db, id) } else { [] },

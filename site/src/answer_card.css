@@ -4,4 +4,3 @@
   border: 1px solid var(--border); border-top: 3px solid var(--ink); border-radius: var(--radius); background: var(--card);
 }
 .cost { background: var(--tint); color: var(--ink) }
-.kept { display: grid; gap: 0.4rem; padding: 0.75rem 1rem; border-radius: var(--radius); background: var(--secondary) }

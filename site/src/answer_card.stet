@@ -5,8 +5,9 @@ import ../../src/threads { ShownAnswer }
 import ./appeal_views { MyAppeal }
 import ./candidate { color_of }
 import ./grant_dialog { GrantDialog }
-import ./post { PostHeader, PostText }
+import ./post { PostHeader, PostText, is_deleted }
 import ./reply_card { ReplyCard }
+import ./takedown_views { RulingButton, TakedownNotice }
 import ../../src/answers
 
 pub view AnswerCard(election: Overview, answer: ShownAnswer) {
@@ -20,24 +21,25 @@ pub view AnswerCard(election: Overview, answer: ShownAnswer) {
       </PostHeader>
       if answer.post.text is some(text) {
         <PostText text={text} ballot={election.ballot} author_id={answer.author_id}/>
+      } else if answer.post.taken_down_because is some(reason) {
+        <TakedownNotice post={answer.post} reason={reason}/>
       } else {
         <p class="deleted">"This answer was deleted by its author. It still cost {@cost}."</p>
       }
-      if answer.deleted_text is some(text) {
+      if (answer.deleted_text else answer.post.taken_down_text) is some(text) {
         <div class="kept">
           <small>"Only its author, the officers and anyone who may reply can still read it."</small>
           <PostText text={text} ballot={election.ballot} author_id={answer.author_id}/>
         </div>
       }
-      if answer.is_mine and answer.post.text is not none {
-        <p class="byline"><DeleteButton answer={answer}/></p>
-      }
       <MyAppeal election={election} answer={answer}/>
-      if not answer.may_grant_to.is_empty() {
-        <p class="byline">
+      <div class="byline">
+        if answer.is_mine and not is_deleted(answer.post) { <DeleteButton answer={answer}/> }
+        if not answer.may_grant_to.is_empty() {
           <button class="link" on.click={@is_granting = true}>"Grant a free reply"</button>
-        </p>
-      }
+        }
+        if answer.may_rule { <RulingButton post={answer.post}/> }
+      </div>
     </div>
     for right in answer.rights {
       <ReplyCard election={election} answer={answer} right={right}/>
@@ -63,7 +65,13 @@ view DeleteButton(answer: ShownAnswer) {
         ""
       }
 
-      detail = "{warning}You won't get any words back, and the question will count as skipped. Anyone who has a free reply to it keeps that."
+      effect = if answer.post.text is none {
+        "no officer will be able to put it back"
+      } else {
+        "the question will count as skipped"
+      }
+
+      detail = "{warning}You won't get any words back, and {effect}. Anyone who has a free reply to it keeps that."
       if await dialog.confirm(
         "Delete your answer?",
         detail,

@@ -71,7 +71,8 @@ view AppealCard(election: Overview, appeal: WaitingAppeal) {
         "{name_of(election, @answer.author_id)}'s answer"
       </a>
     </p>
-    <blockquote><PostText text={@answer.post.text else @answer.deleted_text else ""}/></blockquote>
+    text = @answer.post.text else @answer.post.taken_down_text else @answer.deleted_text else ""
+    <blockquote><PostText text={text}/></blockquote>
     <p><span class="muted">"{@rival} says: "</span><span class="note">"“{appeal.note}”"</span></p>
     <div class="row">
       <small><RelativeTime at={appeal.made_at} is_past={true}/></small>

@@ -12,6 +12,8 @@ pub fn noun_for(id: PostId) -> Text {
   if id is :answer(_) { "answer" } else { "free reply" }
 }
 
+pub fn is_deleted(post: ShownPost) -> Bool { post.text is none and post.taken_down_because is none }
+
 // `children` goes at the end of the row.
 pub view PostHeader(election: Overview, author_id: Str, post: ShownPost, children: view()) {
   <header>

@@ -4,6 +4,7 @@ import ../../src/elections { Overview }
 import ../../src/profiles { Exchange }
 import ../../src/questions { Filter, PageNumber }
 import ../../src/standings { Standing }
+import ../../src/threads { ShownPost }
 import ./answer_card { AnswerCard }
 import ./candidate { Face, color_of, percent, standing_of }
 import ./election_layout { ElectionLayout }
@@ -83,7 +84,8 @@ view Spending(election: Overview, standing: Standing, answers: List<Exchange>) {
       <div class="unspent" style.width="{percent(standing.words_left, @allowance)}%"></div>
       for exchange in answers.reversed() key exchange.answer.id {
         post = exchange.answer.post
-        label = "{post.words.with_noun("word", "words")}{if post.text is none { ", deleted" } else { "" }}: {heading_of(exchange.question)}"
+        label =
+          "{post.words.with_noun("word", "words")}{fate_of(post)}: {heading_of(exchange.question)}"
         <a
           href="/elections/{election.id}/questions/{exchange.question.id}"
           class.wasted={post.text is none}
@@ -94,9 +96,14 @@ view Spending(election: Overview, standing: Standing, answers: List<Exchange>) {
       }
     </div>
     <small>
-      "The solid part is left. Each pale block is an answer, and a striped one was deleted."
+      "The solid part is left. Each pale block is an answer, and a striped one was deleted or taken down."
     </small>
   </section>
+}
+
+fn fate_of(post: ShownPost) -> Text {
+  if post.taken_down_because is not none { return ", taken down" }
+  if post.text is none { ", deleted" } else { "" }
 }
 
 // `children` is what to say if there are none.

@@ -7,7 +7,8 @@ import ../../src/replies
 import ../../src/threads { ShownAnswer, ShownPost, ShownRight }
 import ./candidate { color_of, name_of }
 import ./composer { Composer }
-import ./post { PostHeader, PostText }
+import ./post { PostHeader, PostText, is_deleted }
+import ./takedown_views { RulingButton, TakedownNotice }
 
 pub view ReplyCard(election: Overview, answer: ShownAnswer, right: ShownRight) {
   live rival = name_of(election, right.rival_id)
@@ -43,11 +44,19 @@ view Reply(election: Overview, answer: ShownAnswer, right: ShownRight, reply: Sh
   </PostHeader>
   if reply.text is some(text) {
     <PostText text={text}/>
+  } else if reply.taken_down_because is some(reason) {
+    <TakedownNotice post={reply} reason={reason}/>
   } else {
     <p class="deleted">"This reply was deleted by its author."</p>
   }
-  if right.is_mine and reply.text is not none {
-    <p class="byline">
+  if reply.taken_down_text is some(text) {
+    <div class="kept">
+      <small>"Only its author and the officers can still read it."</small>
+      <PostText text={text}/>
+    </div>
+  }
+  <div class="byline">
+    if right.is_mine and not is_deleted(reply) {
       <button
         class="link"
         on.click={
@@ -64,8 +73,9 @@ view Reply(election: Overview, answer: ShownAnswer, right: ShownRight, reply: Sh
       >
         "Delete reply"
       </button>
-    </p>
-  }
+    }
+    if answer.may_rule { <RulingButton post={reply}/> }
+  </div>
 }
 
 view ReplyForm(answer: ShownAnswer) {
