@@ -8,7 +8,7 @@ import ./account
 import ./ballot
 import ./posts { Posted }
 import ./roles { Role }
-import ./rows { Answer, Appeal, Election, Phase, Post, PostId, Question, Right }
+import ./rows { Answer, Appeal, Election, Phase, Post, PostId, Question, Right, Subject }
 import ./state { State }
 
 pub fn is_officer(user: User) -> Bool { user.role >= Role.officer.rank() }
@@ -259,6 +259,34 @@ pub spec fn taken_down_text_for(db: State, user: User, id: PostId) -> Text? {
       if may_read { kept.read(private_rows.read_as(rival_id))?.text } else { none }
     }
   }
+}
+
+// ## Reports
+
+pub fn may_report_post(user: User, author_id: Str, post: Post) -> Bool {
+  post.text is not none and author_id != user.id
+}
+
+// Returns the election that it's in. No refusal depends on anyone else's report, or on who asked a
+// question.
+pub fn check_may_report(db: State, user: User, subject: Subject) -> Text {
+  election_id = match subject {
+    :question(id) => standing_question(db, id).election_id
+    :post(id) => {
+      found = post(db, id)
+      if not may_report_post(user, found.author_id, found.post) {
+        fail calls.forbidden("You can only report someone else's post, while it's on show.")
+      }
+
+      found.election_id
+    }
+  }
+
+  if db.reports.has(subject.report_key(user.id)) {
+    fail calls.forbidden("You've already reported this.")
+  }
+
+  election_id
 }
 
 // ## Appeals

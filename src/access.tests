@@ -32,6 +32,7 @@ test "each route keeps users apart" with scenarios {
     :shared("/_calls/questions/list"),
     :shared("/_calls/questions/ask"),
     :shared("/_calls/questions/set_backed"),
+    :shared("/_calls/reports/make"),
   ])
 }
 

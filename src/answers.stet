@@ -5,6 +5,7 @@ import ./access
 import ./posts
 import ./replies
 import ./reply_mail
+import ./reports
 import ./rows { Answer, PostText, Right }
 import ./state { State }
 
@@ -91,4 +92,5 @@ export mutation delete(user: User, edit db: State, id: Text) {
   kept = answer.post.kept(user.id) else return
   db.deleted_texts.put(id, kept)
   db.answers.put(id, Answer { ..answer, post: answer.post.deleted() })
+  reports.lapse(edit db, :post(:answer(id)))
 }

@@ -6,6 +6,7 @@ import ./access
 import ./answers
 import ./ballot
 import ./record
+import ./reports { MyReport }
 import ./rows { Question, QuestionText, Reason }
 import ./state { State }
 
@@ -19,6 +20,7 @@ pub data ShownQuestion {
   backers: Int,
   is_backed_by_me: Bool,
   may_withdraw: Bool,
+  my_report: MyReport,
   answered_by: List<Text>,
   skipped_by: List<Text>,
 }
@@ -37,6 +39,7 @@ pub fn shown(db: State, user: User, now: Moment, id: Str) -> ShownQuestion {
     backers: db.backers.count_under(id),
     is_backed_by_me: db.backers.has((id, user.id)),
     may_withdraw: access.is_allowed(() => access.check_may_withdraw(db, user, id, now)),
+    my_report: reports.mine(db, user, :question(id), question.removed_because is none),
     answered_by: candidate_ids.filter(it => answers.has_answered(db, id, it)),
     skipped_by: candidate_ids.filter(it => has_skipped(db, id, it)),
   }
@@ -186,6 +189,7 @@ export mutation withdraw(user: User, edit db: State, edit tx: Tx, id: Text) {
   access.check_may_withdraw(db, user, id, tx.now)
   db.questions.remove(id)
   for key in db.backers.all().under(id).keys() { db.backers.remove(key) }
+  reports.forget(edit db, id)
 }
 
 // For abuse, spam or a repeat. The reason is public.
@@ -193,5 +197,6 @@ export mutation remove(_: Staff, edit db: State, edit tx: Tx, id: Text, reason: 
   question = access.standing_question(db, id)
   _ = access.election_to_run(db, tx.user_id, question.election_id)
   db.questions.put(id, Question { ..question, removed_because: reason })
+  reports.lapse(edit db, :question(id))
   record.add(edit db, edit tx, question.election_id, :removed_question(reason))
 }

@@ -7,6 +7,7 @@ import ./ballot
 import ./posts
 import ./record
 import ./reply_mail
+import ./reports
 import ./rows { Answer, Election, Grant, PostText, Reason, Right }
 import ./state { State }
 
@@ -88,4 +89,5 @@ export mutation delete(user: User, edit db: State, answer_id: Text) {
   right = access.own_right(db, user, answer_id)
   reply = right.reply else fail calls.invalid("You haven't replied to that answer.")
   db.rights.put((answer_id, user.id), Right { ..right, reply: reply.deleted() })
+  reports.lapse(edit db, :post(:reply(answer_id, user.id)))
 }

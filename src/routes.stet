@@ -14,6 +14,7 @@ import ./questions
 import ./record
 import ./replies
 import ./reply_mail
+import ./reports
 import ./reset
 import ./state { database }
 import ./takedown_mail
@@ -38,6 +39,7 @@ pub fn add(edit router: backend.Router) {
   questions.add_routes(edit router)
   record.add_routes(edit router)
   replies.add_routes(edit router)
+  reports.add_routes(edit router)
   reset.add_routes(edit router)
   takedowns.add_routes(edit router)
   threads.add_routes(edit router)

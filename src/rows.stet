@@ -198,6 +198,54 @@ pub RightIndexes is store.Indexes<(Text, Text), Right> {
 // A rival asks the officers for a right of reply. It's upheld once they have the right.
 pub data Appeal { note: Reason, made_at: Moment, declined_because: Reason? = none }
 
+// ## Reports
+
+// What a report is about.
+pub type Subject = question(id: Text) | post(PostId)
+
+// A table's key can't be a variant. A report's is its subject's, and then its reporter's id.
+pub type SubjectKey = (Int, Text, Text)
+pub type ReportKey = (Int, Text, Text, Text)
+
+pub fn Subject.key(self) -> SubjectKey {
+  match self {
+    :question(id) => (0, id, "")
+    :post(:answer(id)) => (1, id, "")
+    :post(:reply(answer_id, rival_id)) => (2, answer_id, rival_id)
+  }
+}
+
+pub fn Subject.report_key(self, reporter_id: Str) -> ReportKey {
+  (kind, id, rival_id) = @key()
+  (kind, id, rival_id, reporter_id)
+}
+
+// The note and the reason for dismissing it belong to the reporter. They're private one by one, so
+// that whoever takes a post off the page can end its reports without reading them.
+pub data Report {
+  election_id: Text,
+  subject: Subject,
+  note: Private<Reason>,
+  made_at: Moment,
+  status: ReportStatus = :waiting,
+}
+
+// A report has `lapsed` if its post left the page while it was waiting.
+pub type ReportStatus = waiting | lapsed
+
+pub data ReportIndexes {
+  waiting_on: store.Index<SubjectKey>,
+  waiting_from: store.Index<(Text, Text)>,  // with the election first
+}
+
+pub ReportIndexes is store.Indexes<ReportKey, Report> {
+  fn add_keys(edit self, key: ReportKey, report: Report) {
+    if report.status is not :waiting { return }
+    @waiting_on.add((key.0, key.1, key.2))
+    @waiting_from.add((report.election_id, key.3))
+  }
+}
+
 // ## The officers' record
 
 pub type Reason = Text

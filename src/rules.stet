@@ -9,7 +9,9 @@ import ./ballot
 import ./posts
 import ./replies
 import ./roles { Role }
-import ./rows { Answer, Decision, KeptText, Grant, Post, PostId, PostRuling, Question, Right }
+import ./rows {
+  Answer, Decision, KeptText, Grant, Post, PostId, PostRuling, Question, Report, Right, Subject,
+}
 import ./state { State }
 
 // One transaction: the data before and after it, and who made it when.
@@ -349,6 +351,73 @@ pub fn Change.keeps_appeals(self) -> Bool {
     new_row?.owner == rival_id
       and if old_row is none { rival_id == @user_id } else { @is_by_officer_of(election_id) }
   })
+}
+
+// ## Reports
+
+// The election that it's on show in, or none if it has left the page.
+fn shown_in(db: State, subject: Subject) -> Text? {
+  match subject {
+    :question(id) => {
+      question = try db.questions.get(id)
+      if question.removed_because is none { question.election_id } else { none }
+    }
+    :post(id) => {
+      posted = try posts.find(db, id)
+      if posted.post.text is not none { posted.election_id } else { none }
+    }
+  }
+}
+
+pub fn Change.adds_reports_fairly(self) -> Bool {
+  @after.reports.all_changes(@before.reports, (key, old_row, new_row) => {
+    if old_row is not none { return true }
+    report = new_row else return true
+    key == report.subject.report_key(@user_id)
+      and report.note.owner == @user_id
+      and report.made_at == @now
+      and report.status is :waiting
+      and shown_in(@after, report.subject) == report.election_id
+      and not (report.subject is :post(id) and posts.find(@after, id)?.author_id == @user_id)
+  })
+}
+
+pub fn Change.limits_reports(self) -> Bool {
+  @after.reports.all_changes(@before.reports, (key, old_row, new_row) => {
+    if old_row is not none { return true }
+    report = new_row else return true
+    @after.reports.count_by(it => it.waiting_from, (report.election_id, key.3)) <= 10
+  })
+}
+
+// A report is kept, so that it can't be made again, unless it goes with a withdrawn question.
+pub fn Change.keeps_reports(self) -> Bool {
+  @after.reports.all_changes(@before.reports, (key, old_row, new_row) => {
+    was = old_row else return true
+    report = new_row
+      else return key == Subject.question(key.1).report_key(key.3)
+        and not @after.questions.has(key.1)
+    has_cause = match report.status {
+      :waiting => false
+      :lapsed => shown_in(@after, was.subject) is none
+    }
+
+    was.status is :waiting and has_cause and report == Report { ..was, status: report.status }
+  })
+}
+
+pub fn Change.ends_reports(self) -> Bool {
+  on_questions = @after.questions.all_changes(@before.questions, (id, _, _) => {
+    shown_in(@after, :question(id)) is not none or @has_none_waiting(:question(id))
+  })
+
+  on_questions and @all_changed_posts((id, _, post) => {
+    post.text is not none or @has_none_waiting(:post(id))
+  })
+}
+
+fn Change.has_none_waiting(self, subject: Subject) -> Bool {
+  @after.reports.count_by(it => it.waiting_on, subject.key()) == 0
 }
 
 // ## The officers' record

@@ -6,8 +6,8 @@ import server/saved_state
 import server/store
 import ./roles { Role }
 import ./rows {
-  Answer, AnswerIndexes, Appeal, KeptText, Election, Question, QuestionIndexes, Right, RightIndexes,
-  Ruling, UserName,
+  Answer, AnswerIndexes, Appeal, KeptText, Election, Question, QuestionIndexes, Report,
+  ReportIndexes, ReportKey, Right, RightIndexes, Ruling, UserName,
 }
 import ./rules { Change }
 
@@ -30,6 +30,9 @@ pub type State {
 
   // By election, answer and rival.
   pub appeals: store.Table<(Text, Text, Text), Private<Appeal>> = store.Table(),
+
+  // By what was reported and who reported it.
+  pub reports: store.Table<ReportKey, Report, store.InMemory, ReportIndexes> = store.Table(),
 
   // By election, and then in the order that they were made.
   pub rulings: store.Table<(Text, Text), Ruling> = store.Table(),
@@ -155,6 +158,21 @@ pub State is saved_state.Stored {
 
     kept_appeals = tx.keeps_rule("a rival appeals, and an officer decides", change.keeps_appeals())
     proved require kept_appeals
+
+    kept_reporting =
+      tx.keeps_rule("a report is its reporter's, of a post on show", change.adds_reports_fairly())
+    proved require kept_reporting
+
+    kept_report_limit =
+      tx.keeps_rule("nobody has over ten reports waiting", change.limits_reports())
+    proved require kept_report_limit
+
+    kept_reports =
+      tx.keeps_rule("a report stops waiting once, and for a cause", change.keeps_reports())
+    proved require kept_reports
+
+    kept_lapsing = tx.keeps_rule("no report waits on a post that has gone", change.ends_reports())
+    proved require kept_lapsing
 
     kept_record =
       tx.keeps_rule("officers add to the record, and nobody changes it", change.keeps_record())

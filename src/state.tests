@@ -1,7 +1,9 @@
 // These tests break each rule in `State.rules` on purpose. The mutations never do, so nothing else
 // would notice if a rule were weakened or removed.
 import ../share/words
-import ./rows { Candidate, Decision, Grant, KeptText, Post, PostId, PostRuling, Takedown }
+import ./rows {
+  Candidate, Decision, Grant, KeptText, Post, PostId, PostRuling, Reason, Subject, Takedown,
+}
 import ./posts
 
 const noon = Moment.from_seconds(1_800_000_000)
@@ -767,4 +769,83 @@ test "putting back goes on the record, and gives nobody a right" {
     put_back(edit db, :answer("first"))
     force_grant(edit db, "cy")
   }) == "a takedown changes nobody's words or rights"
+}
+
+// ## Reports
+
+fn any_subject() -> Subject {
+  each(Subject.question("gym"), :post(:answer("first")), :post(:reply("first", "bo")))
+}
+
+fn force_report(edit db: State, subject: Subject, reporter_id: Str = "tom") {
+  report = Report {
+    election_id: "president",
+    subject,
+    note: Private(reporter_id, Reason("Rude")),
+    made_at: noon,
+  }
+
+  db.reports.put(subject.report_key(reporter_id), report)
+}
+
+fn edit_report(edit db: State, subject: Subject, make_edit: fn(edit Report)) {
+  _ = db.reports.update(subject.report_key("tom"), make_edit)
+}
+
+fn take_off_page(edit db: State, subject: Subject) {
+  match subject {
+    :question(id) => remove_question(edit db, id)
+    :post(id) => take_down(edit db, id)
+  }
+}
+
+test "a report is its reporter's, of someone else's post that's on show" {
+  (rule, subject) = ("a report is its reporter's", any_subject())
+  var before = with_reply()
+  expect broken_from(before, "tom", :student, noon, db => force_report(edit db, subject)) == ""
+  expect broken_from(before, "sue", :student, noon, db => force_report(edit db, subject))
+    .contains(rule)
+  expect broken_from(before, "tom", :student, noon, db => {
+    force_report(edit db, subject)
+    edit_report(edit db, subject, it => it.election_id = "next")
+  }).contains(rule)
+
+  expect broken_by("ann", db => force_report(edit db, :post(:answer("first")), "ann"))
+    .contains(rule)
+  take_off_page(edit before, subject)
+  expect broken_from(before, "tom", :student, noon, db => force_report(edit db, subject))
+    .contains(rule)
+}
+
+test "nobody has over ten reports waiting" {
+  var before = sample_state()
+  earlier = each(9, 10)
+  for number in 0..earlier { force_report(edit before, :question("{number}")) }
+  expect broken_from(before, "tom", :student, noon, db => force_report(edit db, :question("gym")))
+    == if earlier < 10 { "" } else { "nobody has over ten reports waiting" }
+}
+
+test "a report lapses just when its post leaves the page, and never waits again" {
+  (rule, subject) = ("a report stops waiting once", any_subject())
+  var before = with_reply()
+  force_report(edit before, subject)
+  expect broken_by_ruling(before, db => {
+    take_off_page(edit db, subject)
+    edit_report(edit db, subject, it => it.status = :lapsed)
+  }) == ""
+
+  expect broken_by_ruling(before, db => take_off_page(edit db, subject)).contains("no report waits")
+  expect broken_by_ruling(before, db => edit_report(edit db, subject, it => it.status = :lapsed))
+    .contains(rule)
+  expect broken_by_ruling(before, db => db.reports.remove(subject.report_key("tom"))).contains(rule)
+  edit_report(edit before, subject, it => it.status = :lapsed)
+  expect broken_from(before, "tom", :student, noon, db => force_report(edit db, subject))
+    .contains(rule)
+}
+
+test "a withdrawn question leaves no report waiting" {
+  var before = sample_state()
+  force_report(edit before, :question("gym"))
+  expect broken_from(before, "sue", :student, noon, db => db.questions.remove("gym"))
+    .contains("no report waits")
 }

@@ -7,6 +7,7 @@ import ./access
 import ./answers
 import ./posts
 import ./record
+import ./reports
 import ./rows { KeptText, Post, PostId, Reason, Takedown }
 import ./state { State }
 import ./takedown_mail
@@ -17,6 +18,7 @@ export mutation take_down(_: Staff, edit db: State, edit tx: Tx, id: PostId, rea
   text = posted.post.text else fail calls.invalid("That post has already left the page.")
   takedown = Takedown { reason, kept: Private(posted.author_id, KeptText { text }) }
   posts.replace(edit db, id, Post { ..posted.post, text: none, takedown })
+  reports.lapse(edit db, :post(id))
   record.add(edit db, edit tx, posted.election_id, :took_down(posted.ruling(reason)))
   takedown_mail.queue(edit tx, posted, :taken_down, reason)
 }

@@ -5,6 +5,7 @@ import ./access
 import ./answers
 import ./questions { ShownQuestion }
 import ./replies
+import ./reports { MyReport }
 import ./rows { Election, Post, PostId }
 import ./state { State }
 
@@ -15,9 +16,10 @@ pub data ShownPost {
   posted_at: Moment,
   taken_down_because: Text?,
   taken_down_text: Text?,  // for the few who may still read it
+  my_report: MyReport,
 }
 
-fn shown_post(db: State, user: User, id: PostId, post: Post) -> ShownPost {
+fn shown_post(db: State, user: User, id: PostId, author_id: Str, post: Post) -> ShownPost {
   claim is_same(result, post, db, user, id)
 
   ShownPost {
@@ -31,6 +33,7 @@ fn shown_post(db: State, user: User, id: PostId, post: Post) -> ShownPost {
     } else {
       access.taken_down_text(db, user, id)
     },
+    my_report: reports.mine(db, user, :post(id), access.may_report_post(user, author_id, post)),
   }
 }
 
@@ -61,7 +64,7 @@ fn shown_rights(
     ShownRight {
       rival_id: key.1,
       granted_because: if right.grounds is :granted(reason) { Text(reason) } else { none },
-      reply: right.reply.map(post => shown_post(db, user, :reply(answer_id, key.1), post)),
+      reply: right.reply.map(post => shown_post(db, user, :reply(answer_id, key.1), key.1, post)),
       due_at: right.due_at(election),
       may_still_come: right.is_outstanding(election, now),
       is_mine,
@@ -113,7 +116,7 @@ pub fn shown_answer(db: State, user: User, now: Moment, id: Str) -> ShownAnswer 
     id,
     question_id: answer.question_id,
     author_id: answer.author_id,
-    post: shown_post(db, user, :answer(id), answer.post),
+    post: shown_post(db, user, :answer(id), answer.author_id, answer.post),
     deleted_text: access.deleted_text(db, user, id),
     is_mine: answer.author_id == user.id,
     may_rule,
