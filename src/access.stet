@@ -8,7 +8,7 @@ import ./account
 import ./ballot
 import ./posts { Posted }
 import ./roles { Role }
-import ./rows { Answer, Appeal, Election, Phase, Post, PostId, Question, Right, Subject }
+import ./rows { Answer, Appeal, Election, Phase, Post, PostId, Question, ReportKey, Right, Subject }
 import ./state { State }
 
 pub fn is_officer(user: User) -> Bool { user.role >= Role.officer.rank() }
@@ -41,6 +41,13 @@ pub spec fn is_officer_of(db: State, user: User, election_id: Str) -> Bool {
   user.role >= Role.officer.rank()
     and db.elections.row(election_id) is some(found)
     and every candidate in found.ballot { candidate.id != user.id }
+}
+
+// Whether they're one of this election's officers.
+pub fn runs(db: State, user: User, election_id: Str) -> Bool {
+  claim result == is_officer_of(db, user, election_id)
+
+  is_officer(user) and db.elections.get(election_id)?.has_candidate(user.id) == false
 }
 
 // Everyone who is signed in may read every election.
@@ -237,7 +244,7 @@ pub fn taken_down_text(db: State, user: User, id: PostId) -> Text? {
   kept = try found.post.takedown?.kept
   may_read = found.author_id == user.id
     or (id is :answer(answer_id) and db.rights.has((answer_id, user.id)))
-    or (is_officer(user) and db.elections.get(found.election_id)?.has_candidate(user.id) == false)
+    or runs(db, user, found.election_id)
   if may_read { kept.read(private_rows.read_as(found.author_id))?.text } else { none }
 }
 
@@ -287,6 +294,34 @@ pub fn check_may_report(db: State, user: User, subject: Subject) -> Text {
   }
 
   election_id
+}
+
+// For an export that takes `Staff`. Call it before any refusal that would tell of a report.
+pub fn check_may_dismiss(db: State, officer_id: Str, subject: Subject) {
+  election_id = match subject {
+    :question(id) => question(db, id).election_id
+    :post(id) => post(db, id).election_id
+  }
+
+  _ = election_to_run(db, officer_id, election_id)
+}
+
+pub data ReportText { note: Text, dismissed_because: Text? }
+
+// Returns none unless the user made the report or is one of the election's officers.
+pub fn report_text(db: State, user: User, key: ReportKey) -> ReportText? {
+  claim if result is not none {
+    db.reports.row(key) is some(saved)
+      and (key.3 == user.id or is_officer_of(db, user, saved.election_id))
+  }
+
+  report = try db.reports.get(key)
+  if key.3 != user.id and not runs(db, user, report.election_id) { return none }
+  reader = private_rows.read_as(key.3)
+  ReportText {
+    note: try report.note.read(reader),
+    dismissed_because: if report.status is :dismissed(reason) { reason.read(reader) } else { none },
+  }
 }
 
 // ## Appeals

@@ -13,7 +13,9 @@ import ./people { id_of, invited }
 import ./questions
 import ./reset
 import ./roles { Role }
+import ./rows { Subject }
 import ./takedowns
+import ./reports
 
 // This fails if a user can see or change what's another's, or use what's only for staff. It finds
 // each export by itself. Whatever the forum is meant to share is listed here.
@@ -29,6 +31,8 @@ test "each route keeps users apart" with scenarios {
     :shared("/_calls/profiles/one"),
     :shared("/_calls/record/list"),
     :shared_input("/_calls/appeals/waiting", "election_id"),  // Every election is public.
+    :shared_input("/_calls/desk/entries", "election_id"),
+    :shared_input("/_calls/desk/count", "election_id"),
     :shared("/_calls/questions/list"),
     :shared("/_calls/questions/ask"),
     :shared("/_calls/questions/set_backed"),
@@ -147,6 +151,14 @@ fn set_up_users(name: Str) -> Customer {
   admin.send(Server.takedowns.take_down(:reply(attacks[0], runner.id), "Rude"))
   admin.send(Server.takedowns.put_back(:reply(attacks[0], runner.id), "Fair"))
   admin.send(Server.takedowns.take_down(:answer(hints[1]), "Rude"))
+  for subject in [
+    Subject.question(asked[0]),
+    :post(:answer(hints[0])),
+    :post(:reply(attacks[0], runner.id)),
+  ] {
+    user.send(Server.reports.make(subject, "That's abuse, says {name}"))
+  }
+
   Customer {
     people: [rival.client, runner.client, user],
     staff: [copy admin, copy clerk],  // They may see every user's data.
@@ -154,6 +166,7 @@ fn set_up_users(name: Str) -> Customer {
       "/_calls/people/*", "/_calls/ballot/*", "/_calls/elections/create",
       "/_calls/elections/change", "/_calls/elections/discard", "/_calls/questions/remove",
       "/_calls/replies/grant", "/_calls/appeals/decline", "/_calls/takedowns/*",
+      "/_calls/desk/dismiss",
     ],
     refused: [(signed_out, "/_calls/account/my_name"), (clerk, only_for_admins)],
     leavers: [(leaver, admin.new_call(Server.people.set_disabled(leaver_id, true)))],

@@ -14,6 +14,7 @@ import ./threads { ShownAnswer }
 import ./profiles
 import ./appeals
 import ./record
+import ./desk
 
 // Noon on a day of March 2027. Scenes start on the 1st, just after 09:00 UTC.
 pub fn march(day: Int) -> Moment { Moment.from_seconds(1_803_902_400) + 24h * (day - 1) }
@@ -164,10 +165,27 @@ pub fn Abuse.sent_to(self, reader: TestClient) -> Text {
     reader.post_call(Server.elections.one(id)),
     reader.post_call(Server.elections.me(id)),
     reader.post_call(Server.appeals.waiting(id)),
+    reader.post_call(Server.desk.entries(id)),
+    reader.post_call(Server.desk.count(id)),
     reader.post_call(Server.record.list(id)),
   ]
     .map(reply => reply.body)
     .join("\n")
+}
+
+// The desk's entries, as in "Rent? sue: Spam, tom: Rude".
+pub fn Campaign.desk(self) -> List<Text> {
+  entries = @officer.send(Server.desk.entries(@id))
+  expect @officer.send(Server.desk.count(@id)) == entries.size
+  entries.map(
+    entry => "{entry.text} {entry.reports.map(it => "{it.reporter}: {it.note}").join(", ")}"
+  )
+}
+
+// Dismisses the reports in the desk's first entry.
+pub fn Campaign.dismiss(self, reason: Str = "It's fair comment") {
+  reported = @officer.send(Server.desk.entries(@id))[0].reported
+  @officer.send(Server.desk.dismiss(Seen.of(reported), reason))
 }
 
 pub fn Campaign.take_down(self, id: PostId) {

@@ -22,6 +22,7 @@ import ./state { database }
 claim never uses private_rows.read_as except [
   access.appeal,
   access.deleted_text,
+  access.report_text,
   access.taken_down_text,
 ]
 

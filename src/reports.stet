@@ -36,12 +36,14 @@ pub fn forget(edit db: State, question_id: Str) {
 }
 
 // Where the user stands with a report of one post.
-pub type MyReport = unavailable | available | waiting | lapsed
+pub type MyReport = unavailable | available | waiting | dismissed(reason: Text) | lapsed
 
 pub fn mine(db: State, user: User, subject: Subject, may_report: Bool) -> MyReport {
-  match db.reports.get(subject.report_key(user.id))?.status {
-    none => if may_report { :available } else { :unavailable }
-    some(:waiting) => :waiting
-    some(:lapsed) => :lapsed
+  key = subject.report_key(user.id)
+  report = db.reports.get(key) else return if may_report { :available } else { :unavailable }
+  if access.report_text(db, user, key)?.dismissed_because is some(reason) {
+    return :dismissed(reason)
   }
+
+  if report.status is :waiting { :waiting } else { :lapsed }
 }

@@ -103,6 +103,7 @@ test "a report stops waiting for good once its own post leaves the page" {
       :takedown => race.take_down(id)
     }
 
+    expect race.desk().size == 2
     expect report(tom, subjects[at]) fails e and e.kind is :forbidden
     expect beside_each(abuse, tom)[at] is :unavailable
     if exit is :takedown {
@@ -136,8 +137,12 @@ test "someone has ten reports waiting in an election at most" {
 
     race.officer.send(Server.questions.remove(asked[0], "Spam"))
     tom.send(Server.questions.withdraw(asked[1]))
+    expect race.desk().size == 8
     report(sue, :post(:answer(attack)))
+    expect race.desk().size == 9
     report(sue, :question(rent))
+    race.dismiss()
+    report(sue, :question(tom.send(Server.questions.ask(race.id, "Why not?", true))))
   })
 }
 

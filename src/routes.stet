@@ -7,6 +7,7 @@ import ./answers
 import ./appeals
 import ./ballot
 import ./closing_mail
+import ./desk
 import ./elections
 import ./people
 import ./profiles
@@ -33,6 +34,7 @@ pub fn add(edit router: backend.Router) {
   answers.add_routes(edit router)
   appeals.add_routes(edit router)
   ballot.add_routes(edit router)
+  desk.add_routes(edit router)
   elections.add_routes(edit router)
   people.add_routes(edit router)
   profiles.add_routes(edit router)

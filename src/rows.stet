@@ -231,9 +231,10 @@ pub data Report {
 }
 
 // A report has `lapsed` if its post left the page while it was waiting.
-pub type ReportStatus = waiting | lapsed
+pub type ReportStatus = waiting | dismissed(reason: Private<Reason>) | lapsed
 
 pub data ReportIndexes {
+  waiting_in: store.Index<Text>,  // by election
   waiting_on: store.Index<SubjectKey>,
   waiting_from: store.Index<(Text, Text)>,  // with the election first
 }
@@ -241,6 +242,7 @@ pub data ReportIndexes {
 pub ReportIndexes is store.Indexes<ReportKey, Report> {
   fn add_keys(edit self, key: ReportKey, report: Report) {
     if report.status is not :waiting { return }
+    @waiting_in.add(report.election_id)
     @waiting_on.add((key.0, key.1, key.2))
     @waiting_from.add((report.election_id, key.3))
   }

@@ -399,6 +399,7 @@ pub fn Change.keeps_reports(self) -> Bool {
         and not @after.questions.has(key.1)
     has_cause = match report.status {
       :waiting => false
+      :dismissed(reason) => reason.owner == key.3 and @is_by_officer_of(was.election_id)
       :lapsed => shown_in(@after, was.subject) is none
     }
 

@@ -2,7 +2,8 @@
 // would notice if a rule were weakened or removed.
 import ../share/words
 import ./rows {
-  Candidate, Decision, Grant, KeptText, Post, PostId, PostRuling, Reason, Subject, Takedown,
+  Candidate, Decision, Grant, KeptText, Post, PostId, PostRuling, Reason, ReportStatus, Subject,
+  Takedown,
 }
 import ./posts
 
@@ -848,4 +849,21 @@ test "a withdrawn question leaves no report waiting" {
   force_report(edit before, :question("gym"))
   expect broken_from(before, "sue", :student, noon, db => db.questions.remove("gym"))
     .contains("no report waits")
+}
+
+test "only one of its election's officers dismisses a report, and leaves its note alone" {
+  (rule, subject) = ("a report stops waiting once", any_subject())
+  var before = with_reply()
+  force_report(edit before, subject)
+  dismissed = ReportStatus.dismissed(Private("tom", Reason("Fair")))
+  for (user_id, role) in [("olive", Role.officer), ("tom", :student), ("cy", :officer)] {
+    expect broken_from(before, user_id, role, noon, db => {
+      edit_report(edit db, subject, it => it.status = dismissed)
+    }).contains(rule) == (user_id != "olive")
+  }
+
+  expect broken_by_ruling(before, db => edit_report(edit db, subject, it => {
+    it.status = dismissed
+    it.note = Private("tom", Reason("Kind"))
+  })).contains(rule)
 }

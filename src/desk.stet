@@ -1,0 +1,102 @@
+// The reports that wait for an election's officers, by post.
+import calls { Seen }
+import server/backend { Staff, Tx, User }
+import server/private_rows { Private }
+import ./access
+import ./account
+import ./rows { Reason, ReportKey, Subject, SubjectKey }
+import ./state { State }
+
+// All that a dismissal depends on. `report_count` has the ones that no longer wait too, so any new
+// report changes it.
+pub data Reported { subject: Subject, report_count: Int }
+
+fn Reported.new(db: State, subject: Subject) -> Reported {
+  Reported { subject, report_count: db.reports.count_under(subject.key()) }
+}
+
+pub data WaitingReport { key reporter_id: Text, reporter: Text, note: Text, made_at: Moment }
+
+// `author_id` is none for a question, whose asker may be a secret. The oldest report is first.
+pub data Entry {
+  reported: Reported,
+  question_id: Text,
+  author_id: Text?,
+  text: Text,
+  reports: List<WaitingReport>,
+}
+
+// The post that has waited longest is first.
+export query entries(user: User, db: State, election_id: Text) -> List<Entry> {
+  claim if not access.is_officer_of(db, user, election_id) { succeeds and result.is_empty() }
+
+  if not access.runs(db, user, election_id) { return [] }
+  var found = List<Entry>()
+  for subject in waiting_subjects(db, election_id) { found.push(entry(db, user, subject)) }
+  found.sorted_by(it => it.reports.first()?.made_at else Moment.epoch())
+}
+
+// Each of an election's screens shows this, so it spares them the texts.
+export query count(user: User, db: State, election_id: Text) -> Int {
+  claim if not access.is_officer_of(db, user, election_id) { succeeds and result == 0 }
+
+  if access.runs(db, user, election_id) { waiting_subjects(db, election_id).size } else { 0 }
+}
+
+// One post's reports are next to each other in the table.
+fn waiting_subjects(db: State, election_id: Str) -> List<Subject> {
+  var found = List<Subject>()
+  for row in db.reports.all_with_key(it => it.waiting_in, election_id) {
+    subject = row.value().subject
+    if found.last() != subject { found.push(subject) }
+  }
+
+  found
+}
+
+fn entry(db: State, user: User, subject: Subject) -> Entry {
+  waiting = db.reports.all_with_key(it => it.waiting_on, subject.key()).to_list()
+  reports = waiting.filter_map(((key, report)) => some(WaitingReport {
+    reporter_id: key.3,
+    reporter: account.name_of(db, key.3),
+    note: try access.report_text(db, user, key)?.note,
+    made_at: report.made_at,
+  }))
+
+  (question_id, author_id, text): (Text, Text?, Text?) = match subject {
+    :question(id) => (id, none, access.question_text(access.question(db, id)))
+    :post(id) => {
+      posted = access.post(db, id)
+      (posted.question_id, posted.author_id, posted.post.text)
+    }
+  }
+
+  Entry {
+    reported: Reported(db, subject),
+    question_id,
+    author_id,
+    text: text else panic("a report waits only while its post is on show"),
+    reports: reports.sorted_by(it => it.made_at),
+  }
+}
+
+// A report that comes while others wait sends no mail, so it mustn't be dismissed unread.
+export mutation dismiss(
+  _: Staff,
+  edit db: State,
+  edit tx: Tx,
+  seen: Seen<Reported>,
+  reason: Reason,
+) {
+  subject = seen.value.subject
+  access.check_may_dismiss(db, tx.user_id, subject)
+  seen.check_unchanged(Reported(db, subject), "There's a new report of that post. Read it first.")
+  keys = db.reports.all_with_key(it => it.waiting_on, subject.key()).keys()
+  if keys.is_empty() {
+    fail calls.invalid("No report of that post is waiting any more.")
+  }
+
+  for key in keys {
+    _ = db.reports.update(key, it => it.status = :dismissed(Private(key.3, reason)))
+  }
+}
