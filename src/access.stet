@@ -78,6 +78,14 @@ pub fn may_stand(member: Member) -> Bool {
   member.role < Role.officer.rank() and not member.invited and not member.disabled
 }
 
+// Whether they're one of this election's officers, and can sign in to act as one.
+pub fn is_active_officer(member: Member, election: Election) -> Bool {
+  member.role >= Role.officer.rank()
+    and not member.invited
+    and not member.disabled
+    and not election.has_candidate(member.id)
+}
+
 // Refuses anything that can only be done while the campaign is open.
 pub fn check_campaigning(db: State, election_id: Str, now: Moment) {
   match election(db, election_id).phase(now) {

@@ -4,6 +4,7 @@ import calls
 import server/backend { Now, Staff, Tx, User }
 import server/private_rows { Private }
 import ./access
+import ./desk_mail
 import ./rows { Appeal, Reason }
 import ./state { State }
 import ./threads { ShownAnswer }
@@ -12,6 +13,7 @@ export mutation make(user: User, edit db: State, edit tx: Tx, answer_id: Text, n
   election_id = access.answer_to_appeal(db, user, answer_id, tx.now).election_id
   appeal = Appeal { note, made_at: tx.now }
   db.appeals.insert((election_id, answer_id, user.id), Private(user.id, appeal))
+  desk_mail.queue(edit tx, election_id, access.election(db, election_id), :appeal)
 }
 
 export mutation decline(

@@ -121,9 +121,11 @@ pub fn Campaign.grant(self, answer_id: Str, rival_id: Str) {
 }
 
 // How many mails Ann, Bo and Cy have each had, once the queues have had a minute to send them.
-pub fn mail_counts(since: Checkpoint) -> List<Int> {
+pub fn mail_counts(since: Checkpoint) -> List<Int> { mails_to(["ann", "bo", "cy"], since) }
+
+pub fn mails_to(names: [Str], since: Checkpoint) -> List<Int> {
   wait(1m)
-  ["ann", "bo", "cy"].map(name => since.outgoing_calls("MAIL {name}@example.com").size)
+  names.map(name => since.outgoing_calls("MAIL {name}@example.com").size)
 }
 
 // ## An abusive answer

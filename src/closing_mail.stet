@@ -3,8 +3,8 @@ import json { Json }
 import time
 import server/backend { Tx }
 import server/jobs
-import ./candidate_mail
 import ./mail_settings { Mailer }
+import ./member_mail
 import ./rows { Election }
 import ./state { database }
 
@@ -53,7 +53,7 @@ fn send(mailer: Mailer, site_url: Href, job: jobs.Job<Notice>) {
     {link}
 
     """
-  candidate_mail.send(mailer, job.idempotency_key, candidate_id, "The closing time has moved", text)
+  member_mail.send(mailer, job.idempotency_key, candidate_id, "The closing time has moved", text)
 }
 
 // The server doesn't know where its readers are.

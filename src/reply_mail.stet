@@ -2,8 +2,8 @@
 import json { Json }
 import server/backend { Tx }
 import server/jobs
-import ./candidate_mail
 import ./mail_settings { Mailer }
+import ./member_mail
 import ./rows { Answer }
 import ./state { database }
 
@@ -42,5 +42,5 @@ fn send(mailer: Mailer, site_url: Href, job: jobs.Job<Notice>) {
   notice = job.value
   link: Href = "{site_url}/elections/{notice.election_id}/questions/{notice.question_id}"
   text = "A rival's answer has given you a free reply of up to {notice.words.with_noun("word", "words")}.\n\n{link}\n"
-  candidate_mail.send(mailer, job.idempotency_key, notice.rival_id, "You have a free reply", text)
+  member_mail.send(mailer, job.idempotency_key, notice.rival_id, "You have a free reply", text)
 }

@@ -3,6 +3,7 @@ import calls
 import server/backend { Tx, User }
 import server/private_rows { Private }
 import ./access
+import ./desk_mail
 import ./rows { Reason, Report, Subject }
 import ./state { State }
 
@@ -15,6 +16,10 @@ export mutation make(user: User, edit db: State, edit tx: Tx, subject: Subject, 
     fail calls.forbidden(
       "You have {most_waiting_each} reports waiting, which is the most for one election."
     )
+  }
+
+  if db.reports.count_by(it => it.waiting_on, subject.key()) == 0 {
+    desk_mail.queue(edit tx, election_id, access.election(db, election_id), :report)
   }
 
   report = Report { election_id, subject, note: Private(user.id, note), made_at: tx.now }

@@ -1,7 +1,7 @@
 import tasks
-import server/scenarios { TestClient, anonymous, wait }
+import server/scenarios { TestClient, anonymous, checkpoint, wait }
 import ./answers
-import ./campaign { Abuse, abused, open, nominate, president }
+import ./campaign { Abuse, abused, mails_to, nominate, open, president }
 import ./elections
 import ./main { play }
 import ./questions
@@ -128,7 +128,10 @@ test "someone has ten reports waiting in an election at most" {
     Abuse { race, sue, tom, rent, attack, .. } = abuse
     asked = ten_questions(abuse)
     for id in asked { report(sue, :question(id)) }
+    wait(1m)
+    since = checkpoint()
     expect report(sue, :post(:answer(attack))) fails e and e.message.contains("10 reports waiting")
+    expect mails_to(["admin", "olive"], since) == [0, 0]
 
     other = race.officer.send(Server.elections.create(president()))
     _ = nominate(race.officer, other, "di", "Di Dunn")

@@ -8,6 +8,7 @@ import ./appeals
 import ./ballot
 import ./closing_mail
 import ./desk
+import ./desk_mail
 import ./elections
 import ./people
 import ./profiles
@@ -49,6 +50,7 @@ pub fn add(edit router: backend.Router) {
   router.background(() => account_mail.send_codes(database))
   router.background(() => account_mail.send_links(database))
   router.background(() => closing_mail.send_queued())
+  router.background(() => desk_mail.send_queued())
   router.background(() => reply_mail.send_queued())
   router.background(() => takedown_mail.send_queued())
 }

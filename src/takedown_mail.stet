@@ -2,8 +2,8 @@
 import json { Json }
 import server/backend { Tx }
 import server/jobs
-import ./candidate_mail
 import ./mail_settings { Mailer }
+import ./member_mail
 import ./posts { Posted }
 import ./state { database }
 
@@ -59,5 +59,5 @@ fn send(mailer: Mailer, site_url: Href, job: jobs.Job<Notice>) {
     {link}
 
     """
-  candidate_mail.send(mailer, job.idempotency_key, author_id, "Your {noun} was {verb}", text)
+  member_mail.send(mailer, job.idempotency_key, author_id, "Your {noun} was {verb}", text)
 }

@@ -1,4 +1,4 @@
-// Sends one mail to a candidate, for the queues in the other files whose names end in _mail.
+// Sends one mail to a candidate or an officer, for the queues that tell them of something.
 import error
 import smtp
 import server/jobs
@@ -7,11 +7,11 @@ import ./mail_settings { Mailer }
 import ./state { database }
 
 // `key` is the job's, so every try has to send the same mail.
-pub fn send(mailer: Mailer, key: Str, candidate_id: Str, subject: Str, text: Str) {
-  candidate = database.members().get(candidate_id) else return
-  if candidate.disabled { return }
-  address = smtp.Address.parse_international(candidate.name)
-    else fail jobs.give_up(error.other("bad address"))
+pub fn send(mailer: Mailer, key: Str, member_id: Str, subject: Str, text: Str) {
+  member = database.members().get(member_id) else return
+  if member.disabled { return }
+  address =
+    smtp.Address.parse_international(member.name) else fail jobs.give_up(error.other("bad address"))
 
   message = smtp.Mail {
     sender: smtp.Mailbox { name: "Equal Words", address: mailer.sender },
