@@ -1,5 +1,7 @@
 import tasks
-import server/scenarios { wait }
+import test_tabs { BrowserTab, css }
+import server/scenarios { becomes_true, wait }
+import ./appeals
 import ./campaign { Abuse, abused, slur }
 import ./main { play }
 import ./people
@@ -95,5 +97,82 @@ test "someone who stood, and is now an officer, can't see a report or probe for 
     race.take_down(:answer(attack))
     race.put_back(:answer(attack))
     expect race.desk().is_empty()
+  })
+}
+
+// ## On the page
+
+fn report_by_form(tab: BrowserTab, name: Str, note: Str) {
+  tab.click("Report {name}")
+  tab.type("What's wrong with it?", note)
+  tab.click("Send to the officers")
+  wait(1s)
+}
+
+test "a student reports three posts, and an officer deals with each at the desk" with test_tabs {
+  play(() => {
+    Abuse { race, sue, tom, rent, attack, .. } = abused()
+    race.bo.reply(attack, "Ann is a liar")
+    wait(each(0s, 24h * 15))
+    tab = sue.open_tab("/elections/{race.id}", browser: "sue")
+    report_by_form(tab, "“Rent?”", "A repeat")
+    tab.click("Rent?")
+    report_by_form(tab, "Ann Abara's answer", "An address")
+    report_by_form(tab, "Bo Berg's free reply", "Rude")
+    expect tab.texts(css(".my-report"))
+      == List.filled(3, Text("Your report is waiting for an officer."))
+    report(tom, :post(:answer(attack)), "Libel")
+
+    office = race.officer.open_tab("/elections/{race.id}/office")
+    expect office.texts(css(".sections .badge")) == ["3"]
+    expect office.texts(css(".reported .words")) == ["Rent?", slur, "Ann is a liar"]
+    expect office.texts(css(".report"))
+      == ["sue: “A repeat”", "sue: “An address”", "tom: “Libel”", "sue: “Rude”"]
+    for (button, label, accept) in [
+      ("Dismiss: Bo Berg's free reply", "Your reason", "Dismiss"),
+      ("Take down: Ann Abara's answer", "Your reason, which everyone will see", "Take down"),
+      ("Remove: A question", "Your reason, which everyone will see", "Remove"),
+    ] {
+      office.click(button)
+      office.type(label, "So ruled")
+      office.click(css("dialog button", text: accept))
+    }
+
+    expect office.count(css(".reported")) == 0 and office.count(css(".sections .badge")) == 0
+    expect office.count(css("dialog")) == 0 and race.takedowns() == ["down: So ruled"]
+    lapsed = "You reported this before it left the page."
+    expect becomes_true(5s, () => {
+      tab.texts(css(".my-report")) == [lapsed, lapsed, "An officer dismissed your report: So ruled"]
+    })
+  })
+}
+
+test "the desk counts appeals too, and stops a dismissal if a report has just come" with test_tabs {
+  play(() => {
+    Abuse { race, sue, tom, attack, .. } = abused()
+    race.cy.client.send(Server.appeals.make(attack, "Me too"))
+    report(sue, :post(:answer(attack)))
+    office = race.officer.open_tab("/elections/{race.id}/office")
+    expect office.texts(css(".sections .badge")) == ["2"]
+    office.click("Dismiss: Ann Abara's answer")
+    office.type("Your reason", "Fair")
+    report(tom, :post(:answer(attack)))
+    expect becomes_true(5s, () => office.is_visible("Dismiss 2 reports"))
+    office.click(css("dialog button", text: "Dismiss"))
+    expect race.desk().size == 1
+    office.click(css("dialog button", text: "Dismiss"))
+    expect race.desk().is_empty() and office.texts(css(".sections .badge")) == ["1"]
+  })
+}
+
+test "a candidate isn't offered a report of their own answer, or shown the desk" with test_tabs {
+  play(() => {
+    Abuse { race, sue, rent, attack, .. } = abused()
+    report(sue, :post(:answer(attack)), "Secret")
+    tab = race.ann.client.open_tab(race.thread_path(rent))
+    expect tab.is_visible("Report “Rent?”") and not tab.is_visible("Report Ann Abara's answer")
+    tab.visit("/elections/{race.id}/office")
+    expect tab.is_visible("This desk is for the election's officers.")
+    expect not tab.received_text().contains("Secret")
   })
 }

@@ -3,10 +3,11 @@ import widgets/dialog
 import ../../src/elections { Overview }
 import ../../src/threads { ShownAnswer }
 import ./appeal_views { MyAppeal }
-import ./candidate { color_of }
+import ./candidate { color_of, name_of }
 import ./grant_dialog { GrantDialog }
 import ./post { PostHeader, PostText, is_deleted }
 import ./reply_card { ReplyCard }
+import ./report_views { ReportControl }
 import ./takedown_views { RulingButton, TakedownNotice }
 import ../../src/answers
 
@@ -35,6 +36,11 @@ pub view AnswerCard(election: Overview, answer: ShownAnswer) {
       <MyAppeal election={election} answer={answer}/>
       <div class="byline">
         if answer.is_mine and not is_deleted(answer.post) { <DeleteButton answer={answer}/> }
+        <ReportControl
+          subject={:post(answer.post.id)}
+          name="{name_of(election, answer.author_id)}'s answer"
+          mine={answer.post.my_report}
+        />
         if not answer.may_grant_to.is_empty() {
           <button class="link" on.click={@is_granting = true}>"Grant a free reply"</button>
         }

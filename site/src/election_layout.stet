@@ -3,6 +3,7 @@ import icons { Icon }
 import locale
 import router
 import ../../src/appeals
+import ../../src/desk
 import ../../src/elections { Me, Overview, Phase }
 import ./candidate { Standings }
 import ./layout { Shell }
@@ -14,6 +15,8 @@ pub view ElectionLayout(
   live election = await Server.elections.one(election_id)
   live me = await Server.elections.me(election_id)
   live appeals = await Server.appeals.waiting(election_id)
+  live reported_count = await Server.desk.count(election_id)
+  live desk_count = @appeals.size + @reported_count
   live section = router.segments().get(2) else "questions"
   live is_on_own_page = router.segments().get(3) == @me.id
   live is_comparing = @section == "candidates" and router.segments().size == 3
@@ -50,7 +53,7 @@ pub view ElectionLayout(
         is_current={@section == "office"}
       >
         "Officer's desk"
-        if not @appeals.is_empty() { <span class="badge warning">{@appeals.size}</span> }
+        if @desk_count > 0 { <span class="badge warning">{@desk_count}</span> }
       </SectionLink>
     }
   </nav>

@@ -4,18 +4,22 @@ import router
 import widgets/dialog
 import widgets/toasts
 import ../../src/appeals
+import ../../src/desk
 import ../../src/elections { Overview }
 import ./appeal_views { AppealQueue }
 import ./ballot_editor { BallotEditor }
 import ./election_layout { ElectionLayout }
 import ./layout { Field }
+import ./report_views { ReportQueue }
 
 view OfficeScreen(election_id: Text) at "/elections/{election_id}/office" in ElectionLayout {
   live election = await Server.elections.one(election_id)
   live me = await Server.elections.me(election_id)
   live appeals = await Server.appeals.waiting(election_id)
+  live reported = await Server.desk.entries(election_id)
 
   if @me.part is :officer {
+    if @election.phase is not :preparing { <ReportQueue election={@election} entries={@reported}/> }
     if @election.phase is :campaigning | :last_replies {
       <AppealQueue election={@election} appeals={@appeals}/>
     }

@@ -7,6 +7,7 @@ import widgets/relative_time { RelativeTime }
 import ../../src/elections { Overview }
 import ../../src/questions { PageNumber, QuestionPage, ShownQuestion }
 import ./candidate { color_of, name_of }
+import ./report_views { ReportControl }
 
 // `children` is what to say if there are no questions.
 pub view QuestionList(
@@ -91,7 +92,7 @@ pub view BackButton(question: ShownQuestion, may_back: Bool) {
 
 // `children` goes at the end of the line.
 pub view Byline(question: ShownQuestion, children: view()) {
-  <p class="byline">
+  <div class="byline">
     if question.removed_because is some(reason) {
       <span>"Removed by the election officer: {reason}"</span>
     } else {
@@ -116,6 +117,11 @@ pub view Byline(question: ShownQuestion, children: view()) {
         "Withdraw"
       </button>
     }
+    <ReportControl
+      subject={:question(question.id)}
+      name="“{question.text}”"
+      mine={question.my_report}
+    />
     children()
-  </p>
+  </div>
 }

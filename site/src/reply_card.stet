@@ -8,6 +8,7 @@ import ../../src/threads { ShownAnswer, ShownPost, ShownRight }
 import ./candidate { color_of, name_of }
 import ./composer { Composer }
 import ./post { PostHeader, PostText, is_deleted }
+import ./report_views { ReportControl }
 import ./takedown_views { RulingButton, TakedownNotice }
 
 pub view ReplyCard(election: Overview, answer: ShownAnswer, right: ShownRight) {
@@ -74,6 +75,11 @@ view Reply(election: Overview, answer: ShownAnswer, right: ShownRight, reply: Sh
         "Delete reply"
       </button>
     }
+    <ReportControl
+      subject={:post(reply.id)}
+      name="{name_of(election, right.rival_id)}'s free reply"
+      mine={reply.my_report}
+    />
     if answer.may_rule { <RulingButton post={reply}/> }
   </div>
 }

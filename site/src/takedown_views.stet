@@ -1,5 +1,7 @@
-// What stands in the place of a post that's taken down, and an officer's controls for that.
+// What stands in the place of a post that's taken down, and an officer's ways to take one off the
+// page.
 import icons { Icon }
+import ../../src/questions
 import ../../src/rows { PostId }
 import ../../src/takedowns
 import ../../src/threads { ShownPost }
@@ -53,6 +55,20 @@ pub view TakedownDialog(id: PostId, on.close) {
   >
     <p>
       "Your reason is shown in its place, so don't repeat what it said. Its author is emailed, and isn't refunded. An officer can put it back."
+    </p>
+  </ReasonDialog>
+}
+
+pub view RemovalDialog(question_id: Text, on.close) {
+  <ReasonDialog
+    title="Remove this question"
+    label="Your reason, which everyone will see"
+    accept="Remove"
+    on.accept={await Server.questions.remove(question_id, value)}
+    on.close={on.close()}
+  >
+    <p>
+      "Its text is hidden for good, and nobody has skipped it. Any answers stay, and aren't refunded."
     </p>
   </ReasonDialog>
 }

@@ -12,9 +12,8 @@ import ./candidate { name_of, standing_of }
 import ./composer { Composer }
 import ./election_layout { ElectionLayout }
 import ./question_list { BackButton, Byline, heading_of }
-import ./reason_dialog { ReasonDialog }
+import ./takedown_views { RemovalDialog }
 import ../../src/answers
-import ../../src/questions
 
 view ThreadScreen(
   election_id: Text,
@@ -56,20 +55,6 @@ view ThreadScreen(
       if @is_open { "Skipped so far by {names}" } else { "Skipped by {names}" }
     </p>
   }
-}
-
-view RemovalDialog(question_id: Text, on.close) {
-  <ReasonDialog
-    title="Remove this question"
-    label="Your reason, which everyone will see"
-    accept="Remove"
-    on.accept={await Server.questions.remove(question_id, value)}
-    on.close={on.close()}
-  >
-    <p>
-      "Its text is hidden for good, and nobody has skipped it. Any answers stay, and aren't refunded."
-    </p>
-  </ReasonDialog>
 }
 
 view AnswerForm(election: Overview, question_id: Text, me: Standing) {
