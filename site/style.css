@@ -50,6 +50,7 @@ fieldset[name=code] { display: contents }
 /* Who wrote something and when, in small type */
 .byline { display: flex; flex-wrap: wrap; align-items: baseline; gap: 0.1rem 0.75rem; color: var(--muted-foreground); font-size: 0.8125rem }
 .byline .link { font-size: inherit }
+.byline dialog { font-size: var(--font-size) }
 .byline:empty { display: none }
 
 /* Each candidate has a color */

@@ -1,6 +1,7 @@
 import tasks
 import test_tabs { BrowserTab, css }
 import server/scenarios { becomes_true, wait }
+import ./account { joined }
 import ./appeals
 import ./campaign { Abuse, abused, slur }
 import ./main { play }
@@ -174,5 +175,12 @@ test "a candidate isn't offered a report of their own answer, or shown the desk"
     tab.visit("/elections/{race.id}/office")
     expect tab.is_visible("This desk is for the election's officers.")
     expect not tab.received_text().contains("Secret")
+  })
+}
+
+test "the rules page explains reporting, taking down and putting back" with test_tabs {
+  play(() => {
+    tab = joined("sue").open_tab("/rules")
+    expect tab.is_visible("Reporting a post") and tab.is_visible("Taking down and putting back")
   })
 }

@@ -15,14 +15,14 @@ view RulesScreen() at "/rules" in Shell {
       <Icon name={icons.scale}/>
       <h2>"Equal words"</h2>
       <p>
-        "Each candidate has the same allowance for the whole campaign, and chooses which questions to spend it on. An answer can't be edited, and deleting it refunds nothing. They can post three at most to one question, counting deleted ones. The campaign can't be cut short with less than a day's notice."
+        "Each candidate has the same allowance for the whole campaign, and chooses which questions to spend it on. An answer can't be edited, and deleting it refunds nothing. They can post three at most to one question, counting any that were deleted or taken down. The campaign can't be cut short with less than a day's notice."
       </p>
     </article>
     <article class="card">
       <Icon name={icons.reply}/>
       <h2>"Free replies"</h2>
       <p>
-        "Naming a rival gives them one free reply, no longer than the answer and shown directly beneath it. They keep it if the answer is deleted, and have until a day after answers close. A reply never earns another."
+        "Naming a rival gives them one free reply, no longer than the answer and shown directly beneath it. They keep it if the answer is deleted or taken down, and have until a day after answers close. A reply never earns another."
       </p>
     </article>
     <article class="card">
@@ -37,6 +37,26 @@ view RulesScreen() at "/rules" in Shell {
       <h2>"Your questions"</h2>
       <p>
         "Ask up to ten in each election, with or without your name, and back the ones that you most want answered. Everyone sees which ones each candidate has skipped. While a candidate's own campaign is on, they can't ask in any election."
+      </p>
+    </article>
+    <article class="card">
+      <Icon name={icons.flag}/>
+      <h2>"Reporting a post"</h2>
+      <p>
+        "You can report a question, or someone else's answer or free reply, while it's on show, even after the election. Add a note of up to 300 characters. You can report each post once, and have ten reports waiting in one election. No number of reports hides anything."
+      </p>
+      <p>
+        "Only you and that election's officers know of your report. They're emailed, and can take the post down, remove it if it's a question, or dismiss the report. Beside the post, you'll see that it's waiting or why it was dismissed. It stops waiting once the post leaves the page."
+      </p>
+    </article>
+    <article class="card">
+      <Icon name={icons.eye_off}/>
+      <h2>"Taking down and putting back"</h2>
+      <p>
+        "An officer can take down any answer or free reply, at any time. Everyone sees why and how long it was. Only its author, the officers and the rivals with a right of reply to it can still read it. Nothing is refunded, the question counts as skipped, and its author may pay for another answer. Replies beneath it stay, appeals and grants go on, and a reply that's taken down stays used."
+      </p>
+      <p>
+        "An officer can put it back just as it was, unless its author has deleted it or has another answer to that question on show. Both go on the public record with a reason, and its author is emailed. Deleting the post leaves that record. A removed question can't be put back."
       </p>
     </article>
   </div>
