@@ -107,7 +107,8 @@ pub fn Campaign.rights(self, question_id: Str) -> List<Text> {
     }
 
     if right.reply is some(reply) {
-      "{name}: {reply.text else "deleted"}"
+      fate = if reply.taken_down_because is none { "deleted" } else { "taken down" }
+      "{name}: {reply.text else fate}"
     } else {
       "{name}: unused"
     }
