@@ -1,3 +1,4 @@
+import calls { Seen }
 import server/access_test { Customer }
 import server/request_search
 import server/scenarios { Reply, TestClient, anonymous, checkpoint }
@@ -6,7 +7,8 @@ import ./account { joined, mailed_code, signed_in }
 import ./answers
 import ./appeals
 import ./ballot
-import ./campaign { nominate, opened, president, terms }
+import ./campaign { Campaign, nominate, opened, president, terms }
+import ./desk
 import ./elections
 import ./main { play }
 import ./people { id_of, invited }
@@ -16,6 +18,8 @@ import ./roles { Role }
 import ./rows { Subject }
 import ./takedowns
 import ./reports
+import ./profiles
+import ./threads
 
 // This fails if a user can see or change what's another's, or use what's only for staff. It finds
 // each export by itself. Whatever the forum is meant to share is listed here.
@@ -55,7 +59,11 @@ test "only staff can tell what a member's email address is" with scenarios {
       () => admin.post_call(Server.people.invite("Ann", "amy@example.com", :student)),
     )
     opening = Server.ballot.open(election_id, terms(admin, election_id))
-    for outsider in [bo, anonymous()] { _ = outsider.post_call(opening) }
+    for outsider in [bo, anonymous()] {
+      _ = outsider.post_call(opening)
+      _ = outsider.post_call(Server.profiles.one(election_id, bo_id))
+      _ = outsider.post_call(Server.ballot.suggest(election_id, "ann@"))
+    }
   })
 }
 
@@ -121,6 +129,51 @@ test "only the officers can tell that a rival has appealed" with scenarios {
   })
 }
 
+test "a voter or an unnamed rival can't tell what a taken-down answer or reply said"
+    with scenarios {
+  set_time_limit(5m)
+  two_worlds.run(play, worlds => {
+    (race, sue) = (opened(), joined("sue"))
+    rent = race.ask()
+    _ = worlds.secretly_either(
+      owner: race.bo.client,
+      outsiders: [copy sue, copy race.cy.client],
+      () => post_and_take_down(race, rent, "Bo stole the mugs", "Ann did"),
+      () => post_and_take_down(race, rent, "Bo broke the urn", "Not so"),
+    )
+    use_a_link(race.officer, [sue, copy race.cy.client])
+  })
+}
+
+fn post_and_take_down(race: Campaign, question_id: Str, answer: Str, reply: Str) -> Reply {
+  attack = race.ann.answer(question_id, answer)
+  race.bo.reply(attack, reply)
+  race.take_down(:answer(attack))
+  race.officer.post_call(Server.takedowns.take_down(:reply(attack, race.bo.id), "Rude"))
+}
+
+test "only the officers can tell that someone has reported a post" with scenarios {
+  set_time_limit(5m)
+  two_worlds.run(play, worlds => {
+    (race, sue, tom) = (opened(), joined("sue"), joined("tom"))
+    rent = tom.send(Server.questions.ask(race.id, "Rent?", true))
+    attack = race.ann.answer(rent, "Some people lie")
+    _ = worlds.secretly(owner: sue, outsiders: [copy tom, copy race.ann.client], () => {
+      sue.send(Server.reports.make(:question(rent), "Spam"))
+      race.dismiss()
+      sue.post_call(Server.reports.make(:post(:answer(attack)), "Rude"))
+    })
+
+    for outsider in [copy tom, copy race.ann.client] {
+      _ = outsider.send(Server.threads.one(race.id, rent))
+      _ = outsider.send(Server.profiles.one(race.id, race.ann.id))
+      _ = outsider.post_call(Server.ballot.suggest(race.id, "sue"))
+    }
+
+    use_a_link(race.officer, [tom, copy race.ann.client])
+  })
+}
+
 // List what a lower role may use after `except`, so that a route that's added later is refused too.
 const only_for_admins = """
   /_calls/people/* except /_calls/people/list /_calls/people/invite /_calls/people/withdraw
@@ -158,6 +211,9 @@ fn set_up_users(name: Str) -> Customer {
   ] {
     user.send(Server.reports.make(subject, "That's abuse, says {name}"))
   }
+
+  reported = admin.send(Server.desk.entries(election_id))[0].reported
+  admin.send(Server.desk.dismiss(Seen.of(reported), "It's fair, {name}"))
 
   Customer {
     people: [rival.client, runner.client, user],
