@@ -282,19 +282,23 @@ pub fn may_report_post(user: User, author_id: Str, post: Post) -> Bool {
   post.text is not none and author_id != user.id
 }
 
-// Returns the election that it's in. No refusal depends on anyone else's report, or on who asked a
-// question.
-pub fn check_may_report(db: State, user: User, subject: Subject) -> Text {
-  election_id = match subject {
+// Returns the id of the election that it's on show in.
+pub fn election_showing(db: State, subject: Subject) -> Text {
+  match subject {
     :question(id) => standing_question(db, id).election_id
     :post(id) => {
       found = post(db, id)
-      if not may_report_post(user, found.author_id, found.post) {
-        fail calls.forbidden("You can only report someone else's post, while it's on show.")
-      }
-
+      if found.post.text is none { fail calls.forbidden("That post has left the page.") }
       found.election_id
     }
+  }
+}
+
+// No refusal depends on anyone else's report, or on who asked a question.
+pub fn election_to_report_in(db: State, user: User, subject: Subject) -> Text {
+  election_id = election_showing(db, subject)
+  if subject is :post(id) and post(db, id).author_id == user.id {
+    fail calls.forbidden("You can only report someone else's answer or reply.")
   }
 
   if db.reports.has(subject.report_key(user.id)) {
@@ -302,16 +306,6 @@ pub fn check_may_report(db: State, user: User, subject: Subject) -> Text {
   }
 
   election_id
-}
-
-// For an export that takes `Staff`. Call it before any refusal that would tell of a report.
-pub fn check_may_dismiss(db: State, officer_id: Str, subject: Subject) {
-  election_id = match subject {
-    :question(id) => question(db, id).election_id
-    :post(id) => post(db, id).election_id
-  }
-
-  _ = election_to_run(db, officer_id, election_id)
 }
 
 pub data ReportText { note: Text, dismissed_because: Text? }

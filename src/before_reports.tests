@@ -50,7 +50,7 @@ test "an old reply can be reported, taken down and put back, and an old deleted 
     race.put_back(reply)
     expect race.rights(rent) == ["Bo: Ann is a liar"]
 
-    expect report(sue, :post(:answer(attack))) fails e and e.message.contains("while it's on show")
+    expect report(sue, :post(:answer(attack))) fails e and e.message.contains("has left the page")
     expect race.take_down(:answer(attack)) fails e and e.message.contains("already left the page")
     expect race.put_back(:answer(attack)) fails e and e.message.contains("has deleted it")
     expect race.standings() == ["Ann 91 0 1", "Bo 100 0 1", "Cy 97 1 0"]

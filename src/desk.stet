@@ -1,10 +1,10 @@
 // The reports that wait for an election's officers, by post.
 import calls { Seen }
 import server/backend { Staff, Tx, User }
-import server/private_rows { Private }
 import ./access
 import ./account
-import ./rows { Reason, ReportKey, Subject, SubjectKey }
+import ./reports
+import ./rows { Reason, Subject }
 import ./state { State }
 
 // All that a dismissal depends on. `report_count` has the ones that no longer wait too, so any new
@@ -56,7 +56,7 @@ fn waiting_subjects(db: State, election_id: Str) -> List<Subject> {
 
 fn entry(db: State, user: User, subject: Subject) -> Entry {
   waiting = db.reports.all_with_key(it => it.waiting_on, subject.key()).to_list()
-  reports = waiting.filter_map(((key, report)) => some(WaitingReport {
+  shown = waiting.filter_map(((key, report)) => some(WaitingReport {
     reporter_id: key.3,
     reporter: account.name_of(db, key.3),
     note: try access.report_text(db, user, key)?.note,
@@ -76,7 +76,7 @@ fn entry(db: State, user: User, subject: Subject) -> Entry {
     question_id,
     author_id,
     text: text else panic("a report waits only while its post is on show"),
-    reports: reports.sorted_by(it => it.made_at),
+    reports: shown.sorted_by(it => it.made_at),
   }
 }
 
@@ -89,14 +89,13 @@ export mutation dismiss(
   reason: Reason,
 ) {
   subject = seen.value.subject
-  access.check_may_dismiss(db, tx.user_id, subject)
+
+  // This comes first, since the other refusals would tell an outsider of a report.
+  _ = access.election_to_run(db, tx.user_id, access.election_showing(db, subject))
   seen.check_unchanged(Reported(db, subject), "There's a new report of that post. Read it first.")
-  keys = db.reports.all_with_key(it => it.waiting_on, subject.key()).keys()
-  if keys.is_empty() {
+  if not reports.has_waiting(db, subject) {
     fail calls.invalid("No report of that post is waiting any more.")
   }
 
-  for key in keys {
-    _ = db.reports.update(key, it => it.status = :dismissed(Private(key.3, reason)))
-  }
+  reports.end_waiting(edit db, subject, reason)
 }

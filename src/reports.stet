@@ -4,21 +4,21 @@ import server/backend { Tx, User }
 import server/private_rows { Private }
 import ./access
 import ./desk_mail
-import ./rows { Reason, Report, Subject }
+import ./rows { Reason, Report, ReportKey, ReportStatus, Subject }
 import ./state { State }
 
 // Without a limit, one student could bury the desk.
 const most_waiting_each = 10
 
 export mutation make(user: User, edit db: State, edit tx: Tx, subject: Subject, note: Reason) {
-  election_id = access.check_may_report(db, user, subject)
+  election_id = access.election_to_report_in(db, user, subject)
   if db.reports.count_by(it => it.waiting_from, (election_id, user.id)) >= most_waiting_each {
     fail calls.forbidden(
       "You have {most_waiting_each} reports waiting, which is the most for one election."
     )
   }
 
-  if db.reports.count_by(it => it.waiting_on, subject.key()) == 0 {
+  if not has_waiting(db, subject) {
     desk_mail.queue(edit tx, election_id, access.election(db, election_id), :report)
   }
 
@@ -27,23 +27,67 @@ export mutation make(user: User, edit db: State, edit tx: Tx, subject: Subject, 
 }
 
 // For a post that's leaving the page.
-pub fn lapse(edit db: State, subject: Subject) {
-  for key in db.reports.all_with_key(it => it.waiting_on, subject.key()).keys() {
-    _ = db.reports.update(key, it => it.status = :lapsed)
+pub fn lapse(edit db: State, subject: Subject) { end_waiting(edit db, subject, none) }
+
+pub fn end_waiting(edit db: State, subject: Subject, dismissed_because: Reason?) {
+  claim not has_waiting(db, subject)
+
+  keys = db.reports.all_with_key(it => it.waiting_on, subject.key()).keys()
+  for done, key in keys {
+    invariant every other: ReportKey {
+      if (old db).reports.row(other) is some(was) {
+        db.reports.row(other)
+          == if keys[..done].has(other) {
+            Report { ..was, status: ending(other.3, dismissed_because) }
+          } else {
+            was
+          }
+      } else {
+        db.reports.row(other) is none
+      }
+    }
+
+    _ = db.reports.update(key, it => it.status = ending(key.3, dismissed_because))
   }
+
+  spec left = db.reports.rows_with(it => it.waiting_on, subject.key())
+  prove every key: ReportKey { not left.has(key) }
+  prove left.size() == 0 by {
+    if left.size() > 0 { prove left.has(left.keys()[0]) }
+  }
+}
+
+fn ending(reporter_id: Str, dismissed_because: Reason?) -> ReportStatus {
+  if dismissed_because is some(reason) { :dismissed(Private(reporter_id, reason)) } else { :lapsed }
 }
 
 // For a question that's withdrawn, which leaves nothing behind.
 pub fn forget(edit db: State, question_id: Str) {
-  for key in db.reports.all().under(Subject.question(question_id).key()).keys() {
+  keys = db.reports.all().under(Subject.question(question_id).key()).keys()
+  for done, key in keys {
+    invariant every other: ReportKey {
+      db.reports.row(other)
+        == if keys[..done].has(other) { none } else { (old db).reports.row(other) }
+    }
+
     db.reports.remove(key)
   }
+}
+
+pub fn has_waiting(db: State, subject: Subject) -> Bool {
+  db.reports.count_by(it => it.waiting_on, subject.key()) > 0
 }
 
 // Where the user stands with a report of one post.
 pub type MyReport = unavailable | available | waiting | dismissed(reason: Text) | lapsed
 
 pub fn mine(db: State, user: User, subject: Subject, may_report: Bool) -> MyReport {
+  // Nobody else's report makes any difference.
+  claim match db.reports.row(subject.report_key(user.id)) {
+    none => result == if may_report { MyReport.available } else { :unavailable }
+    some(own) => result is not :available and (result is :waiting) == (own.status is :waiting)
+  }
+
   key = subject.report_key(user.id)
   report = db.reports.get(key) else return if may_report { :available } else { :unavailable }
   if access.report_text(db, user, key)?.dismissed_because is some(reason) {

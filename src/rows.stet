@@ -243,7 +243,7 @@ pub ReportIndexes is store.Indexes<ReportKey, Report> {
   fn add_keys(edit self, key: ReportKey, report: Report) {
     if report.status is not :waiting { return }
     @waiting_in.add(report.election_id)
-    @waiting_on.add((key.0, key.1, key.2))
+    @waiting_on.add(report.subject.key())
     @waiting_from.add((report.election_id, key.3))
   }
 }

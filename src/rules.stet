@@ -399,7 +399,9 @@ pub fn Change.keeps_reports(self) -> Bool {
         and not @after.questions.has(key.1)
     has_cause = match report.status {
       :waiting => false
-      :dismissed(reason) => reason.owner == key.3 and @is_by_officer_of(was.election_id)
+      :dismissed(reason) => reason.owner == key.3
+        and shown_in(@before, was.subject) is some(election_id)
+        and @is_by_officer_of(election_id)
       :lapsed => shown_in(@after, was.subject) is none
     }
 
@@ -408,12 +410,13 @@ pub fn Change.keeps_reports(self) -> Bool {
 }
 
 pub fn Change.ends_reports(self) -> Bool {
-  on_questions = @after.questions.all_changes(@before.questions, (id, _, _) => {
-    shown_in(@after, :question(id)) is not none or @has_none_waiting(:question(id))
+  on_questions = @after.questions.all_changes(@before.questions, (id, _, new_row) => {
+    question = new_row else return @after.reports.count_under(Subject.question(id).key()) == 0
+    question.removed_because is none or @has_none_waiting(:question(id))
   })
 
-  on_questions and @all_changed_posts((id, _, post) => {
-    post.text is not none or @has_none_waiting(:post(id))
+  on_questions and @all_changed_posts((id, was, post) => {
+    was.text is none or post.text is not none or @has_none_waiting(:post(id))
   })
 }
 

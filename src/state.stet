@@ -6,7 +6,7 @@ import server/saved_state
 import server/store
 import ./roles { Role }
 import ./rows {
-  Answer, AnswerIndexes, Appeal, KeptText, Election, Question, QuestionIndexes, Report,
+  Answer, AnswerIndexes, Appeal, KeptText, Election, Post, Question, QuestionIndexes, Report,
   ReportIndexes, ReportKey, Right, RightIndexes, Ruling, UserName,
 }
 import ./rules { Change }
@@ -188,6 +188,8 @@ pub State is saved_state.Stored {
     if not tx.skips_proof {
       proved require if before.is_fair() { after.is_fair() }
       proved require if before.has_answers_in_place() { after.has_answers_in_place() }
+      proved require if before.has_no_stale_report() { after.has_no_stale_report() }
+      proved require spares_words(before, after, tx.user_id)
     }
   }
 
@@ -266,4 +268,45 @@ pub spec fn State.has_answers_in_place(self) -> Bool {
   have_questions and are_alone
 }
 
-pub proof fn a_new_server_is_fair() { claim State {}.is_fair() and State {}.has_answers_in_place() }
+// The harm that an officer must never do: lose or alter what a candidate wrote. On show or taken
+// down, a post has its own text, length and time until its author deletes it.
+spec fn spares_words(before: State, after: State, user_id: Str) -> Bool {
+  spares_answers = every id: Text {
+    if before.answers.row(id) is some(was) {
+      is_spared(was.post, after.answers.row(id)?.post, was.author_id, user_id)
+    }
+  }
+
+  spares_answers and every key: (Text, Text) {
+    if before.rights.row(key)?.reply is some(was) {
+      is_spared(was, after.rights.row(key)?.reply, key.1, user_id)
+    }
+  }
+}
+
+spec fn is_spared(was: Post, now: Post?, author_id: Str, user_id: Str) -> Bool {
+  post = now else return false
+  post.words == was.words
+    and post.posted_at == was.posted_at
+    and (post.kept(author_id) == was.kept(author_id)
+      or (post.kept(author_id) is none and user_id == author_id))
+}
+
+// The harm of a report that waits on something that has gone: it would sit on the desk, and use up
+// one of its reporter's ten.
+spec fn State.has_no_stale_report(self) -> Bool {
+  every key: ReportKey {
+    if @reports.row(key) is some(report) and report.status is :waiting {
+      key == report.subject.report_key(key.3) and match report.subject {
+        :question(id) => @questions.row(id) is some(asked) and asked.removed_because is none
+        :post(:answer(id)) => @answers.row(id)?.post.text is not none
+        :post(:reply(answer_id, rival_id)) =>
+          @rights.row((answer_id, rival_id))?.reply?.text is not none
+      }
+    }
+  }
+}
+
+pub proof fn a_new_server_is_fair() {
+  claim State {}.is_fair() and State {}.has_answers_in_place() and State {}.has_no_stale_report()
+}
