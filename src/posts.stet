@@ -29,6 +29,19 @@ pub fn within(limit: Int, typed: PostText, now: Moment, why_limited: Str) -> Pos
 pub data Posted { id: PostId, election_id: Text, question_id: Text, author_id: Text, post: Post }
 
 pub fn find(db: State, id: PostId) -> Posted? {
+  // The rules and the mutations both call this, so only this claim would notice a mistake in it.
+  claim if result is some(found) {
+    found.id == id and match id {
+      :answer(answer_id) => db.answers.row(answer_id) is some(saved)
+        and (found.election_id, found.question_id) == (saved.election_id, saved.question_id)
+        and (found.author_id, found.post) == (saved.author_id, saved.post)
+      :reply(answer_id, rival_id) => db.rights.row((answer_id, rival_id)) is some(saved)
+        and (found.election_id, found.author_id) == (saved.election_id, rival_id)
+        and db.answers.row(answer_id)?.question_id == found.question_id
+        and saved.reply == found.post
+    }
+  }
+
   match id {
     :answer(answer_id) => {
       Answer { election_id, question_id, author_id, post } = try db.answers.get(answer_id)

@@ -37,6 +37,7 @@ export query one(
 
   answer_ids = db.answers.all_with_key(it => it.author, (election_id, candidate_id)).keys()
   right_keys = db.rights.all_with_key(it => it.rival, (election_id, candidate_id)).keys()
+  prove every key in right_keys { db.rights.row((key.0, candidate_id)) is not none }
   Profile {
     answers: answer_ids.map(id => exchange(db, user, now, id)),
     attacks: right_keys.map(key => exchange(db, user, now, key.0)),

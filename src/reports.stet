@@ -10,9 +10,22 @@ import ./state { State }
 // Without a limit, one student could bury the desk.
 const most_waiting_each = 10
 
+fn count_waiting_from(db: State, election_id: Str, reporter_id: Str) -> Int {
+  // The rule reads this index too, so only this claim would notice if it left a report out.
+  claim every key: ReportKey {
+    db.reports.rows_with(it => it.waiting_from, (election_id, reporter_id)).has(key)
+      == (db.reports.row(key) is some(report)
+        and report.status is :waiting
+        and report.election_id == election_id
+        and key.3 == reporter_id)
+  }
+
+  db.reports.count_by(it => it.waiting_from, (election_id, reporter_id))
+}
+
 export mutation make(user: User, edit db: State, edit tx: Tx, subject: Subject, note: Reason) {
   election_id = access.election_to_report_in(db, user, subject)
-  if db.reports.count_by(it => it.waiting_from, (election_id, user.id)) >= most_waiting_each {
+  if count_waiting_from(db, election_id, user.id) >= most_waiting_each {
     fail calls.forbidden(
       "You have {most_waiting_each} reports waiting, which is the most for one election."
     )
