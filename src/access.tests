@@ -1,4 +1,3 @@
-import calls { Seen }
 import server/access_test { Customer }
 import server/request_search
 import server/scenarios { Reply, TestClient, anonymous, checkpoint }
@@ -8,7 +7,6 @@ import ./answers
 import ./appeals
 import ./ballot
 import ./campaign { Campaign, nominate, opened, president, terms }
-import ./desk
 import ./elections
 import ./main { play }
 import ./people { id_of, invited }
@@ -212,8 +210,6 @@ fn set_up_users(name: Str) -> Customer {
     user.send(Server.reports.make(subject, "That's abuse, says {name}"))
   }
 
-  reported = admin.send(Server.desk.entries(election_id))[0].reported
-  admin.send(Server.desk.dismiss(Seen.of(reported), "It's fair, {name}"))
 
   Customer {
     people: [rival.client, runner.client, user],

@@ -1,7 +1,8 @@
 #!/usr/bin/env python3
 """Runs a busy election on the built server, whose cores really do race each other.
 
-Eight candidates each post sixteen of the longest possible answers at once, with room for five.
+Eight candidates each post sixteen of the longest possible answers at once, with room for five. Ten
+students then report all of those at once, and an officer takes each down twice and puts it back.
 """
 import json
 import os
@@ -82,9 +83,10 @@ def run_election():
     officer.call("account/sign_in", email="admin@example.com", password=PASSWORD)
     candidates = [joined(name) for name in NAMES]
     election = open_election(officer, candidates)
+    students = [joined(f"student{number}") for number in range(10)]
     questions = [
         student.call("questions/ask", election_id=election, text="?" * 280, is_signed=True)
-        for student in [joined(f"student{number}") for number in range(10)]
+        for student in students
         for _ in range(10)
     ]
 
@@ -100,6 +102,30 @@ def run_election():
     for standing in officer.call("elections/one", id=election)["standings"]:
         figures = [standing[name] for name in ["words_left", "answered", "skipped", "replies_unused"]]
         assert figures == [10, 5, 95, 35], standing
+
+    moderate(officer, students, election, questions[:16])
+
+
+def moderate(officer, students, election, questions):
+    def read_answers():
+        threads = [officer.call("threads/one", election_id=election, question_id=id) for id in questions]
+        return [answer["post"] for thread in threads for answer in thread["answers"]]
+
+    def at_once(export, attempts):
+        with ThreadPoolExecutor(32) as pool:
+            return sorted(pool.map(lambda it: it[0].attempt(export, **it[1])[0], attempts))
+
+    posts, note = read_answers(), "é" * 300
+    reports = [(student, {"subject": {"post": post["id"]}, "note": note}) for post in posts for student in students]
+    assert at_once("reports/make", reports) == [200] * 100 + [403] * 300
+    entries = officer.call("desk/entries", election_id=election)
+    assert sum(len(entry["reports"]) for entry in entries) == 100
+
+    rulings = [(officer, {"id": post["id"], "reason": note}) for post in posts for _ in range(2)]
+    assert at_once("takedowns/take_down", rulings) == [200] * 40 + [400] * 40
+    assert officer.call("desk/count", election_id=election) == 0
+    assert at_once("takedowns/put_back", rulings) == [200] * 40 + [400] * 40
+    assert read_answers() == posts
 
 
 settings = {"ADMIN_EMAIL": "admin@example.com", "ADMIN_PASSWORD": PASSWORD, "SMTP": "log"}
