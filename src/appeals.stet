@@ -13,7 +13,8 @@ export mutation make(user: User, edit db: State, edit tx: Tx, answer_id: Text, n
   election_id = access.answer_to_appeal(db, user, answer_id, tx.now).election_id
   appeal = Appeal { note, made_at: tx.now }
   db.appeals.insert((election_id, answer_id, user.id), Private(user.id, appeal))
-  desk_mail.queue(edit tx, election_id, access.election(db, election_id), :appeal)
+  officer_ids = desk_mail.officer_ids(tx, access.election(db, election_id))
+  desk_mail.queue(edit tx, officer_ids, election_id, :appeal)
 }
 
 export mutation decline(

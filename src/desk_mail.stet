@@ -22,10 +22,15 @@ Notices is jobs.Queue {
   Value = Notice
 }
 
+// This reads every account.
+pub fn officer_ids(tx: Tx, election: Election) -> List<Text> {
+  tx.members.list().items.filter(it => access.is_active_officer(it, election)).map(it => it.id)
+}
+
 // The jobs are saved along with the report or the appeal, so a crash can't lose them.
-pub fn queue(edit tx: Tx, election_id: Str, election: Election, arrival: Arrival) {
-  for officer in tx.members.list().items.filter(it => access.is_active_officer(it, election)) {
-    Notices {}.add(edit tx, officer.id, Notice { officer_id: officer.id, election_id, arrival })
+pub fn queue(edit tx: Tx, to: [Text], election_id: Str, arrival: Arrival) {
+  for officer_id in to {
+    Notices {}.add(edit tx, officer_id, Notice { officer_id, election_id, arrival })
   }
 }
 

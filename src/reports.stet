@@ -31,9 +31,9 @@ export mutation make(user: User, edit db: State, edit tx: Tx, subject: Subject, 
     )
   }
 
-  if not has_waiting(db, subject) {
-    desk_mail.queue(edit tx, election_id, access.election(db, election_id), :report)
-  }
+  // The officers are found either way, or a quick reply would show that another report is waiting.
+  officer_ids = desk_mail.officer_ids(tx, access.election(db, election_id))
+  if not has_waiting(db, subject) { desk_mail.queue(edit tx, officer_ids, election_id, :report) }
 
   report = Report { election_id, subject, note: Private(user.id, note), made_at: tx.now }
   db.reports.insert(subject.report_key(user.id), report)
