@@ -144,7 +144,7 @@ pub data AnswerIndexes {
   question: store.Index<Text>,
   author: store.Index<(Text, Text)>,   // with the election first
   tries: store.Index<(Text, Text)>,    // by question and author
-  on_show: store.Index<(Text, Text)>,  // by question and author
+  on_show: store.Index<(Text, Text)>,  // by question and author, unless it has left the page
 }
 
 pub AnswerIndexes is store.Indexes<Text, Answer> {

@@ -8,6 +8,7 @@ import ./main { play }
 import ./people
 import ./questions
 import ./replies
+import ./reports { report }
 
 with scenarios
 
@@ -25,10 +26,12 @@ test "two officers take an answer down at once, and only a few can still read it
   play(() => {
     abuse = abused()
     Abuse { race, olive, sue, attack, .. } = abuse
+    report(sue, :post(:answer(attack)))
     taking = Server.takedowns.take_down(:answer(attack), "Gives a home address")
     (officers, since) = ([copy race.officer, copy olive], checkpoint())
     expect tasks.map_index(2, at => officers[at].post_call(taking).status()).sorted() == [200, 400]
     expect race.takedowns() == ["down: Gives a home address"] and mail_counts(since) == [1, 0, 0]
+    expect race.desk().is_empty()
 
     post = abuse.answers_for(each(sue, race.cy.client))[0].post
     expect post.text is none
