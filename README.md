@@ -3,7 +3,8 @@
 A forum for student union elections. Students ask and back questions. Every candidate has the same
 allowance of words for the whole campaign, and everyone sees what they have left and what they've
 skipped. Naming a rival gives that rival one free reply, directly beneath the answer, and an
-election officer can grant the same for an indirect attack. NOTES.md has the rules in full.
+election officer can grant the same for an indirect attack. Anyone can report a post, and an officer
+can take it down or put it back, on the public record. NOTES.md has the rules in full.
 
 ## Starting it
 
@@ -27,17 +28,28 @@ Admins appoint more officers under **People**, and can demote or disable each ot
   since anyone who confirms an email address may join. To prevent that, a union sets
   `anyone_may_join` to false in share/joining.stet, and invites each of its students once, under
   **People**.
+- **A taken-down text can be repeated** by anyone who may still read it, in a new answer, a reply or
+  an officer's public reason. A post can be taken down in turn, but a reason stays on the record.
 
 ## What's proved
 `stet prove` shows all of these.
 
 **No mutation can break these,** and the server also tests them on every change before it's saved.
 - No candidate spends more than their election's one allowance. What they've spent is the words in
-  all of their answers, including the deleted ones, and never goes down.
+  all of their answers, including any that were deleted or taken down, and never goes down.
 - An answer or a reply counts as at least a word for each full ten characters that are saved of it.
 - Only a candidate can post or delete their own words, and nobody can edit them. They answer only
   while the campaign is open, and never a removed question. They can't ask or back questions in it.
-- No answer is added to a question that its author has answered three times, counting deleted ones.
+- No answer is added to a question that its author has answered three times, counting any that were
+  deleted or taken down.
+- An answer or a reply leaves the page only if its author deletes it, or one of that election's
+  officers takes it down. It returns only if such an officer puts it back, with its own text, length
+  and time, and never once it's deleted. Nobody has two answers to a question on show.
+- Taking down or putting back changes nobody's words, and doesn't give, use or remove a free reply.
+- Someone reports only in their own name, only what's on show, and never their own answer or reply.
+  They report a post once, and have ten reports waiting in an election at most. A report stops
+  waiting only when an officer dismisses it or its post leaves the page, and never waits again. None
+  waits on a post that has left.
 - A candidate asks no question in any election, from when their own opens until it's over for them.
 - Each rival who is named in an answer gets a free reply. The only other way to get one is from an
   officer who isn't standing in that election. Nobody gets one who isn't on the ballot.
@@ -49,9 +61,10 @@ Admins appoint more officers under **People**, and can demote or disable each ot
   moved into the past, or brought forward to less than a day away. No officer is put on a ballot.
 - Nobody is added to a ballot without their name being compared with each of the others. That the
   comparison stops one name from hiding another is only tested.
-- Each opening, moved closing time, removed question and grant is saved with an entry on the
-  officers' record that says so. There are only as many entries for removals and grants as there
-  were of those, an entry's opening or closing time is true, and no entry is changed or removed.
+- Each opening, moved closing time, removed question, grant, taking down and putting back is saved
+  with an entry on the officers' record that says so. There are only as many entries for removals
+  and grants as there were of those, an entry's opening or closing time is true, an entry about a
+  post says what happened to it, and no entry is changed or removed.
 - Deleting an answer keeps a copy of exactly its text, which belongs to its author and never changes.
 
 **Accounts.** Nobody can disable a candidate's account until a day after answers close, or while
@@ -70,10 +83,16 @@ they have a free reply that they can still use.
 - An election has every candidate on its ballot, with the words that they have left and the number
   of questions that they've answered and skipped. A question lists just those who did each.
 - A question's page has every answer to it. Wherever that page or a candidate's has an answer, it
-  has its saved text and author, all of its own free replies, and no others.
+  has its saved text and author, all of its own free replies, and no others. A post that's taken
+  down has the reason and its length in place of its text.
 - The kept text of a deleted answer can be read for its author, a rival with a right of reply to it,
   or an officer who didn't stand in that election, and for nobody else. An appeal can be read for
   just its maker and such an officer.
+- The text of a taken-down post can be read for its author, such an officer or, if it's an answer, a
+  rival with a right of reply to it, and for nobody else.
+- A report's note, and the reason for dismissing it, can be read only for its reporter and such an
+  officer. Anyone else gets an empty desk and a count of 0. That no other reply gives away that a
+  report exists is only tested.
 
 The proofs trust Stet's store to make one change at a time, and to find the rows that it holds. They
 cover the calls that return, and the changes that this version makes. Of older data, a start tests
@@ -88,16 +107,19 @@ change. It's proved only for `people.set_role`.
 
 - That ordinary writing costs what a reader would expect, and names whom a reader would expect.
 - That whatever is fair is accepted, by generated campaigns against a plain model. That also checks
-  the order of answers, the counts of free replies, and that a candidate's page leaves nothing out.
+  the order of answers, the counts of free replies, that a candidate's page leaves nothing out, what
+  the desk lists and in what order, and what each reporter is shown.
 - That no request gets a 500, by a search of generated requests.
 - Posting twice at once, lost replies, crashes and deadlines. test/rush.py races the built server.
-- That no query or mutation gives away an email address, an appeal, a deleted answer, or who asked
-  an unsigned question or backed one, even by a count or a refusal. Whoever runs the server can
-  still find those in its data.
-- That candidates are emailed about a free reply or a moved closing time, and the limits on
-  questions and appeals.
+- That no query or mutation gives away an email address, an appeal, a report, a deleted answer, a
+  taken-down post, or who asked an unsigned question or backed one, even by a count or a refusal.
+  Whoever runs the server can still find those in its data.
+- That candidates are emailed about a free reply, a moved closing time or a ruling on their post,
+  and that just an election's officers are emailed about its reports and appeals.
+- The limits on questions and appeals.
 - That a disabled account isn't put on a ballot.
-- That older data opens with its prices and deadlines, on a sample in src/old_data/.
+- That older data opens with its prices and deadlines, on samples in src/old_data/ and
+  src/before_reports/.
 - Everything on the page, including that a reply is drawn directly beneath its answer, the deadlines
   and warnings that it shows, and that a post's letters are drawn in order, in no more paragraphs
   than it has words.
@@ -114,7 +136,8 @@ change. It's proved only for `people.set_role`.
 The page uses Stet's look, data table, pagination, dialogs, toasts, tabs, menus, tooltips and
 combobox. An election's sections are links and not the tabs widget, since each has its own address.
 The order of the questions is the look's segmented control, since it sorts one list and has no
-panels. There's no part for charts, so the bars of words are plain elements.
+panels. The desk's reports are cards like its appeals, and not a table, since each has a whole post
+and a list of notes. There's no part for charts, so the bars of words are plain elements.
 
 ## Putting it online
 For a hosting service, run `stet release --verify --target x86_64-linux-gnu` and then `stet deploy docker`, which adds a Dockerfile and out/backup. Ship everything in out/, and give it these settings. `stet doc DEPLOY BACKUPS` has the rest.
