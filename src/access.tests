@@ -210,7 +210,6 @@ fn set_up_users(name: Str) -> Customer {
     user.send(Server.reports.make(subject, "That's abuse, says {name}"))
   }
 
-
   Customer {
     people: [rival.client, runner.client, user],
     staff: [copy admin, copy clerk],  // They may see every user's data.
