@@ -1,10 +1,10 @@
 # Notes
 
 ## Open questions
-- **Should the officers' mail about reports be limited?** A student can ask a question, report it
-  and withdraw it, over and over, and each round mails every officer. Withdrawing frees both of
-  their limits of ten. The ticket gives no other limit, so today an officer's remedy is to disable
-  that account. They'd have to catch it on the desk, since the mail names nobody.
+- **May a candidate reword a question that they asked earlier, in another election?** The ticket
+  lets any student reword their own. But a rewording can be a whole new text, so it would give a
+  candidate the free words that rule 13 forbids. Today it's refused until their election is over
+  for them. They can still withdraw the question.
 
 ## Rules that must always hold
 1. Every candidate in an election has the same allowance of words.
@@ -21,8 +21,8 @@
     answered at all.
 12. Nobody is the officer of an election that they stand in. An officer can't be put on a ballot,
     and a candidate can't be made an officer until their election is over for them.
-13. A candidate can't get free words by asking a question in any election, from when their own
-    campaign opens until it's over for them. Nor can they back one in their own.
+13. A candidate can't get free words by asking or rewording a question in any election, from when
+    their own campaign opens until it's over for them. Nor can they back one in their own.
 14. Each opening, moved closing time, removed question, grant, taking down and putting back goes on
     the officers' public record, and nothing else does. The record is only ever added to.
 15. The copy that's kept of a deleted answer is just what its author posted.
@@ -42,12 +42,15 @@
     and return only by such a ruling, exactly as posted.
 25. Taking down and putting back never change anyone's remaining words or rights of reply.
 26. Taken-down text and reports reach only those who are named below.
+27. Only its asker rewords a question, once at most, and never after a candidate has answered it.
+28. Nobody pays for an answer to wording that they weren't shown.
+29. Rewording changes nothing but the wording.
 
 ## Who may see and do what
 - **A visitor** can only sign in or join. Anyone who confirms an email address may join.
 - **A student** reads every election, asks questions, backs the ones that they want answered, and
-  withdraws their own until someone answers. Nobody is shown who backed a question, or who asked
-  one that's unsigned. Anyone who is signed in can report a post.
+  rewords or withdraws their own until someone answers. Nobody is shown who backed a question, or
+  who asked one that's unsigned. Anyone who is signed in can report a post.
 - **A candidate** is a student whom an officer has put on a ballot. In that election they answer,
   reply, delete their own words and appeal for a reply, but don't ask or back questions. In the
   others they can still back questions, and withdraw one that they asked earlier.
@@ -106,8 +109,8 @@
   is open, it can be brought forward only to a time that's at least 24 hours away. It can be put
   later by any amount.
 - An officer may reword an election's title and description at any time, off the record.
-- A removed question's text is hidden and it takes no more answers. Its answers and their replies
-  stay, and it isn't counted as answered or skipped.
+- A removed question's text is hidden, in both wordings if it had two, and it takes no more answers.
+  Its answers and their replies stay, and it isn't counted as answered or skipped.
 - An election can be discarded until it opens, and not after.
 - Answers are shown in the order that they were posted, and candidates in alphabetical order.
 - A candidate can delete their words even after the election has closed.
@@ -115,16 +118,34 @@
 - A candidate is emailed when they get a free reply, and whenever their open campaign's closing time
   moves. That mail gives the new time in UTC.
 
+## Rewording a question
+- Its asker can reword it while the campaign is open, unless it's removed or has been answered. An
+  answer that was deleted or taken down still counts.
+- The new wording has the limits of a new question. One that's the same as the old, apart from the
+  spaces around it, is refused. No refusal uses up their one chance.
+- It keeps its link, time, backers, reports and place in both orders. It stays signed or unsigned,
+  and is still one of their ten. No mail is sent, and nothing goes on the record.
+- Lists and search have only the new wording, and mark it "Reworded". The question's own page and
+  the desk show the first wording too.
+- An answer to the first wording that arrives after the change is refused, and costs no words and
+  no try. The candidate sees the new wording, keeps what they typed, and can send it again. If it
+  changes while they have the page open, their next sending is stopped in the same way.
+- A page that was opened before this version can't answer a reworded question until it's reloaded.
+
 ## Reports and taking down
 - A question, or someone else's answer or free reply, can be reported while it's on show, even after
   the election has closed. A report needs a note of up to 300 characters. No number of them hides
   anything.
-- Each person can report a post once, even if it's later taken down and put back. They can have ten
-  reports waiting in one election.
+- Each person can report a post once, even if it's later reworded, or taken down and put back. They
+  can have ten reports waiting in one election.
+- Each person can make thirty reports in all in one election, and more are refused with the cause.
+  A withdrawn question's reports are kept and still count, but are shown to nobody. An older
+  version's reports count too, apart from those that it erased along with a withdrawn question.
 - The desk lists the waiting reports by post, and the post that has waited longest is first. Its
   count has one for each such post, and one for each appeal.
 - An officer dismisses all of a post's waiting reports together, with a reason, off the record. If
-  another has come in since they looked, they're told, and have to press again.
+  another has come in since they looked, or the question has been reworded, they're told, and have
+  to press again.
 - A report stops waiting for good once its post leaves the page. Beside the post, its reporter sees
   that it's waiting, why it was dismissed, or just that they reported it.
 - Each of an election's officers is emailed when a post with no waiting report gets one, and when an
