@@ -189,7 +189,7 @@ export mutation withdraw(user: User, edit db: State, edit tx: Tx, id: Text) {
   access.check_may_withdraw(db, user, id, tx.now)
   db.questions.remove(id)
   for key in db.backers.all().under(id).keys() { db.backers.remove(key) }
-  reports.forget(edit db, id)
+  reports.lapse(edit db, :question(id))
 }
 
 // For abuse, spam or a repeat. The reason is public.

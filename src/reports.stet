@@ -23,8 +23,27 @@ fn count_waiting_from(db: State, election_id: Str, reporter_id: Str) -> Int {
   db.reports.count_by(it => it.waiting_from, (election_id, reporter_id))
 }
 
+// Without a limit, one student could ask, report and withdraw, and mail the officers each time.
+const most_reports_each = 30
+
+fn count_from(db: State, election_id: Str, reporter_id: Str) -> Int {
+  // The rule reads this index too, so only this claim would notice if it left a report out.
+  claim every key: ReportKey {
+    db.reports.rows_with(it => it.reporter, (election_id, reporter_id)).has(key)
+      == (db.reports.row(key)?.election_id == election_id and key.3 == reporter_id)
+  }
+
+  db.reports.count_by(it => it.reporter, (election_id, reporter_id))
+}
+
 export mutation make(user: User, edit db: State, edit tx: Tx, subject: Subject, note: Reason) {
   election_id = access.election_to_report_in(db, user, subject)
+  if count_from(db, election_id, user.id) >= most_reports_each {
+    fail calls.forbidden(
+      "You've made {most_reports_each} reports, which is the most for one election."
+    )
+  }
+
   if count_waiting_from(db, election_id, user.id) >= most_waiting_each {
     fail calls.forbidden(
       "You have {most_waiting_each} reports waiting, which is the most for one election."
@@ -72,19 +91,6 @@ pub fn end_waiting(edit db: State, subject: Subject, dismissed_because: Reason?)
 
 fn ending(reporter_id: Str, dismissed_because: Reason?) -> ReportStatus {
   if dismissed_because is some(reason) { :dismissed(Private(reporter_id, reason)) } else { :lapsed }
-}
-
-// For a question that's withdrawn, which leaves nothing behind.
-pub fn forget(edit db: State, question_id: Str) {
-  keys = db.reports.all().under(Subject.question(question_id).key()).keys()
-  for done, key in keys {
-    invariant every other: ReportKey {
-      db.reports.row(other)
-        == if keys[..done].has(other) { none } else { (old db).reports.row(other) }
-    }
-
-    db.reports.remove(key)
-  }
 }
 
 pub fn has_waiting(db: State, subject: Subject) -> Bool {

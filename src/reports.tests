@@ -1,5 +1,6 @@
 import tasks
-import server/scenarios { TestClient, anonymous, checkpoint, wait }
+import server/scenarios { TestClient, anonymous, checkpoint, kill, start, wait }
+import ./account { joined }
 import ./answers
 import ./campaign { Abuse, abused, mails_to, nominate, open, president }
 import ./elections
@@ -158,5 +159,55 @@ test "reports that are sent at once get past neither limit" {
     })
 
     expect statuses.sorted() == List.filled(10, 200) + List.filled(12, 403)
+  })
+}
+
+// Asks a question, reports it and withdraws it, that many times.
+pub fn report_own_questions(student: TestClient, election_id: Str, rounds: Int) {
+  for _ in 0..rounds {
+    id = student.send(Server.questions.ask(election_id, "Why?", false))
+    report(student, :question(id))
+    student.send(Server.questions.withdraw(id))
+  }
+}
+
+pub const over_thirty = "You've made 30 reports, which is the most for one election."
+
+test "someone makes thirty reports in an election at most, counting those of withdrawn questions" {
+  play(() => {
+    Abuse { race, sue, tom, .. } = abused()
+    (uma, gym) = (joined("uma"), tom.send(Server.questions.ask(race.id, "Gym?", true)))
+    since = checkpoint()
+    report_own_questions(uma, race.id, 30)
+    expect mails_to(["admin", "olive"], since) == [30, 30] and race.desk().is_empty()
+
+    expect report(uma, :question(gym)) fails e and e.message == over_thirty
+    kill()
+    start([])
+    expect report(uma, :question(gym)) fails e and e.message == over_thirty
+    expect mails_to(["admin", "olive"], since) == [30, 30] and race.desk().is_empty()
+
+    report(sue, :question(gym))
+    other = race.officer.send(Server.elections.create(president()))
+    _ = nominate(race.officer, other, "di", "Di Dunn")
+    open(race.officer, other)
+    report(uma, :question(tom.send(Server.questions.ask(other, "Why?", true))))
+  })
+}
+
+test "dismissed, lapsed and waiting reports count too, and several at once get no further" {
+  play(() => {
+    abuse = abused()
+    Abuse { race, sue, rent, attack, .. } = abuse
+    report_own_questions(sue, race.id, 26)
+    report(sue, :question(rent))
+    race.dismiss()
+    report(sue, :post(:answer(attack)))
+    race.take_down(:answer(attack))
+    asked = ten_questions(abuse)
+    replies =
+      tasks.map_index(10, at => sue.post_call(Server.reports.make(:question(asked[at]), "Spam")))
+    expect replies.count(it => it.status() == 200) == 2
+    expect replies.count(it => it.contains("made 30 reports")) == 8
   })
 }

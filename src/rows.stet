@@ -234,6 +234,7 @@ pub data Report {
 pub type ReportStatus = waiting | dismissed(reason: Private<Reason>) | lapsed
 
 pub data ReportIndexes {
+  reporter: store.Index<(Text, Text)>,  // with the election first
   waiting_in: store.Index<Text>,  // by election
   waiting_on: store.Index<SubjectKey>,
   waiting_from: store.Index<(Text, Text)>,  // with the election first
@@ -241,6 +242,7 @@ pub data ReportIndexes {
 
 pub ReportIndexes is store.Indexes<ReportKey, Report> {
   fn add_keys(edit self, key: ReportKey, report: Report) {
+    @reporter.add((report.election_id, key.3))
     if report.status is not :waiting { return }
     @waiting_in.add(report.election_id)
     @waiting_on.add(report.subject.key())

@@ -390,13 +390,20 @@ pub fn Change.limits_reports(self) -> Bool {
   })
 }
 
-// A report is kept, so that it can't be made again, unless it goes with a withdrawn question.
+// An older version may have saved more than thirty, and those stay.
+pub fn Change.limits_reports_in_all(self) -> Bool {
+  @after.reports.all_changes(@before.reports, (key, old_row, new_row) => {
+    if old_row is not none { return true }
+    report = new_row else return true
+    @after.reports.count_by(it => it.reporter, (report.election_id, key.3)) <= 30
+  })
+}
+
+// A report is kept for good, so that it can't be made again, and stays one of its reporter's thirty.
 pub fn Change.keeps_reports(self) -> Bool {
   @after.reports.all_changes(@before.reports, (key, old_row, new_row) => {
     was = old_row else return true
-    report = new_row
-      else return key == Subject.question(key.1).report_key(key.3)
-        and not @after.questions.has(key.1)
+    report = new_row else return false
     has_cause = match report.status {
       :waiting => false
       :dismissed(reason) => reason.owner == key.3
@@ -411,8 +418,8 @@ pub fn Change.keeps_reports(self) -> Bool {
 
 pub fn Change.ends_reports(self) -> Bool {
   on_questions = @after.questions.all_changes(@before.questions, (id, _, new_row) => {
-    question = new_row else return @after.reports.count_under(Subject.question(id).key()) == 0
-    question.removed_because is none or @has_none_waiting(:question(id))
+    (new_row is some(question) and question.removed_because is none)
+      or @has_none_waiting(:question(id))
   })
 
   on_questions and @all_changed_posts((id, was, post) => {

@@ -167,6 +167,10 @@ pub State is saved_state.Stored {
       tx.keeps_rule("nobody has over ten reports waiting", change.limits_reports())
     proved require kept_report_limit
 
+    kept_report_total =
+      tx.keeps_rule("nobody makes over thirty reports", change.limits_reports_in_all())
+    proved require kept_report_total
+
     kept_reports =
       tx.keeps_rule("a report stops waiting once, and for a cause", change.keeps_reports())
     proved require kept_reports

@@ -826,6 +826,25 @@ test "nobody has over ten reports waiting" {
     == if earlier < 10 { "" } else { "nobody has over ten reports waiting" }
 }
 
+test "nobody makes over thirty reports" {
+  var before = sample_state()
+  earlier = each(29, 30, 40)
+  for number in 0..earlier {
+    force_report(edit before, :question("{number}"))
+    edit_report(edit before, :question("{number}"), it => it.status = :lapsed)
+  }
+
+  expect broken_from(before, "tom", :student, noon, db => force_report(edit db, :question("gym")))
+    == if earlier < 30 { "" } else { "nobody makes over thirty reports" }
+
+  // One that an older version saved can still be ended.
+  force_report(edit before, :question("gym"))
+  expect broken_by_ruling(before, db => {
+    remove_question(edit db, "gym")
+    edit_report(edit db, :question("gym"), it => it.status = :lapsed)
+  }) == ""
+}
+
 test "a report lapses just when its post leaves the page, and never waits again" {
   (rule, subject) = ("a report stops waiting once", any_subject())
   var before = with_reply()
@@ -844,11 +863,18 @@ test "a report lapses just when its post leaves the page, and never waits again"
     .contains(rule)
 }
 
-test "a withdrawn question leaves no report waiting" {
+test "a withdrawn question leaves no report waiting, and erases none" {
   var before = sample_state()
   force_report(edit before, :question("gym"))
   expect broken_from(before, "sue", :student, noon, db => db.questions.remove("gym"))
     .contains("no report waits")
+
+  is_erased = each(true, false)
+  expect broken_from(before, "sue", :student, noon, db => {
+    db.questions.remove("gym")
+    edit_report(edit db, :question("gym"), it => it.status = :lapsed)
+    if is_erased { db.reports.remove(Subject.question("gym").report_key("tom")) }
+  }) == if is_erased { "a report stops waiting once, and for a cause" } else { "" }
 }
 
 test "only one of its election's officers dismisses a report, and leaves its note alone" {

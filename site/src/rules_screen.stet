@@ -43,7 +43,7 @@ view RulesScreen() at "/rules" in Shell {
       <Icon name={icons.flag}/>
       <h2>"Reporting a post"</h2>
       <p>
-        "You can report a question, or someone else's answer or free reply, while it's on show, even after the election. Add a note of up to 300 characters. You can report each post once, and have ten reports waiting in one election. No number of reports hides anything."
+        "You can report a question, or someone else's answer or free reply, while it's on show, even after the election. Add a note of up to 300 characters. You can report each post once. In one election you can have ten reports waiting, and make thirty in all. No number of reports hides anything."
       </p>
       <p>
         "Only you and that election's officers know of your report. They're emailed, and can take the post down, remove it if it's a question, or dismiss the report. Beside the post, you'll see that it's waiting or why it was dismissed. It stops waiting once the post leaves the page."
