@@ -115,6 +115,10 @@ pub fn question_text(asked: Question) -> Text? {
   if asked.removed_because is none { Text(asked.text) } else { none }
 }
 
+pub fn first_wording(asked: Question) -> Text? {
+  if asked.removed_because is none { Text(try asked.first_wording) } else { none }
+}
+
 // Nobody is shown who asked an unsigned question, not even an officer.
 pub fn asker_name(db: State, asked: Question) -> Text? {
   claim (result is not none) == (asked.is_signed and asked.removed_because is none)
@@ -156,6 +160,24 @@ pub fn check_may_withdraw(db: State, user: User, id: Str, now: Moment) {
   if db.answers.count_by(it => it.question, id) > 0 {
     fail calls.forbidden("A candidate has spent words on that question, so it stays.")
   }
+}
+
+// A question can be reworded only while it could be withdrawn. The new wording can say anything, so
+// for a candidate it would be free words, just as asking would.
+pub fn question_to_reword(db: State, user: User, id: Str, now: Moment) -> Question {
+  check_may_withdraw(db, user, id, now)
+  asked = question(db, id)
+  if asked.first_wording is not none {
+    fail calls.forbidden("You've already reworded that question, and can do that only once.")
+  }
+
+  if is_barred_from_asking(db, user, now) {
+    fail calls.forbidden(
+      "You're a candidate, so you can't reword a question in any election until yours is over."
+    )
+  }
+
+  asked
 }
 
 // ## Answers

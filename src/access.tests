@@ -67,13 +67,14 @@ test "only staff can tell what a member's email address is" with scenarios {
 
 test "nobody can tell who asked an unsigned question, or who backed it" with scenarios {
   set_time_limit(5m)
+  is_reworded = each(false, true)
   two_worlds.run(play, worlds => {
     (race, sue, tom) = (opened(), joined("sue"), joined("tom"))
     _ = worlds.secretly_either(
       owner: sue,
       outsiders: [copy race.officer, copy race.ann.client],
-      () => ask_and_back(sue, race.id),
-      () => ask_and_back(tom, race.id),
+      () => ask_and_back(sue, race.id, is_reworded),
+      () => ask_and_back(tom, race.id, is_reworded),
     )
     race.officer.send(Server.people.invite("sue", "gone@example.com", :student))
     withdrawing = Server.people.withdraw(id_of(race.officer, "gone"))
@@ -93,8 +94,9 @@ fn use_a_link(officer: TestClient, outsiders: [TestClient]) {
   }
 }
 
-fn ask_and_back(student: TestClient, election_id: Str) -> Reply {
+fn ask_and_back(student: TestClient, election_id: Str, is_reworded: Bool) -> Reply {
   id = student.send(Server.questions.ask(election_id, "Rent?", false))
+  if is_reworded { student.send(Server.questions.reword(id, "Rents?")) }
   student.post_call(Server.questions.set_backed(id, true))
 }
 
@@ -199,6 +201,8 @@ fn set_up_users(name: Str) -> Customer {
   rival.client.send(Server.appeals.make(hints[0], "That's me, says {name}"))
   attacks = asked[..2].map(id => rival.answer(id, "Runner is wrong"))
   runner.reply(attacks[0], "No")
+  unanswered = List.filled_by(2, _ => user.send(Server.questions.ask(election_id, "Hw?", true)))
+  user.send(Server.questions.reword(unanswered[0], "How?"))
   admin.send(Server.takedowns.take_down(:reply(attacks[0], runner.id), "Rude"))
   admin.send(Server.takedowns.put_back(:reply(attacks[0], runner.id), "Fair"))
   admin.send(Server.takedowns.take_down(:answer(hints[1]), "Rude"))

@@ -1,6 +1,7 @@
 // The questions that students ask and back.
 import calls
 import text_search
+import unicode
 import server/backend { Now, Staff, Tx, User }
 import ./access
 import ./answers
@@ -14,11 +15,13 @@ import ./state { State }
 pub data ShownQuestion {
   key id: Text,
   text: Text,  // empty if it has been removed
+  first_wording: Text?,  // if it has been reworded, and not removed
   removed_because: Text?,
   asker: Text?,
   asked_at: Moment,
   backers: Int,
   is_backed_by_me: Bool,
+  may_reword: Bool,
   may_withdraw: Bool,
   my_report: MyReport,
   answered_by: List<Text>,
@@ -30,15 +33,19 @@ pub fn shown(db: State, user: User, now: Moment, id: Str) -> ShownQuestion {
 
   question = access.question(db, id)
   candidate_ids = access.election(db, question.election_id).ballot.map(candidate => candidate.id)
+  may_withdraw = access.is_allowed(() => access.check_may_withdraw(db, user, id, now))
   ShownQuestion {
     id,
     text: access.question_text(question) else "",
+    first_wording: access.first_wording(question),
     removed_because: question.removed_because,
     asker: access.asker_name(db, question),
     asked_at: question.asked_at,
     backers: db.backers.count_under(id),
     is_backed_by_me: db.backers.has((id, user.id)),
-    may_withdraw: access.is_allowed(() => access.check_may_withdraw(db, user, id, now)),
+    may_reword: may_withdraw
+      and access.is_allowed(() => _ = access.question_to_reword(db, user, id, now)),
+    may_withdraw,
     my_report: reports.mine(db, user, :question(id), question.removed_because is none),
     answered_by: candidate_ids.filter(it => answers.has_answered(db, id, it)),
     skipped_by: candidate_ids.filter(it => has_skipped(db, id, it)),
@@ -58,6 +65,7 @@ pub spec fn is_true(sent: ShownQuestion, db: State) -> Bool {
 
   has_true_lists
     and sent.text == (if is_removed { "" } else { Text(asked.text) })
+    and sent.first_wording == (if is_removed { none } else { asked.first_wording })
     and (asked.is_signed or sent.asker is none)
 }
 
@@ -183,6 +191,17 @@ export mutation ask(
 export mutation set_backed(user: User, edit db: State, edit tx: Tx, id: Text, is_backed: Bool) {
   access.check_may_back(db, user, access.standing_question(db, id).election_id, tx.now)
   if is_backed { db.backers.put((id, user.id), tx.now) } else { db.backers.remove((id, user.id)) }
+}
+
+export mutation reword(user: User, edit db: State, edit tx: Tx, id: Text, text: QuestionText) {
+  asked = access.question_to_reword(db, user, id, tx.now)
+
+  // A stray space or new line can't be seen, so it mustn't use up their one chance.
+  if unicode.trim(text) == unicode.trim(asked.text) {
+    fail calls.invalid("That's the same as before. You can still reword it.", field: "text")
+  }
+
+  db.questions.put(id, Question { ..asked, text, first_wording: asked.text })
 }
 
 export mutation withdraw(user: User, edit db: State, edit tx: Tx, id: Text) {

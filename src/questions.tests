@@ -58,7 +58,7 @@ test "a candidate can't ask or back a question" {
 }
 
 // Opens a second election, in which only Di stands, and which outlasts the first.
-fn open_another(race: Campaign) -> Text {
+pub fn open_another(race: Campaign) -> Text {
   id = race.officer.send(Server.elections.create(president(closes_at: march(20))))
   _ = nominate(race.officer, id, "di", "Di Dunn")
   campaign.open(race.officer, id)

@@ -89,6 +89,7 @@ pub data Question {
   is_signed: Bool,
   asked_at: Moment,
   removed_because: Reason? = none,
+  first_wording: QuestionText? = none,  // what `text` was, once it has been reworded
 }
 
 pub data QuestionIndexes {

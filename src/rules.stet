@@ -106,27 +106,55 @@ pub fn Change.leaves_asking_to_students(self) -> Bool {
   )
 }
 
-// A question costs nothing and earns no reply, so wherever it's asked, it would be free words.
+// A question costs nothing and earns no reply, so wherever it's asked or reworded, it would be free
+// words.
 pub fn Change.gives_candidates_no_questions(self) -> Bool {
   @after.questions.all_changes(@before.questions, (_, old_row, new_row) => {
-    if old_row is not none { return true }
     question = new_row else return true
-    not ballot.is_running(@before, question.asker_id, @now)
+    old_row?.text == question.text or not ballot.is_running(@before, question.asker_id, @now)
   })
 }
 
-// Rewording a question would change what its answers seem to say. Its asker may withdraw it, but
-// not once someone has paid to answer it, and an officer may mark it as removed.
+// Its asker may reword or withdraw a question, but not once someone has paid to answer it, since
+// that would change what the answer seems to say. An officer may mark it as removed.
 pub fn Change.keeps_questions(self) -> Bool {
   @after.questions.all_changes(@before.questions, (id, old_row, new_row) => {
-    was = old_row else return new_row?.removed_because is none
+    was = old_row else return new_row?.removed_because is none and new_row?.first_wording is none
     if was.removed_because is not none { return false }
     match new_row {
       none => was.asker_id == @user_id and @before.answers.count_by(it => it.question, id) == 0
+      some(question) if question.text != was.text => @may_reword(id, was)
+        and question == Question { ..was, text: question.text, first_wording: was.text }
       some(question) => @is_by_officer_of(was.election_id)
         and was == Question { ..question, removed_because: none }
     }
   })
+}
+
+fn Change.may_reword(self, id: Str, was: Question) -> Bool {
+  was.asker_id == @user_id
+    and was.first_wording is none
+    and @after.answers.count_by(it => it.question, id) == 0
+    and @is_campaigning(was.election_id)
+}
+
+// A change that rewords a question leaves every other table alone.
+pub fn Change.keeps_rewording_apart(self) -> Bool {
+  rewords_nothing = @after.questions.all_changes(@before.questions, (_, old_row, new_row) => {
+    old_row is none or new_row is none or old_row?.text == new_row?.text
+  })
+
+  rewords_nothing
+    or (@after.names.all_changes(@before.names, (_, _, _) => false)
+      and @after.elections.all_changes(@before.elections, (_, _, _) => false)
+      and @after.backers.all_changes(@before.backers, (_, _, _) => false)
+      and @after.answers.all_changes(@before.answers, (_, _, _) => false)
+      and @after.deleted_texts.all_changes(@before.deleted_texts, (_, _, _) => false)
+      and @charges_nobody()
+      and @after.rights.all_changes(@before.rights, (_, _, _) => false)
+      and @after.appeals.all_changes(@before.appeals, (_, _, _) => false)
+      and @after.reports.all_changes(@before.reports, (_, _, _) => false)
+      and @after.rulings.all_changes(@before.rulings, (_, _, _) => false))
 }
 
 // A question's backers go with it when it's withdrawn. A candidate's backing would steer the

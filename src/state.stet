@@ -99,8 +99,15 @@ pub State is saved_state.Stored {
     )
     proved require kept_forums
 
-    kept_questions = tx.keeps_rule("a question stays as it was asked", change.keeps_questions())
+    kept_questions = tx.keeps_rule(
+      "a question stays as it was asked, but for one rewording",
+      change.keeps_questions(),
+    )
     proved require kept_questions
+
+    kept_rewording =
+      tx.keeps_rule("rewording changes nothing but the wording", change.keeps_rewording_apart())
+    proved require kept_rewording
 
     kept_backers = tx.keeps_rule(
       "nobody backs a question for someone else, or as a candidate",

@@ -2,8 +2,8 @@
 // would notice if a rule were weakened or removed.
 import ../share/words
 import ./rows {
-  Candidate, Decision, Grant, KeptText, Post, PostId, PostRuling, Reason, ReportStatus, Subject,
-  Takedown,
+  Candidate, Decision, Grant, KeptText, Post, PostId, PostRuling, QuestionText, Reason,
+  ReportStatus, Subject, Takedown,
 }
 import ./posts
 
@@ -238,6 +238,7 @@ test "a candidate asks in no election while theirs is running" {
 
   expect asking
     == if is_fair { "" } else { "a candidate asks in no election while theirs is running" }
+  expect broken_from(before, "sue", :student, noon, db => reword(edit db, "gym")) == asking
   expect broken_from(before, "sue", :student, noon, db => db.questions.remove("gym")) == ""
 }
 
@@ -255,6 +256,57 @@ test "a question stays as it was asked" {
   expect broken_by_officer(db => remove_question(edit db, "rent")) == ""
   expect broken_by("ann", db => _ = db.questions.update("rent", it => it.removed_because = "Hard"))
     .contains(rule)
+}
+
+fn reword(edit db: State, id: Str, text: QuestionText = "Fees?") {
+  _ = db.questions.update(id, it => it = Question { ..it, text, first_wording: it.text })
+}
+
+test "only its asker rewords a question, once, in time, and while it's unanswered and on show" {
+  rule = "but for one rewording"
+  expect broken_by("sue", db => reword(edit db, "gym")) == ""
+  expect broken_by("tom", db => reword(edit db, "gym")).contains(rule)
+  expect broken_by_officer(db => reword(edit db, "gym")).contains(rule)
+  expect broken_by("sue", at: noon + 1h, db => reword(edit db, "gym")).contains(rule)
+  expect broken_by("sue", db => reword(edit db, "gym", "Rent?")).contains(rule)
+  expect broken_by("sue", db => reword(edit db, "rent")).contains(rule)
+  born_reworded = Question { ..question_by("sue"), first_wording: "Gym?" }
+  expect broken_by("sue", db => db.questions.put("new", born_reworded)).contains(rule)
+
+  var before = sample_state()
+  blank_answer(edit before)
+  expect broken_from(before, "sue", :student, noon, db => reword(edit db, "rent")).contains(rule)
+  if each(true, false) { reword(edit before, "gym") } else { mark_removed(edit before, "gym") }
+  expect broken_from(before, "sue", :student, noon, db => reword(edit db, "gym", "Bus?"))
+    .contains(rule)
+  expect broken_from(
+    before,
+    "sue",
+    :student,
+    noon,
+    db => db.questions.put("gym", question_by("sue")),
+  ).contains(rule)
+}
+
+test "rewording changes nothing but the wording" {
+  fair = Question { ..question_by("sue"), text: "Fees?", first_wording: "Rent?" }
+  for changed in [
+    Question { ..fair, first_wording: none },
+    Question { ..fair, first_wording: "Gym?" },
+    Question { ..fair, is_signed: false },
+    Question { ..fair, asked_at: noon + 1m },
+  ] {
+    expect broken_by("sue", db => db.questions.put("gym", changed)).contains("a question stays")
+  }
+
+  expect broken_by("sue", db => {
+    db.questions.put("gym", fair)
+    match each("back", "report", "record") {
+      "back" => db.backers.put(("gym", "sue"), noon)
+      "report" => force_report(edit db, :question("gym"), "sue")
+      else => note(edit db, :opened(noon))
+    }
+  }) == "rewording changes nothing but the wording"
 }
 
 test "nobody backs a question for someone else, or in their own election" {

@@ -1,0 +1,175 @@
+// Rewording a question, from the server's side and through the page.
+import tasks
+import server/scenarios { TestClient, anonymous, checkpoint, kill, start, wait }
+import ./account { joined }
+import ./answers
+import ./campaign { Campaign, mails_to, march, opened, prepared, wait_until }
+import ./main { play }
+import ./questions { Filter, ShownQuestion, open_another }
+import ./record
+import ./threads
+
+with scenarios
+
+const slip = "Will you freeze rant?"
+const mended = "Will you freeze rent?"
+const gym_text = "Should the gym be free?"
+
+// Everyone has 100 words. Sue has asked `rent` with the slip, unsigned, and Tom has backed it. Tom
+// has then asked `gym`, and Uma has backed that.
+data Asked {
+  race: Campaign,
+  sue: TestClient,
+  tom: TestClient,
+  uma: TestClient,
+  rent: Text,
+  gym: Text,
+}
+
+fn asked() -> Asked {
+  (race, sue, tom, uma) = (opened(allowance: 100), joined("sue"), joined("tom"), joined("uma"))
+  rent = sue.send(Server.questions.ask(race.id, slip, false))
+  tom.send(Server.questions.set_backed(rent, true))
+  gym = tom.send(Server.questions.ask(race.id, gym_text, true))
+  uma.send(Server.questions.set_backed(gym, true))
+  wait(1h)
+  Asked { race, sue, tom, uma, rent, gym }
+}
+
+fn Asked.reword(self, text: Str = mended) { @sue.send(Server.questions.reword(@rent, text)) }
+
+// Sue's question, as someone is sent it.
+fn Asked.shown_to(self, reader: TestClient) -> ShownQuestion {
+  reader.send(Server.threads.one(@race.id, @rent)).question
+}
+
+test "a question is reworded once, and keeps all else, also after a restart" {
+  play(() => {
+    scene = asked()
+    Asked { race, sue, tom, .. } = scene
+    (was, rulings) = (scene.shown_to(tom), tom.send(Server.record.list(race.id)))
+    since = checkpoint()
+    expect scene.shown_to(sue).may_reword
+    scene.reword()
+    if each(false, true) {
+      kill()
+      start([])
+    }
+
+    expect was.asker is none and was.is_backed_by_me
+    expect scene.shown_to(tom) == ShownQuestion { ..was, text: mended, first_wording: slip }
+    expect race.questions().map(it => it.text) == [mended, gym_text]
+    expect race.questions(Filter { order: :newest }).map(it => it.text) == [gym_text, mended]
+    expect race.questions(Filter { search: "rent" }).map(it => it.text) == [mended]
+    expect race.questions(Filter { search: "rant" }).is_empty()
+    expect tom.send(Server.record.list(race.id)) == rulings
+    wait(1m)
+    expect since.outgoing_calls("MAIL").is_empty()
+
+    expect not scene.shown_to(sue).may_reword
+    for text in [slip, "Will you cut rent?"] {
+      expect scene.reword(text) fails e and e.message.contains("already reworded")
+    }
+  })
+}
+
+test "only its asker can reword it, and a refusal or the same text leaves her the chance" {
+  play(() => {
+    scene = asked()
+    Asked { race, sue, tom, rent, .. } = scene
+    rewording = Server.questions.reword(rent, mended)
+    for other in [tom, race.ann.client, race.officer] {
+      expect not scene.shown_to(other).may_reword
+      expect other.send(rewording) fails e and e.message == "That isn't your question."
+    }
+
+    expect anonymous().send(rewording) fails e and e.kind is :signed_out
+    for text in [Text(""), " ", "é".repeat(281)] {
+      body = sue.new_call(rewording).body.replace(mended, text)
+      expect sue.post("/_calls/questions/reword", body).status() == 400
+    }
+
+    for text in [Text(slip), " {slip}\n"] {
+      expect scene.reword(text) fails e and e.message.contains("the same as before")
+    }
+
+    expect scene.shown_to(sue).text == slip and scene.shown_to(sue).first_wording is none
+    scene.reword("é".repeat(280))
+    expect scene.shown_to(tom).text == "é".repeat(280)
+  })
+}
+
+test "an answer ends the chance, even if it's deleted or taken down, and so does the closing time" {
+  play(() => {
+    scene = asked()
+    Asked { race, sue, tom, rent, gym, .. } = scene
+    answer = race.ann.answer(rent, "Yes")
+    match each("stays", "deleted", "taken down") {
+      "deleted" => race.ann.client.send(Server.answers.delete(answer))
+      "taken down" => race.take_down(:answer(answer))
+      else => {}
+    }
+
+    expect not scene.shown_to(sue).may_reword
+    expect scene.reword() fails e and e.message.contains("has spent words")
+
+    wait_until(march(8) - 1m)
+    expect tom.send(Server.threads.one(race.id, gym)).question.may_reword
+    wait(1m)
+    expect not tom.send(Server.threads.one(race.id, gym)).question.may_reword
+    expect tom.send(Server.questions.reword(gym, "Gym?")) fails e
+      and e.message.contains("have closed")
+  })
+}
+
+test "a removed question isn't reworded, and hides both of its wordings" {
+  play(() => {
+    scene = asked()
+    Asked { race, sue, rent, .. } = scene
+    if each(true, false) { scene.reword() }
+    race.officer.send(Server.questions.remove(rent, "Spam"))
+    expect not scene.shown_to(sue).may_reword
+    expect scene.reword() fails e and e.message.contains("has removed that")
+    expect not sue.post_call(Server.threads.one(race.id, rent)).contains("freeze")
+  })
+}
+
+test "a student with ten questions can reword one, and still can't ask another" {
+  play(() => {
+    scene = asked()
+    asking = Server.questions.ask(scene.race.id, "More?", true)
+    for _ in 0..9 { _ = scene.sue.send(asking) }
+    expect scene.sue.send(asking) fails e and e.message.contains("You've asked 10 questions")
+    scene.reword()
+    expect scene.sue.send(asking) fails e and e.message.contains("You've asked 10 questions")
+  })
+}
+
+test "a candidate can't reword an earlier question in another election until theirs is over" {
+  play(() => {
+    race = prepared()
+    (ann, other) = (race.ann.client, open_another(race))
+    id = ann.send(Server.questions.ask(other, "Rent?", true))
+    campaign.open(race.officer, race.id)
+    attacking = Server.questions.reword(id, "Why does Bo Berg lie about rent?")
+    wait_until(march(9) - 1m)
+    shown = ann.send(Server.threads.one(other, id)).question
+    expect shown.may_withdraw and not shown.may_reword
+    expect ann.send(attacking) fails e and e.message.contains("can't reword a question in any")
+    wait(1m)
+    ann.send(attacking)
+  })
+}
+
+test "of several rewordings that are sent at once, one is saved" {
+  play(() => {
+    scene = asked()
+    statuses = tasks.map_index(4, at => {
+      scene.sue.post_call(Server.questions.reword(scene.rent, "Try {at}?")).status()
+    })
+
+    expect statuses.sorted() == [200, 403, 403, 403]
+    shown = scene.shown_to(scene.tom)
+    expect shown.text == "Try {statuses.find(200) else -1}?" and shown.first_wording == slip
+  })
+}
