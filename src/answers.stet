@@ -1,12 +1,12 @@
 // Candidates spend their words on answers.
-import calls
+import calls { Seen }
 import server/backend { Tx, User }
 import ./access
 import ./posts
 import ./replies
 import ./reply_mail
 import ./reports
-import ./rows { Answer, PostText, Right }
+import ./rows { Answer, PostText, Question, Right }
 import ./state { State }
 
 pub fn words_spent(db: State, election_id: Str, candidate_id: Str) -> Size {
@@ -44,6 +44,16 @@ pub fn has_no_tries_left(db: State, question_id: Str, candidate_id: Str) -> Bool
   db.answers.count_by(it => it.tries, (question_id, candidate_id)) >= most_tries
 }
 
+// A page from before questions could be reworded doesn't say what it showed, so it can only answer
+// a question that has had one wording.
+fn check_wording(asked: Question, wording: Seen<Text?>) {
+  if wording.value is not none {
+    wording.check_unchanged(some(Text(asked.text)), "That question has been reworded.")
+  } else if asked.first_wording is not none {
+    fail calls.invalid("That question has been reworded. Reload the page to answer it.")
+  }
+}
+
 // Mutations take effect one at a time, so of two answers that are posted at once, the second finds
 // that the first has been paid for.
 export mutation post(
@@ -52,8 +62,10 @@ export mutation post(
   edit tx: Tx,
   question_id: Text,
   text: PostText,
+  wording: Seen<Text?> = Seen.of(none),
 ) -> Text {
-  election_id = access.question_to_answer(db, user, question_id, tx.now).election_id
+  asked = access.question_to_answer(db, user, question_id, tx.now)
+  election_id = asked.election_id
   if has_answered(db, question_id, user.id) {
     fail calls.forbidden("You've already answered this question.")
   }
@@ -62,6 +74,7 @@ export mutation post(
     fail calls.forbidden("You've posted {most_tries} answers to this question, which is the most.")
   }
 
+  check_wording(asked, wording)
   spent = words_spent(db, election_id, user.id)
   left = access.election(db, election_id).allowance - spent
   written = posts.within(left, text, tx.now, "you have {left.with_commas()} left")

@@ -1,9 +1,11 @@
 // Rewording a question, from the server's side and through the page.
+import calls { Seen }
 import tasks
-import server/scenarios { TestClient, anonymous, checkpoint, kill, start, wait }
+import test_tabs { BrowserTab, css }
+import server/scenarios { TestClient, anonymous, becomes_true, checkpoint, kill, start, wait }
 import ./account { joined }
 import ./answers
-import ./campaign { Campaign, mails_to, march, opened, prepared, wait_until }
+import ./campaign { Campaign, mail_counts, march, opened, prepared, wait_until }
 import ./main { play }
 import ./questions { Filter, ShownQuestion, open_another }
 import ./record
@@ -171,5 +173,81 @@ test "of several rewordings that are sent at once, one is saved" {
     expect statuses.sorted() == [200, 403, 403, 403]
     shown = scene.shown_to(scene.tom)
     expect shown.text == "Try {statuses.find(200) else -1}?" and shown.first_wording == slip
+  })
+}
+
+// ## Answers that cross a rewording
+
+fn Asked.answer(self, wording: Str, text: Str = "Yes I will") -> Text {
+  @race.ann.client.send(Server.answers.post(@rent, text, wording: Seen.of(some(Text(wording)))))
+}
+
+test "an answer to the first wording is refused, and costs no words, no try and no free reply" {
+  play(() => {
+    scene = asked()
+    Asked { race, rent, .. } = scene
+    scene.reword()
+    since = checkpoint()
+    expect scene.answer(slip, "Bo won't") fails e and e.message.contains("has been reworded")
+
+    // This is what an older page sends.
+    expect race.ann.answer(rent, "Bo won't") fails e and e.message.contains("Reload the page")
+    expect race.standings()[0] == "Ann 100 0 2"
+    expect race.rights(rent).is_empty() and mail_counts(since) == [0, 0, 0]
+
+    for _ in 0..3 {
+      race.ann.client.send(Server.answers.delete(scene.answer(mended)))
+    }
+
+    expect race.standings()[0] == "Ann 91 0 2"
+  })
+}
+
+test "of an answer to the first wording and a rewording that are sent at once, just one succeeds" {
+  play(() => {
+    scene = asked()
+    Asked { race, sue, rent, .. } = scene
+    answering = Server.answers.post(rent, "Yes I will", wording: Seen.of(some(Text(slip))))
+    both = [
+      race.ann.client.new_call(answering),
+      sue.new_call(Server.questions.reword(rent, mended)),
+    ]
+    first = each(0, 1)
+    statuses = tasks.map_index(2, at => both[(first + at) % 2].send().status())
+    expect statuses.sorted()[0] == 200 and statuses.sorted()[1] is 400 | 403
+    expect (scene.shown_to(sue).text, race.standings()[0])
+      == if statuses[first] == 200 { (slip, "Ann 97 1 1") } else { (mended, "Ann 100 0 2") }
+  })
+}
+
+// How far Ann has got when the question is reworded.
+type Progress = typing | confirming | sending
+
+test "a candidate who is answering sees the new wording, keeps their text, and sends it again"
+    with test_tabs {
+  play(() => {
+    scene = asked()
+    (race, progress) = (scene.race, each(Progress.typing, :confirming, :sending))
+    tab = race.ann.client.open_tab(race.thread_path(scene.rent))
+    tab.type("Your answer", "Yes I will")
+    if progress is :typing { scene.reword() }
+    wait(5s)
+    tab.click("Post answer")
+    if progress is :confirming { scene.reword() }
+    wait(5s)
+    if progress is :sending { tab.set_network(:late_request(2s), only: "answers") }
+    tab.click("Spend them")
+    if progress is :sending { scene.reword() }
+    wait(5s)
+
+    expect race.standings()[0] == "Ann 100 0 2"
+    expect tab.texts(css(".asked h2")) == [mended] and tab.value("Your answer") == "Yes I will"
+    expect tab.texts(css(".form-error")) == [
+      "The question has been reworded, so nothing was spent. Read it, and send your answer again.",
+    ]
+    tab.click("Post answer")
+    tab.click("Spend them")
+    wait(5s)
+    expect tab.texts(css(".words")) == ["Yes I will"] and race.standings()[0] == "Ann 97 1 1"
   })
 }

@@ -1,10 +1,12 @@
 // One question, with each candidate's answer.
+import calls
 import icons { Icon }
 import locale
 import widgets/dialog
 import ../../share/naming
 import ../../share/words
 import ../../src/elections { Overview }
+import ../../src/questions { ShownQuestion }
 import ../../src/standings { Standing }
 import ../../src/threads
 import ./answer_card { AnswerCard }
@@ -42,7 +44,7 @@ view ThreadScreen(
   }
   for answer in @thread.answers { <AnswerCard election={@election} answer={answer}/> }
   if @thread.may_answer and standing_of(@election, @me.id) is some(mine) {
-    <AnswerForm election={@election} question_id={question_id} me={mine}/>
+    <AnswerForm election={@election} question={@question} me={mine}/>
   } else if @thread.is_out_of_tries {
     <p class="alert">
       "You've used all of your answers to this question, so you can't answer it again."
@@ -57,8 +59,9 @@ view ThreadScreen(
   }
 }
 
-view AnswerForm(election: Overview, question_id: Text, me: Standing) {
+view AnswerForm(election: Overview, question: ShownQuestion, me: Standing) {
   var text = ""
+  live decision = calls.deciding_on(some(question.text))
   live cost = words.count(@text)
   live rivals = naming.rivals_named(@text, me.id, election.ballot).map(id => name_of(election, id))
   live warning = if @rivals.is_empty() {
@@ -72,7 +75,13 @@ view AnswerForm(election: Overview, question_id: Text, me: Standing) {
     title = "Spend {@cost.with_noun("word", "words")}?"
     detail = "You'll have {(me.words_left - @cost).with_commas()} left. An answer can't be edited, and deleting it refunds nothing."
     if await dialog.confirm(title, "{detail} {@warning}", accept: "Spend them") {
-      _ = await Server.answers.post(question_id, @text)
+      _ = await Server.answers.post(question.id, @text, wording: @decision.seen) catch e {
+        if e.code != "changed_elsewhere" { fail e }
+        fail calls.invalid(
+          "The question has been reworded, so nothing was spent. Read it, and send your answer again."
+        )
+      }
+
       @text = ""
     }
   }
