@@ -14,7 +14,7 @@ import ./state { State }
 // A question as one user sees it. `asker` is none if it's unsigned.
 pub data ShownQuestion {
   key id: Text,
-  text: Text,  // empty if it has been removed
+  text: Text,            // empty if it has been removed
   first_wording: Text?,  // if it has been reworded, and not removed
   removed_because: Text?,
   asker: Text?,

@@ -251,3 +251,90 @@ test "a candidate who is answering sees the new wording, keeps their text, and s
     expect tab.texts(css(".words")) == ["Yes I will"] and race.standings()[0] == "Ann 97 1 1"
   })
 }
+
+// ## On the page
+
+fn reword_by_form(tab: BrowserTab, text: Str) {
+  tab.type("New wording", text)
+  tab.click("Save wording")
+}
+
+test "a student rewords their question, and the lists and its page show that" with test_tabs {
+  play(() => {
+    scene = asked()
+    Asked { race, sue, tom, rent, .. } = scene
+    (list, thread) = ("/elections/{race.id}", race.thread_path(rent))
+    tab = sue.open_tab(each(list, thread))
+    expect tab.is_visible("Withdraw “{slip}”") and tab.count(css(".first-wording")) == 0
+    tab.click("Reword “{slip}”")
+    expect tab.value("New wording") == slip
+    reword_by_form(tab, mended)
+    expect tab.count(css("dialog")) == 0 and tab.texts(css(".reworded")) == ["Reworded"]
+    expect tab.is_visible("Withdraw “{mended}”") and not tab.is_visible("Reword “{mended}”")
+
+    backer = tom.open_tab(list, browser: "tom")
+    expect backer.texts(css(".question h3")) == [mended, gym_text]
+    expect backer.count(css(".question:first-child .reworded")) == 1
+    expect backer.count(css(".reworded")) == 1 and not backer.screen().contains("rant")
+    backer.type("Search the questions", "rent")
+    expect backer.texts(css(".question h3")) == [mended] and backer.is_visible("Reworded")
+    backer.click(mended)
+    expect backer.address() == thread and backer.texts(css(".asked h2")) == [mended]
+    expect backer.texts(css(".first-wording")) == ["First wording: “{slip}”"]
+    expect backer.texts(css(".asked .byline > span")) == ["Asked by a student", "Reworded"]
+    expect backer.is_visible("1 hour ago")
+    expect backer.attribute("Back “{mended}”", "aria-pressed") == "true"
+
+    _ = scene.answer(mended)
+    backer.visit("{list}/candidates/{race.ann.id}")
+    expect backer.texts(css(".exchange h3 a")) == [mended] and backer.is_visible("Reworded")
+  })
+}
+
+test "nobody else is offered Reword, and the form explains each refusal" with test_tabs {
+  play(() => {
+    Asked { race, sue, tom, rent, .. } = asked()
+    for at, other in [tom, race.ann.client, race.officer] {
+      page = other.open_tab(race.thread_path(rent), browser: "other-{at}")
+      expect page.is_visible(slip) and not page.is_visible("Reword “{slip}”")
+    }
+
+    tab = sue.open_tab(race.thread_path(rent))
+    tab.click("Reword “{slip}”")
+    for (text, message) in [
+      (Text(" "), "Ask a question of up to 280 characters."),
+      ("x".repeat(281), "Ask a question of up to 280 characters."),
+      (slip, "That's the same as before. You can still reword it."),
+    ] {
+      reword_by_form(tab, text)
+      expect tab.texts(css(".field-error")) == [message] and not tab.is_visible("Reworded")
+    }
+
+    race.ann.client.send(Server.answers.delete(race.ann.answer(rent, "Yes")))
+    expect becomes_true(5s, () => not tab.is_visible("Reword “{slip}”"))
+    reword_by_form(tab, mended)
+    expect tab.texts(css(".form-error"))
+      == ["A candidate has spent words on that question, so it stays."]
+  })
+}
+
+test "what's typed for one question doesn't turn up in another's form" with test_tabs {
+  play(() => {
+    Asked { race, sue, .. } = asked()
+    _ = sue.send(Server.questions.ask(race.id, "Buses?", true))
+    tab = sue.open_tab("/elections/{race.id}")
+    tab.click("Reword “{slip}”")
+    tab.type("New wording", mended)
+    wait(5s)
+    if each(true, false) { tab.click("Cancel") } else { tab.reload() }
+    tab.click("Reword “Buses?”")
+    expect tab.value("New wording") == "Buses?" and tab.value("Your question") == ""
+  })
+}
+
+test "the rules page explains rewording, and the thirty reports" with test_tabs {
+  play(() => {
+    screen = joined("sue").open_tab("/rules").screen()
+    expect screen.contains("You can reword a question") and screen.contains("make thirty in all")
+  })
+}

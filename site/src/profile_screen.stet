@@ -9,6 +9,7 @@ import ./answer_card { AnswerCard }
 import ./candidate { Face, color_of, percent, standing_of }
 import ./election_layout { ElectionLayout }
 import ./question_list { QuestionList, heading_of }
+import ./rewording_views { RewordedMark }
 
 type Section = answers | skipped | replies
 
@@ -116,6 +117,7 @@ view Exchanges(election: Overview, exchanges: List<Exchange>, children: view()) 
           {heading_of(exchange.question)}
         </a>
       </h3>
+      <RewordedMark question={exchange.question}/>
       <AnswerCard election={election} answer={exchange.answer}/>
     </div>
   }

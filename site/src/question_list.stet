@@ -8,6 +8,7 @@ import ../../src/elections { Overview }
 import ../../src/questions { PageNumber, QuestionPage, ShownQuestion }
 import ./candidate { color_of, name_of }
 import ./report_views { ReportControl }
+import ./rewording_views { RewordDialog, RewordedMark }
 
 // `children` is what to say if there are no questions.
 pub view QuestionList(
@@ -92,6 +93,8 @@ pub view BackButton(question: ShownQuestion, may_back: Bool) {
 
 // `children` goes at the end of the line.
 pub view Byline(question: ShownQuestion, children: view()) {
+  var is_rewording = false
+
   <div class="byline">
     if question.removed_because is some(reason) {
       <span>"Removed by the election officer: {reason}"</span>
@@ -99,6 +102,15 @@ pub view Byline(question: ShownQuestion, children: view()) {
       <span>"Asked by {question.asker else "a student"}"</span>
     }
     <RelativeTime at={question.asked_at} is_past={true}/>
+    <RewordedMark question={question}/>
+    if question.may_reword {
+      <button class="link" aria-label="Reword “{question.text}”" on.click={@is_rewording = true}>
+        "Reword"
+      </button>
+    }
+
+    // This stays if a candidate answers meanwhile, so that the asker is told why they're too late.
+    if @is_rewording { <RewordDialog question={question} on.close={@is_rewording = false}/> }
     if question.may_withdraw {
       <button
         class="link"

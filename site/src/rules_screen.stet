@@ -36,7 +36,10 @@ view RulesScreen() at "/rules" in Shell {
       <Icon name={icons.message_circle_question}/>
       <h2>"Your questions"</h2>
       <p>
-        "Ask up to ten in each election, with or without your name, and back the ones that you most want answered. Everyone sees which ones each candidate has skipped. While a candidate's own campaign is on, they can't ask in any election."
+        "Ask up to ten in each election, with or without your name, and back the ones that you most want answered. Everyone sees which ones each candidate has skipped. While a candidate's own campaign is on, they can't ask or reword in any election."
+      </p>
+      <p>
+        "You can reword a question of your own once, while the campaign is open and until a candidate answers it. It keeps its backers and is marked “Reworded”, and its page still shows the first wording. An answer to the first wording that arrives afterward is refused, and costs nothing."
       </p>
     </article>
     <article class="card">

@@ -14,6 +14,7 @@ import ./candidate { name_of, standing_of }
 import ./composer { Composer }
 import ./election_layout { ElectionLayout }
 import ./question_list { BackButton, Byline, heading_of }
+import ./rewording_views { FirstWording }
 import ./takedown_views { RemovalDialog }
 import ../../src/answers
 
@@ -32,6 +33,7 @@ view ThreadScreen(
     <BackButton question={@question} may_back={@is_open and @me.part is not :candidate}/>
     <div>
       <h2>{heading_of(@question)}</h2>
+      <FirstWording text={@question.first_wording}/>
       <Byline question={@question}>
         if @me.part is :officer and @question.removed_because is none {
           <button class="link" on.click={@is_removing = true}>"Remove question"</button>

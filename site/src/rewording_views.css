@@ -1,0 +1,1 @@
+.reworded { justify-self: start }

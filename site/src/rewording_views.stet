@@ -1,0 +1,39 @@
+// Rewording a question, and what shows that it was.
+import widgets/dialog
+import ../../src/questions { ShownQuestion }
+
+pub view RewordDialog(question: ShownQuestion, on.close) {
+  <dialog.Dialog aria-label="Reword your question" on.close={on.close()}>
+    <h2>"Reword your question"</h2>
+    <form
+      on.submit={
+        await Server.questions.reword(question.id, form)
+        await on.close()
+      }
+    >
+      <p>
+        "You can do this only once. It keeps its backers, and its page will still show everyone the first wording."
+      </p>
+      <div>
+        <label>
+          "New wording"
+          <textarea name="text" value={question.text} required autofocus></textarea>
+        </label>
+      </div>
+      <footer>
+        <button type="button" on.click={on.close()}>"Cancel"</button>
+        <button class="primary">"Save wording"</button>
+      </footer>
+    </form>
+  </dialog.Dialog>
+}
+
+pub view RewordedMark(question: ShownQuestion) {
+  if question.first_wording is not none { <span class="badge reworded">"Reworded"</span> }
+}
+
+pub view FirstWording(text: Text?) {
+  if text is some(wording) {
+    <p class="first-wording muted">"First wording: “" <bdi>{wording}</bdi> "”"</p>
+  }
+}
