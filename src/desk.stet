@@ -8,11 +8,17 @@ import ./rows { Reason, Subject }
 import ./state { State }
 
 // All that a dismissal depends on. `report_count` has the ones that no longer wait too, so any new
-// report changes it.
-pub data Reported { subject: Subject, report_count: Int }
+// report changes it. A question gets its `first_wording` when it's reworded.
+pub data Reported { subject: Subject, report_count: Int, first_wording: Text? }
 
 fn Reported.new(db: State, subject: Subject) -> Reported {
-  Reported { subject, report_count: db.reports.count_under(subject.key()) }
+  first_wording = if subject is :question(id) {
+    access.first_wording(access.question(db, id))
+  } else {
+    none
+  }
+
+  Reported { subject, report_count: db.reports.count_under(subject.key()), first_wording }
 }
 
 pub data WaitingReport { key reporter_id: Text, reporter: Text, note: Text, made_at: Moment }
@@ -80,7 +86,8 @@ fn entry(db: State, user: User, subject: Subject) -> Entry {
   }
 }
 
-// A report that comes while others wait sends no mail, so it mustn't be dismissed unread.
+// A report that comes while others wait sends no mail, and nor does a rewording, so neither may be
+// dismissed unread.
 export mutation dismiss(
   _: Staff,
   edit db: State,
@@ -92,7 +99,14 @@ export mutation dismiss(
 
   // This comes first, since the other refusals would tell an outsider of a report.
   _ = access.election_to_run(db, tx.user_id, access.election_showing(db, subject))
-  seen.check_unchanged(Reported(db, subject), "There's a new report of that post. Read it first.")
+  current = Reported(db, subject)
+  news = if current.first_wording == seen.value.first_wording {
+    "There's a new report of that post."
+  } else {
+    "That question has been reworded."
+  }
+
+  seen.check_unchanged(current, "{news} Read it first.")
   if not reports.has_waiting(db, subject) {
     fail calls.invalid("No report of that post is waiting any more.")
   }

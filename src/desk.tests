@@ -89,7 +89,8 @@ test "someone who stood, and is now an officer, can't see a report or probe for 
     report(sue, :post(:answer(attack)))
     expect abuse.sent_to(race.bo.client) == was
     for report_count in 0..=1 {
-      seen = Seen.of(Reported { subject: :post(:answer(attack)), report_count })
+      seen =
+        Seen.of(Reported { subject: :post(:answer(attack)), report_count, first_wording: none })
       expect race.bo.client.send(Server.desk.dismiss(seen, "No")) fails e
         and e.message.contains("can't be its officer")
     }

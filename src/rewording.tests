@@ -5,10 +5,12 @@ import test_tabs { BrowserTab, css }
 import server/scenarios { TestClient, anonymous, becomes_true, checkpoint, kill, start, wait }
 import ./account { joined }
 import ./answers
-import ./campaign { Campaign, mail_counts, march, opened, prepared, wait_until }
+import ./campaign { Campaign, mail_counts, mails_to, march, opened, prepared, wait_until }
+import ./desk
 import ./main { play }
 import ./questions { Filter, ShownQuestion, open_another }
 import ./record
+import ./reports { report }
 import ./threads
 
 with scenarios
@@ -249,6 +251,44 @@ test "a candidate who is answering sees the new wording, keeps their text, and s
     tab.click("Spend them")
     wait(5s)
     expect tab.texts(css(".words")) == ["Yes I will"] and race.standings()[0] == "Ann 97 1 1"
+  })
+}
+
+// ## Reports
+
+test "a report stays waiting through a rewording, and the desk shows both wordings" with test_tabs {
+  play(() => {
+    scene = asked()
+    Asked { race, sue, uma, rent, .. } = scene
+    since = checkpoint()
+    report(uma, :question(rent), "Nonsense")
+    expect scene.shown_to(sue).may_reword
+    scene.reword()
+
+    office = race.officer.open_tab("/elections/{race.id}/office")
+    expect office.texts(css(".reported .words")) == [mended]
+    expect office.texts(css(".reported .first-wording")) == ["First wording: “{slip}”"]
+    expect office.texts(css(".report")) == ["uma: “Nonsense”"]
+    expect mails_to(["admin"], since) == [1]
+    expect scene.shown_to(uma).my_report is :waiting
+    expect report(uma, :question(rent)) fails e and e.message == "You've already reported this."
+    sue.send(Server.questions.withdraw(rent))
+    expect race.desk().is_empty()
+  })
+}
+
+test "an officer doesn't dismiss the reports of a wording that they haven't read" {
+  play(() => {
+    scene = asked()
+    Asked { race, uma, rent, .. } = scene
+    report(uma, :question(rent))
+    seen = Seen.of(race.officer.send(Server.desk.entries(race.id))[0].reported)
+    scene.reword("Why is Bo a thief?")
+    expect race.officer.send(Server.desk.dismiss(seen, "It's harmless")) fails e
+      and e.message == "That question has been reworded. Read it first."
+    expect race.desk().size == 1
+    race.dismiss()
+    expect race.desk().is_empty()
   })
 }
 

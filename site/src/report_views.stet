@@ -8,6 +8,7 @@ import ../../src/rows { Subject }
 import ./candidate { name_of }
 import ./post { PostText, noun_for }
 import ./reason_dialog { ReasonDialog }
+import ./rewording_views { FirstWording }
 import ./takedown_views { RemovalDialog, TakedownDialog }
 
 // Goes in a post's byline. `name` tells it from the other posts on the screen.
@@ -71,6 +72,7 @@ view EntryCard(election: Overview, entry: Entry) {
   <article class="reported">
     <p><a href="/elections/{election.id}/questions/{entry.question_id}">{@heading}</a></p>
     <blockquote><PostText text={entry.text}/></blockquote>
+    <FirstWording text={entry.reported.first_wording}/>
     <ul>
       for report in entry.reports {
         <li>
