@@ -24,7 +24,8 @@ type Length = Int where 0 <= it <= 5
 data Draft { name: Seat, padding: Length }
 
 type Step =
-  | answer(by: Seat, question: Seat, draft: Draft)
+  | answer(by: Seat, question: Seat, draft: Draft, has_refreshed: Bool)
+  | reword(question: Seat, is_asker: Bool, is_same: Bool)
   | delete(by: Seat, answer: Pick)
   | delete_reply(answer: Pick)
   | grant(to: Seat, answer: Pick)
@@ -69,6 +70,42 @@ data Model {
   filed: List<Filed> = [],
   stage: Stage = :answering,
   removed: Seat? = none,
+  reworded: List<Seat> = [],
+}
+
+const first_wording = "Why you?"
+const second_wording = "Why not you?"
+
+fn Model.wording(self, question: Int) -> Text {
+  if @reworded.any(it => it == question) { second_wording } else { first_wording }
+}
+
+// The officer asked all of the questions.
+fn Model.may_reword(self, question: Int) -> Bool {
+  @stage is :answering
+    and @removed != question
+    and @wording(question) == first_wording
+    and not @said.any(it => it.question == question)
+}
+
+fn Model.reword(edit self, question: Seat, is_asker: Bool, is_same: Bool) {
+  client = if is_asker { copy @race.officer } else { @client(question) }
+  text = if is_same { first_wording } else { second_wording }
+  reply = client.post_call(Server.questions.reword(@questions[question], text))
+  if accepted(reply.status(), is_asker and not is_same and @may_reword(question)) {
+    @reworded.push(question)
+  }
+}
+
+fn Model.check_wordings(self) {
+  for question, id in @questions {
+    shown = @race.officer.send(Server.threads.one(@race.id, id)).question
+    is_hidden = @removed == question
+    is_marked = not is_hidden and @wording(question) == second_wording
+    expect shown.text == if is_hidden { "" } else { @wording(question) }
+    expect shown.first_wording == if is_marked { some(Text(first_wording)) } else { none }
+    expect shown.may_reword == @may_reword(question)
+  }
 }
 
 fn Model.client(self, seat: Seat) -> TestClient {
@@ -81,14 +118,17 @@ fn Model.words_left(self, seat: Int) -> Int {
   allowance - @said.filter(it => it.by == seat).sum(it => it.length)
 }
 
-fn Model.answer(edit self, by: Seat, question: Seat, draft: Draft) {
+fn Model.answer(edit self, by: Seat, question: Seat, draft: Draft, has_refreshed: Bool) {
   length = draft.padding + 1
+  seen: Text = if has_refreshed { @wording(question) } else { first_wording }
   is_fair = @stage is :answering
     and @removed != question
+    and seen == @wording(question)
     and length <= @words_left(by)
     and not @said.any(it => it.by == by and it.question == question and it.is_on_show())
     and @said.count(it => it.by == by and it.question == question) < 3
-  reply = @client(by).post_call(Server.answers.post(@questions[question], draft.text()))
+  posting = Server.answers.post(@questions[question], draft.text(), wording: Seen.of(some(seen)))
+  reply = @client(by).post_call(posting)
   if not accepted(reply.status(), is_fair) { return }
   var answer = Said { id: reply.text_at(""), by, question, text: draft.text().trim(), length }
   if draft.name != by { answer.rights[draft.name] = :unused }
@@ -187,6 +227,7 @@ fn Model.report_by(self, by: Seat, target: Target) -> MyReport {
 fn Model.report(edit self, by: Seat, target: Target) {
   is_fair = @report_by(by, target) is :available
     and @filed.count(it => it.by == by and it.status is :waiting) < 10
+    and @filed.count(it => it.by == by) < 30
   reply = @client(by).post_call(Server.reports.make(:post(@post_id(target)), "Abuse"))
   if accepted(reply.status(), is_fair) { @filed.push(Filed { by, target }) }
 }
@@ -324,17 +365,22 @@ fn Model.keep_to(edit self, timetable: Timetable, steps_left: Int) {
   }
 }
 
-test "the server accepts just what the brief allows" (steps: [Step; 70], timetable: Timetable)
+test "the server accepts just what the brief allows" (steps: [Step; 80], timetable: Timetable)
     with scenarios {
   set_time_limit(2m)
   play(() => {
     race = opened(allowance)
-    var model = Model { race, questions: List.filled_by(3, _ => race.ask()) }
+    var model = Model { race, questions: List.filled_by(3, _ => race.ask(first_wording)) }
     for done, step in steps {
       model.keep_to(timetable, steps.size - done)
       count = model.said.size
       match step {
-        :answer(by, question, draft) => model.answer(by, question, draft)
+        :answer(by, question, draft, has_refreshed) =>
+          model.answer(by, question, draft, has_refreshed)
+        :reword(question, is_asker, is_same) => {
+          model.reword(question, is_asker, is_same)
+          model.check_wordings()
+        }
         :delete(by, pick) if pick < count => model.delete(by, count - 1 - pick)
         :grant(to, pick) if pick < count => model.grant(to, count - 1 - pick)
         :reply(by, pick, draft) if pick < count => model.reply(by, count - 1 - pick, draft)
@@ -350,6 +396,7 @@ test "the server accepts just what the brief allows" (steps: [Step; 70], timetab
       model.check_desk()
     }
 
+    model.check_wordings()
     model.check_pages(joined("sue"))
     for seat in [0, 1, 2] { model.check_secrets(seat) }
   })
