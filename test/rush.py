@@ -3,6 +3,8 @@
 
 Eight candidates each post sixteen of the longest possible answers at once, with room for five. Ten
 students then report all of those at once, and an officer takes each down twice and puts it back.
+Last, forty questions are each reworded twice and answered, all at once, and a student races to get
+past thirty reports.
 """
 import json
 import os
@@ -104,6 +106,8 @@ def run_election():
         assert figures == [10, 5, 95, 35], standing
 
     moderate(officer, students, election, questions[:16])
+    reword(candidates, students, election, questions)
+    flood(joined("uma"), election)
 
 
 def moderate(officer, students, election, questions):
@@ -126,6 +130,38 @@ def moderate(officer, students, election, questions):
     assert officer.call("desk/count", election_id=election) == 0
     assert at_once("takedowns/put_back", rulings) == [200] * 40 + [400] * 40
     assert read_answers() == posts
+
+
+def reword(candidates, students, election, questions):
+    first, second = "?" * 280, "😀" * 280
+    attempts = []
+    for at in range(60, 100):
+        rewording = (students[at // 10], "questions/reword", {"id": questions[at], "text": second})
+        answer = {"question_id": questions[at], "text": "Yes", "wording": first}
+        three = [rewording, rewording]
+        three.insert(at % 3, (candidates[at % 8], "answers/post", answer))
+        attempts += three
+    with ThreadPoolExecutor(32) as pool:
+        statuses = list(pool.map(lambda it: it[0].attempt(it[1], **it[2])[0], attempts))
+
+    for number, id in enumerate(questions[60:]):
+        three = sorted(statuses[3 * number : 3 * number + 3])
+        assert three in ([200, 400, 403], [200, 403, 403]), three
+        thread = students[0].call("threads/one", election_id=election, question_id=id)
+        outcome = (thread["question"]["text"], thread["question"].get("first_wording"), len(thread["answers"]))
+        assert outcome == ((second, first, 0) if 400 in three else (first, None, 1)), outcome
+
+
+def flood(student, election):
+    def one_round(_):
+        id = student.call("questions/ask", election_id=election, text="Why?", is_signed=False)
+        status = student.attempt("reports/make", subject={"question": id}, note="é" * 300)[0]
+        student.call("questions/withdraw", id=id)
+        return status
+
+    with ThreadPoolExecutor(8) as pool:
+        statuses = sorted(pool.map(one_round, range(100)))
+    assert statuses == [200] * 30 + [403] * 70, statuses
 
 
 settings = {"ADMIN_EMAIL": "admin@example.com", "ADMIN_PASSWORD": PASSWORD, "SMTP": "log"}
