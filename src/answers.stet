@@ -62,6 +62,7 @@ export mutation post(
   edit tx: Tx,
   question_id: Text,
   text: PostText,
+  // allow(unchecked-edit): only an older page leaves this out, and `check_wording` covers that.
   wording: Seen<Text?> = Seen.of(none),
 ) -> Text {
   asked = access.question_to_answer(db, user, question_id, tx.now)

@@ -8,7 +8,6 @@
 import server/scenarios { start, write_file }
 import ./account { signed_in }
 import ./campaign { march, wait_until }
-import ./desk
 import ./elections
 import ./main { play }
 import ./questions { Filter }

@@ -236,7 +236,7 @@ pub type ReportStatus = waiting | dismissed(reason: Private<Reason>) | lapsed
 
 pub data ReportIndexes {
   reporter: store.Index<(Text, Text)>,  // with the election first
-  waiting_in: store.Index<Text>,  // by election
+  waiting_in: store.Index<Text>,        // by election
   waiting_on: store.Index<SubjectKey>,
   waiting_from: store.Index<(Text, Text)>,  // with the election first
 }

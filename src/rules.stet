@@ -427,7 +427,8 @@ pub fn Change.limits_reports_in_all(self) -> Bool {
   })
 }
 
-// A report is kept for good, so that it can't be made again, and stays one of its reporter's thirty.
+// A report is kept for good, so that it can't be made again, and stays one of its reporter's
+// thirty.
 pub fn Change.keeps_reports(self) -> Bool {
   @after.reports.all_changes(@before.reports, (key, old_row, new_row) => {
     was = old_row else return true

@@ -110,7 +110,9 @@ pub view Byline(question: ShownQuestion, children: view()) {
     }
 
     // This stays if a candidate answers meanwhile, so that the asker is told why they're too late.
-    if @is_rewording { <RewordDialog question={question} on.close={@is_rewording = false}/> }
+    if @is_rewording {
+      <RewordDialog question={question} on.close={@is_rewording = false}/>
+    }
     if question.may_withdraw {
       <button
         class="link"

@@ -5,6 +5,7 @@ import ../../src/questions { ShownQuestion }
 pub view RewordDialog(question: ShownQuestion, on.close) {
   <dialog.Dialog aria-label="Reword your question" on.close={on.close()}>
     <h2>"Reword your question"</h2>
+    // allow(unchecked-edit): a question is reworded only once, so a stale form is refused.
     <form
       on.submit={
         await Server.questions.reword(question.id, form)
