@@ -65,6 +65,17 @@ export mutation post(
   // allow(unchecked-edit): only an older page leaves this out, and `check_wording` covers that.
   wording: Seen<Text?> = Seen.of(none),
 ) -> Text {
+  // Nobody pays for an answer to any wording but the one that their page showed.
+  claim if succeeds {
+    (old db).questions.row(question_id) is some(saved)
+      and db.answers.row(result)?.question_id == question_id
+      and if wording.value is some(shown) {
+        shown == saved.text
+      } else {
+        saved.first_wording is none
+      }
+  }
+
   asked = access.question_to_answer(db, user, question_id, tx.now)
   election_id = asked.election_id
   if has_answered(db, question_id, user.id) {

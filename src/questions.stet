@@ -194,6 +194,10 @@ export mutation set_backed(user: User, edit db: State, edit tx: Tx, id: Text, is
 }
 
 export mutation reword(user: User, edit db: State, edit tx: Tx, id: Text, text: QuestionText) {
+  // The rules say what else stays, in this row and in the other tables.
+  claim if succeeds { db.questions.row(id)?.text == text }
+  claim db.questions.differs_only_at((old db).questions, id)
+
   asked = access.question_to_reword(db, user, id, tx.now)
 
   // A stray space or new line can't be seen, so it mustn't use up their one chance.

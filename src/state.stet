@@ -201,6 +201,7 @@ pub State is saved_state.Stored {
       proved require if before.has_answers_in_place() { after.has_answers_in_place() }
       proved require if before.has_no_stale_report() { after.has_no_stale_report() }
       proved require spares_words(before, after, tx.user_id)
+      proved require spares_wording(before, after)
     }
   }
 
@@ -301,6 +302,23 @@ spec fn is_spared(was: Post, now: Post?, author_id: Str, user_id: Str) -> Bool {
     and post.posted_at == was.posted_at
     and (post.kept(author_id) == was.kept(author_id)
       or (post.kept(author_id) is none and user_id == author_id))
+}
+
+// The harms of rewording: an answer that stands under wording that it wasn't written to, and a
+// backer who can't see the wording that they backed.
+spec fn spares_wording(before: State, after: State) -> Bool {
+  spares_answers = every id: Text {
+    if after.answers.row(id) is some(answer)
+        and before.questions.row(answer.question_id) is some(was) {
+      after.questions.row(answer.question_id)?.text == was.text
+    }
+  }
+
+  spares_answers and every id: Text {
+    if before.questions.row(id) is some(was) and after.questions.row(id) is some(question) {
+      (question.first_wording else question.text) == (was.first_wording else was.text)
+    }
+  }
 }
 
 // The harm of a report that waits on something that has gone: it would sit on the desk, and use up
