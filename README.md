@@ -1,10 +1,11 @@
 # Equal Words
 
-A forum for student union elections. Students ask and back questions. Every candidate has the same
-allowance of words for the whole campaign, and everyone sees what they have left and what they've
-skipped. Naming a rival gives that rival one free reply, directly beneath the answer, and an
-election officer can grant the same for an indirect attack. Anyone can report a post, and an officer
-can take it down or put it back, on the public record. NOTES.md has the rules in full.
+A forum for student union elections. Students ask and back questions, and can reword their own once.
+Every candidate has the same allowance of words for the whole campaign, and everyone sees what they
+have left and what they've skipped. Naming a rival gives that rival one free reply, directly beneath
+the answer, and an election officer can grant the same for an indirect attack. Anyone can report a
+post, and an officer can take it down or put it back, on the public record. NOTES.md has the rules
+in full.
 
 ## Starting it
 
@@ -50,7 +51,13 @@ Admins appoint more officers under **People**, and can demote or disable each ot
   They report a post once, and have ten reports waiting in an election at most. A report stops
   waiting only when an officer dismisses it or its post leaves the page, and never waits again. None
   waits on a post that has left.
-- A candidate asks no question in any election, from when their own opens until it's over for them.
+- No report is erased, and none is added for someone who has thirty saved in that election.
+- Only its asker rewords a question, once at most, while the campaign is open. They can't if it's
+  removed or has an answer, even one that was deleted or taken down.
+- Rewording keeps the first wording, and changes nothing else about the question. Nor does it change
+  any backer, report, answer, words spent or entry on the record.
+- A candidate asks or rewords no question in any election, from when their own opens until it's over
+  for them.
 - Each rival who is named in an answer gets a free reply. The only other way to get one is from an
   officer who isn't standing in that election. Nobody gets one who isn't on the ballot.
 - Only that rival can use it, and only once. It isn't longer than the answer, it costs nothing, it
@@ -70,6 +77,10 @@ Admins appoint more officers under **People**, and can demote or disable each ot
 **Accounts.** Nobody can disable a candidate's account until a day after answers close, or while
 they have a free reply that they can still use.
 
+**Answering a reworded question.** An answer is accepted only if the wording that's sent with it is
+the question's own at that moment or, if none is sent, the question was never reworded. That the
+page sends the wording that it showed is only tested.
+
 **Words and names.**
 - A text costs its words as NOTES.md defines them, or a word for each full ten characters if that's
   more. So no punctuation between words makes them cheaper, apart from the listed contractions and
@@ -82,6 +93,8 @@ they have a free reply that they can still use.
 **What the queries send.** These stop at the server's reply, so drawing it is only tested.
 - An election has every candidate on its ballot, with the words that they have left and the number
   of questions that they've answered and skipped. A question lists just those who did each.
+- A question is sent with its saved wording and any first wording, or with neither if it's removed.
+  The desk's copy of those is only tested.
 - A question's page has every answer to it. Wherever that page or a candidate's has an answer, it
   has its saved text and author, all of its own free replies, and no others. A post that's taken
   down has the reason and its length in place of its text.
@@ -110,7 +123,9 @@ change. It's proved only for `people.set_role`.
   the order of answers, the counts of free replies, that a candidate's page leaves nothing out, what
   the desk lists and in what order, and what each reporter is shown.
 - That no request gets a 500, by a search of generated requests.
-- Posting twice at once, lost replies, crashes and deadlines. test/rush.py races the built server.
+- Posting twice at once, answering while a question is reworded, lost replies, crashes and
+  deadlines. test/rush.py races the built server.
+- That rewording sends no mail, and keeps a question's place in both orders.
 - That no query or mutation gives away an email address, an appeal, a report, a deleted answer, a
   taken-down post, or who asked an unsigned question or backed one, even by a count or a refusal.
   Whoever runs the server can still find those in its data.
@@ -118,8 +133,8 @@ change. It's proved only for `people.set_role`.
   and that just an election's officers are emailed about its reports and appeals.
 - The limits on questions and appeals.
 - That a disabled account isn't put on a ballot.
-- That older data opens with its prices and deadlines, on samples in src/old_data/ and
-  src/before_reports/.
+- That older data opens with its prices, deadlines and reports, on samples in src/old_data/,
+  src/before_reports/ and src/before_rewording/.
 - Everything on the page, including that a reply is drawn directly beneath its answer, the deadlines
   and warnings that it shows, and that a post's letters are drawn in order, in no more paragraphs
   than it has words.
