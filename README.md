@@ -33,83 +33,106 @@ Admins appoint more officers under **People**, and can demote or disable each ot
   an officer's public reason. A post can be taken down in turn, but a reason stays on the record.
 
 ## What's proved
-`stet prove` shows all of these.
+`stet prove` shows all of these. Here "an officer" is one who didn't stand in that election. An
+election is *over* for a candidate a day after answers close, or later if they still have a free
+reply to use.
 
-**No mutation can break these,** and the server also tests them on every change before it's saved.
-- No candidate spends more than their election's one allowance. What they've spent is the words in
-  all of their answers, including any that were deleted or taken down, and never goes down.
-- An answer or a reply counts as at least a word for each full ten characters that are saved of it.
-- Only a candidate can post or delete their own words, and nobody can edit them. They answer only
-  while the campaign is open, and never a removed question. They can't ask or back questions in it.
-- No answer is added to a question that its author has answered three times, counting any that were
-  deleted or taken down.
-- An answer or a reply leaves the page only if its author deletes it, or one of that election's
-  officers takes it down. It returns only if such an officer puts it back, with its own text, length
-  and time, and never once it's deleted. Nobody has two answers to a question on show.
-- Taking down or putting back changes nobody's words, and doesn't give, use or remove a free reply.
-- Someone reports only in their own name, only what's on show, and never their own answer or reply.
-  They report a post once, and have ten reports waiting in an election at most. A report stops
-  waiting only when an officer dismisses it or its post leaves the page, and never waits again. None
-  waits on a post that has left.
-- No report is erased, and none is added for someone who has thirty saved in that election.
+### What can be saved
+No change to the data can break these, and the server also tests each change before saving it.
+
+**Answers**
+- No candidate spends more than the allowance, which is the same for all. Every answer counts, even
+  one that was deleted or taken down, and nothing is refunded.
+- An answer or a reply counts as at least one word for each full ten characters.
+- Only candidates post, each in their own name, and nobody can edit a post.
+- They answer only while the campaign is open, and never a removed question.
+- A candidate has one answer to a question on show at most. They can't add another once they've
+  posted three, counting any that were deleted or taken down.
+- Deleting an answer keeps an exact copy of its text, which never changes.
+
+**Free replies**
+- Each rival whose name is found in an answer gets a free reply. Finding names is only partly
+  proved, as "Words and names" says below.
+- The only other way to get one is from an officer. Nobody who isn't on the ballot gets one.
+- Only that rival can use it, and only once. It can't have more words than the answer. It costs
+  nothing, and earns nobody another.
+- Nobody can take away the right to reply. Once posted, a reply can be taken down like any post.
+- A rival has at least a day to use a new free reply, even if the closing time is moved. They can't
+  use it after its deadline.
+
+**Questions**
+- A candidate can't ask or back questions in their own election. Nor can they ask or reword in any
+  other, from when theirs opens until it's over.
 - Only its asker rewords a question, once at most, while the campaign is open. They can't if it's
   removed or has an answer, even one that was deleted or taken down.
 - Rewording keeps the first wording, and changes nothing else about the question. Nor does it change
   any backer, report, answer, words spent or entry on the record.
-- A candidate asks or rewords no question in any election, from when their own opens until it's over
-  for them.
-- Each rival who is named in an answer gets a free reply. The only other way to get one is from an
-  officer who isn't standing in that election. Nobody gets one who isn't on the ballot.
-- Only that rival can use it, and only once. It isn't longer than the answer, it costs nothing, it
-  gives nobody another, and it's never removed.
-- A new free reply isn't due for at least a day, whether it's named or granted, and moving the
-  closing time doesn't take that day away. None is used after it's due.
-- The allowance and the ballot don't change once the campaign opens, and the closing time isn't
-  moved into the past, or brought forward to less than a day away. No officer is put on a ballot.
-- Nobody is added to a ballot without their name being compared with each of the others. That the
-  comparison stops one name from hiding another is only tested.
-- Each opening, moved closing time, removed question, grant, taking down and putting back is saved
-  with an entry on the officers' record that says so. There are only as many entries for removals
-  and grants as there were of those, an entry's opening or closing time is true, an entry about a
-  post says what happened to it, and no entry is changed or removed.
-- Deleting an answer keeps a copy of exactly its text, which belongs to its author and never changes.
 
-**Accounts.** Nobody can disable a candidate's account until a day after answers close, or while
-they have a free reply that they can still use.
+**Reports and taking down**
+- An answer or a reply leaves the page only if its author deletes it or an officer takes it down.
+  Only an officer can put it back, just as it was, and never once it's deleted.
+- Taking down or putting back changes nobody's remaining words, and doesn't give, use or remove a
+  right of reply.
+- People report only in their own name, only what's on show, and never their own answer or reply.
+- Each person can report a post once. In one election they can have ten reports waiting, and can't
+  add any once they have thirty saved. No report is erased.
+- A report waits until an officer dismisses it or its post leaves the page, and never waits again.
 
-**Answering a reworded question.** An answer is accepted only if the wording that's sent with it is
-the question's own at that moment or, if none is sent, the question was never reworded. That the
-page sends the wording that it showed is only tested.
+**The ballot and the record**
+- Once the campaign opens, the allowance and the ballot are fixed. The closing time can't then be
+  moved into the past, or brought forward to less than a day away.
+- Nobody with an officer's or an admin's role is put on a ballot.
+- Each new name on a ballot passes a check against the others. That the check stops one name from
+  hiding another is only tested.
+- Each opening, moved closing time, removed question, grant, taking down and putting back goes on
+  the officers' record. There's no entry without such a decision, and none is changed or removed.
 
-**Words and names.**
-- A text costs its words as NOTES.md defines them, or a word for each full ten characters if that's
-  more. So no punctuation between words makes them cheaper, apart from the listed contractions and
-  the marks inside a number, and a capital after a small letter always starts another word. Which
-  characters are letters, capitals, accents, invisible, emoji or punctuation is only tested.
-- A rival is named just when one of their names is in the text, and isn't inside a longer one. Their
-  names include their whole name, its parts and their nicknames. Splitting a name or a hashtag into
-  parts, leaving out initials, and reading case, styles, accents, pauses and "don't" are only tested.
+### Accounts
+Nobody can disable a candidate's account until their election is over.
 
-**What the queries send.** These stop at the server's reply, so drawing it is only tested.
-- An election has every candidate on its ballot, with the words that they have left and the number
-  of questions that they've answered and skipped. A question lists just those who did each.
-- A question is sent with its saved wording and any first wording, or with neither if it's removed.
-  The desk's copy of those is only tested.
-- A question's page has every answer to it. Wherever that page or a candidate's has an answer, it
-  has its saved text and author, all of its own free replies, and no others. A post that's taken
-  down has the reason and its length in place of its text.
-- The kept text of a deleted answer can be read for its author, a rival with a right of reply to it,
-  or an officer who didn't stand in that election, and for nobody else. An appeal can be read for
-  just its maker and such an officer.
-- The text of a taken-down post can be read for its author, such an officer or, if it's an answer, a
-  rival with a right of reply to it, and for nobody else.
-- A report's note, and the reason for dismissing it, can be read only for its reporter and such an
-  officer. Anyone else gets an empty desk and a count of 0. That no other reply gives away that a
-  report exists is only tested.
+### Answering a reworded question
+An answer to a reworded question is accepted only if it's sent along with the current wording. That
+the page sends the wording that it showed, and warns the candidate of a change, is only tested.
 
-The proofs trust Stet's store to make one change at a time, and to find the rows that it holds. They
-cover the calls that return, and the changes that this version makes. Of older data, a start tests
-only that the words spent add up, and that each answer's question is in its election.
+### Words and names
+- A text costs its number of words, or one word for each full ten characters if that's more.
+  A capital after a small letter starts a new word. Punctuation separates words too, except inside a
+  number or a contraction that NOTES.md lists.
+- Once a text is split into words, a rival is found wherever those words match one of their names,
+  unless that's inside a longer name. Their whole name and their nicknames are always looked for.
+  A one-word name that's on a fixed list of everyday words needs its capital.
+
+**It isn't proved that this agrees with a reader.** These are only tested: which characters are
+letters, capitals, emoji or punctuation; splitting a name or a hashtag into parts; ignoring case,
+accents and fancy letters; where a name ends; telling Don from "Don't"; and which words are everyday
+ones. REVIEWS.md has cases that go wrong. For example, "#StopDeShawn" doesn't name DeShawn, and
+"the" names a candidate called Thế.
+
+### What the server sends
+How the page draws these is only tested.
+- An election comes with every candidate on its ballot, their words left, and how many questions
+  they've answered and skipped.
+- A question comes with just who has answered it and who has skipped it. It has its saved wording
+  and any first wording, or neither if it's removed. The desk's copy of those is only tested.
+- A question's page has every answer to it. There and on a candidate's page, an answer has its saved
+  text and author, and all of its own free replies and no others. A post that's taken down has the
+  reason and its length in place of its text.
+
+### Who can read what
+Nobody can read these texts but the people who are listed.
+- A deleted or taken-down answer: its author, the officers, and rivals with a right of reply to it.
+- A taken-down reply: its author and the officers.
+- An appeal: the candidate who made it, and the officers.
+- A report's note, and the reason for dismissing it: its reporter and the officers. Anyone who isn't
+  an officer gets an empty desk.
+
+That nobody else can even tell that a report or an appeal exists is only tested.
+
+### Where the proofs stop
+They trust Stet's store to make one change at a time, and to find the rows that it holds. They cover
+the calls that return, and the changes that this version makes. For data that an older version
+saved, the server checks just two things as it starts: that the words spent add up, and that each
+answer's question is in its election.
 
 ## What's checked as it runs
 That no candidate is made an officer before their election is over for them is tested on every
@@ -118,7 +141,7 @@ change. It's proved only for `people.set_role`.
 ## What's only tested
 `stet test --scripts` runs these.
 
-- That ordinary writing costs what a reader would expect, and names whom a reader would expect.
+- That samples of ordinary writing cost what a reader would expect, and name whom they'd expect.
 - That whatever is fair is accepted, by generated campaigns against a plain model. That also checks
   the order of answers, the counts of free replies, that a candidate's page leaves nothing out, what
   the desk lists and in what order, and what each reporter is shown.
@@ -132,6 +155,8 @@ change. It's proved only for `people.set_role`.
 - That candidates are emailed about a free reply, a moved closing time or a ruling on their post,
   and that just an election's officers are emailed about its reports and appeals.
 - The limits on questions and appeals.
+- That the list of questions leaves none out, its search, orders and counts of backers, and that the
+  officers' record is sent as it's saved.
 - That a disabled account isn't put on a ballot.
 - That older data opens with its prices, deadlines and reports, on samples in src/old_data/,
   src/before_reports/ and src/before_rewording/.
