@@ -102,6 +102,20 @@ test "a name that's an everyday word needs its capital, unless it's given in ful
   expect named("Priya'took'it") == "priya"
 }
 
+test "a name that's one of the commonest words needs its capital too" {
+  (name, text, attack) = each(
+    ("Nguyễn Thế Anh", "I will cut the rent", "Thế lies"),
+    ("Trần Mỹ Linh", "Read my plan", "Mỹ lies"),
+    ("Wei You", "I hear you", "You lies"),
+    ("Aung Than", "Less than that", "Than lies"),
+    ("Kim Soon-ja", "Very soon", "Soon lies"),
+    ("Dean Cole", "Ask the dean", "Dean lies"),
+    ("Re-Open Nominations", "We're open", "Vote Open"),
+    ("Re-Open Nominations", "WE'RE HERE", "Vote Re"),
+  )
+  expect not is_named_by(text, name) and is_named_by(attack, name)
+}
+
 test "an apostrophe after a name doesn't hide it" {
   expect named(each("Priya't", "Raman’t pay", "Priyaʼs plan")) == "priya"
   expect named(each("Don’t wait", "DON'T", "Donʼt")) == "" and named("Don'took'it") == "don"

@@ -1,0 +1,46 @@
+// Opens data that was saved before the commonest words needed a capital, or a part of a name could
+// be struck out. A scene on that version wrote the files in before_strikes/.
+//
+// President is open, and its ballot is " Zed Zulu", Ada Diaz with U+202E at the end, Ann Abara and
+// Nguyễn Thế Anh, in that order. Sue asked "Why is Bo live on stage?", with U+202E before "live".
+// Ann answered "I will cut the rent", which gave Thế Anh a reply. Welfare hasn't opened, and its
+// ballot is " Zed Zulu", Ann Abara and Nguyễn Thế Anh.
+import server/scenarios { start, write_file }
+import ./account { signed_in }
+import ./answers
+import ./campaign { filler, march, wait_until }
+import ./elections { Overview }
+import ./main { play }
+import ./questions { Filter }
+import ./replies
+import ./threads
+
+with scenarios
+
+const files = embed "before_strikes/"
+
+// Returns President and Welfare.
+fn upgraded() -> (Overview, Overview) {
+  wait_until(march(2))
+  for (name, contents) in files { write_file("old/{name}", contents) }
+  start(["DATA=old"])
+  [president, welfare] =
+    signed_in("admin").send(Server.elections.list()) else panic("there are two")
+  (president, welfare)
+}
+
+test "a reply that a common word once gave can still be used, and that word gives no more" {
+  play(() => {
+    (id, sue, anh) = (upgraded().0.id, signed_in("sue"), signed_in("anh"))
+    first = sue.send(Server.questions.list(id, Filter {})).questions[0].id
+    answer = sue.send(Server.threads.one(id, first)).answers[0]
+    expect answer.post.text == "I will cut the rent" and answer.post.words == 5
+    expect anh.send(Server.replies.post(answer.id, filler(6))) fails e
+      and e.message.contains("had only 5")
+    anh.send(Server.replies.post(answer.id, filler(5)))
+
+    second = sue.send(Server.questions.ask(id, "Rent?", true))
+    _ = signed_in("ann").send(Server.answers.post(second, "I will cut the rent"))
+    expect sue.send(Server.threads.one(id, second)).answers[0].rights.is_empty()
+  })
+}
