@@ -221,3 +221,36 @@ test "mentions never overlap" (pieces: List<Piece>) {
     last_end = mention.end
   }
 }
+
+// This was written without looking at the list of everyday words.
+const ordinary_writing = """
+  I will cut the rent, and I'm not going to stop until we've done it. You told me that you can't
+  pay for your food or your room, so here is my plan. We're going to open the library all night,
+  and we'll put on a late bus home from town. If they say no, I'd ask the dean why, and then ask
+  again. It's our money, isn't it? They have had more than enough time to do something about this.
+  Some of us work long hours, and many never get to see a doctor when they need one. She said that
+  her course was too big, and he said his had been the same since last year. How could anyone think
+  that these things are fair? There should be a new way for people to make their voice heard, both
+  in class and out of it. Give me a chance, because I know what students want and who to call. Very
+  soon after the vote, each hall would have its own place to meet, talk, read or just sit down with
+  friends. Let them come and tell us which part of life matters most. Nothing good ever came from
+  those who only look back, so take a few days, find out where we all stand, and help me win. Yes,
+  I may be young, but I am also ready to lead, and I really do mean every word. Thank you.
+  """
+
+test "no word of ordinary writing names a candidate who has it in their name, without a capital" {
+  text = ordinary_writing.lower_ascii()
+  mistaken = words.runs(text)
+    .map(run => Text(run.of(text)))
+    .filter(word => { is_named_by(text, "{word.upper_ascii()} Raman") })
+  expect Set.of(mistaken) == Set()
+}
+
+test "the ending of a contraction is never a name, even in capitals" {
+  for ending in ["re", "ll", "ve"] {
+    for apostrophe in "'‘’`´ʼʻ".chars {
+      text = "WE{apostrophe}{each("", "\u{200b}")}{ending.upper_ascii()} HERE"
+      expect not is_named_by(text, "{ending} Raman")
+    }
+  }
+}
