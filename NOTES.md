@@ -1,10 +1,7 @@
 # Notes
 
 ## Open questions
-- **May a candidate reword a question that they asked earlier, in another election?** The ticket
-  lets any student reword their own. But a rewording can be a whole new text, so it would give a
-  candidate the free words that rule 13 forbids. Today it's refused until their election is over
-  for them. They can still withdraw the question.
+None.
 
 ## Rules that must always hold
 1. Every candidate in an election has the same allowance of words.
@@ -79,10 +76,12 @@
 - The spaces around a post aren't saved, and a line with no word in it isn't drawn as a paragraph.
   The invisible characters that change a text's direction have no effect in one.
 - A rival is named by their name on the ballot, any part of it, or a nickname that the officer has
-  listed. Case, accents and fancy letters don't matter, but an everyday word, such as Will or Green,
+  listed. Case, accents and fancy letters don't matter, but an everyday word, such as Will or Thế,
   needs its capital when it stands alone. A name that two rivals share names both. A name doesn't
   count inside a longer one, so "Sam Lee" doesn't also name Sam Okafor. Of two names that only
   overlap, both count. A stop, a dash, a bracket or a new line ends a name.
+- The everyday words are about a thousand of the commonest in English and on a campus, and are listed
+  in share/everyday_names.stet. The ending of a contraction, as in "WE'RE", is never a name.
 - A name also counts where it's run into other words, if a capital, a digit or a change of script
   sets it off, as in "#StopPriya". "McDonald" doesn't name Donald.
 - A disguised name gives no reply by itself, and is for the officer, on appeal. That goes for

@@ -188,10 +188,11 @@ data Token {
   has_capital: Bool,
   follows_pause: Bool,
   is_negated: Bool,  // as "Don" is in "Don't"
+  is_ending: Bool,   // as "re" is in "We're"
 }
 
 fn Token.could_be_name(self) -> Bool {
-  not @is_negated and (@has_capital or not everyday_names.all.has(@key))
+  not @is_negated and not @is_ending and (@has_capital or not everyday_names.all.has(@key))
 }
 
 fn tokenize(text: Str) -> List<Token> {
@@ -249,12 +250,14 @@ fn tokens_at(spans: [words.Span], text: Str) -> List<Token> {
   for span in spans {
     (letters, rest) = (plain_letters(span.of(text)), text[span.end..])
     gap = text[(tokens.last()?.span.end else 0)..span.start]
+    key = text_search.fold(letters)
     tokens.push(Token {
       span,
-      key: text_search.fold(letters),
+      key,
       has_capital: letters.chars.any(unicode.is_upper),
       follows_pause: is_pause(gap),
       is_negated: is_negation(letters, rest),
+      is_ending: not tokens.is_empty() and words.endings.has(key) and is_apostrophe(gap),
     })
   }
 
@@ -272,6 +275,12 @@ fn can_be_inside_a_name(c: Char) -> Bool {
     :modifier_letter | :modifier_symbol => true  // These are typed for an apostrophe.
     else => unicode.is_default_ignorable(c) or "\t'\"*_#@·・".contains("{c}")
   }
+}
+
+// Whether it's an apostrophe, or one of the signs that are typed for that.
+fn is_apostrophe(gap: Str) -> Bool {
+  [c] = gap.chars.list().filter(it => not unicode.is_default_ignorable(it)) else return false
+  c is '\'' | '‘' | '’' or unicode.category(c) is :modifier_letter | :modifier_symbol
 }
 
 // Reads 𝐏𝐫𝐢𝐲𝐚 as Priya. A mark stays only if it's of the word's own script, as Hindi's vowels are.
@@ -337,6 +346,7 @@ spec fn stands_at(alias: Alias, text: [Token], at: Int) -> Bool {
     })
     and (size > 1
       or not (text[at].is_negated
+        or text[at].is_ending
         or (everyday_names.all.has(text[at].key) and not text[at].has_capital)))
 }
 

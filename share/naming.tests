@@ -247,9 +247,10 @@ test "no word of ordinary writing names a candidate who has it in their name, wi
 }
 
 test "the ending of a contraction is never a name, even in capitals" {
+  unseen = each("", "\u{200b}")
   for ending in ["re", "ll", "ve"] {
     for apostrophe in "'‘’`´ʼʻ".chars {
-      text = "WE{apostrophe}{each("", "\u{200b}")}{ending.upper_ascii()} HERE"
+      text = "WE{apostrophe}{unseen}{ending.upper_ascii()} HERE"
       expect not is_named_by(text, "{ending} Raman")
     }
   }

@@ -52,7 +52,7 @@ fn count_as_written(text: Str, found: [Span]) -> Size {
 }
 
 // An apostrophe joins only these to a word, or it would do as a space that costs nothing.
-const endings: List<Text> = ["d", "ll", "m", "re", "s", "t", "ve"]
+pub const endings: List<Text> = ["d", "ll", "m", "re", "s", "t", "ve"]
 const beginnings: List<Text> = ["c", "d", "j", "l", "m", "n", "o", "y"]
 
 // "don't", "o'clock", "1,500" and "9:30" each have two runs, but are one word.
