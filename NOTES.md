@@ -42,6 +42,8 @@ None.
 27. Only its asker rewords a question, once at most, and never after a candidate has answered it.
 28. Nobody pays for an answer to wording that they weren't shown.
 29. Rewording changes nothing but the wording.
+30. No strike stops a rival's whole name or nickname from earning them a reply.
+31. What counts as naming a candidate is fixed once the campaign opens.
 
 ## Who may see and do what
 - **A visitor** can only sign in or join. Anyone who confirms an email address may join.
@@ -51,9 +53,10 @@ None.
 - **A candidate** is a student whom an officer has put on a ballot. In that election they answer,
   reply, delete their own words and appeal for a reply, but don't ask or back questions. In the
   others they can still back questions, and withdraw one that they asked earlier.
-- **An election officer** sets up elections and their ballots, opens them, moves the closing time,
-  grants free replies, declines appeals, removes questions, dismisses reports, and takes down and
-  puts back answers and replies. They can invite students, and disable those who aren't standing.
+- **An election officer** sets up elections and their ballots, strikes out parts of names, opens
+  campaigns, moves the closing time, grants free replies, declines appeals, removes questions,
+  dismisses reports, and takes down and puts back answers and replies. They can invite students, and
+  disable those who aren't standing.
 - **An admin** is an officer who can also give roles.
 - **A deleted answer's text** is shown only to its author, the officers, and the rivals who have a
   right of reply to it.
@@ -82,6 +85,13 @@ None.
   overlap, both count. A stop, a dash, a bracket or a new line ends a name.
 - The everyday words are about a thousand of the commonest in English and on a campus, and are listed
   in share/everyday_names.stet. The ending of a contraction, as in "WE'RE", is never a name.
+- Until the campaign opens, an officer can strike out any part of a candidate's name, or restore it.
+  A struck part doesn't name that candidate by itself, even with a capital. Their whole name, other
+  parts and nicknames still do, even if one is the same word, and they can still appeal. A rival who
+  shares that part is still named by it. The name is shown unchanged, and the desk shows what counts.
+- Strikes are part of the ballot, so a new one stops an officer who is about to open the campaign.
+  Parts that differ only in case, accents or a period, as "Jr." and "Jr" do, are struck together. An
+  initial names nobody by itself, so it can't be struck.
 - A name also counts where it's run into other words, if a capital, a digit or a change of script
   sets it off, as in "#StopPriya". "McDonald" doesn't name Donald.
 - A disguised name gives no reply by itself, and is for the officer, on appeal. That goes for
