@@ -5,8 +5,9 @@ import unicode
 import ./everyday_names
 import ./words
 
-// Someone on a ballot. `nicknames` are separated by commas.
-pub data Nameable { id: Text, name: Text, nicknames: Text = "" }
+// Someone on a ballot. `nicknames` are separated by commas, and `struck` has the parts of their
+// name that an officer has struck out.
+pub data Nameable { id: Text, name: Text, nicknames: Text = "", struck: List<Text> = [] }
 
 // A place in a text, in bytes, and the candidates whom it could mean.
 pub data Mention { start: Size, end: Size, candidate_ids: List<Text> }
@@ -92,18 +93,31 @@ fn find(aliases: [Alias], tokens: [Token]) -> List<Mention> {
   found
 }
 
-// Every way of naming a candidate: their whole name, each part that isn't an initial, and their
-// nicknames.
+// Every way of naming a candidate: their whole name, each part that isn't an initial or struck out,
+// and their nicknames.
 pub fn names_of(candidate: Nameable) -> List<Text> {
+  // Whatever is struck out, their whole name and their nicknames stay.
   claim result.has(candidate.name)
-  claim every part in parts_of(candidate.name) { is_initial(part) or result.has(part) }
   claim every nickname in candidate.nicknames.split(',').list() {
     nickname.is_blank() or result.has(nickname.trim())
   }
 
+  claim every part in parts_of(candidate.name) {
+    is_initial(part) or is_among(part, candidate.struck) or result.has(part)
+  }
+
+  // A part that's struck out is here only if it's one of those too.
+  claim every name in result {
+    not is_among(name, candidate.struck)
+      or name == candidate.name
+      or any nickname in candidate.nicknames.split(',').list() { name == nickname.trim() }
+  }
+
   var found: List<Text> = [candidate.name]
   for part in parts_of(candidate.name) {
-    if not is_initial(part) and not found.has(part) { found.push(part) }
+    if not is_initial(part) and not is_among(part, candidate.struck) and not found.has(part) {
+      found.push(part)
+    }
   }
 
   for nickname in candidate.nicknames.split(',') {
@@ -112,6 +126,21 @@ pub fn names_of(candidate: Nameable) -> List<Text> {
 
   found
 }
+
+// The parts that an officer can strike out. Of those that read the same, this has just the first.
+pub fn strikable_parts(name: Str) -> List<Text> {
+  var found = List<Text>()
+  for part in parts_of(name) {
+    if not is_initial(part) and not is_among(part, found) { found.push(part) }
+  }
+
+  found
+}
+
+// Striking out "Jr." would do nothing if it left "Jr", which is found in all the same places.
+fn is_among(part: Str, parts: [Text]) -> Bool { parts.any(it => keys_of(it) == keys_of(part)) }
+
+fn keys_of(part: Str) -> List<Text> { tokenize(part).map(token => token.key) }
 
 // A period may be inside a part or between two, so this has both "A.J." and the Smith of "J.Smith".
 fn parts_of(name: Str) -> List<Str> {
@@ -143,7 +172,7 @@ fn has_own_part(name: Str, other: Str) -> Bool {
 }
 
 fn keys_of_parts(name: Str) -> List<List<Text>> {
-  unicode.split_where(name, divides_a_name).map(part => tokenize(part).map(token => token.key))
+  unicode.split_where(name, divides_a_name).map(keys_of)
 }
 
 data Alias { candidate_id: Text, tokens: List<Token> }

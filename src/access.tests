@@ -195,6 +195,7 @@ fn set_up_users(name: Str) -> Customer {
   election_id = admin.send(Server.elections.create(president()))
   runner = nominate(admin, election_id, "runner-{name}", "Runner")
   rival = nominate(admin, election_id, "rival-{name}", "Rival")
+  admin.send(Server.ballot.set_struck(election_id, rival.id, "Rival", true))
   campaign.open(admin, election_id)
   asked = List.filled_by(3, _ => user.send(Server.questions.ask(election_id, "Why?", true)))
   hints = asked.map(id => runner.answer(id, "Because"))

@@ -49,8 +49,8 @@ export mutation add(
   if election.has_candidate(student_id) { fail calls.invalid("They're already on the ballot.") }
 
   ballot_name = name else db.names.get(student_id) else fail calls.invalid("Enter their name.")
-  namesake = election.ballot.first_where(it => not naming.can_tell_apart(ballot_name, it.name))
-  if namesake is some(other) {
+  if election.ballot.first_where(it => not naming.can_tell_apart(ballot_name, it.name))
+      is some(other) {
     fail calls.invalid(
       "That name can't be told apart from {other.name}. Each needs a part that the other lacks, such as an initial."
     )
@@ -70,6 +70,28 @@ export mutation remove(
 ) {
   var election = access.election_to_prepare(db, tx.user_id, election_id)
   election.ballot.retain(candidate => candidate.id != candidate_id)
+  db.elections.put(election_id, election)
+}
+
+// Strikes out a part of a candidate's name, or restores it. It's for a part that would give them
+// free replies by accident, as "Law" would in "Alex Smith (Law)".
+export mutation set_struck(
+  _: Staff,
+  edit db: State,
+  edit tx: Tx,
+  election_id: Text,
+  candidate_id: Text,
+  part: Text,
+  is_struck: Bool,
+) {
+  var election = access.election_to_prepare(db, tx.user_id, election_id)
+  at = election.ballot.find_where(it => it.id == candidate_id)
+    else fail calls.invalid("They aren't on the ballot.")
+  edit candidate = election.ballot[at]
+  parts = naming.strikable_parts(candidate.name)
+  if not parts.has(part) { fail calls.invalid("That isn't a part of their name.") }
+  candidate.struck =
+    parts.filter(it => if it == part { is_struck } else { candidate.struck.has(it) })
   db.elections.put(election_id, election)
 }
 

@@ -29,6 +29,13 @@ fn upgraded() -> (Overview, Overview) {
   (president, welfare)
 }
 
+test "nothing is struck out on an older ballot" {
+  play(() => {
+    (president, welfare) = upgraded()
+    expect (president.ballot + welfare.ballot).map(it => it.struck.size) == List.filled(7, 0)
+  })
+}
+
 test "a reply that a common word once gave can still be used, and that word gives no more" {
   play(() => {
     (id, sue, anh) = (upgraded().0.id, signed_in("sue"), signed_in("anh"))

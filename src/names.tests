@@ -1,14 +1,17 @@
 // Whom an answer names, from the warning before it's posted to the replies that it gives.
+import tasks
 import test_tabs { css }
-import server/scenarios { TestClient, checkpoint }
+import server/scenarios { TestClient, checkpoint, kill, start }
 import ./account { joined, signed_in }
 import ./answers
+import ./appeals
 import ./ballot
-import ./campaign { Runner, mails_to, president }
+import ./campaign { Runner, mails_to, president, terms }
 import ./elections
 import ./main { play }
 import ./people { id_of }
 import ./questions { Filter }
+import ./replies
 import ./threads
 
 with scenarios
@@ -89,5 +92,108 @@ test "the commonest words name nobody without a capital" with test_tabs {
     expect race.named_by(ann, "wei you is wrong") == ["Wei You"]
     expect race.named_by(ann, "priya lies") == ["Priya Raman"]
     expect race.named_by(ann, "The rent is too high") == [anh]
+  })
+}
+
+// ## Strikes
+
+fn Contest.strike(self, name: Str, part: Str, is_struck: Bool = true) {
+  @officer.send(Server.ballot.set_struck(@id, @runner(name).id, part, is_struck))
+}
+
+fn Contest.struck(self) -> List<Text> {
+  @officer.send(Server.elections.one(@id)).ballot.flat_map(it => it.struck)
+}
+
+test "a struck part names nobody by itself, even after a restart" with test_tabs {
+  is_restarted = each(false, true)
+  play(() => {
+    (race, reopen) = (contest_of(wordy_ballot), "Re-Open Nominations")
+    race.strike(anh, "Thế")
+    race.strike("Wei You", "You")
+    for part in ["Re", "Open", "Nominations"] { race.strike(reopen, part) }
+    race.strike("Alex Smith (Law)", "Law")
+    for is_struck in [true, false] { race.strike("Priya Raman", "Priya", is_struck) }
+    race.open()
+    if is_restarted {
+      kill()
+      start([])
+    }
+
+    for text in [
+      "The rent is too high",
+      "You deserve better",
+      "Open the library",
+      "The Law school needs lockers.",
+    ] {
+      expect race.named_by(ann, text) == []
+    }
+
+    expect race.named_by(ann, "Nguyen The Anh lies") == [anh]
+    expect race.named_by(ann, "anh lies") == [anh]
+    expect race.named_by(ann, "Re-Open Nominations is a waste") == [reopen]
+    expect race.named_by(ann, "Smith lies") == ["Alex Smith (Law)"]
+    expect race.named_by(ann, "priya lies") == ["Priya Raman"]
+
+    expect race.named_by(ann, "Thế lies") == []
+    newest =
+      race.officer.send(Server.questions.list(race.id, Filter { order: :newest })).questions[0]
+    attack = race.officer.send(Server.threads.one(race.id, newest.id)).answers[0].id
+    race.runner(anh).client.send(Server.appeals.make(attack, "That's me"))
+    race.officer.send(Server.replies.grant(attack, race.runner(anh).id, "It's clear who is meant."))
+    race.runner(anh).reply(attack, "I don't")
+  })
+}
+
+test "only an officer strikes out a part or restores it, and only until the campaign opens" {
+  play(() => {
+    race = contest_of([ann, anh])
+    race.strike(anh, "Thế")
+    for outsider in [joined("sue"), race.runner(ann).client, race.runner(anh).client] {
+      for (part, is_struck) in [("Anh", true), ("Thế", false)] {
+        striking = Server.ballot.set_struck(race.id, race.runner(anh).id, part, is_struck)
+        expect outsider.send(striking) fails e and e.kind is :forbidden
+      }
+    }
+
+    race.open()
+    expect race.strike(anh, "Anh") fails e and e.message.contains("now fixed")
+    expect race.strike(anh, "Thế", is_struck: false) fails e and e.message.contains("now fixed")
+    expect race.struck() == ["Thế"]
+  })
+}
+
+test "only a part of a candidate's own name can be struck out, and doing it twice is harmless" {
+  play(() => {
+    race = contest_of([ann, "Bo J. Berg: Bobo"])
+    for part in ["", "Ann", "Bobo", "Bo J. Berg", "J."] {
+      expect race.strike("Bo J. Berg", part) fails e and e.message.contains("isn't a part")
+    }
+
+    for part in ["Abara", "Ann", "Abara"] { race.strike(ann, part) }
+    expect race.struck() == ["Ann", "Abara"]
+    race.officer.send(Server.ballot.remove(race.id, race.runner(ann).id))
+    expect race.strike(ann, "Ann") fails e and e.message.contains("aren't on the ballot")
+  })
+}
+
+test "two strikes at once are both kept, and a campaign never opens on one that wasn't seen" {
+  play(() => {
+    race = contest_of([anh])
+    (id, seen) = (race.runner(anh).id, terms(race.officer, race.id))
+    statuses = simulate(only: [], () => tasks.map_index(3, i => {
+      if i == 0 {
+        return race.officer.post_call(Server.ballot.open(race.id, seen)).status()
+      }
+
+      race.officer.post_call(Server.ballot.set_struck(race.id, id, ["Thế", "Anh"][i - 1], true))
+        .status()
+    }))
+
+    if statuses[0] == 200 {
+      expect statuses == [200, 403, 403] and race.struck() == []
+    } else {
+      expect statuses == [400, 200, 200] and race.struck() == ["Thế", "Anh"]
+    }
   })
 }

@@ -16,8 +16,8 @@ pub type About = Text where it.char_count() <= 300, "Keep the description to 300
 pub type Allowance = Int where 1 <= it <= 100_000, "Choose from 1 to 100,000 words."
 pub type Nicknames = Text where it.char_count() <= 200, "Keep the nicknames to 200 characters."
 
-// `id` is their account's.
-pub data Candidate { id: Text, name: UserName, nicknames: Nicknames }
+// `id` is their account's. `struck` has the parts of their name that don't name them by themselves.
+pub data Candidate { id: Text, name: UserName, nicknames: Nicknames, struck: List<Text> = [] }
 
 // The allowance is saved here and not for each candidate, so it can't differ between them.
 pub data Election {
@@ -43,9 +43,10 @@ pub fn Election.nameables(self) -> List<Nameable> {
     result[at].id == candidate.id
       and result[at].name == candidate.name
       and result[at].nicknames == candidate.nicknames
+      and result[at].struck == candidate.struck
   }
 
-  @ballot.map(it => Nameable { id: it.id, name: it.name, nicknames: it.nicknames })
+  @ballot.map(it => Nameable { id: it.id, name: it.name, nicknames: it.nicknames, struck: it.struck })
 }
 
 // In `last_replies`, answers have closed but free replies haven't, so that an attack in the last

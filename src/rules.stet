@@ -61,12 +61,14 @@ pub fn Change.gives_notice_of_closing(self) -> Bool {
   })
 }
 
-// Otherwise writing one candidate's name could mean another, who wouldn't get their reply.
+// Otherwise writing one candidate's name could mean another, who wouldn't get their reply. An older
+// version may have saved such names, and those stay.
 pub fn Change.keeps_namesakes_apart(self) -> Bool {
   @after.elections.all_changes(@before.elections, (_, old_row, new_row) => {
     election = new_row else return true
     election.ballot.all(candidate => {
-      old_row?.ballot.has(candidate) == true or election.ballot.all(other => {
+      is_old = old_row?.ballot.any(it => it.id == candidate.id and it.name == candidate.name)
+      is_old == true or election.ballot.all(other => {
         other.id == candidate.id or naming.can_tell_apart(candidate.name, other.name)
       })
     })

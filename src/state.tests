@@ -145,6 +145,20 @@ test "the terms are fixed once the campaign opens" {
     .contains(rule)
 }
 
+fn strike_first(edit db: State, election_id: Str) {
+  _ = db.elections.update(election_id, it => it.ballot[0].struck.push("Ann"))
+}
+
+test "a part of a name is struck out only by an officer, before the campaign opens" {
+  // An older ballot may have names that can't be told apart.
+  var before = sample_state()
+  for name in ["Ann Lee", "Ann J. Lee"] { nominate(edit before, "next", name) }
+  expect broken_from(before, "olive", :officer, noon, db => strike_first(edit db, "next")) == ""
+  expect broken_from(before, "sue", :student, noon, db => strike_first(edit db, "next"))
+    .contains("only an officer runs")
+  expect broken_by_officer(db => strike_first(edit db, "president")).contains("terms are fixed")
+}
+
 test "a campaign is cut short only with a day's notice" {
   (was, to, is_fair) =
     each((99h, 24h, true), (99h, 24h - 1ms, false), (2h, 1h, false), (2h, 3h, true))
