@@ -16,7 +16,8 @@ it. It starts with no settings too, but then nobody can set up an election.
 
 1. Have the candidates create their accounts.
 2. Sign in as the admin, who is also an officer, and choose **New election**.
-3. Draw up the ballot at the **Officer's desk**, and open the campaign.
+3. Draw up the ballot at the **Officer's desk**, strike out any part of a name that rivals would
+   write by accident, and open the campaign.
 
 Admins appoint more officers under **People**, and can demote or disable each other.
 
@@ -24,6 +25,10 @@ Admins appoint more officers under **People**, and can demote or disable each ot
 - **Words that are run together with no capital after a small letter** are charged only by their
   length, at a word for each full ten characters. So "wewillcuttherentandfixthegym" costs 2 and not
   9, and the same goes for all capitals, or a digit between the words.
+- **An ordinary word can name a rival,** if it's part of their name and has a capital, or isn't among
+  the thousand or so commonest. So "The rent is too high" names Nguyễn Thế Anh, and "The Law school"
+  names Alex Smith (Law). An officer prevents that by striking out the part, but only until the
+  campaign opens. A name of one word, or a nickname, counts whatever is struck out.
 - **A disguised name,** as in "#stoppriya", isn't found, and is for the officer to rule on.
 - **A candidate could use a second account** to ask questions for free, even under a rival's name,
   since anyone who confirms an email address may join. To prevent that, a union sets

@@ -1,7 +1,7 @@
 // Whom an answer names, from the warning before it's posted to the replies that it gives.
 import tasks
 import test_tabs { css }
-import server/scenarios { TestClient, checkpoint, kill, start }
+import server/scenarios { TestClient, checkpoint, kill, start, wait }
 import ./account { joined, signed_in }
 import ./answers
 import ./appeals
@@ -9,7 +9,7 @@ import ./ballot
 import ./campaign { Runner, mails_to, president, terms }
 import ./elections
 import ./main { play }
-import ./people { id_of }
+import ./people { id_of, invited }
 import ./questions { Filter }
 import ./replies
 import ./threads
@@ -195,5 +195,47 @@ test "two strikes at once are both kept, and a campaign never opens on one that 
     } else {
       expect statuses == [400, 200, 200] and race.struck() == ["Thế", "Anh"]
     }
+  })
+}
+
+test "an officer strikes out parts at the desk, which shows what counts" with test_tabs {
+  play(() => {
+    race = contest_of(["{anh}: Tony", "Priya Raman"])
+    desk = race.officer.open_tab("/elections/{race.id}/office")
+    desk.click("Strike out Thế in {anh}")
+    desk.click("Strike out Priya in Priya Raman")
+    expect desk.is_visible("Counts as naming them: Priya Raman, Raman")
+    desk.click("Restore Priya in Priya Raman")
+    desk.click("Open the campaign")
+    desk.click("Open it")
+    expect desk.texts(css(".ballot strong")) == [anh, "Priya Raman"]
+    expect desk.texts(css(".ballot small")) == [
+      "Counts as naming them: {anh}, Nguyễn, Anh, Tony",
+      "Struck out: Thế",
+      "Counts as naming them: Priya Raman, Priya, Raman",
+    ]
+    expect desk.count(css(".ballot button")) == 0
+
+    voter = joined("sue").open_tab("/elections/{race.id}", browser: "phone")
+    expect voter.texts(css(".standings strong")) == [anh, "Priya Raman"]
+    voter.click("How it works")
+    expect voter.screen().contains("an officer can strike out any part of a candidate's name")
+  })
+}
+
+test "a strike stops another officer who is being asked to open the campaign" with test_tabs {
+  play(() => {
+    race = contest_of([ann, anh])
+    olive = invited("olive", :officer).0.open_tab("/elections/{race.id}/office")
+    olive.click("Open the campaign")
+    race.strike(anh, "Thế")
+    wait(each(0s, 5s))  // Her page may or may not have heard of it.
+    olive.click("Open it")
+    expect race.officer.send(Server.elections.one(race.id)).phase is :preparing
+    expect olive.is_visible("Struck out: Thế")
+
+    olive.click("Open the campaign")
+    olive.click("Open it")
+    expect race.officer.send(Server.elections.one(race.id)).phase is :campaigning
   })
 }

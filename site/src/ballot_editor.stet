@@ -2,7 +2,7 @@
 import calls
 import widgets/combobox
 import widgets/dialog
-import ../../share/naming
+import ../../share/naming { Nameable }
 import ../../src/ballot { Terms }
 import ../../src/elections { Overview }
 import ./layout { Field }
@@ -16,6 +16,10 @@ pub view BallotEditor(election: Overview) {
       <p class="muted">
         "Nobody is standing yet. Candidates join as students, and you add them here."
       </p>
+    } else if @is_preparing {
+      <p class="muted">
+        "Strike out any part of a name that rivals would write by accident, such as Law or The. It then doesn't name that candidate by itself, but their whole name and nicknames still do."
+      </p>
     }
     <ul class="list ballot">
       for candidate in election.ballot key candidate.id {
@@ -23,6 +27,10 @@ pub view BallotEditor(election: Overview) {
           <div>
             <strong>{candidate.name}</strong>
             <small>"Counts as naming them: {naming.names_of(candidate).join(", ")}"</small>
+            if not candidate.struck.is_empty() {
+              <small>"Struck out: {candidate.struck.join(", ")}"</small>
+            }
+            if @is_preparing { <StrikeButtons election_id={election.id} candidate={candidate}/> }
           </div>
           if @is_preparing {
             <button
@@ -39,6 +47,22 @@ pub view BallotEditor(election: Overview) {
     if @is_preparing { <NominationForm election_id={election.id}/> }
   </section>
   if @is_preparing { <OpeningCard election={election}/> }
+}
+
+view StrikeButtons(election_id: Text, candidate: Nameable) {
+  <div class="row strikes">
+    for part in naming.strikable_parts(candidate.name) key part {
+      is_struck = candidate.struck.has(part)
+      label = if is_struck { "Restore {part}" } else { "Strike out {part}" }
+      <button
+        class="small"
+        aria-label="{label} in {candidate.name}"
+        on.click={await Server.ballot.set_struck(election_id, candidate.id, part, not is_struck)}
+      >
+        {label}
+      </button>
+    }
+  </div>
 }
 
 view NominationForm(election_id: Text) {

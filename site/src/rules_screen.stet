@@ -24,6 +24,9 @@ view RulesScreen() at "/rules" in Shell {
       <p>
         "Naming a rival gives them one free reply, no longer than the answer and shown directly beneath it. They keep it if the answer is deleted or taken down, and have until a day after answers close. A reply never earns another."
       </p>
+      <p>
+        "A name can also be an ordinary word, as Law is. Until the campaign opens, an officer can strike out any part of a candidate's name, so that it doesn't name them by itself. Their whole name, other parts and nicknames still do, and they can still appeal."
+      </p>
     </article>
     <article class="card">
       <Icon name={icons.gavel}/>
