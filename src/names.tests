@@ -6,7 +6,7 @@ import ./account { joined, signed_in }
 import ./answers
 import ./appeals
 import ./ballot
-import ./campaign { Runner, mails_to, president, terms }
+import ./campaign { Runner, filler, mails_to, president, terms }
 import ./elections
 import ./main { play }
 import ./people { id_of, invited }
@@ -64,6 +64,11 @@ fn Contest.named_by(self, author: Str, text: Str) -> List<Text> {
   named
 }
 
+fn Contest.newest_answer(self) -> Text {
+  listed = @officer.send(Server.questions.list(@id, Filter { order: :newest })).questions
+  @officer.send(Server.threads.one(@id, listed[0].id)).answers[0].id
+}
+
 const ann = "Ann Abara"
 const anh = "Nguyễn Thế Anh"
 
@@ -92,6 +97,35 @@ test "the commonest words name nobody without a capital" with test_tabs {
     expect race.named_by(ann, "wei you is wrong") == ["Wei You"]
     expect race.named_by(ann, "priya lies") == ["Priya Raman"]
     expect race.named_by(ann, "The rent is too high") == [anh]
+  })
+}
+
+test "an ending after an apostrophe doesn't tell two Sams apart" with test_tabs {
+  play(() => {
+    race = contest_of([ann, "Sam Singh: Sam S", "Sam Kerr: Sam K"])
+    race.open()
+    expect race.named_by("Sam Singh", "Sam's plan is a joke") == ["Sam Kerr"]
+    attack = race.newest_answer()
+    expect race.runner("Sam Kerr").reply(attack, filler(6)) fails e
+      and e.message.contains("had only 5")
+    race.runner("Sam Kerr").reply(attack, filler(5))
+
+    for text in ["Sam's plan is a joke", "Sam’s plan is a joke", "SAM'S PLAN IS A JOKE"] {
+      expect race.named_by(ann, text) == ["Sam Singh", "Sam Kerr"]
+    }
+
+    for text in ["Sam S is lying", "Sam S's plan is a joke", "Sam Singh's plan is a joke"] {
+      expect race.named_by(ann, text) == ["Sam Singh"]
+    }
+  })
+}
+
+test "a small letter doesn't tell two Sams apart" with test_tabs {
+  play(() => {
+    race = contest_of([ann, "Sam A.", "Sam K."])
+    race.open()
+    expect race.named_by(ann, "Give Sam a calculator") == ["Sam A.", "Sam K."]
+    expect race.named_by(ann, "Sam A. is lying") == ["Sam A."]
   })
 }
 
@@ -136,9 +170,7 @@ test "a struck part names nobody by itself, even after a restart" with test_tabs
     expect race.named_by(ann, "priya lies") == ["Priya Raman"]
 
     expect race.named_by(ann, "Thế lies") == []
-    newest =
-      race.officer.send(Server.questions.list(race.id, Filter { order: :newest })).questions[0]
-    attack = race.officer.send(Server.threads.one(race.id, newest.id)).answers[0].id
+    attack = race.newest_answer()
     race.runner(anh).client.send(Server.appeals.make(attack, "That's me"))
     race.officer.send(Server.replies.grant(attack, race.runner(anh).id, "It's clear who is meant."))
     race.runner(anh).reply(attack, "I don't")
