@@ -188,6 +188,74 @@ test "namesakes can be told apart by an initial each" {
   expect can_tell_apart("王明", each("王小明", "明王"))
 }
 
+// Each has a place for an initial, and is followed by how someone might write it.
+const initialed: List<(Text, Text)> = [
+  ("Sam ?", "Sam ?"), ("Sam ?.", "give sam ? chance"), ("Sam (?)", "Sam ?"), ("Sam-?", "Sam ?"),
+  ("Sam ?", "Sam-?"), ("?. Sam", "Not ? Sam"), ("Sam ?. Lee", "Sam ? Lee"),
+  ("Will ?. Green", "will ?. green"), ("Sam ?", "#StopSam ?"),
+]
+
+// The first two have these initials, and the third has none.
+fn namesakes(pattern: Str, initials: (Str, Str), are_nicknames: Bool) -> List<Nameable> {
+  names: List<Text> = [initials.0, initials.1, "Kerr"].map(it => pattern.replace("?", it))
+  List.filled_by(3, i => if are_nicknames {
+    Nameable { id: "{i}", name: "Rival{i}", nicknames: names[i] }
+  } else {
+    Nameable { id: "{i}", name: names[i] }
+  })
+}
+
+test "a capital initial tells namesakes apart, and no small letter does" {
+  (are_nicknames, is_listed_small) = (each(false, true), each(false, true))
+  for small in "abcdefghijlmnopqrstuvwxyzéжλ".chars {
+    capital = unicode.upper("{small}")
+    for (pattern, text) in initialed {
+      initial = if is_listed_small { "{small}" } else { capital }
+      rivals = namesakes(pattern, (initial, "K"), are_nicknames)
+      expect rivals_named(text.replace("?", "{small}"), "", rivals) == ["0", "1", "2"]
+      expect rivals_named(text.replace("?", capital), "", rivals) == ["0"]
+    }
+  }
+}
+
+test "a name with an ending names just those whom it names without one" {
+  (are_nicknames, unseen) = (each(false, true), each("", "\u{200b}"))
+  for ending in ["s", "d", "m", "t", "S", "D", "M", "T"] {
+    rivals = namesakes("Sam ?", (ending, "K"), are_nicknames)
+    for apostrophe in "'‘’`´ʼʻ".chars {
+      expect rivals_named("SAM{apostrophe}{unseen}{ending} PLAN", "", rivals)
+        == rivals_named("SAM PLAN", "", rivals)
+    }
+  }
+}
+
+test "a small letter leaves a name that's told apart by something else" {
+  rivals = [
+    Nameable { id: "lee", name: "Sam J. Lee" },
+    Nameable { id: "okafor", name: "Sam Okafor" },
+    Nameable { id: "mina", name: "Kim Min-a" },
+    Nameable { id: "minji", name: "Kim Min-ji" },
+    Nameable { id: "pat", name: "Pat O'Brien" },
+    Nameable { id: "brien", name: "Brien Sa'd", nicknames: "B.J." },
+  ]
+  (text, id) = each(
+    ("sam j. lee", "lee"),
+    ("Kim Min-a", "mina"),
+    ("o'brien", "pat"),
+    ("sa'd", "brien"),
+    ("b.j.", "brien"),
+  )
+  expect rivals_named(text, "", rivals) == [id]
+}
+
+test "an everyday word beside an everyday letter isn't a name with an initial" {
+  expect not is_named_by("I want a green campus", "A. Green")
+  expect not is_named_by("What will a student get?", "Will A.")
+  expect not is_named_by("Don't wait", "Don T.")
+  expect is_named_by(each("Give Will a chance", "will A lies"), "Will A.")
+  expect is_named_by("will j lies", "Will J.")
+}
+
 test "naming yourself gives nobody a reply" {
   expect named("Vote Sam Okafor", author_id: "okafor") == ""
   expect named("Vote Priya, not Lee", author_id: "priya") == "lee"
@@ -298,7 +366,7 @@ test "no strike stops a whole name, a nickname or another part" (entrants: [Entr
   for rival in drawn {
     spared = strikable_parts(rival.name).filter(part => not rival.struck.has(part))
     for name in [rival.name, rival.nicknames] + spared {
-      for text in ["{name} lies", "Not {name}!", "#Stop {unicode.upper(name)}2027"] {
+      for text in ["{name} lies", "Not {name}'s plan", "#Stop {unicode.upper(name)}2027"] {
         expect rivals_named(text, "", drawn).has(rival.id)
       }
     }
