@@ -85,6 +85,11 @@ None.
   overlap, both count. A stop, a dash, a bracket or a new line ends a name.
 - The everyday words are about a thousand of the commonest in English and on a campus, and are listed
   in share/everyday_names.stet. The ending of a contraction, as in "WE'RE", is never a name.
+- A small letter, or an ending after an apostrophe, is never the initial that tells two rivals apart.
+  "Sam's" is just Sam. "Sam a" names Sam A. and every other Sam, even one whose Sam is struck out,
+  and "sam j. lee" names Sam J. Lee and any other Sam Lee. A letter that's joined on both in the name
+  and in the text, as in "Min-a" or "o'brien", isn't an initial. An everyday word beside a small "a"
+  or "i" still needs its capital, so "a green campus" doesn't name A. Green.
 - Until the campaign opens, an officer can strike out any part of a candidate's name, or restore it.
   A struck part doesn't name that candidate by itself, even with a capital. Their whole name, other
   parts and nicknames still do, even if one is the same word, and they can still appeal. A rival who

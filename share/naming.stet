@@ -83,7 +83,7 @@ fn find(aliases: [Alias], tokens: [Token]) -> List<Mention> {
       found.push(Mention {
         start: tokens[max(at, covered)].span.start,
         end: tokens[at + longest - 1].span.end,
-        candidate_ids: best.map(alias => alias.candidate_id),
+        candidate_ids: best.flat_map(alias => alias.ids_meant(aliases, tokens, at)),
       })
 
       covered = at + longest
@@ -205,17 +205,44 @@ fn Alias.is_at(self, text: [Token], at: Size) -> Bool {
   for i, token in @tokens {
     if token.key != text[at + i].key { return false }
     if i > 0 and text[at + i].follows_pause and not token.follows_pause { return false }
+    if i > 0 and text[at + i].is_ending and not token.is_ending { return false }
   }
 
-  @tokens.size != 1 or text[at].could_be_name()
+  // "a green campus" is no more A. Green than "green" is.
+  is_one_word = @tokens.size == 1 or (@tokens.size == 2 and @sure_keys(text, at).size < 2)
+  not is_one_word or text[at..at + @tokens.size].any(word => word.could_be_name())
 }
+
+// Its words, apart from any initial that's written here as a small letter. The a of "Min-a" isn't
+// an initial.
+fn Alias.sure_keys(self, text: [Token], at: Size) -> List<Text> {
+  var keys = List<Text>()
+  for i, token in @tokens {
+    word = text[at + i]
+    if not word.is_small_letter or (word.is_joined and token.is_joined) { keys.push(token.key) }
+  }
+
+  keys
+}
+
+// A small letter tells no two rivals apart, so "Sam a" means each Sam, and not just Sam A.
+fn Alias.ids_meant(self, aliases: [Alias], text: [Token], at: Size) -> List<Text> {
+  keys = @sure_keys(text, at)
+  if keys.is_empty() or keys.size == @tokens.size { return [@candidate_id] }
+  namesakes = aliases.filter(other => keys.all(key => other.has_word(key)))
+  [@candidate_id] + namesakes.map(other => other.candidate_id)
+}
+
+fn Alias.has_word(self, key: Str) -> Bool { @tokens.any(token => token.key == key) }
 
 // One word. `key` has no case, style, accents or invisible characters.
 data Token {
   span: words.Span,
   key: Text,
   has_capital: Bool,
+  is_small_letter: Bool,
   follows_pause: Bool,
+  is_joined: Bool,   // to a neighbor, by a hyphen or an apostrophe
   is_negated: Bool,  // as "Don" is in "Don't"
   is_ending: Bool,   // as "re" is in "We're"
 }
@@ -246,7 +273,7 @@ fn read_for(aliases: [Alias], text: Str) -> List<Token> {
 }
 
 fn is_in_a_name(aliases: [Alias], word: Token) -> Bool {
-  aliases.any(alias => alias.tokens.any(token => token.key == word.key))
+  aliases.any(alias => alias.has_word(word.key))
 }
 
 // A reader sees a new word where a capital follows a small letter, or where letters meet digits or
@@ -276,27 +303,40 @@ fn tokens_at(spans: [words.Span], text: Str) -> List<Token> {
   claim result.map(token => token.span) == spans
 
   var tokens = List<Token>()
-  for span in spans {
+  for i, span in spans {
     (letters, rest) = (plain_letters(span.of(text)), text[span.end..])
-    gap = text[(tokens.last()?.span.end else 0)..span.start]
+    (gap, next_gap) = (gap_before(spans, i, text), gap_before(spans, i + 1, text))
     key = text_search.fold(letters)
     tokens.push(Token {
       span,
       key,
       has_capital: letters.chars.any(unicode.is_upper),
+      is_small_letter: letters.char_count() == 1 and letters.chars.all(unicode.is_lower),
       follows_pause: is_pause(gap),
+      is_joined: is_joiner(gap) or is_joiner(next_gap),
       is_negated: is_negation(letters, rest),
-      is_ending: not tokens.is_empty() and words.endings.has(key) and is_apostrophe(gap),
+      is_ending: words.endings.has(key) and is_apostrophe(gap),
     })
   }
 
   tokens
 }
 
+// There's no gap before the first word, or after the last.
+fn gap_before(spans: [words.Span], at: Int, text: Str) -> Str {
+  from text
+
+  if 0 < at < spans.size { text[spans[at - 1].end..spans[at].start] } else { "" }
+}
+
 // Whatever isn't known to belong inside a name ends it. A hyphen with a space beside it is a dash.
 fn is_pause(gap: Str) -> Bool {
-  gap is not "-" | "‐" | "‑" and not gap.chars.all(can_be_inside_a_name)
+  not is_hyphen(gap) and not gap.chars.all(can_be_inside_a_name)
 }
+
+fn is_hyphen(gap: Str) -> Bool { gap is "-" | "‐" | "‑" }
+
+fn is_joiner(gap: Str) -> Bool { is_hyphen(gap) or is_apostrophe(gap) }
 
 fn can_be_inside_a_name(c: Char) -> Bool {
   match unicode.category(c) {
@@ -347,9 +387,33 @@ pub spec fn names(text: Str, ballot: [Nameable], id: Str) -> Bool {
 spec fn is_named_before(aliases: [Alias], text: [Token], end: Int, id: Str) -> Bool {
   any at in 0..end {
     any alias in aliases {
-      alias.candidate_id == id and counts_at(aliases, alias, text, at)
+      counts_at(aliases, alias, text, at) and means(aliases, alias, text, at, id)
     }
   }
+}
+
+// A name means its own candidate. If it's written with a small letter for an initial, it also means
+// anyone who has a name with all of its other words.
+spec fn means(aliases: [Alias], alias: Alias, text: [Token], at: Int, id: Str) -> Bool {
+  opaque
+
+  size = alias.tokens.size
+  alias.candidate_id == id
+    or ((any i in 0..size { is_small_initial(alias, text, at, i) })
+      and (any i in 0..size { not is_small_initial(alias, text, at, i) })
+      and any other in aliases {
+        other.candidate_id == id and every i in 0..size {
+          is_small_initial(alias, text, at, i)
+            or any word in other.tokens { word.key == alias.tokens[i].key }
+        }
+      })
+}
+
+spec fn is_small_initial(alias: Alias, text: [Token], at: Int, i: Int) -> Bool {
+  0 <= i < alias.tokens.size
+    and 0 <= at + i < text.size
+    and text[at + i].is_small_letter
+    and not (text[at + i].is_joined and alias.tokens[i].is_joined)
 }
 
 spec fn counts_at(aliases: [Alias], alias: Alias, text: [Token], at: Int) -> Bool {
@@ -373,10 +437,14 @@ spec fn stands_at(alias: Alias, text: [Token], at: Int) -> Bool {
     and (every i in 1..size {
       alias.tokens[i].follows_pause or not text[at + i].follows_pause
     })
-    and (size > 1
-      or not (text[at].is_negated
-        or text[at].is_ending
-        or (everyday_names.all.has(text[at].key) and not text[at].has_capital)))
+    and (every i in 1..size { alias.tokens[i].is_ending or not text[at + i].is_ending })
+    and (size > 2
+      or (size == 2 and every i in 0..2 { not is_small_initial(alias, text, at, i) })
+      or any i in 0..size { not is_ordinary(text[at + i]) })
+}
+
+spec fn is_ordinary(word: Token) -> Bool {
+  word.is_negated or word.is_ending or (everyday_names.all.has(word.key) and not word.has_capital)
 }
 
 spec fn is_mentioned(found: [Mention], id: Str) -> Bool {
