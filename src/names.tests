@@ -129,6 +129,22 @@ test "a small letter doesn't tell two Sams apart" with test_tabs {
   })
 }
 
+test "a name with a capital inside is found in a hashtag, and a shorter name in it isn't"
+    with test_tabs {
+  play(() => {
+    (bo, deshawn) = ("Bo Berg", "DeShawn Carter")
+    race = contest_of([bo, deshawn, "Maria DiMarco", "JoAnn Price", ann, "Donald Ito"])
+    race.open()
+    expect race.named_by(bo, "#StopDeShawn") == [deshawn]
+    expect race.named_by(bo, "DeShawn2027 is a joke") == [deshawn]
+    expect race.named_by(bo, "#DiMarcoOut") == ["Maria DiMarco"]
+    expect race.named_by(bo, "#StopJoAnn") == ["JoAnn Price"]
+    expect race.named_by(bo, "#StopAnn") == [ann]
+    expect race.named_by(bo, "McDonald is near") == []
+    expect race.named_by(bo, "#StopMcDonald") == []
+  })
+}
+
 // ## Strikes
 
 fn Contest.strike(self, name: Str, part: Str, is_struck: Bool = true) {
