@@ -98,7 +98,9 @@ None.
   Parts that differ only in case, accents or a period, as "Jr." and "Jr" do, are struck together. An
   initial names nobody by itself, so it can't be struck.
 - A name also counts where it's run into other words, if a capital, a digit or a change of script
-  sets it off, as in "#StopPriya". "McDonald" doesn't name Donald.
+  sets it off, as in "#StopPriya". "McDonald" doesn't name Donald. That goes for a name with a
+  capital inside too, so "#StopJoAnn" names JoAnn and not Ann. Everyday words that only happen to
+  spell a name don't count, so "#GoToThePolls" doesn't name Goto.
 - A disguised name gives no reply by itself, and is for the officer, on appeal. That goes for
   "#stoppriya", "P r i y a", a lookalike letter, a name with an ending on it, as in Korean, and
   "Priya" if the ballot has "PriyaRaman".

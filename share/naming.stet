@@ -81,7 +81,7 @@ fn find(aliases: [Alias], tokens: [Token]) -> List<Mention> {
     if longest > 0 and at + longest > covered {
       best = matching.filter(alias => alias.tokens.size == longest)
       found.push(Mention {
-        start: tokens[max(at, covered)].span.start,
+        start: max(tokens[max(at, covered)].span.start, found.last()?.end else 0),
         end: tokens[at + longest - 1].span.end,
         candidate_ids: best.flat_map(alias => alias.ids_meant(aliases, tokens, at)),
       })
@@ -240,6 +240,7 @@ data Token {
   span: words.Span,
   key: Text,
   has_capital: Bool,
+  has_inner_capital: Bool,
   is_small_letter: Bool,
   follows_pause: Bool,
   is_joined: Bool,   // to a neighbor, by a hyphen or an apostrophe
@@ -258,7 +259,8 @@ fn tokenize(text: Str) -> List<Token> {
   tokens_at(words.runs(text), text)
 }
 
-// Takes apart a run such as "StopPriya", unless it's in somebody's name, as "JoAnn" may be.
+// Takes apart a run such as "StopPriya", but keeps any word of somebody's name whole, as "JoAnn" is
+// in "StopJoAnn".
 fn read_for(aliases: [Alias], text: Str) -> List<Token> {
   // A word that could be part of a name is never lost by this.
   claim every word in tokenize(text) {
@@ -266,7 +268,11 @@ fn read_for(aliases: [Alias], text: Str) -> List<Token> {
   }
 
   spans = tokenize(text).flat_map(word => {
-    if is_in_a_name(aliases, word) { [word.span] } else { split_at_seams(word.span, text) }
+    if is_in_a_name(aliases, word) {
+      [word.span]
+    } else {
+      rejoin_names(aliases, split_at_seams(word.span, text), text)
+    }
   })
 
   tokens_at(spans, text)
@@ -274,6 +280,44 @@ fn read_for(aliases: [Alias], text: Str) -> List<Token> {
 
 fn is_in_a_name(aliases: [Alias], word: Token) -> Bool {
   aliases.any(alias => alias.has_word(word.key))
+}
+
+// Two names may share a piece, as JoAnn and AnnMarie do in "JoAnnMarie". Their spans then overlap.
+fn rejoin_names(aliases: [Alias], spans: [words.Span], text: Str) -> List<words.Span> {
+  if spans.size == 1 { return copy spans }
+  pieces = tokens_at(spans, text)
+  var found = List<words.Span>(), covered = 0
+  for at, piece in pieces {
+    var end = at + 1
+    for alias in aliases {
+      for word in alias.tokens {
+        end = max(end, at + (pieces_spelling(word, pieces[at..]) else 0))
+      }
+    }
+
+    if end > covered {
+      found.push(words.Span { start: piece.span.start, end: pieces[end - 1].span.end })
+      covered = end
+    }
+  }
+
+  found
+}
+
+// How many of the first pieces spell this word of a name. Everyday words do that by accident, as in
+// "GoToThePolls" beside a Goto, so they count only for a name that's written like LaRose.
+fn pieces_spelling(word: Token, pieces: [Token]) -> Size? {
+  var rest = word.key[..]
+  for i, piece in pieces {
+    rest = try rest.strip_prefix(piece.key)
+    if rest.is_empty() {
+      is_meant =
+        word.has_inner_capital or pieces[..=i].any(it => not everyday_names.all.has(it.key))
+      return if is_meant { i + 1 } else { none }
+    }
+  }
+
+  none
 }
 
 // A reader sees a new word where a capital follows a small letter, or where letters meet digits or
@@ -311,6 +355,8 @@ fn tokens_at(spans: [words.Span], text: Str) -> List<Token> {
       span,
       key,
       has_capital: letters.chars.any(unicode.is_upper),
+      has_inner_capital: unicode.char_indices(letters)
+        .any(((at, c)) => at > 0 and unicode.is_upper(c)),
       is_small_letter: letters.char_count() == 1 and letters.chars.all(unicode.is_lower),
       follows_pause: is_pause(gap),
       is_joined: is_joiner(gap) or is_joiner(next_gap),
@@ -322,11 +368,12 @@ fn tokens_at(spans: [words.Span], text: Str) -> List<Token> {
   tokens
 }
 
-// There's no gap before the first word, or after the last.
+// There's no gap before the first word, after the last, or between two that overlap.
 fn gap_before(spans: [words.Span], at: Int, text: Str) -> Str {
   from text
 
-  if 0 < at < spans.size { text[spans[at - 1].end..spans[at].start] } else { "" }
+  has_gap = 0 < at < spans.size and spans[at - 1].end < spans[at].start
+  if has_gap { text[spans[at - 1].end..spans[at].start] } else { "" }
 }
 
 // Whatever isn't known to belong inside a name ends it. A hyphen with a space beside it is a dash.
