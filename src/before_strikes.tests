@@ -5,6 +5,7 @@
 // Nguyễn Thế Anh, in that order. Sue asked "Why is Bo live on stage?", with U+202E before "live".
 // Ann answered "I will cut the rent", which gave Thế Anh a reply. Welfare hasn't opened, and its
 // ballot is " Zed Zulu", Ann Abara and Nguyễn Thế Anh.
+import test_tabs { css }
 import server/scenarios { start, write_file }
 import ./account { signed_in }
 import ./answers
@@ -49,5 +50,14 @@ test "a reply that a common word once gave can still be used, and that word give
     second = sue.send(Server.questions.ask(id, "Rent?", true))
     _ = signed_in("ann").send(Server.answers.post(second, "I will cut the rent"))
     expect sue.send(Server.threads.one(id, second)).answers[0].rights.is_empty()
+  })
+}
+
+test "a question and a name that were saved with direction characters read forward" with test_tabs {
+  play(() => {
+    id = upgraded().0.id
+    tab = signed_in("sue").open_tab("/elections/{id}")
+    expect tab.texts(css(".question h3")) == ["Why is Bo live on stage?"]
+    expect tab.texts(css(".skippers")) == ["Skipped by Zed Zulu, Ada Diaz, and Nguyễn Thế Anh"]
   })
 }
