@@ -44,6 +44,7 @@ None.
 29. Rewording changes nothing but the wording.
 30. No strike stops a rival's whole name or nickname from earning them a reply.
 31. What counts as naming a candidate is fixed once the campaign opens.
+32. Officers and voters read the same words, in the same order.
 
 ## Who may see and do what
 - **A visitor** can only sign in or join. Anyone who confirms an email address may join.
@@ -77,7 +78,10 @@ None.
   invisible characters are between them. So "TikTok" and "McDonald" cost two, and "MPs" one. A post
   keeps the price that it was saved with, and that's also the length of any reply to it.
 - The spaces around a post aren't saved, and a line with no word in it isn't drawn as a paragraph.
-  The invisible characters that change a text's direction have no effect in one.
+- The invisible characters that change a text's direction are left out of every screen and mail, in
+  anything that a person typed, however long ago it was saved. Only a field that's being typed in has
+  them. A title that has nothing else is shown as "Untitled". Hebrew and Arabic still run from right
+  to left, and a question runs in the direction of its first letter.
 - A rival is named by their name on the ballot, any part of it, or a nickname that the officer has
   listed. Case, accents and fancy letters don't matter, but an everyday word, such as Will or Thế,
   needs its capital when it stands alone. A name that two rivals share names both. A name doesn't
@@ -138,7 +142,7 @@ None.
 - Its asker can reword it while the campaign is open, unless it's removed or has been answered. An
   answer that was deleted or taken down still counts.
 - The new wording has the limits of a new question. One that's the same as the old, apart from the
-  spaces around it, is refused. No refusal uses up their one chance.
+  spaces around it or direction characters, is refused. No refusal uses up their one chance.
 - It keeps its link, time, backers, reports and place in both orders. It stays signed or unsigned,
   and is still one of their ten. No mail is sent, and nothing goes on the record.
 - Lists and search have only the new wording, and mark it "Reworded". The question's own page and

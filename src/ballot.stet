@@ -2,6 +2,7 @@
 import calls { Seen }
 import text_search
 import server/backend { Staff, Tx }
+import ../share/direction { in_typed_order }
 import ../share/naming { Nameable }
 import ./access
 import ./account
@@ -52,7 +53,7 @@ export mutation add(
   if election.ballot.first_where(it => not naming.can_tell_apart(ballot_name, it.name))
       is some(other) {
     fail calls.invalid(
-      "That name can't be told apart from {other.name}. Each needs a part that the other lacks, such as an initial."
+      "That name can't be told apart from {in_typed_order(other.name)}. Each needs a part that the other lacks, such as an initial."
     )
   }
 

@@ -3,6 +3,7 @@ import json { Json }
 import time
 import server/backend { Tx }
 import server/jobs
+import ../share/direction { in_typed_order }
 import ./mail_settings { Mailer }
 import ./member_mail
 import ./rows { Election }
@@ -46,7 +47,7 @@ fn send(mailer: Mailer, site_url: Href, job: jobs.Job<Notice>) {
   Notice { candidate_id, election_id, title, moved_at, to } = job.value
   link: Href = "{site_url}/elections/{election_id}"
   text = """
-    Answers in {title} now close on {in_utc(to)}.
+    Answers in {in_typed_order(title)} now close on {in_utc(to)}.
 
     An officer moved that on {in_utc(moved_at)}. The election's page has the latest time, in your own time zone.
 

@@ -1,6 +1,7 @@
 // Setting up an election, and listing those that there are.
 import calls { Edit }
 import server/backend { Now, Staff, Tx, User }
+import ../share/direction { in_typed_order }
 import ../share/naming { Nameable }
 import ./access
 import ./ballot
@@ -26,9 +27,16 @@ pub data Overview {
   standings: List<Standing>,
 }
 
+// The page puts other texts in their typed order. These fill a form, which has to send back just
+// what it was given. A title of nothing but direction characters would be left blank.
 fn Settings.new(election: Election) -> Settings {
   Election { title, about, allowance, closes_at, .. } = election
-  Settings { title, about, allowance, closes_at }
+  Settings {
+    title: Title.of(in_typed_order(title)) else "Untitled",
+    about: in_typed_order(about),
+    allowance,
+    closes_at,
+  }
 }
 
 fn overview(db: State, now: Moment, id: Str) -> Overview {

@@ -3,6 +3,7 @@ import calls
 import text_search
 import unicode
 import server/backend { Now, Staff, Tx, User }
+import ../share/direction { in_typed_order }
 import ./access
 import ./answers
 import ./ballot
@@ -200,8 +201,9 @@ export mutation reword(user: User, edit db: State, edit tx: Tx, id: Text, text: 
 
   asked = access.question_to_reword(db, user, id, tx.now)
 
-  // A stray space or new line can't be seen, so it mustn't use up their one chance.
-  if unicode.trim(text) == unicode.trim(asked.text) {
+  // A stray space, new line or direction character can't be seen, so it mustn't use up their one
+  // chance.
+  if unicode.trim(in_typed_order(text)) == unicode.trim(in_typed_order(asked.text)) {
     fail calls.invalid("That's the same as before. You can still reword it.", field: "text")
   }
 

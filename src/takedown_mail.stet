@@ -2,6 +2,7 @@
 import json { Json }
 import server/backend { Tx }
 import server/jobs
+import ../share/direction { in_typed_order }
 import ./mail_settings { Mailer }
 import ./member_mail
 import ./posts { Posted }
@@ -52,7 +53,7 @@ fn send(mailer: Mailer, site_url: Href, job: jobs.Job<Notice>) {
   text = """
     An election officer has {verb} your {noun}, and gave this reason:
 
-    {reason}
+    {in_typed_order(reason)}
 
     The question's page shows whether it's on show now.
 

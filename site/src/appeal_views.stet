@@ -1,5 +1,6 @@
 // A rival's appeal for a free reply, from their side and from the officer's.
 import widgets/relative_time { RelativeTime }
+import ../../share/direction { in_typed_order }
 import ../../src/appeals { WaitingAppeal }
 import ../../src/elections { Overview }
 import ../../src/threads { ShownAnswer }
@@ -27,7 +28,7 @@ pub view MyAppeal(election: Overview, answer: ShownAnswer) {
         "An officer will decide."
       }
     </p>
-    :declined(reason) => <p class="byline">"An officer declined your appeal: {reason}"</p>
+    :declined(reason) => <p class="byline">"An officer declined your appeal: {in_typed_order(reason)}"</p>
   }
   if @is_asking {
     <ReasonDialog
@@ -73,7 +74,7 @@ view AppealCard(election: Overview, appeal: WaitingAppeal) {
     </p>
     text = @answer.post.text else @answer.post.taken_down_text else @answer.deleted_text else ""
     <blockquote><PostText text={text}/></blockquote>
-    <p><span class="muted">"{@rival} says: "</span><span class="note">"“{appeal.note}”"</span></p>
+    <p><span class="muted">"{@rival} says: "</span><span class="note">"“{in_typed_order(appeal.note)}”"</span></p>
     <div class="row">
       <small><RelativeTime at={appeal.made_at} is_past={true}/></small>
       <button class="end" aria-label="Decline {@rival}'s appeal" on.click={@choice = :declining}>

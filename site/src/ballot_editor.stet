@@ -2,6 +2,7 @@
 import calls
 import widgets/combobox
 import widgets/dialog
+import ../../share/direction { in_typed_order }
 import ../../share/naming { Nameable }
 import ../../src/ballot { Terms }
 import ../../src/elections { Overview }
@@ -23,19 +24,20 @@ pub view BallotEditor(election: Overview) {
     }
     <ul class="list ballot">
       for candidate in election.ballot key candidate.id {
+        name = in_typed_order(candidate.name)
         <li>
           <div>
-            <strong>{candidate.name}</strong>
-            <small>"Counts as naming them: {naming.names_of(candidate).join(", ")}"</small>
+            <strong>{name}</strong>
+            <small>"Counts as naming them: {in_typed_order(naming.names_of(candidate).join(", "))}"</small>
             if not candidate.struck.is_empty() {
-              <small>"Struck out: {candidate.struck.join(", ")}"</small>
+              <small>"Struck out: {in_typed_order(candidate.struck.join(", "))}"</small>
             }
             if @is_preparing { <StrikeButtons election_id={election.id} candidate={candidate}/> }
           </div>
           if @is_preparing {
             <button
               class="ghost"
-              aria-label="Remove {candidate.name}"
+              aria-label="Remove {name}"
               on.click={await Server.ballot.remove(election.id, candidate.id)}
             >
               "Remove"
@@ -53,10 +55,10 @@ view StrikeButtons(election_id: Text, candidate: Nameable) {
   <div class="row strikes">
     for part in naming.strikable_parts(candidate.name) key part {
       is_struck = candidate.struck.has(part)
-      label = if is_struck { "Restore {part}" } else { "Strike out {part}" }
+      label = in_typed_order(if is_struck { "Restore {part}" } else { "Strike out {part}" })
       <button
         class="small"
-        aria-label="{label} in {candidate.name}"
+        aria-label="{label} in {in_typed_order(candidate.name)}"
         on.click={await Server.ballot.set_struck(election_id, candidate.id, part, not is_struck)}
       >
         {label}
@@ -69,7 +71,7 @@ view NominationForm(election_id: Text) {
   var search = ""
   live found = Server.ballot.suggest(election_id, @search)
   live options = @found.map(students => students.map(it => {
-    combobox.Option { value: it.id, label: "{it.name} ({it.email})" }
+    combobox.Option { value: it.id, label: in_typed_order("{it.name} ({it.email})") }
   }))
 
   // allow(unchecked-edit): This only adds a candidate. The query supplies the choices.

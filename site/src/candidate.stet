@@ -1,5 +1,6 @@
 // How a candidate appears on every screen: their face, their color and their meter.
 import avatar { Avatar }
+import ../../share/direction { in_typed_order }
 import ../../src/elections { Overview }
 import ../../src/standings { Standing }
 
@@ -8,7 +9,7 @@ pub fn standing_of(election: Overview, id: Str) -> Standing? {
 }
 
 pub fn name_of(election: Overview, id: Str) -> Text {
-  standing_of(election, id)?.name else "A candidate"
+  in_typed_order(standing_of(election, id)?.name else "A candidate")
 }
 
 // Picks one of the style sheet's six colors, by their place on the ballot.

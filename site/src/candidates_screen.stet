@@ -1,6 +1,7 @@
 // The candidates side by side.
 import fields
 import extra/data_table
+import ../../share/direction { in_typed_order }
 import ../../src/elections { Overview }
 import ./candidate { Face, Meter, NameLink, standing_of }
 import ./election_layout { ElectionLayout }
@@ -12,7 +13,7 @@ Row is fields.Fields
 fn rows_of(election: Overview) -> List<Row> {
   election.standings.map(it => Row {
     id: it.id,
-    name: it.name,
+    name: in_typed_order(it.name),
     words_left: it.words_left,
     answered: it.answered,
     skipped: it.skipped,

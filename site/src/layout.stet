@@ -5,6 +5,7 @@ import router
 import widgets/dialog
 import widgets/toasts
 import widgets/tooltips
+import ../../share/direction { in_typed_order }
 import ../../src/account
 import ./sign_in { SignInAgain }
 
@@ -28,7 +29,8 @@ pub view Plain(children: view()) in Layout { <main class="flow narrow">children(
 
 // Goes around the screens of someone who is signed in.
 pub view Shell(children: view()) in Layout {
-  live name = await Server.account.my_name()
+  live typed_name = await Server.account.my_name()
+  live name = in_typed_order(@typed_name)
   live is_officer = await Server.account.is_officer()
   live section = router.segments().first() else "elections"
 

@@ -5,6 +5,7 @@ import icons { Icon }
 import extra/data_table
 import widgets/menus
 import widgets/toasts
+import ../../share/direction { in_typed_order }
 import ../../src/account
 import ../../src/people { Person }
 import ../../src/roles { Role }
@@ -23,7 +24,8 @@ fn Row.new(person: Person) -> Row {
     "Active"
   }
 
-  Row { name: person.name, email: person.email, role: person.role, status, id: person.id }
+  (name, email) = (in_typed_order(person.name), in_typed_order(person.email))
+  Row { name, email, role: person.role, status, id: person.id }
 }
 
 view PeopleScreen() at "/people" in Shell {
@@ -56,7 +58,7 @@ view PeopleScreen() at "/people" in Shell {
 }
 
 view PersonMenu(person: Person, is_admin: Bool) {
-  <menus.Menu class="ghost icon" aria-label="Change {person.email}">
+  <menus.Menu class="ghost icon" aria-label="Change {in_typed_order(person.email)}">
     view label() { <Icon name={icons.ellipsis}/> }
     for role in Role.all.filter(it => is_admin and it != person.role) key role {
       <menus.MenuItem on.click={await Server.people.set_role(person.id, role)}>

@@ -1,6 +1,7 @@
 // The parts that an answer and a free reply share.
 import unicode
 import widgets/relative_time { RelativeTime }
+import ../../share/direction { in_typed_order }
 import ../../share/naming { Nameable }
 import ../../share/words
 import ../../src/elections { Overview }
@@ -39,6 +40,10 @@ pub view PostText(text: Str, ballot: [Nameable] = [], author_id: Str = "") {
   </div>
 }
 
+// A question's text. It runs in the direction of its first letter, and is never split into
+// paragraphs that could each have their own, so officers and voters read it in the same order.
+pub view Wording(text: Str) { <bdi class="wording">{in_typed_order(text)}</bdi> }
+
 // A line with no word in it stays with its neighbor, so that it can't be used to push a free reply
 // down the screen.
 fn paragraphs(text: Str) -> List<Text> {
@@ -55,14 +60,6 @@ fn paragraphs(text: Str) -> List<Text> {
   }
 
   found
-}
-
-// Names are found in the order that their letters were typed, so that's how voters have to see
-// them. Arabic and Hebrew still run from right to left without these controls.
-fn in_typed_order(text: Str) -> Text { unicode.split_where(text, is_direction_control).join("") }
-
-fn is_direction_control(c: Char) -> Bool {
-  c is '\u{61c}' | '\u{200e}' | '\u{200f}' | '\u{202a}'..='\u{202e}' | '\u{2066}'..='\u{2069}'
 }
 
 data Piece { text: Text, is_name: Bool = false }

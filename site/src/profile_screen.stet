@@ -6,8 +6,9 @@ import ../../src/questions { Filter, PageNumber }
 import ../../src/standings { Standing }
 import ../../src/threads { ShownPost }
 import ./answer_card { AnswerCard }
-import ./candidate { Face, color_of, percent, standing_of }
+import ./candidate { Face, color_of, name_of, percent, standing_of }
 import ./election_layout { ElectionLayout }
+import ./post { Wording }
 import ./question_list { QuestionList, heading_of }
 import ./rewording_views { RewordedMark }
 
@@ -27,6 +28,7 @@ view ProfileScreen(
   live may_back = @election.phase is :campaigning and @me.part is not :candidate
 
   standing = standing_of(@election, candidate_id) else return
+  name = name_of(@election, candidate_id)
 
   <Spending election={@election} standing={standing} answers={@profile.answers}/>
   <tabs.Tabs
@@ -47,7 +49,7 @@ view ProfileScreen(
   <tabs.Panel id="profile" class="exchanges">
     match @show {
       :answers => <Exchanges election={@election} exchanges={@profile.answers}>
-        "{standing.name} hasn't answered a question."
+        "{name} hasn't answered a question."
       </Exchanges>
       :skipped => <QuestionList
         found={@skipped}
@@ -55,10 +57,10 @@ view ProfileScreen(
         may_back={@may_back}
         on.turn={@page = value}
       >
-        "{standing.name} hasn't skipped a question."
+        "{name} hasn't skipped a question."
       </QuestionList>
       :replies => <Exchanges election={@election} exchanges={@profile.attacks.reversed()}>
-        "No answer has given {standing.name} a free reply."
+        "No answer has given {name} a free reply."
       </Exchanges>
     }
   </tabs.Panel>
@@ -75,7 +77,7 @@ view Spending(election: Overview, standing: Standing, answers: List<Exchange>) {
     <header>
       <Face election={election} id={standing.id}/>
       <hgroup>
-        <h2>{standing.name}</h2>
+        <h2>{name_of(election, standing.id)}</h2>
         <p>
           "Spent {(@allowance - standing.words_left).with_commas()} of {@allowance.with_noun("word", "words")}, with {standing.words_left.with_commas()} left"
         </p>
@@ -114,7 +116,7 @@ view Exchanges(election: Overview, exchanges: List<Exchange>, children: view()) 
     <div class="exchange">
       <h3>
         <a href="/elections/{election.id}/questions/{exchange.question.id}">
-          {heading_of(exchange.question)}
+          <Wording text={heading_of(exchange.question)}/>
         </a>
       </h3>
       <RewordedMark question={exchange.question}/>

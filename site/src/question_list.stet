@@ -4,9 +4,11 @@ import locale
 import extra/data_table/pagination { Pagination }
 import widgets/dialog
 import widgets/relative_time { RelativeTime }
+import ../../share/direction { in_typed_order }
 import ../../src/elections { Overview }
 import ../../src/questions { PageNumber, QuestionPage, ShownQuestion }
 import ./candidate { color_of, name_of }
+import ./post { Wording }
 import ./report_views { ReportControl }
 import ./rewording_views { RewordDialog, RewordedMark }
 
@@ -27,7 +29,7 @@ pub view QuestionList(
           <BackButton question={question} may_back={may_back}/>
           <div>
             <h3>
-              <a href="/elections/{election.id}/questions/{question.id}">{heading_of(question)}</a>
+              <a href="/elections/{election.id}/questions/{question.id}"><Wording text={heading_of(question)}/></a>
             </h3>
             <Byline question={question}/>
             <Responses election={election} question={question}/>
@@ -46,7 +48,7 @@ pub view QuestionList(
 }
 
 pub fn heading_of(question: ShownQuestion) -> Text {
-  if question.removed_because is none { question.text } else { "A question that was removed" }
+  if question.removed_because is none { in_typed_order(question.text) } else { "A question that was removed" }
 }
 
 view Responses(election: Overview, question: ShownQuestion) {
@@ -97,14 +99,14 @@ pub view Byline(question: ShownQuestion, children: view()) {
 
   <div class="byline">
     if question.removed_because is some(reason) {
-      <span>"Removed by the election officer: {reason}"</span>
+      <span>"Removed by the election officer: {in_typed_order(reason)}"</span>
     } else {
-      <span>"Asked by {question.asker else "a student"}"</span>
+      <span>"Asked by {in_typed_order(question.asker else "a student")}"</span>
     }
     <RelativeTime at={question.asked_at} is_past={true}/>
     <RewordedMark question={question}/>
     if question.may_reword {
-      <button class="link" aria-label="Reword “{question.text}”" on.click={@is_rewording = true}>
+      <button class="link" aria-label="Reword “{heading_of(question)}”" on.click={@is_rewording = true}>
         "Reword"
       </button>
     }
@@ -116,11 +118,11 @@ pub view Byline(question: ShownQuestion, children: view()) {
     if question.may_withdraw {
       <button
         class="link"
-        aria-label="Withdraw “{question.text}”"
+        aria-label="Withdraw “{heading_of(question)}”"
         on.click={
           if await dialog.confirm(
             "Withdraw your question?",
-            question.text,
+            heading_of(question),
             accept: "Withdraw",
             is_destructive: true,
           ) {
@@ -133,7 +135,7 @@ pub view Byline(question: ShownQuestion, children: view()) {
     }
     <ReportControl
       subject={:question(question.id)}
-      name="“{question.text}”"
+      name="“{heading_of(question)}”"
       mine={question.my_report}
     />
     children()

@@ -2,6 +2,7 @@
 import icons { Icon }
 import locale
 import widgets/dialog
+import ../../share/direction { in_typed_order }
 import ../../src/elections { Overview }
 import ../../src/replies
 import ../../src/threads { ShownAnswer, ShownPost, ShownRight }
@@ -33,7 +34,7 @@ pub view ReplyCard(election: Overview, answer: ShownAnswer, right: ShownRight) {
         <p>"{@rival} didn't use their free reply."</p>
       }
       if right.granted_because is some(reason) {
-        <p class="grounds"><Icon name={icons.gavel}/>"Granted by the election officer: {reason}"</p>
+        <p class="grounds"><Icon name={icons.gavel}/>"Granted by the election officer: {in_typed_order(reason)}"</p>
       }
     </div>
   </div>

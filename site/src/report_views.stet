@@ -1,12 +1,13 @@
 // A report of a post, from its reporter's side and from the officer's.
 import calls
 import widgets/relative_time { RelativeTime }
+import ../../share/direction { in_typed_order }
 import ../../src/desk { Entry }
 import ../../src/elections { Overview }
 import ../../src/reports { MyReport }
 import ../../src/rows { Subject }
 import ./candidate { name_of }
-import ./post { PostText, noun_for }
+import ./post { PostText, Wording, noun_for }
 import ./reason_dialog { ReasonDialog }
 import ./rewording_views { FirstWording }
 import ./takedown_views { RemovalDialog, TakedownDialog }
@@ -22,7 +23,7 @@ pub view ReportControl(subject: Subject, name: Str, mine: MyReport) {
     </button>
     :waiting => <span class="my-report">"Your report is waiting for an officer."</span>
     :dismissed(reason) => <span class="my-report">
-      "An officer dismissed your report: {reason}"
+      "An officer dismissed your report: {in_typed_order(reason)}"
     </span>
     :lapsed => <span class="my-report">"You reported this before it left the page."</span>
   }
@@ -71,13 +72,19 @@ view EntryCard(election: Overview, entry: Entry) {
 
   <article class="reported">
     <p><a href="/elections/{election.id}/questions/{entry.question_id}">{@heading}</a></p>
-    <blockquote><PostText text={entry.text}/></blockquote>
+    <blockquote>
+      if @subject is :question(_) {
+        <p class="words"><Wording text={entry.text}/></p>
+      } else {
+        <PostText text={entry.text}/>
+      }
+    </blockquote>
     <FirstWording text={entry.reported.first_wording}/>
     <ul>
       for report in entry.reports {
         <li>
           <span class="report">
-            <bdi class="muted">{report.reporter}</bdi> ": “" <bdi>{report.note}</bdi> "”"
+            <bdi class="muted">{in_typed_order(report.reporter)}</bdi> ": “" <bdi>{in_typed_order(report.note)}</bdi> "”"
           </span>
           <small><RelativeTime at={report.made_at} is_past={true}/></small>
         </li>

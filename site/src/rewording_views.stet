@@ -1,5 +1,6 @@
 // Rewording a question, and what shows that it was.
 import widgets/dialog
+import ../../share/direction { in_typed_order }
 import ../../src/questions { ShownQuestion }
 
 pub view RewordDialog(question: ShownQuestion, on.close) {
@@ -18,7 +19,7 @@ pub view RewordDialog(question: ShownQuestion, on.close) {
       <div>
         <label>
           "New wording"
-          <textarea name="text" value={question.text} required autofocus></textarea>
+          <textarea name="text" value={in_typed_order(question.text)} required autofocus></textarea>
         </label>
       </div>
       <footer>
@@ -35,6 +36,6 @@ pub view RewordedMark(question: ShownQuestion) {
 
 pub view FirstWording(text: Text?) {
   if text is some(wording) {
-    <p class="first-wording muted">"First wording: “" <bdi>{wording}</bdi> "”"</p>
+    <p class="first-wording muted">"First wording: “" <bdi>{in_typed_order(wording)}</bdi> "”"</p>
   }
 }

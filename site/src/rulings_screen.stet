@@ -1,6 +1,7 @@
 // What the officers have done in an election, for everyone to check.
 import icons { Icon }
 import locale
+import ../../share/direction { in_typed_order }
 import ../../src/elections { Overview }
 import ../../src/record { Decision }
 import ../../src/rows { PostRuling }
@@ -25,7 +26,7 @@ view RulingsScreen(election_id: Text) at "/elections/{election_id}/rulings" in E
         <span class="seal"><Icon name={icons.gavel}/></span>
         <div>
           <Description election={@election} decision={ruling.decision}/>
-          <small>"{ruling.officer} · {locale.date_time(ruling.made_at)}"</small>
+          <small>"{in_typed_order(ruling.officer)} · {locale.date_time(ruling.made_at)}"</small>
         </div>
       </li>
     }
@@ -40,7 +41,7 @@ view Description(election: Overview, decision: Decision) {
     :moved_closing(to) => <p>"The closing time was moved to {locale.date_time(to)}."</p>
     :removed_question(reason) => {
       <p>"A question was removed."</p>
-      <blockquote>{reason}</blockquote>
+      <blockquote>{in_typed_order(reason)}</blockquote>
     }
     :granted(grant) => {
       <p>
@@ -50,7 +51,7 @@ view Description(election: Overview, decision: Decision) {
         </a>
         "."
       </p>
-      <blockquote>{grant.reason}</blockquote>
+      <blockquote>{in_typed_order(grant.reason)}</blockquote>
     }
     :took_down(ruling) => <AboutPost election={election} ruling={ruling} verb="taken down"/>
     :put_back(ruling) => <AboutPost election={election} ruling={ruling} verb="put back"/>
@@ -64,5 +65,5 @@ view AboutPost(election: Overview, ruling: PostRuling, verb: Str) {
     </a>
     " was {verb}."
   </p>
-  <blockquote>{ruling.reason}</blockquote>
+  <blockquote>{in_typed_order(ruling.reason)}</blockquote>
 }

@@ -1,6 +1,7 @@
 // What stands in the place of a post that's taken down, and an officer's ways to take one off the
 // page.
 import icons { Icon }
+import ../../share/direction { in_typed_order }
 import ../../src/questions
 import ../../src/rows { PostId }
 import ../../src/takedowns
@@ -13,7 +14,7 @@ pub view TakedownNotice(post: ShownPost, reason: Str) {
     <Icon name={icons.gavel}/>
     <p>
       "An officer took down this {noun_for(post.id)} of {post.words.with_noun("word", "words")}: "
-      <bdi>{reason}</bdi>
+      <bdi>{in_typed_order(reason)}</bdi>
     </p>
   </div>
 }

@@ -13,6 +13,7 @@ import ./answer_card { AnswerCard }
 import ./candidate { name_of, standing_of }
 import ./composer { Composer }
 import ./election_layout { ElectionLayout }
+import ./post { Wording }
 import ./question_list { BackButton, Byline, heading_of }
 import ./rewording_views { FirstWording }
 import ./takedown_views { RemovalDialog }
@@ -32,7 +33,7 @@ view ThreadScreen(
   <header class="asked">
     <BackButton question={@question} may_back={@is_open and @me.part is not :candidate}/>
     <div>
-      <h2>{heading_of(@question)}</h2>
+      <h2><Wording text={heading_of(@question)}/></h2>
       <FirstWording text={@question.first_wording}/>
       <Byline question={@question}>
         if @me.part is :officer and @question.removed_because is none {
