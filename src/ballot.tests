@@ -1,7 +1,8 @@
 import tasks
 import test_tabs { css }
+import unicode
 import server/scenarios { wait }
-import ./account { joined }
+import ./account { joined, signed_in }
 import ./campaign { opened, prepared, president, terms }
 import ./main { play }
 import ./people { id_of, invited }
@@ -21,6 +22,23 @@ test "the ballot is in alphabetical order, and is fixed once the campaign opens"
       and e.message.contains("now fixed")
     expect race.officer.send(Server.ballot.remove(race.id, race.ann.id)) fails e
       and e.message.contains("now fixed")
+  })
+}
+
+test "spaces in a name make no difference to its place on the ballot" with test_tabs {
+  is_typed_by_officer = each(false, true)
+  play(() => {
+    officer = signed_in("admin")
+    id = officer.send(Server.elections.create(president()))
+    for i, name in [" Zed Zulu", "\u{a0}Xi Xu", "Ann  Young", "Ann Abara", "Bo Berg"] {
+      _ = joined("runner{i}", full_name: name)
+      ballot_name = if is_typed_by_officer { UserName.of(name) } else { none }
+      officer.send(Server.ballot.add(id, id_of(officer, "runner{i}"), ballot_name, ""))
+    }
+
+    listed = officer.open_tab("/elections/{id}").texts(css(".standings strong"))
+    expect listed.map(name => unicode.trim(name))
+      == ["Ann Abara", "Ann Young", "Bo Berg", "Xi Xu", "Zed Zulu"]
   })
 }
 

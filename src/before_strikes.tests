@@ -6,7 +6,7 @@
 // Ann answered "I will cut the rent", which gave Thế Anh a reply. Welfare hasn't opened, and its
 // ballot is " Zed Zulu", Ann Abara and Nguyễn Thế Anh.
 import test_tabs { css }
-import server/scenarios { start, write_file }
+import server/scenarios { kill, start, write_file }
 import ./account { signed_in }
 import ./answers
 import ./campaign { filler, march, wait_until }
@@ -59,5 +59,21 @@ test "a question and a name that were saved with direction characters read forwa
     tab = signed_in("sue").open_tab("/elections/{id}")
     expect tab.texts(css(".question h3")) == ["Why is Bo live on stage?"]
     expect tab.texts(css(".skippers")) == ["Skipped by Zed Zulu, Ada Diaz, and Nguyễn Thế Anh"]
+  })
+}
+
+test "an older ballot keeps its order if it's open, and is put in order if it isn't" {
+  play(() => {
+    (president, welfare) = upgraded()
+    expect president.standings.map(it => it.name)
+      == [" Zed Zulu", "Ada Diaz\u{202e}", "Ann Abara", "Nguyễn Thế Anh"]
+    expect welfare.standings.map(it => it.name) == ["Ann Abara", "Nguyễn Thế Anh", " Zed Zulu"]
+
+    officer = signed_in("admin")
+    campaign.open(officer, welfare.id)
+    kill()
+    start(["DATA=old"])
+    expect officer.send(Server.elections.one(welfare.id)).ballot == welfare.ballot
+    expect officer.send(Server.elections.one(president.id)).ballot == president.ballot
   })
 }
