@@ -2,6 +2,7 @@ import tasks
 import test_tabs { css }
 import unicode
 import server/scenarios { wait }
+import ../share/characters { all_of }
 import ./account { joined, signed_in }
 import ./campaign { opened, prepared, president, terms }
 import ./main { play }
@@ -39,6 +40,60 @@ test "spaces in a name make no difference to its place on the ballot" with test_
     listed = officer.open_tab("/elections/{id}").texts(css(".standings strong"))
     expect listed.map(name => unicode.trim(name))
       == ["Ann Abara", "Ann Young", "Bo Berg", "Xi Xu", "Zed Zulu"]
+  })
+}
+
+const names_in_order: List<Text> = ["Ann Abara", "ann Young", "Anna Li", "Émile Xu", "Zed Zulu"]
+
+// What someone adds to their name: spaces or invisible characters in front and beside the space,
+// and an invisible character after the first letter.
+data Padding { front: List<u16>, inside: u16, before_space: List<u16>, after_space: List<u16> }
+
+fn Padding.around(self, name: Str) -> Text {
+  invisible =
+    all_of("Default_Ignorable_Code_Point").filter(c => unicode.category(c) is not :unassigned)
+  kinds: List<List<Char>> = [all_of("White_Space"), invisible, all_of("Control")]
+  (first, last) = name.cut(' ')
+  initial = unicode.first_graphemes(first, 1)
+  [
+    drawn_from(kinds, @front), initial, drawn_from([invisible], [@inside]), first[initial.size..],
+    drawn_from(kinds, @before_space), " ", drawn_from(kinds, @after_space), last else "",
+  ].join("")
+}
+
+fn drawn_from(kinds: [List<Char>], picks: [u16]) -> Text {
+  picks.first_items(10)
+    .map(pick => {
+      kind = kinds[pick % kinds.size]
+      "{kind[pick / kinds.size % kind.size]}"
+    })
+    .join("")
+}
+
+fn letters_of(names: [Text]) -> List<Text> {
+  names.map(name => unicode.split_where(name, c => unicode.script(c) is not :latin).join(""))
+}
+
+test "nothing that can't be seen moves a name in any list" (paddings: [Padding; 5], start: u8)
+    with test_tabs {
+  set_time_limit(2m)
+  play(() => {
+    officer = signed_in("admin")
+    id = officer.send(Server.elections.create(president()))
+    for i, padding in paddings {
+      _ = joined("runner{i}", full_name: padding.around(names_in_order[(i + start) % 5]))
+      officer.send(Server.ballot.add(id, id_of(officer, "runner{i}"), none, ""))
+    }
+
+    tab = officer.open_tab("/elections/{id}")
+    expect letters_of(tab.texts(css(".standings strong"))) == letters_of(names_in_order)
+    tab.click("Candidates")
+    tab.click(css("th button", text: "Candidate"))
+    expect letters_of(tab.texts(css("tbody strong"))) == letters_of(names_in_order)
+    tab.click("People")
+    tab.click(css("th button", text: "Name"))
+    expect letters_of(tab.texts(css("tbody tr > :first-child")))
+      == letters_of(["Admin"] + names_in_order)
   })
 }
 
