@@ -132,7 +132,9 @@ None.
 - A removed question's text is hidden, in both wordings if it had two, and it takes no more answers.
   Its answers and their replies stay, and it isn't counted as answered or skipped.
 - An election can be discarded until it opens, and not after.
-- Answers are shown in the order that they were posted, and candidates in alphabetical order.
+- Answers are shown in the order that they were posted, and candidates in alphabetical order. Case,
+  accents, extra spaces and invisible characters make no difference to that. A ballot that an older
+  version opened keeps its order, and one that it hadn't opened is put in order.
 - A candidate can delete their words even after the election has closed.
 - A rival may appeal once about each answer. An officer can still grant a reply after declining.
 - A candidate is emailed when they get a free reply, and whenever their open campaign's closing time

@@ -58,7 +58,7 @@ export mutation add(
   }
 
   election.ballot.push(Candidate { id: student_id, name: ballot_name, nicknames })
-  election.ballot.sort_by(candidate => text_search.fold(candidate.name))
+  election.sort_ballot()
   db.elections.put(election_id, election)
 }
 

@@ -1,6 +1,7 @@
 // The rows that the server saves. A form shows the message that follows each `where`.
 import server/private_rows { Private }
 import server/store
+import ../share/alphabetical
 import ../share/naming { Nameable }
 import ../share/words { most_characters }
 
@@ -28,6 +29,30 @@ pub data Election {
   ballot: List<Candidate> = [],  // in alphabetical order, so that nobody is favored
   has_opened: Bool = false,
 }
+
+pub fn Election.sort_ballot(edit self) { @ballot.sort_by(it => alphabetical.key(it.name)) }
+
+// Version 1 let spaces and invisible characters move a name. A ballot that has opened is fixed.
+pub Election is store.Row {
+  version = 2
+  fn upgrade(take old: ElectionV1) -> Election {
+    ElectionV1 { title, about, allowance, closes_at, ballot, has_opened } = take old
+    var election = Election { title, about, allowance, closes_at, ballot, has_opened }
+    if not has_opened { election.sort_ballot() }
+    election
+  }
+}
+
+data ElectionV1 {
+  title: Title,
+  about: About,
+  allowance: Allowance,
+  closes_at: Moment,
+  ballot: List<Candidate> = [],
+  has_opened: Bool = false,
+}
+
+pub ElectionV1 is store.Row
 
 pub fn Election.has_candidate(self, user_id: Str) -> Bool {
   // The rules and the mutations both call this, so only this claim would notice a mistake in it.

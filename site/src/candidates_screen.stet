@@ -1,11 +1,12 @@
 // The candidates side by side.
 import fields
 import extra/data_table
-import ../../share/direction { in_typed_order }
+import ../../share/alphabetical
 import ../../src/elections { Overview }
 import ./candidate { Face, Meter, NameLink, standing_of }
 import ./election_layout { ElectionLayout }
 
+// The table sorts by `name`, and doesn't draw it.
 data Row { id: Text, name: Text, words_left: Int, answered: Int, skipped: Int, replies: Int }
 
 Row is fields.Fields
@@ -13,7 +14,7 @@ Row is fields.Fields
 fn rows_of(election: Overview) -> List<Row> {
   election.standings.map(it => Row {
     id: it.id,
-    name: in_typed_order(it.name),
+    name: alphabetical.key(it.name),
     words_left: it.words_left,
     answered: it.answered,
     skipped: it.skipped,

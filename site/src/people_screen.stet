@@ -5,13 +5,15 @@ import icons { Icon }
 import extra/data_table
 import widgets/menus
 import widgets/toasts
+import ../../share/alphabetical
 import ../../share/direction { in_typed_order }
 import ../../src/account
 import ../../src/people { Person }
 import ../../src/roles { Role }
 import ./layout { Field, Shell }
 
-data Row { name: Text, email: Text, role: Role, status: Text, id: Text }
+// The table sorts and searches by `name`, and draws `shown_name`.
+data Row { name: Text, shown_name: Text, email: Text, role: Role, status: Text, id: Text }
 
 Row is fields.Fields
 
@@ -24,8 +26,14 @@ fn Row.new(person: Person) -> Row {
     "Active"
   }
 
-  (name, email) = (in_typed_order(person.name), in_typed_order(person.email))
-  Row { name, email, role: person.role, status, id: person.id }
+  Row {
+    name: alphabetical.key(person.name),
+    shown_name: in_typed_order(person.name),
+    email: in_typed_order(person.email),
+    role: person.role,
+    status,
+    id: person.id,
+  }
 }
 
 view PeopleScreen() at "/people" in Shell {
@@ -47,7 +55,9 @@ view PeopleScreen() at "/people" in Shell {
   </hgroup>
   <data_table.DataTable table={@table} label="People">
     view cell(row, field) {
-      if field != "actions" {
+      if field == "name" {
+        {row.shown_name}
+      } else if field != "actions" {
         "{@table.cell_text(row, field)}"
       } else if @everyone.first_where(it => it.id == row.id) is some(person) and person.may_change {
         <PersonMenu person={person} is_admin={@is_admin}/>
