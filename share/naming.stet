@@ -2,6 +2,7 @@
 // the server to give out the free replies.
 import text_search
 import unicode
+import ./direction
 import ./everyday_names
 import ./words
 
@@ -381,7 +382,7 @@ fn is_pause(gap: Str) -> Bool {
   not is_hyphen(gap) and not gap.chars.all(can_be_inside_a_name)
 }
 
-fn is_hyphen(gap: Str) -> Bool { gap is "-" | "‐" | "‑" }
+fn is_hyphen(gap: Str) -> Bool { direction.in_typed_order(gap) is "-" | "‐" | "‑" }
 
 fn is_joiner(gap: Str) -> Bool { is_hyphen(gap) or is_apostrophe(gap) }
 

@@ -377,6 +377,14 @@ test "a struck part doesn't name its candidate, however it's written, but still 
   expect rivals_named("Smith lies", "", struck) == ["jo"]
 }
 
+test "a direction character doesn't break up a whole name whose parts are all struck out" {
+  name = "Re-Open Nominations"
+  struck = [Nameable { id: "ron", name, struck: strikable_parts(name) }]
+  for control in all_of("Bidi_Control") {
+    expect rivals_named("Re{control}-{control}Open {control}Nominations", "", struck) == ["ron"]
+  }
+}
+
 // These overlap in as many ways as they can.
 const rival_names: List<Text> = [
   "Sam Lee", "Sam J. Lee", "sam k", "Lee", "Re-Open Nominations", "J.Smith Jr.", "Pat O'Brien",
