@@ -206,7 +206,7 @@ fn Alias.is_at(self, text: [Token], at: Size) -> Bool {
   for i, token in @tokens {
     if token.key != text[at + i].key { return false }
     if i > 0 and text[at + i].follows_pause and not token.follows_pause { return false }
-    if i > 0 and text[at + i].is_ending and not token.is_ending { return false }
+    if text[at + i].is_ending and not token.is_ending { return false }
   }
 
   // "a green campus" is no more A. Green than "green" is.
@@ -250,7 +250,7 @@ data Token {
 }
 
 fn Token.could_be_name(self) -> Bool {
-  not @is_negated and not @is_ending and (@has_capital or not everyday_names.all.has(@key))
+  not @is_negated and (@has_capital or not everyday_names.all.has(@key))
 }
 
 fn tokenize(text: Str) -> List<Token> {
@@ -485,14 +485,14 @@ spec fn stands_at(alias: Alias, text: [Token], at: Int) -> Bool {
     and (every i in 1..size {
       alias.tokens[i].follows_pause or not text[at + i].follows_pause
     })
-    and (every i in 1..size { alias.tokens[i].is_ending or not text[at + i].is_ending })
+    and (every i in 0..size { alias.tokens[i].is_ending or not text[at + i].is_ending })
     and (size > 2
       or (size == 2 and every i in 0..2 { not is_small_initial(alias, text, at, i) })
       or any i in 0..size { not is_ordinary(text[at + i]) })
 }
 
 spec fn is_ordinary(word: Token) -> Bool {
-  word.is_negated or word.is_ending or (everyday_names.all.has(word.key) and not word.has_capital)
+  word.is_negated or (everyday_names.all.has(word.key) and not word.has_capital)
 }
 
 spec fn is_mentioned(found: [Mention], id: Str) -> Bool {

@@ -269,6 +269,11 @@ test "a name with an ending names just those whom it names without one" {
   }
 }
 
+test "an ending isn't the initial of a name that follows it" {
+  rivals = namesakes("?. Lee", ("S", "M"), are_nicknames: false)
+  expect rivals_named(each("It's Lee", "IT'S LEE", "I'M LEE"), "", rivals) == ["0", "1", "2"]
+}
+
 test "a small letter leaves a name that's told apart by something else" {
   rivals = [
     Nameable { id: "lee", name: "Sam J. Lee" },
