@@ -7,7 +7,6 @@ import ./answers
 import ./appeals
 import ./ballot
 import ./campaign { Campaign, Runner, march, nominate, opened, prepared, president }
-import ./desk
 import ./elections { Settings }
 import ./main { play }
 import ./people { id_of, invited }

@@ -3,7 +3,6 @@ import tasks
 import test_tabs { css }
 import server/scenarios { TestClient, checkpoint, kill, start, wait }
 import ./account { joined, signed_in }
-import ./answers
 import ./appeals
 import ./ballot
 import ./campaign { Runner, filler, mails_to, president, terms }

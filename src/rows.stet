@@ -71,7 +71,12 @@ pub fn Election.nameables(self) -> List<Nameable> {
       and result[at].struck == candidate.struck
   }
 
-  @ballot.map(it => Nameable { id: it.id, name: it.name, nicknames: it.nicknames, struck: it.struck })
+  @ballot.map(it => Nameable {
+    id: it.id,
+    name: it.name,
+    nicknames: it.nicknames,
+    struck: it.struck,
+  })
 }
 
 // In `last_replies`, answers have closed but free replies haven't, so that an attack in the last

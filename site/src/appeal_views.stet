@@ -28,7 +28,9 @@ pub view MyAppeal(election: Overview, answer: ShownAnswer) {
         "An officer will decide."
       }
     </p>
-    :declined(reason) => <p class="byline">"An officer declined your appeal: {in_typed_order(reason)}"</p>
+    :declined(reason) => <p class="byline">
+      "An officer declined your appeal: {in_typed_order(reason)}"
+    </p>
   }
   if @is_asking {
     <ReasonDialog
@@ -74,7 +76,10 @@ view AppealCard(election: Overview, appeal: WaitingAppeal) {
     </p>
     text = @answer.post.text else @answer.post.taken_down_text else @answer.deleted_text else ""
     <blockquote><PostText text={text}/></blockquote>
-    <p><span class="muted">"{@rival} says: "</span><span class="note">"“{in_typed_order(appeal.note)}”"</span></p>
+    <p>
+      <span class="muted">"{@rival} says: "</span>
+      <span class="note">"“{in_typed_order(appeal.note)}”"</span>
+    </p>
     <div class="row">
       <small><RelativeTime at={appeal.made_at} is_past={true}/></small>
       <button class="end" aria-label="Decline {@rival}'s appeal" on.click={@choice = :declining}>

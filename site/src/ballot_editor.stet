@@ -28,11 +28,15 @@ pub view BallotEditor(election: Overview) {
         <li>
           <div>
             <strong>{name}</strong>
-            <small>"Counts as naming them: {in_typed_order(naming.names_of(candidate).join(", "))}"</small>
+            <small>
+              "Counts as naming them: {in_typed_order(naming.names_of(candidate).join(", "))}"
+            </small>
             if not candidate.struck.is_empty() {
               <small>"Struck out: {in_typed_order(candidate.struck.join(", "))}"</small>
             }
-            if @is_preparing { <StrikeButtons election_id={election.id} candidate={candidate}/> }
+            if @is_preparing {
+              <StrikeButtons election_id={election.id} candidate={candidate}/>
+            }
           </div>
           if @is_preparing {
             <button

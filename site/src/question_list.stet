@@ -29,7 +29,9 @@ pub view QuestionList(
           <BackButton question={question} may_back={may_back}/>
           <div>
             <h3>
-              <a href="/elections/{election.id}/questions/{question.id}"><Wording text={heading_of(question)}/></a>
+              <a href="/elections/{election.id}/questions/{question.id}">
+                <Wording text={heading_of(question)}/>
+              </a>
             </h3>
             <Byline question={question}/>
             <Responses election={election} question={question}/>
@@ -48,7 +50,11 @@ pub view QuestionList(
 }
 
 pub fn heading_of(question: ShownQuestion) -> Text {
-  if question.removed_because is none { in_typed_order(question.text) } else { "A question that was removed" }
+  if question.removed_because is none {
+    in_typed_order(question.text)
+  } else {
+    "A question that was removed"
+  }
 }
 
 view Responses(election: Overview, question: ShownQuestion) {
@@ -106,7 +112,11 @@ pub view Byline(question: ShownQuestion, children: view()) {
     <RelativeTime at={question.asked_at} is_past={true}/>
     <RewordedMark question={question}/>
     if question.may_reword {
-      <button class="link" aria-label="Reword “{heading_of(question)}”" on.click={@is_rewording = true}>
+      <button
+        class="link"
+        aria-label="Reword “{heading_of(question)}”"
+        on.click={@is_rewording = true}
+      >
         "Reword"
       </button>
     }

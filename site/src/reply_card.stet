@@ -34,7 +34,9 @@ pub view ReplyCard(election: Overview, answer: ShownAnswer, right: ShownRight) {
         <p>"{@rival} didn't use their free reply."</p>
       }
       if right.granted_because is some(reason) {
-        <p class="grounds"><Icon name={icons.gavel}/>"Granted by the election officer: {in_typed_order(reason)}"</p>
+        <p class="grounds">
+          <Icon name={icons.gavel}/>"Granted by the election officer: {in_typed_order(reason)}"
+        </p>
       }
     </div>
   </div>

@@ -84,7 +84,10 @@ view EntryCard(election: Overview, entry: Entry) {
       for report in entry.reports {
         <li>
           <span class="report">
-            <bdi class="muted">{in_typed_order(report.reporter)}</bdi> ": “" <bdi>{in_typed_order(report.note)}</bdi> "”"
+            <bdi class="muted">{in_typed_order(report.reporter)}</bdi>
+            ": “"
+            <bdi>{in_typed_order(report.note)}</bdi>
+            "”"
           </span>
           <small><RelativeTime at={report.made_at} is_past={true}/></small>
         </li>
