@@ -81,10 +81,18 @@ fn find(aliases: [Alias], tokens: [Token]) -> List<Mention> {
 
     if longest > 0 and at + longest > covered {
       best = matching.filter(alias => alias.tokens.size == longest)
+      prove every alias in best { aliases.has(alias) and counts_at(aliases, alias, tokens, at) }
+      candidate_ids = ids_meant_by(best, aliases, tokens, at)
+      prove every id: Text {
+        candidate_ids.has(id) == any alias in aliases {
+          counts_at(aliases, alias, tokens, at) and means(aliases, alias, tokens, at, id)
+        }
+      }
+
       found.push(Mention {
         start: max(tokens[max(at, covered)].span.start, found.last()?.end else 0),
         end: tokens[at + longest - 1].span.end,
-        candidate_ids: best.flat_map(alias => alias.ids_meant(aliases, tokens, at)),
+        candidate_ids,
       })
 
       covered = at + longest
@@ -115,17 +123,23 @@ pub fn names_of(candidate: Nameable) -> List<Text> {
   }
 
   var found: List<Text> = [candidate.name]
-  for part in parts_of(candidate.name) {
+  parts = parts_of(candidate.name)
+  for at, part in parts {
+    invariant found.has(candidate.name) and every i in 0..at {
+      is_initial(parts[i]) or is_among(parts[i], candidate.struck) or found.has(parts[i])
+    }
+
+    invariant every name in found {
+      name == candidate.name or not is_among(name, candidate.struck)
+    }
+
     if not is_initial(part) and not is_among(part, candidate.struck) and not found.has(part) {
       found.push(part)
     }
   }
 
-  for nickname in candidate.nicknames.split(',') {
-    if not nickname.is_blank() { found.push(nickname.trim()) }
-  }
-
-  found
+  nicknames = candidate.nicknames.split(',').list().filter(it => not it.is_blank())
+  found + nicknames.map(it => Text(it.trim()))
 }
 
 // The parts that an officer can strike out. Of those that read the same, this has just the first.
@@ -217,8 +231,26 @@ fn Alias.is_at(self, text: [Token], at: Size) -> Bool {
 // Its words, apart from any initial that's written here as a small letter. The a of "Min-a" isn't
 // an initial.
 fn Alias.sure_keys(self, text: [Token], at: Size) -> List<Text> {
+  require at + @tokens.size <= text.size
+  claim result.size <= @tokens.size
+  claim (result.size < @tokens.size)
+    == any i in 0..@tokens.size { is_small_initial(self, text, at, i) }
+  claim every key: Text {
+    result.has(key) == any i in 0..@tokens.size {
+      @tokens[i].key == key and not is_small_initial(self, text, at, i)
+    }
+  }
+
   var keys = List<Text>()
   for i, token in @tokens {
+    invariant keys.size <= i
+    invariant (keys.size < i) == any j in 0..i { is_small_initial(self, text, at, j) }
+    invariant every key: Text {
+      keys.has(key) == any j in 0..i {
+        @tokens[j].key == key and not is_small_initial(self, text, at, j)
+      }
+    }
+
     word = text[at + i]
     if not word.is_small_letter or (word.is_joined and token.is_joined) { keys.push(token.key) }
   }
@@ -226,10 +258,37 @@ fn Alias.sure_keys(self, text: [Token], at: Size) -> List<Text> {
   keys
 }
 
+fn ids_meant_by(found: [Alias], aliases: [Alias], text: [Token], at: Size) -> List<Text> {
+  require every alias in found { at + alias.tokens.size <= text.size }
+  claim every id: Text {
+    result.has(id) == any alias in found { means(aliases, alias, text, at, id) }
+  }
+
+  var ids = List<Text>()
+  for done, alias in found {
+    invariant every id: Text {
+      ids.has(id) == any i in 0..done { means(aliases, found[i], text, at, id) }
+    }
+
+    ids.append(alias.ids_meant(aliases, text, at))
+  }
+
+  ids
+}
+
 // A small letter tells no two rivals apart, so "Sam a" means each Sam, and not just Sam A.
 fn Alias.ids_meant(self, aliases: [Alias], text: [Token], at: Size) -> List<Text> {
+  require at + @tokens.size <= text.size
+  claim every id: Text { result.has(id) == means(aliases, self, text, at, id) }
+
   keys = @sure_keys(text, at)
+  prove keys.is_empty() or keys.has(keys[0])
+  prove keys.is_empty() == every i in 0..@tokens.size { is_small_initial(self, text, at, i) }
   if keys.is_empty() or keys.size == @tokens.size { return [@candidate_id] }
+  prove every other in aliases {
+    keys.all(key => other.has_word(key)) == has_the_rest(other, self, text, at)
+  }
+
   namesakes = aliases.filter(other => keys.all(key => other.has_word(key)))
   [@candidate_id] + namesakes.map(other => other.candidate_id)
 }
@@ -450,11 +509,15 @@ spec fn means(aliases: [Alias], alias: Alias, text: [Token], at: Int, id: Str) -
     or ((any i in 0..size { is_small_initial(alias, text, at, i) })
       and (any i in 0..size { not is_small_initial(alias, text, at, i) })
       and any other in aliases {
-        other.candidate_id == id and every i in 0..size {
-          is_small_initial(alias, text, at, i)
-            or any word in other.tokens { word.key == alias.tokens[i].key }
-        }
+        other.candidate_id == id and has_the_rest(other, alias, text, at)
       })
+}
+
+spec fn has_the_rest(other: Alias, alias: Alias, text: [Token], at: Int) -> Bool {
+  every i in 0..alias.tokens.size {
+    is_small_initial(alias, text, at, i)
+      or any word in other.tokens { word.key == alias.tokens[i].key }
+  }
 }
 
 spec fn is_small_initial(alias: Alias, text: [Token], at: Int, i: Int) -> Bool {
