@@ -258,40 +258,58 @@ fn Alias.sure_keys(self, text: [Token], at: Size) -> List<Text> {
   keys
 }
 
+// A small letter tells no two rivals apart, so "Sam a" means each Sam, and not just Sam A.
 fn ids_meant_by(found: [Alias], aliases: [Alias], text: [Token], at: Size) -> List<Text> {
   require every alias in found { at + alias.tokens.size <= text.size }
   claim every id: Text {
     result.has(id) == any alias in found { means(aliases, alias, text, at, id) }
   }
 
-  var ids = List<Text>()
+  // Names that are found in one place have the same words, so one search usually does for them all.
+  var ids = List<Text>(), searched = List<Text>()
   for done, alias in found {
     invariant every id: Text {
       ids.has(id) == any i in 0..done { means(aliases, found[i], text, at, id) }
     }
 
-    ids.append(alias.ids_meant(aliases, text, at))
+    invariant searched.is_empty() or every other in aliases {
+      if other.has_words(searched) { ids.has(other.candidate_id) }
+    }
+
+    keys = alias.sure_keys(text, at)
+    prove keys.is_empty() or keys.has(keys[0])
+    prove every id: Text {
+      means(aliases, alias, text, at, id)
+        == (alias.candidate_id == id
+          or (0 < keys.size < alias.tokens.size
+            and any other in aliases { other.candidate_id == id and other.has_words(keys) }))
+    } by {
+      prove keys.is_empty()
+        == every i in 0..alias.tokens.size { is_small_initial(alias, text, at, i) }
+      prove every other in aliases {
+        other.has_words(keys) == has_the_rest(other, alias, text, at)
+      }
+    }
+
+    ids.push(alias.candidate_id)
+    if 0 < keys.size < alias.tokens.size and keys != searched {
+      ids.append(ids_with_words(aliases, keys))
+      searched = keys
+    }
   }
 
   ids
 }
 
-// A small letter tells no two rivals apart, so "Sam a" means each Sam, and not just Sam A.
-fn Alias.ids_meant(self, aliases: [Alias], text: [Token], at: Size) -> List<Text> {
-  require at + @tokens.size <= text.size
-  claim every id: Text { result.has(id) == means(aliases, self, text, at, id) }
-
-  keys = @sure_keys(text, at)
-  prove keys.is_empty() or keys.has(keys[0])
-  prove keys.is_empty() == every i in 0..@tokens.size { is_small_initial(self, text, at, i) }
-  if keys.is_empty() or keys.size == @tokens.size { return [@candidate_id] }
-  prove every other in aliases {
-    keys.all(key => other.has_word(key)) == has_the_rest(other, self, text, at)
+fn ids_with_words(aliases: [Alias], keys: [Text]) -> List<Text> {
+  claim every id: Text {
+    result.has(id) == any alias in aliases { alias.candidate_id == id and alias.has_words(keys) }
   }
 
-  namesakes = aliases.filter(other => keys.all(key => other.has_word(key)))
-  [@candidate_id] + namesakes.map(other => other.candidate_id)
+  aliases.filter_map(alias => if alias.has_words(keys) { some(alias.candidate_id) } else { none })
 }
+
+fn Alias.has_words(self, keys: [Text]) -> Bool { keys.all(key => @has_word(key)) }
 
 fn Alias.has_word(self, key: Str) -> Bool { @tokens.any(token => token.key == key) }
 

@@ -4,7 +4,8 @@
 Eight candidates each post sixteen of the longest possible answers at once, with room for five. Ten
 students then report all of those at once, and an officer takes each down twice and puts it back.
 Last, forty questions are each reworded twice and answered, all at once, and a student races to get
-past thirty reports.
+past thirty reports. In a second election, all the parts of eight of the longest names are struck out
+at once, and the longest answers are matched against them.
 """
 import json
 import os
@@ -108,6 +109,7 @@ def run_election():
     moderate(officer, students, election, questions[:16])
     reword(candidates, students, election, questions)
     flood(joined("uma"), election)
+    strike(officer, candidates)
 
 
 def moderate(officer, students, election, questions):
@@ -162,6 +164,32 @@ def flood(student, election):
     with ThreadPoolExecutor(8) as pool:
         statuses = sorted(pool.map(one_round, range(100)))
     assert statuses == [200] * 30 + [403] * 70, statuses
+
+
+def strike(officer, candidates):
+    closes_at = (datetime.now(timezone.utc) + timedelta(days=1)).isoformat()
+    settings = {"title": "Welfare", "about": "", "allowance": 100_000, "closes_at": closes_at}
+    election = officer.call("elections/create", settings=settings)
+    parts = [first + second for first in "XY" for second in "abcdefghijklmnop"]
+    nicknames = ",".join(["Sam A"] * 16) + "," + "Aa" * 50
+    for candidate, name in zip(candidates, NAMES):
+        entry = {"student_id": candidate.id, "name": " ".join(parts + [name]), "nicknames": nicknames}
+        officer.call("ballot/add", election_id=election, **entry)
+
+    def strike_one(it):
+        officer.call("ballot/set_struck", election_id=election, candidate_id=it[0].id, part=it[1], is_struck=True)
+
+    with ThreadPoolExecutor(32) as pool:
+        list(pool.map(strike_one, [(candidate, part) for part in parts for candidate in candidates]))
+    ballot = officer.call("elections/one", id=election)["ballot"]
+    assert [entry["struck"] for entry in ballot] == [parts] * 8, ballot
+    officer.call("ballot/open", election_id=election, seen={"allowance": 100_000, "ballot": ballot})
+
+    for text, rival_count in [("Xa " * 2000, 0), ("Sam a " * 1000, 7), ("Aa" * 3000, 7)]:
+        question = officer.call("questions/ask", election_id=election, text="Why?", is_signed=True)
+        candidates[0].call("answers/post", question_id=question, text=text)
+        [answer] = officer.call("threads/one", election_id=election, question_id=question)["answers"]
+        assert len(answer["rights"]) == rival_count, (text[:6], answer["rights"])
 
 
 settings = {"ADMIN_EMAIL": "admin@example.com", "ADMIN_PASSWORD": PASSWORD, "SMTP": "log"}
