@@ -81,7 +81,7 @@ view Trial() {
   <div class="card trial">
     <h2>"What counts as a word, or a name?"</h2>
     <p>
-      "Hyphens and other punctuation separate words, and so does a capital after a small letter, so TikTok is two. An emoji is one, and a text costs at least a word for every {words.characters_per_word} characters. Any part of a rival's name counts, and so does a nickname that the officer has listed. A name that's also an everyday word counts only with its capital."
+      "Hyphens and other punctuation separate words, and so does a capital after a small letter, so TikTok is two. An emoji is one, and a text costs at least a word for every {words.characters_per_word} characters. Any part of a rival's name counts unless it's struck out, and so does a nickname that the officer has listed. A name that's also an everyday word counts only with its capital, and only a capital initial tells two namesakes apart."
     </p>
     <label>
       "Try it, against Maya Chen and Will Okoro"
