@@ -79,25 +79,28 @@ None.
   keeps the price that it was saved with, and that's also the length of any reply to it.
 - The spaces around a post aren't saved, and a line with no word in it isn't drawn as a paragraph.
 - The invisible characters that change a text's direction are left out of every screen and mail, in
-  anything that a person typed, however long ago it was saved. Only a field that's being typed in has
-  them. A title that has nothing else is shown as "Untitled". Hebrew and Arabic still run from right
-  to left, and a question runs in the direction of its first letter.
+  anything that a person typed, however long ago it was saved. Only a field that's being typed in
+  has them. A title that has nothing else is shown as "Untitled". Hebrew and Arabic still run from
+  right to left, and a question runs in the direction of its first letter.
 - A rival is named by their name on the ballot, any part of it, or a nickname that the officer has
   listed. Case, accents and fancy letters don't matter, but an everyday word, such as Will or Thế,
   needs its capital when it stands alone. A name that two rivals share names both. A name doesn't
   count inside a longer one, so "Sam Lee" doesn't also name Sam Okafor. Of two names that only
   overlap, both count. A stop, a dash, a bracket or a new line ends a name.
-- The everyday words are about a thousand of the commonest in English and on a campus, and are listed
-  in share/everyday_names.stet. The ending of a contraction, as in "WE'RE", is never a name.
-- A small letter, or an ending after an apostrophe, is never the initial that tells two rivals apart.
-  "Sam's" is just Sam. "Sam a" names Sam A. and every other Sam, even one whose Sam is struck out,
-  and "sam j. lee" names Sam J. Lee and any other Sam Lee. A letter that's joined on both in the name
-  and in the text, as in "Min-a" or "o'brien", isn't an initial. An everyday word beside a small "a"
-  or "i" still needs its capital, so "a green campus" doesn't name A. Green.
+- The everyday words are about a thousand of the commonest in English and on a campus, and are
+  listed in share/everyday_names.stet. The ending of a contraction, as in "WE'RE", is never a name.
+- A small letter, or an ending after an apostrophe, is never the initial that tells two rivals
+  apart. "Sam's" is just Sam. "Sam a" names Sam A. and every other Sam, even one whose Sam is struck
+  out, and "sam j. lee" names Sam J. Lee and any other Sam Lee. A letter that's joined on both in
+  the name and in the text, as in "Min-a" or "o'brien", isn't an initial. An everyday word beside a
+  small "a" or "i" still needs its capital, so "a green campus" doesn't name A. Green.
 - Until the campaign opens, an officer can strike out any part of a candidate's name, or restore it.
   A struck part doesn't name that candidate by itself, even with a capital. Their whole name, other
   parts and nicknames still do, even if one is the same word, and they can still appeal. A rival who
-  shares that part is still named by it. The name is shown unchanged, and the desk shows what counts.
+  shares that part is still named by it. The name is shown unchanged, and the desk shows what
+  counts.
+- A ballot that an older version opened has no strikes, and its new answers are read by today's
+  rules. Its saved answers keep the replies that they gave.
 - Strikes are part of the ballot, so a new one stops an officer who is about to open the campaign.
   Parts that differ only in case, accents or a period, as "Jr." and "Jr" do, are struck together. An
   initial names nobody by itself, so it can't be struck.

@@ -25,10 +25,12 @@ Admins appoint more officers under **People**, and can demote or disable each ot
 - **Words that are run together with no capital after a small letter** are charged only by their
   length, at a word for each full ten characters. So "wewillcuttherentandfixthegym" costs 2 and not
   9, and the same goes for all capitals, or a digit between the words.
-- **An ordinary word can name a rival,** if it's part of their name and has a capital, or isn't among
-  the thousand or so commonest. So "The rent is too high" names Nguyễn Thế Anh, and "The Law school"
-  names Alex Smith (Law). An officer prevents that by striking out the part, but only until the
-  campaign opens. A name of one word, or a nickname, counts whatever is struck out.
+- **An ordinary word can name a rival,** if it's part of their name and has a capital, or isn't
+  among the thousand or so commonest. So "The rent is too high" names Nguyễn Thế Anh, and "The Law
+  school" names Alex Smith (Law). An officer prevents that by striking out the part, but only until
+  the campaign opens. A name of one word, or a nickname, counts whatever is struck out.
+- **A capital letter after a name is read as an initial,** so "Tell Sam I disagree" names Sam I. and
+  no other Sam. The others can appeal.
 - **A disguised name,** as in "#stoppriya", isn't found, and is for the officer to rule on.
 - **A candidate could use a second account** to ask questions for free, even under a rival's name,
   since anyone who confirms an email address may join. To prevent that, a union sets
@@ -84,8 +86,9 @@ No change to the data can break these, and the server also tests each change bef
 - A report waits until an officer dismisses it or its post leaves the page, and never waits again.
 
 **The ballot and the record**
-- Once the campaign opens, the allowance and the ballot are fixed. The closing time can't then be
-  moved into the past, or brought forward to less than a day away.
+- Once the campaign opens, the allowance and the ballot are fixed, with its order, nicknames and
+  strikes. The closing time can't then be moved into the past, or brought forward to less than a day
+  away.
 - Nobody with an officer's or an admin's role is put on a ballot.
 - Each new name on a ballot passes a check against the others. That the check stops one name from
   hiding another is only tested.
@@ -104,14 +107,19 @@ the page sends the wording that it showed, and warns the candidate of a change, 
   A capital after a small letter starts a new word. Punctuation separates words too, except inside a
   number or a contraction that NOTES.md lists.
 - Once a text is split into words, a rival is found wherever those words match one of their names,
-  unless that's inside a longer name. Their whole name and their nicknames are always looked for.
-  A one-word name that's on a fixed list of everyday words needs its capital.
+  unless that's inside a longer name. A one-word name that's on a fixed list of everyday words needs
+  its capital.
+- A rival's whole name and nicknames are always looked for, whatever is struck out. So is each other
+  part that isn't an initial, unless it's struck out.
+- An ending after an apostrophe never stands for an initial. A name that's found with a small letter
+  for its initial also names each rival who has the rest of it.
 
 **It isn't proved that this agrees with a reader.** These are only tested: which characters are
 letters, capitals, emoji or punctuation; splitting a name or a hashtag into parts; ignoring case,
-accents and fancy letters; where a name ends; telling Don from "Don't"; and which words are everyday
-ones. REVIEWS.md has cases that go wrong. For example, "#StopDeShawn" doesn't name DeShawn, and
-"the" names a candidate called Thế.
+accents and fancy letters; where a name ends; telling Don from "Don't"; which parts a strike covers;
+what's an ending or a small initial; and which words are everyday ones. REVIEWS.md has cases that
+still go wrong. For example, "#MacOut" doesn't name Mac Evans, and "OBrien" doesn't name Pat
+O'Brien.
 
 ### What the server sends
 How the page draws these is only tested.
@@ -147,6 +155,12 @@ change. It's proved only for `people.set_role`.
 `stet test --scripts` runs these.
 
 - That samples of ordinary writing cost what a reader would expect, and name whom they'd expect.
+- That the warning before an answer is posted lists just the rivals who then get a reply.
+- That a strike saves just the part that the officer chose, and stops another who is about to open
+  the campaign.
+- That candidates are in alphabetical order, whatever spaces or invisible characters they typed.
+- That no direction character that anyone typed reaches a screen or a mail, and that officers and
+  voters get a question in the same direction.
 - That whatever is fair is accepted, by generated campaigns against a plain model. That also checks
   the order of answers, the counts of free replies, that a candidate's page leaves nothing out, what
   the desk lists and in what order, and what each reporter is shown.
@@ -163,8 +177,8 @@ change. It's proved only for `people.set_role`.
 - That the list of questions leaves none out, its search, orders and counts of backers, and that the
   officers' record is sent as it's saved.
 - That a disabled account isn't put on a ballot.
-- That older data opens with its prices, deadlines and reports, on samples in src/old_data/,
-  src/before_reports/ and src/before_rewording/.
+- That older data opens with its prices, deadlines, reports and open ballots, on samples in
+  src/old_data/, src/before_reports/, src/before_rewording/ and src/before_strikes/.
 - Everything on the page, including that a reply is drawn directly beneath its answer, the deadlines
   and warnings that it shows, and that a post's letters are drawn in order, in no more paragraphs
   than it has words.
@@ -172,7 +186,8 @@ change. It's proved only for `people.set_role`.
 ## Finding your way
 - src/rows.stet and src/state.stet have the data, src/rules.stet the rules for changing it, and
   src/access.stet who may see and do what. The other files in src/ export what the page calls.
-- share/ counts words and finds names, for the server and the page alike.
+- share/ counts words, finds and sorts names, and drops direction characters, for the server and the
+  page alike.
 - A `spec fn` says what a claim means, apart from the code that it checks, so don't merge the two.
 - site/src/ is the page, which starts in app.stet.
 - After changing a saved type, run `stet accept` and commit saved/. Commit proofs/ too when
