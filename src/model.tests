@@ -4,7 +4,8 @@ import calls { Seen }
 import server/scenarios { TestClient, wait }
 import ./account { joined }
 import ./answers
-import ./campaign { Campaign, filler, march, opened, wait_until }
+import ./ballot
+import ./campaign { Campaign, filler, march, prepared, wait_until }
 import ./desk
 import ./elections
 import ./main { play }
@@ -71,6 +72,7 @@ data Model {
   stage: Stage = :answering,
   removed: Seat? = none,
   reworded: List<Seat> = [],
+  struck: Seat? = none,  // whose first name is struck out
 }
 
 const first_wording = "Why you?"
@@ -131,7 +133,7 @@ fn Model.answer(edit self, by: Seat, question: Seat, draft: Draft, has_refreshed
   reply = @client(by).post_call(posting)
   if not accepted(reply.status(), is_fair) { return }
   var answer = Said { id: reply.text_at(""), by, question, text: draft.text().trim(), length }
-  if draft.name != by { answer.rights[draft.name] = :unused }
+  if draft.name != by and @struck != draft.name { answer.rights[draft.name] = :unused }
   @said.push(answer)
 }
 
@@ -365,12 +367,21 @@ fn Model.keep_to(edit self, timetable: Timetable, steps_left: Int) {
   }
 }
 
-test "the server accepts just what the brief allows" (steps: [Step; 80], timetable: Timetable)
-    with scenarios {
+test "the server accepts just what the brief allows" (
+  steps: [Step; 80],
+  timetable: Timetable,
+  struck: Seat?,
+) with scenarios {
   set_time_limit(2m)
   play(() => {
-    race = opened(allowance)
-    var model = Model { race, questions: List.filled_by(3, _ => race.ask(first_wording)) }
+    race = prepared(allowance)
+    var model = Model { race, questions: [], struck }
+    if struck is some(seat) {
+      race.officer.send(Server.ballot.set_struck(race.id, model.id(seat), first_names[seat], true))
+    }
+
+    campaign.open(race.officer, race.id)
+    model.questions = List.filled_by(3, _ => race.ask(first_wording))
     for done, step in steps {
       model.keep_to(timetable, steps.size - done)
       count = model.said.size
