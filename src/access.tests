@@ -195,7 +195,6 @@ fn set_up_users(name: Str) -> Customer {
   election_id = admin.send(Server.elections.create(president()))
   runner = nominate(admin, election_id, "runner-{name}", "Runner")
   rival = nominate(admin, election_id, "rival-{name}", "Rival")
-  admin.send(Server.ballot.set_struck(election_id, rival.id, "Rival", true))
   campaign.open(admin, election_id)
   asked = List.filled_by(3, _ => user.send(Server.questions.ask(election_id, "Why?", true)))
   hints = asked.map(id => runner.answer(id, "Because"))
@@ -214,6 +213,11 @@ fn set_up_users(name: Str) -> Customer {
   ] {
     user.send(Server.reports.make(subject, "That's abuse, says {name}"))
   }
+
+  // A strike needs a ballot that stays unopened.
+  next_id = admin.send(Server.elections.create(president()))
+  admin.send(Server.ballot.add(next_id, rival.id, "Rival", ""))
+  admin.send(Server.ballot.set_struck(next_id, rival.id, "Rival", true))
 
   Customer {
     people: [rival.client, runner.client, user],
