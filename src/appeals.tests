@@ -1,7 +1,7 @@
 import test_tabs { css }
 import server/scenarios { becomes_true, wait }
 import ./account { joined }
-import ./campaign { opened }
+import ./campaign { march, opened, wait_until }
 import ./main { play }
 import ./answers
 import ./people
@@ -92,5 +92,21 @@ test "two rivals appeal, and the officer upholds one and declines the other" wit
     expect not bo.received_text().contains("Nothing points")
     cy = race.cy.client.open_tab(race.thread_path(rent), browser: "cy")
     expect cy.is_visible("An officer declined your appeal: Nothing points to you.")
+  })
+}
+
+test "an appeal that nobody rules on leaves the desk when free replies close" with test_tabs {
+  play(() => {
+    race = opened(allowance: 100)
+    rent = race.ask()
+    race.bo.client.send(Server.appeals.make(race.ann.answer(rent, "Some people lie"), "Me"))
+    wait_until(march(9) - 1m)
+    office = race.officer.open_tab("/elections/{race.id}/office")
+    expect office.texts(css(".appeal .note")) == ["“Me”"]
+
+    wait_until(march(9) + 1m)
+    expect office.count(css(".appeal")) == 0 and office.count(css(".sections .badge")) == 0
+    bo = race.bo.client.open_tab(race.thread_path(rent), browser: "bo")
+    expect bo.has_text(css(".answer"), "You asked for a free reply. No officer ruled in time.")
   })
 }

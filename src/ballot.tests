@@ -108,6 +108,22 @@ test "nobody is on the ballot twice, and no two have the same name" {
   })
 }
 
+test "a search offers eight students at most, and none who is disabled or on the ballot" {
+  play(() => {
+    officer = signed_in("admin")
+    id = officer.send(Server.elections.create(president()))
+    for number in 0..9 { _ = joined("student{number}", full_name: "Pat") }
+    searching = Server.ballot.suggest(id, "Pat")
+    [disabled, nominated, ..] = officer.send(searching) else panic("there are more than two")
+    expect officer.send(searching).size == 8
+
+    officer.send(Server.people.set_disabled(disabled.id, true))
+    officer.send(Server.ballot.add(id, nominated.id, none, ""))
+    offered = officer.send(searching)
+    expect offered.size == 7 and not offered.has(disabled) and not offered.has(nominated)
+  })
+}
+
 test "a name isn't accepted if writing another candidate's could mean it" {
   play(() => {
     (race, _) = (prepared(), joined("di"))

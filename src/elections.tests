@@ -43,6 +43,19 @@ test "a closing time with a mistyped year is refused" {
   })
 }
 
+test "an allowance is from 1 to 100,000 words" {
+  play(() => {
+    officer = signed_in("admin")
+    creating = officer.new_call(Server.elections.create(president(allowance: 54_321)))
+    for (allowance, status) in [(0, 400), (1, 200), (100_000, 200), (100_001, 400)] {
+      body = creating.body.replace("54321", "{allowance}")
+      expect officer.post("/_calls/elections/create", body).status() == status
+    }
+
+    expect officer.send(Server.elections.list()).map(it => it.settings.allowance) == [100_000, 1]
+  })
+}
+
 test "the allowance can be changed until the campaign opens" {
   play(() => {
     race = prepared()

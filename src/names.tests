@@ -5,7 +5,7 @@ import server/scenarios { TestClient, checkpoint, kill, start, wait }
 import ./account { joined, signed_in }
 import ./appeals
 import ./ballot
-import ./campaign { Runner, filler, mails_to, president, terms }
+import ./campaign { Runner, filler, mails_to, prepared, president, terms }
 import ./elections
 import ./main { play }
 import ./people { id_of, invited }
@@ -189,6 +189,23 @@ test "a struck part names nobody by itself, even after a restart" with test_tabs
     race.runner(anh).client.send(Server.appeals.make(attack, "That's me"))
     race.officer.send(Server.replies.grant(attack, race.runner(anh).id, "It's clear who is meant."))
     race.runner(anh).reply(attack, "I don't")
+  })
+}
+
+test "a candidate who is taken off the ballot and added again has no strikes" with test_tabs {
+  play(() => {
+    race = prepared(allowance: 100)
+    race.officer.send(Server.ballot.set_struck(race.id, race.bo.id, "Berg", true))
+    race.officer.send(Server.ballot.set_struck(race.id, race.cy.id, "Cole", true))
+    race.officer.send(Server.ballot.remove(race.id, race.cy.id))
+    race.officer.send(Server.ballot.add(race.id, race.cy.id, "Cy Cole", ""))
+    campaign.open(race.officer, race.id)
+
+    rent = race.ask()
+    _ = race.ann.answer(rent, "Berg and Cole lie, so vote Ann, not Bo Berg")
+    expect race.standings()[0] == "Ann 90 1 0"
+    expect race.rights(rent) == ["Bo: unused", "Cy: unused"]
+    expect joined("sue").open_tab(race.thread_path(rent)).texts(css("mark")) == ["Cole", "Bo Berg"]
   })
 }
 

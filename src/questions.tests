@@ -47,6 +47,20 @@ test "a student may ask ten questions, and the second page starts where the firs
   })
 }
 
+test "a removed question is still one of a student's ten, and a withdrawn one isn't" {
+  play(() => {
+    (race, sue) = (opened(allowance: 100), joined("sue"))
+    asking = Server.questions.ask(race.id, "Why?", true)
+    asked = List.filled_by(10, _ => sue.send(asking))
+    race.officer.send(Server.questions.remove(asked[0], "Spam"))
+    expect sue.send(asking) fails e and e.message.contains("You've asked 10 questions")
+
+    sue.send(Server.questions.withdraw(asked[1]))
+    _ = sue.send(asking)
+    expect sue.send(asking) fails e and e.message.contains("You've asked 10 questions")
+  })
+}
+
 test "a candidate can't ask or back a question" {
   play(() => {
     race = opened()

@@ -1,6 +1,7 @@
 import server/scenarios { checkpoint, kill, last_as_reply, start }
-import ./campaign { Abuse, abused, mail_counts }
+import ./campaign { Abuse, abused, mail_counts, march, opened, wait_until }
 import ./main { play }
+import ./people
 import ./takedowns
 
 with scenarios
@@ -35,5 +36,22 @@ test "a reply's author is mailed when it's taken down and put back, whatever the
     expect mail_counts(since) == [0, 2, 0]
     text = last_as_reply(since.outgoing_calls("MAIL bo@example.com")).body
     expect text.contains("has put back your free reply") and text.contains("It was a mistake")
+  })
+}
+
+test "a disabled author isn't mailed, though the ruling goes on the record" {
+  play(() => {
+    race = opened(allowance: 100)
+    attack = race.ann.answer(race.ask(), "Some people lie")
+    wait_until(march(10))
+    since = checkpoint()
+    race.officer.send(Server.people.set_disabled(race.ann.id, true))
+    race.take_down(:answer(attack))
+    expect race.takedowns() == ["down: Gives a home address"] and mail_counts(since) == [0, 0, 0]
+
+    race.officer.send(Server.people.set_disabled(race.ann.id, false))
+    race.put_back(:answer(attack))
+    expect mail_counts(since) == [1, 0, 0]
+    expect last_as_reply(since.outgoing_calls("MAIL ann@example.com")).contains("has put back")
   })
 }
