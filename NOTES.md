@@ -88,7 +88,7 @@ None.
   count inside a longer one, so "Sam Lee" doesn't also name Sam Okafor. Of two names that only
   overlap, both count. A stop, a dash, a bracket or a new line ends a name.
 - The everyday words are about a thousand of the commonest in English and on a campus, and are
-  listed in share/everyday_names.stet. The ending of a contraction, as in "WE'RE", is never a name.
+  listed in share/everyday_words.stet. The ending of a contraction, as in "WE'RE", is never a name.
 - A small letter, or an ending after an apostrophe, is never the initial that tells two rivals
   apart. "Sam's" is just Sam. "Sam a" names Sam A. and every other Sam, even one whose Sam is struck
   out, and "sam j. lee" names Sam J. Lee and any other Sam Lee. A letter that's joined on both in

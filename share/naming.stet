@@ -1,14 +1,10 @@
 // Finds which candidates a text names. The page uses this to warn a candidate before they post, and
 // the server to give out the free replies.
-import text_search
-import unicode
-import ./direction
-import ./everyday_names
-import ./words
-
-// Someone on a ballot. `nicknames` are separated by commas, and `struck` has the parts of their
-// name that an officer has struck out.
-pub data Nameable { id: Text, name: Text, nicknames: Text = "", struck: List<Text> = [] }
+import ./aliases { Alias, aliases_on }
+import ./everyday_words
+import ./hashtags { read_for }
+import ./name_parts { Nameable }
+import ./tokenizing { Token }
 
 // A place in a text, in bytes, and the candidates whom it could mean.
 pub data Mention { start: Size, end: Size, candidate_ids: List<Text> }
@@ -65,7 +61,7 @@ fn find(aliases: [Alias], tokens: [Token]) -> List<Mention> {
       is_mentioned(found, id) == is_named_before(aliases, tokens, at, id)
     }
 
-    matching = aliases.filter(alias => alias.is_at(tokens, at))
+    matching = aliases.filter(alias => is_at(alias, tokens, at))
     longest = matching.map(alias => alias.tokens.size).max() else 0
 
     prove longest == 0 or any alias in aliases {
@@ -102,152 +98,42 @@ fn find(aliases: [Alias], tokens: [Token]) -> List<Mention> {
   found
 }
 
-// Every way of naming a candidate: their whole name, each part that isn't an initial or struck out,
-// and their nicknames.
-pub fn names_of(candidate: Nameable) -> List<Text> {
-  // Whatever is struck out, their whole name and their nicknames stay.
-  claim result.has(candidate.name)
-  claim every nickname in candidate.nicknames.split(',').list() {
-    nickname.is_blank() or result.has(nickname.trim())
-  }
+fn is_at(alias: Alias, text: [Token], at: Size) -> Bool {
+  claim result == stands_at(alias, text, at)
 
-  claim every part in parts_of(candidate.name) {
-    is_initial(part) or is_among(part, candidate.struck) or result.has(part)
-  }
-
-  // A part that's struck out is here only if it's one of those too.
-  claim every name in result {
-    not is_among(name, candidate.struck)
-      or name == candidate.name
-      or any nickname in candidate.nicknames.split(',').list() { name == nickname.trim() }
-  }
-
-  var found: List<Text> = [candidate.name]
-  parts = parts_of(candidate.name)
-  for at, part in parts {
-    invariant found.has(candidate.name) and every i in 0..at {
-      is_initial(parts[i]) or is_among(parts[i], candidate.struck) or found.has(parts[i])
-    }
-
-    invariant every name in found {
-      name == candidate.name or not is_among(name, candidate.struck)
-    }
-
-    if not is_initial(part) and not is_among(part, candidate.struck) and not found.has(part) {
-      found.push(part)
-    }
-  }
-
-  nicknames = candidate.nicknames.split(',').list().filter(it => not it.is_blank())
-  found + nicknames.map(it => Text(it.trim()))
-}
-
-// The parts that an officer can strike out. Of those that read the same, this has just the first.
-pub fn strikable_parts(name: Str) -> List<Text> {
-  var found = List<Text>()
-  for part in parts_of(name) {
-    if not is_initial(part) and not is_among(part, found) { found.push(part) }
-  }
-
-  found
-}
-
-// Striking out "Jr." would do nothing if it left "Jr", which is found in all the same places.
-fn is_among(part: Str, parts: [Text]) -> Bool { parts.any(it => keys_of(it) == keys_of(part)) }
-
-fn keys_of(part: Str) -> List<Text> { tokenize(part).map(token => token.key) }
-
-// A period may be inside a part or between two, so this has both "A.J." and the Smith of "J.Smith".
-fn parts_of(name: Str) -> List<Str> {
-  from name
-
-  unicode.split_where(name, c => c != '.' and divides_a_name(c))
-    + unicode.split_where(name, divides_a_name)
-}
-
-// "O'Brien" is one part. So is "she/her", or every "her" would name someone.
-fn divides_a_name(c: Char) -> Bool {
-  c.is_space()
-    or (unicode.is_punctuation_or_symbol(c) and c is not '\'' | '‘' | '’' | '`' | '´' | '/')
-}
-
-fn is_initial(part: Str) -> Bool {
-  unicode.trim_where(part, c => not unicode.is_letter(c)).char_count() <= 1
-}
-
-// Whether each name has a part that the other lacks. Beside a plain Sam Lee, nobody would name
-// "Sam J. Lee" by writing "Sam Lee".
-pub fn can_tell_apart(name: Str, other: Str) -> Bool {
-  has_own_part(name, other) and has_own_part(other, name)
-}
-
-fn has_own_part(name: Str, other: Str) -> Bool {
-  theirs = keys_of_parts(other)
-  keys_of_parts(name).any(keys => not keys.is_empty() and not theirs.has(keys))
-}
-
-fn keys_of_parts(name: Str) -> List<List<Text>> {
-  unicode.split_where(name, divides_a_name).map(keys_of)
-}
-
-data Alias { candidate_id: Text, tokens: List<Token> }
-
-fn aliases_on(ballot: [Nameable]) -> List<Alias> {
-  claim every candidate in ballot {
-    every name in names_of(candidate) {
-      result.has(Alias { candidate_id: candidate.id, tokens: tokenize(name) })
-    }
-  }
-
-  claim every alias in result {
-    any candidate in ballot {
-      alias.candidate_id == candidate.id
-        and any name in names_of(candidate) { alias.tokens == tokenize(name) }
-    }
-  }
-
-  ballot.flat_map(aliases_of)
-}
-
-fn aliases_of(candidate: Nameable) -> List<Alias> {
-  names_of(candidate).map(name => Alias { candidate_id: candidate.id, tokens: tokenize(name) })
-}
-
-fn Alias.is_at(self, text: [Token], at: Size) -> Bool {
-  claim result == stands_at(self, text, at)
-
-  if @tokens.is_empty() or at + @tokens.size > text.size { return false }
-  for i, token in @tokens {
+  if alias.tokens.is_empty() or at + alias.tokens.size > text.size { return false }
+  for i, token in alias.tokens {
     if token.key != text[at + i].key { return false }
     if i > 0 and text[at + i].follows_pause and not token.follows_pause { return false }
     if text[at + i].is_ending and not token.is_ending { return false }
   }
 
   // "a green campus" is no more A. Green than "green" is.
-  is_one_word = @tokens.size == 1 or (@tokens.size == 2 and @sure_keys(text, at).size < 2)
-  not is_one_word or text[at..at + @tokens.size].any(word => word.could_be_name())
+  is_one_word =
+    alias.tokens.size == 1 or (alias.tokens.size == 2 and sure_keys(alias, text, at).size < 2)
+  not is_one_word or text[at..at + alias.tokens.size].any(word => word.could_be_name())
 }
 
 // Its words, apart from any initial that's written here as a small letter. The a of "Min-a" isn't
 // an initial.
-fn Alias.sure_keys(self, text: [Token], at: Size) -> List<Text> {
-  require at + @tokens.size <= text.size
-  claim result.size <= @tokens.size
-  claim (result.size < @tokens.size)
-    == any i in 0..@tokens.size { is_small_initial(self, text, at, i) }
+fn sure_keys(alias: Alias, text: [Token], at: Size) -> List<Text> {
+  require at + alias.tokens.size <= text.size
+  claim result.size <= alias.tokens.size
+  claim (result.size < alias.tokens.size)
+    == any i in 0..alias.tokens.size { is_small_initial(alias, text, at, i) }
   claim every key: Text {
-    result.has(key) == any i in 0..@tokens.size {
-      @tokens[i].key == key and not is_small_initial(self, text, at, i)
+    result.has(key) == any i in 0..alias.tokens.size {
+      alias.tokens[i].key == key and not is_small_initial(alias, text, at, i)
     }
   }
 
   var keys = List<Text>()
-  for i, token in @tokens {
+  for i, token in alias.tokens {
     invariant keys.size <= i
-    invariant (keys.size < i) == any j in 0..i { is_small_initial(self, text, at, j) }
+    invariant (keys.size < i) == any j in 0..i { is_small_initial(alias, text, at, j) }
     invariant every key: Text {
       keys.has(key) == any j in 0..i {
-        @tokens[j].key == key and not is_small_initial(self, text, at, j)
+        alias.tokens[j].key == key and not is_small_initial(alias, text, at, j)
       }
     }
 
@@ -276,7 +162,7 @@ fn ids_meant_by(found: [Alias], aliases: [Alias], text: [Token], at: Size) -> Li
       if other.has_words(searched) { ids.has(other.candidate_id) }
     }
 
-    keys = alias.sure_keys(text, at)
+    keys = sure_keys(alias, text, at)
     prove keys.is_empty() or keys.has(keys[0])
     prove every id: Text {
       means(aliases, alias, text, at, id)
@@ -307,197 +193,6 @@ fn ids_with_words(aliases: [Alias], keys: [Text]) -> List<Text> {
   }
 
   aliases.filter_map(alias => if alias.has_words(keys) { some(alias.candidate_id) } else { none })
-}
-
-fn Alias.has_words(self, keys: [Text]) -> Bool { keys.all(key => @has_word(key)) }
-
-fn Alias.has_word(self, key: Str) -> Bool { @tokens.any(token => token.key == key) }
-
-// One word. `key` has no case, style, accents or invisible characters.
-data Token {
-  span: words.Span,
-  key: Text,
-  has_capital: Bool,
-  has_inner_capital: Bool,
-  is_small_letter: Bool,
-  follows_pause: Bool,
-  is_joined: Bool,   // to a neighbor, by a hyphen or an apostrophe
-  is_negated: Bool,  // as "Don" is in "Don't"
-  is_ending: Bool,   // as "re" is in "We're"
-}
-
-fn Token.could_be_name(self) -> Bool {
-  not @is_negated and (@has_capital or not everyday_names.all.has(@key))
-}
-
-fn tokenize(text: Str) -> List<Token> {
-  // No word of the text is passed over.
-  claim result.map(token => token.span) == words.runs(text)
-
-  tokens_at(words.runs(text), text)
-}
-
-// Takes apart a run such as "StopPriya", but keeps any word of somebody's name whole, as "JoAnn" is
-// in "StopJoAnn".
-fn read_for(aliases: [Alias], text: Str) -> List<Token> {
-  // A word that could be part of a name is never lost by this.
-  claim every word in tokenize(text) {
-    if is_in_a_name(aliases, word) { result.map(token => token.span).has(word.span) }
-  }
-
-  spans = tokenize(text).flat_map(word => {
-    if is_in_a_name(aliases, word) {
-      [word.span]
-    } else {
-      rejoin_names(aliases, split_at_seams(word.span, text), text)
-    }
-  })
-
-  tokens_at(spans, text)
-}
-
-fn is_in_a_name(aliases: [Alias], word: Token) -> Bool {
-  aliases.any(alias => alias.has_word(word.key))
-}
-
-// Two names may share a piece, as JoAnn and AnnMarie do in "JoAnnMarie". Their spans then overlap.
-fn rejoin_names(aliases: [Alias], spans: [words.Span], text: Str) -> List<words.Span> {
-  if spans.size == 1 { return copy spans }
-  pieces = tokens_at(spans, text)
-  var found = List<words.Span>(), covered = 0
-  for at, piece in pieces {
-    var end = at + 1
-    for alias in aliases {
-      for word in alias.tokens {
-        end = max(end, at + (pieces_spelling(word, pieces[at..]) else 0))
-      }
-    }
-
-    if end > covered {
-      found.push(words.Span { start: piece.span.start, end: pieces[end - 1].span.end })
-      covered = end
-    }
-  }
-
-  found
-}
-
-// How many of the first pieces spell this word of a name. Everyday words do that by accident, as in
-// "GoToThePolls" beside a Goto, so they count only for a name that's written like LaRose.
-fn pieces_spelling(word: Token, pieces: [Token]) -> Size? {
-  var rest = word.key[..]
-  for i, piece in pieces {
-    rest = try rest.strip_prefix(piece.key)
-    if rest.is_empty() {
-      is_meant =
-        word.has_inner_capital or pieces[..=i].any(it => not everyday_names.all.has(it.key))
-      return if is_meant { i + 1 } else { none }
-    }
-  }
-
-  none
-}
-
-// A reader sees a new word where a capital follows a small letter, or where letters meet digits or
-// another script.
-fn split_at_seams(run: words.Span, text: Str) -> List<words.Span> {
-  var found = List<words.Span>(), start = run.start, previous: Char? = none
-  for (offset, c) in unicode.char_indices(run.of(text)) {
-    if unicode.is_default_ignorable(c) or unicode.mark_category(c) is not none { continue }
-    word = words.Span { start, end: run.start + offset }
-    if previous is some(last)
-        and ((unicode.is_lower(last) and unicode.is_upper(c))
-          or unicode.is_digit(last) != unicode.is_digit(c)
-          or unicode.script(last) != unicode.script(c))
-        and word.of(text) is not "Mc" | "Mac" {
-      found.push(word)
-      start = word.end
-    }
-
-    previous = c
-  }
-
-  found.push(words.Span { start, end: run.end })
-  found
-}
-
-fn tokens_at(spans: [words.Span], text: Str) -> List<Token> {
-  claim result.map(token => token.span) == spans
-
-  var tokens = List<Token>()
-  for i, span in spans {
-    (letters, rest) = (plain_letters(span.of(text)), text[span.end..])
-    (gap, next_gap) = (gap_before(spans, i, text), gap_before(spans, i + 1, text))
-    key = text_search.fold(letters)
-    tokens.push(Token {
-      span,
-      key,
-      has_capital: letters.chars.any(unicode.is_upper),
-      has_inner_capital: unicode.char_indices(letters)
-        .any(((at, c)) => at > 0 and unicode.is_upper(c)),
-      is_small_letter: letters.char_count() == 1 and letters.chars.all(unicode.is_lower),
-      follows_pause: is_pause(gap),
-      is_joined: is_joiner(gap) or is_joiner(next_gap),
-      is_negated: is_negation(letters, rest),
-      is_ending: words.endings.has(key) and is_apostrophe(gap),
-    })
-  }
-
-  tokens
-}
-
-// There's no gap before the first word, after the last, or between two that overlap.
-fn gap_before(spans: [words.Span], at: Int, text: Str) -> Str {
-  from text
-
-  has_gap = 0 < at < spans.size and spans[at - 1].end < spans[at].start
-  if has_gap { text[spans[at - 1].end..spans[at].start] } else { "" }
-}
-
-// Whatever isn't known to belong inside a name ends it. A hyphen with a space beside it is a dash.
-fn is_pause(gap: Str) -> Bool {
-  not is_hyphen(gap) and not gap.chars.all(can_be_inside_a_name)
-}
-
-fn is_hyphen(gap: Str) -> Bool { direction.in_typed_order(gap) is "-" | "‐" | "‑" }
-
-fn is_joiner(gap: Str) -> Bool { is_hyphen(gap) or is_apostrophe(gap) }
-
-fn can_be_inside_a_name(c: Char) -> Bool {
-  match unicode.category(c) {
-    :space_separator | :initial_punctuation | :final_punctuation => true
-    :modifier_letter | :modifier_symbol => true  // These are typed for an apostrophe.
-    else => unicode.is_default_ignorable(c) or "\t'\"*_#@·・".contains("{c}")
-  }
-}
-
-// Whether it's an apostrophe, or one of the signs that are typed for that.
-fn is_apostrophe(gap: Str) -> Bool {
-  [c] = gap.chars.list().filter(it => not unicode.is_default_ignorable(it)) else return false
-  c is '\'' | '‘' | '’' or unicode.category(c) is :modifier_letter | :modifier_symbol
-}
-
-// Reads 𝐏𝐫𝐢𝐲𝐚 as Priya. A mark stays only if it's of the word's own script, as Hindi's vowels are.
-fn plain_letters(run: Str) -> Text {
-  unstyled = unicode.nfkc(run)
-  script = unstyled.chars.next().map(unicode.script)
-  kept = unicode.split_where(unstyled, c => {
-    unicode.is_default_ignorable(c)
-      or (unicode.mark_category(c) is not none and unicode.script(c) != script)
-  })
-
-  kept.join("")
-}
-
-// The names that are also the start of a word such as "don't". After any other, 't hides nothing.
-const negated_names: List<Text> = ["ain", "aren", "can", "don", "haven", "shan", "won"]
-
-fn is_negation(run: Str, rest: Str) -> Bool {
-  if not negated_names.has(run.lower_ascii()) { return false }
-  var after = rest.chars
-  after.next() is some('\'' | '’' | 'ʼ')
-    and after.next() is some('t' | 'T')
-    and not (after.next() is some(next) and unicode.is_letter(next))
 }
 
 // ## What the claims mean
@@ -573,7 +268,7 @@ spec fn stands_at(alias: Alias, text: [Token], at: Int) -> Bool {
 }
 
 spec fn is_ordinary(word: Token) -> Bool {
-  word.is_negated or (everyday_names.all.has(word.key) and not word.has_capital)
+  word.is_negated or (everyday_words.all.has(word.key) and not word.has_capital)
 }
 
 spec fn is_mentioned(found: [Mention], id: Str) -> Bool {

@@ -1,4 +1,6 @@
+import unicode
 import ./characters { all_of }
+import ./words
 
 const ballot: List<Nameable> = [
   Nameable { id: "priya", name: "Priya Raman", nicknames: "Pri, the Treasurer" },
@@ -9,7 +11,7 @@ const ballot: List<Nameable> = [
   Nameable { id: "don", name: "Don 李明" },
 ]
 
-fn named(text: Str, author_id: Str = "nobody") -> Text {
+pub fn named(text: Str, author_id: Str = "nobody") -> Text {
   rivals_named(text, author_id, ballot).join(" ")
 }
 
@@ -26,7 +28,7 @@ test "a name is found in fancy letters, or with a rare accent" {
   expect named("𝐖𝐢𝐥𝐥 lies") == "will" and named("I 𝐰𝐢𝐥𝐥") == ""
 }
 
-fn is_named_by(text: Str, name: Str) -> Bool {
+pub fn is_named_by(text: Str, name: Str) -> Bool {
   rivals_named(text, "author", [Nameable { id: "rival", name }]) == ["rival"]
 }
 
@@ -45,85 +47,6 @@ test "no mark on a letter hides a name" {
 
 test "a vowel that's written as a mark still tells two names apart" {
   expect is_named_by("राम नहीं", "राम") and not is_named_by("रोमा नहीं", "राम")
-}
-
-test "a name is found in a hashtag or a handle" {
-  expect named(each("#StopPriya", "@PriyaRaman", "Priya2027", "NotPriya", "Priyaʻs plan"))
-    == "priya"
-  expect named("#StopSamLee") == "lee" and named("#VoteSamOkafor", author_id: "okafor") == ""
-}
-
-const slogan_words: List<Text> = [
-  "Stop", "The", "Treasurer", "Priya", "Sam", "Lee", "Okafor", "Will", "Díaz", "Zoe\u{308}",
-  "𝐑𝐚𝐦𝐚𝐧", "Leeds", "Price", "McDon", "MacLee", "2027",
-]
-
-test "words with capitals name the same rivals when they're run together" (chosen: List<u8>) {
-  slogan = chosen.map(it => slogan_words[it % slogan_words.size])
-  expect named("#" + slogan.join(each("", "\u{200b}"))) == named(slogan.join(" "))
-}
-
-// Most of these have a capital or a digit inside, or are inside one that does.
-const seamed_ballot: List<Nameable> = [
-  Nameable { id: "deshawn", name: "DeShawn DiMarco" },
-  Nameable { id: "shawn", name: "Shawn Marco", nicknames: "R2D2" },
-  Nameable { id: "joann", name: "JoAnn LaRose" },
-  Nameable { id: "ann", name: "Ann Rose" },
-  Nameable { id: "struck", name: "LeeAnn VanDerBerg", struck: ["LeeAnn"] },
-  Nameable { id: "berg", name: "Zoë DéLisle Berg", nicknames: "McBerg" },
-  Nameable { id: "goto", name: "Deandre Goto" },
-]
-
-const seamed_words: List<Text> = [
-  "DeShawn", "DiMarco", "Shawn", "Marco", "JoAnn", "LaRose", "Ann", "Rose", "LeeAnn", "VanDerBerg",
-  "Berg", "De\u{301}Lisle", "𝐉𝐨𝐀𝐧𝐧", "Jo\u{ad}Ann", "McBerg", "R2D2", "DeAndre", "Stop", "Go", "To",
-  "2027",
-]
-
-test "a name with a seam inside names the same rivals when it's run into others" (
-  chosen: List<u8>,
-) {
-  slogan = chosen.map(it => seamed_words[it % seamed_words.size])
-
-  // Nothing would show where R2D2 ends and a number begins.
-  joined = slogan.map(word => if word == "2027" { Text("-2027") } else { word }).join("")
-  expect rivals_named("#{joined}", "", seamed_ballot)
-    == rivals_named(slogan.join(" "), "", seamed_ballot)
-}
-
-test "a digit sets off a name with a capital inside" {
-  for word in seamed_words.filter(it => it != "R2D2") {
-    expect rivals_named("1{word}2", "", seamed_ballot) == rivals_named(word, "", seamed_ballot)
-  }
-}
-
-test "of two names that share letters in a hashtag, both count" {
-  pair = [Nameable { id: "jo", name: "JoAnn Lee" }, Nameable { id: "marie", name: "AnnMarie Wu" }]
-  expect rivals_named("#JoAnnMarieLies", "", pair) == ["jo", "marie"]
-  expect mentions("#JoAnnMarieLies", pair).map(it => (it.start, it.end)) == [(1, 6), (6, 11)]
-}
-
-test "a name isn't split at its own capitals" {
-  pair = [
-    Nameable { id: "joann", name: "JoAnn McDonald" },
-    Nameable { id: "ann", name: "Ann Donald" },
-  ]
-  expect rivals_named(each("JoAnn", "joann", "jOaNn", "#StopMcDonald"), "", pair) == ["joann"]
-}
-
-test "an emoji or a period in a name on the ballot doesn't hide its parts" {
-  expect is_named_by("Priya lies", "Priya🌟 Raman")
-  expect is_named_by("Smith lies", "J.Smith")
-}
-
-test "any punctuation or symbol divides a name into parts, except an apostrophe or a slash" {
-  for mark in all_of(each("Punctuation", "Symbol")) {
-    found = names_of(Nameable { id: "rival", name: "Anne{mark}Marie" })
-    expect (found.has("Anne") and found.has("Marie")) != "'‘’`´/".contains("{mark}")
-  }
-
-  expect is_named_by("A.J. lies", "A.J. Smith")
-  expect not is_named_by("Ask her", "Priya Raman (she/her)")
 }
 
 test "a nickname names a rival only as a whole" {
@@ -196,36 +119,6 @@ test "spaces, quotes and stress can be inside a name" {
   }
 
   expect named(each("the *Treasurer*", "the “Treasurer”", "the \u{200b} Treasurer")) == "priya"
-}
-
-// The first five can name someone by themselves, and the rest are initials.
-const name_parts: List<Text> = ["Sam", "SAM", "Lée", "(Law)", "O'Lee", "J.", "J", "K"]
-const name_glues: List<Text> = [" ", "  ", "-", "\u{200b} ", "."]
-
-type PartNumber = Int where 0 <= it < 8
-
-fn made_up_name(parts: [PartNumber], glue: u8 = 0) -> Text {
-  parts.map(part => name_parts[part]).join(name_glues[glue % name_glues.size])
-}
-
-test "of two names that can be told apart, neither hides a part of the other" (
-  mine: [PartNumber; 2],
-  theirs: [PartNumber; 3],
-  glues: (u8, u8),
-) {
-  author = Nameable { id: "author", name: made_up_name(mine, glues.0) }
-  rival = Nameable { id: "rival", name: made_up_name(theirs, glues.1) }
-  if not can_tell_apart(author.name, rival.name) { return }
-  for first in theirs {
-    for second in theirs.filter(part => min(first, part) < 5) {
-      expect rivals_named(made_up_name([first, second]), "author", [author, rival]) == ["rival"]
-    }
-  }
-}
-
-test "namesakes can be told apart by an initial each" {
-  expect can_tell_apart("Sam J. Lee", each("Sam K. Lee", "Sam Lee (Law)", "Sam Okafor"))
-  expect can_tell_apart("王明", each("王小明", "明王"))
 }
 
 // Each has a place for an initial, and is followed by how someone might write it.
@@ -365,63 +258,6 @@ test "the ending of a contraction is never a name, even in capitals" {
     for apostrophe in "'‘’`´ʼʻ".chars {
       text = "WE{apostrophe}{unseen}{ending.upper_ascii()} HERE"
       expect not is_named_by(text, "{ending} Raman")
-    }
-  }
-}
-
-// ## Strikes
-
-test "a struck part doesn't name its candidate, however it's written, but still names a namesake" {
-  struck = [
-    Nameable { id: "alex", name: "Alex Smith Jr. (Law) LAW", struck: ["Jr.", "Law", "Smith"] },
-    Nameable { id: "jo", name: "Jo Smith" },
-  ]
-  expect strikable_parts(struck[0].name) == ["Alex", "Smith", "Jr.", "Law"]
-  expect names_of(struck[0]) == [struck[0].name, "Alex"]
-  expect rivals_named(each("Jr lies", "Jr. lies", "The Law school", "#StopLaw"), "", struck) == []
-  expect rivals_named("Smith lies", "", struck) == ["jo"]
-}
-
-test "a direction character doesn't break up a whole name whose parts are all struck out" {
-  name = "Re-Open Nominations"
-  struck = [Nameable { id: "ron", name, struck: strikable_parts(name) }]
-  for control in all_of("Bidi_Control") {
-    expect rivals_named("Re{control}-{control}Open {control}Nominations", "", struck) == ["ron"]
-  }
-}
-
-// These overlap in as many ways as they can.
-const rival_names: List<Text> = [
-  "Sam Lee", "Sam J. Lee", "sam k", "Lee", "Re-Open Nominations", "J.Smith Jr.", "Pat O'Brien",
-  "Brien Lee", "JoAnn Price", "Ann Price", "Will A.", "Nguyễn Thế Anh", "王 李明",
-]
-
-const rival_nicknames: List<Text> = ["Sam", "Sam S", "Jo", "Price", "the Lee", "Smith", "Open"]
-
-data Entrant { name: u8, nickname: u8, strikes: u8 }
-
-fn Entrant.nameable(self, id: Str) -> Nameable {
-  name = rival_names[@name % rival_names.size]
-  parts = strikable_parts(name)
-  Nameable {
-    id,
-    name,
-    nicknames: rival_nicknames[@nickname % rival_nicknames.size],
-    struck: List
-      .filled_by(parts.size, i => i)
-      .filter(i => (@strikes >> i) & 1 == 0)
-      .map(i => parts[i]),
-  }
-}
-
-test "no strike stops a whole name, a nickname or another part" (entrants: [Entrant; 3]) {
-  drawn = List.filled_by(3, i => entrants[i].nameable("{i}"))
-  for rival in drawn {
-    spared = strikable_parts(rival.name).filter(part => not rival.struck.has(part))
-    for name in [rival.name, rival.nicknames] + spared {
-      for text in ["{name} lies", "Not {name}'s plan", "#Stop {unicode.upper(name)}2027"] {
-        expect rivals_named(text, "", drawn).has(rival.id)
-      }
     }
   }
 }

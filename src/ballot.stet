@@ -3,7 +3,8 @@ import calls { Seen }
 import text_search
 import server/backend { Staff, Tx }
 import ../share/direction { in_typed_order }
-import ../share/naming { Nameable }
+import ../share/name_parts { Nameable }
+import ../share/namesakes
 import ./access
 import ./account
 import ./elections
@@ -50,7 +51,7 @@ export mutation add(
   if election.has_candidate(student_id) { fail calls.invalid("They're already on the ballot.") }
 
   ballot_name = name else db.names.get(student_id) else fail calls.invalid("Enter their name.")
-  if election.ballot.first_where(it => not naming.can_tell_apart(ballot_name, it.name))
+  if election.ballot.first_where(it => not namesakes.can_tell_apart(ballot_name, it.name))
       is some(other) {
     fail calls.invalid(
       "That name can't be told apart from {in_typed_order(other.name)}. Each needs a part that the other lacks, such as an initial."
@@ -89,7 +90,7 @@ export mutation set_struck(
   at = election.ballot.find_where(it => it.id == candidate_id)
     else fail calls.invalid("They aren't on the ballot.")
   edit candidate = election.ballot[at]
-  parts = naming.strikable_parts(candidate.name)
+  parts = name_parts.strikable_parts(candidate.name)
   if not parts.has(part) { fail calls.invalid("That isn't a part of their name.") }
   candidate.struck =
     parts.filter(it => if it == part { is_struck } else { candidate.struck.has(it) })

@@ -2,7 +2,7 @@
 import calls { Edit }
 import server/backend { Now, Staff, Tx, User }
 import ../share/direction { in_typed_order }
-import ../share/naming { Nameable }
+import ../share/name_parts { Nameable }
 import ./access
 import ./ballot
 import ./closing_mail

@@ -2,7 +2,7 @@
 import server/private_rows { Private }
 import server/store
 import ../share/alphabetical
-import ../share/naming { Nameable }
+import ../share/name_parts { Nameable }
 import ../share/words { most_characters }
 
 pub type UserName = Text

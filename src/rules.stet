@@ -3,7 +3,6 @@
 // after it's removed.
 import server/members { Members }
 import server/private_rows { Private }
-import ../share/naming
 import ../share/words
 import ./ballot
 import ./posts
@@ -13,6 +12,7 @@ import ./rows {
   Answer, Decision, KeptText, Grant, Post, PostId, PostRuling, Question, Report, Right, Subject,
 }
 import ./state { State }
+import ../share/namesakes
 
 // One transaction: the data before and after it, and who made it when.
 pub data Change { before: read State, after: read State, user_id: Text, role: Int, now: Moment }
@@ -69,7 +69,7 @@ pub fn Change.keeps_namesakes_apart(self) -> Bool {
     election.ballot.all(candidate => {
       is_old = old_row?.ballot.any(it => it.id == candidate.id and it.name == candidate.name)
       is_old == true or election.ballot.all(other => {
-        other.id == candidate.id or naming.can_tell_apart(candidate.name, other.name)
+        other.id == candidate.id or namesakes.can_tell_apart(candidate.name, other.name)
       })
     })
   })

@@ -3,7 +3,7 @@ import calls
 import widgets/combobox
 import widgets/dialog
 import ../../share/direction { in_typed_order }
-import ../../share/naming { Nameable }
+import ../../share/name_parts { Nameable }
 import ../../src/ballot { Terms }
 import ../../src/elections { Overview }
 import ./layout { Field }
@@ -29,7 +29,7 @@ pub view BallotEditor(election: Overview) {
           <div>
             <strong>{name}</strong>
             <small>
-              "Counts as naming them: {in_typed_order(naming.names_of(candidate).join(", "))}"
+              "Counts as naming them: {in_typed_order(name_parts.names_of(candidate).join(", "))}"
             </small>
             if not candidate.struck.is_empty() {
               <small>"Struck out: {in_typed_order(candidate.struck.join(", "))}"</small>
@@ -57,7 +57,7 @@ pub view BallotEditor(election: Overview) {
 
 view StrikeButtons(election_id: Text, candidate: Nameable) {
   <div class="row strikes">
-    for part in naming.strikable_parts(candidate.name) key part {
+    for part in name_parts.strikable_parts(candidate.name) key part {
       is_struck = candidate.struck.has(part)
       label = in_typed_order(if is_struck { "Restore {part}" } else { "Strike out {part}" })
       <button

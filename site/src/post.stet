@@ -2,7 +2,8 @@
 import unicode
 import widgets/relative_time { RelativeTime }
 import ../../share/direction { in_typed_order }
-import ../../share/naming { Nameable }
+import ../../share/name_parts { Nameable }
+import ../../share/naming
 import ../../share/words
 import ../../src/elections { Overview }
 import ../../src/rows { PostId }

@@ -1,6 +1,7 @@
 // The forum's rules in plain words, with a place to try the counting.
 import icons { Icon }
-import ../../share/naming { Nameable }
+import ../../share/name_parts { Nameable }
+import ../../share/naming
 import ../../share/words
 import ./layout { Shell }
 
