@@ -66,18 +66,12 @@ fn pieces_spelling(word: Token, pieces: [Token]) -> Size? {
   none
 }
 
-// A reader sees a new word where a capital follows a small letter, or where letters meet digits or
-// another script.
 fn split_at_seams(run: words.Span, text: Str) -> List<words.Span> {
   var found = List<words.Span>(), start = run.start, previous: Char? = none
   for (offset, c) in unicode.char_indices(run.of(text)) {
     if unicode.is_default_ignorable(c) or unicode.mark_category(c) is not none { continue }
     word = words.Span { start, end: run.start + offset }
-    if previous is some(last)
-        and ((unicode.is_lower(last) and unicode.is_upper(c))
-          or unicode.is_digit(last) != unicode.is_digit(c)
-          or unicode.script(last) != unicode.script(c))
-        and word.of(text) is not "Mc" | "Mac" {
+    if previous is some(last) and is_seam(last, c) and not starts_a_surname(word.of(text)) {
       found.push(word)
       start = word.end
     }
@@ -88,3 +82,15 @@ fn split_at_seams(run: words.Span, text: Str) -> List<words.Span> {
   found.push(words.Span { start, end: run.end })
   found
 }
+
+// A reader sees a new word where a capital follows a small letter, or where letters meet digits or
+// another script.
+fn is_seam(left: Char, right: Char) -> Bool {
+  (unicode.is_lower(left) and unicode.is_upper(right))
+    or unicode.is_digit(left) != unicode.is_digit(right)
+    or unicode.script(left) != unicode.script(right)
+}
+
+// These stay on the word that follows, or "McDonald" would name Donald. The price is that "#MacOut"
+// doesn't name a Mac.
+fn starts_a_surname(word: Str) -> Bool { word is "Mc" | "Mac" }

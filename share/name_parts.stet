@@ -1,5 +1,6 @@
 // The parts of a candidate's name, and which of them an officer can strike out.
 import unicode
+import ./apostrophes
 import ./tokenizing { keys_of }
 
 // Someone on a ballot. `nicknames` are separated by commas, and `struck` has the parts of their
@@ -70,7 +71,7 @@ fn parts_of(name: Str) -> List<Str> {
 // "O'Brien" is one part. So is "she/her", or every "her" would name someone.
 pub fn divides_a_name(c: Char) -> Bool {
   c.is_space()
-    or (unicode.is_punctuation_or_symbol(c) and c is not '\'' | '‘' | '’' | '`' | '´' | '/')
+    or (unicode.is_punctuation_or_symbol(c) and not apostrophes.is_typed_in_names(c) and c != '/')
 }
 
 fn is_initial(part: Str) -> Bool {

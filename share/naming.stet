@@ -108,19 +108,27 @@ fn is_at(alias: Alias, text: [Token], at: Size) -> Bool {
     if text[at + i].is_ending and not token.is_ending { return false }
   }
 
-  // "a green campus" is no more A. Green than "green" is.
-  is_one_word =
-    alias.tokens.size == 1 or (alias.tokens.size == 2 and sure_keys(alias, text, at).size < 2)
-  not is_one_word or text[at..at + alias.tokens.size].any(word => word.could_be_name())
+  // A name of several words counts however it's written. A word with a small initial is judged as
+  // if it stood alone, since "a green campus" is no more A. Green than "green" is.
+  size = alias.tokens.size
+  if size > 2 or (size == 2 and not has_small_initial(alias, text, at)) { return true }
+  text[at..at + size].any(word => word.could_be_name())
 }
 
-// Its words, apart from any initial that's written here as a small letter. The a of "Min-a" isn't
-// an initial.
-fn sure_keys(alias: Alias, text: [Token], at: Size) -> List<Text> {
+// Whether the text has a small letter where this name has an initial.
+fn has_small_initial(alias: Alias, text: [Token], at: Size) -> Bool {
   require at + alias.tokens.size <= text.size
-  claim result.size <= alias.tokens.size
-  claim (result.size < alias.tokens.size)
-    == any i in 0..alias.tokens.size { is_small_initial(alias, text, at, i) }
+  claim result == any i in 0..alias.tokens.size { is_small_initial(alias, text, at, i) }
+
+  for i, token in alias.tokens {
+    if text[at + i].is_small_initial_for(token) { return true }
+  }
+
+  false
+}
+
+fn keys_without_small_initials(alias: Alias, text: [Token], at: Size) -> List<Text> {
+  require at + alias.tokens.size <= text.size
   claim every key: Text {
     result.has(key) == any i in 0..alias.tokens.size {
       alias.tokens[i].key == key and not is_small_initial(alias, text, at, i)
@@ -129,16 +137,13 @@ fn sure_keys(alias: Alias, text: [Token], at: Size) -> List<Text> {
 
   var keys = List<Text>()
   for i, token in alias.tokens {
-    invariant keys.size <= i
-    invariant (keys.size < i) == any j in 0..i { is_small_initial(alias, text, at, j) }
     invariant every key: Text {
       keys.has(key) == any j in 0..i {
         alias.tokens[j].key == key and not is_small_initial(alias, text, at, j)
       }
     }
 
-    word = text[at + i]
-    if not word.is_small_letter or (word.is_joined and token.is_joined) { keys.push(token.key) }
+    if not text[at + i].is_small_initial_for(token) { keys.push(token.key) }
   }
 
   keys
@@ -162,12 +167,21 @@ fn ids_meant_by(found: [Alias], aliases: [Alias], text: [Token], at: Size) -> Li
       if other.has_words(searched) { ids.has(other.candidate_id) }
     }
 
-    keys = sure_keys(alias, text, at)
+    ids.push(alias.candidate_id)
+    if not has_small_initial(alias, text, at) {
+      prove every id: Text {
+        means(aliases, alias, text, at, id) == (alias.candidate_id == id)
+      }
+
+      continue
+    }
+
+    keys = keys_without_small_initials(alias, text, at)
     prove keys.is_empty() or keys.has(keys[0])
     prove every id: Text {
       means(aliases, alias, text, at, id)
         == (alias.candidate_id == id
-          or (0 < keys.size < alias.tokens.size
+          or (not keys.is_empty()
             and any other in aliases { other.candidate_id == id and other.has_words(keys) }))
     } by {
       prove keys.is_empty()
@@ -177,8 +191,7 @@ fn ids_meant_by(found: [Alias], aliases: [Alias], text: [Token], at: Size) -> Li
       }
     }
 
-    ids.push(alias.candidate_id)
-    if 0 < keys.size < alias.tokens.size and keys != searched {
+    if not keys.is_empty() and keys != searched {
       ids.append(ids_with_words(aliases, keys))
       searched = keys
     }

@@ -1,6 +1,7 @@
 // Reads a text or a name as tokens, each of which is a word and how it was written.
 import text_search
 import unicode
+import ./apostrophes
 import ./direction
 import ./everyday_words
 import ./words
@@ -20,6 +21,11 @@ pub data Token {
 
 pub fn Token.could_be_name(self) -> Bool {
   not @is_negated and (@has_capital or not everyday_words.all.has(@key))
+}
+
+// The a of "Min-a" isn't an initial, since it's joined on both in the text and in the name.
+pub fn Token.is_small_initial_for(self, in_name: Token) -> Bool {
+  @is_small_letter and not (@is_joined and in_name.is_joined)
 }
 
 pub fn tokenize(text: Str) -> List<Token> {
@@ -81,10 +87,9 @@ fn can_be_inside_a_name(c: Char) -> Bool {
   }
 }
 
-// Whether it's an apostrophe, or one of the signs that are typed for that.
 fn is_apostrophe(gap: Str) -> Bool {
   [c] = gap.chars.list().filter(it => not unicode.is_default_ignorable(it)) else return false
-  c is '\'' | '‘' | '’' or unicode.category(c) is :modifier_letter | :modifier_symbol
+  apostrophes.is_lookalike(c)
 }
 
 // Reads 𝐏𝐫𝐢𝐲𝐚 as Priya. A mark stays only if it's of the word's own script, as Hindi's vowels are.
@@ -105,7 +110,8 @@ const negated_names: List<Text> = ["ain", "aren", "can", "don", "haven", "shan",
 fn is_negation(run: Str, rest: Str) -> Bool {
   if not negated_names.has(run.lower_ascii()) { return false }
   var after = rest.chars
-  after.next() is some('\'' | '’' | 'ʼ')
+  after.next() is some(sign)
+    and apostrophes.is_plain(sign)
     and after.next() is some('t' | 'T')
     and not (after.next() is some(next) and unicode.is_letter(next))
 }
