@@ -15,7 +15,7 @@ test "the ballot is in alphabetical order, and is fixed once the campaign opens"
     (race, _) = (prepared(), joined("di"))
     race.officer.send(Server.ballot.remove(race.id, race.bo.id))
     race.officer.send(Server.ballot.add(race.id, id_of(race.officer, "di"), none, "Dizzy"))
-    campaign.open(race.officer, race.id)
+    race.open()
     ballot = race.bo.client.send(Server.elections.one(race.id)).ballot
     expect ballot.map(it => it.name) == ["Ann Abara", "Cy Cole", "di"]
 
@@ -139,7 +139,7 @@ test "an officer can't stand, and a candidate is never their election's officer"
     expect race.officer.send(Server.ballot.add(race.id, olive_id, none, "")) fails e
       and e.message.contains("not an officer")
 
-    campaign.open(race.officer, race.id)
+    race.open()
     promoting = Server.people.set_role(race.ann.id, :officer)
     expect race.officer.send(promoting) fails e and e.message.contains("They're a candidate")
     wait(24h * 9)
@@ -186,7 +186,7 @@ test "a candidate can be disabled only once they're off the ballot, or the last 
     race.officer.send(Server.ballot.remove(race.id, race.bo.id))
     race.officer.send(Server.people.set_disabled(race.bo.id, true))
 
-    campaign.open(race.officer, race.id)
+    race.open()
     wait(24h * 8 + 2h + 58m)
     expect race.officer.send(disabling) fails e and e.message.contains("They're a candidate")
     race.officer.send(Server.people.set_disabled(race.ann.id, false))
@@ -228,7 +228,7 @@ test "a campaign isn't opened with no candidates, or after its closing time" {
     empty = race.officer.send(Server.elections.create(president()))
     expect campaign.open(race.officer, empty) fails e and e.message.contains("on the ballot first")
     wait(24h * 8)
-    expect campaign.open(race.officer, race.id) fails e and e.message.contains("already passed")
+    expect race.open() fails e and e.message.contains("already passed")
   })
 }
 

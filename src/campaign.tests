@@ -1,4 +1,4 @@
-// What the scenes share: an election with an officer and three candidates.
+// What the scenes share: an election with an officer, and Ann, Bo and Cy on its ballot.
 import calls { Edit, Seen }
 import server/scenarios { Checkpoint, TestClient, wait }
 import ./account { joined, signed_in }
@@ -25,29 +25,58 @@ pub fn president(allowance: Allowance = 20, closes_at: Moment = march(8)) -> Set
   Settings { title: "President", about: "", allowance, closes_at }
 }
 
-pub data Runner { client: TestClient, id: Text }
-pub data Campaign { id: Text, officer: TestClient, ann: Runner, bo: Runner, cy: Runner }
+// `name` is the one on the ballot.
+pub data Runner { client: TestClient, id: Text, name: Text }
 
-pub fn prepared(allowance: Allowance = 20) -> Campaign {
+pub data Campaign {
+  id: Text,
+  officer: TestClient,
+  ann: Runner,
+  bo: Runner,
+  cy: Runner,
+  others: List<Runner> = [],
+}
+
+// Each of `others` stands too, and is a name with any nicknames after a colon. They sign in as
+// runner0 and so on.
+pub fn prepared(allowance: Allowance = 20, others: [Str] = []) -> Campaign {
   officer = signed_in("admin")
   id = officer.send(Server.elections.create(president(allowance)))
   cy = nominate(officer, id, "cy", "Cy Cole")
   ann = nominate(officer, id, "ann", "Ann Abara")
   bo = nominate(officer, id, "bo", "Bo Berg")
-  Campaign { id, officer, ann, bo, cy }
+  var race = Campaign { id, officer, ann, bo, cy }
+  for i, entry in others {
+    (name, nicknames) = entry.cut(':')
+    race.others.push(nominate(officer, id, "runner{i}", name, nicknames else ""))
+  }
+
+  race
 }
 
-pub fn opened(allowance: Allowance = 20) -> Campaign {
-  campaign = prepared(allowance)
-  open(campaign.officer, campaign.id)
-  campaign
+pub fn opened(allowance: Allowance = 20, others: [Str] = []) -> Campaign {
+  race = prepared(allowance, others)
+  race.open()
+  race
 }
 
-pub fn nominate(officer: TestClient, election_id: Str, login: Str, name: Str) -> Runner {
+pub fn nominate(
+  officer: TestClient,
+  election_id: Str,
+  login: Str,
+  name: Str,
+  nicknames: Str = "",
+) -> Runner {
   client = joined(login)
   id = id_of(officer, login)
-  officer.send(Server.ballot.add(election_id, id, name, ""))
-  Runner { client, id }
+  officer.send(Server.ballot.add(election_id, id, name, nicknames))
+  Runner { client, id, name }
+}
+
+pub fn Campaign.runners(self) -> List<Runner> { [copy @ann, copy @bo, copy @cy] + @others }
+
+pub fn Campaign.runner(self, name: Str) -> Runner {
+  @runners().first_where(it => it.name == name) else panic("they aren't on the ballot")
 }
 
 pub fn terms(officer: TestClient, election_id: Str) -> Seen<Terms> {
@@ -57,6 +86,16 @@ pub fn terms(officer: TestClient, election_id: Str) -> Seen<Terms> {
 
 pub fn open(officer: TestClient, election_id: Str) {
   officer.send(Server.ballot.open(election_id, terms(officer, election_id)))
+}
+
+pub fn Campaign.open(self) { open(@officer, @id) }
+
+// Opens a second election, in which only Di stands, and which outlasts the first.
+pub fn Campaign.open_another(self) -> Text {
+  id = @officer.send(Server.elections.create(president(closes_at: march(20))))
+  _ = nominate(@officer, id, "di", "Di Dunn")
+  open(@officer, id)
+  id
 }
 
 pub fn Campaign.change(self, settings: Settings) {

@@ -25,7 +25,7 @@ test "voters and officers read a question and a name in the order that they were
     (race, sue, tom) = (prepared(allowance: 100), joined("sue"), joined("tom"))
     _ = joined("ada", full_name: "Ada Diaz\u{202e}")
     race.officer.send(Server.ballot.add(race.id, id_of(race.officer, "ada"), none, ""))
-    campaign.open(race.officer, race.id)
+    race.open()
     stage = sue.send(Server.questions.ask(race.id, turned, true))
     tom.send(Server.reports.make(:question(stage), "Rude"))
     _ = race.cy.answer(stage, "Ada will never do any of the things that she has promised")

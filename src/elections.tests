@@ -60,7 +60,7 @@ test "the allowance can be changed until the campaign opens" {
   play(() => {
     race = prepared()
     race.change(president(allowance: 30))
-    open(race.officer, race.id)
+    race.open()
     expect race.change(president(allowance: 40)) fails e and e.message.contains("is fixed")
   })
 }

@@ -380,7 +380,7 @@ test "the server accepts just what the brief allows" (
       race.officer.send(Server.ballot.set_struck(race.id, model.id(seat), first_names[seat], true))
     }
 
-    campaign.open(race.officer, race.id)
+    race.open()
     model.questions = List.filled_by(3, _ => race.ask(first_wording))
     for done, step in steps {
       model.keep_to(timetable, steps.size - done)

@@ -1,78 +1,47 @@
 // Whom an answer names, from the warning before it's posted to the replies that it gives.
 import tasks
 import test_tabs { css }
-import server/scenarios { TestClient, checkpoint, kill, start, wait }
-import ./account { joined, signed_in }
+import server/scenarios { checkpoint, kill, start, wait }
+import ./account { joined }
 import ./appeals
 import ./ballot
-import ./campaign { Runner, filler, mails_to, prepared, president, terms }
+import ./campaign { Campaign, filler, opened, prepared, terms }
 import ./elections
 import ./main { play }
-import ./people { id_of, invited }
+import ./people { invited }
 import ./questions { Filter }
 import ./replies
 import ./threads
 
 with scenarios
 
-// An election with any ballot, in which everyone has 100 words. `runners` are by their names on it.
-data Contest { id: Text, officer: TestClient, runners: Map<Text, Runner> }
-
-// Each entry is a name, and then any nicknames after a colon. They sign in as runner0 and so on.
-fn contest_of(entries: [Str]) -> Contest {
-  officer = signed_in("admin")
-  election_id = officer.send(Server.elections.create(president(allowance: 100)))
-  var runners = Map<Text, Runner>()
-  for i, entry in entries {
-    (name, nicknames) = entry.cut(':')
-    runner = Runner { client: joined("runner{i}"), id: id_of(officer, "runner{i}") }
-    officer.send(Server.ballot.add(election_id, runner.id, name, nicknames else ""))
-    runners[name] = runner
-  }
-
-  Contest { id: election_id, officer, runners }
-}
-
-fn Contest.open(self) { campaign.open(@officer, @id) }
-
-fn Contest.runner(self, name: Str) -> Runner {
-  @runners.get(name) else panic("they aren't standing")
-}
-
-// Has a new student ask a question, and returns its id.
-fn Contest.ask(self) -> Text {
-  asked = @officer.send(Server.questions.list(@id, Filter {})).total
-  joined("voter{asked}").send(Server.questions.ask(@id, "Why you?", true))
-}
-
 // Answers a new question on the page, and returns who gets a reply. The warning has to list just
 // those.
-fn Contest.named_by(self, author: Str, text: Str) -> List<Text> {
-  question_id = @ask()
-  path = "/elections/{@id}/questions/{question_id}"
-  tab = @runner(author).client.open_tab(path, browser: question_id)
+fn named_by(race: Campaign, author: Str, text: Str) -> List<Text> {
+  question_id = race.ask()
+  tab = race.runner(author).client.open_tab(race.thread_path(question_id), browser: question_id)
   tab.type("Your answer", text)
   warning = tab.texts(css(".composer .warning")).join("")
   tab.click("Post answer")
   tab.click("Spend them")
   tab.close()
 
-  rights = @officer.send(Server.threads.one(@id, question_id)).answers[0].rights
-  named = @runners.keys().filter(name => rights.any(it => it.rival_id == @runner(name).id))
-  expect @runners.keys().filter(name => warning.contains(name)) == named
-  named
+  rights = race.officer.send(Server.threads.one(race.id, question_id)).answers[0].rights
+  named = race.runners().filter(runner => rights.any(it => it.rival_id == runner.id))
+  names = named.map(runner => runner.name)
+  expect race.runners().map(runner => runner.name).filter(name => warning.contains(name)) == names
+  names
 }
 
-fn Contest.newest_answer(self) -> Text {
-  listed = @officer.send(Server.questions.list(@id, Filter { order: :newest })).questions
-  @officer.send(Server.threads.one(@id, listed[0].id)).answers[0].id
+fn newest_answer(race: Campaign) -> Text {
+  newest = race.questions(Filter { order: :newest })[0].id
+  race.officer.send(Server.threads.one(race.id, newest)).answers[0].id
 }
 
 const ann = "Ann Abara"
 const anh = "Nguyễn Thế Anh"
 
-const wordy_ballot: [Str] = [
-  ann,
+const wordy_names: [Str] = [
   anh,
   "Wei You",
   "Re-Open Nominations",
@@ -82,49 +51,44 @@ const wordy_ballot: [Str] = [
 
 test "the commonest words name nobody without a capital" with test_tabs {
   play(() => {
-    race = contest_of(wordy_ballot)
-    race.open()
+    race = opened(allowance: 100, others: wordy_names)
     since = checkpoint()
-    expect race.named_by(ann, "I will cut the rent") == []
-    expect race.named_by(ann, "I will open the library all night.") == []
-    expect race.named_by(ann, "We're here to help you") == []
-    expect mails_to(List.filled_by(6, i => "runner{i}").map(it => it[..]), since)
-      == List.filled(6, 0)
-    standings = race.officer.send(Server.elections.one(race.id)).standings
-    expect standings.first_where(it => it.name == ann)?.words_left == 83
+    expect named_by(race, ann, "I will cut the rent") == []
+    expect named_by(race, ann, "I will open the library all night.") == []
+    expect named_by(race, ann, "We're here to help you") == []
+    wait(1m)
+    expect since.outgoing_calls("MAIL").is_empty() and race.standings().has("Ann 83 3 0")
 
-    expect race.named_by(ann, "wei you is wrong") == ["Wei You"]
-    expect race.named_by(ann, "priya lies") == ["Priya Raman"]
-    expect race.named_by(ann, "The rent is too high") == [anh]
+    expect named_by(race, ann, "wei you is wrong") == ["Wei You"]
+    expect named_by(race, ann, "priya lies") == ["Priya Raman"]
+    expect named_by(race, ann, "The rent is too high") == [anh]
   })
 }
 
 test "an ending after an apostrophe doesn't tell two Sams apart" with test_tabs {
   play(() => {
-    race = contest_of([ann, "Sam Singh: Sam S", "Sam Kerr: Sam K"])
-    race.open()
-    expect race.named_by("Sam Singh", "Sam's plan is a joke") == ["Sam Kerr"]
-    attack = race.newest_answer()
+    race = opened(allowance: 100, others: ["Sam Singh: Sam S", "Sam Kerr: Sam K"])
+    expect named_by(race, "Sam Singh", "Sam's plan is a joke") == ["Sam Kerr"]
+    attack = newest_answer(race)
     expect race.runner("Sam Kerr").reply(attack, filler(6)) fails e
       and e.message.contains("had only 5")
     race.runner("Sam Kerr").reply(attack, filler(5))
 
     for text in ["Sam's plan is a joke", "Sam’s plan is a joke", "SAM'S PLAN IS A JOKE"] {
-      expect race.named_by(ann, text) == ["Sam Singh", "Sam Kerr"]
+      expect named_by(race, ann, text) == ["Sam Singh", "Sam Kerr"]
     }
 
     for text in ["Sam S is lying", "Sam S's plan is a joke", "Sam Singh's plan is a joke"] {
-      expect race.named_by(ann, text) == ["Sam Singh"]
+      expect named_by(race, ann, text) == ["Sam Singh"]
     }
   })
 }
 
 test "a small letter doesn't tell two Sams apart" with test_tabs {
   play(() => {
-    race = contest_of([ann, "Sam A.", "Sam K."])
-    race.open()
-    expect race.named_by(ann, "Give Sam a calculator") == ["Sam A.", "Sam K."]
-    expect race.named_by(ann, "Sam A. is lying") == ["Sam A."]
+    race = opened(allowance: 100, others: ["Sam A.", "Sam K."])
+    expect named_by(race, ann, "Give Sam a calculator") == ["Sam A.", "Sam K."]
+    expect named_by(race, ann, "Sam A. is lying") == ["Sam A."]
   })
 }
 
@@ -132,37 +96,36 @@ test "a name with a capital inside is found in a hashtag, and a shorter name in 
     with test_tabs {
   play(() => {
     (bo, deshawn) = ("Bo Berg", "DeShawn Carter")
-    race = contest_of([bo, deshawn, "Maria DiMarco", "JoAnn Price", ann, "Donald Ito"])
-    race.open()
-    expect race.named_by(bo, "#StopDeShawn") == [deshawn]
-    expect race.named_by(bo, "DeShawn2027 is a joke") == [deshawn]
-    expect race.named_by(bo, "#DiMarcoOut") == ["Maria DiMarco"]
-    expect race.named_by(bo, "#StopJoAnn") == ["JoAnn Price"]
-    expect race.named_by(bo, "#StopAnn") == [ann]
-    expect race.named_by(bo, "McDonald is near") == []
-    expect race.named_by(bo, "#StopMcDonald") == []
+    race = opened(allowance: 100, others: [deshawn, "Maria DiMarco", "JoAnn Price", "Donald Ito"])
+    expect named_by(race, bo, "#StopDeShawn") == [deshawn]
+    expect named_by(race, bo, "DeShawn2027 is a joke") == [deshawn]
+    expect named_by(race, bo, "#DiMarcoOut") == ["Maria DiMarco"]
+    expect named_by(race, bo, "#StopJoAnn") == ["JoAnn Price"]
+    expect named_by(race, bo, "#StopAnn") == [ann]
+    expect named_by(race, bo, "McDonald is near") == []
+    expect named_by(race, bo, "#StopMcDonald") == []
   })
 }
 
 // ## Strikes
 
-fn Contest.strike(self, name: Str, part: Str, is_struck: Bool = true) {
-  @officer.send(Server.ballot.set_struck(@id, @runner(name).id, part, is_struck))
+fn strike(race: Campaign, name: Str, part: Str, is_struck: Bool = true) {
+  race.officer.send(Server.ballot.set_struck(race.id, race.runner(name).id, part, is_struck))
 }
 
-fn Contest.struck(self) -> List<Text> {
-  @officer.send(Server.elections.one(@id)).ballot.flat_map(it => it.struck)
+fn struck(race: Campaign) -> List<Text> {
+  race.officer.send(Server.elections.one(race.id)).ballot.flat_map(it => it.struck)
 }
 
 test "a struck part names nobody by itself, even after a restart" with test_tabs {
   is_restarted = each(false, true)
   play(() => {
-    (race, reopen) = (contest_of(wordy_ballot), "Re-Open Nominations")
-    race.strike(anh, "Thế")
-    race.strike("Wei You", "You")
-    for part in ["Re", "Open", "Nominations"] { race.strike(reopen, part) }
-    race.strike("Alex Smith (Law)", "Law")
-    for is_struck in [true, false] { race.strike("Priya Raman", "Priya", is_struck) }
+    (race, reopen) = (prepared(allowance: 100, others: wordy_names), "Re-Open Nominations")
+    strike(race, anh, "Thế")
+    strike(race, "Wei You", "You")
+    for part in ["Re", "Open", "Nominations"] { strike(race, reopen, part) }
+    strike(race, "Alex Smith (Law)", "Law")
+    for is_struck in [true, false] { strike(race, "Priya Raman", "Priya", is_struck) }
     race.open()
     if is_restarted {
       kill()
@@ -175,17 +138,17 @@ test "a struck part names nobody by itself, even after a restart" with test_tabs
       "Open the library",
       "The Law school needs lockers.",
     ] {
-      expect race.named_by(ann, text) == []
+      expect named_by(race, ann, text) == []
     }
 
-    expect race.named_by(ann, "Nguyen The Anh lies") == [anh]
-    expect race.named_by(ann, "anh lies") == [anh]
-    expect race.named_by(ann, "Re-Open Nominations is a waste") == [reopen]
-    expect race.named_by(ann, "Smith lies") == ["Alex Smith (Law)"]
-    expect race.named_by(ann, "priya lies") == ["Priya Raman"]
+    expect named_by(race, ann, "Nguyen The Anh lies") == [anh]
+    expect named_by(race, ann, "anh lies") == [anh]
+    expect named_by(race, ann, "Re-Open Nominations is a waste") == [reopen]
+    expect named_by(race, ann, "Smith lies") == ["Alex Smith (Law)"]
+    expect named_by(race, ann, "priya lies") == ["Priya Raman"]
 
-    expect race.named_by(ann, "Thế lies") == []
-    attack = race.newest_answer()
+    expect named_by(race, ann, "Thế lies") == []
+    attack = newest_answer(race)
     race.runner(anh).client.send(Server.appeals.make(attack, "That's me"))
     race.officer.send(Server.replies.grant(attack, race.runner(anh).id, "It's clear who is meant."))
     race.runner(anh).reply(attack, "I don't")
@@ -195,11 +158,11 @@ test "a struck part names nobody by itself, even after a restart" with test_tabs
 test "a candidate who is taken off the ballot and added again has no strikes" with test_tabs {
   play(() => {
     race = prepared(allowance: 100)
-    race.officer.send(Server.ballot.set_struck(race.id, race.bo.id, "Berg", true))
-    race.officer.send(Server.ballot.set_struck(race.id, race.cy.id, "Cole", true))
+    strike(race, "Bo Berg", "Berg")
+    strike(race, "Cy Cole", "Cole")
     race.officer.send(Server.ballot.remove(race.id, race.cy.id))
     race.officer.send(Server.ballot.add(race.id, race.cy.id, "Cy Cole", ""))
-    campaign.open(race.officer, race.id)
+    race.open()
 
     rent = race.ask()
     _ = race.ann.answer(rent, "Berg and Cole lie, so vote Ann, not Bo Berg")
@@ -211,9 +174,9 @@ test "a candidate who is taken off the ballot and added again has no strikes" wi
 
 test "only an officer strikes out a part or restores it, and only until the campaign opens" {
   play(() => {
-    race = contest_of([ann, anh])
-    race.strike(anh, "Thế")
-    for outsider in [joined("sue"), race.runner(ann).client, race.runner(anh).client] {
+    race = prepared(allowance: 100, others: [anh])
+    strike(race, anh, "Thế")
+    for outsider in [joined("sue"), race.ann.client, race.runner(anh).client] {
       for (part, is_struck) in [("Anh", true), ("Thế", false)] {
         striking = Server.ballot.set_struck(race.id, race.runner(anh).id, part, is_struck)
         expect outsider.send(striking) fails e and e.kind is :forbidden
@@ -221,29 +184,29 @@ test "only an officer strikes out a part or restores it, and only until the camp
     }
 
     race.open()
-    expect race.strike(anh, "Anh") fails e and e.message.contains("now fixed")
-    expect race.strike(anh, "Thế", is_struck: false) fails e and e.message.contains("now fixed")
-    expect race.struck() == ["Thế"]
+    expect strike(race, anh, "Anh") fails e and e.message.contains("now fixed")
+    expect strike(race, anh, "Thế", is_struck: false) fails e and e.message.contains("now fixed")
+    expect struck(race) == ["Thế"]
   })
 }
 
 test "only a part of a candidate's own name can be struck out, and doing it twice is harmless" {
   play(() => {
-    race = contest_of([ann, "Bo J. Berg: Bobo"])
-    for part in ["", "Ann", "Bobo", "Bo J. Berg", "J."] {
-      expect race.strike("Bo J. Berg", part) fails e and e.message.contains("isn't a part")
+    race = prepared(allowance: 100, others: ["Di J. Dunn: Dizzy"])
+    for part in ["", "Ann", "Dizzy", "Di J. Dunn", "J."] {
+      expect strike(race, "Di J. Dunn", part) fails e and e.message.contains("isn't a part")
     }
 
-    for part in ["Abara", "Ann", "Abara"] { race.strike(ann, part) }
-    expect race.struck() == ["Ann", "Abara"]
-    race.officer.send(Server.ballot.remove(race.id, race.runner(ann).id))
-    expect race.strike(ann, "Ann") fails e and e.message.contains("aren't on the ballot")
+    for part in ["Abara", "Ann", "Abara"] { strike(race, ann, part) }
+    expect struck(race) == ["Ann", "Abara"]
+    race.officer.send(Server.ballot.remove(race.id, race.ann.id))
+    expect strike(race, ann, "Ann") fails e and e.message.contains("aren't on the ballot")
   })
 }
 
 test "two strikes at once are both kept, and a campaign never opens on one that wasn't seen" {
   play(() => {
-    race = contest_of([anh])
+    race = prepared(allowance: 100, others: [anh])
     (id, seen) = (race.runner(anh).id, terms(race.officer, race.id))
     statuses = simulate(only: [], () => tasks.map_index(3, i => {
       if i == 0 {
@@ -255,16 +218,16 @@ test "two strikes at once are both kept, and a campaign never opens on one that 
     }))
 
     if statuses[0] == 200 {
-      expect statuses == [200, 403, 403] and race.struck() == []
+      expect statuses == [200, 403, 403] and struck(race) == []
     } else {
-      expect statuses == [400, 200, 200] and race.struck() == ["Thế", "Anh"]
+      expect statuses == [400, 200, 200] and struck(race) == ["Thế", "Anh"]
     }
   })
 }
 
 test "an officer strikes out parts at the desk, which shows what counts" with test_tabs {
   play(() => {
-    race = contest_of(["{anh}: Tony", "Priya Raman"])
+    race = prepared(allowance: 100, others: ["{anh}: Tony", "Priya Raman"])
     desk = race.officer.open_tab("/elections/{race.id}/office")
     desk.click("Strike out Thế in {anh}")
     desk.click("Strike out Priya in Priya Raman")
@@ -272,8 +235,12 @@ test "an officer strikes out parts at the desk, which shows what counts" with te
     desk.click("Restore Priya in Priya Raman")
     desk.click("Open the campaign")
     desk.click("Open it")
-    expect desk.texts(css(".ballot strong")) == [anh, "Priya Raman"]
+    names: List<Text> = [ann, "Bo Berg", "Cy Cole", anh, "Priya Raman"]
+    expect desk.texts(css(".ballot strong")) == names
     expect desk.texts(css(".ballot small")) == [
+      "Counts as naming them: Ann Abara, Ann, Abara",
+      "Counts as naming them: Bo Berg, Bo, Berg",
+      "Counts as naming them: Cy Cole, Cy, Cole",
       "Counts as naming them: {anh}, Nguyễn, Anh, Tony",
       "Struck out: Thế",
       "Counts as naming them: Priya Raman, Priya, Raman",
@@ -281,7 +248,7 @@ test "an officer strikes out parts at the desk, which shows what counts" with te
     expect desk.count(css(".ballot button")) == 0
 
     voter = joined("sue").open_tab("/elections/{race.id}", browser: "phone")
-    expect voter.texts(css(".standings strong")) == [anh, "Priya Raman"]
+    expect voter.texts(css(".standings strong")) == names
     voter.click("How it works")
     expect voter.screen().contains("an officer can strike out any part of a candidate's name")
   })
@@ -289,10 +256,10 @@ test "an officer strikes out parts at the desk, which shows what counts" with te
 
 test "a strike stops another officer who is being asked to open the campaign" with test_tabs {
   play(() => {
-    race = contest_of([ann, anh])
+    race = prepared(allowance: 100, others: [anh])
     olive = invited("olive", :officer).0.open_tab("/elections/{race.id}/office")
     olive.click("Open the campaign")
-    race.strike(anh, "Thế")
+    strike(race, anh, "Thế")
     wait(each(0s, 5s))  // Her page may or may not have heard of it.
     olive.click("Open it")
     expect race.officer.send(Server.elections.one(race.id)).phase is :preparing

@@ -23,7 +23,9 @@ fn upgraded() -> (Campaign, Campaign) {
   for (name, contents) in files { write_file("old/{name}", contents) }
   start(["DATA=old"])
   officer = signed_in("admin")
-  runners = ["ann", "bo", "cy"].map(it => Runner { client: signed_in(it), id: id_of(officer, it) })
+  runners = [("ann", "Ann Abara"), ("bo", "Bo Berg"), ("cy", "Cy Cole")].map(
+    ((login, name)) => Runner { client: signed_in(login), id: id_of(officer, login), name }
+  )
   [ann, bo, cy] = runners else panic("there are three")
   [president, welfare] = officer.send(Server.elections.list()) else panic("there are two")
   race = Campaign { id: president.id, officer, ann, bo, cy }

@@ -2,7 +2,6 @@ import test_tabs { css }
 import server/scenarios { wait }
 import ./account { joined }
 import ./campaign { Campaign, march, nominate, opened, prepared, president, wait_until }
-import ./elections
 import ./main { play }
 
 with scenarios
@@ -71,23 +70,15 @@ test "a candidate can't ask or back a question" {
   })
 }
 
-// Opens a second election, in which only Di stands, and which outlasts the first.
-pub fn open_another(race: Campaign) -> Text {
-  id = race.officer.send(Server.elections.create(president(closes_at: march(20))))
-  _ = nominate(race.officer, id, "di", "Di Dunn")
-  campaign.open(race.officer, id)
-  id
-}
-
 test "a candidate can't ask in another election, from when theirs opens until it's over" {
   play(() => {
     race = prepared()
-    (ann, other) = (race.ann.client, open_another(race))
+    (ann, other) = (race.ann.client, race.open_another())
     (first, spare) = (
       ann.send(Server.questions.ask(other, "Rent?", true)),
       ann.send(Server.questions.ask(other, "Gym?", true)),
     )
-    campaign.open(race.officer, race.id)
+    race.open()
     attacking = Server.questions.ask(other, "Why does Bo Berg lie about rent?", each(true, false))
     expect ann.send(attacking) fails e
       and e.message.contains("can't ask a question in any election")
@@ -108,7 +99,7 @@ test "a candidate can't ask in another election, from when theirs opens until it
 test "a candidate with a granted reply outstanding can ask once it's used or past due" {
   play(() => {
     race = opened()
-    (other, attack) = (open_another(race), race.ann.answer(race.ask(), "Some people lie"))
+    (other, attack) = (race.open_another(), race.ann.answer(race.ask(), "Some people lie"))
     asking = Server.questions.ask(other, "Why?", true)
     wait_until(march(9) - 2m)
     race.grant(attack, race.bo.id)
@@ -124,7 +115,7 @@ test "questions are asked, backed and withdrawn only while the campaign is open"
   play(() => {
     race = prepared()
     expect race.ask() fails e and e.message.contains("hasn't opened")
-    campaign.open(race.officer, race.id)
+    race.open()
     id = race.ask()
     wait(24h * 7 + 3h)
     expect race.ask() fails e and e.message.contains("have closed")
@@ -195,7 +186,7 @@ test "another election's page tells a candidate why they can't ask, and lets the
     with test_tabs {
   play(() => {
     race = opened()
-    other = open_another(race)
+    other = race.open_another()
     _ = race.officer.send(Server.questions.ask(other, "Rent?", true))
     tab = race.ann.client.open_tab("/elections/{other}")
     expect not tab.is_visible("Ask")

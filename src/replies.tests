@@ -28,7 +28,7 @@ test "a capital inside a word changes what it costs, and not whom it names" {
     race = prepared()
     race.officer.send(Server.ballot.remove(race.id, race.cy.id))
     race.officer.send(Server.ballot.add(race.id, race.cy.id, "Cy Cole", "Donald"))
-    campaign.open(race.officer, race.id)
+    race.open()
     (rent, gym) = (race.ask(), race.ask())
     attack = race.ann.answer(rent, "#StopBo")
     _ = race.ann.answer(gym, "McDonald")

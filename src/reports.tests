@@ -2,8 +2,7 @@ import tasks
 import server/scenarios { TestClient, anonymous, checkpoint, kill, start, wait }
 import ./account { joined }
 import ./answers
-import ./campaign { Abuse, abused, mails_to, nominate, open, president }
-import ./elections
+import ./campaign { Abuse, abused, mails_to }
 import ./main { play }
 import ./questions
 import ./replies
@@ -134,9 +133,7 @@ test "someone has ten reports waiting in an election at most" {
     expect report(sue, :post(:answer(attack))) fails e and e.message.contains("10 reports waiting")
     expect mails_to(["admin", "olive"], since) == [0, 0]
 
-    other = race.officer.send(Server.elections.create(president()))
-    _ = nominate(race.officer, other, "di", "Di Dunn")
-    open(race.officer, other)
+    other = race.open_another()
     report(sue, :question(tom.send(Server.questions.ask(other, "Why?", true))))
 
     race.officer.send(Server.questions.remove(asked[0], "Spam"))
@@ -188,9 +185,7 @@ test "someone makes thirty reports in an election at most, counting those of wit
     expect mails_to(["admin", "olive"], since) == [30, 30] and race.desk().is_empty()
 
     report(sue, :question(gym))
-    other = race.officer.send(Server.elections.create(president()))
-    _ = nominate(race.officer, other, "di", "Di Dunn")
-    open(race.officer, other)
+    other = race.open_another()
     report(uma, :question(tom.send(Server.questions.ask(other, "Why?", true))))
   })
 }

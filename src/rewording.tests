@@ -8,7 +8,7 @@ import ./answers
 import ./campaign { Campaign, mail_counts, mails_to, march, opened, prepared, wait_until }
 import ./desk
 import ./main { play }
-import ./questions { Filter, ShownQuestion, open_another }
+import ./questions { Filter, ShownQuestion }
 import ./record
 import ./reports { report }
 import ./threads
@@ -152,9 +152,9 @@ test "a student with ten questions can reword one, and still can't ask another" 
 test "a candidate can't reword an earlier question in another election until theirs is over" {
   play(() => {
     race = prepared()
-    (ann, other) = (race.ann.client, open_another(race))
+    (ann, other) = (race.ann.client, race.open_another())
     id = ann.send(Server.questions.ask(other, "Rent?", true))
-    campaign.open(race.officer, race.id)
+    race.open()
     attacking = Server.questions.reword(id, "Why does Bo Berg lie about rent?")
     wait_until(march(9) - 1m)
     shown = ann.send(Server.threads.one(other, id)).question
