@@ -178,7 +178,7 @@ change. It's proved only for `people.set_role`.
   officers' record is sent as it's saved.
 - That a disabled account isn't put on a ballot.
 - That older data opens with its prices, deadlines, reports and open ballots, on samples in
-  src/old_data/, src/before_reports/, src/before_rewording/ and src/before_strikes/.
+  src/before_capitals/, src/before_reports/, src/before_rewording/ and src/before_strikes/.
 - Everything on the page, including that a reply is drawn directly beneath its answer, the deadlines
   and warnings that it shows, and that a post's letters are drawn in order, in no more paragraphs
   than it has words.

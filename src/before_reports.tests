@@ -3,38 +3,23 @@
 //
 // It began as `abused` does. Then Bo replied "Ann is a liar", Cy appealed, Ann deleted her answer,
 // and Cy answered "Build more halls".
-import server/scenarios { checkpoint, start, write_file }
+import server/scenarios { checkpoint }
 import ./account { signed_in }
 import ./appeals
-import ./campaign { Campaign, Runner, mails_to, march, slur, wait_until }
-import ./elections
+import ./campaign { mails_to, slur }
 import ./main { play }
-import ./people { id_of }
 import ./reports { report }
 import ./rows { PostId }
+import ./upgrading { resumed, upgraded }
 
 with scenarios
 
 const files = embed "before_reports/"
 
-// Returns the election, and the id of Ann's answer.
-fn upgraded() -> (Campaign, Text) {
-  wait_until(march(2))
-  for (name, contents) in files { write_file("old/{name}", contents) }
-  start(["DATA=old"])
-  officer = signed_in("admin")
-  runners = [("ann", "Ann Abara"), ("bo", "Bo Berg"), ("cy", "Cy Cole")].map(
-    ((login, name)) => Runner { client: signed_in(login), id: id_of(officer, login), name }
-  )
-  [ann, bo, cy] = runners else panic("there are three")
-  id = officer.send(Server.elections.list())[0].id
-  (Campaign { id, officer, ann, bo, cy }, officer.send(Server.appeals.waiting(id))[0].answer.id)
-}
-
 test "it opens with everyone's words, and sends no mail about the appeal that was waiting" {
   play(() => {
     since = checkpoint()
-    (race, _) = upgraded()
+    race = resumed(upgraded(files)[0])
     expect race.standings() == ["Ann 91 0 1", "Bo 100 0 1", "Cy 97 1 0"]
     expect race.officer.send(Server.appeals.waiting(race.id))[0].answer.deleted_text == slur
     expect mails_to(["admin", "olive"], since) == [0, 0]
@@ -43,7 +28,8 @@ test "it opens with everyone's words, and sends no mail about the appeal that wa
 
 test "an old reply can be reported, taken down and put back, and an old deleted answer can't" {
   play(() => {
-    ((race, attack), sue) = (upgraded(), signed_in("sue"))
+    (race, sue) = (resumed(upgraded(files)[0]), signed_in("sue"))
+    attack = race.officer.send(Server.appeals.waiting(race.id))[0].answer.id
     (reply, rent) = (PostId.reply(attack, race.bo.id), race.questions()[0].id)
     report(sue, :post(reply), "Rude")
     expect race.desk() == ["Ann is a liar sue: Rude"]

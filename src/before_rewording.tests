@@ -5,29 +5,20 @@
 // four reports: of "Rent?", which was dismissed, of Ann's answer, which was taken down, of Sue's
 // new question, which is waiting, and of a question that he then withdrew, which erased that
 // report.
-import server/scenarios { start, write_file }
+import server/scenarios
 import ./account { signed_in }
-import ./campaign { march, wait_until }
-import ./elections
 import ./main { play }
 import ./questions { Filter }
 import ./reports { over_thirty, report_own_questions }
+import ./upgrading { upgraded }
 
 with scenarios
 
 const files = embed "before_rewording/"
 
-// Returns the election's id.
-fn upgraded() -> Text {
-  wait_until(march(2))
-  for (name, contents) in files { write_file("old/{name}", contents) }
-  start(["DATA=old"])
-  signed_in("admin").send(Server.elections.list())[0].id
-}
-
 test "an old question can be reworded, unless it was answered, and keeps its backer and report" {
   play(() => {
-    (id, sue) = (upgraded(), signed_in("sue"))
+    (id, sue) = (upgraded(files)[0].id, signed_in("sue"))
     listed = sue.send(Server.questions.list(id, Filter {})).questions
     expect listed.map(it => (it.text, it.first_wording is none, it.may_reword))
       == [("Will you freeze rant?", true, true), ("Rent?", true, false)]
@@ -41,7 +32,7 @@ test "an old question can be reworded, unless it was answered, and keeps its bac
 
 test "the three old reports that are still saved count toward the thirty" {
   play(() => {
-    (id, tom) = (upgraded(), signed_in("tom"))
+    (id, tom) = (upgraded(files)[0].id, signed_in("tom"))
     report_own_questions(tom, id, 27)
     expect report_own_questions(tom, id, 1) fails e and e.message == over_thirty
   })

@@ -6,40 +6,31 @@
 // Ann answered "I will cut the rent", which gave Thế Anh a reply. Welfare hasn't opened, and its
 // ballot is " Zed Zulu", Ann Abara and Nguyễn Thế Anh.
 import test_tabs { css }
-import server/scenarios { kill, start, write_file }
+import server/scenarios { kill, start }
 import ./account { signed_in }
 import ./answers
-import ./campaign { filler, march, wait_until }
-import ./elections { Overview }
+import ./campaign { filler }
+import ./elections
 import ./main { play }
 import ./questions { Filter }
 import ./replies
 import ./threads
+import ./upgrading { upgraded }
 
 with scenarios
 
 const files = embed "before_strikes/"
 
-// Returns President and Welfare.
-fn upgraded() -> (Overview, Overview) {
-  wait_until(march(2))
-  for (name, contents) in files { write_file("old/{name}", contents) }
-  start(["DATA=old"])
-  [president, welfare] =
-    signed_in("admin").send(Server.elections.list()) else panic("there are two")
-  (president, welfare)
-}
-
 test "nothing is struck out on an older ballot" {
   play(() => {
-    (president, welfare) = upgraded()
+    [president, welfare] = upgraded(files) else panic("there are two")
     expect (president.ballot + welfare.ballot).map(it => it.struck.size) == List.filled(7, 0)
   })
 }
 
 test "a reply that a common word once gave can still be used, and that word gives no more" {
   play(() => {
-    (id, sue, anh) = (upgraded().0.id, signed_in("sue"), signed_in("anh"))
+    (id, sue, anh) = (upgraded(files)[0].id, signed_in("sue"), signed_in("anh"))
     first = sue.send(Server.questions.list(id, Filter {})).questions[0].id
     answer = sue.send(Server.threads.one(id, first)).answers[0]
     expect answer.post.text == "I will cut the rent" and answer.post.words == 5
@@ -55,7 +46,7 @@ test "a reply that a common word once gave can still be used, and that word give
 
 test "a question and a name that were saved with direction characters read forward" with test_tabs {
   play(() => {
-    id = upgraded().0.id
+    id = upgraded(files)[0].id
     tab = signed_in("sue").open_tab("/elections/{id}")
     expect tab.texts(css(".question h3")) == ["Why is Bo live on stage?"]
     expect tab.texts(css(".skippers")) == ["Skipped by Zed Zulu, Ada Diaz, and Nguyễn Thế Anh"]
@@ -64,7 +55,7 @@ test "a question and a name that were saved with direction characters read forwa
 
 test "an older ballot keeps its order if it's open, and is put in order if it isn't" {
   play(() => {
-    (president, welfare) = upgraded()
+    [president, welfare] = upgraded(files) else panic("there are two")
     expect president.standings.map(it => it.name)
       == [" Zed Zulu", "Ada Diaz\u{202e}", "Ann Abara", "Nguyễn Thế Anh"]
     expect welfare.standings.map(it => it.name) == ["Ann Abara", "Nguyễn Thế Anh", " Zed Zulu"]

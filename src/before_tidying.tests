@@ -3,12 +3,11 @@
 //
 // The mail relay was down. Ann answered "Bo", and Sue reported that. The admin, who is the only
 // officer, took it down and moved the closing time from the 8th to the 9th.
-import server/scenarios { Checkpoint, checkpoint, start, wait, write_file }
+import server/scenarios { Checkpoint, checkpoint, wait }
 import ./account { signed_in }
-import ./campaign { march, wait_until }
-import ./elections
 import ./main { play }
 import ./questions { Filter }
+import ./upgrading { upgraded }
 
 with scenarios
 
@@ -16,15 +15,10 @@ const files = embed "before_tidying/"
 
 test "each mail that was waiting is sent once, in the same words, and no other is" {
   play(() => {
-    wait_until(march(2))
-    since = checkpoint()
-    for (name, contents) in files { write_file("old/{name}", contents) }
-    start(["DATA=old"])
+    (since, id) = (checkpoint(), upgraded(files)[0].id)
     wait(1h)
 
-    officer = signed_in("admin")
-    id = officer.send(Server.elections.list())[0].id
-    question_id = officer.send(Server.questions.list(id, Filter {})).questions[0].id
+    question_id = signed_in("admin").send(Server.questions.list(id, Filter {})).questions[0].id
     link = "https://app.example/elections/{id}"
     moved: List<Text> = [
       "The closing time has moved",

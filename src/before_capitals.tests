@@ -1,36 +1,20 @@
 // Opens data that was saved before capitals split words, grants had a day, or tries were limited.
-// A scene on that version wrote the files in old_data/, and stopped on March 3 at 11:59.
+// A scene on that version wrote the files in before_capitals/, and stopped on March 3 at 11:59.
 //
 // In President, which closes on the 8th, Ann answered "Rent?" with "WeWillCutTheRentAndFixTheGym",
 // and Bo was granted a reply. She answered "Gym?" with "Bo" and deleted it, five times. In Welfare,
 // which closed on the 2nd, she asked "Buses?", Cy answered, and Bo was granted a reply at 11:58.
-import server/scenarios { start, write_file }
-import ./account { signed_in }
+import server/scenarios
 import ./answers
-import ./campaign { Campaign, Runner, filler, march, wait_until }
-import ./elections
+import ./campaign { Campaign, filler, march }
 import ./main { play }
-import ./people { id_of }
 import ./threads { ShownAnswer }
+import ./upgrading { resumed, upgraded }
 
 with scenarios
 
-const files = embed "old_data/"
-
-// Returns President and Welfare, at 12:01 on March 3.
-fn upgraded() -> (Campaign, Campaign) {
-  wait_until(march(3) + 1m)
-  for (name, contents) in files { write_file("old/{name}", contents) }
-  start(["DATA=old"])
-  officer = signed_in("admin")
-  runners = [("ann", "Ann Abara"), ("bo", "Bo Berg"), ("cy", "Cy Cole")].map(
-    ((login, name)) => Runner { client: signed_in(login), id: id_of(officer, login), name }
-  )
-  [ann, bo, cy] = runners else panic("there are three")
-  [president, welfare] = officer.send(Server.elections.list()) else panic("there are two")
-  race = Campaign { id: president.id, officer, ann, bo, cy }
-  (race, Campaign { ..race, id: welfare.id })
-}
+const files = embed "before_capitals/"
+const restarted_at = march(3) + 1m
 
 fn first_answer(race: Campaign) -> ShownAnswer {
   race.officer.send(Server.threads.one(race.id, race.questions()[0].id)).answers[0]
@@ -38,7 +22,7 @@ fn first_answer(race: Campaign) -> ShownAnswer {
 
 test "an old answer keeps its price, which limits a reply and isn't refunded" {
   play(() => {
-    (race, _) = upgraded()
+    race = resumed(upgraded(files, at: restarted_at)[0])
     slogan = first_answer(race)
     expect slogan.post.text == "WeWillCutTheRentAndFixTheGym" and slogan.post.words == 2
     expect race.standings() == ["Ann 93 1 1", "Bo 100 0 2", "Cy 100 0 2"]
@@ -51,7 +35,7 @@ test "an old answer keeps its price, which limits a reply and isn't refunded" {
 
 test "five old answers to a question all stay with their replies, and a sixth is refused" {
   play(() => {
-    (race, _) = upgraded()
+    race = resumed(upgraded(files, at: restarted_at)[0])
     gym = race.questions()[1].id
     expect race.rights(gym) == List.filled(5, Text("Bo: unused"))
     expect race.ann.answer(gym, "Bo") fails e and e.message.contains("which is the most")
@@ -60,7 +44,7 @@ test "five old answers to a question all stay with their replies, and a sixth is
 
 test "an old grant keeps its deadline, and a candidate's old question stays" {
   play(() => {
-    (_, welfare) = upgraded()
+    welfare = resumed(upgraded(files, at: restarted_at)[1])
     expect welfare.questions().map(it => (it.text, it.asker)) == [("Buses?", "ann")]
     hint = first_answer(welfare)
     expect hint.rights.map(it => (it.due_at, it.may_still_come)) == [(march(3), false)]
