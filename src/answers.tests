@@ -1,7 +1,7 @@
 import tasks
-import server/scenarios { anonymous, checkpoint, kill, start, wait }
+import server/scenarios { anonymous, checkpoint, kill, start }
 import ./account { joined }
-import ./campaign { filler, mail_counts, nominate, opened, president }
+import ./campaign { filler, mail_counts, march, nominate, opened, president, wait_until }
 import ./main { play }
 import ./questions
 import ./elections
@@ -144,7 +144,7 @@ test "only the election's own candidates can answer, and only until it closes" {
     }
 
     expect anonymous().send(posting) fails e and e.kind is :signed_out
-    wait(24h * 7 + 3h)
+    wait_until(march(8))
     expect race.ann.client.send(posting) fails e and e.message.contains("have closed")
   })
 }

@@ -1,5 +1,5 @@
 import test_tabs { css }
-import server/scenarios { becomes_true, wait }
+import server/scenarios { becomes_true }
 import ./account { joined }
 import ./campaign { march, opened, wait_until }
 import ./main { play }
@@ -23,7 +23,7 @@ test "only a rival without a reply can appeal, once, and in time" {
     race.cy.client.send(appealing)
     expect race.cy.client.send(appealing) fails e and e.message.contains("already asked")
     expect race.rights(rent) == ["Bo: unused"]
-    wait(24h * 9)
+    wait_until(march(9) + 1m)
     expect race.cy.client.send(Server.appeals.make(later, "Me")) fails e
       and e.message.contains("have closed")
   })
@@ -55,7 +55,7 @@ test "a candidate who later becomes an officer can't read their election's secre
     attack = race.ann.answer(rent, "Some people lie")
     race.bo.client.send(Server.appeals.make(attack, "Me"))
     race.ann.client.send(Server.answers.delete(attack))
-    wait(24h * 9)
+    wait_until(march(9) + 1m)
     race.officer.send(Server.people.set_role(race.cy.id, each(:officer, :admin)))
     reading = Server.threads.one(race.id, rent)
     expect race.officer.send(reading).answers[0].deleted_text == "Some people lie"

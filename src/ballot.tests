@@ -1,10 +1,10 @@
 import tasks
 import test_tabs { css }
 import unicode
-import server/scenarios { wait }
+import server/scenarios
 import ../share/characters { all_of }
 import ./account { joined, signed_in }
-import ./campaign { opened, prepared, president, terms }
+import ./campaign { march, opened, prepared, president, terms, wait_until }
 import ./main { play }
 import ./people { id_of, invited }
 
@@ -142,7 +142,7 @@ test "an officer can't stand, and a candidate is never their election's officer"
     race.open()
     promoting = Server.people.set_role(race.ann.id, :officer)
     expect race.officer.send(promoting) fails e and e.message.contains("They're a candidate")
-    wait(24h * 9)
+    wait_until(march(9) + 1m)
     race.officer.send(promoting)
     expect race.ann.client.send(Server.elections.me(race.id)).part is :candidate
     expect race.ann.client.send(Server.ballot.suggest(race.id, "")) fails e
@@ -187,10 +187,10 @@ test "a candidate can be disabled only once they're off the ballot, or the last 
     race.officer.send(Server.people.set_disabled(race.bo.id, true))
 
     race.open()
-    wait(24h * 8 + 2h + 58m)
+    wait_until(march(9) - 1m)
     expect race.officer.send(disabling) fails e and e.message.contains("They're a candidate")
     race.officer.send(Server.people.set_disabled(race.ann.id, false))
-    wait(3m)
+    wait_until(march(9) + 1m)
     race.officer.send(disabling)
     expect race.ann.client.send(Server.elections.list()) fails e and e.kind is :signed_out
   })
@@ -227,7 +227,7 @@ test "a campaign isn't opened with no candidates, or after its closing time" {
     race = prepared()
     empty = race.officer.send(Server.elections.create(president()))
     expect campaign.open(race.officer, empty) fails e and e.message.contains("on the ballot first")
-    wait(24h * 8)
+    wait_until(march(8) + 1m)
     expect race.open() fails e and e.message.contains("already passed")
   })
 }

@@ -3,7 +3,7 @@ import test_tabs { BrowserTab, css }
 import server/scenarios { becomes_true, wait }
 import ./account { joined }
 import ./appeals
-import ./campaign { Abuse, abused, slur }
+import ./campaign { Abuse, abused, march, slur, wait_until }
 import ./main { play }
 import ./people
 import ./record
@@ -83,7 +83,7 @@ test "someone who stood, and is now an officer, can't see a report or probe for 
   play(() => {
     abuse = abused()
     Abuse { race, sue, attack, .. } = abuse
-    wait(24h * 15)
+    wait_until(march(16))
     race.officer.send(Server.people.set_role(race.bo.id, each(:officer, :admin)))
     was = abuse.sent_to(race.bo.client)
     report(sue, :post(:answer(attack)))
@@ -115,7 +115,7 @@ test "a student reports three posts, and an officer deals with each at the desk"
   play(() => {
     Abuse { race, sue, tom, rent, attack, .. } = abused()
     race.bo.reply(attack, "Ann is a liar")
-    wait(each(0s, 24h * 15))
+    if each(false, true) { wait_until(march(16)) }
     tab = sue.open_tab("/elections/{race.id}", browser: "sue")
     report_by_form(tab, "“Rent?”", "A repeat")
     tab.click("Rent?")

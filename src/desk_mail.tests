@@ -1,7 +1,7 @@
 import tasks
-import server/scenarios { checkpoint, kill, last_as_reply, start, wait }
+import server/scenarios { checkpoint, kill, last_as_reply, start }
 import ./appeals
-import ./campaign { Abuse, abused, mail_counts, mails_to }
+import ./campaign { Abuse, abused, mail_counts, mails_to, march, wait_until }
 import ./main { play }
 import ./people { id_of, invited }
 import ./reports { report }
@@ -37,7 +37,7 @@ test "no mail goes to an officer who stood, is disabled, or hasn't accepted thei
     Abuse { race, sue, attack, .. } = abused()
     race.officer.send(Server.people.set_disabled(invited("otto", :officer).1, true))
     race.officer.send(Server.people.invite("Ivy", "ivy@example.com", :officer))
-    wait(24h * 15)
+    wait_until(march(16))
     race.officer.send(Server.people.set_role(race.bo.id, :officer))
     since = checkpoint()
     report(sue, :post(:answer(attack)))

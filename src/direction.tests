@@ -6,7 +6,7 @@ import ./account { joined }
 import ./answers
 import ./appeals
 import ./ballot
-import ./campaign { Campaign, Runner, march, nominate, opened, prepared, president }
+import ./campaign { Campaign, march, nominate, opened, prepared, president }
 import ./elections { Settings }
 import ./main { play }
 import ./people { id_of, invited }

@@ -1,7 +1,7 @@
 import test_tabs { css, open_tab }
-import server/scenarios { anonymous, checkpoint, wait }
+import server/scenarios { anonymous, checkpoint }
 import ./account { join_by_form, joined, signed_in }
-import ./campaign { mail_counts, march, open, opened, prepared, president }
+import ./campaign { mail_counts, march, open, opened, prepared, president, wait_until }
 import ./main { play }
 
 with scenarios
@@ -70,12 +70,12 @@ test "the closing time can be moved until it has passed, and replies go on for a
     race = opened()
     expect race.change(president(closes_at: march(0))) fails e and e.message.contains("passed")
     race.change(president(closes_at: march(2)))
-    wait(26h)
+    wait_until(march(2) - 1m)
     expect race.officer.send(Server.elections.one(race.id)).phase is :campaigning
-    wait(1h)
+    wait_until(march(2))
     expect race.officer.send(Server.elections.one(race.id)).phase is :last_replies
     expect race.change(president()) fails e and e.message.contains("can't be reopened")
-    wait(24h)
+    wait_until(march(3))
     expect race.officer.send(Server.elections.one(race.id)).phase is :closed
   })
 }
@@ -99,8 +99,9 @@ test "the closing time is brought forward only with a day's notice, which each c
 test "in the last day, the closing time can only be put later, and a new title sends no mail" {
   play(() => {
     race = opened()
-    wait(24h * 7 + 1h)
-    (since, now) = (checkpoint(), march(8) - 2h)
+    now = march(8) - 2h
+    wait_until(now)
+    since = checkpoint()
     expect race.change(president(closes_at: now + 1h)) fails e and e.message.contains("24 hours")
     race.change(president(closes_at: now + 3h))
     expect mail_counts(since) == [1, 1, 1]
@@ -114,7 +115,7 @@ test "the officer's desk says why a closing time is too soon, and still saves a 
   play(() => {
     race = opened()
     race.change(president(closes_at: march(8) + 30s))  // The field doesn't show seconds.
-    wait(24h * 7 + 1h)
+    wait_until(march(8) - 2h)
     (since, tab) = (checkpoint(), race.officer.open_tab("/elections/{race.id}/office"))
     tab.type("Title", "Chair")
     tab.click("Save settings")
@@ -164,7 +165,7 @@ test "the newest election is listed first, unless it has closed" {
 
     race.officer.send(Server.ballot.add(last, race.ann.id, none, ""))
     open(race.officer, last)
-    wait(24h * 3)
+    wait_until(march(4))
     expect race.officer.send(Server.elections.list()).map(it => Text(it.settings.title))
       == ["Sports", "Welfare", "President", "Brief"]
   })

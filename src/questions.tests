@@ -1,7 +1,7 @@
 import test_tabs { css }
 import server/scenarios { wait }
 import ./account { joined }
-import ./campaign { Campaign, march, nominate, opened, prepared, president, wait_until }
+import ./campaign { march, opened, prepared, wait_until }
 import ./main { play }
 
 with scenarios
@@ -117,7 +117,7 @@ test "questions are asked, backed and withdrawn only while the campaign is open"
     expect race.ask() fails e and e.message.contains("hasn't opened")
     race.open()
     id = race.ask()
-    wait(24h * 7 + 3h)
+    wait_until(march(8))
     expect race.ask() fails e and e.message.contains("have closed")
     expect race.officer.send(Server.questions.set_backed(id, true)) fails e
       and e.message.contains("have closed")

@@ -49,7 +49,7 @@ test "only an officer grants a reply, only to a rival, and only in time" {
       expect race.grant(attack, id) fails e and e.message == "Choose one of the author's rivals."
     }
 
-    wait(24h * 8 + 3h)
+    wait_until(march(9))
     expect race.grant(attack, race.bo.id) fails e and e.message == "Free replies have closed."
   })
 }

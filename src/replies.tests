@@ -2,7 +2,7 @@ import tasks
 import test_tabs { css }
 import server/scenarios { becomes_true, kill, start, wait }
 import ./account { joined }
-import ./campaign { filler, opened, prepared }
+import ./campaign { filler, march, opened, prepared, wait_until }
 import ./main { play }
 import ./answers
 import ./ballot
@@ -113,11 +113,11 @@ test "an attack in the last minute can be answered for a day, and no longer" {
   play(() => {
     race = opened()
     rent = race.ask()
-    wait(24h * 7 + 2h + 58m)
+    wait_until(march(8) - 1m)
     attack = race.ann.answer(rent, "Bo and Cy lie")
-    wait(24h)
+    wait_until(march(9) - 1m)
     race.bo.reply(attack, "I do not")
-    wait(3m)
+    wait_until(march(9) + 1m)
     expect race.cy.reply(attack, "Nor I") fails e and e.message == "Free replies have closed."
   })
 }
@@ -178,7 +178,7 @@ test "a reply that wasn't used in time is shown as that" with test_tabs {
     race = opened()
     rent = race.ask()
     _ = race.ann.answer(rent, "Bo is wrong")
-    wait(24h * 9)
+    wait_until(march(9) + 1m)
     tab = race.bo.client.open_tab(race.thread_path(rent))
     expect tab.is_visible("Bo Berg didn't use their free reply.")
       and tab.count(css(".reminder")) == 0

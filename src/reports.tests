@@ -2,7 +2,7 @@ import tasks
 import server/scenarios { TestClient, anonymous, checkpoint, kill, start, wait }
 import ./account { joined }
 import ./answers
-import ./campaign { Abuse, abused, mails_to }
+import ./campaign { Abuse, abused, mails_to, march, wait_until }
 import ./main { play }
 import ./questions
 import ./replies
@@ -38,7 +38,7 @@ test "anyone reports a post once, even after the election, and nobody else is se
     abuse = abused()
     Abuse { race, sue, tom, .. } = abuse
     subjects = three_posts(abuse)
-    wait(each(0s, 24h * 15))
+    if each(false, true) { wait_until(march(16)) }
     others = [race.ann.client, race.bo.client, race.cy.client]
     was = others.map(it => abuse.sent_to(it))
     for subject in subjects {

@@ -3,7 +3,7 @@ import test_tabs { css }
 import server/scenarios { TestClient, checkpoint, kill, start, wait }
 import ./answers
 import ./appeals
-import ./campaign { Abuse, abused, filler, mail_counts, slur }
+import ./campaign { Abuse, abused, filler, mail_counts, march, slur, wait_until }
 import ./main { play }
 import ./people
 import ./questions
@@ -117,7 +117,7 @@ test "only an officer who didn't stand takes a post down or reads it, however la
     abuse = abused()
     Abuse { race, sue, attack, .. } = abuse
     taking = Server.takedowns.take_down(:answer(attack), "Rude")
-    wait(24h * 15)
+    wait_until(march(16))
     race.officer.send(Server.people.set_role(race.cy.id, each(:officer, :admin)))
     for client in [sue, race.bo.client, race.cy.client] {
       expect client.send(taking) fails e and e.kind is :forbidden
@@ -211,7 +211,7 @@ test "long after the election, and after a restart, only one of its officers put
     abuse = abused()
     Abuse { race, olive, sue, rent, attack, .. } = abuse
     was = abuse.answers_for(sue)[0].post
-    wait(24h * 15)
+    wait_until(march(16))
     race.officer.send(Server.people.set_role(race.bo.id, :officer))
     race.take_down(:answer(attack))
     if each(true, false) { race.officer.send(Server.questions.remove(rent, "Spam")) }

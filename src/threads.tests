@@ -2,7 +2,7 @@
 import test_tabs { BrowserTab, css }
 import server/scenarios { becomes_true, wait }
 import ./account { joined }
-import ./campaign { filler, opened }
+import ./campaign { filler, march, opened, wait_until }
 import ./main { play }
 
 with scenarios, test_tabs
@@ -114,10 +114,10 @@ test "a page that's open as answers close stops offering the form" {
   play(() => {
     race = opened()
     path = race.thread_path(race.ask())
-    wait(24h * 7 + 2h + 58m)
+    wait_until(march(8) - 1m)
     tab = race.ann.client.open_tab(path)
     expect tab.is_visible("Your answer")
-    wait(3m)
+    wait_until(march(8) + 1m)
     expect not tab.is_visible("Your answer") and tab.is_visible("Last replies")
     expect tab.is_visible("Free replies close Mar 9, 2027, 12:00 PM")
     expect tab.is_visible("Skipped by Ann Abara, Bo Berg, and Cy Cole")
