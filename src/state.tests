@@ -61,25 +61,24 @@ fn new_election() -> Election {
   Election { title: "President", about: "", allowance: 10, closes_at: noon + 1h }
 }
 
-// Returns the name of the first rule that this edit of the sample breaks, or "" if it breaks none.
+// Returns the name of the first rule that this edit breaks, or "" if it breaks none.
 fn broken_by(
   user_id: Str,
   role: Role = :student,
   at: Moment = noon,
-  make_edit: fn(edit State),
-) -> Text {
-  broken_from(sample_state(), user_id, role, at, make_edit)
-}
-
-fn broken_from(
-  before: State,
-  user_id: Str,
-  role: Role,
-  at: Moment,
+  from: State = sample_state(),
   make_edit: fn(edit State),
 ) -> Text {
   var tx = saved_state.fake_tx(user_id, at, role.rank())
-  broken_in(edit tx, before, make_edit)
+  broken_in(edit tx, from, make_edit)
+}
+
+fn broken_by_officer(
+  at: Moment = noon,
+  from: State = sample_state(),
+  make_edit: fn(edit State),
+) -> Text {
+  broken_by("olive", :officer, at, from, make_edit)
 }
 
 fn broken_in(edit tx: saved_state.Tx, before: State, make_edit: fn(edit State)) -> Text {
@@ -87,10 +86,6 @@ fn broken_in(edit tx: saved_state.Tx, before: State, make_edit: fn(edit State)) 
   make_edit(edit after)
   saved_state.run_rules(before, after, edit tx)
   if tx.broken_rule is some(rule) { "{rule.text()}" } else { "" }
-}
-
-fn broken_by_officer(at: Moment = noon, make_edit: fn(edit State)) -> Text {
-  broken_by("olive", :officer, at, make_edit)
 }
 
 fn edit_election(edit db: State, make_edit: fn(edit Election)) {
@@ -141,7 +136,7 @@ test "the terms are fixed once the campaign opens" {
   expect broken_by_officer(db => edit_election(edit db, it => it.has_opened = false)).contains(rule)
   expect broken_by_officer(db => move_closing(edit db, noon + 6h)) == ""
   expect broken_by_officer(db => move_closing(edit db, each(noon, noon - 24h))).contains(rule)
-  expect broken_by_officer(noon + 1h, db => edit_election(edit db, it => it.closes_at += 5h))
+  expect broken_by_officer(at: noon + 1h, db => edit_election(edit db, it => it.closes_at += 5h))
     .contains(rule)
 }
 
@@ -153,8 +148,8 @@ test "a part of a name is struck out only by an officer, before the campaign ope
   // An older ballot may have names that can't be told apart.
   var before = sample_state()
   for name in ["Ann Lee", "Ann J. Lee"] { nominate(edit before, "next", name) }
-  expect broken_from(before, "olive", :officer, noon, db => strike_first(edit db, "next")) == ""
-  expect broken_from(before, "sue", :student, noon, db => strike_first(edit db, "next"))
+  expect broken_by_officer(from: before, db => strike_first(edit db, "next")) == ""
+  expect broken_by("sue", from: before, db => strike_first(edit db, "next"))
     .contains("only an officer runs")
   expect broken_by_officer(db => strike_first(edit db, "president")).contains("terms are fixed")
 }
@@ -164,7 +159,7 @@ test "a campaign is cut short only with a day's notice" {
     each((99h, 24h, true), (99h, 24h - 1ms, false), (2h, 1h, false), (2h, 3h, true))
   var before = sample_state()
   edit_election(edit before, it => it.closes_at = noon + was)
-  expect broken_from(before, "olive", :officer, noon, db => move_closing(edit db, noon + to))
+  expect broken_by_officer(from: before, db => move_closing(edit db, noon + to))
     == if is_fair { "" } else { "a campaign is cut short only with notice" }
   expect broken_by_officer(db => _ = db.elections.update("next", it => it.closes_at -= 1m)) == ""
 }
@@ -173,14 +168,12 @@ test "the names on a ballot can be told apart" {
   rule = "the names on a ballot can be told apart"
   var before = sample_state()
   nominate(edit before, "next", "Sam Lee")
-  expect broken_from(before, "olive", :officer, noon, db => nominate(edit db, "next", "Sam Day"))
-    == ""
-  expect broken_from(before, "olive", :officer, noon, db => nominate(edit db, "next", "Sam"))
-    == rule
+  expect broken_by_officer(from: before, db => nominate(edit db, "next", "Sam Day")) == ""
+  expect broken_by_officer(from: before, db => nominate(edit db, "next", "Sam")) == rule
 
   // An older ballot with such names doesn't stop its election.
   nominate(edit before, "president", "Ann Lee")
-  expect broken_from(before, "olive", :officer, noon, db => move_closing(edit db, noon + 6h)) == ""
+  expect broken_by_officer(from: before, db => move_closing(edit db, noon + 6h)) == ""
 }
 
 // Returns a change by an officer, and the id of an account that it has added.
@@ -246,14 +239,12 @@ test "a candidate asks in no election while theirs is running" {
   var before = sample_state()
   before.elections.put("next", Election { ..new_election(), has_opened, closes_at })
   nominate(edit before, "next", "sue")
-  asking = broken_from(before, "sue", :student, noon, db => {
-    db.questions.put("new", question_by("sue"))
-  })
+  asking = broken_by("sue", from: before, db => { db.questions.put("new", question_by("sue")) })
 
   expect asking
     == if is_fair { "" } else { "a candidate asks in no election while theirs is running" }
-  expect broken_from(before, "sue", :student, noon, db => reword(edit db, "gym")) == asking
-  expect broken_from(before, "sue", :student, noon, db => db.questions.remove("gym")) == ""
+  expect broken_by("sue", from: before, db => reword(edit db, "gym")) == asking
+  expect broken_by("sue", from: before, db => db.questions.remove("gym")) == ""
 }
 
 test "a question stays as it was asked" {
@@ -289,17 +280,11 @@ test "only its asker rewords a question, once, in time, and while it's unanswere
 
   var before = sample_state()
   blank_answer(edit before)
-  expect broken_from(before, "sue", :student, noon, db => reword(edit db, "rent")).contains(rule)
+  expect broken_by("sue", from: before, db => reword(edit db, "rent")).contains(rule)
   if each(true, false) { reword(edit before, "gym") } else { mark_removed(edit before, "gym") }
-  expect broken_from(before, "sue", :student, noon, db => reword(edit db, "gym", "Bus?"))
+  expect broken_by("sue", from: before, db => reword(edit db, "gym", "Bus?")).contains(rule)
+  expect broken_by("sue", from: before, db => db.questions.put("gym", question_by("sue")))
     .contains(rule)
-  expect broken_from(
-    before,
-    "sue",
-    :student,
-    noon,
-    db => db.questions.put("gym", question_by("sue")),
-  ).contains(rule)
 }
 
 test "rewording changes nothing but the wording" {
@@ -376,7 +361,7 @@ test "a candidate has three tries at a question" {
   }
 
   (author_id, question_id) = each(("bo", "gym"), ("bo", "rent"), ("cy", "gym"))
-  broken = broken_from(before, author_id, :student, noon, db => {
+  broken = broken_by(author_id, from: before, db => {
     force_answer(edit db, "new", author_id, question_id, "No")
   })
 
@@ -404,10 +389,8 @@ test "a deleted answer's copy is what it said, and belongs to its author" {
   var deleted = sample_state()
   blank_answer(edit deleted)
   keep_copy(edit deleted)
-  expect broken_from(deleted, "ann", :student, noon, db => keep_copy(edit db, text: "Hi"))
-    .contains(rule)
-  expect broken_from(deleted, "ann", :student, noon, db => db.deleted_texts.remove("first"))
-    .contains(rule)
+  expect broken_by("ann", from: deleted, db => keep_copy(edit db, text: "Hi")).contains(rule)
+  expect broken_by("ann", from: deleted, db => db.deleted_texts.remove("first")).contains(rule)
 }
 
 test "an answer is to a question in its own election, which hasn't been removed" {
@@ -415,21 +398,10 @@ test "an answer is to a question in its own election, which hasn't been removed"
   var before = sample_state()
   mark_removed(edit before, "gym")
   before.questions.insert("other", Question { ..question_by("sue"), election_id: "next" })
-  expect broken_from(
-    before,
-    "bo",
-    :student,
-    noon,
-    db => force_answer(edit db, "new", "bo", "rent", "No"),
-  ) == ""
+  expect broken_by("bo", from: before, db => force_answer(edit db, "new", "bo", "rent", "No")) == ""
   for id in ["gym", "other", "missing"] {
-    expect broken_from(
-      before,
-      "bo",
-      :student,
-      noon,
-      db => force_answer(edit db, "new", "bo", id, "No"),
-    ).contains(rule)
+    expect broken_by("bo", from: before, db => force_answer(edit db, "new", "bo", id, "No"))
+      .contains(rule)
   }
 }
 
@@ -490,9 +462,8 @@ test "only its rival uses a right, and only once" {
 
   var used = sample_state()
   force_reply(edit used, "No")
-  expect broken_from(used, "bo", :student, noon, db => force_reply(edit db, "Yes")).contains(rule)
-  expect broken_from(used, "bo", :student, noon, db => give_right(edit db, "first", "bo"))
-    .contains(rule)
+  expect broken_by("bo", from: used, db => force_reply(edit db, "Yes")).contains(rule)
+  expect broken_by("bo", from: used, db => give_right(edit db, "first", "bo")).contains(rule)
 }
 
 test "a reply is no longer than the answer" {
@@ -534,7 +505,7 @@ test "only an officer grants a right, to a rival, while replies are open" {
   expect broken_by("sue", db => force_grant(edit db, "cy")).contains(rule)
   expect broken_by("cy", :officer, db => force_grant(edit db, "cy")).contains(rule)
   expect broken_by_officer(db => force_grant(edit db, each("ann", "sue"))).contains(rule)
-  expect broken_by_officer(noon + 25h, db => force_grant(edit db, "cy")).contains(rule)
+  expect broken_by_officer(at: noon + 25h, db => force_grant(edit db, "cy")).contains(rule)
 }
 
 // Answers closed at 1 o'clock yesterday, so there's an hour left for grants.
@@ -546,9 +517,9 @@ fn on_the_last_day() -> State {
 
 test "a grant's day starts when it's made, and a rival who is named gets no extra time" {
   before = on_the_last_day()
-  expect broken_from(before, "olive", :officer, noon, db => force_grant(edit db, "cy")) == ""
+  expect broken_by_officer(from: before, db => force_grant(edit db, "cy")) == ""
   for at in [none, some(noon - 1ms), some(noon + 1ms)] {
-    expect broken_from(before, "olive", :officer, noon, db => {
+    expect broken_by_officer(from: before, db => {
       force_grant(edit db, "cy")
       _ = db.rights.update(("first", "cy"), it => it.granted_at = at)
     }).contains("has to be earned")
@@ -578,7 +549,7 @@ test "a granted reply is used by its own deadline, which an older version's does
   edit_election(edit before, it => it.closes_at -= 48h)
   grant_in_secret(edit before, "bo")
   _ = before.rights.update(("first", "bo"), it => it.granted_at = granted_at)
-  expect broken_from(before, "bo", :student, noon, db => force_reply(edit db, "No"))
+  expect broken_by("bo", from: before, db => force_reply(edit db, "No"))
     == if is_fair { "" } else { "only its rival uses a right, and only once" }
 }
 
@@ -589,11 +560,11 @@ test "officers add to the record, and nobody changes it" {
   expect broken_by_officer(db => move_closing(edit db, noon + 6h)) == ""
   expect broken_by("olive", db => note(edit db, :opened(noon))).contains(rule)
   expect broken_by("otto", :officer, db => move_closing(edit db, noon + 6h)).contains(rule)
-  expect broken_by_officer(noon + 1m, db => move_closing(edit db, noon + 6h)).contains(rule)
+  expect broken_by_officer(at: noon + 1m, db => move_closing(edit db, noon + 6h)).contains(rule)
 
   var recorded = sample_state()
   note(edit recorded, :opened(noon))
-  expect broken_from(recorded, "olive", :admin, noon, db => db.rulings.remove(("president", "0")))
+  expect broken_by("olive", :admin, from: recorded, db => db.rulings.remove(("president", "0")))
     .contains(rule)
 }
 
@@ -669,9 +640,9 @@ test "a rival appeals, and an officer decides" {
 
   var appealed = sample_state()
   appealed.appeals.put(key, appeal)
-  expect broken_from(appealed, "olive", :officer, noon, db => db.appeals.put(key, declined)) == ""
-  expect broken_from(appealed, "ann", :student, noon, db => db.appeals.put(key, declined)) != ""
-  expect broken_from(appealed, "olive", :officer, noon, db => db.appeals.remove(key)) != ""
+  expect broken_by_officer(from: appealed, db => db.appeals.put(key, declined)) == ""
+  expect broken_by("ann", from: appealed, db => db.appeals.put(key, declined)) != ""
+  expect broken_by_officer(from: appealed, db => db.appeals.remove(key)) != ""
 }
 
 // ## Taking down
@@ -708,28 +679,24 @@ fn take_down(edit db: State, id: PostId) {
   note(edit db, :took_down(ruling_on(id)))
 }
 
-fn broken_by_ruling(before: State, make_edit: fn(edit State)) -> Text {
-  broken_from(before, "olive", :officer, noon, make_edit)
-}
-
 fn rule_for(id: PostId) -> Text {
   if id is :answer(_) { "an answer can only be deleted" } else { "only its rival uses a right" }
 }
 
 test "only one of its election's officers takes a post down, and keeps just what was posted" {
   id = either_post()
-  expect broken_by_ruling(with_reply(), db => take_down(edit db, id)) == ""
+  expect broken_by_officer(from: with_reply(), db => take_down(edit db, id)) == ""
   for (user_id, role) in [("sue", Role.student), ("ann", :student), ("cy", :officer)] {
-    expect broken_from(with_reply(), user_id, role, noon, db => take_down(edit db, id))
+    expect broken_by(user_id, role, from: with_reply(), db => take_down(edit db, id))
       .contains(rule_for(id))
   }
 
-  expect broken_by_ruling(with_reply(), db => {
+  expect broken_by_officer(from: with_reply(), db => {
     edit_post(edit db, id, post => post.text = "I resign")
     take_down(edit db, id)
   }).contains(rule_for(id))
 
-  expect broken_by_ruling(with_reply(), db => {
+  expect broken_by_officer(from: with_reply(), db => {
     take_down(edit db, id)
     edit_post(edit db, id, post => post.posted_at -= 1h)
   }).contains(rule_for(id))
@@ -738,25 +705,26 @@ test "only one of its election's officers takes a post down, and keeps just what
 test "a takedown goes on the record, with its own post and reason" {
   id = either_post()
   fair = ruling_on(id)
-  expect broken_by_ruling(with_reply(), db => hide(edit db, id)).contains("goes on the record")
+  expect broken_by_officer(from: with_reply(), db => hide(edit db, id))
+    .contains("goes on the record")
   for entry in [
     PostRuling { ..fair, reason: "Other" },
     PostRuling { ..fair, author_id: "cy" },
     PostRuling { ..fair, question_id: "gym" },
     PostRuling { ..fair, post_id: :reply("first", "cy") },
   ] {
-    expect broken_by_ruling(with_reply(), db => {
+    expect broken_by_officer(from: with_reply(), db => {
       hide(edit db, id)
       note(edit db, :took_down(entry))
     }).contains("goes on the record")
 
-    expect broken_by_ruling(with_reply(), db => {
+    expect broken_by_officer(from: with_reply(), db => {
       take_down(edit db, id)
       note(edit db, :took_down(entry))
     }).contains("only what happened")
   }
 
-  expect broken_by_ruling(with_reply(), db => note(edit db, :took_down(fair)))
+  expect broken_by_officer(from: with_reply(), db => note(edit db, :took_down(fair)))
     .contains("only what happened")
 }
 
@@ -783,7 +751,7 @@ test "deleting a taken-down answer keeps its copy too" {
   var before = sample_state()
   hide(edit before, :answer("first"))
   has_copy = each(true, false)
-  expect broken_from(before, "ann", :student, noon, db => {
+  expect broken_by("ann", from: before, db => {
     edit_post(edit db, :answer("first"), post => post = post.deleted())
     if has_copy { keep_copy(edit db) }
   }) == if has_copy { "" } else { "a deleted answer's copy is what it said" }
@@ -810,29 +778,30 @@ fn put_back(edit db: State, id: PostId, text: Str? = none) {
 test "only one of its election's officers puts a post back, as it was, and not if it's deleted" {
   id = either_post()
   var before = with_taken_down(id)
-  expect broken_by_ruling(before, db => put_back(edit db, id)) == ""
-  expect broken_by_ruling(before, db => put_back(edit db, id, "I resign")).contains(rule_for(id))
+  expect broken_by_officer(from: before, db => put_back(edit db, id)) == ""
+  expect broken_by_officer(from: before, db => put_back(edit db, id, "I resign"))
+    .contains(rule_for(id))
   for (user_id, role) in [("ann", Role.student), ("bo", :student), ("cy", :officer)] {
-    expect broken_from(before, user_id, role, noon, db => put_back(edit db, id))
+    expect broken_by(user_id, role, from: before, db => put_back(edit db, id))
       .contains(rule_for(id))
   }
 
   edit_post(edit before, id, post => post = post.deleted())
-  expect broken_by_ruling(before, db => put_back(edit db, id)).contains(rule_for(id))
+  expect broken_by_officer(from: before, db => put_back(edit db, id)).contains(rule_for(id))
 }
 
 test "putting back goes on the record, and gives nobody a right" {
   id = either_post()
   before = with_taken_down(id)
-  expect broken_by_ruling(before, db => show(edit db, id)).contains("goes on the record")
-  expect broken_by_ruling(before, db => note(edit db, :put_back(ruling_on(id))))
+  expect broken_by_officer(from: before, db => show(edit db, id)).contains("goes on the record")
+  expect broken_by_officer(from: before, db => note(edit db, :put_back(ruling_on(id))))
     .contains("only what happened")
-  expect broken_by_ruling(before, db => {
+  expect broken_by_officer(from: before, db => {
     show(edit db, id)
     note(edit db, :put_back(ruling_on(id)), "next")
   }).contains("only what happened")
 
-  expect broken_by_ruling(with_taken_down(:answer("first")), db => {
+  expect broken_by_officer(from: with_taken_down(:answer("first")), db => {
     put_back(edit db, :answer("first"))
     force_grant(edit db, "cy")
   }) == "a takedown changes nobody's words or rights"
@@ -869,10 +838,9 @@ fn take_off_page(edit db: State, subject: Subject) {
 test "a report is its reporter's, of someone else's post that's on show" {
   (rule, subject) = ("a report is its reporter's", any_subject())
   var before = with_reply()
-  expect broken_from(before, "tom", :student, noon, db => force_report(edit db, subject)) == ""
-  expect broken_from(before, "sue", :student, noon, db => force_report(edit db, subject))
-    .contains(rule)
-  expect broken_from(before, "tom", :student, noon, db => {
+  expect broken_by("tom", from: before, db => force_report(edit db, subject)) == ""
+  expect broken_by("sue", from: before, db => force_report(edit db, subject)).contains(rule)
+  expect broken_by("tom", from: before, db => {
     force_report(edit db, subject)
     edit_report(edit db, subject, it => it.election_id = "next")
   }).contains(rule)
@@ -880,15 +848,14 @@ test "a report is its reporter's, of someone else's post that's on show" {
   expect broken_by("ann", db => force_report(edit db, :post(:answer("first")), "ann"))
     .contains(rule)
   take_off_page(edit before, subject)
-  expect broken_from(before, "tom", :student, noon, db => force_report(edit db, subject))
-    .contains(rule)
+  expect broken_by("tom", from: before, db => force_report(edit db, subject)).contains(rule)
 }
 
 test "nobody has over ten reports waiting" {
   var before = sample_state()
   earlier = each(9, 10)
   for number in 0..earlier { force_report(edit before, :question("{number}")) }
-  expect broken_from(before, "tom", :student, noon, db => force_report(edit db, :question("gym")))
+  expect broken_by("tom", from: before, db => force_report(edit db, :question("gym")))
     == if earlier < 10 { "" } else { "nobody has over ten reports waiting" }
 }
 
@@ -900,12 +867,12 @@ test "nobody makes over thirty reports" {
     edit_report(edit before, :question("{number}"), it => it.status = :lapsed)
   }
 
-  expect broken_from(before, "tom", :student, noon, db => force_report(edit db, :question("gym")))
+  expect broken_by("tom", from: before, db => force_report(edit db, :question("gym")))
     == if earlier < 30 { "" } else { "nobody makes over thirty reports" }
 
   // One that an older version saved can still be ended.
   force_report(edit before, :question("gym"))
-  expect broken_by_ruling(before, db => {
+  expect broken_by_officer(from: before, db => {
     remove_question(edit db, "gym")
     edit_report(edit db, :question("gym"), it => it.status = :lapsed)
   }) == ""
@@ -915,28 +882,31 @@ test "a report lapses just when its post leaves the page, and never waits again"
   (rule, subject) = ("a report stops waiting once", any_subject())
   var before = with_reply()
   force_report(edit before, subject)
-  expect broken_by_ruling(before, db => {
+  expect broken_by_officer(from: before, db => {
     take_off_page(edit db, subject)
     edit_report(edit db, subject, it => it.status = :lapsed)
   }) == ""
 
-  expect broken_by_ruling(before, db => take_off_page(edit db, subject)).contains("no report waits")
-  expect broken_by_ruling(before, db => edit_report(edit db, subject, it => it.status = :lapsed))
+  expect broken_by_officer(from: before, db => take_off_page(edit db, subject))
+    .contains("no report waits")
+  expect broken_by_officer(
+    from: before,
+    db => edit_report(edit db, subject, it => it.status = :lapsed),
+  ).contains(rule)
+  expect broken_by_officer(from: before, db => db.reports.remove(subject.report_key("tom")))
     .contains(rule)
-  expect broken_by_ruling(before, db => db.reports.remove(subject.report_key("tom"))).contains(rule)
   edit_report(edit before, subject, it => it.status = :lapsed)
-  expect broken_from(before, "tom", :student, noon, db => force_report(edit db, subject))
-    .contains(rule)
+  expect broken_by("tom", from: before, db => force_report(edit db, subject)).contains(rule)
 }
 
 test "a withdrawn question leaves no report waiting, and erases none" {
   var before = sample_state()
   force_report(edit before, :question("gym"))
-  expect broken_from(before, "sue", :student, noon, db => db.questions.remove("gym"))
+  expect broken_by("sue", from: before, db => db.questions.remove("gym"))
     .contains("no report waits")
 
   is_erased = each(true, false)
-  expect broken_from(before, "sue", :student, noon, db => {
+  expect broken_by("sue", from: before, db => {
     db.questions.remove("gym")
     edit_report(edit db, :question("gym"), it => it.status = :lapsed)
     if is_erased { db.reports.remove(Subject.question("gym").report_key("tom")) }
@@ -949,12 +919,12 @@ test "only one of its election's officers dismisses a report, and leaves its not
   force_report(edit before, subject)
   dismissed = ReportStatus.dismissed(Private("tom", Reason("Fair")))
   for (user_id, role) in [("olive", Role.officer), ("tom", :student), ("cy", :officer)] {
-    expect broken_from(before, user_id, role, noon, db => {
+    expect broken_by(user_id, role, from: before, db => {
       edit_report(edit db, subject, it => it.status = dismissed)
     }).contains(rule) == (user_id != "olive")
   }
 
-  expect broken_by_ruling(before, db => edit_report(edit db, subject, it => {
+  expect broken_by_officer(from: before, db => edit_report(edit db, subject, it => {
     it.status = dismissed
     it.note = Private("tom", Reason("Kind"))
   })).contains(rule)
