@@ -1,11 +1,7 @@
 #!/usr/bin/env python3
 """Runs a busy election on the built server, whose cores really do race each other.
 
-Eight candidates each post sixteen of the longest possible answers at once, with room for five. Ten
-students then report all of those at once, and an officer takes each down twice and puts it back.
-Last, forty questions are each reworded twice and answered, all at once, and a student races to get
-past thirty reports. In a second election, all the parts of eight of the longest names are struck out
-at once, and the longest answers are matched against them.
+`run_races` sets it up and lists the races, each of which says what it tries.
 """
 import json
 import os
@@ -69,23 +65,37 @@ def joined(name):
     return client
 
 
-def open_election(officer, candidates):
-    allowance = 5 * LENGTH + 10
+def at_once(attempts):
+    """Sends each (client, export, arguments), 32 at a time, and returns their statuses in order."""
+
+    def send(attempt):
+        client, export, arguments = attempt
+        return client.attempt(export, **arguments)[0]
+
+    with ThreadPoolExecutor(32) as pool:
+        return list(pool.map(send, attempts))
+
+
+def create_election(officer, title, allowance):
     closes_at = (datetime.now(timezone.utc) + timedelta(days=1)).isoformat()
-    settings = {"title": "President", "about": "", "allowance": allowance, "closes_at": closes_at}
-    election = officer.call("elections/create", settings=settings)
-    for candidate in candidates:
-        officer.call("ballot/add", election_id=election, student_id=candidate.id, name=None, nicknames="")
-    ballot = officer.call("elections/one", id=election)["ballot"]
-    officer.call("ballot/open", election_id=election, seen={"allowance": allowance, "ballot": ballot})
-    return election
+    settings = {"title": title, "about": "", "allowance": allowance, "closes_at": closes_at}
+    return officer.call("elections/create", settings=settings)
 
 
-def run_election():
+def open_campaign(officer, election):
+    shown = officer.call("elections/one", id=election)
+    terms = {"allowance": shown["settings"]["allowance"], "ballot": shown["ballot"]}
+    officer.call("ballot/open", election_id=election, seen=terms)
+
+
+def run_races():
     officer = Client()
     officer.call("account/sign_in", email="admin@example.com", password=PASSWORD)
     candidates = [joined(name) for name in NAMES]
-    election = open_election(officer, candidates)
+    election = create_election(officer, "President", allowance=5 * LENGTH + 10)
+    for candidate in candidates:
+        officer.call("ballot/add", election_id=election, student_id=candidate.id, name=None, nicknames="")
+    open_campaign(officer, election)
     students = [joined(f"student{number}") for number in range(10)]
     questions = [
         student.call("questions/ask", election_id=election, text="?" * 280, is_signed=True)
@@ -93,48 +103,56 @@ def run_election():
         for _ in range(10)
     ]
 
-    def answer(attempt):
-        candidate, question = attempt
-        return candidate.attempt("answers/post", question_id=question, text=LONGEST)[0]
-
-    attempts = [(candidate, question) for candidate in candidates for question in questions[:16]]
-    with ThreadPoolExecutor(32) as pool:
-        statuses = list(pool.map(answer, attempts))
-    assert sorted(statuses) == [200] * 40 + [400] * 88, statuses
-
-    for standing in officer.call("elections/one", id=election)["standings"]:
-        figures = [standing[name] for name in ["words_left", "answered", "skipped", "replies_unused"]]
-        assert figures == [10, 5, 95, 35], standing
-
+    overspend(officer, candidates, election, questions[:16])
     moderate(officer, students, election, questions[:16])
     reword(candidates, students, election, questions)
     flood(joined("uma"), election)
     strike(officer, candidates)
 
 
+def overspend(officer, candidates, election, questions):
+    """Eight candidates each post sixteen of the longest possible answers, with room for five."""
+    answers = [
+        (candidate, "answers/post", {"question_id": question, "text": LONGEST})
+        for candidate in candidates
+        for question in questions
+    ]
+    statuses = at_once(answers)
+    assert sorted(statuses) == [200] * 40 + [400] * 88, statuses
+
+    for standing in officer.call("elections/one", id=election)["standings"]:
+        figures = [standing[name] for name in ["words_left", "answered", "skipped", "replies_unused"]]
+        assert figures == [10, 5, 95, 35], standing
+
+
 def moderate(officer, students, election, questions):
+    """Ten students report every answer, and an officer takes each down twice and puts it back twice."""
+
     def read_answers():
         threads = [officer.call("threads/one", election_id=election, question_id=id) for id in questions]
         return [answer["post"] for thread in threads for answer in thread["answers"]]
 
-    def at_once(export, attempts):
-        with ThreadPoolExecutor(32) as pool:
-            return sorted(pool.map(lambda it: it[0].attempt(export, **it[1])[0], attempts))
-
     posts, note = read_answers(), "é" * 300
-    reports = [(student, {"subject": {"post": post["id"]}, "note": note}) for post in posts for student in students]
-    assert at_once("reports/make", reports) == [200] * 100 + [403] * 300
+    reports = [
+        (student, "reports/make", {"subject": {"post": post["id"]}, "note": note})
+        for post in posts
+        for student in students
+    ]
+    assert sorted(at_once(reports)) == [200] * 100 + [403] * 300
     entries = officer.call("desk/entries", election_id=election)
     assert sum(len(entry["reports"]) for entry in entries) == 100
 
-    rulings = [(officer, {"id": post["id"], "reason": note}) for post in posts for _ in range(2)]
-    assert at_once("takedowns/take_down", rulings) == [200] * 40 + [400] * 40
+    def rule_twice(export):
+        return at_once([(officer, export, {"id": post["id"], "reason": note}) for post in posts for _ in range(2)])
+
+    assert sorted(rule_twice("takedowns/take_down")) == [200] * 40 + [400] * 40
     assert officer.call("desk/count", election_id=election) == 0
-    assert at_once("takedowns/put_back", rulings) == [200] * 40 + [400] * 40
+    assert sorted(rule_twice("takedowns/put_back")) == [200] * 40 + [400] * 40
     assert read_answers() == posts
 
 
 def reword(candidates, students, election, questions):
+    """Forty questions are each reworded twice and answered."""
     first, second = "?" * 280, "😀" * 280
     attempts = []
     for at in range(60, 100):
@@ -143,8 +161,7 @@ def reword(candidates, students, election, questions):
         three = [rewording, rewording]
         three.insert(at % 3, (candidates[at % 8], "answers/post", answer))
         attempts += three
-    with ThreadPoolExecutor(32) as pool:
-        statuses = list(pool.map(lambda it: it[0].attempt(it[1], **it[2])[0], attempts))
+    statuses = at_once(attempts)
 
     for number, id in enumerate(questions[60:]):
         three = sorted(statuses[3 * number : 3 * number + 3])
@@ -155,35 +172,42 @@ def reword(candidates, students, election, questions):
 
 
 def flood(student, election):
+    """A student tries to get past thirty reports, by asking, reporting and withdrawing."""
+
     def one_round(_):
         id = student.call("questions/ask", election_id=election, text="Why?", is_signed=False)
         status = student.attempt("reports/make", subject={"question": id}, note="é" * 300)[0]
         student.call("questions/withdraw", id=id)
         return status
 
+    # A round is three calls in turn, and over ten at once would meet the limit on questions.
     with ThreadPoolExecutor(8) as pool:
         statuses = sorted(pool.map(one_round, range(100)))
     assert statuses == [200] * 30 + [403] * 70, statuses
 
 
 def strike(officer, candidates):
-    closes_at = (datetime.now(timezone.utc) + timedelta(days=1)).isoformat()
-    settings = {"title": "Welfare", "about": "", "allowance": 100_000, "closes_at": closes_at}
-    election = officer.call("elections/create", settings=settings)
+    """In a second election, the parts of eight of the longest names are all struck out.
+
+    The longest answers are then matched against those names.
+    """
+    election = create_election(officer, "Welfare", allowance=100_000)
     parts = [first + second for first in "XY" for second in "abcdefghijklmnop"]
     nicknames = ",".join(["Sam A"] * 16) + "," + "Aa" * 50
     for candidate, name in zip(candidates, NAMES):
         entry = {"student_id": candidate.id, "name": " ".join(parts + [name]), "nicknames": nicknames}
         officer.call("ballot/add", election_id=election, **entry)
 
-    def strike_one(it):
-        officer.call("ballot/set_struck", election_id=election, candidate_id=it[0].id, part=it[1], is_struck=True)
-
-    with ThreadPoolExecutor(32) as pool:
-        list(pool.map(strike_one, [(candidate, part) for part in parts for candidate in candidates]))
+    striking = {"election_id": election, "is_struck": True}
+    strikes = [
+        (officer, "ballot/set_struck", striking | {"candidate_id": candidate.id, "part": part})
+        for part in parts
+        for candidate in candidates
+    ]
+    assert at_once(strikes) == [200] * 256
     ballot = officer.call("elections/one", id=election)["ballot"]
     assert [entry["struck"] for entry in ballot] == [parts] * 8, ballot
-    officer.call("ballot/open", election_id=election, seen={"allowance": 100_000, "ballot": ballot})
+    open_campaign(officer, election)
 
     for text, rival_count in [("Xa " * 2000, 0), ("Sam a " * 1000, 7), ("Aa" * 3000, 7)]:
         question = officer.call("questions/ask", election_id=election, text="Why?", is_signed=True)
@@ -197,7 +221,7 @@ with LOG.open("w") as log:
     server = subprocess.Popen([os.environ["PROGRAM"]], env=os.environ | settings, stdout=log, stderr=log)
 try:
     wait_for_log(r"ready \d+")
-    run_election()
+    run_races()
 finally:
     server.terminate()
     server.wait()
