@@ -1,5 +1,6 @@
 // Who may see and do what. Queries and mutations ask these functions, and don't test the user
-// themselves.
+// themselves. Two tests are left to the server library: an export that takes `Staff` refuses anyone
+// who isn't an officer, and `members.as_staff` refuses any account that they may not change.
 import calls
 import server/backend { Staff, User }
 import server/members { Member }
@@ -8,15 +9,27 @@ import ./account
 import ./ballot
 import ./posts { Posted }
 import ./roles { Role }
-import ./rows { Answer, Appeal, Election, Phase, Post, PostId, Question, ReportKey, Right, Subject }
+import ./rows { Answer, Appeal, Election, Post, PostId, Question, ReportKey, Right, Subject }
 import ./state { State }
-
-pub fn is_officer(user: User) -> Bool { user.role >= Role.officer.rank() }
 
 // Tries one of the tests below, so that the page offers only what the server would allow.
 pub fn is_allowed(attempt: fn() fails calls.CallError) -> Bool {
   attempt() catch _ { return false }
   true
+}
+
+// ## Accounts
+
+pub fn is_officer(user: User) -> Bool { user.role >= Role.officer.rank() }
+pub fn is_admin(user: User) -> Bool { user.role >= Role.admin.rank() }
+
+pub fn check_may_give_roles(staff: Staff) { roles.check_at_least(staff.role, :admin) }
+
+// What `members.as_staff` allows, so that the page offers no more: any account of a lower rank, and
+// for an admin, any other admin's.
+pub fn may_change_account(staff: Staff, member: Member) -> Bool {
+  member.role < staff.role
+    or (member.role == staff.role and staff.role >= Role.admin.rank() and member.id != staff.id)
 }
 
 // ## Elections
@@ -26,6 +39,9 @@ pub type Part = voter | candidate | officer
 
 // A candidate is never their own election's officer, whatever their role.
 pub fn part_of(db: State, user: User, election_id: Str) -> Part {
+  // So the page offers the desk to just those whom `is_election_officer` lets use it.
+  claim if succeeds { (result is :officer) == is_officer_of(db, user, election_id) }
+
   if election(db, election_id).has_candidate(user.id) {
     :candidate
   } else if is_officer(user) {
@@ -43,8 +59,8 @@ pub spec fn is_officer_of(db: State, user: User, election_id: Str) -> Bool {
     and every candidate in found.ballot { candidate.id != user.id }
 }
 
-// Whether they're one of this election's officers.
-pub fn runs(db: State, user: User, election_id: Str) -> Bool {
+// Whether they're one of this election's officers. `is_officer` asks only about their role.
+pub fn is_election_officer(db: State, user: User, election_id: Str) -> Bool {
   claim result == is_officer_of(db, user, election_id)
 
   is_officer(user) and db.elections.get(election_id)?.has_candidate(user.id) == false
@@ -102,7 +118,7 @@ pub fn question(db: State, id: Str) -> Question {
 }
 
 // For anything that would change or add to a question.
-pub fn standing_question(db: State, id: Str) -> Question {
+pub fn question_on_show(db: State, id: Str) -> Question {
   asked = question(db, id)
   if asked.removed_because is not none {
     fail calls.forbidden("An officer has removed that question.")
@@ -141,7 +157,7 @@ pub fn check_may_back(db: State, user: User, election_id: Str, now: Moment) {
 
 // A candidate's question would be free words, whichever election it was in.
 pub fn is_barred_from_asking(db: State, user: User, now: Moment) -> Bool {
-  ballot.is_running(db, user.id, now)
+  ballot.is_candidate_since_opening(db, user.id, now)
 }
 
 pub fn check_may_ask(db: State, user: User, election_id: Str, now: Moment) {
@@ -154,7 +170,7 @@ pub fn check_may_ask(db: State, user: User, election_id: Str, now: Moment) {
 }
 
 pub fn check_may_withdraw(db: State, user: User, id: Str, now: Moment) {
-  asked = standing_question(db, id)
+  asked = question_on_show(db, id)
   if asked.asker_id != user.id { fail calls.forbidden("That isn't your question.") }
   check_campaigning(db, asked.election_id, now)
   if db.answers.count_by(it => it.question, id) > 0 {
@@ -187,7 +203,7 @@ pub fn answer(db: State, id: Str) -> Answer {
 }
 
 pub fn question_to_answer(db: State, user: User, id: Str, now: Moment) -> Question {
-  asked = standing_question(db, id)
+  asked = question_on_show(db, id)
   if part_of(db, user, asked.election_id) is not :candidate {
     fail calls.forbidden("Only this election's candidates can answer.")
   }
@@ -209,7 +225,7 @@ pub fn deleted_text(db: State, user: User, answer_id: Str) -> Text? {
   stored = try db.deleted_texts.get(answer_id)
   may_read = stored.owner == user.id
     or db.rights.has((answer_id, user.id))
-    or part_of(db, user, answer(db, answer_id).election_id) is :officer
+    or is_election_officer(db, user, answer(db, answer_id).election_id)
   if may_read { stored.read(private_rows.read_as(stored.owner))?.text } else { none }
 }
 
@@ -274,7 +290,7 @@ pub fn taken_down_text(db: State, user: User, id: PostId) -> Text? {
   kept = try found.post.takedown?.kept
   may_read = found.author_id == user.id
     or (id is :answer(answer_id) and db.rights.has((answer_id, user.id)))
-    or runs(db, user, found.election_id)
+    or is_election_officer(db, user, found.election_id)
   if may_read { kept.read(private_rows.read_as(found.author_id))?.text } else { none }
 }
 
@@ -307,7 +323,7 @@ pub fn may_report_post(user: User, author_id: Str, post: Post) -> Bool {
 // Returns the id of the election that it's on show in.
 pub fn election_showing(db: State, subject: Subject) -> Text {
   match subject {
-    :question(id) => standing_question(db, id).election_id
+    :question(id) => question_on_show(db, id).election_id
     :post(id) => {
       found = post(db, id)
       if found.post.text is none { fail calls.forbidden("That post has left the page.") }
@@ -340,7 +356,7 @@ pub fn report_text(db: State, user: User, key: ReportKey) -> ReportText? {
   }
 
   report = try db.reports.get(key)
-  if key.3 != user.id and not runs(db, user, report.election_id) { return none }
+  if key.3 != user.id and not is_election_officer(db, user, report.election_id) { return none }
   reader = private_rows.read_as(key.3)
   ReportText {
     note: try report.note.read(reader),
@@ -359,7 +375,7 @@ pub fn appeal(db: State, user: User, key: (Text, Text, Text)) -> Appeal? {
   }
 
   stored = try db.appeals.get(key)
-  if stored.owner != user.id and part_of(db, user, key.0) is not :officer { return none }
+  if stored.owner != user.id and not is_election_officer(db, user, key.0) { return none }
   stored.read(private_rows.read_as(stored.owner))
 }
 

@@ -4,7 +4,6 @@ import server/backend { Password, Session, User }
 import ../share/joining { anyone_may_join }
 import ./access
 import ./account_mail
-import ./roles { Role }
 import ./rows
 import ./state { database, State }
 
@@ -15,7 +14,7 @@ pub fn name_of(db: State, user_id: Str) -> Text { db.names.get(user_id) else "" 
 export query my_name(user: User, db: State) -> Text { name_of(db, user.id) }
 
 export query is_officer(user: User) -> Bool { access.is_officer(user) }
-export query is_admin(user: User) -> Bool { user.role >= Role.admin.rank() }
+export query is_admin(user: User) -> Bool { access.is_admin(user) }
 
 // The page calls this twice: the first call mails a code, and the second brings it. Without that, a
 // stranger could take someone's address, and be given their records by staff who go by it. The

@@ -7,7 +7,6 @@ import ../share/name_parts { Nameable }
 import ../share/namesakes
 import ./access
 import ./account
-import ./elections
 import ./record
 import ./replies
 import ./rows { Candidate, Election, Nicknames, UserName }
@@ -119,14 +118,16 @@ export mutation open(_: Staff, edit db: State, edit tx: Tx, election_id: Text, s
 // ## When a candidate stops being one
 
 // Whether they're on the ballot of an election that isn't over for them, even if it hasn't opened.
-pub fn is_standing(db: State, user_id: Str, now: Moment) -> Bool {
+pub fn is_candidate(db: State, user_id: Str, now: Moment) -> Bool {
   claim result == not has_no_campaign(db, user_id, now)
 
-  db.elections.all().to_list().any(((id, election)) => stands_in(db, id, election, user_id, now))
+  db.elections.all()
+    .to_list()
+    .any(((id, election)) => is_candidate_in(db, id, election, user_id, now))
 }
 
-// Whether they stand in an election that has opened, and isn't over for them.
-pub fn is_running(db: State, user_id: Str, now: Moment) -> Bool {
+// The same, but only from when that election's campaign opens.
+pub fn is_candidate_since_opening(db: State, user_id: Str, now: Moment) -> Bool {
   claim result == any election_id: Text {
     db.elections.row(election_id) is some(election)
       and election.has_opened
@@ -135,11 +136,17 @@ pub fn is_running(db: State, user_id: Str, now: Moment) -> Bool {
   }
 
   db.elections.all().to_list().any(((id, election)) => {
-    election.has_opened and stands_in(db, id, election, user_id, now)
+    election.has_opened and is_candidate_in(db, id, election, user_id, now)
   })
 }
 
-fn stands_in(db: State, election_id: Str, election: Election, user_id: Str, now: Moment) -> Bool {
+fn is_candidate_in(
+  db: State,
+  election_id: Str,
+  election: Election,
+  user_id: Str,
+  now: Moment,
+) -> Bool {
   claim result
     == (election.has_candidate(user_id)
       and not is_over_for(db, election_id, election, user_id, now))

@@ -5,6 +5,7 @@ import server/scenarios
 import ../share/characters { all_of }
 import ./account { joined, signed_in }
 import ./campaign { march, opened, prepared, president, terms, wait_until }
+import ./elections
 import ./main { play }
 import ./people { id_of, invited }
 

@@ -36,7 +36,7 @@ pub data Entry {
 export query entries(user: User, db: State, election_id: Text) -> List<Entry> {
   claim if not access.is_officer_of(db, user, election_id) { succeeds and result.is_empty() }
 
-  if not access.runs(db, user, election_id) { return [] }
+  if not access.is_election_officer(db, user, election_id) { return [] }
   var found = List<Entry>()
   for subject in waiting_subjects(db, election_id) { found.push(entry(db, user, subject)) }
   found.sorted_by(it => it.reports.first()?.made_at else Moment.epoch())
@@ -46,7 +46,11 @@ export query entries(user: User, db: State, election_id: Text) -> List<Entry> {
 export query count(user: User, db: State, election_id: Text) -> Int {
   claim if not access.is_officer_of(db, user, election_id) { succeeds and result == 0 }
 
-  if access.runs(db, user, election_id) { waiting_subjects(db, election_id).size } else { 0 }
+  if access.is_election_officer(db, user, election_id) {
+    waiting_subjects(db, election_id).size
+  } else {
+    0
+  }
 }
 
 // One post's reports are next to each other in the table.

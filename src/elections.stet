@@ -4,7 +4,6 @@ import server/backend { Now, Staff, Tx, User }
 import ../share/direction { in_typed_order }
 import ../share/name_parts { Nameable }
 import ./access
-import ./ballot
 import ./closing_mail
 import ./record
 import ./replies

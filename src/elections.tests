@@ -1,6 +1,7 @@
 import test_tabs { css, open_tab }
 import server/scenarios { anonymous, checkpoint }
 import ./account { join_by_form, joined, signed_in }
+import ./ballot
 import ./campaign { mail_counts, march, open, opened, prepared, president, wait_until }
 import ./main { play }
 

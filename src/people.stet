@@ -8,11 +8,10 @@ import calls
 import server/backend { After, Staff, Tx }
 import server/members
 import server/password_reset
-import ./account
+import ./access
 import ./account { UserName }
 import ./account_mail
 import ./ballot
-import ./roles
 import ./roles { Role }
 import ./state { database, State }
 
@@ -46,8 +45,7 @@ export query list(staff: Staff) -> List<Person> {
     role: roles.with_rank(member.role),
     is_invited: member.invited,
     is_disabled: member.disabled,
-    may_change: member.role < staff.role
-      or (member.role == staff.role and staff.role >= Role.admin.rank() and member.id != staff.id),
+    may_change: access.may_change_account(staff, member),
   })
 }
 
@@ -63,7 +61,7 @@ data Invitation { name: UserName, email: Text, role: Role }
 
 Invitation is backend.Change {
   fn save(self, staff: Staff, edit db: State, edit tx: Tx) {
-    if @role is not :student { roles.check_at_least(staff.role, :admin) }
+    if @role is not :student { access.check_may_give_roles(staff) }
     member = password_reset.invite(edit tx, @email, members.as_staff(staff), database)
     members.set_role(edit tx, member.id, @role.rank(), members.as_staff(staff), database)
     db.names.put(member.id, @name)
@@ -80,9 +78,8 @@ export mutation set_role(staff: Staff, edit db: State, edit tx: Tx, id: Text, ro
   // A candidate isn't made an officer until their election is over for them.
   claim if succeeds and role is not :student { ballot.has_no_campaign(db, id, (old tx).now) }
 
-  roles.check_at_least(staff.role, :admin)
-
-  if role is not :student and ballot.is_standing(db, id, tx.now) {
+  access.check_may_give_roles(staff)
+  if role is not :student and ballot.is_candidate(db, id, tx.now) {
     fail calls.forbidden("They're a candidate, so they can't be an officer until that's over.")
   }
 
@@ -102,7 +99,7 @@ export mutation set_disabled(
   claim before members.disable(_, disabled_id, _, _) { is_disabled and disabled_id == id }
 
   if is_disabled {
-    if ballot.is_standing(db, id, tx.now) {
+    if ballot.is_candidate(db, id, tx.now) {
       fail calls.forbidden("They're a candidate, so they can't be disabled until that's over.")
     }
 

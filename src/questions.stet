@@ -6,7 +6,6 @@ import server/backend { Now, Staff, Tx, User }
 import ../share/direction { in_typed_order }
 import ./access
 import ./answers
-import ./ballot
 import ./record
 import ./reports { MyReport }
 import ./rows { Question, QuestionText, Reason }
@@ -59,9 +58,9 @@ pub spec fn is_true(sent: ShownQuestion, db: State) -> Bool {
   election = db.elections.row(asked.election_id) else return false
   is_removed = asked.removed_because is not none
   has_true_lists = every id: Text {
-    (is_standing, is_answered) = (election.has_candidate(id), answers.is_answered(db, sent.id, id))
-    sent.answered_by.has(id) == (is_standing and is_answered)
-      and sent.skipped_by.has(id) == (is_standing and not is_answered and not is_removed)
+    (is_on_ballot, is_answered) = (election.has_candidate(id), answers.is_answered(db, sent.id, id))
+    sent.answered_by.has(id) == (is_on_ballot and is_answered)
+      and sent.skipped_by.has(id) == (is_on_ballot and not is_answered and not is_removed)
   }
 
   has_true_lists
@@ -190,7 +189,7 @@ export mutation ask(
 }
 
 export mutation set_backed(user: User, edit db: State, edit tx: Tx, id: Text, is_backed: Bool) {
-  access.check_may_back(db, user, access.standing_question(db, id).election_id, tx.now)
+  access.check_may_back(db, user, access.question_on_show(db, id).election_id, tx.now)
   if is_backed { db.backers.put((id, user.id), tx.now) } else { db.backers.remove((id, user.id)) }
 }
 
@@ -219,7 +218,7 @@ export mutation withdraw(user: User, edit db: State, edit tx: Tx, id: Text) {
 
 // For abuse, spam or a repeat. The reason is public.
 export mutation remove(_: Staff, edit db: State, edit tx: Tx, id: Text, reason: Reason) {
-  question = access.standing_question(db, id)
+  question = access.question_on_show(db, id)
   _ = access.election_to_run(db, tx.user_id, question.election_id)
   db.questions.put(id, Question { ..question, removed_because: reason })
   reports.lapse(edit db, :question(id))

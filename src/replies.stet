@@ -3,7 +3,6 @@ import calls
 import server/backend { Staff, Tx, User }
 import ../share/naming
 import ./access
-import ./ballot
 import ./posts
 import ./record
 import ./reply_mail

@@ -125,14 +125,14 @@ pub data Question {
 
 pub data QuestionIndexes {
   election: store.Index<Text>,
-  standing: store.Index<Text>,       // by election, unless it's removed
+  on_show: store.Index<Text>,        // by election, unless it's removed
   asker: store.Index<(Text, Text)>,  // with the election first
 }
 
 pub QuestionIndexes is store.Indexes<Text, Question> {
   fn add_keys(edit self, _id: Text, question: Question) {
     @election.add(question.election_id)
-    if question.removed_because is none { @standing.add(question.election_id) }
+    if question.removed_because is none { @on_show.add(question.election_id) }
     @asker.add((question.election_id, question.asker_id))
   }
 }

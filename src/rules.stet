@@ -90,7 +90,7 @@ pub fn Change.keeps_officers_off_ballots(self, accounts: Members) -> Bool {
 // can afford to read every election.
 pub fn Change.keeps_candidates_out_of_office(self, accounts: Members) -> Bool {
   accounts.new_roles().all(given => {
-    given.role < Role.officer.rank() or not ballot.is_standing(@after, given.id, @now)
+    given.role < Role.officer.rank() or not ballot.is_candidate(@after, given.id, @now)
   })
 }
 
@@ -113,7 +113,8 @@ pub fn Change.leaves_asking_to_students(self) -> Bool {
 pub fn Change.gives_candidates_no_questions(self) -> Bool {
   @after.questions.all_changes(@before.questions, (_, old_row, new_row) => {
     question = new_row else return true
-    old_row?.text == question.text or not ballot.is_running(@before, question.asker_id, @now)
+    old_row?.text == question.text
+      or not ballot.is_candidate_since_opening(@before, question.asker_id, @now)
   })
 }
 
@@ -186,7 +187,7 @@ pub fn Change.adds_answers_fairly(self) -> Bool {
     answer = new_row else return true
     answer.author_id == @user_id
       and @is_by_candidate_in(answer.election_id)
-      and @is_standing_question(answer.question_id, answer.election_id)
+      and @is_question_on_show(answer.question_id, answer.election_id)
       and @is_campaigning(answer.election_id)
       and @is_fresh_and_counted(answer.post)
   })
@@ -202,7 +203,7 @@ pub fn Change.limits_tries(self) -> Bool {
   )
 }
 
-fn Change.is_standing_question(self, id: Str, election_id: Str) -> Bool {
+fn Change.is_question_on_show(self, id: Str, election_id: Str) -> Bool {
   @after.questions.get(id) is some(question)
     and question.election_id == election_id
     and question.removed_because is none

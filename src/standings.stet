@@ -2,7 +2,6 @@
 part standings_proof
 
 import ./answers
-import ./ballot
 import ./rows { Candidate, Election }
 import ./state { State }
 
@@ -42,8 +41,8 @@ fn standing(db: State, election_id: Str, election: Election, candidate: Candidat
 fn count_asked(db: State, election_id: Str) -> Int {
   claim result == min(asked_in(db, election_id).size, 1 << 50)
 
-  total = db.questions.count_by(it => it.standing, election_id)
-  spec indexed = db.questions.rows_with(it => it.standing, election_id).keys()
+  total = db.questions.count_by(it => it.on_show, election_id)
+  spec indexed = db.questions.rows_with(it => it.on_show, election_id).keys()
   prove every id in asked_in(db, election_id) { indexed.has(id) }
   proof pigeonhole(indexed, id => id, asked_in(db, election_id))
   total

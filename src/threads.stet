@@ -110,7 +110,7 @@ pub fn shown_answer(db: State, user: User, now: Moment, id: Str) -> ShownAnswer 
 
   answer = access.answer(db, id)
   election = access.election(db, answer.election_id)
-  may_rule = access.part_of(db, user, answer.election_id) is :officer
+  may_rule = access.is_election_officer(db, user, answer.election_id)
   may_grant = may_rule and election.takes_replies(now)
   ShownAnswer {
     id,
