@@ -9,7 +9,9 @@ import ./account
 import ./ballot
 import ./posts { Posted }
 import ./roles { Role }
-import ./rows { Answer, Appeal, Election, Post, PostId, Question, ReportKey, Right, Subject }
+import ./rows {
+  Answer, Appeal, Election, Post, PostId, Question, ReportKey, Right, Subject, reporter_of,
+}
 import ./state { State }
 
 // Tries one of the tests below, so that the page offers only what the server would allow.
@@ -352,12 +354,16 @@ pub data ReportText { note: Text, dismissed_because: Text? }
 pub fn report_text(db: State, user: User, key: ReportKey) -> ReportText? {
   claim if result is not none {
     db.reports.row(key) is some(saved)
-      and (key.3 == user.id or is_officer_of(db, user, saved.election_id))
+      and (reporter_of(key) == user.id or is_officer_of(db, user, saved.election_id))
   }
 
   report = try db.reports.get(key)
-  if key.3 != user.id and not is_election_officer(db, user, report.election_id) { return none }
-  reader = private_rows.read_as(key.3)
+  reporter_id = reporter_of(key)
+  if reporter_id != user.id and not is_election_officer(db, user, report.election_id) {
+    return none
+  }
+
+  reader = private_rows.read_as(reporter_id)
   ReportText {
     note: try report.note.read(reader),
     dismissed_because: if report.status is :dismissed(reason) { reason.read(reader) } else { none },
@@ -367,15 +373,15 @@ pub fn report_text(db: State, user: User, key: ReportKey) -> ReportText? {
 // ## Appeals
 
 // Returns none unless the user made the appeal or is one of the election's officers.
-pub fn appeal(db: State, user: User, key: (Text, Text, Text)) -> Appeal? {
+pub fn appeal(db: State, user: User, election_id: Str, answer_id: Str, rival_id: Str) -> Appeal? {
   claim if succeeds {
     (result is not none)
-      == (db.appeals.row(key) is some(stored)
-        and (stored.owner == user.id or is_officer_of(db, user, key.0)))
+      == (db.appeals.row((election_id, answer_id, rival_id)) is some(stored)
+        and (stored.owner == user.id or is_officer_of(db, user, election_id)))
   }
 
-  stored = try db.appeals.get(key)
-  if stored.owner != user.id and not is_election_officer(db, user, key.0) { return none }
+  stored = try db.appeals.get((election_id, answer_id, rival_id))
+  if stored.owner != user.id and not is_election_officer(db, user, election_id) { return none }
   stored.read(private_rows.read_as(stored.owner))
 }
 

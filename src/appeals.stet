@@ -27,15 +27,18 @@ export mutation decline(
 ) {
   election_id = access.answer(db, answer_id).election_id
   _ = access.election_to_run(db, tx.user_id, election_id)
-  key = (election_id, answer_id, rival_id)
-  appeal = access.appeal(db, User.of_staff(officer), key)
+  appeal = access.appeal(db, User.of_staff(officer), election_id, answer_id, rival_id)
     else fail calls.not_found("There's no such appeal.")
-  if not is_waiting(db, key, appeal) { fail calls.invalid("That appeal has already been decided.") }
-  db.appeals.put(key, Private(rival_id, Appeal { ..appeal, declined_because: reason }))
+  if not is_waiting(db, answer_id, rival_id, appeal) {
+    fail calls.invalid("That appeal has already been decided.")
+  }
+
+  declined = Appeal { ..appeal, declined_because: reason }
+  db.appeals.put((election_id, answer_id, rival_id), Private(rival_id, declined))
 }
 
-fn is_waiting(db: State, key: (Text, Text, Text), appeal: Appeal) -> Bool {
-  appeal.declined_because is none and not db.rights.has((key.1, key.2))
+fn is_waiting(db: State, answer_id: Str, rival_id: Str, appeal: Appeal) -> Bool {
+  appeal.declined_because is none and not db.rights.has((answer_id, rival_id))
 }
 
 pub data WaitingAppeal { rival_id: Text, note: Text, made_at: Moment, answer: ShownAnswer }
@@ -45,16 +48,11 @@ pub data WaitingAppeal { rival_id: Text, note: Text, made_at: Moment, answer: Sh
 export query waiting(user: User, db: State, now: Now, election_id: Text) -> List<WaitingAppeal> {
   var found = List<WaitingAppeal>()
   if not access.election(db, election_id).takes_replies(now) { return found }
-  for key in db.appeals.all().under(election_id).keys() {
-    appeal = access.appeal(db, user, key) else continue
-    if not is_waiting(db, key, appeal) { continue }
-    answer = threads.shown_answer(db, user, now, key.1)
-    found.push(WaitingAppeal {
-      rival_id: key.2,
-      note: appeal.note,
-      made_at: appeal.made_at,
-      answer,
-    })
+  for (_, answer_id, rival_id) in db.appeals.all().under(election_id).keys() {
+    appeal = access.appeal(db, user, election_id, answer_id, rival_id) else continue
+    if not is_waiting(db, answer_id, rival_id, appeal) { continue }
+    answer = threads.shown_answer(db, user, now, answer_id)
+    found.push(WaitingAppeal { rival_id, note: appeal.note, made_at: appeal.made_at, answer })
   }
 
   found.sorted_by(appeal => appeal.made_at)

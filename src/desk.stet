@@ -4,7 +4,7 @@ import server/backend { Staff, Tx, User }
 import ./access
 import ./account
 import ./reports
-import ./rows { Reason, Subject }
+import ./rows { Reason, Subject, reporter_of }
 import ./state { State }
 
 // All that a dismissal depends on. `report_count` has the ones that no longer wait too, so any new
@@ -67,8 +67,8 @@ fn waiting_subjects(db: State, election_id: Str) -> List<Subject> {
 fn entry(db: State, user: User, subject: Subject) -> Entry {
   waiting = db.reports.all_with_key(it => it.waiting_on, subject.key()).to_list()
   shown = waiting.filter_map(((key, report)) => some(WaitingReport {
-    reporter_id: key.3,
-    reporter: account.name_of(db, key.3),
+    reporter_id: reporter_of(key),
+    reporter: account.name_of(db, reporter_of(key)),
     note: try access.report_text(db, user, key)?.note,
     made_at: report.made_at,
   }))

@@ -4,7 +4,7 @@ import server/backend { Tx, User }
 import server/private_rows { Private }
 import ./access
 import ./desk_mail
-import ./rows { Reason, Report, ReportKey, ReportStatus, Subject }
+import ./rows { Reason, Report, ReportKey, ReportStatus, Subject, reporter_of }
 import ./state { State }
 
 // Without a limit, one student could bury the desk.
@@ -17,7 +17,7 @@ fn count_waiting_from(db: State, election_id: Str, reporter_id: Str) -> Int {
       == (db.reports.row(key) is some(report)
         and report.status is :waiting
         and report.election_id == election_id
-        and key.3 == reporter_id)
+        and reporter_of(key) == reporter_id)
   }
 
   db.reports.count_by(it => it.waiting_from, (election_id, reporter_id))
@@ -30,7 +30,7 @@ fn count_from(db: State, election_id: Str, reporter_id: Str) -> Int {
   // The rule reads this index too, so only this claim would notice if it left a report out.
   claim every key: ReportKey {
     db.reports.rows_with(it => it.reporter, (election_id, reporter_id)).has(key)
-      == (db.reports.row(key)?.election_id == election_id and key.3 == reporter_id)
+      == (db.reports.row(key)?.election_id == election_id and reporter_of(key) == reporter_id)
   }
 
   db.reports.count_by(it => it.reporter, (election_id, reporter_id))
@@ -70,7 +70,7 @@ pub fn end_waiting(edit db: State, subject: Subject, dismissed_because: Reason?)
       if (old db).reports.row(other) is some(was) {
         db.reports.row(other)
           == if keys[..done].has(other) {
-            Report { ..was, status: ending(other.3, dismissed_because) }
+            Report { ..was, status: ending(reporter_of(other), dismissed_because) }
           } else {
             was
           }
@@ -79,7 +79,7 @@ pub fn end_waiting(edit db: State, subject: Subject, dismissed_because: Reason?)
       }
     }
 
-    _ = db.reports.update(key, it => it.status = ending(key.3, dismissed_because))
+    _ = db.reports.update(key, it => it.status = ending(reporter_of(key), dismissed_because))
   }
 
   spec left = db.reports.rows_with(it => it.waiting_on, subject.key())

@@ -230,6 +230,10 @@ pub RightIndexes is store.Indexes<(Text, Text), Right> {
 // A rival asks the officers for a right of reply. It's upheld once they have the right.
 pub data Appeal { note: Reason, made_at: Moment, declined_because: Reason? = none }
 
+// The ids of its election, its answer and its rival. It's a tuple so that one election's appeals
+// can be walked together.
+pub type AppealKey = (Text, Text, Text)
+
 // ## Reports
 
 // What a report is about.
@@ -248,8 +252,17 @@ pub fn Subject.key(self) -> SubjectKey {
 }
 
 pub fn Subject.report_key(self, reporter_id: Str) -> ReportKey {
+  // The code and the rules both call `reporter_of`, so only this would notice a mistake in it.
+  claim reporter_of(result) == reporter_id
+
   (kind, id, rival_id) = @key()
   (kind, id, rival_id, reporter_id)
+}
+
+pub fn reporter_of(key: ReportKey) -> Str {
+  from key
+
+  key.3
 }
 
 // The note and the reason for dismissing it belong to the reporter. They're private one by one, so
@@ -274,11 +287,11 @@ pub data ReportIndexes {
 
 pub ReportIndexes is store.Indexes<ReportKey, Report> {
   fn add_keys(edit self, key: ReportKey, report: Report) {
-    @reporter.add((report.election_id, key.3))
+    @reporter.add((report.election_id, reporter_of(key)))
     if report.status is not :waiting { return }
     @waiting_in.add(report.election_id)
     @waiting_on.add(report.subject.key())
-    @waiting_from.add((report.election_id, key.3))
+    @waiting_from.add((report.election_id, reporter_of(key)))
   }
 }
 

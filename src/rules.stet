@@ -10,6 +10,7 @@ import ./replies
 import ./roles { Role }
 import ./rows {
   Answer, Decision, KeptText, Grant, Post, PostId, PostRuling, Question, Report, Right, Subject,
+  reporter_of,
 }
 import ./state { State }
 import ../share/namesakes
@@ -417,7 +418,7 @@ pub fn Change.limits_reports(self) -> Bool {
   @after.reports.all_changes(@before.reports, (key, old_row, new_row) => {
     if old_row is not none { return true }
     report = new_row else return true
-    @after.reports.count_by(it => it.waiting_from, (report.election_id, key.3)) <= 10
+    @after.reports.count_by(it => it.waiting_from, (report.election_id, reporter_of(key))) <= 10
   })
 }
 
@@ -426,7 +427,7 @@ pub fn Change.limits_reports_in_all(self) -> Bool {
   @after.reports.all_changes(@before.reports, (key, old_row, new_row) => {
     if old_row is not none { return true }
     report = new_row else return true
-    @after.reports.count_by(it => it.reporter, (report.election_id, key.3)) <= 30
+    @after.reports.count_by(it => it.reporter, (report.election_id, reporter_of(key))) <= 30
   })
 }
 
@@ -438,7 +439,7 @@ pub fn Change.keeps_reports(self) -> Bool {
     report = new_row else return false
     has_cause = match report.status {
       :waiting => false
-      :dismissed(reason) => reason.owner == key.3
+      :dismissed(reason) => reason.owner == reporter_of(key)
         and shown_in(@before, was.subject) is some(election_id)
         and @is_by_officer_of(election_id)
       :lapsed => shown_in(@after, was.subject) is none

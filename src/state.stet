@@ -6,8 +6,8 @@ import server/saved_state
 import server/store
 import ./roles { Role }
 import ./rows {
-  Answer, AnswerIndexes, Appeal, KeptText, Election, Post, Question, QuestionIndexes, Report,
-  ReportIndexes, ReportKey, Right, RightIndexes, Ruling, UserName,
+  Answer, AnswerIndexes, Appeal, AppealKey, KeptText, Election, Post, Question, QuestionIndexes,
+  Report, ReportIndexes, ReportKey, Right, RightIndexes, Ruling, UserName, reporter_of,
 }
 import ./rules { Change }
 
@@ -29,7 +29,7 @@ pub type State {
   pub rights: store.Table<(Text, Text), Right, store.InMemory, RightIndexes> = store.Table(),
 
   // By election, answer and rival.
-  pub appeals: store.Table<(Text, Text, Text), Private<Appeal>> = store.Table(),
+  pub appeals: store.Table<AppealKey, Private<Appeal>> = store.Table(),
 
   // By what was reported and who reported it.
   pub reports: store.Table<ReportKey, Report, store.InMemory, ReportIndexes> = store.Table(),
@@ -326,7 +326,7 @@ spec fn spares_wording(before: State, after: State) -> Bool {
 spec fn State.has_no_stale_report(self) -> Bool {
   every key: ReportKey {
     if @reports.row(key) is some(report) and report.status is :waiting {
-      key == report.subject.report_key(key.3) and match report.subject {
+      key == report.subject.report_key(reporter_of(key)) and match report.subject {
         :question(id) => @questions.row(id) is some(asked) and asked.removed_because is none
         :post(:answer(id)) => @answers.row(id)?.post.text is not none
         :post(:reply(answer_id, rival_id)) =>

@@ -632,7 +632,7 @@ test "the record has only what happened" {
 }
 
 test "a rival appeals, and an officer decides" {
-  key: (Text, Text, Text) = ("president", "first", "cy")
+  key: AppealKey = ("president", "first", "cy")
   appeal = Private("cy", Appeal { note: "Me", made_at: noon })
   declined = Private("cy", Appeal { note: "Me", made_at: noon, declined_because: "No" })
   expect broken_by("cy", db => db.appeals.put(key, appeal)) == ""

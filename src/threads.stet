@@ -81,7 +81,7 @@ pub type MyAppeal = unavailable | available | waiting | declined(reason: Text)
 
 fn my_appeal(db: State, user: User, now: Moment, election_id: Str, answer_id: Str) -> MyAppeal {
   if db.rights.has((answer_id, user.id)) { return :unavailable }
-  if access.appeal(db, user, (election_id, answer_id, user.id)) is some(appeal) {
+  if access.appeal(db, user, election_id, answer_id, user.id) is some(appeal) {
     return if appeal.declined_because is some(reason) { :declined(reason) } else { :waiting }
   }
 
