@@ -4,24 +4,21 @@ import time
 import server/backend { Tx }
 import server/jobs
 import ../share/direction { in_typed_order }
-import ./mail_settings { Mailer }
-import ./member_mail
+import ./member_mail { Letter }
 import ./rows { Election }
-import ./state { database }
 
 // Mails may arrive late or out of order, so each says when its move was made.
-data Notice { candidate_id: Text, election_id: Text, title: Text, moved_at: Moment, to: Moment }
+pub data Notice { candidate_id: Text, election_id: Text, title: Text, moved_at: Moment, to: Moment }
 
-Notice is Json { is_saved = true }
+pub Notice is Json { is_saved = true }
 
-data Notices {}
+pub data Notices {}
 
-Notices is jobs.Queue {
+pub Notices is jobs.Queue {
   name = "closing_notices"
   Value = Notice
 }
 
-// The jobs are saved along with the new time, so a crash can't lose them.
 pub fn queue(edit tx: Tx, election_id: Str, election: Election) {
   for candidate in election.ballot {
     notice = Notice {
@@ -36,15 +33,8 @@ pub fn queue(edit tx: Tx, election_id: Str, election: Election) {
   }
 }
 
-// Runs until the server stops. account_mail logs what's wrong with the settings.
-pub fn send_queued() {
-  mailer = mail_settings.mailer() catch _ { return }
-  site_url = mail_settings.site_url() catch _ { return }
-  Notices {}.run_calls(database, :one_peer, job => send(mailer, site_url, job))
-}
-
-fn send(mailer: Mailer, site_url: Href, job: jobs.Job<Notice>) {
-  Notice { candidate_id, election_id, title, moved_at, to } = job.value
+pub fn letter(notice: Notice, site_url: Href) -> Letter? {
+  Notice { candidate_id, election_id, title, moved_at, to } = notice
   link: Href = "{site_url}/elections/{election_id}"
   text = """
     Answers in {in_typed_order(title)} now close on {in_utc(to)}.
@@ -54,7 +44,7 @@ fn send(mailer: Mailer, site_url: Href, job: jobs.Job<Notice>) {
     {link}
 
     """
-  member_mail.send(mailer, job.idempotency_key, candidate_id, "The closing time has moved", text)
+  Letter { to: candidate_id, subject: "The closing time has moved", text }
 }
 
 // The server doesn't know where its readers are.

@@ -2,24 +2,21 @@
 import json { Json }
 import server/backend { Tx }
 import server/jobs
-import ./mail_settings { Mailer }
-import ./member_mail
+import ./member_mail { Letter }
 import ./rows { Answer }
-import ./state { database }
 
 // The mail leaves out the answer's text, which may be deleted later.
-data Notice { rival_id: Text, election_id: Text, question_id: Text, words: Int }
+pub data Notice { rival_id: Text, election_id: Text, question_id: Text, words: Int }
 
-Notice is Json { is_saved = true }
+pub Notice is Json { is_saved = true }
 
-data Notices {}
+pub data Notices {}
 
-Notices is jobs.Queue {
+pub Notices is jobs.Queue {
   name = "reply_notices"
   Value = Notice
 }
 
-// The job is saved along with the right, so a crash can't lose it.
 pub fn queue(edit tx: Tx, rival_id: Str, answer: Answer) {
   notice = Notice {
     rival_id,
@@ -31,16 +28,8 @@ pub fn queue(edit tx: Tx, rival_id: Str, answer: Answer) {
   Notices {}.add(edit tx, rival_id, notice)
 }
 
-// Runs until the server stops. account_mail logs what's wrong with the settings.
-pub fn send_queued() {
-  mailer = mail_settings.mailer() catch _ { return }
-  site_url = mail_settings.site_url() catch _ { return }
-  Notices {}.run_calls(database, :one_peer, job => send(mailer, site_url, job))
-}
-
-fn send(mailer: Mailer, site_url: Href, job: jobs.Job<Notice>) {
-  notice = job.value
+pub fn letter(notice: Notice, site_url: Href) -> Letter? {
   link: Href = "{site_url}/elections/{notice.election_id}/questions/{notice.question_id}"
   text = "A rival's answer has given you a free reply of up to {notice.words.with_noun("word", "words")}.\n\n{link}\n"
-  member_mail.send(mailer, job.idempotency_key, notice.rival_id, "You have a free reply", text)
+  Letter { to: notice.rival_id, subject: "You have a free reply", text }
 }

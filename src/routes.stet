@@ -10,6 +10,7 @@ import ./closing_mail
 import ./desk
 import ./desk_mail
 import ./elections
+import ./member_mail
 import ./people
 import ./profiles
 import ./questions
@@ -49,10 +50,10 @@ pub fn add(edit router: backend.Router) {
   backend.add_sign_out(edit router, database)
   router.background(() => account_mail.send_codes(database))
   router.background(() => account_mail.send_links(database))
-  router.background(() => closing_mail.send_queued())
-  router.background(() => desk_mail.send_queued())
-  router.background(() => reply_mail.send_queued())
-  router.background(() => takedown_mail.send_queued())
+  router.background(() => member_mail.send_queued(closing_mail.Notices {}, closing_mail.letter))
+  router.background(() => member_mail.send_queued(desk_mail.Notices {}, desk_mail.letter))
+  router.background(() => member_mail.send_queued(reply_mail.Notices {}, reply_mail.letter))
+  router.background(() => member_mail.send_queued(takedown_mail.Notices {}, takedown_mail.letter))
 }
 
 // Says who sent each request.
