@@ -5,6 +5,7 @@ import server/members { Members }
 import server/private_rows { Private }
 import ../share/words
 import ./ballot
+import ./changed_rows { all_new_rows, any_new_row, is_unchanged }
 import ./posts
 import ./replies
 import ./roles { Role }
@@ -149,16 +150,16 @@ pub fn Change.keeps_rewording_apart(self) -> Bool {
   })
 
   rewords_nothing
-    or (@after.names.all_changes(@before.names, (_, _, _) => false)
-      and @after.elections.all_changes(@before.elections, (_, _, _) => false)
-      and @after.backers.all_changes(@before.backers, (_, _, _) => false)
-      and @after.answers.all_changes(@before.answers, (_, _, _) => false)
-      and @after.deleted_texts.all_changes(@before.deleted_texts, (_, _, _) => false)
+    or (is_unchanged(@before.names, @after.names)
+      and is_unchanged(@before.elections, @after.elections)
+      and is_unchanged(@before.backers, @after.backers)
+      and is_unchanged(@before.answers, @after.answers)
+      and is_unchanged(@before.deleted_texts, @after.deleted_texts)
       and @charges_nobody()
-      and @after.rights.all_changes(@before.rights, (_, _, _) => false)
-      and @after.appeals.all_changes(@before.appeals, (_, _, _) => false)
-      and @after.reports.all_changes(@before.reports, (_, _, _) => false)
-      and @after.rulings.all_changes(@before.rulings, (_, _, _) => false))
+      and is_unchanged(@before.rights, @after.rights)
+      and is_unchanged(@before.appeals, @after.appeals)
+      and is_unchanged(@before.reports, @after.reports)
+      and is_unchanged(@before.rulings, @after.rulings))
 }
 
 // A question's backers go with it when it's withdrawn. A candidate's backing would steer the
@@ -183,9 +184,7 @@ pub fn Change.refunds_nothing(self) -> Bool {
 }
 
 pub fn Change.adds_answers_fairly(self) -> Bool {
-  @after.answers.all_changes(@before.answers, (_, old_row, new_row) => {
-    if old_row is not none { return true }
-    answer = new_row else return true
+  all_new_rows(@before.answers, @after.answers, (_, answer) => {
     answer.author_id == @user_id
       and @is_by_candidate_in(answer.election_id)
       and @is_question_on_show(answer.question_id, answer.election_id)
@@ -271,17 +270,13 @@ fn Change.takes_replies(self, election_id: Str) -> Bool {
 }
 
 pub fn Change.gives_named_rivals_a_reply(self) -> Bool {
-  @after.answers.all_changes(@before.answers, (id, old_row, new_row) => {
-    if old_row is not none { return true }
-    answer = new_row else return true
+  all_new_rows(@before.answers, @after.answers, (id, answer) => {
     replies.rivals_named_in(@before, answer).all(rival_id => @after.rights.has((id, rival_id)))
   })
 }
 
 pub fn Change.adds_rights_fairly(self) -> Bool {
-  @after.rights.all_changes(@before.rights, (key, old_row, new_row) => {
-    if old_row is not none { return true }
-    right = new_row else return true
+  all_new_rows(@before.rights, @after.rights, (key, right) => {
     (answer_id, rival_id) = key
     answer = @after.answers.get(answer_id) else return false
     is_earned = match right.grounds {
@@ -305,9 +300,7 @@ fn Change.may_grant(self, election_id: Str, rival_id: Str) -> Bool {
 }
 
 pub fn Change.gives_a_day_to_reply(self) -> Bool {
-  @after.rights.all_changes(@before.rights, (_, old_row, new_row) => {
-    if old_row is not none { return true }
-    right = new_row else return true
+  all_new_rows(@before.rights, @after.rights, (_, right) => {
     @after.elections.get(right.election_id) is some(election)
       and election.has_opened
       and right.due_at(election) >= @now + 24h
@@ -350,7 +343,7 @@ pub fn Change.keeps_replies_free(self) -> Bool {
 }
 
 fn Change.charges_nobody(self) -> Bool {
-  @after.spent.all_changes(@before.spent, (_, _, _) => false)
+  is_unchanged(@before.spent, @after.spent)
 }
 
 // A change that takes a post down or puts one back charges nobody, and neither gives a right nor
@@ -402,9 +395,7 @@ fn shown_in(db: State, subject: Subject) -> Text? {
 }
 
 pub fn Change.adds_reports_fairly(self) -> Bool {
-  @after.reports.all_changes(@before.reports, (key, old_row, new_row) => {
-    if old_row is not none { return true }
-    report = new_row else return true
+  all_new_rows(@before.reports, @after.reports, (key, report) => {
     key == report.subject.report_key(@user_id)
       and report.note.owner == @user_id
       and report.made_at == @now
@@ -415,18 +406,14 @@ pub fn Change.adds_reports_fairly(self) -> Bool {
 }
 
 pub fn Change.limits_reports(self) -> Bool {
-  @after.reports.all_changes(@before.reports, (key, old_row, new_row) => {
-    if old_row is not none { return true }
-    report = new_row else return true
+  all_new_rows(@before.reports, @after.reports, (key, report) => {
     @after.reports.count_by(it => it.waiting_from, (report.election_id, reporter_of(key))) <= 10
   })
 }
 
 // An older version may have saved more than thirty, and those stay.
 pub fn Change.limits_reports_in_all(self) -> Bool {
-  @after.reports.all_changes(@before.reports, (key, old_row, new_row) => {
-    if old_row is not none { return true }
-    report = new_row else return true
+  all_new_rows(@before.reports, @after.reports, (key, report) => {
     @after.reports.count_by(it => it.reporter, (report.election_id, reporter_of(key))) <= 30
   })
 }
@@ -478,46 +465,61 @@ pub fn Change.keeps_record(self) -> Bool {
 // Each opening, moved closing time, removal, grant, taking down and putting back has an entry
 // that's saved along with it.
 pub fn Change.records_each_ruling(self) -> Bool {
-  has_dates = @after.elections.all_changes(@before.elections, (id, old_row, new_row) => {
+  @records_dates()
+    and @records_removals()
+    and @records_grants()
+    and @records_takedowns()
+    and @records_putting_back()
+}
+
+fn Change.records_dates(self) -> Bool {
+  @after.elections.all_changes(@before.elections, (id, old_row, new_row) => {
     election = new_row else return true
     if not election.has_opened { return true }
     if old_row?.has_opened != true { return @records(id, :opened(election.closes_at)) }
     old_row?.closes_at == election.closes_at or @records(id, :moved_closing(election.closes_at))
   })
+}
 
-  has_removals = @after.questions.all_changes(@before.questions, (_, _, new_row) => {
+fn Change.records_removals(self) -> Bool {
+  @after.questions.all_changes(@before.questions, (_, _, new_row) => {
     question = new_row else return true
     reason = question.removed_because else return true
     @records(question.election_id, :removed_question(reason))
   })
+}
 
-  has_grants = @after.rights.all_changes(@before.rights, (key, old_row, new_row) => {
-    if old_row is not none { return true }
-    right = new_row else return true
+fn Change.records_grants(self) -> Bool {
+  all_new_rows(@before.rights, @after.rights, (key, right) => {
+    (answer_id, rival_id) = key
     :granted(reason) = right.grounds else return true
-    Answer { question_id, author_id, .. } = @after.answers.get(key.0) else return false
-    @records(right.election_id, :granted(Grant { question_id, author_id, rival_id: key.1, reason }))
+    Answer { question_id, author_id, .. } = @after.answers.get(answer_id) else return false
+    @records(right.election_id, :granted(Grant { question_id, author_id, rival_id, reason }))
   })
+}
 
-  has_takedowns = @all_changed_posts((id, _, post) => {
+fn Change.records_takedowns(self) -> Bool {
+  @all_changed_posts((id, _, post) => {
     takedown = post.takedown else return true
     posts.find(@after, id) is some(posted)
       and @records(posted.election_id, :took_down(posted.ruling(takedown.reason)))
   })
-
-  has_returns = @all_changed_posts((id, _, post) => {
-    post.text is none or not @after.rulings.all_changes(@before.rulings, (_, _, new_row) => {
-      not (new_row?.decision is some(:put_back(ruling)) and ruling.post_id == id)
-    })
-  })
-
-  has_dates and has_removals and has_grants and has_takedowns and has_returns
 }
 
-// Whether this change adds such an entry, which is so unless every changed row is something else.
+// A post that has changed and is on show has been put back. It doesn't keep the reason, so this
+// looks for any entry about it, and `records_nothing_else` checks the rest of that.
+fn Change.records_putting_back(self) -> Bool {
+  @all_changed_posts((id, _, post) => {
+    post.text is none or any_new_row(@before.rulings, @after.rulings, (_, entry) => {
+      entry.decision is :put_back(ruling) and ruling.post_id == id
+    })
+  })
+}
+
+// Whether this change adds such an entry.
 fn Change.records(self, election_id: Str, decision: Decision) -> Bool {
-  not @after.rulings.all_changes(@before.rulings, (key, _, new_row) => {
-    key.0 != election_id or new_row?.decision != decision
+  any_new_row(@before.rulings, @after.rulings, (key, entry) => {
+    key.0 == election_id and entry.decision == decision
   })
 }
 
