@@ -5,34 +5,22 @@ import ../../src/threads { ShownAnswer }
 import ./appeal_views { MyAppeal }
 import ./candidate { color_of, name_of }
 import ./grant_dialog { GrantDialog }
-import ./post { PostHeader, PostText, is_deleted }
+import ./post { PostHeader, is_deleted }
+import ./post_body { PostBody }
 import ./reply_card { ReplyCard }
 import ./report_views { ReportControl }
-import ./takedown_views { RulingButton, TakedownNotice }
+import ./takedown_views { RulingButton }
 import ../../src/answers
 
 pub view AnswerCard(election: Overview, answer: ShownAnswer) {
-  live cost = answer.post.words.with_noun("word", "words")
   var is_granting = false
 
   <article class="answer color-{color_of(election, answer.author_id)}">
     <div class="body">
       <PostHeader election={election} author_id={answer.author_id} post={answer.post}>
-        <span class="badge cost">{@cost}</span>
+        <span class="badge cost">{answer.post.words.with_noun("word", "words")}</span>
       </PostHeader>
-      if answer.post.text is some(text) {
-        <PostText text={text} ballot={election.ballot} author_id={answer.author_id}/>
-      } else if answer.post.taken_down_because is some(reason) {
-        <TakedownNotice post={answer.post} reason={reason}/>
-      } else {
-        <p class="deleted">"This answer was deleted by its author. It still cost {@cost}."</p>
-      }
-      if (answer.deleted_text else answer.post.taken_down_text) is some(text) {
-        <div class="kept">
-          <small>"Only its author, the officers and anyone who may reply can still read it."</small>
-          <PostText text={text} ballot={election.ballot} author_id={answer.author_id}/>
-        </div>
-      }
+      <PostBody post={answer.post} deleted_text={answer.deleted_text} ballot={election.ballot} author_id={answer.author_id}/>
       <MyAppeal election={election} answer={answer}/>
       <div class="byline">
         if answer.is_mine and not is_deleted(answer.post) { <DeleteButton answer={answer}/> }

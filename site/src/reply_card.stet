@@ -8,9 +8,10 @@ import ../../src/replies
 import ../../src/threads { ShownAnswer, ShownPost, ShownRight }
 import ./candidate { color_of, name_of }
 import ./composer { Composer }
-import ./post { PostHeader, PostText, is_deleted }
+import ./post { PostHeader, is_deleted }
+import ./post_body { PostBody }
 import ./report_views { ReportControl }
-import ./takedown_views { RulingButton, TakedownNotice }
+import ./takedown_views { RulingButton }
 
 pub view ReplyCard(election: Overview, answer: ShownAnswer, right: ShownRight) {
   live rival = name_of(election, right.rival_id)
@@ -46,19 +47,7 @@ view Reply(election: Overview, answer: ShownAnswer, right: ShownRight, reply: Sh
   <PostHeader election={election} author_id={right.rival_id} post={reply}>
     <span class="badge free">"Free reply · {reply.words} of {answer.post.words}"</span>
   </PostHeader>
-  if reply.text is some(text) {
-    <PostText text={text}/>
-  } else if reply.taken_down_because is some(reason) {
-    <TakedownNotice post={reply} reason={reason}/>
-  } else {
-    <p class="deleted">"This reply was deleted by its author."</p>
-  }
-  if reply.taken_down_text is some(text) {
-    <div class="kept">
-      <small>"Only its author and the officers can still read it."</small>
-      <PostText text={text}/>
-    </div>
-  }
+  <PostBody post={reply}/>
   <div class="byline">
     if right.is_mine and not is_deleted(reply) {
       <button
