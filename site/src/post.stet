@@ -41,10 +41,6 @@ pub view PostText(text: Str, ballot: [Nameable] = [], author_id: Str = "") {
   </div>
 }
 
-// A question's text. It runs in the direction of its first letter, and is never split into
-// paragraphs that could each have their own, so officers and voters read it in the same order.
-pub view Wording(text: Str) { <bdi class="wording">{in_typed_order(text)}</bdi> }
-
 // A line with no word in it stays with its neighbor, so that it can't be used to push a free reply
 // down the screen.
 fn paragraphs(text: Str) -> List<Text> {

@@ -8,9 +8,9 @@ import ../../src/threads { ShownPost }
 import ./answer_card { AnswerCard }
 import ./candidate { Face, color_of, name_of, percent, standing_of }
 import ./election_layout { ElectionLayout }
-import ./post { Wording }
-import ./question_list { QuestionList, heading_of }
+import ./question_list { QuestionList }
 import ./rewording_views { RewordedMark }
+import ./wording { Heading, heading_of }
 
 type Section = answers | skipped | replies
 
@@ -25,7 +25,6 @@ view ProfileScreen(
   live profile = await Server.profiles.one(election_id, candidate_id)
   live skipped =
     await Server.questions.list(election_id, Filter { skipped_by: candidate_id, page: @page })
-  live may_back = @election.phase is :campaigning and @me.part is not :candidate
 
   standing = standing_of(@election, candidate_id) else return
   name = name_of(@election, candidate_id)
@@ -54,7 +53,7 @@ view ProfileScreen(
       :skipped => <QuestionList
         found={@skipped}
         election={@election}
-        may_back={@may_back}
+        me={@me}
         on.turn={@page = value}
       >
         "{name} hasn't skipped a question."
@@ -116,7 +115,7 @@ view Exchanges(election: Overview, exchanges: List<Exchange>, children: view()) 
     <div class="exchange">
       <h3>
         <a href="/elections/{election.id}/questions/{exchange.question.id}">
-          <Wording text={heading_of(exchange.question)}/>
+          <Heading question={exchange.question}/>
         </a>
       </h3>
       <RewordedMark question={exchange.question}/>

@@ -5,18 +5,18 @@ import extra/data_table/pagination { Pagination }
 import widgets/dialog
 import widgets/relative_time { RelativeTime }
 import ../../share/direction { in_typed_order }
-import ../../src/elections { Overview }
+import ../../src/elections { Me, Overview }
 import ../../src/questions { PageNumber, QuestionPage, ShownQuestion }
 import ./candidate { color_of, name_of }
-import ./post { Wording }
 import ./report_views { ReportControl }
-import ./rewording_views { RewordDialog, RewordedMark }
+import ./rewording_views { RewordControl, RewordedMark }
+import ./wording { Heading, heading_of }
 
 // `children` is what to say if there are no questions.
 pub view QuestionList(
   found: QuestionPage,
   election: Overview,
-  may_back: Bool,
+  me: Me,
   on.turn: PageNumber,
   children: view(),
 ) {
@@ -26,11 +26,11 @@ pub view QuestionList(
     <ul class="questions">
       for question in found.questions {
         <li class="question">
-          <BackButton question={question} may_back={may_back}/>
+          <BackButton question={question} election={election} me={me}/>
           <div>
             <h3>
               <a href="/elections/{election.id}/questions/{question.id}">
-                <Wording text={heading_of(question)}/>
+                <Heading question={question}/>
               </a>
             </h3>
             <Byline question={question}/>
@@ -46,14 +46,6 @@ pub view QuestionList(
       page_count={found.page_count}
       on.change={on.turn(PageNumber.of(value) else 1)}
     />
-  }
-}
-
-pub fn heading_of(question: ShownQuestion) -> Text {
-  if question.removed_because is none {
-    in_typed_order(question.text)
-  } else {
-    "A question that was removed"
   }
 }
 
@@ -79,8 +71,12 @@ view Responses(election: Overview, question: ShownQuestion) {
   </p>
 }
 
+pub fn may_back(election: Overview, me: Me) -> Bool {
+  election.phase is :campaigning and me.part is not :candidate
+}
+
 // The button shows a press at once, and goes back if the server refuses it.
-pub view BackButton(question: ShownQuestion, may_back: Bool) {
+pub view BackButton(question: ShownQuestion, election: Overview, me: Me) {
   live is_backed =
     Server.questions.set_backed.pending_for(question.id)?.is_backed else question.is_backed_by_me
   live others = question.backers - if question.is_backed_by_me { 1 } else { 0 }
@@ -91,7 +87,7 @@ pub view BackButton(question: ShownQuestion, may_back: Bool) {
     aria-pressed={@is_backed}
     aria-description="{question.backers.with_noun("student wants", "students want")} this answered"
     data-tip="Students who want this answered"
-    disabled={not may_back or question.removed_because is not none}
+    disabled={not may_back(election, me) or question.removed_because is not none}
     on.click={Server.questions.set_backed(question.id, not @is_backed)}
   >
     <Icon name={icons.chevron_up}/>
@@ -101,8 +97,6 @@ pub view BackButton(question: ShownQuestion, may_back: Bool) {
 
 // `children` goes at the end of the line.
 pub view Byline(question: ShownQuestion, children: view()) {
-  var is_rewording = false
-
   <div class="byline">
     if question.removed_because is some(reason) {
       <span>"Removed by the election officer: {in_typed_order(reason)}"</span>
@@ -111,38 +105,8 @@ pub view Byline(question: ShownQuestion, children: view()) {
     }
     <RelativeTime at={question.asked_at} is_past={true}/>
     <RewordedMark question={question}/>
-    if question.may_reword {
-      <button
-        class="link"
-        aria-label="Reword “{heading_of(question)}”"
-        on.click={@is_rewording = true}
-      >
-        "Reword"
-      </button>
-    }
-
-    // This stays if a candidate answers meanwhile, so that the asker is told why they're too late.
-    if @is_rewording {
-      <RewordDialog question={question} on.close={@is_rewording = false}/>
-    }
-    if question.may_withdraw {
-      <button
-        class="link"
-        aria-label="Withdraw “{heading_of(question)}”"
-        on.click={
-          if await dialog.confirm(
-            "Withdraw your question?",
-            heading_of(question),
-            accept: "Withdraw",
-            is_destructive: true,
-          ) {
-            await Server.questions.withdraw(question.id)
-          }
-        }
-      >
-        "Withdraw"
-      </button>
-    }
+    <RewordControl question={question}/>
+    if question.may_withdraw { <WithdrawButton question={question}/> }
     <ReportControl
       subject={:question(question.id)}
       name="“{heading_of(question)}”"
@@ -150,4 +114,23 @@ pub view Byline(question: ShownQuestion, children: view()) {
     />
     children()
   </div>
+}
+
+view WithdrawButton(question: ShownQuestion) {
+  <button
+    class="link"
+    aria-label="Withdraw “{heading_of(question)}”"
+    on.click={
+      if await dialog.confirm(
+        "Withdraw your question?",
+        heading_of(question),
+        accept: "Withdraw",
+        is_destructive: true,
+      ) {
+        await Server.questions.withdraw(question.id)
+      }
+    }
+  >
+    "Withdraw"
+  </button>
 }

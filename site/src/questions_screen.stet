@@ -3,7 +3,7 @@ import widgets/toasts
 import ../../src/elections
 import ../../src/questions { Filter, Order, PageNumber }
 import ./election_layout { ElectionLayout }
-import ./question_list { QuestionList }
+import ./question_list { QuestionList, may_back }
 
 view QuestionsScreen(
   election_id: Text,
@@ -16,12 +16,11 @@ view QuestionsScreen(
   live found =
     await Server.questions.list(election_id, Filter { order: @order, search: @search, page: @page })
   live is_open = @election.phase is :campaigning
-  live may_back = @is_open and @me.part is not :candidate
 
   if @is_open and @me.is_barred_from_asking {
     <p class="alert">
       "You're a candidate, so you can't ask a question in any election until yours is over."
-      if @may_back { " You can still back questions here." }
+      if may_back(@election, @me) { " You can still back questions here." }
     </p>
   } else if @is_open {
     <AskForm election_id={election_id} on.ask={(@order, @search, @page) = (:newest, "", 1)}/>
@@ -44,7 +43,7 @@ view QuestionsScreen(
       />
     </div>
   </div>
-  <QuestionList found={@found} election={@election} may_back={@may_back} on.turn={@page = value}>
+  <QuestionList found={@found} election={@election} me={@me} on.turn={@page = value}>
     if @election.phase is :preparing {
       "Questions can be asked once the campaign opens."
     } else if @search.is_blank() {

@@ -7,10 +7,11 @@ import ../../src/elections { Overview }
 import ../../src/reports { MyReport }
 import ../../src/rows { Subject }
 import ./candidate { name_of }
-import ./post { PostText, Wording, noun_for }
+import ./post { PostText, noun_for }
 import ./reason_dialog { ReasonDialog }
 import ./rewording_views { FirstWording }
 import ./takedown_views { RemovalDialog, TakedownDialog }
+import ./wording { Wording }
 
 // Goes in a post's byline. `name` tells it from the other posts on the screen.
 pub view ReportControl(subject: Subject, name: Str, mine: MyReport) {

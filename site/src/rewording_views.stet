@@ -2,8 +2,29 @@
 import widgets/dialog
 import ../../share/direction { in_typed_order }
 import ../../src/questions { ShownQuestion }
+import ./wording { heading_of }
 
-pub view RewordDialog(question: ShownQuestion, on.close) {
+// Goes in a question's byline, and draws nothing unless the user may reword it.
+pub view RewordControl(question: ShownQuestion) {
+  var is_rewording = false
+
+  if question.may_reword {
+    <button
+      class="link"
+      aria-label="Reword “{heading_of(question)}”"
+      on.click={@is_rewording = true}
+    >
+      "Reword"
+    </button>
+  }
+
+  // This stays if a candidate answers meanwhile, so that the asker is told why they're too late.
+  if @is_rewording {
+    <RewordDialog question={question} on.close={@is_rewording = false}/>
+  }
+}
+
+view RewordDialog(question: ShownQuestion, on.close) {
   <dialog.Dialog aria-label="Reword your question" on.close={on.close()}>
     <h2>"Reword your question"</h2>
     // allow(unchecked-edit): a question is reworded only once, so a stale form is refused.

@@ -13,10 +13,10 @@ import ./answer_card { AnswerCard }
 import ./candidate { name_of, standing_of }
 import ./composer { Composer }
 import ./election_layout { ElectionLayout }
-import ./post { Wording }
-import ./question_list { BackButton, Byline, heading_of }
+import ./question_list { BackButton, Byline }
 import ./rewording_views { FirstWording }
 import ./takedown_views { RemovalDialog }
+import ./wording { Heading }
 import ../../src/answers
 
 view ThreadScreen(
@@ -31,9 +31,9 @@ view ThreadScreen(
   var is_removing = false
 
   <header class="asked">
-    <BackButton question={@question} may_back={@is_open and @me.part is not :candidate}/>
+    <BackButton question={@question} election={@election} me={@me}/>
     <div>
-      <h2><Wording text={heading_of(@question)}/></h2>
+      <h2><Heading question={@question}/></h2>
       <FirstWording text={@question.first_wording}/>
       <Byline question={@question}>
         if @me.part is :officer and @question.removed_because is none {
