@@ -1,5 +1,8 @@
 // Finds which candidates a text names. The page uses this to warn a candidate before they post, and
 // the server to give out the free replies.
+//
+// name_parts.stet lists the names that each candidate goes by, and aliases.stet turns those into
+// words. tokenizing.stet and hashtags.stet read the text as words too, and this file matches them.
 import ./aliases { Alias, aliases_on }
 import ./everyday_words
 import ./hashtags { read_for }

@@ -35,15 +35,15 @@ pub fn signed_in(name: Str) -> TestClient {
   as_user(name).with_login(anonymous().post_call(signing_in))
 }
 
-pub fn join_by_form(tab: BrowserTab, name: Str) {
+pub fn join_by_form(tab: BrowserTab, name: Str, full_name: Str? = none) {
   if not anyone_may_join {
-    _ = invited(name)
+    _ = invited(name, full_name: full_name)
     return sign_in_by_form(tab, name, "a-password")
   }
 
   tab.click("Create an account")
   tab.type("Email", "{name}@example.com")
-  tab.type("Name", name)
+  tab.type("Name", full_name else name)
   tab.type("Password", "a-password")
   since = checkpoint()
   tab.click("Join")
