@@ -342,9 +342,7 @@ pub fn Change.keeps_replies_free(self) -> Bool {
   writes_no_reply or (adds_no_right and @charges_nobody())
 }
 
-fn Change.charges_nobody(self) -> Bool {
-  is_unchanged(@before.spent, @after.spent)
-}
+fn Change.charges_nobody(self) -> Bool { is_unchanged(@before.spent, @after.spent) }
 
 // A change that takes a post down or puts one back charges nobody, and neither gives a right nor
 // uses one.

@@ -20,7 +20,12 @@ pub view AnswerCard(election: Overview, answer: ShownAnswer) {
       <PostHeader election={election} author_id={answer.author_id} post={answer.post}>
         <span class="badge cost">{answer.post.words.with_noun("word", "words")}</span>
       </PostHeader>
-      <PostBody post={answer.post} deleted_text={answer.deleted_text} ballot={election.ballot} author_id={answer.author_id}/>
+      <PostBody
+        post={answer.post}
+        deleted_text={answer.deleted_text}
+        ballot={election.ballot}
+        author_id={answer.author_id}
+      />
       <MyAppeal election={election} answer={answer}/>
       <div class="byline">
         if answer.is_mine and not is_deleted(answer.post) { <DeleteButton answer={answer}/> }

@@ -4,8 +4,8 @@ import ../../src/threads { ShownPost }
 import ./post { PostText }
 import ./takedown_views { TakedownNotice }
 
-// An answer also gives its `deleted_text`, and the `ballot` and `author_id` by which the rivals that
-// it names are marked. A reply keeps no copy once it's deleted, and names nobody.
+// An answer also gives its `deleted_text`, and the `ballot` and `author_id` by which the rivals
+// that it names are marked. A reply keeps no copy once it's deleted, and names nobody.
 pub view PostBody(
   post: ShownPost,
   deleted_text: Text? = none,
