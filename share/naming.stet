@@ -212,7 +212,8 @@ fn ids_with_words(aliases: [Alias], keys: [Text]) -> List<Text> {
 }
 
 // ## What the claims mean
-// These say again what NOTES.md does, apart from the code, so that one slip can't change both.
+// These say again what README.md and NOTES.md do, apart from the code, so that one slip can't
+// change both.
 
 // Whether one of this candidate's names is somewhere in the text, and not inside a longer name.
 pub spec fn names(text: Str, ballot: [Nameable], id: Str) -> Bool {

@@ -239,7 +239,8 @@ fn is_written_without_spaces(character: Char) -> Bool {
 }
 
 // ## What the claims mean
-// These say again what NOTES.md does, apart from the code, so that one slip can't change both.
+// These say again what README.md and NOTES.md do, apart from the code, so that one slip can't
+// change both.
 
 spec fn is_word(text: Str, found: [Span], at: Int) -> Bool {
   is_more_digits = gap_before(text, found, at) is "," | "." | ":"
