@@ -2,10 +2,10 @@
 import tasks
 import test_tabs { css }
 import server/scenarios { checkpoint, kill, start, wait }
-import ./account { joined }
+import ./account { joined, signed_in }
 import ./appeals
 import ./ballot
-import ./campaign { Campaign, filler, opened, prepared, terms }
+import ./campaign { Campaign, filler, nominate, opened, prepared, president, terms }
 import ./elections
 import ./main { play }
 import ./people { invited }
@@ -206,21 +206,24 @@ test "only a part of a candidate's own name can be struck out, and doing it twic
 
 test "two strikes at once are both kept, and a campaign never opens on one that wasn't seen" {
   play(() => {
-    race = prepared(allowance: 100, others: [anh])
-    (id, seen) = (race.runner(anh).id, terms(race.officer, race.id))
+    // With just one candidate each run is short, so more orders are tried.
+    officer = signed_in("admin")
+    election_id = officer.send(Server.elections.create(president()))
+    (id, seen) = (nominate(officer, election_id, "anh", anh).id, terms(officer, election_id))
     statuses = simulate(only: [], () => tasks.map_index(3, i => {
       if i == 0 {
-        return race.officer.post_call(Server.ballot.open(race.id, seen)).status()
+        return officer.post_call(Server.ballot.open(election_id, seen)).status()
       }
 
-      race.officer.post_call(Server.ballot.set_struck(race.id, id, ["Thế", "Anh"][i - 1], true))
+      officer.post_call(Server.ballot.set_struck(election_id, id, ["Thế", "Anh"][i - 1], true))
         .status()
     }))
 
+    saved = officer.send(Server.elections.one(election_id)).ballot[0].struck
     if statuses[0] == 200 {
-      expect statuses == [200, 403, 403] and struck(race) == []
+      expect statuses == [200, 403, 403] and saved == []
     } else {
-      expect statuses == [400, 200, 200] and struck(race) == ["Thế", "Anh"]
+      expect statuses == [400, 200, 200] and saved == ["Thế", "Anh"]
     }
   })
 }
